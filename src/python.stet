@@ -1,0 +1,24 @@
+// Python's own parser and printer. python.py answers the port.
+
+// What a node is to the code around it. A `block` is a list of statements, and a `list` is any
+// other list. A `part` is any other node, such as a keyword argument or an except clause. `absent`
+// stands where an optional child is left out.
+pub type Role = statement | expression | part | identifier | block | list | absent
+
+// All that there is to a node, apart from its children. `kind` is its class in Python's ast, and
+// `text` has its name, its literal or its operators.
+pub data Label { role: Role, kind: Text, text: Text = "" }
+
+// Trees written out flat, since lists of numbers cross to Python much faster than records do. Each
+// node is its index in `labels`, then its children, and then -1.
+pub data Flat { labels: List<Label>, codes: List<i32> }
+
+// `lines` has a line number for each of the tree's codes.
+pub data Parsed { tree: Flat, lines: List<u32> }
+
+pub data NotPython { message: Text }
+
+pub port Python {
+  // Returns the file's statements, as one block.
+  parse(source: [u8]) readonly -> Parsed fails NotPython
+}

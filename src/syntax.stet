@@ -1,0 +1,63 @@
+// Syntax trees, written as tokens: each node is an `open`, then its children, and then a `close`.
+// So any run of sibling nodes is a slice, and two pieces of code have the same syntax exactly when
+// their slices are equal.
+import ./python { Label, Python, Role }
+
+pub type Token = open(Frozen<Label>) | close
+
+// Returns the label of the code's first node.
+pub fn label_of(code: [Token]) -> read Label {
+  :open(label) = code[0] else panic("code begins with a node")
+  label.value
+}
+
+// A parsed file. For the node that opens at a position, `ends` has the position after its close.
+pub type Source {
+  pub readonly name: Text,
+  pub readonly tokens: List<Token>,
+  lines: List<u32>,
+  ends: List<u32>,
+}
+
+// Sibling nodes in a file. There's usually just one.
+pub data Place { source: Frozen<Source>, start: Int, end: Int }
+
+// Returns the file's block of statements.
+pub fn parse(name: Str, contents: [u8]) -> Place {
+  parsed = Python.parse(contents)
+  labels = parsed.tree.labels.map(label => Frozen.of(label))
+  size = parsed.tree.codes.size
+  var tokens = List<Token>(), ends = List.filled(size, u32(0)), unclosed = List<Int>()
+  for at, code in parsed.tree.codes {
+    if code >= 0 {
+      tokens.push(:open(labels[code]))
+      unclosed.push(at)
+    } else {
+      tokens.push(:close)
+      ends[unclosed.pop() else panic("the glue closes only what it opened")] = u32(at + 1)
+    }
+  }
+
+  source = Source { name, tokens, lines: parsed.lines, ends }
+  Place { source: Frozen.of(source), start: 0, end: size }
+}
+
+pub fn Place.code(self) -> [Token] { @source.tokens[@start..@end] }
+pub fn Place.label(self) -> read Label { label_of(@code()) }
+pub fn Place.role(self) -> Role { @label().role }
+pub fn Place.line(self) -> Int { @source.lines[@start] }
+
+// Returns the node that opens at a position in the same file.
+pub fn Place.node_at(self, start: Int) -> Place {
+  Place { source: @source, start, end: @source.ends[start] }
+}
+
+pub fn Place.children(self) -> List<Place> {
+  var children = List<Place>(), at = @start + 1
+  while @source.tokens[at] is not :close {
+    children.push(@node_at(at))
+    at = @source.ends[at]
+  }
+
+  children
+}
