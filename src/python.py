@@ -104,3 +104,100 @@ def parse(source):
     except (RecursionError, MemoryError):
         raise NotPython("it's nested too deeply for Python's parser")
     return flatten(Block(module.body))
+
+
+def literal(text):
+    return ... if text == "..." else ast.literal_eval(text)
+
+
+def label_value(field, text):
+    if field == "value":
+        return literal(text)
+    if field == "op":
+        return getattr(ast, text)()
+    if field == "ops":
+        return [getattr(ast, name)() for name in text.split()]
+    return text if field == "id" else int(text)
+
+
+class Blank(str):
+    """A blank's name, before it's known what kind of node it stands in for."""
+
+
+NAME_FIELDS = {"attr", "arg", "name", "asname", "module", "rest", "kwd_attrs"}
+
+
+def stand_in(value, kind, field):
+    """Replaces a blank with a node that ast.unparse will accept in that field."""
+    if isinstance(value, list):
+        return type(value)(stand_in(item, kind, field) for item in value)
+    if not isinstance(value, Blank):
+        return value
+    if field in NAME_FIELDS and kind is not getattr(ast, "TypeAlias", None) or kind in (ast.Global, ast.Nonlocal):
+        return str(value)
+    if field in ("vararg", "kwarg"):
+        return ast.arg(value, None)
+    if field == "entries":
+        return Entry(None, ast.Name(value))
+    if field == "generators":
+        return ast.Name(f" {value}")
+    if field in ("handlers", "cases", "statements"):
+        return ast.Expr(ast.Name(value))
+    if kind is ast.JoinedStr or field == "format_spec":
+        return ast.FormattedValue(ast.Name(value), -1, None)
+    return ast.Name(value)
+
+
+def make_node(label, children):
+    if label.kind == "Blank":
+        return Blank(label.text)
+    if label.role == Role.identifier:
+        return label.text
+    if label.role == Role.absent:
+        return None
+    if label.role == Role.list:
+        return children
+    if label.role == Role.block:
+        return stand_in(Block(children), None, "statements")
+
+    kind = Entry if label.kind == "Entry" else getattr(ast, label.kind)
+    _, label_field, child_fields = layout(kind)
+    fields = {field: stand_in(value, kind, field) for field, value in zip(child_fields, children)}
+    if label_field:
+        fields[label_field] = label_value(label_field, label.text)
+    if kind is ast.Dict:
+        entries = fields.pop("entries")
+        fields = {"keys": [entry.key for entry in entries], "values": [entry.value for entry in entries]}
+    node = kind(**fields)
+    node.lineno = 0  # ast.unparse uses it to look for type comments.
+    return node
+
+
+def build(flat):
+    unclosed = [(None, [])]
+    for code in flat.codes:
+        if code == CLOSE:
+            node = make_node(*unclosed.pop())
+            unclosed[-1][1].append(node)
+        else:
+            unclosed.append((flat.labels[code], []))
+    return unclosed[0][1]
+
+
+def write(node):
+    if isinstance(node, str):
+        return str(node)
+    if isinstance(node, Entry):
+        return ast.unparse(ast.Dict([node.key], [node.value]))[1:-1]
+    return ast.unparse(node).strip()
+
+
+def unparse(nodes):
+    # A pattern can put a node where the grammar has no room for it, and ast.unparse then fails in
+    # whichever way it happens to.
+    try:
+        return "\n".join(write(node) for node in build(nodes))
+    except RecursionError:
+        raise NotPython("it's nested too deeply to print")
+    except (AttributeError, TypeError, ValueError) as error:
+        raise NotPython(str(error))

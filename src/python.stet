@@ -21,4 +21,7 @@ pub data NotPython { message: Text }
 pub port Python {
   // Returns the file's statements, as one block.
   parse(source: [u8]) readonly -> Parsed fails NotPython
+
+  // Writes sibling nodes as Python. A node whose kind is "Blank" is written as its text.
+  unparse(nodes: Flat) readonly -> Text fails NotPython
 }

@@ -1,7 +1,7 @@
 // Syntax trees, written as tokens: each node is an `open`, then its children, and then a `close`.
 // So any run of sibling nodes is a slice, and two pieces of code have the same syntax exactly when
 // their slices are equal.
-import ./python { Label, Python, Role }
+import ./python { Flat, Label, Python, Role }
 
 pub type Token = open(Frozen<Label>) | close
 
@@ -9,6 +9,22 @@ pub type Token = open(Frozen<Label>) | close
 pub fn label_of(code: [Token]) -> read Label {
   :open(label) = code[0] else panic("code begins with a node")
   label.value
+}
+
+// Writes code as Python, in ast's own layout and with its own quotes.
+pub fn unparse(code: [Token]) -> Text {
+  var flat = Flat { labels: [], codes: [] }
+  for token in code {
+    match token {
+      :open(label) => {
+        flat.codes.push(i32(flat.labels.size))
+        flat.labels.push(label.value)
+      }
+      :close => flat.codes.push(-1)
+    }
+  }
+
+  Python.unparse(flat)
 }
 
 // A parsed file. For the node that opens at a position, `ends` has the position after its close.

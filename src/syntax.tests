@@ -53,3 +53,39 @@ test "long chains and long numbers are read" {
   expect file("a" + " + a".repeat(2_000)).children().size == 1
   expect file("0x" + "f".repeat(5_000)).children().size == 1
 }
+
+const every_construct = `
+  import a.b as c, d
+  from ..e import f as g
+  @decorate(1)
+  async def h(a, /, b: int=1, *c, d, e=None, **f) -> 'x':
+      global i, j
+      async with k as (l, m), n:
+          await o[1:2, ::3]
+      return [p async for p in q if not p]
+  class R(S, metaclass=T):
+      u: int = {1: 2.5, **v, 'w': b'x'}
+      del u.y, u[...]
+  try:
+      z += -1j ** (2 if a < b <= c else 1e309)
+  except* E as e:
+      raise F from e
+  finally:
+      assert (g := (lambda h: {*h})), f'{i!r:>{j}} k'
+  match a:
+      case [1, None, *b] | {'c': D(e, f=g), **h} if i and j:
+          pass
+  `
+
+test "what's parsed is printed with the same syntax" {
+  code = statements(every_construct)
+  expect statements(unparse(code)) == code
+  expect unparse(statements("x = ((a+b) * c)")) == "x = (a + b) * c"
+}
+
+test "a part of a statement can be printed by itself" {
+  call = file(`f({'a': b}, key=c)`).children()[0].children()[0].children()
+  entry = call[1].children()[0].children()[0].children()[0]
+  expect unparse(entry.code()) == "'a': b"
+  expect unparse(call[2].children()[0].code()) == "key=c"
+}
