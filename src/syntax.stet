@@ -11,6 +11,29 @@ pub fn label_of(code: [Token]) -> read Label {
   label.value
 }
 
+// Returns none if there's no node left before the code ends or its parent closes.
+pub fn first_node_size(code: [Token]) -> Size? {
+  var depth = 0
+  for at, token in code {
+    depth += if token is :close { -1 } else { 1 }
+    if depth < 0 { return none }
+    if depth == 0 { return at + 1 }
+  }
+
+  none
+}
+
+// Returns the code's first node and those that follow it under the same parent.
+pub fn siblings(code: [Token]) -> List<[Token]> {
+  var nodes = List<[Token]>(), rest = code
+  while first_node_size(rest) is some(size) {
+    nodes.push(rest[..size])
+    rest = rest[size..]
+  }
+
+  nodes
+}
+
 // Writes code as Python, in ast's own layout and with its own quotes.
 pub fn unparse(code: [Token]) -> Text {
   var flat = Flat { labels: [], codes: [] }
