@@ -11,6 +11,14 @@ pub fn label_of(code: [Token]) -> read Label {
   label.value
 }
 
+// Returns a name or a literal, which is what tells one piece of code from another of its shape.
+// `self` and `cls` are too common to count.
+pub fn word_of(token: Token) -> Str? {
+  :open(label) = token else return none
+  is_word = label.role is :identifier or label.kind is "Name" | "Constant"
+  if is_word and label.text is not "self" | "cls" { label.text[..] } else { none }
+}
+
 // Returns none if there's no node left before the code ends or its parent closes.
 pub fn first_node_size(code: [Token]) -> Size? {
   var depth = 0

@@ -18,6 +18,10 @@ pub fn has_blank(template: [Piece], number: Int) -> Bool {
   template.any(piece => piece is :blank(other, _) and other == number)
 }
 
+pub fn has_word(template: [Piece]) -> Bool {
+  template.any(piece => piece is :fixed(token) and syntax.word_of(token) is not none)
+}
+
 // Returns how many of the code's first tokens a blank takes.
 fn blank_size(code: [Token], extent: Extent) -> Size? {
   match extent {
