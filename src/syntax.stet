@@ -19,6 +19,14 @@ pub fn word_of(token: Token) -> Str? {
   if is_word and label.text is not "self" | "cls" { label.text[..] } else { none }
 }
 
+pub fn words(code: [Token]) -> Set<Str> { Set.of(code.filter_map(token => word_of(token))) }
+
+// Returns the name of the function or class that the code begins with.
+pub fn defined_name(code: [Token]) -> Str? {
+  is_definition = label_of(code).kind is "FunctionDef" | "AsyncFunctionDef" | "ClassDef"
+  if is_definition { label_of(code[1..]).text[..] } else { none }
+}
+
 // Returns none if there's no node left before the code ends or its parent closes.
 pub fn first_node_size(code: [Token]) -> Size? {
   var depth = 0

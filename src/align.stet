@@ -1,0 +1,101 @@
+// Works out which items of an old list became which items of a new one.
+import diff
+import ./syntax { Place }
+
+pub type Step = same(Place, Place) | changed(Place, Place) | removed(Place) | added(Place)
+
+// How many changed items are looked through for a better partner. This keeps the time linear.
+const lookahead = 32
+
+// Returns steps that cover both lists, in order.
+pub fn align(before: [Place], after: [Place]) -> List<Step> {
+  var steps = List<Step>(), old_from = 0, new_from = 0
+  for (old_at, new_at) in equal_pairs(before, after) {
+    steps.append(pair_up(before[old_from..old_at], after[new_from..new_at]))
+    steps.push(:same(before[old_at], after[new_at]))
+    old_from = old_at + 1
+    new_from = new_at + 1
+  }
+
+  steps + pair_up(before[old_from..], after[new_from..])
+}
+
+// Returns the positions of the items that haven't changed.
+fn equal_pairs(before: [Place], after: [Place]) -> List<(Int, Int)> {
+  var by_diff = List<(Int, Int)>(), in_place = List<(Int, Int)>()
+  for change in diff.items(before.map(item => item.code()), after.map(item => item.code())) {
+    if change is :same(old_at, new_at) { by_diff.push((old_at, new_at)) }
+  }
+
+  // Among repeated items, a diff may see a removal and an addition where one item was edited.
+  if before.size != after.size { return by_diff }
+
+  for at, item in before {
+    if item.code() == after[at].code() { in_place.push((at, at)) }
+  }
+
+  if in_place.size >= by_diff.size { in_place } else { by_diff }
+}
+
+fn step_between(before: Place, after: Place) -> Step {
+  if before.code() == after.code() { :same(before, after) } else { :changed(before, after) }
+}
+
+// What's compared to tell whether one node is an edited form of another.
+type Outline { kind: Str, name: Str?, words: Set<Str> }
+
+fn outline_of(node: Place) -> Outline {
+  Outline {
+    kind: node.label().kind,
+    name: syntax.defined_name(node.code()),
+    words: syntax.words(node.code()),
+  }
+}
+
+// Returns 0 for nodes that are unrelated, and more for those that are more alike.
+fn Outline.likeness(self, other: Outline) -> Int {
+  if @kind != other.kind { return 0 }
+  if @name is not none and @name == other.name { return 101 }
+
+  common = @words.count(word => other.words.has(word))
+  percent = 100 * (2 * common + 1) / (@words.size + other.words.size + 1)
+  if percent > 33 { percent } else { 0 }
+}
+
+// Pairs the items that lie between two unchanged ones.
+fn pair_up(before: [Place], after: [Place]) -> List<Step> {
+  if before.size == after.size
+      and (before.size == 1 or before.all(item => item.role() is :expression)) {
+    return List.filled_by(before.size, at => step_between(before[at], after[at]))
+  }
+
+  olds = before.map(item => outline_of(item))
+  news = after.map(item => outline_of(item))
+  var steps = List<Step>(), old_at = 0, new_at = 0
+  while old_at < olds.size and new_at < news.size {
+    here = olds[old_at].likeness(news[new_at])
+    later_new = best_likeness(olds[old_at], news[new_at + 1..])
+    later_old = best_likeness(news[new_at], olds[old_at + 1..])
+    if here > 0 and here >= later_new and here >= later_old {
+      steps.push(step_between(before[old_at], after[new_at]))
+      old_at += 1
+      new_at += 1
+    } else if later_new > later_old {
+      steps.push(:added(after[new_at]))
+      new_at += 1
+    } else {
+      steps.push(:removed(before[old_at]))
+      old_at += 1
+    }
+  }
+
+  for item in before[old_at..] { steps.push(:removed(item)) }
+  for item in after[new_at..] { steps.push(:added(item)) }
+  steps
+}
+
+fn best_likeness(outline: Outline, others: [Outline]) -> Int {
+  var best = 0
+  for other in others.first_items(lookahead) { best = max(best, outline.likeness(other)) }
+  best
+}

@@ -1,0 +1,49 @@
+import ./samples { file }
+
+// Writes each step with the numbers of its lines.
+fn steps(before: Str, after: Str) -> Text {
+  align(file(before).children(), file(after).children())
+    .map(step => match step {
+      :same(was, now) => "{was.line()}={now.line()}"
+      :changed(was, now) => "{was.line()}~{now.line()}"
+      :removed(was) => "-{was.line()}"
+      :added(now) => "+{now.line()}"
+    })
+    .join(" ")
+}
+
+test "an edited statement is found among added and removed ones" {
+  expect steps("a()\nx = f(y)\nb()", "a()\nq = 1\nx = f(y, z)\nb()") == "1=1 +2 2~3 3=4"
+  expect steps("q = 1\nx = f(y)\nw = f(v)", "x = f(y, z)\nw = f(v, z)") == "-1 2~1 3~2"
+}
+
+test "one of two identical statements is edited" {
+  expect steps("f(a)\nf(a)", "f(a, b)\nf(a)") == "1~1 2=2"
+  expect steps("f(a)\nf(a)", "f(a)\nf(a, b)") == "1=1 2~2"
+}
+
+test "functions are paired by name" {
+  expect steps("def f(): a(b)", "def g(): a(b)\ndef f(): c(d)") == "+1 1~2"
+}
+
+table Line    | text: Str {
+  call        | "f(a)"
+  longer_call | "f(a, b)"
+  assignment  | "x = f(a)"
+  function    | "def f(): pass"
+}
+
+test "the steps cover both lists in order" (before: List<Line>, after: List<Line>) {
+  var old_lines = List<Int>(), new_lines = List<Int>()
+  olds = file(before.map(line => line.text).join("\n")).children()
+  news = file(after.map(line => line.text).join("\n")).children()
+  for step in align(olds, news) {
+    if step is :same(was, _) | :changed(was, _) | :removed(was) { old_lines.push(was.line()) }
+    if step is :same(_, now) | :changed(_, now) | :added(now) { new_lines.push(now.line()) }
+    if step is :same(was, now) { expect was.code() == now.code() }
+    if step is :changed(was, now) { expect was.code() != now.code() }
+  }
+
+  expect old_lines == List.filled_by(before.size, at => at + 1)
+  expect new_lines == List.filled_by(after.size, at => at + 1)
+}
