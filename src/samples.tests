@@ -1,4 +1,5 @@
 // Helpers that turn Python's text into what the tests need.
+import ./compare { Comparison }
 import ./syntax { Place, Token }
 import ./template { Piece }
 
@@ -25,4 +26,10 @@ pub fn template_of(text: Str) -> List<Piece> {
   }
 
   template
+}
+
+pub fn compared(before: Str, after: Str) -> Comparison {
+  var comparison = Comparison {}
+  comparison.add_file(file(before), file(after))
+  comparison
 }

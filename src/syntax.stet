@@ -116,3 +116,17 @@ pub fn Place.children(self) -> List<Place> {
 
   children
 }
+
+// Returns a node's children as one place.
+pub fn Place.inside(self) -> Place { Place { source: @source, start: @start + 1, end: @end - 1 } }
+
+// Finds the first node below this one that has the given syntax.
+pub fn Place.find_inside(self, node: [Token]) -> Place? {
+  for at in @start + 1..@end {
+    if @source.ends[at] == at + node.size and @source.tokens[at..at + node.size] == node {
+      return @node_at(at)
+    }
+  }
+
+  none
+}
