@@ -27,6 +27,18 @@ pub fn defined_name(code: [Token]) -> Str? {
   if is_definition { label_of(code[1..]).text[..] } else { none }
 }
 
+// Returns `f` if the code begins with a call such as `f(x)` or `a.f(x)`.
+pub fn callee_name(code: [Token]) -> Str? {
+  if label_of(code).kind != "Call" { return none }
+
+  callee = code[1..1 + try first_node_size(code[1..])]
+  match label_of(callee).kind {
+    "Name" => label_of(callee).text[..]
+    "Attribute" => label_of(callee.last_items(3)).text[..]
+    else => none
+  }
+}
+
 // Returns none if there's no node left before the code ends or its parent closes.
 pub fn first_node_size(code: [Token]) -> Size? {
   var depth = 0

@@ -1,0 +1,18 @@
+import ./compare { Edit }
+import ./pattern { Pattern }
+
+// A learned change, with the edits that support it.
+pub type Lesson { pub readonly pattern: Pattern, pub readonly examples: List<Edit> }
+  claim @examples.size >= 2
+  claim every example in @examples {
+    @pattern.reproduces(example.before.code(), example.after.code())
+  }
+
+pub fn Lesson.of(take pattern: Pattern, take examples: List<Edit>) -> Lesson? {
+  if examples.size < 2 { return none }
+  for example in examples {
+    if not pattern.reproduces(example.before.code(), example.after.code()) { return none }
+  }
+
+  Lesson { pattern, examples }
+}
