@@ -1,0 +1,55 @@
+// Finds the untouched places where a pattern applies.
+import ./pattern { Pattern }
+import ./syntax { Place, Source, Token }
+import ./template { Piece }
+import ./untouched { Untouched }
+
+pub data Omission { place: Place, replacement: List<Token> }
+
+// Searches the untouched parts of one file.
+pub fn omissions(pattern: Pattern, parts: [Untouched]) -> List<Omission> {
+  found = parts.flat_map(part => omissions_in(pattern, part))
+  [first, ..] = found else return []
+  done = already_made(pattern, first.place.source)
+  found.filter(omission => not done.has(omission.place.start))
+}
+
+fn omissions_in(pattern: Pattern, part: Untouched) -> List<Omission> {
+  var found = List<Omission>()
+  tokens = part.now.source.tokens[..]
+  for start in part.now.start..part.now.end {
+    rewrite = pattern.apply(tokens[start..part.now.end]) else continue
+    place = Place { source: part.now.source, start, end: start + rewrite.size }
+    if rewrite.replacement != place.code() {
+      found.push(Omission { place, replacement: rewrite.replacement })
+    }
+  }
+
+  found
+}
+
+fn fixed_count(pieces: [Piece]) -> Int { pieces.count(piece => piece is :fixed(_)) }
+
+// A pattern that adds code, such as `f($1)` to `round(f($1))`, can still match its own result. This
+// returns the positions of the code that already reads as the replacement does, apart from what's
+// in its blanks. That's no sign for other patterns: any `f(float(x))` reads as `f($1)`.
+fn already_made(pattern: Pattern, source: Source) -> Set<Int> {
+  var positions = Set<Int>()
+  if fixed_count(pattern.after) <= fixed_count(pattern.before) { return positions }
+
+  for start in 0..source.tokens.size {
+    fit = template.fit(pattern.after, source.tokens[start..]) else continue
+    var at = start
+    for piece in pattern.after {
+      match piece {
+        :fixed(_) => {
+          positions.add(at)
+          at += 1
+        }
+        :blank(number, _) => at += fit.values[number].size
+      }
+    }
+  }
+
+  positions
+}
