@@ -85,7 +85,7 @@ fn Writer.add_loosely(edit self, column: Column, extent: Extent) {
   start = @pieces.size
   blank_count = @numbers.size
   if extent is :one { @add_parent(column) } else { @add_siblings(column) }
-  if @style.is_loose and not @is_replacement and not template.has_word(@pieces[start..]) {
+  if @style.is_loose and not @is_replacement and template.words(@pieces[start..]).is_empty() {
     @pieces.truncate(start)
     @numbers.retain((_, number) => number <= blank_count)
     @add_blank(column, extent)

@@ -8,7 +8,7 @@ fn learned(
 ) -> Text? {
   halves = edits.map(text => text.split_text(" => ").map(half => read(half)))
   found = try pattern_for(halves.map(pair => pair[0][..]), halves.map(pair => pair[1][..]))
-  "{template.unparse(found.before)} => {template.unparse(found.after)}"
+  "{samples.shown(found.before)} => {samples.shown(found.after)}"
 }
 
 test "what differs is a blank, and what's shared stays" {

@@ -107,11 +107,7 @@ fn telling_pattern(examples: [Edit]) -> Pattern? {
 // the place, but `$1 == None` is an idiom that people do change.
 pub fn is_telling(pieces: [Piece]) -> Bool {
   is_comparison = pieces[0] is :fixed(:open(label)) and label.kind == "Compare"
-  pieces.any(piece => {
-    piece is :fixed(token)
-      and syntax.word_of(token) is some(word)
-      and (is_comparison or not is_common_literal(word))
-  })
+  template.words(pieces).any(word => is_comparison or not is_common_literal(word))
 }
 
 fn is_common_literal(word: Str) -> Bool {

@@ -10,8 +10,8 @@ fn lessons(edits: [Str]) -> List<Text> {
     )
   ).lessons
     .map(found => {
-      before = template.unparse(found.pattern.before)
-      "{found.examples.size}: {before} => {template.unparse(found.pattern.after)}"
+      before = samples.shown(found.pattern.before)
+      "{found.examples.size}: {before} => {samples.shown(found.pattern.after)}"
     })
 }
 

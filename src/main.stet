@@ -1,12 +1,35 @@
 // unfinished OLD NEW
+//
+// Exits with 0 if nothing seems to have been missed, 1 if something does, and 2 for trouble.
 import cli
+import io
+import system
+import ./report
+import ./review
 
 // Learns the pattern behind similar edits to Python code, and finds the places that were missed.
-data Options { before: cli.File, after: cli.File }
+data Options {
+  before: cli.File,  // the folder as it was before the edits
+  after: cli.File,   // the folder as it is now
+}
 
 Options is cli.Cli { before as "OLD", after as "NEW" }
 
+fn complain(message: Str) -> u8 { io.report(2, "unfinished: {system.unquoted_line(message)}") }
+
+fn run(options: Options) -> u8 {
+  (old_folder, new_folder) = (options.before.path(), options.after.path())
+  if io.is_within(old_folder, new_folder) or io.is_within(new_folder, old_folder) {
+    return complain("OLD and NEW have to be separate folders, with neither inside the other")
+  }
+
+  found = review.review(old_folder, new_folder)
+  for file in found.skipped { _ = complain("skipped {file.message}") }
+  io.write_stdout(report.report(found))
+  found.exit_code()
+}
+
 fn main() -> u8 {
-  _ = cli.read<Options>("unfinished") catch e { return cli.report(e) }
-  0
+  options = cli.read<Options>("unfinished") catch e { return cli.report(e) }
+  run(options) catch e { complain(e.unquoted()) }
 }

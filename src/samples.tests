@@ -33,3 +33,5 @@ pub fn compared(before: Str, after: Str) -> Comparison {
   comparison.add_file(file(before), file(after))
   comparison
 }
+
+pub fn shown(pieces: [Piece]) -> Text { syntax.unparse(template.with_placeholders(pieces)) }

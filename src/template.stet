@@ -18,8 +18,9 @@ pub fn has_blank(template: [Piece], number: Int) -> Bool {
   template.any(piece => piece is :blank(other, _) and other == number)
 }
 
-pub fn has_word(template: [Piece]) -> Bool {
-  template.any(piece => piece is :fixed(token) and syntax.word_of(token) is not none)
+// Returns the names and literals that the template spells out.
+pub fn words(template: [Piece]) -> List<Str> {
+  template.filter_map(piece => if piece is :fixed(token) { syntax.word_of(token) } else { none })
 }
 
 // Returns how many of the code's first tokens a blank takes.
@@ -75,13 +76,13 @@ pub fn fill(template: [Piece], values: Values) -> List<Token> {
   code
 }
 
-// Writes a template as Python, with `$1` for a node and `$1...` for a run.
-pub fn unparse(template: [Piece]) -> Text {
-  syntax.unparse(template.flat_map(piece => match piece {
+// Returns code that's printed with `$1` for a node and `$1...` for a run.
+pub fn with_placeholders(template: [Piece]) -> List<Token> {
+  template.flat_map(piece => match piece {
     :fixed(token) => [token]
     :blank(number, :one) => placeholder("${number}")
     :blank(number, :run(_)) => placeholder("${number}...")
-  }))
+  })
 }
 
 // Returns a node that's printed as this text, wherever it stands.

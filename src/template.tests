@@ -19,6 +19,6 @@ test "a run takes what the rest of its list doesn't need" {
 
 test "blanks are printed wherever they stand" {
   text = each("f(_1, k=_2)", "lambda: _1[_2:]", `f'{_1:{_2}}'`, `{_1: _2}`)
-  expect unparse(template_of(text)) == text.replace("_", "$")
-  expect unparse(with_run("f(a, _1)", 0)) == "f(a, $1...)"
+  expect samples.shown(template_of(text)) == text.replace("_", "$")
+  expect samples.shown(with_run("f(a, _1)", 0)) == "f(a, $1...)"
 }

@@ -1,0 +1,29 @@
+// Reads the Python files in the two folders.
+import io
+import ./python { NotPython }
+import ./syntax { Place }
+
+// A file that had to be left out, and why.
+pub data Skipped { message: Text }
+
+// Returns the names of the Python files below a folder. Links aren't followed, since an edit that
+// was seen under two names would count as two examples.
+pub fn python_files(folder: Path) -> Set<Text> {
+  Set.of(
+    io
+      .walk(folder, below => not "/{below}".contains("/."))
+      .filter(entry => entry.stat.kind is :file and entry.name.ends_with(".py"))
+      .map(entry => entry.name)
+  )
+}
+
+pub fn read(folder: Path, name: Str) -> List<u8> {
+  path = folder.inside(name) else panic("a listed name is inside its folder")
+  io.read(path) catch e { fail Skipped { message: "{e.unquoted()}" } }
+}
+
+pub fn parse(folder: Path, name: Str, contents: [u8]) -> Place {
+  syntax.parse(name, contents) catch NotPython(e) {
+    fail Skipped { message: "{folder}/{name}: {e.message}" }
+  }
+}

@@ -1,0 +1,91 @@
+// These run the real main, and the real Python, on a simulated disk.
+import server/scenarios { CommandResult, run_command }
+
+fn run_on(files: [(Str, Str)], arguments: Str = "old new") -> CommandResult {
+  var outcome = CommandResult {}
+  scenarios.run(
+    main,
+    autostart: false,
+    files: files.map(((name, text)) => (name, text.bytes)),
+    () => { outcome = run_command(arguments) },
+  )
+
+  outcome
+}
+
+test "the report has the change, its edits and what was missed" with scenarios {
+  untouched = "def refund(order):\n    return -convert(order.total, 'GBP')\n"
+  outcome = run_on([
+    ("old/vat.py", "net = convert(price, 'EUR')\nprint(convert(a + b, code))\n"),
+    ("new/vat.py", "net = convert(price, to='EUR')\n\nprint(convert(a + b, to=code))\n"),
+    ("old/shop/refunds.py", untouched),
+    ("new/shop/refunds.py", untouched),
+  ])
+  expect outcome == CommandResult {
+    exit_code: 1,
+    stdout: """
+      Change 1
+        - convert($1, $2)
+        + convert($1, to=$2)
+
+        2 supporting edits
+          vat.py:1
+            - convert(price, 'EUR')
+            + convert(price, to='EUR')
+          vat.py:3
+            - convert(a + b, code)
+            + convert(a + b, to=code)
+
+        1 likely omission
+          shop/refunds.py:2
+            - convert(order.total, 'GBP')
+            + convert(order.total, to='GBP')
+
+      1 change learned, 1 likely omission.
+
+      """,
+  }
+}
+
+test "a finished edit exits with 0, and hidden folders and other files aren't read" with scenarios {
+  outcome = run_on([
+    ("old/a.py", "f(a)\nf(b)"),
+    ("new/a.py", "f(a, day)\nf(b, day)"),
+    ("old/lib/.venv/b.py", "f(c)"),
+    ("new/lib/.venv/b.py", "f(c)"),
+    ("new/notes.txt", "("),
+  ])
+  expect outcome.exit_code == 0
+    and outcome.stdout.ends_with("1 change learned, 0 likely omissions.\n")
+}
+
+test "one edit is only counted" with scenarios {
+  expect run_on([("old/a.py", "f(a)\nf(b)"), ("new/a.py", "f(a, day)\nf(b)")]) == CommandResult {
+    stdout: "0 changes learned, 0 likely omissions.\nNo pattern was found for 1 difference.\n",
+  }
+}
+
+test "a file that isn't Python is reported, and the rest are still reviewed" with scenarios {
+  (before, after, folder) = each(("(", "f(c)", "old"), ("f(c)", "(", "new"), ("(", "(", "new"))
+  outcome = run_on([
+    ("old/a.py", "f(a)\nf(b)\nf(c)"),
+    ("new/a.py", "f(a, day)\nf(b, day)\nf(c)"),
+    ("old/b.py", before),
+    ("new/b.py", after),
+  ])
+  expect outcome.exit_code == 2
+  expect outcome.stderr == "unfinished: skipped {folder}/b.py: line 1: '(' was never closed\n"
+  expect outcome.stdout.ends_with(
+    "1 likely omission.\nThis is incomplete: 1 file had to be skipped.\n"
+  )
+}
+
+test "the folders have to exist, and be apart" with scenarios {
+  files = [("old/a.py", ""), ("old/copy/a.py", "")]
+  expect run_on(files)
+    == CommandResult { exit_code: 2, stderr: "unfinished: new: no such file or folder\n" }
+  expect run_on(files, each("old old", "old old/copy", "old/copy old")) == CommandResult {
+    exit_code: 2,
+    stderr: "unfinished: OLD and NEW have to be separate folders, with neither inside the other\n",
+  }
+}

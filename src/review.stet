@@ -1,0 +1,75 @@
+// The whole job: compare the folders, learn from the edits and search what's untouched.
+import ./compare { Comparison }
+import ./folders { Skipped }
+import ./learn
+import ./lesson { Lesson }
+import ./search { Omission }
+import ./syntax
+import ./template
+import ./untouched { Untouched }
+
+pub data Change { lesson: Lesson, omissions: List<Omission> = [] }
+
+pub data Review { changes: List<Change>, unexplained: Int, skipped: List<Skipped> }
+
+pub fn review(old_folder: Path, new_folder: Path) -> Review {
+  old_names = folders.python_files(old_folder)
+  new_names = folders.python_files(new_folder)
+  var comparison = Comparison {}, skipped = List<Skipped>(), unchanged = Map<Text, List<u8>>()
+  for name in old_names.union(new_names).keys().sorted() {
+    {
+      before = if old_names.has(name) { folders.read(old_folder, name) } else { [] }
+      after = if new_names.has(name) { folders.read(new_folder, name) } else { [] }
+      if before == after {
+        unchanged[name] = after
+      } else {
+        comparison.add_file(
+          folders.parse(old_folder, name, before),
+          folders.parse(new_folder, name, after),
+        )
+      }
+    } catch e {
+      skipped.push(e)
+    }
+  }
+
+  learned = learn.learn(comparison)
+  var changes = learned.lessons.map(lesson => Change { lesson })
+  for _, parts in comparison.untouched.group_by(part => part.now.source.name) {
+    search_file(edit changes, parts)
+  }
+
+  // These are most of the files, so each is parsed only now, and dropped once it's searched.
+  for name, contents in unchanged {
+    whole = folders.parse(new_folder, name, contents) catch e {
+      skipped.push(e)
+      continue
+    }
+
+    search_file(edit changes, [Untouched.of(whole, whole) else panic("a file equals itself")])
+  }
+
+  for edit change in changes {
+    change.omissions.sort_by(omission => (omission.place.source.name[..], omission.place.start))
+  }
+
+  Review { changes, unexplained: learned.unexplained, skipped }
+}
+
+fn search_file(edit changes: [Change], parts: [Untouched]) {
+  words = syntax.words(parts[0].now.source.tokens)
+  for edit change in changes {
+    if template.words(change.lesson.pattern.before).all(word => words.has(word)) {
+      change.omissions.append(search.omissions(change.lesson.pattern, parts))
+    }
+  }
+}
+
+// The exit code, which follows diff's.
+pub fn Review.exit_code(self) -> u8 {
+  claim (result == 0)
+    == (@skipped.is_empty() and @changes.all(change => change.omissions.is_empty()))
+
+  if not @skipped.is_empty() { return 2 }
+  if @changes.any(change => not change.omissions.is_empty()) { 1 } else { 0 }
+}
