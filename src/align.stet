@@ -4,6 +4,14 @@ import ./syntax { Place }
 
 pub type Step = same(Place, Place) | changed(Place, Place) | removed(Place) | added(Place)
 
+pub fn Step.old_size(self) -> Int {
+  if self is :same(was, _) | :changed(was, _) | :removed(was) { was.code().size } else { 0 }
+}
+
+pub fn Step.new_size(self) -> Int {
+  if self is :same(_, now) | :changed(_, now) | :added(now) { now.code().size } else { 0 }
+}
+
 // How many changed items are looked through for a better partner. This keeps the time linear.
 const lookahead = 32
 

@@ -29,6 +29,10 @@ table Finding.plus(self, other: Finding) -> Finding {
 
 pub fn Comparison.add_file(edit self, before: Place, after: Place) { _ = @add_pair(before, after) }
 
+pub fn Comparison.additions(self) -> List<Place> {
+  @differences.filter_map(difference => if difference is :added(node) { node } else { none })
+}
+
 fn Comparison.keep(edit self, was: Place, now: Place) {
   @untouched.push(Untouched.of(was, now) else panic("only equal code is kept"))
 }
@@ -41,7 +45,7 @@ fn Comparison.add_pair(edit self, before: Place, after: Place) -> Finding {
 
   if before.role() is :block {
     // A change to a statement isn't an edit of the function or the loop around it.
-    _ = @add_steps(align.align(before.children(), after.children()))
+    @add_block(before, after)
     return :nothing
   }
 
@@ -97,20 +101,84 @@ fn Comparison.keep_if_wrapped(edit self, before: Place, after: Place) -> Bool {
 
 fn Comparison.add_steps(edit self, steps: [Step]) -> Finding {
   var finding: Finding = :nothing
-  for step in steps {
-    match step {
-      :same(was, now) => @keep(was, now)
-      :changed(was, now) => finding = finding.plus(@add_pair(was, now))
-      :removed(was) => {
-        @differences.push(:removed(was))
-        finding = :more
-      }
-      :added(now) => {
-        @differences.push(:added(now))
-        finding = :more
-      }
+  for step in steps { finding = finding.plus(@add_step(step)) }
+  finding
+}
+
+fn Comparison.add_step(edit self, step: Step) -> Finding {
+  match step {
+    :same(was, now) | :changed(was, now) => return @add_pair(was, now)
+    :removed(was) => @differences.push(:removed(was))
+    :added(now) => @differences.push(:added(now))
+  }
+
+  :more
+}
+
+// A hunk is a run of statements that were put in, taken out or edited, and may be one edit.
+type Stretch = unchanged | hunk | apart
+
+fn stretch_of(step: Step) -> Stretch {
+  match step {
+    :same(_, _) => :unchanged
+    :changed(was, now) => if was.has_block() and now.has_block() { :apart } else { :hunk }
+    // An import or a definition comes and goes with its uses, whatever it happens to be next to.
+    :removed(node) | :added(node) => {
+      is_import = node.label().kind is "Import" | "ImportFrom"
+      if is_import or syntax.defined_name(node.code()) is not none { :apart } else { :hunk }
+    }
+  }
+}
+
+fn Comparison.add_block(edit self, before: Place, after: Place) {
+  steps = align.align(before.children(), after.children())
+  var was = before.inside().emptied(), now = after.inside().emptied(), at = 0
+  for stretch in steps.chunks_by(step => stretch_of(step)) {
+    was = Place { ..was, start: was.end, end: was.end + stretch.sum(step => step.old_size()) }
+    now = Place { ..now, start: now.end, end: now.end + stretch.sum(step => step.new_size()) }
+    match stretch_of(stretch[0]) {
+      :unchanged => @keep(was, now)
+      :apart => _ = @add_steps(stretch)
+      :hunk => @add_hunk(was, now, stretch, steps.get(at - 1), steps.get(at + stretch.size))
+    }
+
+    at += stretch.size
+  }
+}
+
+fn Comparison.add_hunk(
+  edit self,
+  before: Place,
+  after: Place,
+  steps: [Step],
+  previous: read Step?,
+  next: read Step?,
+) {
+  first = @differences.size
+  _ = @add_steps(steps)
+  if steps.all(step => step is :changed(_, _)) { return }
+
+  whole = Edit { before, after, first, end: @differences.size, is_tight: true }
+  if not before.code().is_empty() { @edits.push(whole) }
+
+  // Statements that were removed together may each be an example by themselves.
+  if after.code().is_empty() and steps.size > 1 {
+    for at, step in steps {
+      :removed(was) = step else panic("a hunk with no new code has only removals")
+      @edits.push(Edit { ..whole, before: was, first: first + at, end: first + at + 1 })
     }
   }
 
-  finding
+  // New statements are an edit of the one before them or the one after. If those two are the same,
+  // one insertion mustn't count as two examples.
+  if before.code().is_empty() {
+    if previous is some(:same(was, now)) {
+      @edits.push(Edit { ..whole, before: was, after: Place { ..after, start: now.start } })
+      if next is some(:same(following, _)) and following.code() == was.code() { return }
+    }
+
+    if next is some(:same(was, now)) {
+      @edits.push(Edit { ..whole, before: was, after: Place { ..after, end: now.end } })
+    }
+  }
 }

@@ -52,11 +52,12 @@ fn best_first(lessons: [Lesson]) -> List<Lesson> {
 }
 
 fn lessons_in(edits: [Edit], by_callee: Bool) -> List<Lesson> {
-  var kinds = Map<(Token, Text?), List<Group>>()
+  var kinds = Map<(Token, Int, Text?), List<Group>>()
   for example in edits {
     code = example.before.code()
     callee: Text? = if by_callee { syntax.callee_name(code) } else { none }
-    add_to_a_group(edit kinds.get_or_insert((code[0], callee), []), example)
+    kind = (code[0], syntax.siblings(code).size, callee)
+    add_to_a_group(edit kinds.get_or_insert(kind, []), example)
   }
 
   var lessons = List<Lesson>()

@@ -52,6 +52,8 @@ fn location(place: Place) -> Text {
 
 // Writes code with a mark before each of its lines.
 fn marked(mark: Str, code: [Token]) -> Text {
+  if code.is_empty() { return "{mark}(nothing)\n" }
+
   text = syntax.unparse(code) catch e { "(this can't be shown: {e.message})" }
   text.lines().filter(line => not line.is_empty()).map(line => "{mark}{line}\n").join("")
 }

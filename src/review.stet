@@ -4,7 +4,7 @@ import ./folders { Skipped }
 import ./learn
 import ./lesson { Lesson }
 import ./search { Omission }
-import ./syntax
+import ./syntax { Place }
 import ./template
 import ./untouched { Untouched }
 
@@ -35,8 +35,9 @@ pub fn review(old_folder: Path, new_folder: Path) -> Review {
 
   learned = learn.learn(comparison)
   var changes = learned.lessons.map(lesson => Change { lesson })
-  for _, parts in comparison.untouched.group_by(part => part.now.source.name) {
-    search_file(edit changes, parts)
+  additions = comparison.additions().group_by(node => node.source.name)
+  for name, parts in comparison.untouched.group_by(part => part.now.source.name) {
+    search_file(edit changes, parts, additions.get(name) else [])
   }
 
   // These are most of the files, so each is parsed only now, and dropped once it's searched.
@@ -46,7 +47,7 @@ pub fn review(old_folder: Path, new_folder: Path) -> Review {
       continue
     }
 
-    search_file(edit changes, [Untouched.of(whole, whole) else panic("a file equals itself")])
+    search_file(edit changes, [Untouched.of(whole, whole) else panic("a file equals itself")], [])
   }
 
   for edit change in changes {
@@ -56,11 +57,11 @@ pub fn review(old_folder: Path, new_folder: Path) -> Review {
   Review { changes, unexplained: learned.unexplained, skipped }
 }
 
-fn search_file(edit changes: [Change], parts: [Untouched]) {
+fn search_file(edit changes: [Change], parts: [Untouched], additions: [Place]) {
   words = syntax.words(parts[0].now.source.tokens)
   for edit change in changes {
     if template.words(change.lesson.pattern.before).all(word => words.has(word)) {
-      change.omissions.append(search.omissions(change.lesson.pattern, parts))
+      change.omissions.append(search.omissions(change.lesson.pattern, parts, additions))
     }
   }
 }

@@ -6,12 +6,24 @@ import ./untouched { Untouched }
 
 pub data Omission { place: Place, replacement: List<Token> }
 
-// Searches the untouched parts of one file.
-pub fn omissions(pattern: Pattern, parts: [Untouched]) -> List<Omission> {
+// Searches the untouched parts of one file. `additions` are the nodes that are new in it.
+pub fn omissions(pattern: Pattern, parts: [Untouched], additions: [Place]) -> List<Omission> {
   found = parts.flat_map(part => omissions_in(pattern, part))
   [first, ..] = found else return []
   done = already_made(pattern, first.place.source)
-  found.filter(omission => not done.has(omission.place.start))
+  found.filter(omission => {
+    not done.has(omission.place.start) and not got_insertion(pattern, omission.place, additions)
+  })
+}
+
+// If a pattern inserts statements beside a place, and the person has put others just there, then
+// they've changed that place in their own way.
+fn got_insertion(pattern: Pattern, place: Place, additions: [Place]) -> Bool {
+  size = pattern.before.size
+  (pattern.after.first_items(size) == pattern.before
+      and additions.any(node => node.start == place.end))
+    or (pattern.after.last_items(size) == pattern.before
+      and additions.any(node => node.end == place.start))
 }
 
 fn omissions_in(pattern: Pattern, part: Untouched) -> List<Omission> {

@@ -3,7 +3,8 @@ import ./syntax
 
 fn suggested(from: Str, to: Str, before: Str, after: Str) -> List<Text> {
   pattern = Pattern.of(template_of(from), template_of(to)) else panic("it's valid")
-  omissions(pattern, compared(before, after).untouched).map(omission => {
+  comparison = compared(before, after)
+  omissions(pattern, comparison.untouched, comparison.additions()).map(omission => {
     "{omission.place.line()}: {syntax.unparse(omission.replacement)}"
   })
 }

@@ -27,8 +27,9 @@ pub fn defined_name(code: [Token]) -> Str? {
   if is_definition { label_of(code[1..]).text[..] } else { none }
 }
 
-// Returns `f` if the code begins with a call such as `f(x)` or `a.f(x)`.
+// Returns `f` if the code begins with a call such as `f(x)` or `a.f(x)`, even as a statement.
 pub fn callee_name(code: [Token]) -> Str? {
+  if label_of(code).kind == "Expr" { return callee_name(code[1..]) }
   if label_of(code).kind != "Call" { return none }
 
   callee = code[1..1 + try first_node_size(code[1..])]
@@ -131,6 +132,13 @@ pub fn Place.children(self) -> List<Place> {
 
 // Returns a node's children as one place.
 pub fn Place.inside(self) -> Place { Place { source: @source, start: @start + 1, end: @end - 1 } }
+
+// Returns the empty place at this one's start.
+pub fn Place.emptied(self) -> Place { Place { ..self, end: @start } }
+
+pub fn Place.has_block(self) -> Bool {
+  @code().any(token => token is :open(label) and label.role is :block)
+}
 
 // Finds the first node below this one that has the given syntax.
 pub fn Place.find_inside(self, node: [Token]) -> Place? {

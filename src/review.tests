@@ -1,0 +1,65 @@
+import system { FakeDisk }
+
+with Fs, Disk, FileInfo, FileControl = FakeDisk.new()
+
+// Reviews files that are each given by their old and new text, and named 0.py, 1.py and so on.
+fn review_of(files: [(Str, Str)]) -> Review {
+  for at, (before, after) in files {
+    Fs.files["old/{at}.py"] = copy before.bytes
+    Fs.files["new/{at}.py"] = copy after.bytes
+  }
+
+  review("old", "new")
+}
+
+fn suggested(files: [(Str, Str)]) -> List<Text> {
+  review_of(files).changes.flat_map(change => change.omissions.map(omission => {
+    "{omission.place.source.name}:{omission.place.line()} {syntax.unparse(omission.replacement)}"
+  }))
+}
+
+fn unchanged(text: Str) -> (Str, Str) { (text, text) }
+
+test "an inserted statement is suggested after the same kind of statement" {
+  expect suggested([
+    ("db.run(a)\nx = 1", "db.run(a)\ndb.commit()\nx = 1"),
+    ("db.run(b)", "db.run(b)\ndb.commit()"),
+    unchanged("db.run(c)\ndb.commit()\ndb.run(d)"),
+    ("db.run(e)", "db.run(e)\nfinish(db)"),
+  ]) == ["2.py:3 db.run(d)\ndb.commit()"]
+}
+
+test "or before it" {
+  expect suggested([
+    ("pay(a)", "check(a)\npay(a)"),
+    ("pay(b)", "check(b)\npay(b)"),
+    unchanged("check(c)\npay(c)\ncheck(c)\npay(d)"),
+  ]) == ["2.py:4 check(d)\npay(d)"]
+}
+
+test "one insertion between two equal statements is one example" {
+  expect review_of([("f()\nf()", "f()\nf()\nf()")]).changes.is_empty()
+}
+
+test "a statement is removed" {
+  expect suggested([("x = 1\nprint(a)\nprint(b)", "x = 1"), unchanged("y = 2\nprint(c)")])
+    == ["1.py:2 "]
+}
+
+test "one statement becomes two, and two become one" {
+  (short, long) = ("x = f(A)", "rate = fetch()\nx = f(A, rate)")
+  (from, to) = each((short, long), (long, short))
+  expect suggested([
+    (from.replace("A", "a"), to.replace("A", "a")),
+    (from.replace("A", "b"), to.replace("A", "b")),
+    ("{from}\ny = 1", "{from}\ny = 2"),
+  ]) == ["2.py:1 {to}"]
+}
+
+test "the import that came with a change isn't suggested for every file" {
+  expect suggested([
+    ("import os\nf(a)", "import os\nimport fx\nf(a, fx.day)"),
+    ("import os\nf(b)", "import os\nimport fx\nf(b, fx.day)"),
+    unchanged("import os\nf(c)"),
+  ]) == ["2.py:2 f(c, fx.day)"]
+}
