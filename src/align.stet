@@ -62,8 +62,13 @@ fn outline_of(node: Place) -> Outline {
 
 // Returns 0 for nodes that are unrelated, and more for those that are more alike.
 fn Outline.likeness(self, other: Outline) -> Int {
+  is_namesake = @kind == other.kind and @name is not none and @name == other.name
+  if is_namesake { 101 } else { @shared_percent(other) }
+}
+
+// Returns the share of their words that two nodes have in common, or 0 if it's only a few.
+fn Outline.shared_percent(self, other: Outline) -> Int {
   if @kind != other.kind { return 0 }
-  if @name is not none and @name == other.name { return 101 }
 
   common = @words.count(word => other.words.has(word))
   percent = 100 * (2 * common + 1) / (@words.size + other.words.size + 1)
@@ -106,4 +111,12 @@ fn best_likeness(outline: Outline, others: [Outline]) -> Int {
   var best = 0
   for other in others.first_items(lookahead) { best = max(best, outline.likeness(other)) }
   best
+}
+
+// Returns the position of the candidate that's most like the node, if any is like it.
+pub fn closest(node: Place, candidates: [Place]) -> Int? {
+  outline = outline_of(node)
+  percents = candidates.map(candidate => outline.shared_percent(outline_of(candidate)))
+  at = try percents.find_max_by(percent => percent)
+  if percents[at] > 0 { at } else { none }
 }

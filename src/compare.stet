@@ -1,10 +1,13 @@
 // Compares the old and new versions of files, to find the edits and the code that's untouched.
+part moves
+
 import ./align { Step }
-import ./syntax { Place }
+import ./syntax { Place, Token }
 import ./untouched { Untouched }
 
-// The smallest thing that can change: one node that's put in, taken out or altered.
-pub type Difference = added(Place) | removed(Place) | altered
+// The smallest thing that can change: one node that's put in, taken out or altered. An addition
+// and a removal that turn out to be the same statement both become `moved`.
+pub type Difference = added(Place) | removed(Place) | altered | moved
 
 // Code that changed, and holds the differences from `first` up to `end`. Edits nest, since it's not
 // yet known whether a change is about a name, the call that it's in or the whole statement. An edit
@@ -69,7 +72,17 @@ fn Comparison.add_pair(edit self, before: Place, after: Place) -> Finding {
 // Compares what's inside two nodes that differ.
 fn Comparison.add_contents(edit self, before: Place, after: Place) -> Finding {
   // `f(x)` to `g(f(x))` isn't a change of f to g and x to f(x), though it has that shape.
-  if @keep_if_wrapped(before, after) or before.label().kind != after.label().kind {
+  if @keep_if_wrapped(before, after) {
+    @differences.push(:altered)
+    return :more
+  }
+
+  if before.label().kind != after.label().kind {
+    // Statements may have been moved into or out of one that has a block.
+    if before.has_block() or after.has_block() {
+      return @add_steps([:removed(before), :added(after)])
+    }
+
     @differences.push(:altered)
     return :more
   }

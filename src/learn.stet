@@ -6,11 +6,12 @@ import ./pattern { Pattern }
 import ./syntax { Token }
 import ./template { Piece }
 
-// `unexplained` counts the differences that are in no lesson's examples.
+// `unexplained` counts the differences that aren't moves, and are in no lesson's examples.
 pub data Learned { lessons: List<Lesson>, unexplained: Int }
 
 pub fn learn(comparison: Comparison) -> Learned {
-  var lessons = List<Lesson>(), is_explained = List.filled(comparison.differences.size, false)
+  var lessons = List<Lesson>()
+  var is_explained = comparison.differences.map(difference => difference is :moved)
 
   // Tight edits go first, each function's calls apart, so that one odd edit can't make a good
   // pattern vague. What's left may still share a pattern that's wider, as when a new argument

@@ -33,6 +33,7 @@ pub fn review(old_folder: Path, new_folder: Path) -> Review {
     }
   }
 
+  comparison.follow_moves()
   learned = learn.learn(comparison)
   var changes = learned.lessons.map(lesson => Change { lesson })
   additions = comparison.additions().group_by(node => node.source.name)

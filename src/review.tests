@@ -63,3 +63,34 @@ test "the import that came with a change isn't suggested for every file" {
     unchanged("import os\nf(c)"),
   ]) == ["2.py:2 f(c, fx.day)"]
 }
+
+const two_edits: (Str, Str) = ("f(a)\nf(b)", "f(a, day)\nf(b, day)")
+
+test "code that was only indented is still searched" {
+  expect suggested([two_edits, ("x = f(c)\ny = 1", "if ready:\n  x = f(c)\n  y = 1")])
+    == ["1.py:2 f(c, day)"]
+  expect suggested([two_edits, ("if a:\n  x = f(c)", "while b:\n  x = f(c)")])
+    == ["1.py:2 f(c, day)"]
+}
+
+test "a function that moved to another file has its edits and its omissions" {
+  found = suggested([
+    ("def total():\n  x = f(a)\n  y = f(b)\n  z = f(c)", ""),
+    ("", "def total():\n  x = f(a, day)\n  y = f(b, day)\n  z = f(c)"),
+  ])
+  expect found == ["1.py:4 f(c, day)"]
+}
+
+test "moving statements doesn't teach removing them" {
+  found = review_of([("log(a)\nx = 1\nlog(b)\nlog(c)", "x = 1\nlog(c)"), ("", "log(a)\nlog(b)")])
+  expect found.changes.is_empty() and found.unexplained == 0
+}
+
+test "a statement that was wrapped in another way isn't suggested" {
+  expect suggested([
+    ("save(a)", "with lock:\n  save(a)"),
+    ("save(b)", "with lock:\n  save(b)"),
+    ("save(c)\nx = 1", "with other:\n  save(c)\n  x = 1"),
+    unchanged("with lock:\n  save(d)\nsave(e)"),
+  ]) == ["3.py:3 with lock:\n    save(e)"]
+}
