@@ -92,6 +92,12 @@ fn Writer.add_loosely(edit self, column: Column, extent: Extent) {
   }
 }
 
+pub fn template_for(examples: Column) -> List<Piece> {
+  var writer = Writer { style: :loose_from_front }
+  writer.add_siblings(examples)
+  writer.pieces
+}
+
 // Returns a pattern that turns each of `befores` into the same item of `afters`, if it finds one.
 pub fn pattern_for(befores: Column, afters: Column) -> Pattern? {
   require befores.size == afters.size and befores.size > 0

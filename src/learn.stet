@@ -4,7 +4,7 @@ import ./generalize
 import ./lesson { Lesson }
 import ./pattern { Pattern }
 import ./syntax { Token }
-import ./template { Piece }
+import ./template
 
 // `unexplained` counts the differences that aren't moves, and are in no lesson's examples.
 pub data Learned { lessons: List<Lesson>, unexplained: Int }
@@ -102,18 +102,7 @@ fn telling_pattern(examples: [Edit]) -> Pattern? {
   befores = examples.map(example => example.before.code())
   afters = examples.map(example => example.after.code())
   pattern = try generalize.pattern_for(befores, afters)
-  if is_telling(pattern.before) { pattern } else { none }
-}
-
-// Says whether a template picks out particular code. `$1($2)` and `$1 = 0` would match all over
-// the place, but `$1 == None` is an idiom that people do change.
-pub fn is_telling(pieces: [Piece]) -> Bool {
-  is_comparison = pieces[0] is :fixed(:open(label)) and label.kind == "Compare"
-  template.words(pieces).any(word => is_comparison or not is_common_literal(word))
-}
-
-fn is_common_literal(word: Str) -> Bool {
-  word is "None" | "True" | "False" | "''" | "..." or (word.size == 1 and word[0].is_digit())
+  if template.is_telling(pattern.before) { pattern } else { none }
 }
 
 // An edit's words, for ruling out most pairs of edits without comparing their trees.

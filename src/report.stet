@@ -28,6 +28,9 @@ fn describe(change: Change, number: Int) -> Text {
   var text = "Change {number}\n"
   text.add(marked("  - ", template.with_placeholders(pattern.before)))
   text.add(marked("  + ", template.with_placeholders(pattern.after)))
+  for frame in change.context.frames {
+    text.add("  within\n{marked("    ", template.with_placeholders(frame))}")
+  }
 
   text.add("\n  {count(change.lesson.examples.size, "supporting edit")}\n")
   for example in change.lesson.examples {

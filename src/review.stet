@@ -1,5 +1,6 @@
 // The whole job: compare the folders, learn from the edits and search what's untouched.
 import ./compare { Comparison }
+import ./context { Context }
 import ./folders { Skipped }
 import ./learn
 import ./lesson { Lesson }
@@ -8,7 +9,7 @@ import ./syntax { Place }
 import ./template
 import ./untouched { Untouched }
 
-pub data Change { lesson: Lesson, omissions: List<Omission> = [] }
+pub data Change { lesson: Lesson, context: Context, omissions: List<Omission> = [] }
 
 pub data Review { changes: List<Change>, unexplained: Int, skipped: List<Skipped> }
 
@@ -35,7 +36,8 @@ pub fn review(old_folder: Path, new_folder: Path) -> Review {
 
   comparison.follow_moves()
   learned = learn.learn(comparison)
-  var changes = learned.lessons.map(lesson => Change { lesson })
+  var changes =
+    learned.lessons.map(lesson => Change { lesson, context: context.shared_by(lesson.examples) })
   additions = comparison.additions().group_by(node => node.source.name)
   for name, parts in comparison.untouched.group_by(part => part.now.source.name) {
     search_file(edit changes, parts, additions.get(name) else [])
@@ -62,7 +64,9 @@ fn search_file(edit changes: [Change], parts: [Untouched], additions: [Place]) {
   words = syntax.words(parts[0].now.source.tokens)
   for edit change in changes {
     if template.words(change.lesson.pattern.before).all(word => words.has(word)) {
-      change.omissions.append(search.omissions(change.lesson.pattern, parts, additions))
+      for omission in search.omissions(change.lesson.pattern, parts, additions) {
+        if change.context.surrounds(omission.place) { change.omissions.push(omission) }
+      }
     }
   }
 }

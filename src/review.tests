@@ -94,3 +94,10 @@ test "a statement that was wrapped in another way isn't suggested" {
     unchanged("with lock:\n  save(d)\nsave(e)"),
   ]) == ["3.py:3 with lock:\n    save(e)"]
 }
+
+test "only a place in the examples' surroundings is suggested" {
+  expect suggested([
+    ("x = tax(f(a))\nprint(tax(f(b)))", "x = tax(f(a, day))\nprint(tax(f(b, day)))"),
+    unchanged("fee(f(c))\ny = 2 * tax(f(d))"),
+  ]) == ["1.py:2 f(d, day)"]
+}

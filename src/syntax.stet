@@ -79,12 +79,14 @@ pub fn unparse(code: [Token]) -> Text {
   Python.unparse(flat)
 }
 
-// A parsed file. For the node that opens at a position, `ends` has the position after its close.
+// A parsed file. For the node that opens at a position, `ends` has the position after its close,
+// and `parents` has the position where its parent opens.
 pub type Source {
   pub readonly name: Text,
   pub readonly tokens: List<Token>,
   lines: List<u32>,
   ends: List<u32>,
+  parents: List<u32>,
 }
 
 // Sibling nodes in a file. There's usually just one.
@@ -96,7 +98,9 @@ pub fn parse(name: Str, contents: [u8]) -> Place {
   labels = parsed.tree.labels.map(label => Frozen.of(label))
   size = parsed.tree.codes.size
   var tokens = List<Token>(), ends = List.filled(size, u32(0)), unclosed = List<Int>()
+  var parents = List<u32>()
   for at, code in parsed.tree.codes {
+    parents.push(u32(unclosed.last() else 0))
     if code >= 0 {
       tokens.push(:open(labels[code]))
       unclosed.push(at)
@@ -106,7 +110,7 @@ pub fn parse(name: Str, contents: [u8]) -> Place {
     }
   }
 
-  source = Source { name, tokens, lines: parsed.lines, ends }
+  source = Source { name, tokens, lines: parsed.lines, ends, parents }
   Place { source: Frozen.of(source), start: 0, end: size }
 }
 
@@ -118,6 +122,11 @@ pub fn Place.line(self) -> Int { @source.lines[@start] }
 // Returns the node that opens at a position in the same file.
 pub fn Place.node_at(self, start: Int) -> Place {
   Place { source: @source, start, end: @source.ends[start] }
+}
+
+// Returns none for the whole file. An empty place's parent is the list that it's in.
+pub fn Place.parent(self) -> Place? {
+  if @start == 0 { none } else { @node_at(@source.parents[@start]) }
 }
 
 pub fn Place.children(self) -> List<Place> {

@@ -23,6 +23,17 @@ pub fn words(template: [Piece]) -> List<Str> {
   template.filter_map(piece => if piece is :fixed(token) { syntax.word_of(token) } else { none })
 }
 
+// Says whether a template picks out particular code. `$1($2)` and `$1 = 0` would match all over
+// the place, but `$1 == None` is an idiom that people do change.
+pub fn is_telling(template: [Piece]) -> Bool {
+  is_comparison = template[0] is :fixed(:open(label)) and label.kind == "Compare"
+  words(template).any(word => is_comparison or not is_common_literal(word))
+}
+
+fn is_common_literal(word: Str) -> Bool {
+  word is "None" | "True" | "False" | "''" | "..." or (word.size == 1 and word[0].is_digit())
+}
+
 // Returns how many of the code's first tokens a blank takes.
 fn blank_size(code: [Token], extent: Extent) -> Size? {
   match extent {
