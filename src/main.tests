@@ -38,8 +38,8 @@ test "the report has the change, its edits and what was missed" with scenarios {
 
         1 likely omission
           shop/refunds.py:2
-            - convert(order.total, 'GBP')
-            + convert(order.total, to='GBP')
+            - return -convert(order.total, 'GBP')
+            + return -convert(order.total, to='GBP')
 
       1 change learned, 1 likely omission.
 

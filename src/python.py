@@ -201,3 +201,19 @@ def unparse(nodes):
         raise NotPython("it's nested too deeply to print")
     except (AttributeError, TypeError, ValueError) as error:
         raise NotPython(str(error))
+
+
+def repeats_keyword(node):
+    """Finds a mistake that Python's compiler refuses, but its parser lets through."""
+    names = [keyword.arg for keyword in getattr(node, "keywords", []) if keyword.arg]
+    return len(set(names)) < len(names)
+
+
+def is_valid(nodes):
+    try:
+        module = ast.parse(unparse(nodes))
+    except (NotPython, SyntaxError, ValueError):
+        return False
+    meant = Block(ast.Expr(node) if isinstance(node, ast.expr) else node for node in build(nodes))
+    reads_back = flatten(Block(module.body)).tree == flatten(meant).tree
+    return reads_back and not any(map(repeats_keyword, ast.walk(module)))

@@ -24,4 +24,7 @@ pub port Python {
 
   // Writes sibling nodes as Python. A node whose kind is "Blank" is written as its text.
   unparse(nodes: Flat) readonly -> Text fails NotPython
+
+  // Says whether statements, or an expression, can be written as Python that has that syntax.
+  is_valid(nodes: Flat) readonly -> Bool
 }

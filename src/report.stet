@@ -1,5 +1,6 @@
 // Writes a review for a person to read.
 import printf
+import ./excerpt
 import ./review { Change, Review }
 import ./syntax { Place, Token }
 import ./template
@@ -39,7 +40,8 @@ fn describe(change: Change, number: Int) -> Text {
 
   text.add("\n  {count(change.omissions.size, "likely omission")}\n")
   for omission in change.omissions {
-    text.add(entry(omission.place, omission.place.code(), omission.replacement))
+    shown = excerpt.around(omission)
+    text.add(entry(omission.place, shown.before, shown.after))
   }
 
   text

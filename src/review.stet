@@ -1,6 +1,7 @@
 // The whole job: compare the folders, learn from the edits and search what's untouched.
 import ./compare { Comparison }
 import ./context { Context }
+import ./excerpt
 import ./folders { Skipped }
 import ./learn
 import ./lesson { Lesson }
@@ -65,7 +66,9 @@ fn search_file(edit changes: [Change], parts: [Untouched], additions: [Place]) {
   for edit change in changes {
     if template.words(change.lesson.pattern.before).all(word => words.has(word)) {
       for omission in search.omissions(change.lesson.pattern, parts, additions) {
-        if change.context.surrounds(omission.place) { change.omissions.push(omission) }
+        if change.context.surrounds(omission.place) and not excerpt.around(omission).is_broken() {
+          change.omissions.push(omission)
+        }
       }
     }
   }

@@ -101,3 +101,10 @@ test "only a place in the examples' surroundings is suggested" {
     unchanged("fee(f(c))\ny = 2 * tax(f(d))"),
   ]) == ["1.py:2 f(d, day)"]
 }
+
+test "a replacement that wouldn't be valid isn't suggested" {
+  expect suggested([
+    ("x = a.rate\ny = b.rate", "x = a.rate()\ny = b.rate()"),
+    unchanged("c.rate = 1\nz = c.rate\nw = c.rate()"),
+  ]) == ["1.py:2 c.rate()"]
+}

@@ -64,7 +64,11 @@ pub fn siblings(code: [Token]) -> List<[Token]> {
 }
 
 // Writes code as Python, in ast's own layout and with its own quotes.
-pub fn unparse(code: [Token]) -> Text {
+pub fn unparse(code: [Token]) -> Text { Python.unparse(flatten(code)) }
+
+pub fn is_valid(code: [Token]) -> Bool { Python.is_valid(flatten(code)) }
+
+fn flatten(code: [Token]) -> Flat {
   var flat = Flat { labels: [], codes: [] }
   for token in code {
     match token {
@@ -76,7 +80,7 @@ pub fn unparse(code: [Token]) -> Text {
     }
   }
 
-  Python.unparse(flat)
+  flat
 }
 
 // A parsed file. For the node that opens at a position, `ends` has the position after its close,
