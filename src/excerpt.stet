@@ -19,7 +19,7 @@ pub fn around(omission: Omission) -> Excerpt {
 }
 
 // Returns the place's statement, or as much of it as is short and has no block.
-fn widest_around(place: Place) -> Place {
+pub fn widest_around(place: Place) -> Place {
   var widest = place, next = place.parent()
   while next is some(node) and node.code().size <= max_tokens and not node.has_block() {
     if node.role() is not :list { widest = node }

@@ -1,5 +1,6 @@
 import ./compare { Edit }
 import ./pattern { Pattern }
+import ./syntax
 
 // A learned change, with the edits that support it.
 pub type Lesson { pub readonly pattern: Pattern, pub readonly examples: List<Edit> }
@@ -15,4 +16,12 @@ pub fn Lesson.of(take pattern: Pattern, take examples: List<Edit>) -> Lesson? {
   }
 
   Lesson { pattern, examples }
+}
+
+// Returns the function's name, if every example is a call of the same one.
+pub fn Lesson.callee(self) -> Str? {
+  first = @examples[0].before
+  name = syntax.callee_name(first.code())
+  is_shared = @examples.all(example => syntax.callee_name(example.before.code()) == name)
+  if first.role() is :expression and is_shared { name } else { none }
 }

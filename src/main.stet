@@ -1,4 +1,4 @@
-// unfinished OLD NEW
+// unfinished [--near] OLD NEW
 //
 // Exits with 0 if nothing seems to have been missed, 1 if something does, and 2 for trouble.
 import cli
@@ -11,6 +11,7 @@ import ./review
 data Options {
   before: cli.File,  // the folder as it was before the edits
   after: cli.File,   // the folder as it is now
+  near: Bool,        // also list the places that resemble the edits but get no suggestion
 }
 
 Options is cli.Cli { before as "OLD", after as "NEW" }
@@ -25,7 +26,7 @@ fn run(options: Options) -> u8 {
 
   found = review.review(old_folder, new_folder)
   for file in found.skipped { _ = complain("skipped {file.message}") }
-  io.write_stdout(report.report(found))
+  io.write_stdout(report.report(found, lists_near_misses: options.near))
   found.exit_code()
 }
 

@@ -89,3 +89,36 @@ test "the folders have to exist, and be apart" with scenarios {
     stderr: "unfinished: OLD and NEW have to be separate folders, with neither inside the other\n",
   }
 }
+
+test "near misses are counted, and listed on request" with scenarios {
+  untouched = "fee(f(d))\ntax(f(d, e))\ntax(f(d, on=then))\ntax(f(d, on=day))"
+  files = [
+    ("old/a.py", "tax(f(a))\ntax(f(b, exact=1))"),
+    ("new/a.py", "tax(f(a, on=day))\ntax(f(b, exact=1, on=day))"),
+    ("old/b.py", untouched),
+    ("new/b.py", untouched),
+  ]
+  outcome = run_on(files, "--near old new")
+  expect outcome.exit_code == 0
+  expect outcome.stdout.starts_with(
+    "Change 1\n  - f($1, $2...)\n  + f($1, $2..., on=day)\n  within\n    tax(<here>)\n"
+  )
+  expect outcome.stdout.ends_with("""
+      3 near misses
+        b.py:1: its surroundings differ
+            fee(f(d))
+        b.py:2: it's called in another way
+            tax(f(d, e))
+        b.py:3: the replacement wouldn't be valid here
+            tax(f(d, on=then))
+
+    1 change learned, 0 likely omissions.
+
+    """)
+}
+
+test "without --near, the report says that there are some" with scenarios {
+  outcome =
+    run_on([("old/a.py", "f(a)\nf(b)\nf(x=c)"), ("new/a.py", "f(a, day)\nf(b, day)\nf(x=c)")])
+  expect outcome.stdout.ends_with("0 likely omissions.\nAdd --near to see 1 near miss.\n")
+}

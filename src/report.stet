@@ -5,14 +5,24 @@ import ./review { Change, Review }
 import ./syntax { Place, Token }
 import ./template
 
-pub fn report(found: Review) -> Text {
+pub fn report(found: Review, lists_near_misses: Bool) -> Text {
   var text = ""
-  for at, change in found.changes { text.add("{describe(change, at + 1)}\n") }
+  for at, change in found.changes {
+    text.add("{describe(change, at + 1)}\n")
+    if lists_near_misses and not change.near_misses.is_empty() {
+      text.add("{describe_near_misses(change)}\n")
+    }
+  }
 
   omissions = found.changes.sum(change => change.omissions.size)
   text.add(
     "{count(found.changes.size, "change")} learned, {count(omissions, "likely omission")}.\n"
   )
+  near_misses = found.changes.sum(change => change.near_misses.size)
+  if near_misses > 0 and not lists_near_misses {
+    text.add("Add --near to see {near_misses.with_noun("near miss", "near misses")}.\n")
+  }
+
   if found.unexplained > 0 {
     text.add("No pattern was found for {count(found.unexplained, "difference")}.\n")
   }
@@ -47,12 +57,22 @@ fn describe(change: Change, number: Int) -> Text {
   text
 }
 
+fn describe_near_misses(change: Change) -> Text {
+  var text = "  {change.near_misses.size.with_noun("near miss", "near misses")}\n"
+  for miss in change.near_misses {
+    text.add("    {location(miss.place)}: {miss.doubt.text}\n")
+    text.add(marked("        ", excerpt.widest_around(miss.place).code()))
+  }
+
+  text
+}
+
 fn entry(place: Place, before: [Token], after: [Token]) -> Text {
-  location(place) + marked("      - ", before) + marked("      + ", after)
+  "    {location(place)}\n" + marked("      - ", before) + marked("      + ", after)
 }
 
 fn location(place: Place) -> Text {
-  "    {printf.replace_control_chars(place.source.name)}:{place.line()}\n"
+  "{printf.replace_control_chars(place.source.name)}:{place.line()}"
 }
 
 // Writes code with a mark before each of its lines.

@@ -10,7 +10,21 @@ import ./syntax { Place }
 import ./template
 import ./untouched { Untouched }
 
-pub data Change { lesson: Lesson, context: Context, omissions: List<Omission> = [] }
+// Why an untouched place that resembles the examples gets no suggestion.
+pub table Doubt      | text: Str {
+  other_surroundings | "its surroundings differ"
+  other_call         | "it's called in another way"
+  broken             | "the replacement wouldn't be valid here"
+}
+
+pub data NearMiss { place: Place, doubt: Doubt }
+
+pub data Change {
+  lesson: Lesson,
+  context: Context,
+  omissions: List<Omission> = [],
+  near_misses: List<NearMiss> = [],
+}
 
 pub data Review { changes: List<Change>, unexplained: Int, skipped: List<Skipped> }
 
@@ -56,21 +70,37 @@ pub fn review(old_folder: Path, new_folder: Path) -> Review {
 
   for edit change in changes {
     change.omissions.sort_by(omission => (omission.place.source.name[..], omission.place.start))
+    change.near_misses.sort_by(miss => (miss.place.source.name[..], miss.place.start))
   }
 
   Review { changes, unexplained: learned.unexplained, skipped }
 }
 
 fn search_file(edit changes: [Change], parts: [Untouched], additions: [Place]) {
+  // Most files lack a word that a pattern needs, which saves trying it at every node.
   words = syntax.words(parts[0].now.source.tokens)
   for edit change in changes {
     if template.words(change.lesson.pattern.before).all(word => words.has(word)) {
       for omission in search.omissions(change.lesson.pattern, parts, additions) {
-        if change.context.surrounds(omission.place) and not excerpt.around(omission).is_broken() {
-          change.omissions.push(omission)
-        }
+        change.add(omission)
       }
     }
+
+    if change.lesson.callee() is some(callee) and words.has(callee) {
+      for place in search.other_calls(change.lesson.pattern, callee, parts) {
+        change.near_misses.push(NearMiss { place, doubt: :other_call })
+      }
+    }
+  }
+}
+
+fn Change.add(edit self, take omission: Omission) {
+  if not @context.surrounds(omission.place) {
+    @near_misses.push(NearMiss { place: omission.place, doubt: :other_surroundings })
+  } else if excerpt.around(omission).is_broken() {
+    @near_misses.push(NearMiss { place: omission.place, doubt: :broken })
+  } else {
+    @omissions.push(omission)
   }
 }
 

@@ -40,19 +40,43 @@ fn omissions_in(pattern: Pattern, part: Untouched) -> List<Omission> {
   found
 }
 
+// Returns the untouched calls of a function that are in neither the pattern's old form nor its new
+// one, as when an argument is passed by name.
+pub fn other_calls(pattern: Pattern, callee: Str, parts: [Untouched]) -> List<Place> {
+  var calls = List<Place>()
+  for part in parts {
+    for at, token in part.now.code() {
+      if token is not :open(label) or label.kind != "Call" { continue }
+
+      call = part.now.node_at(part.now.start + at)
+      if syntax.callee_name(call.code()) == callee and pattern.apply(call.code()) is none {
+        calls.push(call)
+      }
+    }
+  }
+
+  [first, ..] = calls else return []
+  done = spelled_out(pattern.after, first.source)
+  calls.filter(call => not done.has(call.start))
+}
+
 fn fixed_count(pieces: [Piece]) -> Int { pieces.count(piece => piece is :fixed(_)) }
 
-// A pattern that adds code, such as `f($1)` to `round(f($1))`, can still match its own result. This
-// returns the positions of the code that already reads as the replacement does, apart from what's
-// in its blanks. That's no sign for other patterns: any `f(float(x))` reads as `f($1)`.
+// A pattern that adds code, such as `f($1)` to `round(f($1))`, can still match its own result, so
+// this finds the code that already reads as the replacement does. That's no sign for other
+// patterns: any `f(float(x))` reads as `f($1)`.
 fn already_made(pattern: Pattern, source: Source) -> Set<Int> {
-  var positions = Set<Int>()
-  if fixed_count(pattern.after) <= fixed_count(pattern.before) { return positions }
+  adds_code = fixed_count(pattern.after) > fixed_count(pattern.before)
+  if adds_code { spelled_out(pattern.after, source) } else { Set() }
+}
 
+// Returns the positions of a template's fixed tokens, wherever it fits in a file.
+fn spelled_out(pieces: [Piece], source: Source) -> Set<Int> {
+  var positions = Set<Int>()
   for start in 0..source.tokens.size {
-    fit = template.fit(pattern.after, source.tokens[start..]) else continue
+    fit = template.fit(pieces, source.tokens[start..]) else continue
     var at = start
-    for piece in pattern.after {
+    for piece in pieces {
       match piece {
         :fixed(_) => {
           positions.add(at)
