@@ -92,6 +92,16 @@ fn Writer.add_loosely(edit self, column: Column, extent: Extent) {
   }
 }
 
+// `open(a, 'r')` and `open(b)` may both become `open(…, encoding=e)`, but that doesn't show that
+// whatever follows the first argument is meant to go.
+fn Writer.drops_optional_code(self, before: [Piece]) -> Bool {
+  @numbers.any((values, number) => {
+    template.has_blank(before, number)
+      and not template.has_blank(@pieces, number)
+      and values.any(code => code.is_empty())
+  })
+}
+
 pub fn template_for(examples: Column) -> List<Piece> {
   var writer = Writer { style: :loose_from_front }
   writer.add_siblings(examples)
@@ -108,6 +118,8 @@ pub fn pattern_for(befores: Column, afters: Column) -> Pattern? {
     before = replace(edit writer.pieces, [])
     writer.is_replacement = true
     writer.add_siblings(afters)
+    if not afters[0].is_empty() and writer.drops_optional_code(before) { continue }
+
     found = Pattern.of(before, writer.pieces) else continue
     if every at in 0..befores.size { found.reproduces(befores[at], afters[at]) } { return found }
   }

@@ -78,3 +78,8 @@ test "edits that follow one rule always have a pattern" (
 
   expect learned(edits.map(text => text[..])) is not none
 }
+
+test "a run isn't dropped unless every example drops something there, or all of it goes" {
+  expect learned(["f(a, 'r') => f(a, text=1)", "f(b) => f(b, text=1)"]) is none
+  expect learned(["f(a, 'r') => ", "f(b) => "], statements) == "f($1, $2...) => "
+}

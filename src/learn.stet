@@ -4,7 +4,7 @@ import ./generalize
 import ./lesson { Lesson }
 import ./pattern { Pattern }
 import ./syntax { Token }
-import ./template
+import ./template { Piece }
 
 // `unexplained` counts the differences that aren't moves, and are in no lesson's examples.
 pub data Learned { lessons: List<Lesson>, unexplained: Int }
@@ -102,7 +102,25 @@ fn telling_pattern(examples: [Edit]) -> Pattern? {
   befores = examples.map(example => example.before.code())
   afters = examples.map(example => example.after.code())
   pattern = try generalize.pattern_for(befores, afters)
-  if template.is_telling(pattern.before) { pattern } else { none }
+  if template.is_telling(pattern.before) and not has_outer_blank(pattern.before) {
+    pattern
+  } else {
+    none
+  }
+}
+
+// Such a blank would take in whichever statement happens to stand beside the ones that matter.
+fn has_outer_blank(pieces: [Piece]) -> Bool {
+  var depth = 0
+  for piece in pieces {
+    match piece {
+      :fixed(:open(_)) => depth += 1
+      :fixed(:close) => depth -= 1
+      :blank(_, _) => if depth == 0 { return true }
+    }
+  }
+
+  false
 }
 
 // An edit's words, for ruling out most pairs of edits without comparing their trees.

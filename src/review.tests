@@ -108,3 +108,11 @@ test "a replacement that wouldn't be valid isn't suggested" {
     unchanged("c.rate = 1\nz = c.rate\nw = c.rate()"),
   ]) == ["1.py:2 c.rate()"]
 }
+
+test "statements that only happened to go with a removal aren't part of it" {
+  expect suggested([
+    ("log(a)\nx = 1", ""),
+    ("log(b)\nreturn y", ""),
+    unchanged("log(c)\npay()\nlog(d)"),
+  ]) == ["2.py:1 ", "2.py:3 "]
+}
