@@ -122,3 +122,19 @@ test "without --near, the report says that there are some" with scenarios {
     run_on([("old/a.py", "f(a)\nf(b)\nf(x=c)"), ("new/a.py", "f(a, day)\nf(b, day)\nf(x=c)")])
   expect outcome.stdout.ends_with("0 likely omissions.\nAdd --near to see 1 near miss.\n")
 }
+
+test "the likeliest oversight comes first, and a change that's mostly unmade has a caution"
+    with scenarios {
+  outcome = run_on([
+    ("old/a.py", "e(a)\ne(b)\nf(a)\nf(b)\ng(a)\ng(b)\nf(c)\nf(d)\nf(e)\ng(c)"),
+    ("new/a.py", "e(a, x)\ne(b, x)\nf(a, y)\nf(b, y)\ng(a, z)\ng(b, z)\nf(c)\nf(d)\nf(e)\ng(c)"),
+  ])
+  expect outcome.stdout.lines()
+      .filter(line => line.starts_with("  - ") or line.contains("Most places"))
+    == [
+      "  - g($1)",
+      "  - f($1)",
+      "  Most places still have the old form, so check that this was meant for them.",
+      "  - e($1)",
+    ]
+}

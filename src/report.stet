@@ -49,6 +49,10 @@ fn describe(change: Change, number: Int) -> Text {
   }
 
   text.add("\n  {count(change.omissions.size, "likely omission")}\n")
+  if change.omissions.size > change.lesson.examples.size {
+    text.add("  Most places still have the old form, so check that this was meant for them.\n")
+  }
+
   for omission in change.omissions {
     shown = excerpt.around(omission)
     text.add(entry(omission.place, shown.before, shown.after))

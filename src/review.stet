@@ -73,6 +73,7 @@ pub fn review(old_folder: Path, new_folder: Path) -> Review {
     change.near_misses.sort_by(miss => (miss.place.source.name[..], miss.place.start))
   }
 
+  changes.sort_by(change => change.rank())
   Review { changes, unexplained: learned.unexplained, skipped }
 }
 
@@ -102,6 +103,12 @@ fn Change.add(edit self, take omission: Omission) {
   } else {
     @omissions.push(omission)
   }
+}
+
+// One place missed in twelve is likelier to be an oversight than ten are, so it comes first. A
+// finished change needs no attention, and comes last.
+fn Change.rank(self) -> (Bool, F64) {
+  (@omissions.is_empty(), F64(@omissions.size) / F64(@lesson.examples.size))
 }
 
 // The exit code, which follows diff's.
