@@ -1,6 +1,5 @@
 // A suggestion with the code around it. That's easier to recognize, has any parentheses that the
 // replacement needs, and shows whether the replacement can stand there at all.
-import ./search { Omission }
 import ./syntax { Place, Token }
 
 // This is about two lines of code.
@@ -8,13 +7,12 @@ const max_tokens = 200
 
 pub data Excerpt { before: List<Token>, after: List<Token> }
 
-pub fn around(omission: Omission) -> Excerpt {
-  place = omission.place
+pub fn around(place: Place, replacement: [Token]) -> Excerpt {
   outer = widest_around(place)
   tokens = place.source.tokens[..]
   Excerpt {
     before: outer.code(),
-    after: tokens[outer.start..place.start] + omission.replacement + tokens[place.end..outer.end],
+    after: tokens[outer.start..place.start] + replacement + tokens[place.end..outer.end],
   }
 }
 

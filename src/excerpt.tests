@@ -2,7 +2,7 @@ import ./samples { expression, file }
 
 fn excerpt_of(code: Str, found: Str, replacement: Str) -> Excerpt {
   place = file(code).find_inside(expression(found)) else panic("it's there")
-  around(Omission { place, replacement: expression(replacement) })
+  around(place, expression(replacement))
 }
 
 test "a replacement is shown in its statement, with the parentheses that it needs" {

@@ -10,6 +10,10 @@ pub type Lesson { pub readonly pattern: Pattern, pub readonly examples: List<Edi
   }
 
 pub fn Lesson.of(take pattern: Pattern, take examples: List<Edit>) -> Lesson? {
+  claim if result is some(lesson) {
+    lesson.pattern == old pattern and lesson.examples == old examples
+  }
+
   if examples.size < 2 { return none }
   for example in examples {
     if not pattern.reproduces(example.before.code(), example.after.code()) { return none }

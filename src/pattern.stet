@@ -1,6 +1,6 @@
 // A change to code: what to match, and what to replace it with.
 import ./syntax { Token }
-import ./template { Piece }
+import ./template { Piece, Values }
 
 pub type Pattern { pub readonly before: List<Piece>, pub readonly after: List<Piece> }
   // The replacement can't use a blank that the match doesn't fill.
@@ -9,6 +9,8 @@ pub type Pattern { pub readonly before: List<Piece>, pub readonly after: List<Pi
   }
 
 pub fn Pattern.of(take before: List<Piece>, take after: List<Piece>) -> Pattern? {
+  claim if result is some(pattern) { pattern.before == old before and pattern.after == old after }
+
   for piece in after {
     if piece is :blank(number, _) and not template.has_blank(before, number) { return none }
   }
@@ -19,12 +21,28 @@ pub fn Pattern.of(take before: List<Piece>, take after: List<Piece>) -> Pattern?
 // Says that the first `size` tokens of some code become `replacement`.
 pub data Rewrite { size: Size, replacement: List<Token> }
 
+// What it means for a pattern to turn one piece of code into another: the same values in its blanks
+// make its match the first, and its replacement the second.
+pub spec fn turns(pattern: Pattern, before: [Token], after: [Token]) -> Bool {
+  any values: Values {
+    template.fills_every_blank(pattern.after, values)
+      and template.filled(pattern.before, values) == before
+      and template.filled(pattern.after, values) == after
+  }
+}
+
 // Applies the pattern to the start of the code.
 pub fn Pattern.apply(self, code: [Token]) -> Rewrite? {
+  claim if result is some(rewrite) {
+    rewrite.size <= code.size and turns(self, code[..rewrite.size], rewrite.replacement)
+  }
+
   fit = try template.fit(@before, code)
   Rewrite { size: fit.size, replacement: template.fill(@after, fit.values) }
 }
 
 pub fn Pattern.reproduces(self, before: [Token], after: [Token]) -> Bool {
+  claim if result { turns(self, before, after) }
+
   @apply(before) is some(rewrite) and rewrite.size == before.size and rewrite.replacement == after
 }

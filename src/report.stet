@@ -54,7 +54,7 @@ fn describe(change: Change, number: Int) -> Text {
   }
 
   for omission in change.omissions {
-    shown = excerpt.around(omission)
+    shown = excerpt.around(omission.place, omission.replacement)
     text.add(entry(omission.place, shown.before, shown.after))
   }
 

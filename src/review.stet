@@ -98,7 +98,7 @@ fn search_file(edit changes: [Change], parts: [Untouched], additions: [Place]) {
 fn Change.add(edit self, take omission: Omission) {
   if not @context.surrounds(omission.place) {
     @near_misses.push(NearMiss { place: omission.place, doubt: :other_surroundings })
-  } else if excerpt.around(omission).is_broken() {
+  } else if excerpt.around(omission.place, omission.replacement).is_broken() {
     @near_misses.push(NearMiss { place: omission.place, doubt: :broken })
   } else {
     @omissions.push(omission)

@@ -1,13 +1,28 @@
 // Finds the untouched places where a pattern applies.
-import ./pattern { Pattern }
+import ./pattern as patterns { Pattern }
 import ./syntax { Place, Source, Token }
 import ./template { Piece }
 import ./untouched { Untouched }
 
-pub data Omission { place: Place, replacement: List<Token> }
+// Only this module can make one, so the claims on `omissions` cover every suggestion.
+pub type Omission { pub readonly place: Place, pub readonly replacement: List<Token> }
+
+pub spec fn is_inside(place: Place, part: Untouched) -> Bool {
+  place.source == part.now.source and part.now.start <= place.start <= place.end <= part.now.end
+}
+
+// The replacement is what the pattern makes of the code that's there, and differs from it.
+pub spec fn is_faithful(omission: Omission, pattern: Pattern) -> Bool {
+  code = omission.place.source.tokens[omission.place.start..omission.place.end]
+  patterns.turns(pattern, code, omission.replacement) and omission.replacement != code
+}
 
 // Searches the untouched parts of one file. `additions` are the nodes that are new in it.
 pub fn omissions(pattern: Pattern, parts: [Untouched], additions: [Place]) -> List<Omission> {
+  claim every omission in result {
+    is_faithful(omission, pattern) and any part in parts { is_inside(omission.place, part) }
+  }
+
   found = parts.flat_map(part => omissions_in(pattern, part))
   [first, ..] = found else return []
   done = already_made(pattern, first.place.source)
@@ -27,6 +42,10 @@ fn got_insertion(pattern: Pattern, place: Place, additions: [Place]) -> Bool {
 }
 
 fn omissions_in(pattern: Pattern, part: Untouched) -> List<Omission> {
+  claim every omission in result {
+    is_inside(omission.place, part) and is_faithful(omission, pattern)
+  }
+
   var found = List<Omission>()
   tokens = part.now.source.tokens[..]
   for start in part.now.start..part.now.end {

@@ -95,6 +95,7 @@ pub type Source {
 
 // Sibling nodes in a file. There's usually just one.
 pub data Place { source: Frozen<Source>, start: Int, end: Int }
+  where 0 <= start <= end <= source.tokens.size
 
 // Returns the file's block of statements.
 pub fn parse(name: Str, contents: [u8]) -> Place {

@@ -14,7 +14,33 @@ pub type Values = Map<Int, List<Token>>
 // How a template fits the first `size` tokens of some code.
 pub data Fit { size: Size, values: Values }
 
+// What a template means: its fixed tokens, with each blank's code in the blank's place.
+pub spec fn filled(template: [Piece], values: Values) -> [Token] {
+  last = template.last() else return []
+  filled(template[..template.size - 1], values) + match last {
+    :fixed(token) => [token]
+    :blank(number, _) => values.get(number) else []
+  }
+}
+
+pub spec fn fills_every_blank(template: [Piece], values: Values) -> Bool {
+  every piece in template {
+    if piece is :blank(number, _) { values.has(number) }
+  }
+}
+
+// Giving values to more blanks doesn't change the part of a template that's already filled.
+proof fn more_values(template: [Piece], values: Values, more: Values) {
+  require fills_every_blank(template, values)
+  require every number, value in values { more.get(number) == value }
+  claim filled(template, more) == filled(template, values)
+
+  if template.size > 0 { more_values(template[..template.size - 1], values, more) }
+}
+
 pub fn has_blank(template: [Piece], number: Int) -> Bool {
+  claim result == any piece in template { piece is :blank(other, _) and other == number }
+
   template.any(piece => piece is :blank(other, _) and other == number)
 }
 
@@ -48,8 +74,17 @@ fn blank_size(code: [Token], extent: Extent) -> Size? {
 
 // Fits the template to the start of the code.
 pub fn fit(template: [Piece], code: [Token]) -> Fit? {
+  claim if result is some(found) {
+    found.size <= code.size
+      and fills_every_blank(template, found.values)
+      and filled(template, found.values) == code[..found.size]
+  }
+
   var size = 0, values = Values()
-  for piece in template {
+  for at, piece in template {
+    invariant 0 <= size <= code.size and fills_every_blank(template[..at], values)
+    invariant filled(template[..at], values) == code[..size]
+
     match piece {
       :fixed(token) => {
         if size == code.size or code[size] != token { return none }
@@ -60,7 +95,9 @@ pub fn fit(template: [Piece], code: [Token]) -> Fit? {
         if values.get(number) is some(earlier) {
           if earlier != value { return none }
         } else {
+          spec fewer = values
           values[number] = value
+          proof more_values(template[..at], fewer, values)
         }
 
         size += value.size
@@ -72,12 +109,13 @@ pub fn fit(template: [Piece], code: [Token]) -> Fit? {
 }
 
 pub fn fill(template: [Piece], values: Values) -> List<Token> {
-  require every piece in template {
-    if piece is :blank(number, _) { values.has(number) }
-  }
+  proved require fills_every_blank(template, values)
+  claim result == filled(template, values)
 
   var code = List<Token>()
-  for piece in template {
+  for at, piece in template {
+    invariant code == filled(template[..at], values)
+
     match piece {
       :fixed(token) => code.push(token)
       :blank(number, _) => code.extend(values[number])
