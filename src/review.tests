@@ -1,4 +1,6 @@
 import system { FakeDisk }
+import ./samples
+import ./syntax { Token }
 
 with Fs, Disk, FileInfo, FileControl = FakeDisk.new()
 
@@ -115,4 +117,88 @@ test "statements that only happened to go with a removal aren't part of it" {
     ("log(b)\nreturn y", ""),
     unchanged("log(c)\npay()\nlog(d)"),
   ]) == ["2.py:1 ", "2.py:3 "]
+}
+
+table Rewriting | before: Str            | after: Str {
+  rename        | "convert(X, Y)"        | "exchange(X, Y)"
+  add_argument  | "convert(X, Y)"        | "convert(X, Y, on=day)"
+  drop_argument | "convert(X, Y, True)"  | "convert(X, Y)"
+  name_argument | "convert(X, Y)"        | "convert(X, to=Y)"
+  swap          | "convert(X, Y)"        | "convert(Y, X)"
+  wrap          | "convert(X, Y)"        | "round(convert(X, Y), 2)"
+  unwrap        | "float(convert(X, Y))" | "convert(X, Y)"
+  method        | "convert(X, Y)"        | "Money(X).to(Y)"
+}
+
+// In these, N is the site's number, so that no two sites are alike by chance.
+table Setting | text: Str {
+  assigned    | "vN = CALL"
+  returned    | "return CALL"
+  alone       | "CALL"
+  argument    | "showN(1, CALL)"
+  condition   | "if CALL > limitN: pass"
+  entry       | "tN = \{'kN': [CALL for iN in rN]}"
+}
+
+table Amount | text: Str {
+  name       | "aN"
+  field      | "aN.total"
+  call       | "netN(1)"
+  product    | "aN * 2"
+}
+
+type Fate = edited | forgotten | done_earlier | edited_otherwise
+data Site { setting: Setting, amount: Amount, fate: Fate }
+
+fn Site.line(self, call: Str, number: Int) -> Text {
+  @setting.text
+    .replace("CALL", call.replace("X", @amount.text).replace("Y", "cN"))
+    .replace("N", "{number}")
+}
+
+test "the suggestions are just the forgotten sites, edited as the others were" (
+  rule: Rewriting,
+  others: List<Site>,
+) {
+  sites = [
+    Site { setting: :assigned, amount: :name, fate: :edited },
+    Site { setting: :argument, amount: :product, fate: :edited },
+  ] + others
+  var before = "", after = "", expected = List<(Int, List<Token>)>()
+  for at, site in sites {
+    // Once two arguments are swapped, nothing tells a call from one that's still to do.
+    if rule is :swap and site.fate is :done_earlier {
+      before.add("\n")
+      after.add("\n")
+      continue
+    }
+
+    (was, now) = match site.fate {
+      :edited => (rule.before, rule.after)
+      :forgotten => (rule.before, rule.before)
+      :done_earlier => (rule.after, rule.after)
+      :edited_otherwise => (rule.before, "fixedN")
+    }
+
+    before.add("{site.line(was, at)}\n")
+    after.add("{site.line(now, at)}\n")
+    if site.fate is :forgotten {
+      expected.push((at + 1, samples.statements(site.line(rule.after, at))))
+    }
+  }
+
+  [change] = review_of([(before, after)]).changes else panic("there should be one change")
+  expect change.lesson.examples.size == sites.count(site => site.fate is :edited)
+  expect change.omissions.map(omission => (omission.place.line(), statement_after(omission)))
+    == expected
+}
+
+// Returns the top-level statement that an omission is in, with the replacement made.
+fn statement_after(omission: Omission) -> List<Token> {
+  var statement = omission.place
+  while statement.parent() is some(parent) and parent.start > 0 { statement = parent }
+  tokens = statement.source.tokens[..]
+  tokens[statement.start..omission.place.start]
+    + omission.replacement
+    + tokens[omission.place.end..statement.end]
 }
