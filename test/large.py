@@ -1,0 +1,46 @@
+#!/usr/bin/env python3
+"""Runs the built program, $PROGRAM, on inputs that are long, wide or deep."""
+import os
+import pathlib
+import subprocess
+import time
+
+
+def check(name, files, summary):
+    """Each of `files` is the old text of a file and its new text."""
+    for side, folder in enumerate(["old", "new"]):
+        path = pathlib.Path(name, folder)
+        path.mkdir(parents=True)
+        for number, texts in enumerate(files):
+            (path / f"m{number}.py").write_text(texts[side])
+    start = time.monotonic()
+    run = subprocess.run([os.environ["PROGRAM"], "old", "new"], cwd=name, capture_output=True, text=True)
+    print(f"{name}: {time.monotonic() - start:.1f} s")
+    assert run.returncode == 1 and summary in run.stdout, (name, run.stderr, run.stdout[-500:])
+
+
+def edited(text):
+    return text.replace("@", ""), text.replace("@", ", on=day")
+
+
+ONE_MISSED = "1 change learned, 1 likely omission."
+FORGOTTEN = edited("z = convert(last)\n")
+TWO_EDITS = edited("x = convert(a@)\ny = convert(b@)\n")
+
+filler = "".join(f"def f{n}(a, b):\n    return g(a.x + {n}, [b, 'k'])\n" for n in range(100))
+sites = [edited(f"{filler}v{n} = convert(a{n}@)\n") for n in range(11)]
+check("many_files", sites + [(filler, filler)] * 500 + [FORGOTTEN], ONE_MISSED)
+
+statements = "".join(f"v{n} = convert(a{n}@)\n" for n in range(10_000))
+check("many_edits", [edited(statements), FORGOTTEN], ONE_MISSED)
+
+entries = "".join(f"  'k{n}': convert(a{n}@),\n" for n in range(5_000))
+check("one_table", [edited(f"t = {{\n{entries}  'z': convert(last),\n}}\n")], ONE_MISSED)
+
+unrelated = tuple("".join(f"v{n} = convert(a{n}, {word}{n})\n" for n in range(3_000)) for word in "pq")
+check("unrelated_edits", [unrelated, TWO_EDITS, FORGOTTEN], ONE_MISSED)
+
+check("many_omissions", [TWO_EDITS, edited(statements.replace("@", ""))], "10,000 likely omissions")
+
+chain = "x = convert(c@)" + " + a" * 2_000 + "\n"
+check("deep", [TWO_EDITS, edited(chain), edited(chain.replace("@", ""))], ONE_MISSED)

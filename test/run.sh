@@ -1,0 +1,45 @@
+#!/bin/sh
+# Runs the built program, $PROGRAM, on the demo's folders.
+set -eu
+cp -R "$(dirname "$0")/../demo/old" "$(dirname "$0")/../demo/new" .
+
+# Runs a command, saves what it prints in the files out and err, and checks its exit code.
+expect_exit() {
+  expected_code=$1
+  shift
+  code=0
+  "$@" > out 2> err || code=$?
+  if [ "$code" != "$expected_code" ]; then
+    echo "$*: expected exit code $expected_code, but got $code: $(cat out err)"
+    exit 1
+  fi
+}
+
+expect_text() {
+  grep -qF -- "$2" "$1" || { echo "expected '$2' in $1, but got: $(cat "$1")"; exit 1; }
+}
+
+# A link mustn't count an edit twice, and a file is never run or changed.
+ln -s vat.py old/link.py
+ln -s vat.py new/link.py
+echo "raise SystemExit(7)" > new/setup.py
+cksum old/* new/* > sums
+
+suggestion='return -fx.convert(claim.paid, source=claim.currency, rounding=fx.HALF_UP)'
+expect_exit 1 "$PROGRAM" old new
+expect_text out '3 supporting edits'
+expect_text out 'refunds.py:5'
+expect_text out "+ $suggestion"
+cksum old/* new/* | diff sums -
+
+# Once the suggestion is taken, it's one more example and nothing is left.
+sed "5s/return.*/$suggestion/" old/refunds.py > new/refunds.py
+expect_exit 0 "$PROGRAM" old new
+expect_text out '4 supporting edits'
+expect_text out '0 likely omissions'
+
+expect_exit 2 "$PROGRAM" old missing
+expect_text err 'no such file or folder'
+expect_exit 2 "$PROGRAM" old/vat.py new/vat.py
+expect_exit 0 "$PROGRAM" --help
+expect_text out usage
