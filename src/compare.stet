@@ -94,7 +94,15 @@ fn Comparison.add_contents(edit self, before: Place, after: Place) -> Finding {
   }
 
   new_children = after.children()
-  for at, child in before.children() { finding = finding.plus(@add_pair(child, new_children[at])) }
+  for at, child in before.children() {
+    if at == 0 and before.label().kind == "Call" and child.code() == new_children[0].code() {
+      // The function that's called is part of the place that changed.
+      @keep(child.inside(), new_children[0].inside())
+    } else {
+      finding = finding.plus(@add_pair(child, new_children[at]))
+    }
+  }
+
   finding
 }
 

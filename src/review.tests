@@ -202,3 +202,10 @@ fn statement_after(omission: Omission) -> List<Token> {
     + omission.replacement
     + tokens[omission.place.end..statement.end]
 }
+
+test "a call that was edited in another way isn't suggested for renaming" {
+  expect suggested([
+    ("f(a)\nf(b)", "g(a)\ng(b)"),
+    ("f(c)\nf(d).show(1)", "f(c, legacy=True)\nf(d).show(2)"),
+  ]) == ["1.py:2 g"]
+}
