@@ -1,7 +1,8 @@
 # Notes
 
 ## Open questions
-- **Is newly written code searched?** The spec says to search "the untouched code", so it isn't, even if it makes a call in the old way.
+- **Is newly written code searched?** The spec says to search "the untouched code", so it isn't, even if it makes a call in the old way. Nor is a call that was edited for another reason. The twelfth place could be one of those, and it wouldn't be listed.
+- **How much shared context is kept?** Only what names something, such as `tax(<here>)`, `total = <here>` or `if live:`. A bare `return <here>` is taken to be chance, and so is the function or class that the examples are in. A match outside the kept context is a near miss.
 
 ## Rules that must always hold
 1. Applying a learned pattern to each of its supporting edits gives exactly the syntax that the person wrote.
@@ -11,3 +12,17 @@
 5. A suggestion is the pattern applied to the code that is really there, and it changes that code.
 6. I'm never told that all is well when a file couldn't be read or parsed.
 7. My files are only read. They're never changed or run.
+
+## Other rules
+- A place is the code that a pattern matches, so a call beside or inside an edited one can still be suggested. The name in an edited call counts as changed.
+- Where code was moved, indented or wrapped, what's inside it is still searched, but the statement or expression itself counts as changed.
+- Code that already reads as the replacement does isn't suggested. Nor is an insertion, at a place where the person has inserted some other statement.
+- A match has to spell out a name or a literal. `self` and `cls` don't count, and nor do `None`, `True`, `False`, `''`, `...` and single digits, except in a comparison.
+- Calls of different functions share a pattern only if they don't have patterns of their own.
+- Adding or removing a whole import, function or class teaches nothing. Editing one can.
+- A pattern drops a run of arguments only if every example dropped some there, or if it removes the whole statement.
+- A removal is suggested even if the statement is the only one in its block, which then needs a `pass`.
+- A statement or an expression of more than some 1,000 nodes isn't used as context.
+- Changes are listed with the fewest omissions per supporting edit first, and finished ones last. One with more omissions than edits has a caution.
+- Files are paired by their paths. If either version can't be read or parsed, both are skipped. A folder that can't be listed ends the run.
+- Neither folder may be inside the other.
