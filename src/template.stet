@@ -82,7 +82,6 @@ pub fn fit(template: [Piece], code: [Token]) -> Fit? {
 
   var size = 0, values = Values()
   for at, piece in template {
-    invariant 0 <= size <= code.size and fills_every_blank(template[..at], values)
     invariant filled(template[..at], values) == code[..size]
 
     match piece {
@@ -113,9 +112,7 @@ pub fn fill(template: [Piece], values: Values) -> List<Token> {
   claim result == filled(template, values)
 
   var code = List<Token>()
-  for at, piece in template {
-    invariant code == filled(template[..at], values)
-
+  for piece in template {
     match piece {
       :fixed(token) => code.push(token)
       :blank(number, _) => code.extend(values[number])
