@@ -1,3 +1,4 @@
+import io
 import system { FakeDisk }
 import ./samples
 import ./syntax { Token }
@@ -208,4 +209,16 @@ test "a call that was edited in another way isn't suggested for renaming" {
     ("f(a)\nf(b)", "g(a)\ng(b)"),
     ("f(c)\nf(d).show(1)", "f(c, legacy=True)\nf(d).show(2)"),
   ]) == ["1.py:2 g"]
+}
+
+test "a file that can't be read is skipped, and the review isn't clean" {
+  Fs.read.answer_next(:failed(:denied))
+  found = review_of([unchanged("x = 1"), two_edits])
+  expect found.skipped.map(file => file.message) == ["old/0.py: access is denied"]
+  expect found.changes.size == 1 and found.exit_code() == 2
+}
+
+test "a folder that can't be listed ends the review" {
+  Fs.denied = [each("old/1.py", "new/1.py")]
+  expect review_of([two_edits, unchanged("x = 1")]) fails io.Error { reason: :denied, .. }
 }
