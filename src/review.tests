@@ -222,3 +222,141 @@ test "a folder that can't be listed ends the review" {
   Fs.denied = [each("old/1.py", "new/1.py")]
   expect review_of([two_edits, unchanged("x = 1")]) fails io.Error { reason: :denied, .. }
 }
+
+// In these, X is the code that's edited, Y is what stands beside it, and F is the host's name.
+table Host | text: Str {
+  first    | "F(X, Y)"
+  last     | "fx.F(Y, X)"
+  by_name  | "F(Y, F_of=X)"
+  negated  | "F(-(X), Y)"
+  key      | "F[X]"
+  entry    | "\{'F': X, 0: Y}"
+  operand  | "(X) % F"
+}
+
+table Treatment | text: Str {
+  wrap          | "Decimal(X)"
+  method        | "(X).upper()"
+  fallback      | "(X) or ZERO"
+}
+
+// Unlike an `Amount`, these are often alike.
+table Argument | text: Str {
+  amount       | "amount"
+  value        | "value"
+  unique       | "aN"
+  sale_net     | "sale.net"
+  credit_net   | "credit.net"
+  sale_gross   | "sale.gross"
+  product      | "amount * qty"
+  call         | "net(aN)"
+  other_call   | "gross(aN)"
+  literal      | "'USD'"
+}
+
+table Neighbor | text: Str {
+  name         | "code"
+  literal      | "'USD'"
+  unique       | "cN"
+}
+
+data Use { setting: Setting, argument: Argument, neighbor: Neighbor, fate: Fate, is_first: Bool }
+
+// One kind of edit, which may be made in hosts of several names.
+data Job { host: Host, treatment: Treatment }
+
+// Returns a statement's old text and its new text.
+fn Job.texts(self, name: Str, use: Use, number: Int) -> (Text, Text) {
+  (was, now) = match use.fate {
+    :edited => ("X", @treatment.text)
+    :forgotten => ("X", "X")
+    :done_earlier => (@treatment.text, @treatment.text)
+    :edited_otherwise => ("X", "fixedN(X)")
+  }
+
+  [before, after] = [was, now].map(argument => {
+    use.setting.text
+      .replace("CALL", @host.text.replace("F", name).replace("X", argument))
+      .replace("X", use.argument.text)
+      .replace("Y", use.neighbor.text)
+      .replace("N", "{number}")
+  }) else panic("there are two")
+
+  (before, after)
+}
+
+// Reviews the uses, with each in a file of its own, numbered by its position.
+fn Job.review(self, uses: [(Str, Use)]) -> Review {
+  texts = List.filled_by(uses.size, at => @texts(uses[at].0, uses[at].1, at))
+  review_of(texts.map(pair => (pair.0[..], pair.1[..])))
+}
+
+fn file_number(place: Place) -> Int {
+  place.source.name.trim_suffix(".py").to_int() else panic("the files are numbered")
+}
+
+fn suggested_files(found: Review) -> List<Int> {
+  found.changes.flat_map(change => change.omissions.map(each => file_number(each.place))).sorted()
+}
+
+fn positions(uses: [(Str, Use)], wanted: fn(Str, Fate) -> Bool) -> List<Int> {
+  List.filled_by(uses.size, at => at).filter(at => wanted(uses[at].0, uses[at].1.fate))
+}
+
+// Two edits with nothing in common but their host, though each may look like other edits.
+const unlike_edits: List<Use> = [
+  Use { setting: :assigned, argument: :amount, neighbor: :name, fate: :edited, is_first: false },
+  Use { setting: :alone, argument: :sale_net, neighbor: :literal, fate: :edited, is_first: false },
+]
+
+test "the same edit in the same host is one change, whichever arguments look alike" (
+  job: Job,
+  converts: List<Use>,
+  fees: List<Use>?,
+) {
+  var uses: List<(Str, Use)> = (unlike_edits + converts).map(use => ("convert", use))
+  if fees is some(more) { uses.append((unlike_edits + more).map(use => ("fee", use))) }
+  uses.sort_by(((_, use)) => not use.is_first)
+
+  found = job.review(uses)
+  supports = found.changes.map(change => change.lesson.examples.map(it => file_number(it.after)))
+  expected = ["convert", "fee"]
+    .map(host => positions(uses, (name, fate) => name == host and fate is :edited))
+    .filter(edited => not edited.is_empty())
+
+  // `fx.convert` and `fx.fee` are found as `fx.$1`.
+  if job.host is :last {
+    expect supports == [positions(uses, (_, fate) => fate is :edited)]
+  } else {
+    expect supports.sorted() == expected.sorted()
+  }
+
+  expect suggested_files(found) == positions(uses, (_, fate) => fate is :forgotten)
+  for omission in found.changes.flat_map(change => copy change.omissions) {
+    at = file_number(omission.place)
+    (_, meant) = job.texts(uses[at].0, Use { ..uses[at].1, fate: :edited }, at)
+    expect statement_after(omission) == samples.statements(meant)
+  }
+}
+
+test "every edit supports the one change, and one more edit hides no other place" (
+  job: Job,
+  first_two: (Use, Use),
+  others: List<(Use, Bool)>,
+) {
+  var uses: List<(Str, Use)> =
+    [first_two.0, first_two.1].map(use => ("convert", Use { ..use, fate: :edited }))
+  for (use, is_edited) in others {
+    uses.push(("convert", Use { ..use, fate: if is_edited { :edited } else { :forgotten } }))
+  }
+
+  uses.sort_by(((_, use)) => not use.is_first)
+  earlier = suggested_files(job.review(uses))
+  if uses.find_where(((_, use)) => use.fate is :forgotten) is some(at) { uses[at].1.fate = :edited }
+
+  found = job.review(uses)
+  forgotten = positions(uses, (_, fate) => fate is :forgotten)
+  expect found.changes.map(change => change.lesson.examples.size) == [uses.size - forgotten.size]
+  expect earlier.all(at => suggested_files(found).has(at) or not forgotten.has(at))
+  expect suggested_files(found).all(at => forgotten.has(at))
+}
