@@ -3,6 +3,8 @@
 ## Open questions
 - **Is newly written code searched?** The spec says to search "the untouched code", so it isn't, even if it makes a call in the old way. Nor is a call that was edited for another reason. The twelfth place could be one of those, and it wouldn't be listed.
 - **How much shared context is kept?** Only what names something, such as `tax(<here>)`, `total = <here>` or `if live:`. A bare `return <here>` is taken to be chance, and so is the function or class that the examples are in. A match outside the kept context is a near miss.
+- **Is `show(f(a, day))` an edit to f or to show?** To f, since the call of f is what changed. So once f has a pattern of its own, the same edit to g doesn't join it just because both results go to show. The same goes for removing `float(…)` and `int(…)` from an argument. Rule 8 could be read the other way.
+- **Should wrapping the arguments of `fx.convert` and `fx.rate` be one change?** It is, as `fx.$1($2)`, since that's the report when no arguments look alike. Adding an argument to each is two changes.
 
 ## Rules that must always hold
 1. Applying a learned pattern to each of its supporting edits gives exactly the syntax that the person wrote.
@@ -12,13 +14,17 @@
 5. A suggestion is the pattern applied to the code that is really there, and it changes that code.
 6. I'm never told that all is well when a file couldn't be read or parsed.
 7. My files are only read. They're never changed or run.
+8. If one pattern reproduces all my edits to a function's calls, I'm shown one change, and every edit supports it.
+9. Making that same edit in one more place never hides another forgotten place.
 
 ## Other rules
 - A place is the code that a pattern matches, so a call beside or inside an edited one can still be suggested. The name in an edited call counts as changed.
 - Where code was moved, indented or wrapped, what's inside it is still searched, but the statement or expression itself counts as changed.
 - Code that already reads as the replacement does isn't suggested. Nor is an insertion, at a place where the person has inserted some other statement.
 - A match has to spell out a name or a literal. `self` and `cls` don't count, and nor do `None`, `True`, `False`, `''`, `...` and single digits, except in a comparison.
-- Calls of different functions share a pattern only if they don't have patterns of their own.
+- Edits that do the same thing to the same argument of one function are one change, in any order, and whichever of the arguments look alike. So are those in other named surroundings, such as `rates[<here>]` or `total = <here>`. An edit's surroundings are the nearest that name something, and the nearest call.
+- If all those arguments look alike, the pattern is about the argument alone, and an edit that does something different doesn't widen it. Otherwise such a narrow change is listed only if it explains an edit that no wider one does.
+- Calls of different functions share a pattern only if they don't have patterns of their own, or if one pattern does the same thing inside an argument of all of them.
 - Adding or removing a whole import, function or class teaches nothing. Editing one can.
 - A pattern drops a run of arguments only if every example dropped some there, or if it removes the whole statement.
 - A removal is suggested even if the statement is the only one in its block, which then needs a `pass`.

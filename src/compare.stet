@@ -14,6 +14,28 @@ pub type Difference = added(Place) | removed(Place) | altered | moved
 // `is_tight` unless all that changed is inside one smaller edit.
 pub data Edit { before: Place, after: Place, first: Int, end: Int, is_tight: Bool }
 
+// Returns where the old code now stands, if the edit only put something around it.
+pub fn Edit.wrapped(self) -> Place? { @after.find_inside(@before.code()) }
+
+// Returns what the edit put around the old code.
+pub fn Edit.wrapper(self) -> List<Token>? {
+  inner = try @wrapped()
+  tokens = @after.source.tokens[..]
+  tokens[@after.start..inner.start] + tokens[inner.end..@after.end]
+}
+
+pub fn differences_in(examples: [Edit]) -> Set<Int> {
+  var held = Set<Int>()
+  for example in examples {
+    for at in example.first..example.end { held.add(at) }
+  }
+
+  held
+}
+
+// Splits a comparison's edits into runs that hold the same differences, each from the inside out.
+pub fn nests(edits: [Edit]) -> List<[Edit]> { edits.chunks_by(found => (found.first, found.end)) }
+
 pub data Comparison {
   differences: List<Difference> = [],
   edits: List<Edit> = [],

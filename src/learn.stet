@@ -1,6 +1,9 @@
 // Sorts edits into groups that share a pattern, and keeps the groups that explain them best.
-import ./compare { Comparison, Edit }
+part families
+
+import ./compare { Comparison, Edit, differences_in }
 import ./generalize
+import ./hosts
 import ./lesson { Lesson }
 import ./pattern { Pattern }
 import ./syntax { Token }
@@ -13,32 +16,78 @@ pub fn learn(comparison: Comparison) -> Learned {
   var lessons = List<Lesson>()
   var is_explained = comparison.differences.map(difference => difference is :moved)
 
+  // A family waits for a lesson that has all of it, and is sure to get one in the second round. So
+  // a lesson that has just a part of a family is kept only if it explains something else.
+  var waiting = without_spares(families_in(comparison.edits))
+  in_families = differences_in(waiting.flat_map(family => copy family.lesson.examples))
+  _ = explain(edit is_explained, in_families)
+
   // Tight edits go first, each function's calls apart, so that one odd edit can't make a good
   // pattern vague. What's left may still share a pattern that's wider, as when a new argument
   // comes from the variable that's assigned to.
   for is_first_round in [true, false] {
-    edits = comparison.edits.filter(example => {
-      if is_first_round {
-        example.is_tight
+    groups = if is_first_round {
+      comparison.edits.filter(example => example.is_tight).map(example => Group.of([example]))
+    } else {
+      leftovers(comparison.edits, is_explained, waiting)
+    }
+
+    for found in best_first(lessons_in(groups, by_callee: is_first_round)) {
+      held = differences_in(found.examples)
+      is_awaited = waiting.any(family => held.has_all(family.held))
+      waiting.retain(family => not held.has_all(family.held))
+
+      // A narrow lesson keeps all its examples, but no other wide one may take some from a family.
+      kept = if is_awaited or not found.is_wide() {
+        found
       } else {
-        is_explained[example.first..example.end].has(false)
-      }
-    })
-
-    for found in best_first(lessons_in(edits, by_callee: is_first_round)) {
-      if not found.examples.any(example => is_explained[example.first..example.end].has(false)) {
-        continue
+        others =
+          found.examples.filter(example => not in_families.has_all(differences_in([example])))
+        Lesson.of(found.pattern, others) else continue
       }
 
-      for example in found.examples {
-        for at in example.first..example.end { is_explained[at] = true }
+      if explain(edit is_explained, differences_in(kept.examples)) or is_awaited {
+        lessons.push(kept)
       }
-
-      lessons.push(found)
     }
   }
 
   Learned { lessons, unexplained: is_explained.count(is_it => not is_it) }
+}
+
+// Returns whether any of the differences was unexplained until now.
+fn explain(edit is_explained: [Bool], held: Set<Int>) -> Bool {
+  is_news = held.any(at => not is_explained[at])
+  for at in held { is_explained[at] = true }
+  is_news
+}
+
+// Returns the edits that still need a lesson, in order, with each family's as one group.
+fn leftovers(edits: [Edit], is_explained: [Bool], families: [Family]) -> List<Group> {
+  var is_done = copy is_explained, family_of = Map<(Int, Int, Int), Int>()
+  for number, family in families {
+    for at in family.held { is_done[at] = false }
+    for example in family.lesson.examples { family_of[position(example)] = number }
+  }
+
+  var groups = List<Group>(), taken = Set<Int>()
+  for example in edits {
+    if family_of.get(position(example)) is some(number) {
+      found = families[number].lesson
+      if taken.add(number) {
+        groups.push(Group { ..Group.of(found.examples), pattern: found.pattern })
+      }
+    } else if is_done[example.first..example.end].has(false) {
+      groups.push(Group.of([example]))
+    }
+  }
+
+  groups
+}
+
+// Orders edits as they were found, with each after those inside it.
+fn position(example: Edit) -> (Int, Int, Int) {
+  (example.end, -example.first, example.before.code().size)
 }
 
 // Prefers the lesson that explains more, then the one with more examples, then the smaller one.
@@ -52,49 +101,55 @@ fn best_first(lessons: [Lesson]) -> List<Lesson> {
   )
 }
 
-fn lessons_in(edits: [Edit], by_callee: Bool) -> List<Lesson> {
-  var kinds = Map<(Token, Int, Text?), List<Group>>()
-  for example in edits {
-    code = example.before.code()
+fn lessons_in(groups: [Group], by_callee: Bool) -> List<Lesson> {
+  kinds = groups.group_by(group => {
+    code = group.examples[0].before.code()
     callee: Text? = if by_callee { syntax.callee_name(code) } else { none }
-    kind = (code[0], syntax.siblings(code).size, callee)
-    add_to_a_group(edit kinds.get_or_insert(kind, []), example)
-  }
+    (code[0], syntax.siblings(code).size, callee)
+  })
 
-  var lessons = List<Lesson>()
-  for _, groups in kinds {
-    for group in groups {
-      pattern = group.pattern else continue
-      lessons.push(Lesson.of(pattern, group.examples) else panic("a group's pattern fits it"))
-    }
-  }
-
-  lessons
+  kinds.values().flat_map(kind => merged(kind).filter_map(group => group.lesson()))
 }
 
 // Edits that share a pattern, which is none until there are two. `words` are those of the first.
 type Group { examples: List<Edit>, words: Words, pattern: Pattern? = none }
 
-fn add_to_a_group(edit groups: List<Group>, example: Edit) {
-  words = words_of(example)
-  for edit group in groups {
-    if group.words.may_share_pattern(words) and group.admit(example) { return }
-  }
+fn Group.of(take examples: List<Edit>) -> Group { Group { words: words_of(examples[0]), examples } }
 
-  groups.push(Group { examples: [example], words })
+fn Group.lesson(self) -> Lesson? {
+  pattern = try @pattern
+  examples = @examples.sorted_by(example => position(example))
+  Lesson.of(pattern, examples) else panic("a group's pattern fits it")
 }
 
-fn Group.admit(edit self, example: Edit) -> Bool {
-  if @pattern is not some(known)
-      or not known.reproduces(example.before.code(), example.after.code()) {
-    // Most edits fail with just one other, which is much quicker to try than the whole group.
-    if @examples.size > 1 and telling_pattern([@examples[0], example]) is none { return false }
+// Adds each group to the first earlier one that it shares a pattern with.
+fn merged(groups: [Group]) -> List<Group> {
+  var kept = List<Group>()
+  for group in groups { add_to_a_group(edit kept, group) }
+  kept
+}
 
-    wider = telling_pattern(@examples + [example]) else return false
+fn add_to_a_group(edit groups: List<Group>, other: Group) {
+  for edit group in groups {
+    if group.words.may_share_pattern(other.words) and group.admit(other.examples) { return }
+  }
+
+  groups.push(other)
+}
+
+fn Group.admit(edit self, more: [Edit]) -> Bool {
+  if @pattern is not some(known)
+      or not more.all(example => known.reproduces(example.before.code(), example.after.code())) {
+    // Most edits fail with just one other, which is much quicker to try than the whole group.
+    if @examples.size + more.size > 2 and telling_pattern([@examples[0], more[0]]) is none {
+      return false
+    }
+
+    wider = telling_pattern(@examples + more) else return false
     @pattern = wider
   }
 
-  @examples.push(example)
+  @examples.extend(more)
   true
 }
 

@@ -66,3 +66,55 @@ test "a pattern has to name something" {
     == ["2: tries=3 => tries=5"]
   expect lessons(["a * 0.19 => a * 0.21", "b = 0.19 => b = 0.21"]) == ["2: 0.19 => 0.21"]
 }
+
+// Each line is edited by wrapping what it has in angle brackets.
+fn wrapped(lines: [Str]) -> List<Text> {
+  edits = lines.map(line => {
+    after = line.replace("<", "D(").replace(">", ")")
+    "{line.replace("<", "").replace(">", "")} => {after}"
+  })
+
+  lessons(edits.map(text => text[..]))
+}
+
+test "a narrower change is kept only if it explains an edit that the wider one doesn't" {
+  expect wrapped(["f(<a>)", "f(<a>)", "f(<b>)"]) == ["3: f($1) => f(D($1))"]
+  expect wrapped(["f(<a>)", "f(<a>)", "f(<b>)", "g(<a>)"])
+    == ["3: a => D(a)", "3: f($1) => f(D($1))"]
+}
+
+test "arguments that are all alike keep their narrow pattern, in each host" {
+  expect wrapped(["f(<a>)", "f(<a>)", "g(<a>)", "g(<a>)"]) == ["4: a => D(a)"]
+  expect wrapped(["x = f(<a>)", "x = f(<a>)", "x = g(<b>)"]) == ["2: a => D(a)"]
+  expect wrapped(["x = t[<a>]", "x = t[<a>]", "x = u[<b>]"]) == ["2: a => D(a)"]
+}
+
+test "a host's edits are one change, whichever calls or assignments they're spread over" {
+  expect wrapped(["f(t[<a>])", "f(t[<a>])", "g(t[<b>])", "g(t[<b>])"]) == ["4: t[$1] => t[D($1)]"]
+  expect wrapped(["x = <a>", "x = <a>", "x = <b>"]) == ["3: x = $1 => x = D($1)"]
+  expect wrapped(["f(<a> * q)", "f(<a> * q)", "f(<b> * r)", "f(<b> * r)"])
+    == ["4: f($1 * $2) => f(D($1) * $2)"]
+  expect wrapped(["x = <f(a)>", "x = <g(b)>", "y = <f(c)>", "y = <g(d)>"])
+    == ["2: f($1) => D(f($1))", "2: g($1) => D(g($1))"]
+}
+
+test "an edit that does something else draws none away from its host's change" {
+  odd = each("g(<e>, 'USD')", "m.f(<e>, 'USD')", "f(e, <g>)")
+  at = each(0..4)
+  var lines: List<Str> = ["f(<a>)", "f(<b>, 'USD')", "f(<c>, d)"]
+  lines.insert(at, odd)
+  expect wrapped(lines) == ["3: f($1, $2...) => f(D($1), $2...)"]
+}
+
+test "edits that change one argument or two can be one change" {
+  expect lessons(["f(a, x) => f(D(a), z)", "f(b, y) => f(D(b), z)", "f(c, z) => f(D(c), z)"])
+    == ["3: f($1, $2) => f(D($1), z)"]
+}
+
+test "calls of different functions aren't one change for being passed to the same one" {
+  expect lessons([
+    "show(f(a)) => show(f(a, day))",
+    "show(f(b)) => show(f(b, day))",
+    "show(g(c)) => show(g(c, day))",
+  ]) == ["2: f($1) => f($1, day)"]
+}

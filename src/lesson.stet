@@ -29,3 +29,6 @@ pub fn Lesson.callee(self) -> Str? {
   is_shared = @examples.all(example => syntax.callee_name(example.before.code()) == name)
   if first.role() is :expression and is_shared { name } else { none }
 }
+
+// Says whether the pattern takes in the surroundings of what changed, for some example.
+pub fn Lesson.is_wide(self) -> Bool { @examples.any(example => not example.is_tight) }

@@ -319,7 +319,8 @@ test "the same edit in the same host is one change, whichever arguments look ali
   uses.sort_by(((_, use)) => not use.is_first)
 
   found = job.review(uses)
-  supports = found.changes.map(change => change.lesson.examples.map(it => file_number(it.after)))
+  supports =
+    found.changes.map(change => change.lesson.examples.map(it => file_number(it.after)).sorted())
   expected = ["convert", "fee"]
     .map(host => positions(uses, (name, fate) => name == host and fate is :edited))
     .filter(edited => not edited.is_empty())

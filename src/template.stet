@@ -56,7 +56,7 @@ pub fn is_telling(template: [Piece]) -> Bool {
   words(template).any(word => is_comparison or not is_common_literal(word))
 }
 
-fn is_common_literal(word: Str) -> Bool {
+pub fn is_common_literal(word: Str) -> Bool {
   word is "None" | "True" | "False" | "''" | "..." or (word.size == 1 and word[0].is_digit())
 }
 
