@@ -361,3 +361,29 @@ test "every edit supports the one change, and one more edit hides no other place
   expect earlier.all(at => suggested_files(found).has(at) or not forgotten.has(at))
   expect suggested_files(found).all(at => forgotten.has(at))
 }
+
+// The last edit is outside convert's calls, so `amount` has a change of its own as well.
+const narrow_and_wide: (Str, Str) = (
+  "convert(amount, a)\nconvert(value, b)\nshow(amount)",
+  "convert(Decimal(amount), a)\nconvert(Decimal(value), b)\nshow(Decimal(amount))",
+)
+
+test "a narrow change isn't suggested inside an argument that was just given the same wrapper" {
+  all_alike: (Str, Str) = (
+    "convert(amount, a)\nconvert(amount, b)",
+    "convert(Decimal(amount), a)\nconvert(Decimal(amount), b)",
+  )
+  finished = each("Decimal(amount * qty)", "Decimal(str(amount * qty))")
+  expect suggested([
+    each(narrow_and_wide, all_alike),
+    ("convert(amount * qty, c)", "convert({finished}, c)"),
+  ]).is_empty()
+}
+
+test "but it is beside that argument, or inside some other wrapper" {
+  expect suggested([
+    narrow_and_wide,
+    ("convert(paid, fee(amount))", "convert(Decimal(paid), fee(amount))"),
+    ("x = amount * qty", "x = abs(amount * qty)"),
+  ]) == ["1.py:1 Decimal(amount)", "2.py:1 Decimal(amount)"]
+}
