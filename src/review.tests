@@ -387,3 +387,27 @@ test "but it is beside that argument, or inside some other wrapper" {
     ("x = amount * qty", "x = abs(amount * qty)"),
   ]) == ["1.py:1 Decimal(amount)", "2.py:1 Decimal(amount)"]
 }
+
+// Each drawn use is edited or forgotten, either in convert or in a host of its own.
+fn with_strays(drawn: [(Use, Bool, Bool)]) -> List<(Str, Use)> {
+  unlike_edits.map(use => ("convert", use)) + drawn.map(((use, is_edited, is_stray)) => {
+    name: Str = if is_stray { "strayN" } else { "convert" }
+    (name, Use { ..use, fate: if is_edited { :edited } else { :forgotten } })
+  })
+}
+
+// Returns the file of each suggestion, unless it's for a neighbor that looks like an argument.
+fn suggested_arguments(found: Review) -> List<Int> {
+  neighbor = samples.expression(Neighbor.literal.text)
+  found.changes
+    .flat_map(change => change.omissions.filter(omission => omission.place.code() != neighbor))
+    .map(omission => file_number(omission.place))
+}
+
+test "an edited argument is never suggested, whichever changes are learned" (
+  job: Job,
+  drawn: List<(Use, Bool, Bool)>,
+) {
+  uses = with_strays(drawn)
+  expect suggested_arguments(job.review(uses)).all(at => uses[at].1.fate is :forgotten)
+}
