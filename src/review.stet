@@ -9,6 +9,7 @@ import ./search { Omission }
 import ./syntax { Place }
 import ./template
 import ./untouched { Untouched }
+import ./wraps { Wraps }
 
 // Why an untouched place that resembles the examples gets no suggestion.
 pub table Doubt      | text: Str {
@@ -68,7 +69,9 @@ pub fn review(old_folder: Path, new_folder: Path) -> Review {
     search_file(edit changes, [Untouched.of(whole, whole) else panic("a file equals itself")], [])
   }
 
+  wraps = Wraps.among(comparison.edits)
   for edit change in changes {
+    change.omissions.retain(omission => not wraps.has_finished(change.lesson, omission.place))
     change.omissions.sort_by(omission => (omission.place.source.name[..], omission.place.start))
     change.near_misses.sort_by(miss => (miss.place.source.name[..], miss.place.start))
   }

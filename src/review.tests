@@ -411,3 +411,8 @@ test "an edited argument is never suggested, whichever changes are learned" (
   uses = with_strays(drawn)
   expect suggested_arguments(job.review(uses)).all(at => uses[at].1.fate is :forgotten)
 }
+
+test "a call inside one that was just wrapped is a place of its own" {
+  expect suggested([("x = f(a)\ny = f(f(b))", "x = round(f(a))\ny = round(f(f(b)))")])
+    == ["0.py:2 round(f(b))"]
+}
