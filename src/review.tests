@@ -416,3 +416,14 @@ test "a call inside one that was just wrapped is a place of its own" {
   expect suggested([("x = f(a)\ny = f(f(b))", "x = round(f(a))\ny = round(f(f(b)))")])
     == ["0.py:2 round(f(b))"]
 }
+
+test "an argument that a narrow change and a wide one both fit is listed once, under the wide one" {
+  argument = each("amount", "amount * qty", "net(amount)")
+  expect suggested([narrow_and_wide, unchanged("convert({argument}, c)")])
+    == ["1.py:1 convert(Decimal({argument}), c)"]
+}
+
+test "the narrow change still has the rest of that call" {
+  expect suggested([narrow_and_wide, unchanged("convert(paid, amount)")]).sorted()
+    == ["1.py:1 Decimal(amount)", "1.py:1 convert(Decimal(paid), amount)"]
+}
