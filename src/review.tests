@@ -427,3 +427,14 @@ test "the narrow change still has the rest of that call" {
   expect suggested([narrow_and_wide, unchanged("convert(paid, amount)")]).sorted()
     == ["1.py:1 Decimal(amount)", "1.py:1 convert(Decimal(paid), amount)"]
 }
+
+test "a forgotten argument is listed just once, whichever changes are learned" (
+  job: Job,
+  drawn: List<(Use, Bool, Bool)>,
+) {
+  uses = with_strays(drawn)
+  listed = suggested_arguments(job.review(uses))
+  for at in positions(uses, (name, fate) => name == "convert" and fate is :forgotten) {
+    expect listed.count(other => other == at) == 1
+  }
+}
