@@ -22,6 +22,7 @@
 - Where code was moved, indented or wrapped, what's inside it is still searched, but the statement or expression itself counts as changed.
 - A change that wraps code isn't suggested inside a larger expression that was just given that wrapper, as `amount` is in `Decimal(amount * qty)`, unless that edit is one that the change itself would make.
 - Code that already reads as the replacement does isn't suggested. Nor is an insertion, at a place where the person has inserted some other statement.
+- If a wide change and another would bring the same names to one argument, it's listed once, under the wide one.
 - A match has to spell out a name or a literal. `self` and `cls` don't count, and nor do `None`, `True`, `False`, `''`, `...` and single digits, except in a comparison.
 - Edits that do the same thing to the same argument of one function are one change, in any order, and whichever of the arguments look alike. So are those in other named surroundings, such as `rates[<here>]` or `total = <here>`. An edit's surroundings are the nearest that name something, and the nearest call.
 - If all those arguments look alike, the pattern is about the argument alone, and an edit that does something different doesn't widen it. Otherwise such a narrow change is listed only if it explains an edit that no wider one does.

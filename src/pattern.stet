@@ -46,3 +46,13 @@ pub fn Pattern.reproduces(self, before: [Token], after: [Token]) -> Bool {
 
   @apply(before) is some(rewrite) and rewrite.size == before.size and rewrite.replacement == after
 }
+
+// Returns the names and literals that the replacement has more of than the match does, sorted.
+pub fn Pattern.new_words(self) -> List<Text> {
+  var words = template.words(@after).sorted()
+  for known in template.words(@before) {
+    if words.find(known) is some(at) { _ = words.remove(at) }
+  }
+
+  words.map(word => copy word)
+}

@@ -76,6 +76,7 @@ pub fn review(old_folder: Path, new_folder: Path) -> Review {
     change.near_misses.sort_by(miss => (miss.place.source.name[..], miss.place.start))
   }
 
+  drop_repeats(edit changes)
   changes.sort_by(change => change.rank())
   Review { changes, unexplained: learned.unexplained, skipped }
 }
@@ -105,6 +106,34 @@ fn Change.add(edit self, take omission: Omission) {
     @near_misses.push(NearMiss { place: omission.place, doubt: :broken })
   } else {
     @omissions.push(omission)
+  }
+}
+
+// Several changes may bring the same words to one argument. It's listed under the best wide one.
+// A wide change keeps the calls inside that argument, and a narrow one keeps nothing there.
+fn drop_repeats(edit changes: [Change]) {
+  best_first = List.filled_by(changes.size, at => at).sorted_by(at => {
+    lesson = changes[at].lesson
+    (not lesson.is_wide(), lesson.callee() is none, -lesson.examples.size)
+  })
+
+  var starts = Set<(Text, Int, List<Text>)>(), insides = Set<(Text, Int, List<Text>)>()
+  for number in best_first {
+    edit change = changes[number]
+    words = change.lesson.pattern.new_words()
+    is_wide = change.lesson.is_wide()
+    change.omissions.retain(omission => {
+      key = (copy omission.place.source.name, omission.rewritten().0, copy words)
+      not (if is_wide { starts.has(key) } else { insides.has(key) })
+    })
+
+    if not is_wide { continue }
+
+    for omission in change.omissions {
+      (start, end) = omission.rewritten()
+      starts.add((omission.place.source.name, start, words))
+      for at in start..end { insides.add((omission.place.source.name, at, words)) }
+    }
   }
 }
 

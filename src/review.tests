@@ -438,3 +438,10 @@ test "a forgotten argument is listed just once, whichever changes are learned" (
     expect listed.count(other => other == at) == 1
   }
 }
+
+test "a forgotten call inside a forgotten argument is listed too" {
+  expect suggested([
+    ("f(a)\nf(b)\ng(c)\ng(d)", "f(D(a))\nf(D(b))\ng(D(c))\ng(D(d))"),
+    unchanged("f(g(e))"),
+  ]).sorted() == ["1.py:1 f(D(g(e)))", "1.py:1 g(D(e))"]
+}

@@ -7,6 +7,18 @@ import ./untouched { Untouched }
 // Only this module can make one, so the claims on `omissions` cover every suggestion.
 pub type Omission { pub readonly place: Place, pub readonly replacement: List<Token> }
 
+// Returns where the tokens that the replacement changes start and end, in the file.
+pub fn Omission.rewritten(self) -> (Int, Int) {
+  var was = @place.code(), now = @replacement[..]
+  while not was.is_empty() and was.first() == now.first() { (was, now) = (was[1..], now[1..]) }
+  start = @place.end - was.size
+  while not was.is_empty() and was.last() == now.last() {
+    (was, now) = (was[..was.size - 1], now[..now.size - 1])
+  }
+
+  (start, start + was.size)
+}
+
 pub spec fn is_inside(place: Place, part: Untouched) -> Bool {
   place.source == part.now.source and part.now.start <= place.start <= place.end <= part.now.end
 }
