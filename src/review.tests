@@ -445,3 +445,9 @@ test "a forgotten call inside a forgotten argument is listed too" {
     unchanged("f(g(e))"),
   ]).sorted() == ["1.py:1 f(D(g(e)))", "1.py:1 g(D(e))"]
 }
+
+test "wrapping a call's argument doesn't hide a forgotten call that is that argument" {
+  edits: (Str, Str) = ("convert(a, b)\nconvert(c, d)", "convert(D(a), b)\nconvert(D(c), d)")
+  expect suggested([edits, ("convert(convert(e, f), g)", "convert(D(convert(e, f)), g)")])
+    == ["1.py:1 convert(D(e), f)"]
+}
