@@ -451,3 +451,19 @@ test "wrapping a call's argument doesn't hide a forgotten call that is that argu
   expect suggested([edits, ("convert(convert(e, f), g)", "convert(D(convert(e, f)), g)")])
     == ["1.py:1 convert(D(e), f)"]
 }
+
+test "a host inside an argument is suggested whether or not the outer one was edited" (
+  job: Job,
+  outer: Use,
+  inner: Use,
+  is_edited: Bool,
+) {
+  var files = List.filled_by(2, at => job.texts("convert", unlike_edits[at], at))
+  nested = job.texts("convert", Use { ..inner, setting: :alone, fate: :forgotten }, 3).0
+  fate: Fate = if is_edited { :edited } else { :forgotten }
+  (before, after) = job.texts("convert", Use { ..outer, argument: :value, fate }, 2)
+  files.push((before.replace("value", nested), after.replace("value", nested)))
+
+  found = review_of(files.map(pair => (pair.0[..], pair.1[..])))
+  expect suggested_files(found) == if is_edited { [2] } else { [2, 2] }
+}
