@@ -3,6 +3,7 @@
 ## Open questions
 - **Is newly written code searched?** The spec says to search "the untouched code", so it isn't, even if it makes a call in the old way. Nor is a call that was edited for another reason. The twelfth place could be one of those, and it wouldn't be listed.
 - **How much shared context is kept?** Only what names something, such as `tax(<here>)`, `total = <here>` or `if live:`. A bare `return <here>` is taken to be chance, and so is the function or class that the examples are in. A match outside the kept context is a near miss.
+- **What about the outer call in `convert(convert(Decimal(a), b), c)`?** Editing the inner call changes the outer one's code, so it's no longer suggested. Rules 4 and 9 clash there, and rule 4 wins, since the spec searches only untouched code. If both calls are edited, they aren't recognized as supporting edits.
 - **Is `show(f(a, day))` an edit to f or to show?** To f, since the call of f is what changed. So once f has a pattern of its own, the same edit to g doesn't join it just because both results go to show. The same goes for removing `float(…)` and `int(…)` from an argument. Rule 8 could be read the other way.
 - **Should wrapping the arguments of `fx.convert` and `fx.rate` be one change?** It is, as `fx.$1($2)`, since that's the report when no arguments look alike. Adding an argument to each is two changes.
 
@@ -19,7 +20,7 @@
 
 ## Other rules
 - A place is the code that a pattern matches, so a call beside or inside an edited one can still be suggested. The name in an edited call counts as changed.
-- Where code was moved, indented or wrapped, what's inside it is still searched, but the statement or expression itself counts as changed.
+- Where code was moved, indented or wrapped, what's inside it is still searched, but the statement or expression itself counts as changed. The exception is an argument that a change's own edit wrapped, which that change still searches.
 - A change that wraps code isn't suggested inside a larger expression that was just given that wrapper, as `amount` is in `Decimal(amount * qty)`, unless that edit is one that the change itself would make.
 - Code that already reads as the replacement does isn't suggested. Nor is an insertion, at a place where the person has inserted some other statement.
 - If a wide change and another would bring the same names to one argument, it's listed once, under the wide one.

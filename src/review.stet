@@ -71,6 +71,7 @@ pub fn review(old_folder: Path, new_folder: Path) -> Review {
 
   wraps = Wraps.among(comparison.edits)
   for edit change in changes {
+    change.search_arguments(wraps.arguments_of(change.lesson))
     change.omissions.retain(omission => not wraps.has_finished(change.lesson, omission.place))
     change.omissions.sort_by(omission => (omission.place.source.name[..], omission.place.start))
     change.near_misses.sort_by(miss => (miss.place.source.name[..], miss.place.start))
@@ -95,6 +96,16 @@ fn search_file(edit changes: [Change], parts: [Untouched], additions: [Place]) {
       for place in search.other_calls(change.lesson.pattern, callee, parts) {
         change.near_misses.push(NearMiss { place, doubt: :other_call })
       }
+    }
+  }
+}
+
+// What's inside these arguments has been searched already, so only a match of a whole one is added.
+fn Change.search_arguments(edit self, arguments: [Untouched]) {
+  for _, parts in arguments.group_by(part => part.now.source.name) {
+    starts = Set.of(parts.map(part => part.now.start))
+    for omission in search.omissions(@lesson.pattern, parts, []) {
+      if starts.has(omission.place.start) { @add(omission) }
     }
   }
 }

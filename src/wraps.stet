@@ -2,13 +2,31 @@
 import ./compare { Edit }
 import ./lesson { Lesson }
 import ./syntax { Place }
+import ./untouched { Untouched }
 
-// Each edit is found by the file and the position of its new code.
-pub type Wraps { by_place: Map<(Text, Int), Edit> }
+// Each edit is found by the file and the position of its new code, and by its one difference.
+pub type Wraps { by_place: Map<(Text, Int), Edit>, by_difference: Map<Int, Edit> }
 
 pub fn Wraps.among(edits: [Edit]) -> Wraps {
-  wraps = edits.filter(found => found.is_tight and found.wrapped() is not none)
-  Wraps { by_place: Map.of(wraps, wrap => ((wrap.after.source.name, wrap.after.start), wrap)) }
+  wraps = edits.filter(found => {
+    found.is_tight and found.before.role() is :expression and found.wrapped() is not none
+  })
+
+  Wraps {
+    by_place: Map.of(wraps, wrap => ((wrap.after.source.name, wrap.after.start), wrap)),
+    by_difference: Map.of(wraps, wrap => (wrap.first, wrap)),
+  }
+}
+
+// Returns the arguments that a lesson's own edits wrapped. For that lesson it's the host that
+// changed, so the inner call in `f(Decimal(f(a)))` is still to do.
+pub fn Wraps.arguments_of(self, lesson: Lesson) -> List<Untouched> {
+  lesson.examples.filter_map(example => {
+    if example.is_tight { return none }
+
+    wrap = try @by_difference.get(example.first)
+    Untouched.of(wrap.before, try wrap.wrapped())
+  })
 }
 
 // Says whether the person has just put a lesson's wrapper around more than the place, as in
