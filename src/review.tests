@@ -467,3 +467,12 @@ test "a host inside an argument is suggested whether or not the outer one was ed
   found = review_of(files.map(pair => (pair.0[..], pair.1[..])))
   expect suggested_files(found) == if is_edited { [2] } else { [2, 2] }
 }
+
+test "an edit isn't lost because its statement is repeated and an import was added" {
+  expect suggested([
+    (
+      "show(f(a))\nx = f(b)\nshow(f(a))\ny = f(c)",
+      "import D\nshow(f(D(a)))\nx = f(D(b))\nshow(f(a))\ny = f(D(c))",
+    ),
+  ]) == ["0.py:4 f(D(a))"]
+}
