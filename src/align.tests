@@ -47,3 +47,25 @@ test "the steps cover both lists in order" (before: List<Line>, after: List<Line
   expect old_lines == List.filled_by(before.size, at => at + 1)
   expect new_lines == List.filled_by(after.size, at => at + 1)
 }
+
+table Call | text: Str {
+  alone    | "f(a)"
+  other    | "g(a)"
+  assigned | "x = f(a)"
+}
+
+test "statements that were edited where they stand are paired, whatever imports come and go" (
+  calls: List<(Call, Bool)>,
+  imports: (Bool, Bool),
+) {
+  (old_import, new_import) =
+    (if imports.0 { "import m" } else { "" }, if imports.1 { "from n import D" } else { "" })
+  var before = "'doc'\n{old_import}", after = "'doc'\n{new_import}", expected = List<Text>()
+  for at, (call, is_edited) in calls {
+    before.add("\n{call.text}")
+    after.add("\n{call.text.replace("a", if is_edited { "D(a)" } else { "a" })}")
+    expected.push("{at + 3}{if is_edited { "~" } else { "=" }}{at + 3}")
+  }
+
+  expect steps(before, after).ends_with(expected.join(" "))
+}
