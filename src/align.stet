@@ -30,19 +30,39 @@ pub fn align(before: [Place], after: [Place]) -> List<Step> {
 
 // Returns the positions of the items that haven't changed.
 fn equal_pairs(before: [Place], after: [Place]) -> List<(Int, Int)> {
-  var by_diff = List<(Int, Int)>(), in_place = List<(Int, Int)>()
+  var by_diff = List<(Int, Int)>()
   for change in diff.items(before.map(item => item.code()), after.map(item => item.code())) {
     if change is :same(old_at, new_at) { by_diff.push((old_at, new_at)) }
   }
 
   // Among repeated items, a diff may see a removal and an addition where one item was edited.
-  if before.size != after.size { return by_diff }
-
-  for at, item in before {
-    if item.code() == after[at].code() { in_place.push((at, at)) }
+  rest = size_in_place(before, after) else return by_diff
+  (old_from, new_from) = (before.size - rest, after.size - rest)
+  var in_place = by_diff.filter(((old_at, new_at)) => old_at < old_from and new_at < new_from)
+  for at, item in before[old_from..] {
+    if item.code() == after[new_from + at].code() { in_place.push((old_from + at, new_from + at)) }
   }
 
   if in_place.size >= by_diff.size { in_place } else { by_diff }
+}
+
+// Returns how many of the lists' last items may have kept their places: all of them, or those after
+// the imports if it's only imports that came or went.
+fn size_in_place(before: [Place], after: [Place]) -> Int? {
+  if before.size == after.size { return before.size }
+  if before.count(item => not item.is_import()) != after.count(item => not item.is_import()) {
+    return none
+  }
+
+  min(size_after_imports(before), size_after_imports(after))
+}
+
+fn size_after_imports(items: [Place]) -> Int {
+  if items.find_last_where(item => item.is_import()) is some(at) {
+    items.size - at - 1
+  } else {
+    items.size
+  }
 }
 
 fn step_between(before: Place, after: Place) -> Step {

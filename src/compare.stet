@@ -167,8 +167,7 @@ fn stretch_of(step: Step) -> Stretch {
     :changed(was, now) => if was.has_block() and now.has_block() { :apart } else { :hunk }
     // An import or a definition comes and goes with its uses, whatever it happens to be next to.
     :removed(node) | :added(node) => {
-      is_import = node.label().kind is "Import" | "ImportFrom"
-      if is_import or syntax.defined_name(node.code()) is not none { :apart } else { :hunk }
+      if node.is_import() or syntax.defined_name(node.code()) is not none { :apart } else { :hunk }
     }
   }
 }

@@ -122,6 +122,7 @@ pub fn parse(name: Str, contents: [u8]) -> Place {
 pub fn Place.code(self) -> [Token] { @source.tokens[@start..@end] }
 pub fn Place.label(self) -> read Label { label_of(@code()) }
 pub fn Place.role(self) -> Role { @label().role }
+pub fn Place.is_import(self) -> Bool { @label().kind is "Import" | "ImportFrom" }
 pub fn Place.line(self) -> Int { @source.lines[@start] }
 
 // Returns the node that opens at a position in the same file.
