@@ -44,3 +44,22 @@ check("many_omissions", [TWO_EDITS, edited(statements.replace("@", ""))], "10,00
 
 chain = "x = convert(c@)" + " + a" * 2_000 + "\n"
 check("deep", [TWO_EDITS, edited(chain), edited(chain.replace("@", ""))], ONE_MISSED)
+
+
+def wrapped(text):
+    return text.replace("<", "").replace(">", ""), text.replace("<", "Decimal(").replace(">", ")")
+
+
+arguments = ["amount", "s{n}.net", "a{n}", "amount * qty", "net({n})"]
+partly_alike = "".join(f"v{n} = convert(<{arguments[n % 5].format(n=n)}>)\n" for n in range(10_000))
+check("partly_alike", [wrapped(partly_alike), FORGOTTEN], ONE_MISSED)
+
+hosts = "".join(f"f{n}(<amount>)\nv{n} = f{n}(<value>)\n" for n in range(500))
+check("many_hosts", [wrapped(hosts), wrapped("f7(last)\n")], "500 changes learned, 1 likely omission.")
+
+narrow_and_wide = wrapped("x = convert(<amount>)\nconvert(<value>)\nshow(<amount>)\n")
+missed = wrapped("".join(f"v{n} = convert(amount)\n" for n in range(10_000)))
+check("listed_once", [narrow_and_wide, missed], "2 changes learned, 10,000 likely omissions.")
+
+sums = "x = <amount>" + " + a" * 2_000 + "\nconvert(<amount>)\ny = convert(<value>)\n"
+check("deep_wrap", [wrapped(sums), FORGOTTEN], "2 changes learned, 1 likely omission.")
