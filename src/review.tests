@@ -380,6 +380,13 @@ test "a narrow change isn't suggested inside an argument that was just given the
   ]).is_empty()
 }
 
+test "nor if the argument was wrapped in another way, in the host where the change was made" {
+  expect suggested([
+    ("f(amount, a)\nf(amount, b)", "f(Decimal(str(amount)), a)\nf(Decimal(str(amount)), b)"),
+    ("f(amount * qty, c)", "f({each("Decimal", "float")}(amount * qty), c)"),
+  ]).is_empty()
+}
+
 test "but it is beside that argument, or inside some other wrapper" {
   expect suggested([
     narrow_and_wide,
@@ -415,6 +422,16 @@ test "an edited argument is never suggested, whichever changes are learned" (
 test "a call inside one that was just wrapped is a place of its own" {
   expect suggested([("x = f(a)\ny = f(f(b))", "x = round(f(a))\ny = round(f(f(b)))")])
     == ["0.py:2 round(f(b))"]
+}
+
+test "nor is one that was wrapped in any other way, beside edits that are all alike" (
+  job: Job,
+  alike: Use,
+  others: List<Use>,
+) {
+  uses = [Use { ..alike, fate: :edited }, Use { ..alike, fate: :edited }]
+    + others.map(use => Use { ..use, fate: :edited_otherwise })
+  expect suggested_arguments(job.review(uses.map(use => ("convert", use)))).is_empty()
 }
 
 test "an argument that a narrow change and a wide one both fit is listed once, under the wide one" {
