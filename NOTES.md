@@ -21,7 +21,7 @@
 ## Other rules
 - A place is the code that a pattern matches, so a call beside or inside an edited one can still be suggested. The name in an edited call counts as changed.
 - Where code was moved, indented or wrapped, what's inside it is still searched, but the statement or expression itself counts as changed. The exception is an argument that a change's own edit wrapped, which that change still searches.
-- A change that wraps code isn't suggested inside a larger expression that was just given that wrapper, as `amount` is in `Decimal(amount * qty)`, unless that edit is one that the change itself would make.
+- A change that wraps code isn't suggested inside a larger expression that was just given that wrapper, or more or less of it, as `amount` is in `Decimal(amount * qty)`. Unless it's about a function's calls, nor is it suggested inside any new wrapper on the argument where its own edits were made. Inside an edit that the change itself would make, it still is.
 - Code that already reads as the replacement does isn't suggested. Nor is an insertion, at a place where the person has inserted some other statement.
 - If a wide change and another would bring the same names to one argument, it's listed once, under the wide one.
 - A match has to spell out a name or a literal. `self` and `cls` don't count, and nor do `None`, `True`, `False`, `''`, `...` and single digits, except in a comparison.

@@ -72,7 +72,7 @@ pub fn review(old_folder: Path, new_folder: Path) -> Review {
   wraps = Wraps.among(comparison.edits)
   for edit change in changes {
     change.search_arguments(wraps.arguments_of(change.lesson))
-    change.omissions.retain(omission => not wraps.has_finished(change.lesson, omission.place))
+    wraps.drop_finished(change.lesson, edit change.omissions)
     change.omissions.sort_by(omission => (omission.place.source.name[..], omission.place.start))
     change.near_misses.sort_by(miss => (miss.place.source.name[..], miss.place.start))
   }

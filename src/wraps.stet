@@ -1,20 +1,32 @@
 // The edits that only put something around an expression, such as `Decimal(…)`.
 import ./compare { Edit }
+import ./hosts { Host }
 import ./lesson { Lesson }
+import ./search { Omission }
 import ./syntax { Place }
 import ./untouched { Untouched }
 
-// Each edit is found by the file and the position of its new code, and by its one difference.
-pub type Wraps { by_place: Map<(Text, Int), Edit>, by_difference: Map<Int, Edit> }
+pub type Wraps {
+  by_place: Map<(Text, Int), Edit>,  // by the file and the position of the new code
+  by_difference: Map<Int, Edit>,
+  slots: Map<Int, Set<(Host, Int)>>,  // each difference's hosts, with its position in them
+}
 
 pub fn Wraps.among(edits: [Edit]) -> Wraps {
   wraps = edits.filter(found => {
     found.is_tight and found.before.role() is :expression and found.wrapped() is not none
   })
 
+  var slots = Map<Int, Set<(Host, Int)>>()
+  for found in hosts.hosted(edits) {
+    position = found.action.position else continue
+    slots.get_or_insert(found.whole.first, Set()).add((found.host, position))
+  }
+
   Wraps {
     by_place: Map.of(wraps, wrap => ((wrap.after.source.name, wrap.after.start), wrap)),
     by_difference: Map.of(wraps, wrap => (wrap.first, wrap)),
+    slots,
   }
 }
 
@@ -29,22 +41,36 @@ pub fn Wraps.arguments_of(self, lesson: Lesson) -> List<Untouched> {
   })
 }
 
-// Says whether the person has just put a lesson's wrapper around more than the place, as in
-// `Decimal(amount * qty)` for `amount`. An edit that the lesson itself would make doesn't count,
-// since each call in `f(f(a))` is a place of its own.
-pub fn Wraps.has_finished(self, lesson: Lesson, place: Place) -> Bool {
-  wanted = lesson.examples[0].wrapper() else return false
-  var next = place.parent()
-  while next is some(node) and node.role() is not :statement {
-    if @by_place.get((node.source.name, node.start)) is some(wrap)
-        and wrap.wrapper() is some(wrapper)
-        and wanted.all(token => wrapper.has(token))
-        and not lesson.pattern.reproduces(wrap.before.code(), wrap.after.code()) {
-      return true
-    }
+// If a lesson wraps code, this drops its suggestions inside a larger expression that the person has
+// just finished, as with `amount` in `Decimal(amount * qty)`.
+pub fn Wraps.drop_finished(self, lesson: Lesson, edit omissions: List<Omission>) {
+  wanted = lesson.examples[0].wrapper() else return
 
+  // A lesson about a function's calls is about each call, whatever it's an argument of.
+  var own_slots = Set<(Host, Int)>()
+  if lesson.callee() is none {
+    for example in lesson.examples {
+      if @slots.get(example.first) is some(slots) { own_slots.add_all(slots) }
+    }
+  }
+
+  omissions.retain(omission => not @around(omission.place).any(wrap => {
+    wrapper = wrap.wrapper() else panic("it's a wrap")
+    is_alike = wanted.all(token => wrapper.has(token)) or wrapper.all(token => wanted.has(token))
+    is_in_own_slot = @slots.get(wrap.first) is some(slots) and slots.has_any(own_slots)
+
+    // After `f(f(a))` becomes `round(f(f(a)))`, the inner call is still to do.
+    (is_alike or is_in_own_slot)
+      and not lesson.pattern.reproduces(wrap.before.code(), wrap.after.code())
+  }))
+}
+
+fn Wraps.around(self, place: Place) -> List<Edit> {
+  var found = List<Edit>(), next = place.parent()
+  while next is some(node) {
+    if @by_place.get((node.source.name, node.start)) is some(wrap) { found.push(wrap) }
     next = node.parent()
   }
 
-  false
+  found
 }
