@@ -32,6 +32,7 @@ Add --near to see 1 near miss.
 ```
 
 - `$1` is a blank for one piece of code, and `$1...` for any number of arguments, items or statements. Surroundings that the edits share are listed under `within`.
+- Edits that do the same thing to one argument of a function are one change, such as `convert($1, $2)` to `convert(Decimal($1), $2)`. Only if all those arguments look alike is the change narrower, such as `$1.net` to `Decimal($1.net)` within `convert(<here>, $1)`.
 - Line numbers are the new folder's. Code is shown as `ast` prints it, without comments and with its own quotes.
 - `--near` also lists untouched places that get no suggestion but deserve a look: the surroundings differ, the function is called in another way, or the replacement wouldn't be valid there.
 - It reads the .py files, apart from links and those in folders whose names begin with a dot.
@@ -47,6 +48,6 @@ It compares syntax, and knows nothing of types or scopes, so renaming a local va
 - A review's exit code is 0 only if it has no omission and no skipped file. Recording the skipped files is only tested.
 
 ## What's only tested
-Parsing and printing, which Python does. Finding and grouping the edits, counting each just once, the shared context, and the report. That no omission is overlooked is tested on generated programs whose omissions are known.
+Parsing and printing, which Python does. Finding and grouping the edits, counting each just once, the shared context, and the report. That no omission is overlooked is tested on generated programs whose omissions are known. Generated programs also test that one kind of edit is one change whichever arguments look alike, that one more such edit hides no other place, and that an argument is listed once if it was forgotten and never if it was edited.
 
 The runtime only lets the program read what its command line names, and Python runs in a sandbox with no access to those folders or the network.
