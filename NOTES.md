@@ -23,15 +23,16 @@
 - Where code was moved, indented or wrapped, what's inside it is still searched, but the statement or expression itself counts as changed. The exception is an argument that a change's own edit wrapped, which that change still searches.
 - A change that wraps code isn't suggested inside a larger expression that was just given that wrapper, or more or less of it, as `amount` is in `Decimal(amount * qty)`. Unless it's about a function's calls, nor is it suggested inside any new wrapper on the argument where its own edits were made. Inside an edit that the change itself would make, it still is.
 - Code that already reads as the replacement does isn't suggested. Nor is an insertion, at a place where the person has inserted some other statement.
-- If a wide change and another would bring the same names to one argument, it's listed once, under the wide one.
 - A match has to spell out a name or a literal. `self` and `cls` don't count, and nor do `None`, `True`, `False`, `''`, `...` and single digits, except in a comparison.
 - Edits that do the same thing to the same argument of one function are one change, in any order, and whichever of the arguments look alike. So are those in other named surroundings, such as `rates[<here>]` or `total = <here>`. An edit's surroundings are the nearest that name something, and the nearest call.
 - If all those arguments look alike, the pattern is about the argument alone, and an edit that does something different doesn't widen it. Otherwise such a narrow change is listed only if it explains an edit that no wider one does.
+- If such a wider change and any other would bring the same names to one argument, it's listed once, under the wider one.
 - Calls of different functions share a pattern only if they don't have patterns of their own, or if one pattern does the same thing inside an argument of all of them.
 - Adding or removing a whole import, function or class teaches nothing. Editing one can.
 - A pattern drops a run of arguments only if every example dropped some there, or if it removes the whole statement.
 - A removal is suggested even if the statement is the only one in its block, which then needs a `pass`.
 - A statement or an expression of more than some 1,000 nodes isn't used as context.
 - Changes are listed with the fewest omissions per supporting edit first, and finished ones last. One with more omissions than edits has a caution.
+- Identical statements in a block are paired by their positions if the block kept its length, not counting imports. Otherwise an edit to one of them may be taken for a removal and an addition.
 - Files are paired by their paths. If either version can't be read or parsed, both are skipped. A folder that can't be listed ends the run.
 - Neither folder may be inside the other.
