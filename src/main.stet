@@ -7,6 +7,10 @@ import system
 import ./report
 import ./review
 
+// Files are only read. They're never changed or run.
+claim never uses files except [io.is_within, io.walk, io.read]
+claim never uses programs
+
 // Learns the pattern behind similar edits to Python code, and finds the places that were missed.
 data Options {
   before: cli.File,  // the folder as it was before the edits
@@ -31,6 +35,15 @@ fn run(options: Options) -> u8 {
 }
 
 fn main() -> u8 {
+  // All is never well when something couldn't be read or parsed, or the report was lost.
+  claim if review.has_file_trouble() or io.walk failed _ or io.write_stdout failed _ { result == 2 }
+
+  // Unless the report is lost, a review's exit code is the program's. There's no other way to 0 or
+  // 1, apart from asking for help.
+  claim io.write_stdout failed _
+    or every review.review(_, _) returned found { result == found.exit_code() }
+  claim result == 2 or review.review returned _ or cli.read failed _
+
   options = cli.read<Options>("unfinished") catch e { return cli.report(e) }
   run(options) catch e { complain(e.unquoted()) }
 }

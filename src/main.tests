@@ -487,3 +487,60 @@ test "where all the arguments look alike the narrow pattern stays, whatever a di
       """,
   }
 }
+
+// What a folder has under one name.
+type Version = missing | fine | not_python | other_not_python
+
+table Version.text(self) -> Str? {
+  :missing          => none
+  :fine             => "import os"
+  :not_python       => "("
+  :other_not_python => "x = ("
+}
+
+type Versions = List<(Version, Version)> where it.size <= 6
+
+test "each file that isn't Python is named once, and decides the exit code" (
+  versions: Versions,
+  is_missed: Bool,
+) with scenarios {
+  names = List.filled_by(versions.size, at => ("old/lib/{at}.py", "new/lib/{at}.py"))
+  var files: List<(Str, Str)> = [("old/a.py", "f(a)\nf(b)"), ("new/a.py", "f(a, day)\nf(b, day)")]
+  if is_missed { files.extend([("old/z.py", "f(c)"), ("new/z.py", "f(c)")]) }
+
+  var skipped = List<Text>()
+  for at, (before, after) in versions {
+    if before.text() is some(text) { files.push((names[at].0, text)) }
+    if after.text() is some(text) { files.push((names[at].1, text)) }
+    if [before, after].any(version => version is :not_python | :other_not_python) {
+      skipped.push("/lib/{at}.py: line 1: '(' was never closed")
+    }
+  }
+
+  outcome = run_on(files)
+  complaints = outcome.stderr.lines().map(line => line["unfinished: skipped old".size..])
+  expect complaints.map(line => copy line).sorted() == skipped
+  expect outcome.stdout.contains("This is incomplete: {skipped.size} file") == (skipped.size > 0)
+
+  expect outcome.exit_code == if skipped.size > 0 { 2 } else if is_missed { 1 } else { 0 }
+}
+
+test "whichever read fails, the run either finds the omission or says that it had trouble"
+    with scenarios {
+  files: List<(Str, [u8])> = [
+    ("old/a.py", "f(a)\nf(b)"),
+    ("new/a.py", "f(a, day)\nf(b, day)"),
+    ("old/lib/b.py", "f(c)"),
+    ("new/lib/b.py", "f(c)"),
+  ]
+  scenarios.run(main, autostart: false, files: files, () => {
+    // A program that's killed has no exit code of its own.
+    outcome = simulate(except: [:crash, :power_loss], () => run_command("old new"))
+    is_complete = outcome.stdout.ends_with("1 change learned, 1 likely omission.\n")
+    if outcome.stderr.is_empty() {
+      expect outcome.exit_code == 1 and is_complete
+    } else {
+      expect outcome.exit_code == 2 and not is_complete
+    }
+  })
+}

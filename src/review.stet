@@ -1,10 +1,12 @@
 // The whole job: compare the folders, learn from the edits and search what's untouched.
+import io
 import ./compare { Comparison }
 import ./context { Context }
 import ./excerpt
 import ./folders { Skipped }
 import ./learn
 import ./lesson { Lesson }
+import ./python { Python }
 import ./search { Omission }
 import ./syntax { Place }
 import ./template
@@ -29,7 +31,13 @@ pub data Change {
 
 pub data Review { changes: List<Change>, unexplained: Int, skipped: List<Skipped> }
 
+pub spec fn has_file_trouble() -> Bool { io.read failed _ or Python.parse failed _ }
+
 pub fn review(old_folder: Path, new_folder: Path) -> Review {
+  // A file is skipped just when it can't be read or parsed, and an unlisted folder ends the review.
+  claim if succeeds { result.skipped.is_empty() == not has_file_trouble() }
+  claim if succeeds { io.walk never failed }
+
   old_names = folders.python_files(old_folder)
   new_names = folders.python_files(new_folder)
   var comparison = Comparison {}, skipped = List<Skipped>(), unchanged = Map<Text, List<u8>>()
@@ -158,6 +166,9 @@ fn Change.rank(self) -> (Bool, F64) {
 pub fn Review.exit_code(self) -> u8 {
   claim (result == 0)
     == (@skipped.is_empty() and @changes.all(change => change.omissions.is_empty()))
+  claim (result == 1)
+    == (@skipped.is_empty() and @changes.any(change => not change.omissions.is_empty()))
+  claim (result == 2) == not @skipped.is_empty()
 
   if not @skipped.is_empty() { return 2 }
   if @changes.any(change => not change.omissions.is_empty()) { 1 } else { 0 }
