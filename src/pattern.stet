@@ -37,7 +37,24 @@ pub fn Pattern.apply(self, code: [Token]) -> Rewrite? {
     rewrite.size <= code.size and turns(self, code[..rewrite.size], rewrite.replacement)
   }
 
+  // Wherever the match fits, the result is the replacement with the same values.
+  claim every values: Values {
+    if template.matches(@before, values, code) {
+      result is some(rewrite)
+        and rewrite.size == template.filled(@before, values).size
+        and rewrite.replacement == template.filled(@after, values)
+    }
+  }
+
   fit = try template.fit(@before, code)
+  prove every values: Values {
+    if template.matches(@before, values, code) {
+      template.filled(@after, values) == template.filled(@after, fit.values)
+    }
+  } by {
+    template.more_values(@after, fit.values, values)
+  }
+
   Rewrite { size: fit.size, replacement: template.fill(@after, fit.values) }
 }
 

@@ -40,10 +40,47 @@ pub fn callee_name(code: [Token]) -> Str? {
   }
 }
 
+// How many more nodes the code opens than it closes.
+pub spec fn depth_of(code: [Token]) -> Int {
+  code.sum(token => if token is :close { -1 } else { 1 })
+}
+
+// The code opens a node, and closes it with its last token.
+pub spec fn is_node(code: [Token]) -> Bool {
+  code.size > 0 and depth_of(code) == 0 and every at in 1..code.size { depth_of(code[..at]) > 0 }
+}
+
+// The size of the node that the code begins with.
+pub spec fn node_size(code: [Token]) -> Int? {
+  claim if result is some(size) { 0 < size <= code.size and is_node(code[..size]) }
+  claim if result is none {
+    every size in 0..=code.size { not is_node(code[..size]) }
+  }
+
+  if code.is_empty() { return none }
+  if is_node(code) { code.size } else { node_size(code[..code.size - 1]) }
+}
+
+// The sizes of the code's first node and of those that follow it under the same parent.
+pub spec fn sibling_sizes(code: [Token]) -> [Int] {
+  decreases code.size
+
+  size = node_size(code) else return []
+  [size] + sibling_sizes(code[size..])
+}
+
 // Returns none if there's no node left before the code ends or its parent closes.
 pub fn first_node_size(code: [Token]) -> Size? {
+  claim if result is some(size) { size <= code.size and is_node(code[..size]) }
+  claim every size in 0..=code.size {
+    if is_node(code[..size]) { result == size }
+  }
+
   var depth = 0
   for at, token in code {
+    invariant depth == depth_of(code[..at])
+    invariant every size in 1..=at { depth_of(code[..size]) > 0 }
+
     depth += if token is :close { -1 } else { 1 }
     if depth < 0 { return none }
     if depth == 0 { return at + 1 }
@@ -54,8 +91,13 @@ pub fn first_node_size(code: [Token]) -> Size? {
 
 // Returns the code's first node and those that follow it under the same parent.
 pub fn siblings(code: [Token]) -> List<[Token]> {
+  claim result.map(node => Int(node.size)) == sibling_sizes(code)
+
   var nodes = List<[Token]>(), rest = code
   while first_node_size(rest) is some(size) {
+    invariant nodes.map(node => Int(node.size)) + sibling_sizes(rest) == sibling_sizes(code)
+
+    prove sibling_sizes(rest) == [size] + sibling_sizes(rest[size..])
     nodes.push(rest[..size])
     rest = rest[size..]
   }

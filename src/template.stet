@@ -29,13 +29,56 @@ pub spec fn fills_every_blank(template: [Piece], values: Values) -> Bool {
   }
 }
 
+// A blank that stands at the start of the code takes its first `size` tokens.
+pub spec fn takes(extent: Extent, code: [Token], size: Int) -> Bool {
+  sizes = syntax.sibling_sizes(code)
+  match extent {
+    :one => 0 <= size <= code.size and syntax.is_node(code[..size])
+    :run(leaving) => leaving <= sizes.size and size == sizes[..sizes.size - leaving].sum()
+  }
+}
+
+// What it means for a template to match: with these values it spells the start of the code, and
+// each blank has just the nodes that it stands for.
+pub spec fn matches(template: [Piece], values: Values, code: [Token]) -> Bool {
+  last = template.last() else return true
+  earlier = template[..template.size - 1]
+  start = filled(earlier, values).size
+  matches(earlier, values, code) and start <= code.size and match last {
+    :fixed(token) => start < code.size and code[start] == token
+    :blank(number, extent) => values.get(number) is some(value)
+      and value.is_prefix_of(code[start..])
+      and takes(extent, code[start..], value.size)
+  }
+}
+
+proof fn start_matches(template: [Piece], values: Values, code: [Token], size: Int) {
+  require 0 <= size <= template.size and matches(template, values, code)
+  claim matches(template[..size], values, code)
+
+  if size < template.size {
+    start_matches(template[..template.size - 1], values, code, size)
+  }
+}
+
 // Giving values to more blanks doesn't change the part of a template that's already filled.
-proof fn more_values(template: [Piece], values: Values, more: Values) {
+pub proof fn more_values(template: [Piece], values: Values, more: Values) {
   require fills_every_blank(template, values)
   require every number, value in values { more.get(number) == value }
   claim filled(template, more) == filled(template, values)
 
   if template.size > 0 { more_values(template[..template.size - 1], values, more) }
+}
+
+proof fn still_matches(template: [Piece], values: Values, more: Values, code: [Token]) {
+  require fills_every_blank(template, values) and matches(template, values, code)
+  require every number, value in values { more.get(number) == value }
+  claim matches(template, more, code)
+
+  if template.size > 0 {
+    more_values(template[..template.size - 1], values, more)
+    still_matches(template[..template.size - 1], values, more, code)
+  }
 }
 
 pub fn has_blank(template: [Piece], number: Int) -> Bool {
@@ -62,6 +105,11 @@ pub fn is_common_literal(word: Str) -> Bool {
 
 // Returns how many of the code's first tokens a blank takes.
 fn blank_size(code: [Token], extent: Extent) -> Size? {
+  claim if result is some(size) { takes(extent, code, size) }
+  claim every size: Int {
+    if takes(extent, code, size) { result == size }
+  }
+
   match extent {
     :one => syntax.first_node_size(code)
     :run(leaving) => {
@@ -78,11 +126,34 @@ pub fn fit(template: [Piece], code: [Token]) -> Fit? {
     found.size <= code.size
       and fills_every_blank(template, found.values)
       and filled(template, found.values) == code[..found.size]
+      and matches(template, found.values, code)
+  }
+
+  // No match is overlooked.
+  claim every wanted: Values {
+    if matches(template, wanted, code) {
+      result is some(found)
+        and found.size == filled(template, wanted).size
+        and every number, value in found.values { wanted.get(number) == value }
+    }
   }
 
   var size = 0, values = Values()
   for at, piece in template {
     invariant filled(template[..at], values) == code[..size]
+    invariant matches(template[..at], values, code)
+    invariant every wanted: Values {
+      if matches(template, wanted, code) {
+        size == filled(template[..at], wanted).size
+          and every number, value in values { wanted.get(number) == value }
+      }
+    }
+
+    prove every wanted: Values {
+      if matches(template, wanted, code) { matches(template[..at + 1], wanted, code) }
+    } by {
+      start_matches(template, wanted, code, at + 1)
+    }
 
     match piece {
       :fixed(token) => {
@@ -97,6 +168,7 @@ pub fn fit(template: [Piece], code: [Token]) -> Fit? {
           spec fewer = values
           values[number] = value
           proof more_values(template[..at], fewer, values)
+          proof still_matches(template[..at], fewer, values, code)
         }
 
         size += value.size
