@@ -1,7 +1,7 @@
 // Finds the untouched places where a pattern applies.
 import ./pattern as patterns { Pattern }
 import ./syntax { Place, Source, Token }
-import ./template { Piece }
+import ./template { Piece, Values }
 import ./untouched { Untouched }
 
 // Only this module can make one, so the claims on `omissions` cover every suggestion.
@@ -29,15 +29,77 @@ pub spec fn is_faithful(omission: Omission, pattern: Pattern) -> Bool {
   patterns.turns(pattern, code, omission.replacement) and omission.replacement != code
 }
 
+// With these values the pattern matches at a position in the part, and would change the code there.
+pub spec fn would_change(pattern: Pattern, values: Values, part: Untouched, start: Int) -> Bool {
+  part.now.start <= start < part.now.end
+    and template.matches(pattern.before, values, part.now.source.tokens[start..part.now.end])
+    and template.filled(pattern.after, values) != template.filled(pattern.before, values)
+}
+
+// The omission is the one for that match.
+pub spec fn is_for(
+  omission: Omission,
+  pattern: Pattern,
+  values: Values,
+  part: Untouched,
+  start: Int,
+) -> Bool {
+  omission.place.source == part.now.source
+    and omission.place.start == start
+    and omission.place.end == start + template.filled(pattern.before, values).size
+    and omission.replacement == template.filled(pattern.after, values)
+}
+
+// The template matches somewhere in the file, with one of its fixed tokens at this position.
+pub spec fn spells(pieces: [Piece], tokens: [Token], position: Int) -> Bool {
+  any start in 0..tokens.size {
+    template.is_fixed_at(pieces, tokens[start..], position - start)
+  }
+}
+
+// The pattern adds code, and what's at this position already reads as its replacement does.
+pub spec fn is_already_made(pattern: Pattern, tokens: [Token], position: Int) -> Bool {
+  pattern.after.count(piece => piece is :fixed(_))
+      > pattern.before.count(piece => piece is :fixed(_))
+    and spells(pattern.after, tokens, position)
+}
+
+// The pattern inserts statements on one side of its match, and something new stands just there.
+pub spec fn has_insertion(pattern: Pattern, start: Int, end: Int, additions: [Place]) -> Bool {
+  any node in additions {
+    (node.start == end and pattern.after.starts_with(pattern.before))
+      or (node.end == start and pattern.after.ends_with(pattern.before))
+  }
+}
+
 // Searches the untouched parts of one file. `additions` are the nodes that are new in it.
 pub fn omissions(pattern: Pattern, parts: [Untouched], additions: [Place]) -> List<Omission> {
   claim every omission in result {
     is_faithful(omission, pattern) and any part in parts { is_inside(omission.place, part) }
   }
 
+  // Every match is found, unless the person has dealt with its place.
+  claim every part in parts {
+    every start: Int, values: Values {
+      if would_change(pattern, values, part, start) {
+        end = start + template.filled(pattern.before, values).size
+        result.any(omission => is_for(omission, pattern, values, part, start))
+          or has_insertion(pattern, start, end, additions)
+          or is_already_made(pattern, parts[0].now.source.tokens, start)
+      }
+    }
+  }
+
+  // And then it never is.
+  claim every omission in result {
+    not has_insertion(pattern, omission.place.start, omission.place.end, additions)
+      and not is_already_made(pattern, parts[0].now.source.tokens, omission.place.start)
+  }
+
   found = parts.flat_map(part => omissions_in(pattern, part))
-  [first, ..] = found else return []
-  done = already_made(pattern, first.place.source)
+  if found.is_empty() { return [] }
+
+  done = already_made(pattern, parts[0].now.source)
   found.filter(omission => {
     not done.has(omission.place.start) and not got_insertion(pattern, omission.place, additions)
   })
@@ -46,6 +108,8 @@ pub fn omissions(pattern: Pattern, parts: [Untouched], additions: [Place]) -> Li
 // If a pattern inserts statements beside a place, and the person has put others just there, then
 // they've changed that place in their own way.
 fn got_insertion(pattern: Pattern, place: Place, additions: [Place]) -> Bool {
+  claim result == has_insertion(pattern, place.start, place.end, additions)
+
   size = pattern.before.size
   (pattern.after.first_items(size) == pattern.before
       and additions.any(node => node.start == place.end))
@@ -58,9 +122,21 @@ fn omissions_in(pattern: Pattern, part: Untouched) -> List<Omission> {
     is_inside(omission.place, part) and is_faithful(omission, pattern)
   }
 
+  claim every start: Int, values: Values {
+    if would_change(pattern, values, part, start) {
+      any omission in result { is_for(omission, pattern, values, part, start) }
+    }
+  }
+
   var found = List<Omission>()
   tokens = part.now.source.tokens[..]
   for start in part.now.start..part.now.end {
+    invariant every earlier: Int, values: Values {
+      if earlier < start and would_change(pattern, values, part, earlier) {
+        any omission in found { is_for(omission, pattern, values, part, earlier) }
+      }
+    }
+
     rewrite = pattern.apply(tokens[start..part.now.end]) else continue
     place = Place { source: part.now.source, start, end: start + rewrite.size }
     if rewrite.replacement != place.code() {
@@ -97,24 +173,36 @@ fn fixed_count(pieces: [Piece]) -> Int { pieces.count(piece => piece is :fixed(_
 // this finds the code that already reads as the replacement does. That's no sign for other
 // patterns: any `f(float(x))` reads as `f($1)`.
 fn already_made(pattern: Pattern, source: Source) -> Set<Int> {
+  claim every position: Int {
+    result.has(position) == is_already_made(pattern, source.tokens, position)
+  }
+
   adds_code = fixed_count(pattern.after) > fixed_count(pattern.before)
   if adds_code { spelled_out(pattern.after, source) } else { Set() }
 }
 
 // Returns the positions of a template's fixed tokens, wherever it fits in a file.
 fn spelled_out(pieces: [Piece], source: Source) -> Set<Int> {
+  claim every position: Int {
+    result.has(position) == spells(pieces, source.tokens, position)
+  }
+
   var positions = Set<Int>()
   for start in 0..source.tokens.size {
-    fit = template.fit(pieces, source.tokens[start..]) else continue
-    var at = start
-    for piece in pieces {
-      match piece {
-        :fixed(_) => {
-          positions.add(at)
-          at += 1
-        }
-        :blank(number, _) => at += fit.values[number].size
+    invariant every position: Int {
+      positions.has(position) == any earlier in 0..start {
+        template.is_fixed_at(pieces, source.tokens[earlier..], position - earlier)
       }
+    }
+
+    offsets = template.fixed_offsets(pieces, source.tokens[start..])
+    spec known = positions
+    for at, offset in offsets {
+      invariant every position: Int {
+        positions.has(position) == (known.has(position) or offsets[..at].has(position - start))
+      }
+
+      positions.add(start + offset)
     }
   }
 

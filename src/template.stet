@@ -41,6 +41,8 @@ pub spec fn takes(extent: Extent, code: [Token], size: Int) -> Bool {
 // What it means for a template to match: with these values it spells the start of the code, and
 // each blank has just the nodes that it stands for.
 pub spec fn matches(template: [Piece], values: Values, code: [Token]) -> Bool {
+  claim if result { filled(template, values).is_prefix_of(code) }
+
   last = template.last() else return true
   earlier = template[..template.size - 1]
   start = filled(earlier, values).size
@@ -177,6 +179,49 @@ pub fn fit(template: [Piece], code: [Token]) -> Fit? {
   }
 
   Fit { size, values }
+}
+
+// The template matches the start of the code, with one of its fixed tokens at this offset.
+pub spec fn is_fixed_at(template: [Piece], code: [Token], offset: Int) -> Bool {
+  any values: Values {
+    matches(template, values, code) and any at in 0..template.size {
+      template[at] is :fixed(_) and offset == filled(template[..at], values).size
+    }
+  }
+}
+
+// Returns where the template's fixed tokens are in the code, or nothing if it doesn't fit.
+pub fn fixed_offsets(template: [Piece], code: [Token]) -> List<Int> {
+  claim every offset: Int { result.has(offset) == is_fixed_at(template, code, offset) }
+
+  found = fit(template, code) else return []
+  prove every values: Values, at: Int {
+    if 0 <= at < template.size and matches(template, values, code) {
+      filled(template[..at], values) == filled(template[..at], found.values)
+    }
+  } by {
+    more_values(template[..at], found.values, values)
+  }
+
+  var offsets = List<Int>(), size = 0
+  for at, piece in template {
+    invariant size == filled(template[..at], found.values).size
+    invariant every offset: Int {
+      offsets.has(offset) == any earlier in 0..at {
+        template[earlier] is :fixed(_) and offset == filled(template[..earlier], found.values).size
+      }
+    }
+
+    match piece {
+      :fixed(_) => {
+        offsets.push(size)
+        size += 1
+      }
+      :blank(number, _) => size += found.values[number].size
+    }
+  }
+
+  offsets
 }
 
 pub fn fill(template: [Piece], values: Values) -> List<Token> {
