@@ -8,8 +8,8 @@ import ./learn
 import ./lesson { Lesson }
 import ./python { Python }
 import ./search { Omission }
-import ./syntax { Place }
-import ./template
+import ./syntax { Place, Source }
+import ./template { Values }
 import ./untouched { Untouched }
 import ./wraps { Wraps }
 
@@ -22,11 +22,19 @@ pub table Doubt      | text: Str {
 
 pub data NearMiss { place: Place, doubt: Doubt }
 
-pub data Change {
-  lesson: Lesson,
-  context: Context,
-  omissions: List<Omission> = [],
-  near_misses: List<NearMiss> = [],
+pub type Change {
+  pub readonly lesson: Lesson,
+  pub readonly context: Context,
+  pub readonly omissions: List<Omission> = [],
+  pub readonly near_misses: List<NearMiss> = [],
+}
+  // A suggestion comes from the pattern that it's listed under.
+  claim every omission in @omissions { search.is_faithful(omission, @lesson.pattern) }
+
+// The change has a suggestion or a near miss at this position in the file.
+spec fn lists(change: Change, source: Frozen<Source>, start: Int) -> Bool {
+  change.omissions.any(it => it.place.source == source and it.place.start == start)
+    or change.near_misses.any(it => it.place.source == source and it.place.start == start)
 }
 
 pub data Review { changes: List<Change>, unexplained: Int, skipped: List<Skipped> }
@@ -60,12 +68,7 @@ pub fn review(old_folder: Path, new_folder: Path) -> Review {
 
   comparison.follow_moves()
   learned = learn.learn(comparison)
-  var changes =
-    learned.lessons.map(lesson => Change { lesson, context: context.shared_by(lesson.examples) })
-  additions = comparison.additions().group_by(node => node.source.name)
-  for name, parts in comparison.untouched.group_by(part => part.now.source.name) {
-    search_file(edit changes, parts, additions.get(name) else [])
-  }
+  var changes = changes_in(comparison, learned.lessons)
 
   // These are most of the files, so each is parsed only now, and dropped once it's searched.
   for name, contents in unchanged {
@@ -77,29 +80,40 @@ pub fn review(old_folder: Path, new_folder: Path) -> Review {
     search_file(edit changes, [Untouched.of(whole, whole) else panic("a file equals itself")], [])
   }
 
-  wraps = Wraps.among(comparison.edits)
-  for edit change in changes {
-    change.search_arguments(wraps.arguments_of(change.lesson))
-    wraps.drop_finished(change.lesson, edit change.omissions)
-    change.omissions.sort_by(omission => (omission.place.source.name[..], omission.place.start))
-    change.near_misses.sort_by(miss => (miss.place.source.name[..], miss.place.start))
-  }
-
-  drop_repeats(edit changes)
-  changes.sort_by(change => change.rank())
+  finish(edit changes, Wraps.among(comparison.edits))
   Review { changes, unexplained: learned.unexplained, skipped }
 }
 
+// Returns a change for each lesson, with what it finds in the files that were compared.
+fn changes_in(comparison: Comparison, lessons: [Lesson]) -> List<Change> {
+  var changes =
+    lessons.map(lesson => Change { lesson, context: context.shared_by(lesson.examples) })
+  additions = comparison.additions().group_by(node => node.source.name)
+  for name, parts in comparison.untouched.group_by(part => part.now.source.name) {
+    search_file(edit changes, parts, additions.get(name) else [])
+  }
+
+  changes
+}
+
+// Call this once, after the last file is searched.
+fn finish(edit changes: List<Change>, wraps: Wraps) {
+  for edit change in changes { change.finish(wraps) }
+  drop_repeats(edit changes)
+  changes.sort_by(change => change.rank())
+}
+
+fn Change.finish(edit self, wraps: Wraps) {
+  @search_arguments(wraps.arguments_of(@lesson))
+  wraps.drop_finished(@lesson, edit @omissions)
+  @omissions.sort_by(omission => (omission.place.source.name[..], omission.place.start))
+  @near_misses.sort_by(miss => (miss.place.source.name[..], miss.place.start))
+}
+
 fn search_file(edit changes: [Change], parts: [Untouched], additions: [Place]) {
-  // Most files lack a word that a pattern needs, which saves trying it at every node.
   words = syntax.words(parts[0].now.source.tokens)
   for edit change in changes {
-    if template.words(change.lesson.pattern.before).all(word => words.has(word)) {
-      for omission in search.omissions(change.lesson.pattern, parts, additions) {
-        change.add(omission)
-      }
-    }
-
+    change.search(parts, additions, words)
     if change.lesson.callee() is some(callee) and words.has(callee) {
       for place in search.other_calls(change.lesson.pattern, callee, parts) {
         change.near_misses.push(NearMiss { place, doubt: :other_call })
@@ -108,8 +122,56 @@ fn search_file(edit changes: [Change], parts: [Untouched], additions: [Place]) {
   }
 }
 
+// Searches the untouched parts of one file, which has these words.
+fn Change.search(edit self, parts: [Untouched], additions: [Place], words: Set<Str>) {
+  proved require parts.size > 0
+  proved require every token in parts[0].now.source.tokens {
+    if syntax.word_of(token) is some(word) { words.has(word) }
+  }
+
+  // Whatever was missed is listed.
+  claim every part in parts {
+    every start: Int, values: Values {
+      if part.now.source == parts[0].now.source
+          and search.is_missed(@lesson.pattern, values, part, start, additions) {
+        lists(self, part.now.source, start)
+      }
+    }
+  }
+
+  // Most files lack a word that a pattern needs, which saves trying it at every node.
+  if not template.words(@lesson.pattern.before).all(word => words.has(word)) {
+    prove every part in parts {
+      every start: Int, values: Values {
+        if part.now.source == parts[0].now.source
+            and search.would_change(@lesson.pattern, values, part, start) {
+          false
+        }
+      }
+    } by {
+      template.match_has_words(
+        @lesson.pattern.before, values, part.now.source.tokens, start, part.now.end,
+      )
+    }
+
+    return
+  }
+
+  found = search.omissions(@lesson.pattern, parts, additions)
+  for at, omission in found {
+    invariant @lesson == old @lesson
+    invariant every earlier in found[..at] {
+      lists(self, earlier.place.source, earlier.place.start)
+    }
+
+    @add(omission)
+  }
+}
+
 // What's inside these arguments has been searched already, so only a match of a whole one is added.
 fn Change.search_arguments(edit self, arguments: [Untouched]) {
+  claim identical(@lesson, old @lesson)
+
   for _, parts in arguments.group_by(part => part.now.source.name) {
     starts = Set.of(parts.map(part => part.now.start))
     for omission in search.omissions(@lesson.pattern, parts, []) {
@@ -119,6 +181,9 @@ fn Change.search_arguments(edit self, arguments: [Untouched]) {
 }
 
 fn Change.add(edit self, take omission: Omission) {
+  proved require search.is_faithful(omission, @lesson.pattern)
+  claim identical(@lesson, old @lesson)
+
   if not @context.surrounds(omission.place) {
     @near_misses.push(NearMiss { place: omission.place, doubt: :other_surroundings })
   } else if excerpt.around(omission.place, omission.replacement).is_broken() {

@@ -72,6 +72,20 @@ pub spec fn has_insertion(pattern: Pattern, start: Int, end: Int, additions: [Pl
   }
 }
 
+// The pattern would change the code at this position, and the person hasn't dealt with it.
+pub spec fn is_missed(
+  pattern: Pattern,
+  values: Values,
+  part: Untouched,
+  start: Int,
+  additions: [Place],
+) -> Bool {
+  end = start + template.filled(pattern.before, values).size
+  would_change(pattern, values, part, start)
+    and not has_insertion(pattern, start, end, additions)
+    and not is_already_made(pattern, part.now.source.tokens, start)
+}
+
 // Searches the untouched parts of one file. `additions` are the nodes that are new in it.
 pub fn omissions(pattern: Pattern, parts: [Untouched], additions: [Place]) -> List<Omission> {
   claim every omission in result {
@@ -81,11 +95,9 @@ pub fn omissions(pattern: Pattern, parts: [Untouched], additions: [Place]) -> Li
   // Every match is found, unless the person has dealt with its place.
   claim every part in parts {
     every start: Int, values: Values {
-      if would_change(pattern, values, part, start) {
-        end = start + template.filled(pattern.before, values).size
-        result.any(omission => is_for(omission, pattern, values, part, start))
-          or has_insertion(pattern, start, end, additions)
-          or is_already_made(pattern, parts[0].now.source.tokens, start)
+      if part.now.source == parts[0].now.source
+          and is_missed(pattern, values, part, start, additions) {
+        any omission in result { is_for(omission, pattern, values, part, start) }
       }
     }
   }

@@ -94,6 +94,24 @@ pub fn words(template: [Piece]) -> List<Str> {
   template.filter_map(piece => if piece is :fixed(token) { syntax.word_of(token) } else { none })
 }
 
+// Code that lacks one of a template's words needn't be searched for it.
+pub proof fn match_has_words(
+  template: [Piece],
+  values: Values,
+  code: [Token],
+  start: Int,
+  end: Int,
+) {
+  require 0 <= start <= end <= code.size and matches(template, values, code[start..end])
+  claim every piece in template {
+    if piece is :fixed(token) { code.has(token) }
+  }
+
+  if template.size > 0 {
+    match_has_words(template[..template.size - 1], values, code, start, end)
+  }
+}
+
 // Says whether a template picks out particular code. `$1($2)` and `$1 = 0` would match all over
 // the place, but `$1 == None` is an idiom that people do change.
 pub fn is_telling(template: [Piece]) -> Bool {

@@ -44,6 +44,8 @@ pub fn Wraps.arguments_of(self, lesson: Lesson) -> List<Untouched> {
 // If a lesson wraps code, this drops its suggestions inside a larger expression that the person has
 // just finished, as with `amount` in `Decimal(amount * qty)`.
 pub fn Wraps.drop_finished(self, lesson: Lesson, edit omissions: List<Omission>) {
+  claim every omission in omissions { (old omissions).has(omission) }
+
   wanted = lesson.examples[0].wrapper() else return
 
   // A lesson about a function's calls is about each call, whatever it's an argument of.
