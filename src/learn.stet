@@ -4,7 +4,7 @@ part families
 import ./compare { Comparison, Edit, differences_in }
 import ./generalize
 import ./hosts
-import ./lesson { Lesson }
+import ./lesson { Lesson, without_overlaps }
 import ./pattern { Pattern }
 import ./syntax { Token }
 import ./template { Piece }
@@ -117,8 +117,12 @@ type Group { examples: List<Edit>, words: Words, pattern: Pattern? = none }
 fn Group.of(take examples: List<Edit>) -> Group { Group { words: words_of(examples[0]), examples } }
 
 fn Group.lesson(self) -> Lesson? {
-  pattern = try @pattern
-  examples = @examples.sorted_by(example => position(example))
+  shared = try @pattern
+  examples = without_overlaps(@examples.sorted_by(example => position(example)))
+  if examples.size < 2 { return none }
+
+  // An edit that's left out mustn't make the pattern wider.
+  pattern = if examples.size == @examples.size { shared } else { try telling_pattern(examples) }
   Lesson.of(pattern, examples) else panic("a group's pattern fits it")
 }
 

@@ -493,3 +493,9 @@ test "an edit isn't lost because its statement is repeated and an import was add
     ),
   ]) == ["0.py:4 f(D(a))"]
 }
+
+test "one insertion isn't two examples for being after one statement and before the next" {
+  inserted = each("f(a)", "f(b)")
+  expect review_of([("f(a)\nf(b)\nx = 1\nf(c)", "f(a)\n{inserted}\nf(b)\nx = 1\nf(c)")]).changes
+    .is_empty()
+}
