@@ -33,6 +33,6 @@
 - A removal is suggested even if the statement is the only one in its block, which then needs a `pass`.
 - A statement or an expression of more than some 1,000 nodes isn't used as context.
 - Changes are listed with the fewest omissions per supporting edit first, and finished ones last. One with more omissions than edits has a caution.
-- Identical statements in a block are paired by their positions if the block kept its length, not counting imports. Otherwise an edit to one of them may be taken for a removal and an addition.
+- Identical statements are paired so that the edited ones among them meet their new forms. In a run of more than some 100 statements that are all repeated or changed, that only holds if the block kept its length, not counting imports. Otherwise an edit there may be taken for a removal and an addition.
 - Files are paired by their paths. If either version can't be read or parsed, both are skipped. A folder that can't be listed ends the run.
 - Neither folder may be inside the other.

@@ -1,6 +1,6 @@
 // Works out which items of an old list became which items of a new one.
 import diff
-import ./syntax { Place }
+import ./syntax { Place, Token }
 
 pub type Step = same(Place, Place) | changed(Place, Place) | removed(Place) | added(Place)
 
@@ -15,10 +15,14 @@ pub fn Step.new_size(self) -> Int {
 // How many changed items are looked through for a better partner. This keeps the time linear.
 const lookahead = 32
 
+// And so does this, which is enough to compare each of 100 old statements with each of 100 new
+// ones.
+const max_comparisons = 10_000
+
 // Returns steps that cover both lists, in order.
 pub fn align(before: [Place], after: [Place]) -> List<Step> {
   var steps = List<Step>(), old_from = 0, new_from = 0
-  for (old_at, new_at) in equal_pairs(before, after) {
+  for (old_at, new_at) in with_best_copies(before, after, equal_pairs(before, after)) {
     steps.append(pair_up(before[old_from..old_at], after[new_from..new_at]))
     steps.push(:same(before[old_at], after[new_at]))
     old_from = old_at + 1
@@ -63,6 +67,79 @@ fn size_after_imports(items: [Place]) -> Int {
   } else {
     items.size
   }
+}
+
+// If one of several identical statements was edited, pairing the wrong copies of the others parts
+// it from its new form. So each run of such pairs is chosen again, with the edited statements in
+// view.
+fn with_best_copies(before: [Place], after: [Place], pairs: [(Int, Int)]) -> List<(Int, Int)> {
+  if pairs.is_empty() or before[0].role() is not :statement { return pairs }
+
+  spare = unpaired_code(before, pairs.map(pair => pair.0))
+    .union(unpaired_code(after, pairs.map(pair => pair.1)))
+  var chosen = List<(Int, Int)>(), at = 0
+  for run in pairs.chunks_by(pair => spare.has(before[pair.0].code())) {
+    (old_from, new_from) = pairs.get(at - 1).map(pair => (pair.0 + 1, pair.1 + 1)) else (0, 0)
+    at += run.size
+    (old_to, new_to) = pairs.get(at) else (before.size, after.size)
+    (olds, news) = (before[old_from..old_to], after[new_from..new_to])
+    is_in_doubt = spare.has(before[run[0].0].code()) and run.size < min(olds.size, news.size)
+    if is_in_doubt and olds.size * news.size <= max_comparisons {
+      chosen.append(best_pairs(olds, news).map(pair => (old_from + pair.0, new_from + pair.1)))
+    } else {
+      chosen.extend(run)
+    }
+  }
+
+  chosen
+}
+
+fn unpaired_code(items: [Place], paired: [Int]) -> Set<[Token]> {
+  positions = Set.of(paired)
+  var codes = Set<[Token]>()
+  for at, item in items {
+    if not positions.has(at) { codes.add(item.code()) }
+  }
+
+  codes
+}
+
+// Returns as many equal pairs as there can be, chosen so that the items between them are most
+// alike.
+fn best_pairs(before: [Place], after: [Place]) -> List<(Int, Int)> {
+  olds = before.map(item => outline_of(item))
+  news = after.map(item => outline_of(item))
+
+  // Each score is for the items from those positions on: its equal pairs, and then its likeness.
+  var scores = List.filled(before.size + 1, List.filled(after.size + 1, (0, 0)))
+  for old_at in reverse 0..before.size {
+    for new_at in reverse 0..after.size {
+      (equal, alike) = scores[old_at + 1][new_at + 1]
+      paired = if before[old_at].code() == after[new_at].code() {
+        (equal + 1, alike)
+      } else {
+        (equal, alike + 1 + olds[old_at].likeness(news[new_at]))
+      }
+
+      scores[old_at][new_at] =
+        max(paired, max(scores[old_at + 1][new_at], scores[old_at][new_at + 1]))
+    }
+  }
+
+  var pairs = List<(Int, Int)>(), old_at = 0, new_at = 0
+  while old_at < before.size and new_at < after.size {
+    if scores[old_at][new_at] == scores[old_at][new_at + 1] {
+      new_at += 1
+    } else if scores[old_at][new_at] == scores[old_at + 1][new_at] {
+      old_at += 1
+    } else {
+      if before[old_at].code() == after[new_at].code() { pairs.push((old_at, new_at)) }
+      old_at += 1
+      new_at += 1
+    }
+  }
+
+  pairs
 }
 
 fn step_between(before: Place, after: Place) -> Step {

@@ -1,6 +1,6 @@
 import io
 import system { FakeDisk }
-import ./samples
+import ./samples { Rewriting, statement_after }
 import ./syntax { Token }
 
 with Fs, Disk, FileInfo, FileControl = FakeDisk.new()
@@ -120,17 +120,6 @@ test "statements that only happened to go with a removal aren't part of it" {
   ]) == ["2.py:1 ", "2.py:3 "]
 }
 
-table Rewriting | before: Str            | after: Str {
-  rename        | "convert(X, Y)"        | "exchange(X, Y)"
-  add_argument  | "convert(X, Y)"        | "convert(X, Y, on=day)"
-  drop_argument | "convert(X, Y, True)"  | "convert(X, Y)"
-  name_argument | "convert(X, Y)"        | "convert(X, to=Y)"
-  swap          | "convert(X, Y)"        | "convert(Y, X)"
-  wrap          | "convert(X, Y)"        | "round(convert(X, Y), 2)"
-  unwrap        | "float(convert(X, Y))" | "convert(X, Y)"
-  method        | "convert(X, Y)"        | "Money(X).to(Y)"
-}
-
 // In these, N is the site's number, so that no two sites are alike by chance.
 table Setting | text: Str {
   assigned    | "vN = CALL"
@@ -192,16 +181,6 @@ test "the suggestions are just the forgotten sites, edited as the others were" (
   expect change.lesson.examples.size == sites.count(site => site.fate is :edited)
   expect change.omissions.map(omission => (omission.place.line(), statement_after(omission)))
     == expected
-}
-
-// Returns the top-level statement that an omission is in, with the replacement made.
-fn statement_after(omission: Omission) -> List<Token> {
-  var statement = omission.place
-  while statement.parent() is some(parent) and parent.start > 0 { statement = parent }
-  tokens = statement.source.tokens[..]
-  tokens[statement.start..omission.place.start]
-    + omission.replacement
-    + tokens[omission.place.end..statement.end]
 }
 
 test "a call that was edited in another way isn't suggested for renaming" {

@@ -1,5 +1,8 @@
 // Helpers that turn Python's text into what the tests need.
+import system { FakeDisk }
 import ./compare { Comparison }
+import ./review { Review }
+import ./search { Omission }
 import ./syntax { Place, Token }
 import ./template { Piece }
 
@@ -35,3 +38,36 @@ pub fn compared(before: Str, after: Str) -> Comparison {
 }
 
 pub fn shown(pieces: [Piece]) -> Text { syntax.unparse(template.with_placeholders(pieces)) }
+
+// Reviews files that are each given by their old and new text, and named 0.py, 1.py and so on.
+pub fn reviewed(files: [(Text, Text)]) -> Review {
+  var disk = FakeDisk.new()
+  for at, (before, after) in files {
+    disk.files["old/{at}.py"] = copy before.bytes
+    disk.files["new/{at}.py"] = copy after.bytes
+  }
+
+  with Fs, Disk, FileInfo, FileControl = take disk { review.review("old", "new") }
+}
+
+// Returns the top-level statement that an omission is in, with the replacement made.
+pub fn statement_after(omission: Omission) -> List<Token> {
+  var statement = omission.place
+  while statement.parent() is some(parent) and parent.start > 0 { statement = parent }
+  tokens = statement.source.tokens[..]
+  tokens[statement.start..omission.place.start]
+    + omission.replacement
+    + tokens[omission.place.end..statement.end]
+}
+
+// Ways to change a call, whose arguments are X and Y.
+pub table Rewriting | before: Str            | after: Str {
+  rename            | "convert(X, Y)"        | "exchange(X, Y)"
+  add_argument      | "convert(X, Y)"        | "convert(X, Y, on=day)"
+  drop_argument     | "convert(X, Y, True)"  | "convert(X, Y)"
+  name_argument     | "convert(X, Y)"        | "convert(X, to=Y)"
+  swap              | "convert(X, Y)"        | "convert(Y, X)"
+  wrap              | "convert(X, Y)"        | "round(convert(X, Y), 2)"
+  unwrap            | "float(convert(X, Y))" | "convert(X, Y)"
+  method            | "convert(X, Y)"        | "Money(X).to(Y)"
+}
