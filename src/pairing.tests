@@ -2,6 +2,7 @@
 // statements are repeated, moved, added and removed around the edits.
 import ./review { Review }
 import ./samples { Rewriting, reviewed }
+import ./syntax
 
 // In these, N is the line's number, so only the first two are ever repeated.
 table Form   | text: Str {
@@ -21,9 +22,9 @@ type Bystander = kept | repeated | added | removed
 type Line = site(Site) | bystander(Bystander)
 type Lines = List<Line> where it.size <= 14
 
-fn Site.text(self, call: Str, number: Int) -> Text {
-  arguments = if @form is :repeated | :also_twice { ("a", "c") } else { ("aN", "cN") }
-  @form.text
+fn Form.holding(self, call: Str, number: Int) -> Text {
+  arguments = if self is :repeated | :also_twice { ("a", "c") } else { ("aN", "cN") }
+  @text
     .replace("CALL", call.replace("X", arguments.0).replace("Y", arguments.1))
     .replace("N", "{number}")
 }
@@ -32,21 +33,33 @@ fn Site.call_count(self) -> Int {
   if @form is :two_calls { 2 } else { 1 }
 }
 
-// A statement of the new version. `meant` is how it would read if it hadn't been forgotten.
-data Statement { text: Text, meant: Text? = none, call_count: Int = 0 }
+// A statement of the new version. It has `edited_from` if the rule was applied to it, and `meant`
+// if that was forgotten.
+data Statement {
+  text: Text,
+  is_untouched: Bool = false,
+  edited_from: Text? = none,
+  meant: Text? = none,
+  call_count: Int = 0,
+}
 
 data History { before: List<Text> = [], after: List<Statement> = [], edit_count: Int = 0 }
 
 fn History.add(edit self, rule: Rewriting, line: Line, number: Int) {
   match line {
     :site(site) => {
-      (was, meant) = (site.text(rule.before, number), site.text(rule.after, number))
+      (was, meant) = (site.form.holding(rule.before, number), site.form.holding(rule.after, number))
       @before.push(was)
       if site.fate is :edited {
-        @after.push(Statement { text: meant })
+        @after.push(Statement { text: meant, edited_from: was })
         @edit_count += site.call_count()
       } else {
-        @after.push(Statement { text: was, meant, call_count: site.call_count() })
+        @after.push(Statement {
+          text: was,
+          is_untouched: true,
+          meant,
+          call_count: site.call_count(),
+        })
       }
     }
     :bystander(bystander) => {
@@ -58,7 +71,9 @@ fn History.add(edit self, rule: Rewriting, line: Line, number: Int) {
       }
 
       if bystander is not :added { @before.push(text) }
-      if bystander is not :removed { @after.push(Statement { text }) }
+      if bystander is not :removed {
+        @after.push(Statement { text, is_untouched: bystander is not :added })
+      }
     }
   }
 }
@@ -79,8 +94,10 @@ fn first_edits(rule: Rewriting) -> (Text, Text) {
   (before, after)
 }
 
-fn History.review(self, rule: Rewriting) -> Review {
-  reviewed([first_edits(rule), (@before.join("\n"), @after.map(it => it.text).join("\n"))])
+// Reviews the history, given the new statements of its own file, 1.py, and of a new one, 2.py.
+fn History.review(self, rule: Rewriting, files: [List<Statement>]) -> Review {
+  texts = files.map(file => file.map(it => it.text).join("\n"))
+  reviewed([first_edits(rule), (@before.join("\n"), texts[0]), ("", texts[1])])
 }
 
 // Returns the file and the line of each suggestion.
@@ -91,9 +108,14 @@ fn suggested_lines(found: Review) -> List<(Text, Int)> {
 }
 
 // Returns the same for each forgotten call.
-fn History.forgotten_lines(self) -> List<(Text, Int)> {
+fn forgotten_lines(files: [List<Statement>]) -> List<(Text, Int)> {
   var lines = List<(Text, Int)>()
-  for at, statement in @after { lines.grow_by(statement.call_count, ("1.py", at + 1)) }
+  for number, file in files {
+    for at, statement in file {
+      lines.grow_by(statement.call_count, ("{number + 1}.py", at + 1))
+    }
+  }
+
   lines
 }
 
@@ -102,13 +124,110 @@ test "every edit supports the one change, whatever is repeated, added or removed
   lines: Lines,
 ) {
   history = history_of(rule, lines)
-  found = history.review(rule)
+  found = history.review(rule, [history.after, []])
   expect found.changes.map(change => change.lesson.examples.size) == [2 + history.edit_count]
-  expect suggested_lines(found) == history.forgotten_lines()
+  expect suggested_lines(found) == forgotten_lines([history.after])
   for omission in found.changes[0].omissions {
     statement = history.after[omission.place.line() - 1]
     if statement.call_count == 1 and statement.meant is some(meant) {
       expect samples.statement_after(omission) == samples.statements(meant)
     }
+  }
+}
+
+// Where a statement goes in the new version.
+type Motion = stays | to_line(Position) | indented | to_function | to_other_file
+type Position = Int where 0 <= it <= 14
+
+// Returns the statements of the new version's two files, with one for each line.
+fn after_moves(statements: [Statement], motions: [Motion]) -> List<List<Statement>> {
+  var here = List<Statement>(), function = List<Statement>(), other = List<Statement>()
+  var jumps = List<(Position, Statement)>()
+  for at, statement in statements {
+    match motions.get(at) else :stays {
+      :stays => here.push(statement)
+      :to_line(position) => jumps.push((position, statement))
+      :indented => here.push(Statement { ..statement, text: "if ready{at}: {statement.text}" })
+      :to_function => function.push(Statement { ..statement, text: "  {statement.text}" })
+      :to_other_file => other.push(statement)
+    }
+  }
+
+  for (position, statement) in jumps { here.insert(min(position, here.size), statement) }
+  if not function.is_empty() {
+    here.append([Statement { text: "def helper():" }] + function)
+  }
+
+  [here, other]
+}
+
+test "a forgotten call is found wherever its statement was moved" (
+  rule: Rewriting,
+  drawn: List<(Form, Motion)>,
+) {
+  // A statement that lands just where another one left would be taken for an edit of it.
+  var history = History {}, motions = List<Motion>()
+  for at, (form, motion) in drawn {
+    history.add(rule, :site(Site { form, fate: :forgotten }), at)
+    history.add(rule, :bystander(:kept), at)
+    motions.extend([if motion is :to_line(_) { :stays } else { motion }, :stays])
+  }
+
+  files = after_moves(history.after, motions)
+  found = history.review(rule, files)
+  expect found.changes.size == 1 and suggested_lines(found) == forgotten_lines(files)
+}
+
+// More that can happen to a call's statement.
+type Upheaval =
+  | plain(Line)
+  | rewritten(Form)
+  | deleted(Form)
+  | written_in_old_form
+  | done_earlier(Form)
+
+type Upheavals = List<(Upheaval, Motion)> where it.size <= 14
+
+test "a call that was edited or is new is never suggested, whatever else happened" (
+  rule: Rewriting,
+  drawn: Upheavals,
+) {
+  var history = History {}
+  for at, (upheaval, _) in drawn {
+    match upheaval {
+      :plain(line) => history.add(rule, line, at)
+      :rewritten(form) => {
+        history.before.push(form.holding(rule.before, at))
+        history.after.push(Statement { text: form.holding(rule.before.replace("X", "X + 1"), at) })
+      }
+      :deleted(form) => history.before.push(form.holding(rule.before, at))
+      :written_in_old_form =>
+        history.after.push(Statement { text: Form.assigned.holding(rule.before, at) })
+      :done_earlier(form) => if rule is not :swap {
+        history.before.push(form.holding(rule.after, at))
+        history.after.push(Statement { text: form.holding(rule.after, at), is_untouched: true })
+      }
+    }
+  }
+
+  // Nothing tells an edited statement from an old one that reads the same, and may have moved
+  // there.
+  for edit statement in history.after {
+    if history.before.has(statement.text) { statement.is_untouched = true }
+  }
+
+  files = after_moves(history.after, drawn.map(((_, motion)) => motion))
+  found = history.review(rule, files)
+  first = Statement { text: "", edited_from: first_edits(rule).0 }
+  statements: List<List<Statement>> = [[first, first], files[0], files[1]]
+  for omission in found.changes.flat_map(change => copy change.omissions) {
+    file = ["0.py", "1.py", "2.py"].find(omission.place.source.name) else panic("there are three")
+    statement = statements[file][omission.place.line() - 1]
+
+    // Another change may be about something that the rule left alone, such as an argument.
+    code = syntax.unparse(omission.place.code())
+    is_spared =
+      statement.edited_from is some(was) and was.contains(code) and not code.contains("convert(")
+    expect statement.is_untouched or is_spared
   }
 }
