@@ -13,7 +13,7 @@ pub fn Step.new_size(self) -> Int {
 }
 
 // How many changed items are looked through for a better partner. This keeps the time linear.
-const lookahead = 32
+pub const lookahead = 32
 
 // And so does this, which is enough to compare each of 100 old statements with each of 100 new
 // ones.
@@ -29,7 +29,33 @@ pub fn align(before: [Place], after: [Place]) -> List<Step> {
     new_from = new_at + 1
   }
 
-  steps + pair_up(before[old_from..], after[new_from..])
+  without_chance_pairs(steps + pair_up(before[old_from..], after[new_from..]))
+}
+
+// A statement that moved may land just where another one left. This parts two such statements, if
+// one of them plainly belongs with a third.
+fn without_chance_pairs(steps: [Step]) -> List<Step> {
+  removed = steps.filter_map(step => if step is :removed(was) { was } else { none })
+  added = steps.filter_map(step => if step is :added(now) { now } else { none })
+  steps.flat_map(step => {
+    :changed(was, now) = step else return [step]
+    is_chance = removed.size + added.size > 0
+      and was.is_simple()
+      and now.is_simple()
+      and not is_surely_edited(was, now)
+      and (added.first_items(lookahead).any(other => is_surely_edited(was, other))
+        or removed.first_items(lookahead).any(other => is_surely_edited(other, now)))
+    if is_chance { [:removed(was), :added(now)] } else { [step] }
+  })
+}
+
+// Says whether one statement became another, wherever they stand. That needs more in common than
+// it does in one place: removing `print(a)` and adding `check(a)` further down isn't an edit.
+pub fn is_surely_edited(before: Place, after: Place) -> Bool {
+  if before.label().kind != after.label().kind { return false }
+
+  words = syntax.words(before.code())
+  3 * words.intersection(syntax.words(after.code())).size >= 2 * words.size and not words.is_empty()
 }
 
 // Returns the positions of the items that haven't changed.

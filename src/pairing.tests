@@ -231,3 +231,33 @@ test "a call that was edited or is new is never suggested, whatever else happene
     expect statement.is_untouched or is_spared
   }
 }
+
+test "a statement that moves past the edits loses none of them, whether or not it's edited too" (
+  rule: Rewriting,
+  lines: Lines,
+  fate: Fate,
+  ends: (Position, Position),
+) {
+  // With nothing else added or removed, it can't be taken for an edit of another statement.
+  var others = lines.filter(line => line is not :bystander(:added | :removed))
+  from = min(ends.0, others.size)
+  others.insert(from, :site(Site { form: :assigned, fate }))
+  history = history_of(rule, others)
+  motions =
+    List.filled_by(others.size, at => if at == from { Motion.to_line(ends.1) } else { :stays })
+  files = after_moves(history.after, motions)
+  found = history.review(rule, files)
+  expect found.changes.map(change => change.lesson.examples.size) == [2 + history.edit_count]
+  expect suggested_lines(found) == forgotten_lines(files)
+}
+
+test "a statement isn't paired with one that only landed in its place" {
+  forms = [Form.repeated, :repeated, :also_twice, :assigned, :assigned, :assigned, :also_twice]
+  lines = List.filled_by(forms.size, at => {
+    Line.site(Site { form: forms[at], fate: if at is 2 | 4 { :forgotten } else { :edited } })
+  })
+
+  history = history_of(:name_argument, lines)
+  files = after_moves(history.after, [:stays, :stays, :stays, :stays, :to_line(1)])
+  expect history.review(:name_argument, files).changes.map(it => it.lesson.examples.size) == [7]
+}

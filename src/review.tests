@@ -478,3 +478,25 @@ test "one insertion isn't two examples for being after one statement and before 
   expect review_of([("f(a)\nf(b)\nx = 1\nf(c)", "f(a)\n{inserted}\nf(b)\nx = 1\nf(c)")]).changes
     .is_empty()
 }
+
+test "removing a statement once doesn't make moves of all its insertions" {
+  inserted: (Str, Str) = ("run(a)", "run(a)\ncommit()")
+  found =
+    review_of([("x = 1\ncommit()", "x = 1"), inserted, inserted, inserted, unchanged("run(a)")])
+  expect found.changes.map(change => (change.lesson.examples.size, change.omissions.size))
+    == [(3, 1)]
+}
+
+test "nor does adding it once make moves of all its removals" {
+  removed: (Str, Str) = ("x = 1\nlog(a)", "x = 1")
+  expect suggested([("y = 2", "y = 2\nlog(a)"), removed, removed, removed, unchanged("log(a)")])
+    == ["4.py:1 "]
+}
+
+test "a removal and an unrelated insertion further down aren't one edit" {
+  expect suggested([
+    ("print(a)\nx = 1\npay(a)", "x = 1\ncheck(a)\npay(a)"),
+    ("print(b)\ny = 2\npay(b)", "y = 2\ncheck(b)\npay(b)"),
+    unchanged("print(c)\nz = 3\npay(c)"),
+  ]).sorted() == ["2.py:1 ", "2.py:3 check(c)\npay(c)"]
+}

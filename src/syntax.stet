@@ -197,6 +197,11 @@ pub fn Place.has_block(self) -> Bool {
   @code().any(token => token is :open(label) and label.role is :block)
 }
 
+// Says whether this is a statement that has no block, and isn't an import.
+pub fn Place.is_simple(self) -> Bool {
+  @role() is :statement and not @is_import() and not @has_block()
+}
+
 // Finds the first node below this one that has the given syntax.
 pub fn Place.find_inside(self, node: [Token]) -> Place? {
   for at in @start + 1..@end {
