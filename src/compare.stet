@@ -188,6 +188,44 @@ fn Comparison.add_block(edit self, before: Place, after: Place) {
   }
 }
 
+// Where one of a hunk's steps begins: in the old code, in the new, and among the differences.
+data Mark { was: Int, now: Int, difference: Int }
+
+// If a hunk replaces statements with as many unlike ones, this puts each removal by its addition.
+fn one_for_one(steps: [Step]) -> List<Step>? {
+  removals = steps.filter(step => step is :removed(_))
+  additions = steps.filter(step => step is :added(_))
+  if 2 * removals.size != steps.size or 2 * additions.size != steps.size { return none }
+
+  List.filled_by(steps.size, at => if at % 2 == 0 { removals[at / 2] } else { additions[at / 2] })
+}
+
+// A hunk may be several edits side by side. This returns the shorter runs of its steps that could
+// each be one: a statement and its replacement, or an edited statement with what came or went on
+// one side of it.
+fn parts_of(steps: [Step]) -> List<(Int, Int)> {
+  if one_for_one(steps) is not none {
+    return if steps.size == 2 {
+      []
+    } else {
+      List.filled_by(steps.size / 2, at => (2 * at, 2 * at + 2))
+    }
+  }
+
+  var parts = List<(Int, Int)>(), from = 0
+  for run in steps.chunks_by(step => step is :changed(_, _)) {
+    to = from + run.size
+    if run[0] is not :changed(_, _) {
+      if from > 0 { parts.push((from - 1, to)) }
+      if to < steps.size { parts.push((from, to + 1)) }
+    }
+
+    from = to
+  }
+
+  parts.filter(((start, end)) => end - start < steps.size)
+}
+
 fn Comparison.add_hunk(
   edit self,
   before: Place,
@@ -197,8 +235,28 @@ fn Comparison.add_hunk(
   next: read Step?,
 ) {
   first = @differences.size
-  _ = @add_steps(steps)
+  ordered = one_for_one(steps) else copy steps
+  var marks: List<Mark> = [Mark { was: before.start, now: after.start, difference: first }]
+  for at, step in ordered {
+    _ = @add_step(step)
+    marks.push(Mark {
+      was: marks[at].was + step.old_size(),
+      now: marks[at].now + step.new_size(),
+      difference: @differences.size,
+    })
+  }
+
   if steps.all(step => step is :changed(_, _)) { return }
+
+  for (from, to) in parts_of(ordered) {
+    @edits.push(Edit {
+      before: Place { ..before, start: marks[from].was, end: marks[to].was },
+      after: Place { ..after, start: marks[from].now, end: marks[to].now },
+      first: marks[from].difference,
+      end: marks[to].difference,
+      is_tight: true,
+    })
+  }
 
   whole = Edit { before, after, first, end: @differences.size, is_tight: true }
   if not before.code().is_empty() { @edits.push(whole) }
@@ -211,12 +269,10 @@ fn Comparison.add_hunk(
     }
   }
 
-  // New statements are an edit of the one before them or the one after. If those two are the same,
-  // one insertion mustn't count as two examples.
+  // New statements are an edit of the one before them or the one after. A lesson takes only one.
   if before.code().is_empty() {
     if previous is some(:same(was, now)) {
       @edits.push(Edit { ..whole, before: was, after: Place { ..after, start: now.start } })
-      if next is some(:same(following, _)) and following.code() == was.code() { return }
     }
 
     if next is some(:same(was, now)) {

@@ -1,0 +1,111 @@
+// Tests of edits to whole statements, on drawn programs whose omissions are known.
+import ./review { Review }
+import ./samples { reviewed }
+import ./syntax { Token }
+
+// In these, X is the site's own code, V is its variable, and `;` stands for a new line.
+table Rule      | before: Str                           | after: Str {
+  insert_after  | "db.run(X)"                           | "db.run(X);db.commit()"
+  insert_before | "pay(X)"                              | "check(X);pay(X)"
+  insert_two    | "V = lock(X)"                         | "V = lock(X);audit(V);tick()"
+  remove        | "log(X)"                              | ""
+  split         | "V = convert(X)"                      | "rate = fetch();V = convert(X, rate)"
+  split_after   | "V = round(convert(X))"               | "V = convert(X);settle(V)"
+  join          | "rate = fetch();V = convert(X, rate)" | "V = convert(X)"
+  replace       | "assert valid(X)"                     | "require(X, strict=True)"
+  enclose       | "save(X)"                             | "with lock:;  save(X)"
+}
+
+// N is the site's number, so only the first two are ever repeated.
+table Operand | text: Str | variable: Str {
+  repeated    | "a"       | "v"
+  also_twice  | "a.net"   | "v"
+  name        | "aN"      | "vN"
+  product     | "aN * 2"  | "vN"
+}
+
+// What comes before a site: nothing at all, another statement, or the heading of a new block.
+table Opening | text: Str       | indent: Str? {
+  adjacent    | ""              | none
+  statement   | "keptN = N"     | none
+  function    | "def fN():"     | "  "
+  loop        | "for iN in rN:" | "  "
+}
+
+type Fate = edited | forgotten | done_earlier
+data Site { opening: Opening, operand: Operand, fate: Fate }
+type Sites = List<Site> where it.size <= 10
+
+// Writes a program in which each site has the rule's old form or its new one.
+fn program(rule: Rule, sites: [Site], is_new: fn(Fate) -> Bool) -> Text {
+  var text = "", indent = ""
+  for at, site in sites {
+    var lines = List<Text>()
+    if site.opening.indent is some(inside) {
+      // Each block has a statement that stays, so that no removal empties it.
+      text.add("{site.opening.text}\n".replace("N", "{at}"))
+      indent = inside
+      lines.push("beginN()")
+    } else {
+      lines.push(site.opening.text)
+    }
+
+    form = if is_new(site.fate) { rule.after } else { rule.before }
+    code = form.replace("X", site.operand.text).replace("V", site.operand.variable)
+    for line in code.split(';') { lines.push(line) }
+    for line in lines {
+      if not line.is_empty() { text.add("{indent}{line}\n".replace("N", "{at}")) }
+    }
+  }
+
+  text
+}
+
+// Returns the old text and the new.
+fn versions(rule: Rule, sites: [Site]) -> (Text, Text) {
+  (
+    program(rule, sites, fate => fate is :done_earlier),
+    program(rule, sites, fate => fate is not :forgotten),
+  )
+}
+
+// Two edits that have nothing else in common, so that the pattern is as wide as the rule.
+const first_sites: List<Site> = [
+  Site { opening: :statement, operand: :name, fate: :edited },
+  Site { opening: :function, operand: :product, fate: :edited },
+]
+
+// Returns the syntax of a file once all the suggestions have been taken.
+fn with_suggestions(found: Review, text: Str) -> List<Token> {
+  var code = copy samples.file(text).code()
+  for omission in reverse found.changes[0].omissions {
+    code = code[..omission.place.start] + omission.replacement + code[omission.place.end..]
+  }
+
+  code
+}
+
+test "edits to whole statements are one change, and taking its suggestions finishes the work" (
+  rule: Rule,
+  others: Sites,
+) {
+  sites = first_sites + others
+  (before, after) = versions(rule, sites)
+  found = reviewed([(before, after)])
+  expect found.changes.map(change => (change.lesson.examples.size, change.omissions.size))
+    == [(sites.count(site => site.fate is :edited), sites.count(site => site.fate is :forgotten))]
+  expect with_suggestions(found, after) == samples.file(program(rule, sites, _ => true)).code()
+}
+
+test "one edit to whole statements teaches nothing, whatever stands around it" (
+  rule: Rule,
+  sites: Sites,
+  chosen: u8,
+) {
+  var one_edit = sites.filter(site => site.fate is not :edited)
+  one_edit.insert(
+    chosen % (one_edit.size + 1),
+    sites.first_where(site => site.fate is :edited) else first_sites[0],
+  )
+  expect reviewed([versions(rule, one_edit)]).changes.is_empty()
+}
