@@ -7,6 +7,7 @@
 - **What about the outer call in `convert(convert(Decimal(a), b), c)`?** Editing the inner call changes the outer one's code, so it's no longer suggested. Rules 4 and 9 clash there, and rule 4 wins, since the spec searches only untouched code. If both calls are edited, they aren't recognized as supporting edits.
 - **Is `show(f(a, day))` an edit to f or to show?** To f, since the call of f is what changed. So once f has a pattern of its own, the same edit to g doesn't join it just because both results go to show. The same goes for removing `float(…)` and `int(…)` from an argument. Rule 8 could be read the other way.
 - **Should wrapping the arguments of `fx.convert` and `fx.rate` be one change?** It is, as `fx.$1($2)`, since that's the report when no arguments look alike. Adding an argument to each is two changes.
+- **Should `await f(a)` be suggested in a function that isn't `async`?** It is, since that call was probably forgotten too. A replacement is only checked within its own statement.
 
 ## Rules that must always hold
 1. Applying a learned pattern to each of its supporting edits gives exactly the syntax that the person wrote.
@@ -34,7 +35,7 @@
 - Adding or removing a whole import, function or class teaches nothing. Editing one can.
 - A pattern drops a run of arguments only if every example dropped some there, or if it removes the whole statement.
 - A removal is suggested even if the statement is the only one in its block, which then needs a `pass`.
-- A statement or an expression of more than some 1,000 nodes isn't used as context.
+- A statement or an expression of more than some 1,000 nodes isn't used as context. In such a statement, a replacement is only checked to be valid in the code near it.
 - Changes are listed with the fewest omissions per supporting edit first, and finished ones last. One with more omissions than edits has a caution.
 - Identical statements are paired so that the edited ones among them meet their new forms. In a run of more than some 100 statements that are all repeated or changed, that only holds if the block kept its length, not counting imports. Otherwise an edit there may be taken for a removal and an addition.
 - Files are paired by their paths. If either version can't be read or parsed, both are skipped. A folder that can't be listed ends the run.

@@ -1,9 +1,13 @@
 // A suggestion with the code around it. That's easier to recognize, has any parentheses that the
 // replacement needs, and shows whether the replacement can stand there at all.
+import ./python { Label }
 import ./syntax { Place, Token }
 
 // This is about two lines of code.
 const max_tokens = 200
+
+// A longer statement is a table of data, and parsing it for each entry would take quadratic time.
+const max_statement_tokens = 2000
 
 pub data Excerpt { before: List<Token>, after: List<Token> }
 
@@ -27,6 +31,42 @@ pub fn widest_around(place: Place) -> Place {
   widest
 }
 
+// Says whether the replacement can't stand at the place. That takes the whole statement, since
+// `a.rate()` is valid by itself, but not as the variable of a `for`.
+pub fn breaks(place: Place, replacement: [Token]) -> Bool {
+  (in_statement(place, replacement) else around(place, replacement)).is_broken()
+}
+
+// Returns the place's statement with `pass` in its blocks, unless that's too long.
+fn in_statement(place: Place, replacement: [Token]) -> Excerpt? {
+  if place.role() is :statement { return none }
+
+  var statement = place
+  while statement.role() is not :statement { statement = try statement.parent() }
+  head = try without_blocks(Place { ..statement, end: place.start })
+  tail = try without_blocks(Place { ..statement, start: place.end })
+  Excerpt { before: head + place.code() + tail, after: head + replacement + tail }
+}
+
+// Any block that opens in this part of a statement has to close in it too.
+fn without_blocks(part: Place) -> List<Token>? {
+  var code = List<Token>(), at = part.start
+  while at < part.end {
+    if code.size > max_statement_tokens { return none }
+
+    token = part.source.tokens[at]
+    code.push(token)
+    if token is :open(label) and label.role is :block and part.source.tokens[at + 1] is not :close {
+      code.extend([:open(Frozen.of(Label { role: :statement, kind: "Pass" })), :close, :close])
+      at = part.node_at(at).end
+    } else {
+      at += 1
+    }
+  }
+
+  code
+}
+
 // Some excerpts, such as `*args`, aren't valid by themselves even before the change, and so
 // nothing can be said about them.
-pub fn Excerpt.is_broken(self) -> Bool { not syntax.is_valid(@after) and syntax.is_valid(@before) }
+fn Excerpt.is_broken(self) -> Bool { not syntax.is_valid(@after) and syntax.is_valid(@before) }

@@ -15,10 +15,29 @@ test "a block or a long statement is left out" {
   expect syntax.unparse(excerpt_of(long, "f(a)", "b").after) == "-b"
 }
 
+fn is_broken_by(code: Str, found: Str, replacement: Str) -> Bool {
+  place = file(code).find_inside(expression(found)) else panic("it's there")
+  breaks(place, expression(replacement))
+}
+
 test "a replacement that can't stand there is broken" {
-  expect excerpt_of("a.rate = 1", "a.rate", "a.rate()").is_broken()
-  expect excerpt_of("return f(a, on=x)", "f(a, on=x)", "f(a, on=x, on=y)").is_broken()
-  expect excerpt_of(`f'{a}EUR'`, "'EUR'", "euro").is_broken()
-  expect not excerpt_of("return a.rate", "a.rate", "a.rate()").is_broken()
-  expect not excerpt_of("with f(a) as b: g()", "f(a)", "f(a, day)").is_broken()
+  expect is_broken_by("a.rate = 1", "a.rate", "a.rate()")
+  expect is_broken_by("return f(a, on=x)", "f(a, on=x)", "f(a, on=x, on=y)")
+  expect is_broken_by(`f'{a}EUR'`, "'EUR'", "euro")
+  expect not is_broken_by("return a.rate", "a.rate", "a.rate()")
+  expect not is_broken_by("with f(a) as b: g()", "f(a)", "f(a, day)")
+}
+
+test "so is one that's only wrong in its heading, or in a statement that's too long to show" {
+  long = "a.rate = [1{", 1".repeat(200)}]"
+  code =
+    each("for a.rate in b: g()", "with b as a.rate: g()", "match b:\n case a.rate: g()", long[..])
+  expect is_broken_by(code, "a.rate", "a.rate()")
+  expect is_broken_by("def g(b=f(on=x)): pass", "f(on=x)", "f(on=x, on=y)")
+}
+
+test "in a table of data, only the code near the place is checked" {
+  table_of_data = "t = [f(on=x){", 1".repeat(2000)}]"
+  expect is_broken_by(table_of_data, "f(on=x)", "f(on=x, on=y)")
+  expect not is_broken_by(table_of_data, "f(on=x)", "f(on=y)")
 }

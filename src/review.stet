@@ -186,7 +186,7 @@ fn Change.add(edit self, take omission: Omission) {
 
   if not @context.surrounds(omission.place) {
     @near_misses.push(NearMiss { place: omission.place, doubt: :other_surroundings })
-  } else if excerpt.around(omission.place, omission.replacement).is_broken() {
+  } else if excerpt.breaks(omission.place, omission.replacement) {
     @near_misses.push(NearMiss { place: omission.place, doubt: :broken })
   } else {
     @omissions.push(omission)
