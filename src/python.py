@@ -66,6 +66,11 @@ def child(node, field):
     return Block(value) if field in BLOCK_FIELDS and type(value) is list else value
 
 
+def first_line(node, default):
+    """An entry, a `with` item and a few other nodes have no line but that of what's in them."""
+    return min((getattr(part, "lineno", default) for part in ast.iter_child_nodes(node)), default=default)
+
+
 def flatten(root):
     # This doesn't recurse, since ast accepts deeper code than Python's own calls can follow.
     indexes, codes, lines = {}, [], []
@@ -81,7 +86,7 @@ def flatten(root):
         if isinstance(node, ast.AST):
             role, field, child_fields = layout(type(node))
             label = (role, type(node).__name__, label_text(field, getattr(node, field)) if field else "")
-            line = getattr(node, "lineno", line)
+            line = node.lineno if hasattr(node, "lineno") else first_line(node, line)
             for field in reversed(child_fields):
                 pending.append(child(node, field))
         elif isinstance(node, list):

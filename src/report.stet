@@ -84,7 +84,13 @@ fn marked(mark: Str, code: [Token]) -> Text {
   if code.is_empty() { return "{mark}(nothing)\n" }
 
   text = syntax.unparse(code) catch e { "(this can't be shown: {e.message})" }
-  text.lines().filter(line => not line.is_empty()).map(line => "{mark}{line}\n").join("")
+
+  // ast puts a blank line before each definition, but those in a docstring are part of the code.
+  has_docstring = text.contains(`"""`) or text.contains("'''")
+  text.lines()
+    .filter(line => has_docstring or not line.is_empty())
+    .map(line => "{mark}{line}\n")
+    .join("")
 }
 
 fn count(number: Int, noun: Str) -> Text { number.with_noun(noun, "{noun}s") }

@@ -151,3 +151,36 @@ test "the printed pattern gives each edit, and each suggestion is valid at the l
       == statements(site.text(rule.after, at))
   }
 }
+
+// Changes to pieces of syntax that have no line number of their own in Python's ast. Each piece is
+// on the line that has X.
+table Clause | before: Str                                 | from: Str   | to: Str {
+  entry      | "tN = \{\n  N: 1,\n\n  'rate': X,\n}"       | "'rate': X" | "'tax': D(X)"
+  item       | "with (\n  bN,\n\n  lock as X,\n):\n  pass" | "lock as X" | "guard as X.held"
+  generator  | "vN = [\n  bN\n\n  for row in X\n]"         | "row in X"  | "row in X if row"
+  case       | "match mN:\n\n  case Sale(X):\n    pass"    | "Sale(X):"  | "Sale(X) if live:"
+  parameters | "def fN(\n\n  db, X\n):\n  pass"            | "db, X"     | "db, X, day"
+}
+
+test "a clause of a longer statement is listed at its own line" {
+  clause = each(Clause.all)
+  var before = "", after = "", headings = List<Text>()
+  for at in 0..3 {
+    headings.push("0.py:{after.count("\n") + clause.before.cut_text("X").0.count("\n") + 1}")
+    now = if at < 2 { clause.before.replace(clause.from, clause.to) } else { clause.before }
+    before.add("{clause.before}\n".replace("X", "aN").replace("N", "{at}"))
+    after.add("{now}\n".replace("X", "aN").replace("N", "{at}"))
+  }
+
+  [change] = read_back(report(reviewed([(before, after)]), false)) else panic("there's one change")
+  expect (change.supports + change.suggestions).map(shown => shown.heading) == headings
+}
+
+test "a docstring is printed with its blank lines" {
+  functions = List.filled_by(3, at => "def f{at}(db):\n  'One.\\n\\nTwo.'\n  return db.get({at})\n")
+  after = "@cached\n{functions[0]}@cached\n{functions[1]}{functions[2]}"
+  printed = report(reviewed([(functions.join(""), after)]), false)
+  [change] = read_back(printed) else panic("there's one change")
+  expect change.suggestions.map(shown => statements(shown.plus))
+    == [statements("@cached\n{functions[2]}")]
+}
