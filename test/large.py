@@ -63,3 +63,17 @@ check("listed_once", [narrow_and_wide, missed], "2 changes learned, 10,000 likel
 
 sums = "x = <amount>" + " + a" * 2_000 + "\nconvert(<amount>)\ny = convert(<value>)\n"
 check("deep_wrap", [wrapped(sums), FORGOTTEN], "2 changes learned, 1 likely omission.")
+
+# Each of these takes quadratic time unless the search for a statement's partner is limited.
+repeated = "x = convert(a@)\nx = convert(a)\ny = convert(b@)\nflush()\n"
+before, after = edited("".join(f"kept{n}()\n{repeated * 20}" for n in range(100)))
+added = after.replace("kept", "added()\nkept")
+check("repeated", [(before, added), TWO_EDITS], "4,002 supporting edits")
+
+before, after = edited("".join(f"v{n} = convert(a{n}@)\n" for n in range(5_000)))
+unchanged = "".join(f"kept{n}()\n" for n in range(6_000))
+moved = before + unchanged, unchanged + after
+check("moved_and_edited", [moved, FORGOTTEN], "convert($1, on=day)\n\n  5,000 supporting edits")
+
+splits = "".join(f"rate = fetch()\nv{n} = convert(a{n}, rate)\n" for n in range(5_000))
+check("side_by_side", [(before, splits), FORGOTTEN], "+ $1 = convert($2, rate)\n\n  5,000 supporting edits")
