@@ -11,7 +11,7 @@
 
 ## Rules that must always hold
 1. Applying a learned pattern to each of its supporting edits gives exactly the syntax that the person wrote.
-2. No pattern is learned from fewer than two edits.
+2. No pattern is learned from fewer than two edits, in different places.
 3. A replacement never uses a blank that its match doesn't fill.
 4. A place that was already changed is never suggested.
 5. A suggestion is the pattern applied to the code that is really there, and it changes that code.

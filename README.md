@@ -41,13 +41,25 @@ Add --near to see 1 near miss.
 It compares syntax, and knows nothing of types or scopes, so renaming a local variable suggests renaming others of that name. It's meant for one piece of work at a time. A few edits among 100,000 lines take about two seconds. Two releases of Python's standard library take about a minute and 500 MB, and most of what it suggests there is noise.
 
 ## What's proved
-- Every learned change has at least two supporting edits, and its pattern turns the old syntax of each into exactly the new. This is checked for each change on every run, and the proof is that none can skip the check.
+- Every learned change has at least two supporting edits, and no two of them share any code, old or new. Its pattern turns the old syntax of each into exactly the new. All this is checked for each change on every run, and the proof is that none can skip the check.
 - A replacement uses only blanks that its match fills.
-- A suggestion is the replacement, filled with the same code that makes the match equal to what's at that place. It always differs from what's there.
+- A suggestion is the replacement of the change that it's listed under, filled with the same code that makes the match equal to what's at that place. It always differs from what's there.
 - A suggestion lies inside code that was marked as untouched, and such code has the same syntax as the old code that it was paired with. Choosing those pairs is only tested, so "a changed place is never suggested" rests on tests too.
-- A review's exit code is 0 only if it has no omission and no skipped file. Recording the skipped files is only tested.
+- Searching a file's untouched code finds every match that the pattern would change, and makes it a suggestion or a near miss. There are two exceptions: the pattern adds code and the place already reads that way, or it inserts a statement and something new stands just there. It's only tested that every file is searched, which matches are near misses, and which suggestions are then dropped as repeats or as part of a finished argument.
+- The exit code is 2 if a folder couldn't be listed, a file couldn't be read or parsed, or the report couldn't be written. Otherwise a review exits with 1 if it has a likely omission, and 0 if it has none. Once the command line is accepted, nothing else exits with 0 or 1. That every .py file is read, and that each skipped one is named, is only tested.
+- The Stet code only lists and reads files, and starts no program. The compiler checks this.
+
+The proofs are about syntax trees, and about runs that don't panic. They stop before the report is printed.
 
 ## What's only tested
-Parsing and printing, which Python does. Finding and grouping the edits, counting each just once, the shared context, and the report. That no omission is overlooked is tested on generated programs whose omissions are known. Generated programs also test that one kind of edit is one change whichever arguments look alike, that one more such edit hides no other place, and that an argument is listed once if it was forgotten and never if it was edited.
+Parsing and printing, which Python does. Pairing old code with new, finding and grouping the edits, the shared context, and the report. Besides hand-written cases, these are tested on generated programs whose history is known:
+- The suggestions are just the forgotten places, and every edit supports the one change, while statements are repeated, added or removed around the edits, or one moves past them.
+- No edited or new call is suggested, under any mix of moves, rewrites and deletions. The exception is a statement that reads exactly as an old one did (see NOTES.md).
+- Statements that are inserted, removed, split, joined, replaced or put in a block are one change, even side by side, and taking its suggestions finishes the work. One such edit teaches nothing.
+- The printed report is read back. Its pattern gives each supporting edit, and each suggestion names the right line and is valid Python in that statement.
+- One kind of edit is one change whichever arguments look alike, one more such edit hides no other place, and an argument is listed once if it was forgotten and never if it was edited.
 
+A simulated disk that fails tests that a run either finds the omission or says that it had trouble.
+
+## What's checked at run time
 The runtime only lets the program read what its command line names, and Python runs in a sandbox with no access to those folders or the network.
