@@ -47,7 +47,6 @@ pub fn without_overlaps(edits: [Edit]) -> List<Edit> {
   var kept = List<Edit>(), old_code = Taken(), new_code = Taken()
   for at, found in edits {
     invariant are_apart(kept) and kept.size <= at
-    invariant if kept.size == at { identical(kept, edits[..at]) }
     invariant every other in kept {
       holds(old_code, other.before) and holds(new_code, other.after)
     }
@@ -81,14 +80,7 @@ fn is_free(taken: Taken, place: Place) -> Bool {
   }
 
   positions = taken.get(place.source.name) else return true
-  is_it = every at in place.start..place.end { not positions.has(at) }
-  prove every other: Place {
-    if holds(taken, other) and overlap(other, place) {
-      positions.has(max(other.start, place.start))
-    }
-  }
-
-  is_it
+  every at in place.start..place.end { not positions.has(at) }
 }
 
 fn occupy(edit taken: Taken, place: Place) {

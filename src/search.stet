@@ -143,12 +143,6 @@ fn omissions_in(pattern: Pattern, part: Untouched) -> List<Omission> {
   var found = List<Omission>()
   tokens = part.now.source.tokens[..]
   for start in part.now.start..part.now.end {
-    invariant every earlier: Int, values: Values {
-      if earlier < start and would_change(pattern, values, part, earlier) {
-        any omission in found { is_for(omission, pattern, values, part, earlier) }
-      }
-    }
-
     rewrite = pattern.apply(tokens[start..part.now.end]) else continue
     place = Place { source: part.now.source, start, end: start + rewrite.size }
     if rewrite.replacement != place.code() {

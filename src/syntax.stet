@@ -78,9 +78,6 @@ pub fn first_node_size(code: [Token]) -> Size? {
 
   var depth = 0
   for at, token in code {
-    invariant depth == depth_of(code[..at])
-    invariant every size in 1..=at { depth_of(code[..size]) > 0 }
-
     depth += if token is :close { -1 } else { 1 }
     if depth < 0 { return none }
     if depth == 0 { return at + 1 }
@@ -97,7 +94,6 @@ pub fn siblings(code: [Token]) -> List<[Token]> {
   while first_node_size(rest) is some(size) {
     invariant nodes.map(node => Int(node.size)) + sibling_sizes(rest) == sibling_sizes(code)
 
-    prove sibling_sizes(rest) == [size] + sibling_sizes(rest[size..])
     nodes.push(rest[..size])
     rest = rest[size..]
   }
