@@ -10,12 +10,14 @@ type Column = List<[Token]>
 
 // `is_loose` makes one blank of code that shares nothing but its shape, so that `a.b` and `c.d`
 // give `$1` and not `$1.$2`. Where lists differ in length, their items are lined up from the front
-// or from the back, and the rest is a run.
-table Style        | is_loose: Bool | is_from_front: Bool {
-  loose_from_front | true           | true
-  loose_from_back  | true           | false
-  exact_from_front | false          | true
-  exact_from_back  | false          | false
+// or from the back, and the rest is a run. `is_coarse` makes one blank of an inner node that has a
+// run, for edits that drop both `g(a)` and `g(a, b)` whole.
+table Style        | is_loose: Bool | is_from_front: Bool | is_coarse: Bool {
+  loose_from_front | true           | true                | false
+  loose_from_back  | true           | false               | false
+  exact_from_front | false          | true                | false
+  exact_from_back  | false          | false               | false
+  coarse           | true           | true                | true
 }
 
 type Writer {
@@ -85,7 +87,11 @@ fn Writer.add_loosely(edit self, column: Column, extent: Extent) {
   start = @pieces.size
   blank_count = @numbers.size
   if extent is :one { @add_parent(column) } else { @add_siblings(column) }
-  if @style.is_loose and not @is_replacement and template.words(@pieces[start..]).is_empty() {
+  if @is_replacement { return }
+
+  is_uneven =
+    @style.is_coarse and start > 0 and @pieces[start..].any(piece => piece is :blank(_, :run(_)))
+  if is_uneven or (@style.is_loose and template.words(@pieces[start..]).is_empty()) {
     @pieces.truncate(start)
     @numbers.retain((_, number) => number <= blank_count)
     @add_blank(column, extent)
@@ -112,13 +118,19 @@ pub fn template_for(examples: Column) -> List<Piece> {
 pub fn pattern_for(befores: Column, afters: Column) -> Pattern? {
   require befores.size == afters.size and befores.size > 0
 
+  var dropped_a_run = false
   for style in Style.all {
+    if style.is_coarse and not dropped_a_run { continue }
+
     var writer = Writer { style }
     writer.add_siblings(befores)
     before = replace(edit writer.pieces, [])
     writer.is_replacement = true
     writer.add_siblings(afters)
-    if not afters[0].is_empty() and writer.drops_optional_code(before) { continue }
+    if not afters[0].is_empty() and writer.drops_optional_code(before) {
+      dropped_a_run = true
+      continue
+    }
 
     found = Pattern.of(before, writer.pieces) else continue
     if every at in 0..befores.size { found.reproduces(befores[at], afters[at]) } { return found }

@@ -83,3 +83,7 @@ test "a run isn't dropped unless every example drops something there, or all of 
   expect learned(["f(a, 'r') => f(a, text=1)", "f(b) => f(b, text=1)"]) is none
   expect learned(["f(a, 'r') => ", "f(b) => "], statements) == "f($1, $2...) => "
 }
+
+test "an argument that's dropped whole is one blank, though its own arguments differ in number" {
+  expect learned(["f(g(a), c) => f(c)", "f(g(a, b), c) => f(c)"]) == "f($1, c) => f(c)"
+}
