@@ -500,3 +500,9 @@ test "a removal and an unrelated insertion further down aren't one edit" {
     unchanged("print(c)\nz = 3\npay(c)"),
   ]).sorted() == ["2.py:1 ", "2.py:3 check(c)\npay(c)"]
 }
+
+test "one odd edit at the start of a long sum doesn't hold up the review" {
+  lines = List.filled_by(300, at => " + line{at}").join("")
+  (before, after) = ("total = wages{lines}", "total = salary{lines}")
+  expect suggested([two_edits, (before, after), unchanged("f(c)")]) == ["2.py:1 f(c, day)"]
+}
