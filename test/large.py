@@ -14,7 +14,8 @@ def check(name, files, summary):
         for number, texts in enumerate(files):
             (path / f"m{number}.py").write_text(texts[side])
     start = time.monotonic()
-    run = subprocess.run([os.environ["PROGRAM"], "old", "new"], cwd=name, capture_output=True, text=True)
+    command = [os.environ["PROGRAM"], "old", "new"]
+    run = subprocess.run(command, cwd=name, capture_output=True, text=True, timeout=60)
     print(f"{name}: {time.monotonic() - start:.1f} s")
     assert run.returncode == 1 and summary in run.stdout, (name, run.stderr, run.stdout[-500:])
 
@@ -44,6 +45,17 @@ check("many_omissions", [TWO_EDITS, edited(statements.replace("@", ""))], "10,00
 
 chain = "x = convert(c@)" + " + a" * 2_000 + "\n"
 check("deep", [TWO_EDITS, edited(chain), edited(chain.replace("@", ""))], ONE_MISSED)
+
+# Each of Python's chains nests as deep as it's long. Edits with no pattern are tried at each level.
+links = {"sum": " + X", "calls": ".add(X)", "keys": "[X]", "choice": " if c else X", "elif": ": pass\nelif X"}
+for kind, link in links.items():
+    chain = "if X" + link * 400 + ": pass\n"
+    first, *pieces = chain.split("X")
+    for where, changed in {"first": [0], "last": [400], "all": range(401)}.items():
+        def text(word):
+            return first + "".join(f"{word if n in changed else 'a'}{n}{piece}" for n, piece in enumerate(pieces))
+
+        check(f"{kind}_{where}", [(text("p"), text("q")), (text("r"), text("s")), TWO_EDITS, FORGOTTEN], ONE_MISSED)
 
 
 def wrapped(text):
