@@ -35,6 +35,7 @@
 - Adding or removing a whole import, function or class teaches nothing. Editing one can.
 - A pattern drops a run of arguments only if every example dropped some there, or if it removes the whole statement.
 - A removal is suggested even if the statement is the only one in its block, which then needs a `pass`.
+- A pattern reaches at most twelve levels of syntax out from what changed. Each term of a sum is a level.
 - A statement or an expression of more than some 1,000 nodes isn't used as context. In such a statement, a replacement is only checked to be valid in the code near it.
 - Changes are listed with the fewest omissions per supporting edit first, and finished ones last. One with more omissions than edits has a caution.
 - Identical statements are paired so that the edited ones among them meet their new forms. In a run of more than some 100 statements that are all repeated or changed, that only holds if the block kept its length, not counting imports. Otherwise an edit there may be taken for a removal and an addition.

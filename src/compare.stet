@@ -12,7 +12,18 @@ pub type Difference = added(Place) | removed(Place) | altered | moved
 // Code that changed, and holds the differences from `first` up to `end`. Edits nest, since it's not
 // yet known whether a change is about a name, the call that it's in or the whole statement. An edit
 // `is_tight` unless all that changed is inside one smaller edit.
-pub data Edit { before: Place, after: Place, first: Int, end: Int, is_tight: Bool }
+pub data Edit {
+  before: Place,
+  after: Place,
+  first: Int,
+  end: Int,
+  is_tight: Bool,
+  height: Int = 0,  // how deep the edits inside it nest
+}
+
+// A long sum nests as deep as it has terms. Trying a pattern for each pair of its levels would take
+// minutes, and none of the outer ones is a small edit.
+const max_height = 12
 
 // Returns where the old code now stands, if the edit only put something around it.
 pub fn Edit.wrapped(self) -> Place? { @after.find_inside(@before.code()) }
@@ -83,11 +94,16 @@ fn Comparison.add_pair(edit self, before: Place, after: Place) -> Finding {
     return :more
   }
 
-  first = @differences.size
+  (first, first_edit) = (@differences.size, @edits.size)
   finding = @add_contents(before, after)
   if finding is :nothing { return :nothing }
 
-  @edits.push(Edit { before, after, first, end: @differences.size, is_tight: finding is :more })
+  height = @edits[first_edit..].map(inner => inner.height + 1).max() else 0
+  if height <= max_height {
+    is_tight = finding is :more
+    @edits.push(Edit { before, after, first, end: @differences.size, is_tight, height })
+  }
+
   :one_edit
 }
 
