@@ -506,3 +506,14 @@ test "one odd edit at the start of a long sum doesn't hold up the review" {
   (before, after) = ("total = wages{lines}", "total = salary{lines}")
   expect suggested([two_edits, (before, after), unchanged("f(c)")]) == ["2.py:1 f(c, day)"]
 }
+
+test "a replacement that Python would parse but refuse to compile isn't suggested" {
+  expect suggested([
+    ("def f(db, a): pass\ndef g(db, b): pass", "def f(db, a, day): pass\ndef g(db, b, day): pass"),
+    unchanged("def h(db, day): pass\ndef i(db, c): pass"),
+  ]) == ["1.py:2 db, c, day"]
+  expect suggested([
+    ("def f(): halt(a)\ndef g(): halt(b)", "def f(): return halt(a)\ndef g(): return halt(b)"),
+    unchanged("halt(c)\ndef h(): halt(d)"),
+  ]) == ["1.py:2 return halt(d)"]
+}
