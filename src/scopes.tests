@@ -1,0 +1,77 @@
+// Tests that a suggestion is made just where Python's compiler would accept it, on drawn nestings.
+import ./samples { reviewed }
+
+// `;` stands for a new line, and the last line opens a block.
+table Scope | text: Str {
+  function  | "def fN():"
+  kind      | "class CN:"
+  loop      | "for iN in rN:"
+  waiting   | "while wN:"
+  loop_end  | "for iN in rN: pass;else:"
+  branch    | "if cN:"
+  handler   | "try: pass;except EN:"
+}
+
+type Scopes = List<Scope> where it.size <= 5
+
+// The rules of Python's language reference, for the scopes around a statement.
+fn is_in_function(scopes: [Scope]) -> Bool {
+  scopes.last_where(scope => scope is :function | :kind) == :function
+}
+
+fn is_in_loop(scopes: [Scope]) -> Bool {
+  scopes.last_where(scope => scope is :function | :kind | :loop | :waiting)
+    is some(:loop | :waiting)
+}
+
+table Rule  | before: Str           | after: Str {
+  returned  | "halt(X)"             | "return halt(X)"
+  yielded   | "X = halt(X)"         | "X = yield halt(X)"
+  skipped   | "halt(X)"             | "halt(X);continue"
+  stopped   | "halt(X)"             | "halt(X);break"
+  awaited   | "halt(X)"             | "await halt(X)"
+  parameter | "X = lambda db, X: 0" | "X = lambda db, X, day: 0"
+}
+
+data Site { scopes: Scopes, is_named_day: Bool }
+type Sites = List<Site> where it.size <= 5
+
+fn Site.allows(self, rule: Rule) -> Bool {
+  match rule {
+    :returned | :yielded => is_in_function(@scopes)
+    :skipped | :stopped => is_in_loop(@scopes)
+    // The function can be made async, and a call that nobody awaits never runs.
+    :awaited => true
+    :parameter => not @is_named_day
+  }
+}
+
+fn Site.text(self, code: Str, number: Int) -> Text {
+  name = if @is_named_day { "day" } else { "a{number}" }
+  blocks = @scopes.map(scope => scope.text.replace("N", "{number}")) + [code.replace("X", name)]
+  var text = ""
+  for depth, block in blocks {
+    for line in block.split(';') { text.add("{" ".repeat(depth)}{line}\n") }
+  }
+
+  text
+}
+
+test "a forgotten place is suggested if the result compiles there, and is a near miss if not" (
+  rule: Rule,
+  sites: Sites,
+) {
+  edited = Site { scopes: [:function, :loop], is_named_day: false }
+  var files = List.filled_by(2, at => (edited.text(rule.before, at), edited.text(rule.after, at)))
+  var allowed = List<Text>(), refused = List<Text>()
+  for site in sites {
+    edit names = if site.allows(rule) { allowed } else { refused }
+    names.push("{files.size}.py")
+    text = site.text(rule.before, files.size)
+    files.push((text, text))
+  }
+
+  [change] = reviewed(files).changes else panic("there should be one change")
+  expect change.omissions.map(omission => copy omission.place.source.name) == allowed
+  expect change.near_misses.map(miss => copy miss.place.source.name) == refused
+}
