@@ -7,7 +7,7 @@
 - **What about the outer call in `convert(convert(Decimal(a), b), c)`?** Editing the inner call changes the outer one's code, so it's no longer suggested. Rules 4 and 9 clash there, and rule 4 wins, since the spec searches only untouched code. If both calls are edited, they aren't recognized as supporting edits.
 - **Is `show(f(a, day))` an edit to f or to show?** To f, since the call of f is what changed. So once f has a pattern of its own, the same edit to g doesn't join it just because both results go to show. The same goes for removing `float(…)` and `int(…)` from an argument. Rule 8 could be read the other way.
 - **Should wrapping the arguments of `fx.convert` and `fx.rate` be one change?** It is, as `fx.$1($2)`, since that's the report when no arguments look alike. Adding an argument to each is two changes.
-- **Should `await f(a)` be suggested in a function that isn't `async`?** It is, since that call was probably forgotten too. A replacement is only checked within its own statement.
+- **Should `await f(a)` be suggested in a function that isn't `async`?** It is, since that call was probably forgotten too. Any other replacement that wouldn't compile in its statement, function and loop is only a near miss, and the alternative is to make this one too.
 
 ## Rules that must always hold
 1. Applying a learned pattern to each of its supporting edits gives exactly the syntax that the person wrote.

@@ -1,6 +1,6 @@
 // A suggestion with the code around it. That's easier to recognize, has any parentheses that the
 // replacement needs, and shows whether the replacement can stand there at all.
-import ./python { Label }
+import ./python { Label, Scope }
 import ./syntax { Place, Token }
 
 // This is about two lines of code.
@@ -34,7 +34,26 @@ pub fn widest_around(place: Place) -> Place {
 // Says whether the replacement can't stand at the place. That takes the whole statement, since
 // `a.rate()` is valid by itself, but not as the variable of a `for`.
 pub fn breaks(place: Place, replacement: [Token]) -> Bool {
-  (in_statement(place, replacement) else around(place, replacement)).is_broken()
+  (in_statement(place, replacement) else around(place, replacement)).is_broken(scope_of(place))
+}
+
+fn scope_of(place: Place) -> Scope {
+  var in_loop = false, inner = place
+  while inner.parent() is some(outer) {
+    if inner.role() is :block {
+      match outer.label().kind {
+        "FunctionDef" | "AsyncFunctionDef" => return Scope { in_function: true, in_loop }
+        "ClassDef" => break
+        // A loop's last child is its `else`, which isn't in the loop.
+        "For" | "AsyncFor" | "While" => if inner.end < outer.inside().end { in_loop = true }
+        else => {}
+      }
+    }
+
+    inner = outer
+  }
+
+  Scope { in_function: false, in_loop }
 }
 
 // Returns the place's statement with `pass` in its blocks, unless that's too long.
@@ -67,6 +86,9 @@ fn without_blocks(part: Place) -> List<Token>? {
   code
 }
 
-// Some excerpts, such as `*args`, aren't valid by themselves even before the change, and so
-// nothing can be said about them.
-fn Excerpt.is_broken(self) -> Bool { not syntax.is_valid(@after) and syntax.is_valid(@before) }
+// Some excerpts, such as `*args`, aren't valid by themselves even before the change, so it only
+// counts if it makes them worse.
+fn Excerpt.is_broken(self, scope: Scope) -> Bool {
+  after = syntax.validity(@after, scope)
+  after is not :valid and Int(after) < Int(syntax.validity(@before, scope))
+}

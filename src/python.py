@@ -4,7 +4,7 @@ import functools
 import sys
 import warnings
 
-from stet import Flat, Label, NotPython, Parsed, Role
+from stet import Flat, Label, NotPython, Parsed, Role, Validity
 
 # Complaints about the code that's read, such as a bad escape in a string, aren't ours to make.
 warnings.simplefilter("ignore")
@@ -209,16 +209,37 @@ def unparse(nodes):
 
 
 def repeats_keyword(node):
-    """Finds a mistake that Python's compiler refuses, but its parser lets through."""
+    """The compiler finds this too, but it stops at the first mistake, which may be an old one."""
     names = [keyword.arg for keyword in getattr(node, "keywords", []) if keyword.arg]
     return len(set(names)) < len(names)
 
 
-def is_valid(nodes):
+def compiles(statements, headings):
+    for heading in reversed(headings):
+        [outer] = ast.parse(f"{heading}: pass").body
+        outer.body += statements
+        statements = [outer]
+    try:
+        compile(ast.Module(statements, []), "", "exec", ast.PyCF_ALLOW_TOP_LEVEL_AWAIT, dont_inherit=True)
+    except (SyntaxError, RecursionError):
+        return False
+    return True
+
+
+def validity(nodes, scope):
     try:
         module = ast.parse(unparse(nodes))
     except (NotPython, SyntaxError, ValueError):
-        return False
+        return Validity.unwritable
     meant = Block(ast.Expr(node) if isinstance(node, ast.expr) else node for node in build(nodes))
-    reads_back = flatten(Block(module.body)).tree == flatten(meant).tree
-    return reads_back and not any(map(repeats_keyword, ast.walk(module)))
+    if flatten(Block(module.body)).tree != flatten(meant).tree or any(map(repeats_keyword, ast.walk(module))):
+        return Validity.unwritable
+
+    # A missing `await` is an omission even in a function that isn't async yet, and a `nonlocal` is
+    # taken to name something.
+    names = {name for node in ast.walk(module) if isinstance(node, ast.Nonlocal) for name in node.names}
+    outer = f"def outer({', '.join(names)})"
+    functions = [[outer, "def f()"], [outer, "async def f()"]] if scope.in_function else [[]]
+    loop = ["while x"] if scope.in_loop else []
+    is_accepted = any(compiles(module.body, function + loop) for function in functions)
+    return Validity.valid if is_accepted else Validity.refused

@@ -18,6 +18,13 @@ pub data Parsed { tree: Flat, lines: List<u32> }
 
 pub data NotPython { message: Text }
 
+// What's around a statement decides whether it can be a `return` or a `break`.
+pub data Scope { in_function: Bool, in_loop: Bool }
+
+// From worst to best. Code is `unwritable` if no text has its syntax or it repeats a keyword, and
+// `refused` if Python's compiler has some other objection.
+pub type Validity = unwritable | refused | valid
+
 pub port Python {
   // Returns the file's statements, as one block.
   parse(source: [u8]) readonly -> Parsed fails NotPython
@@ -25,6 +32,6 @@ pub port Python {
   // Writes sibling nodes as Python. A node whose kind is "Blank" is written as its text.
   unparse(nodes: Flat) readonly -> Text fails NotPython
 
-  // Says whether statements, or an expression, can be written as Python that has that syntax.
-  is_valid(nodes: Flat) readonly -> Bool
+  // Judges statements, or an expression. They're compiled, but never run.
+  validity(nodes: Flat, scope: Scope) readonly -> Validity
 }

@@ -517,3 +517,10 @@ test "a replacement that Python would parse but refuse to compile isn't suggeste
     unchanged("halt(c)\ndef h(): halt(d)"),
   ]) == ["1.py:2 return halt(d)"]
 }
+
+test "a nonlocal is suggested, though its variable is outside the statement" {
+  closure = "def f(x):\n  def g(): count(x)"
+  after = closure.replace("count", "nonlocal x; count")
+  expect suggested([(closure, after), (closure, after), unchanged(closure)])
+    == ["2.py:2 nonlocal x\ncount(x)"]
+}

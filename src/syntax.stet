@@ -1,7 +1,7 @@
 // Syntax trees, written as tokens: each node is an `open`, then its children, and then a `close`.
 // So any run of sibling nodes is a slice, and two pieces of code have the same syntax exactly when
 // their slices are equal.
-import ./python { Flat, Label, Python, Role }
+import ./python { Flat, Label, Python, Role, Scope, Validity }
 
 pub type Token = open(Frozen<Label>) | close
 
@@ -104,7 +104,7 @@ pub fn siblings(code: [Token]) -> List<[Token]> {
 // Writes code as Python, in ast's own layout and with its own quotes.
 pub fn unparse(code: [Token]) -> Text { Python.unparse(flatten(code)) }
 
-pub fn is_valid(code: [Token]) -> Bool { Python.is_valid(flatten(code)) }
+pub fn validity(code: [Token], scope: Scope) -> Validity { Python.validity(flatten(code), scope) }
 
 fn flatten(code: [Token]) -> Flat {
   var flat = Flat { labels: [], codes: [] }
