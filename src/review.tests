@@ -524,3 +524,8 @@ test "a nonlocal is suggested, though its variable is outside the statement" {
   expect suggested([(closure, after), (closure, after), unchanged(closure)])
     == ["2.py:2 nonlocal x\ncount(x)"]
 }
+
+test "deleting a script doesn't teach deleting the calls that it made" {
+  Fs.files["old/script.py"] = copy "print(rates)\nprint(total)".bytes
+  expect suggested([unchanged("print(invoice)")]).is_empty()
+}
