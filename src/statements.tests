@@ -109,3 +109,15 @@ test "one edit to whole statements teaches nothing, whatever stands around it" (
   )
   expect reviewed([versions(rule, one_edit)]).changes.is_empty()
 }
+
+type Files = List<Sites> where it.size <= 3
+
+test "deleting whole files teaches nothing, whatever is in them" (
+  rule: Rule,
+  deleted: Files,
+  kept: Sites,
+) {
+  text = versions(rule, first_sites + kept).0
+  texts = deleted.map(sites => versions(rule, sites).0)
+  expect reviewed([(text, text)], deleted: texts + texts).changes.is_empty()
+}
