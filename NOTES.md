@@ -32,7 +32,7 @@
 - Calls of different functions share a pattern only if they don't have patterns of their own, or if one pattern does the same thing inside an argument of all of them.
 - A statement that was added once accounts for one removal of it, as a move. If it was added at least twice more often than it was removed, each addition counts as an insertion.
 - Splits, joins and replacements of statements that stand side by side each count as an edit. An insertion or a removal that touches some other edit counts only as part of that one.
-- Adding or removing a whole import, function or class teaches nothing. Editing one can.
+- Adding or removing a whole import, function, class or file teaches nothing. Editing one can.
 - A pattern drops a run of arguments only if every example dropped some there, or if it removes the whole statement.
 - A removal is suggested even if the statement is the only one in its block, which then needs a `pass`.
 - A pattern reaches at most twelve levels of syntax out from what changed. Each term of a sum is a level.

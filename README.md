@@ -55,7 +55,7 @@ The proofs are about syntax trees, and about runs that don't panic. They stop be
 Parsing and printing, which Python does. Pairing old code with new, finding and grouping the edits, the shared context, and the report. Besides hand-written cases, these are tested on generated programs whose history is known:
 - The suggestions are just the forgotten places, and every edit supports the one change, while statements are repeated, added or removed around the edits, or one moves past them.
 - No edited or new call is suggested, under any mix of moves, rewrites and deletions. The exception is a statement that reads exactly as an old one did (see NOTES.md).
-- Statements that are inserted, removed, split, joined, replaced or put in a block are one change, even side by side, and taking its suggestions finishes the work. One such edit teaches nothing.
+- Statements that are inserted, removed, split, joined, replaced or put in a block are one change, even side by side, and taking its suggestions finishes the work. One such edit teaches nothing, and nor does deleting files.
 - The printed report is read back. Its pattern gives each supporting edit, and each suggestion names the right line and is valid Python in that statement.
 - A place is a near miss, and gets no suggestion, just where the result wouldn't compile: a `return`, `yield`, `break` or `continue` in any nesting of blocks, or a repeated parameter.
 - One kind of edit is one change whichever arguments look alike, one more such edit hides no other place, and an argument is listed once if it was forgotten and never if it was edited.

@@ -65,6 +65,11 @@ table Finding.plus(self, other: Finding) -> Finding {
 
 pub fn Comparison.add_file(edit self, before: Place, after: Place) { _ = @add_pair(before, after) }
 
+// Deleting a file isn't an edit of its statements, but they may have moved to another.
+pub fn Comparison.add_deleted_file(edit self, before: Place) {
+  for statement in before.children() { @differences.push(:removed(statement)) }
+}
+
 pub fn Comparison.additions(self) -> List<Place> {
   @differences.filter_map(difference => if difference is :added(node) { node } else { none })
 }

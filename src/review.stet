@@ -55,6 +55,8 @@ pub fn review(old_folder: Path, new_folder: Path) -> Review {
       after = if new_names.has(name) { folders.read(new_folder, name) } else { [] }
       if before == after {
         unchanged[name] = after
+      } else if not new_names.has(name) {
+        comparison.add_deleted_file(folders.parse(old_folder, name, before))
       } else {
         comparison.add_file(
           folders.parse(old_folder, name, before),
