@@ -529,3 +529,16 @@ test "deleting a script doesn't teach deleting the calls that it made" {
   Fs.files["old/script.py"] = copy "print(rates)\nprint(total)".bytes
   expect suggested([unchanged("print(invoice)")]).is_empty()
 }
+
+test "calls that were edited as they moved to another function don't teach deleting the rest" {
+  before = "def old():\n  start()\n  f(a)\n  f(b)\ndef new():\n  finish()"
+  after = "def old():\n  start()\ndef new():\n  finish()\n  f(a, day)\n  f(b, day)"
+  expect suggested([(before, after), unchanged("f(c)")]) == ["1.py:1 f(c, day)"]
+}
+
+test "calls that were edited as they were indented still teach their change" {
+  expect suggested([
+    ("x = f(a)\ny = f(b)", "with lock:\n  x = f(a, day)\n  y = f(b, day)"),
+    unchanged("f(c)"),
+  ]) == ["1.py:1 f(c, day)"]
+}
