@@ -261,3 +261,81 @@ test "a statement isn't paired with one that only landed in its place" {
   files = after_moves(history.after, [:stays, :stays, :stays, :stays, :to_line(1)])
   expect history.review(:name_argument, files).changes.map(it => it.lesson.examples.size) == [7]
 }
+
+// What stands around some statements. `;` stands for a new line, and N for a number.
+table Home  | heading: Str                            | indent: Str | ending: Str {
+  top       | ""                                      | ""          | ""
+  function  | "def runN():"                           | " "         | ""
+  renamed   | "def startN():"                         | " "         | ""
+  coroutine | "async def runN():"                     | " "         | ""
+  method    | "class TaxN:; def runN(self):"          | "  "        | ""
+  branch    | "if readyN:"                            | " "         | ""
+  later     | "if firstN: skipN();elif readyN:"       | " "         | ""
+  locked    | "with lockN:"                           | " "         | ""
+  guarded   | "try:"                                  | " "         | "finally: closeN()"
+  handler   | "try: openN();except A: pass;except B:" | " "         | ""
+  reordered | "try: openN();except B:"                | " "         | "except A: pass"
+}
+
+// Unlike a `Form`, each of these is unique, so there's no doubt what became of it.
+table Use  | text: Str {
+  alone    | "CALL"
+  assigned | "vN = CALL"
+  argument | "showN(1, CALL)"
+  heading  | "for iN in CALL: goN()"
+}
+
+type Uses = List<(Use, Fate)> where 1 <= it.size <= 4
+data Relocation { from: Home, to: Home, is_to_other_file: Bool, uses: Uses }
+type Relocations = List<Relocation> where it.size <= 3
+
+fn Home.holding(self, statements: [Statement], number: Int) -> List<Statement> {
+  [heading, ending] = [@heading, @ending].map(text => {
+    text.split(';').map(line => Statement { text: line.replace("N", "{number}") })
+  }) else panic("there are two")
+
+  heading + statements.map(it => Statement { ..it, text: "{@indent}{it.text}" }) + ending
+}
+
+test "every edit supports the change and none teaches a removal, wherever its statement went" (
+  rule: Rewriting,
+  relocations: Relocations,
+) {
+  var history = History {}, files: List<List<Statement>> = [[], []]
+  for number, relocation in relocations {
+    var before = List<Statement>(), after = List<Statement>()
+    for at, (use, fate) in relocation.uses {
+      [was, meant] = [rule.before, rule.after].map(call => {
+        use.text
+          .replace("CALL", call.replace("X", "aN").replace("Y", "cN"))
+          .replace("N", "{number}{at}")
+      }) else panic("there are two")
+
+      before.push(Statement { text: was })
+      if fate is :edited { history.edit_count += 1 }
+      after.push(
+        if fate is :edited {
+          Statement { text: meant }
+        } else {
+          Statement { text: was, call_count: 1 }
+        }
+      )
+    }
+
+    history.before.append(relocation.from.holding(before, number).map(it => copy it.text))
+    files[if relocation.is_to_other_file { 1 } else { 0 }].append(
+      relocation.to.holding(after, number)
+    )
+
+    // A statement that lands just where another one left would be taken for an edit of it.
+    history.before.push("kept{number}()")
+    files[0].push(Statement { text: "kept{number}()" })
+  }
+
+  // Two relocations may be a change of their own, but nothing was deleted.
+  var found = history.review(rule, files)
+  expect found.changes.all(change => not change.lesson.pattern.after.is_empty())
+  found.changes.retain(change => change.lesson.examples.any(it => it.after.source.name == "0.py"))
+  expect found.changes.map(change => change.lesson.examples.size) == [2 + history.edit_count]
+  expect suggested_lines(found) == forgotten_lines(files)
+}
