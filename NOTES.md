@@ -2,7 +2,7 @@
 
 ## Open questions
 - **Is newly written code searched?** The spec says to search "the untouched code", so it isn't, even if it makes a call in the old way. Nor is a call that was edited for another reason. The twelfth place could be one of those, and it wouldn't be listed.
-- **What about a statement that was both moved and edited?** It's followed if it has no block, stays in its function and keeps two thirds of its names and literals. Otherwise it's taken for a removal and an addition, so it supports no change, and two of them can teach a removal. A statement that lands just where a similar one left is taken for an edit of that one, and one that moves out of its block while another takes its place counts as newly written. Two folders don't show which happened. For the same reason, a statement that reads exactly as one that left somewhere else is taken to have moved, and is searched, even if it was typed or edited.
+- **What about a statement that was both moved and edited?** It's followed if it keeps two thirds of its names and literals, and at least two of them if it leaves its function. A heading is followed apart from its block. Otherwise it's taken for a removal and an addition, as when `convert(a)` moves and becomes `exchange(a)`, so it supports no change, and two of them can teach a removal. A statement that lands just where a similar one left is taken for an edit of that one. Two folders don't show which happened. For the same reason, a statement that reads exactly as one that left somewhere else is taken to have moved, and is searched, even if it was typed or edited.
 - **How much shared context is kept?** Only what names something, such as `tax(<here>)`, `total = <here>` or `if live:`. A bare `return <here>` is taken to be chance, and so is the function or class that the examples are in. A match outside the kept context is a near miss.
 - **What about the outer call in `convert(convert(Decimal(a), b), c)`?** Editing the inner call changes the outer one's code, so it's no longer suggested. Rules 4 and 9 clash there, and rule 4 wins, since the spec searches only untouched code. If both calls are edited, they aren't recognized as supporting edits.
 - **Is `show(f(a, day))` an edit to f or to show?** To f, since the call of f is what changed. So once f has a pattern of its own, the same edit to g doesn't join it just because both results go to show. The same goes for removing `float(…)` and `int(…)` from an argument. Rule 8 could be read the other way.
@@ -31,6 +31,7 @@
 - If such a wider change and any other would bring the same names to one argument, it's listed once, under the wider one.
 - Calls of different functions share a pattern only if they don't have patterns of their own, or if one pattern does the same thing inside an argument of all of them.
 - A statement that was added once accounts for one removal of it, as a move. If it was added at least twice more often than it was removed, each addition counts as an insertion.
+- Removing a block teaches nothing if one of its statements turns up somewhere else. Edits that always come with putting their statement in a block, or taking it out, are part of that change.
 - Splits, joins and replacements of statements that stand side by side each count as an edit. An insertion or a removal that touches some other edit counts only as part of that one.
 - Adding or removing a whole import, function, class or file teaches nothing. Editing one can.
 - A pattern drops a run of arguments only if every example dropped some there, or if it removes the whole statement.

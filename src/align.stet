@@ -49,13 +49,8 @@ fn without_chance_pairs(steps: [Step]) -> List<Step> {
   })
 }
 
-// Says whether one statement became another, wherever they stand. That needs more in common than
-// it does in one place: removing `print(a)` and adding `check(a)` further down isn't an edit.
 pub fn is_surely_edited(before: Place, after: Place) -> Bool {
-  if before.label().kind != after.label().kind { return false }
-
-  words = syntax.words(before.code())
-  3 * words.intersection(syntax.words(after.code())).size >= 2 * words.size and not words.is_empty()
+  outline_of(before).surely_became(outline_of(after))
 }
 
 // Returns the positions of the items that haven't changed.
@@ -173,7 +168,7 @@ fn step_between(before: Place, after: Place) -> Step {
 }
 
 // What's compared to tell whether one node is an edited form of another.
-type Outline { kind: Str, name: Str?, words: Set<Str> }
+pub type Outline { kind: Str, name: Str?, pub readonly words: Set<Str> }
 
 fn outline_of(node: Place) -> Outline {
   Outline {
@@ -183,6 +178,21 @@ fn outline_of(node: Place) -> Outline {
   }
 }
 
+// Leaves out the statement's blocks, if it has any.
+pub fn heading_outline(statement: Place) -> Outline {
+  Outline { kind: statement.label().kind, name: none, words: statement.heading_words() }
+}
+
+pub fn Outline.shared_count(self, other: Outline) -> Int {
+  @words.count(word => other.words.has(word))
+}
+
+// Says whether one statement became another, wherever they stand. That needs more in common than
+// it does in one place: removing `print(a)` and adding `check(a)` further down isn't an edit.
+pub fn Outline.surely_became(self, other: Outline) -> Bool {
+  @kind == other.kind and 3 * @shared_count(other) >= 2 * @words.size and not @words.is_empty()
+}
+
 // Returns 0 for nodes that are unrelated, and more for those that are more alike.
 fn Outline.likeness(self, other: Outline) -> Int {
   is_namesake = @kind == other.kind and @name is not none and @name == other.name
@@ -190,11 +200,10 @@ fn Outline.likeness(self, other: Outline) -> Int {
 }
 
 // Returns the share of their words that two nodes have in common, or 0 if it's only a few.
-fn Outline.shared_percent(self, other: Outline) -> Int {
+pub fn Outline.shared_percent(self, other: Outline) -> Int {
   if @kind != other.kind { return 0 }
 
-  common = @words.count(word => other.words.has(word))
-  percent = 100 * (2 * common + 1) / (@words.size + other.words.size + 1)
+  percent = 100 * (2 * @shared_count(other) + 1) / (@words.size + other.words.size + 1)
   if percent > 33 { percent } else { 0 }
 }
 

@@ -1,8 +1,9 @@
 // Compares the old and new versions of files, to find the edits and the code that's untouched.
 part moves
 
-import ./align { Step }
+import ./align { Outline, Step }
 import ./syntax { Place, Token }
+import ./template
 import ./untouched { Untouched }
 
 // The smallest thing that can change: one node that's put in, taken out or altered. An addition
@@ -18,7 +19,8 @@ pub data Edit {
   first: Int,
   end: Int,
   is_tight: Bool,
-  height: Int = 0,  // how deep the edits inside it nest
+  height: Int = 0,             // how deep the edits inside it nest
+  carriers: [Int; 2]? = none,  // if its statement moved, the removal and the addition that hold it
 }
 
 // A long sum nests as deep as it has terms. Trying a pattern for each pair of its levels would take
@@ -51,6 +53,18 @@ pub data Comparison {
   differences: List<Difference> = [],
   edits: List<Edit> = [],
   untouched: List<Untouched> = [],
+  guesses: List<Guess> = [],
+}
+
+// Unlike statements that were compared because they stand in the same place. Either may have moved.
+pub data Guess { was: Place, now: Place, difference: Int }
+
+// Statements of one size may differ just in their names or numbers, which is a likely edit.
+fn is_guess(was: Place, now: Place) -> Bool {
+  was.is_simple()
+    and now.is_simple()
+    and was.code().size != now.code().size
+    and not align.is_surely_edited(was, now)
 }
 
 // What a node learns from its children: that they're unchanged apart from their blocks, that one
@@ -115,17 +129,15 @@ fn Comparison.add_pair(edit self, before: Place, after: Place) -> Finding {
 // Compares what's inside two nodes that differ.
 fn Comparison.add_contents(edit self, before: Place, after: Place) -> Finding {
   // `f(x)` to `g(f(x))` isn't a change of f to g and x to f(x), though it has that shape.
-  if @keep_if_wrapped(before, after) {
-    @differences.push(:altered)
-    return :more
-  }
-
-  if before.label().kind != after.label().kind {
+  wrapped = shared_whole(before, after)
+  if wrapped is not none or before.label().kind != after.label().kind {
     // Statements may have been moved into or out of one that has a block.
     if before.has_block() or after.has_block() {
       return @add_steps([:removed(before), :added(after)])
     }
 
+    // The wrapped node's place has changed, but what's inside it is untouched.
+    if wrapped is some((was, now)) { @keep(was.inside(), now.inside()) }
     @differences.push(:altered)
     return :more
   }
@@ -149,18 +161,10 @@ fn Comparison.add_contents(edit self, before: Place, after: Place) -> Finding {
   finding
 }
 
-// Returns whether one of the nodes is found whole inside the other. That node's place has changed,
-// but what's inside it is untouched.
-fn Comparison.keep_if_wrapped(edit self, before: Place, after: Place) -> Bool {
-  if after.find_inside(before.code()) is some(moved) {
-    @keep(before.inside(), moved.inside())
-  } else if before.find_inside(after.code()) is some(moved) {
-    @keep(moved.inside(), after.inside())
-  } else {
-    return false
-  }
-
-  true
+// If one of the nodes is found whole inside the other, this returns its old place and its new one.
+fn shared_whole(before: Place, after: Place) -> (Place, Place)? {
+  if after.find_inside(before.code()) is some(moved) { return (before, moved) }
+  (try before.find_inside(after.code()), after)
 }
 
 fn Comparison.add_steps(edit self, steps: [Step]) -> Finding {
@@ -171,7 +175,13 @@ fn Comparison.add_steps(edit self, steps: [Step]) -> Finding {
 
 fn Comparison.add_step(edit self, step: Step) -> Finding {
   match step {
-    :same(was, now) | :changed(was, now) => return @add_pair(was, now)
+    :same(was, now) | :changed(was, now) => {
+      if is_guess(was, now) {
+        @guesses.push(Guess { was, now, difference: @differences.size })
+      }
+
+      return @add_pair(was, now)
+    }
     :removed(was) => @differences.push(:removed(was))
     :added(now) => @differences.push(:added(now))
   }

@@ -52,6 +52,12 @@ pub fn learn(comparison: Comparison) -> Learned {
     }
   }
 
+  // If statements were put in a block and edited, all in one way, that's a single change.
+  taught = differences_in(lessons.flat_map(found => copy found.examples))
+  lessons.retain(found => {
+    not found.examples.all(it => it.carriers is some(both) and both.all(at => taught.has(at)))
+  })
+
   Learned { lessons, unexplained: is_explained.count(is_it => not is_it) }
 }
 

@@ -1,21 +1,60 @@
 // Follows statements that were moved or indented, or whose file was renamed. They look like a
-// removal and an addition, but nobody has edited the code in them.
+// removal and an addition, but most of the code in them is as it was.
 part of compare
 
 // Call this once, after the last file is added.
 pub fn Comparison.follow_moves(edit self) {
   @pair_definitions()
+  (removed, added) = (@removed_nodes(), @added_nodes())
 
-  removed = @statements(difference => if difference is :removed(node) { node } else { none })
-  added = @statements(difference => if difference is :added(node) { node } else { none })
-  origins = by_code(removed)
+  // What a guess's statements have in common has been kept, and mustn't be searched twice.
+  displaced = @guesses.map(guess => (guess.difference, guess.was))
+  arrived = @guesses
+    .filter(guess => not guess.was.heading_words().has_any(guess.now.heading_words()))
+    .map(guess => (guess.difference, guess.now))
+  origins = by_code(removed + displaced)
+  var destinations = by_code(added + arrived)
+  @mark_copies(removed, added, origins, edit destinations)
+  for (_, node) in added + arrived { @keep_moved(node, origins) }
 
-  // Each copy that was added accounts for just one that was removed.
-  var destinations = by_code(added)
-  for (at, node) in removed {
-    if edit destinations.get(node.code()) is some(copies) and copies.pop() is not none {
-      @differences[at] = :moved
+  // These removals hold a statement that now stands somewhere else.
+  var outlived = Set<Int>()
+  lost = strays_in(
+    removed.filter(((at, _)) => @differences[at] is not :moved) + displaced,
+    stray => {
+      if not take_copy(edit destinations, stray.statement) { return false }
+
+      words = syntax.words(stray.statement.code())
+      if not words.all(word => template.is_common_literal(word)) { outlived.add(stray.difference) }
+      true
+    },
+  )
+
+  gained = strays_in(added + arrived, stray => origins.has(stray.statement.code()))
+  for (old_at, new_at) in edited_pairs(lost, gained) {
+    @add_strays(lost[old_at], gained[new_at])
+    if lost[old_at].statement.is_simple() { outlived.add(lost[old_at].difference) }
+  }
+
+  differences = @differences[..]
+  @edits.retain(found => {
+    is_removal = found.after.code().is_empty()
+    any at in found.first..found.end {
+      differences[at] is not :moved and not (is_removal and outlived.has(at))
     }
+  })
+}
+
+// Marks the removals and the additions that have exact copies on the other side as moved.
+fn Comparison.mark_copies(
+  edit self,
+  removed: [(Int, Place)],
+  added: [(Int, Place)],
+  origins: Copies,
+  edit destinations: Copies,
+) {
+  for (at, node) in removed {
+    if take_copy(edit destinations, node) { @differences[at] = :moved }
   }
 
   // Nothing says which of several added copies was moved. If two or more can't have been, they may
@@ -26,33 +65,44 @@ pub fn Comparison.follow_moves(edit self) {
     if origins.get(node.code()) is some(copies) and counts[node.code()] < copies.size + 2 {
       @differences[at] = :moved
     }
-
-    @keep_moved(node, origins)
   }
-
-  @pair_edited(origins)
-  differences = @differences[..]
-  @edits.retain(found => differences[found.first..found.end].any(each => each is not :moved))
 }
 
-// Returns the statements that `pick` finds among the differences, each with its position there.
-fn Comparison.statements(self, pick: fn(Difference) -> Place?) -> List<(Int, Place)> {
+// Each copy that was added accounts for just one that was removed.
+fn take_copy(edit destinations: Copies, node: Place) -> Bool {
+  edit copies = destinations.get(node.code()) else return false
+  copies.pop() is not none
+}
+
+fn Comparison.removed_nodes(self) -> List<(Int, Place)> {
+  @nodes(difference => if difference is :removed(node) { node } else { none })
+}
+
+fn Comparison.added_nodes(self) -> List<(Int, Place)> {
+  @nodes(difference => if difference is :added(node) { node } else { none })
+}
+
+// Returns the nodes that `pick` finds among the differences, each with its position there.
+fn Comparison.nodes(self, pick: fn(Difference) -> Place?) -> List<(Int, Place)> {
   var found = List<(Int, Place)>()
   for at, difference in @differences {
-    if pick(difference) is some(node) and node.role() is :statement { found.push((at, node)) }
+    if pick(difference) is some(node) { found.push((at, node)) }
   }
 
   found
 }
 
-// Indexes statements, and those inside them, by their syntax.
-fn by_code(statements: [(Int, Place)]) -> Map<[Token], List<Place>> {
-  var index = Map<[Token], List<Place>>()
-  for (_, statement) in statements {
-    code = statement.code()
+// Statements, by their syntax.
+type Copies = Map<[Token], List<Place>>
+
+// Indexes all the statements in these nodes.
+fn by_code(nodes: [(Int, Place)]) -> Copies {
+  var index = Copies()
+  for (_, outer) in nodes {
+    code = outer.code()
     for at, token in code {
       if token is :open(label) and label.role is :statement {
-        node = statement.node_at(statement.start + at)
+        node = outer.node_at(outer.start + at)
         index.get_or_insert(code[at..at + node.code().size], []).push(node)
       }
     }
@@ -62,7 +112,7 @@ fn by_code(statements: [(Int, Place)]) -> Map<[Token], List<Place>> {
 }
 
 // As with a node that was wrapped, a moved statement's place has changed but what's in it hasn't.
-fn Comparison.keep_moved(edit self, node: Place, origins: Map<[Token], List<Place>>) {
+fn Comparison.keep_moved(edit self, node: Place, origins: Copies) {
   if node.role() is :statement and origins.get(node.code()) is some(copies) {
     @keep(copies[0].inside(), node.inside())
   } else if node.role() is not :expression {
@@ -72,8 +122,7 @@ fn Comparison.keep_moved(edit self, node: Place, origins: Map<[Token], List<Plac
 
 // Compares each function or class that was added with one of that name that was removed.
 fn Comparison.pair_definitions(edit self) {
-  removed = @statements(difference => if difference is :removed(node) { node } else { none })
-  added = @statements(difference => if difference is :added(node) { node } else { none })
+  (removed, added) = (@removed_nodes(), @added_nodes())
   origins = Set.of(removed.map(((_, node)) => node.code()))
   destinations = Set.of(added.map(((_, node)) => node.code()))
 
@@ -96,27 +145,95 @@ fn Comparison.pair_definitions(edit self) {
   }
 }
 
-// An edited statement that changed places with others would otherwise teach a removal. This
-// compares each simple statement that was added with one like it that was removed from the same
-// function.
-fn Comparison.pair_edited(edit self, known: Map<[Token], List<Place>>) {
-  removed = @statements(difference => if difference is :removed(node) { node } else { none })
-  added = @statements(difference => if difference is :added(node) { node } else { none })
-  var origins =
-    removed.filter(((_, node)) => node.is_simple()).group_by(((_, node)) => home_of(node))
-  for (at, node) in added {
-    if not node.is_simple() or known.has(node.code()) { continue }
+// A statement with no exact copy on the other side, and the removal or the addition that it's in.
+type Stray { statement: Place, difference: Int }
 
-    edit candidates = origins.get(home_of(node)) else continue
-    nearest = candidates.first_items(align.lookahead).map(((_, candidate)) => candidate)
-    closest = align.closest(node, nearest) else continue
-    if not align.is_surely_edited(nearest[closest], node) { continue }
+// Returns the statements in these nodes, apart from each one that `is_copied` and all that's in it.
+fn strays_in(nodes: [(Int, Place)], is_copied: fn(Stray) -> Bool) -> List<Stray> {
+  var strays = List<Stray>()
+  for (difference, node) in nodes {
+    var at = node.start
+    while at < node.end {
+      if node.source.tokens[at] is :open(label) and label.role is :statement {
+        stray = Stray { statement: node.node_at(at), difference }
+        if stray.statement.is_import() or is_copied(stray) {
+          at = stray.statement.end
+          continue
+        }
 
-    (origin_at, origin) = candidates.remove(closest)
-    @differences[origin_at] = :moved
-    @differences[at] = :moved
-    _ = @add_pair(origin, node)
+        strays.push(stray)
+      }
+
+      at += 1
+    }
   }
+
+  strays
+}
+
+// Returns the positions of the old and new statements that were edited as they moved.
+fn edited_pairs(before: [Stray], after: [Stray]) -> List<(Int, Int)> {
+  olds = before.map(stray => align.heading_outline(stray.statement))
+  var unpaired = Map<Str, Set<Int>>()
+  for at, outline in olds {
+    for word in outline.words { unpaired.get_or_insert(word, Set()).add(at) }
+  }
+
+  var pairs = List<(Int, Int)>()
+  for new_at, stray in after {
+    outline = align.heading_outline(stray.statement)
+
+    // One shared word is little to go on, outside the function that the statement was in.
+    candidates = with_rarest_words(outline, unpaired).filter(at => {
+      olds[at].surely_became(outline)
+        and olds[at].shared_percent(outline) > 0
+        and (olds[at].shared_count(outline) > 1
+          or home_of(before[at].statement) == home_of(stray.statement))
+    })
+
+    old_at = candidates.min_by(at => (-olds[at].shared_percent(outline), at)) else continue
+    for word in olds[old_at].words { _ = unpaired[word].swap_remove(old_at) }
+    pairs.push((old_at, new_at))
+  }
+
+  pairs
+}
+
+// Returns a few of the statements that share a word with the outline, the rarer the better.
+fn with_rarest_words(outline: Outline, by_word: Map<Str, Set<Int>>) -> List<Int> {
+  words =
+    outline.words.keys().filter(word => by_word.has(word)).sorted_by(word => by_word[word].size)
+  var found = List<Int>()
+  for word in words {
+    for at in by_word[word] {
+      if found.size == align.lookahead { return found }
+      found.push_unique(at)
+    }
+  }
+
+  found
+}
+
+// Compares two statements apart from their blocks, whose statements are followed one by one.
+fn Comparison.add_strays(edit self, before: Stray, after: Stray) {
+  first_edit = @edits.size
+  if before.statement.has_block() {
+    new_children = after.statement.children()
+    for at, child in before.statement.children() {
+      if not child.has_block() and not new_children[at].has_block() {
+        _ = @add_pair(child, new_children[at])
+      }
+    }
+  } else {
+    _ = @add_pair(before.statement, after.statement)
+    for stray in [before, after] {
+      if @differences[stray.difference] is :removed(node) | :added(node) and node.is_simple() {
+        @differences[stray.difference] = :moved
+      }
+    }
+  }
+
+  for edit found in @edits[first_edit..] { found.carriers = [before.difference, after.difference] }
 }
 
 // Returns the name of a statement's file, and of the function or class that it's in.

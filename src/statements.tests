@@ -14,6 +14,8 @@ table Rule      | before: Str                           | after: Str {
   join          | "rate = fetch();V = convert(X, rate)" | "V = convert(X)"
   replace       | "assert valid(X)"                     | "require(X, strict=True)"
   enclose       | "save(X)"                             | "with lock:;  save(X)"
+  enclose_edit  | "save(X)"                             | "with lock:;  save(X, now)"
+  release_edit  | "with lock:;  save(X)"                | "save(X, now)"
 }
 
 // N is the site's number, so only the first two are ever repeated.

@@ -198,6 +198,18 @@ pub fn Place.is_simple(self) -> Bool {
   @role() is :statement and not @is_import() and not @has_block()
 }
 
+// Returns the words of a statement, without those in its blocks.
+pub fn Place.heading_words(self) -> Set<Str> {
+  var found = Set<Str>(), at = @start
+  while at < @end {
+    token = @source.tokens[at]
+    if word_of(token) is some(word) { found.add(word) }
+    at = if token is :open(label) and label.role is :block { @source.ends[at] } else { at + 1 }
+  }
+
+  found
+}
+
 // Finds the first node below this one that has the given syntax.
 pub fn Place.find_inside(self, node: [Token]) -> Place? {
   for at in @start + 1..@end {

@@ -87,5 +87,8 @@ unchanged = "".join(f"kept{n}()\n" for n in range(6_000))
 moved = before + unchanged, unchanged + after
 check("moved_and_edited", [moved, FORGOTTEN], "convert($1, on=day)\n\n  5,000 supporting edits")
 
+backwards = "if live:\n" + "".join(f"  {line}\n" for line in reversed(after.splitlines()))
+check("moved_far", [(before, ""), ("", backwards), FORGOTTEN], "convert($1, on=day)\n\n  5,000 supporting edits")
+
 splits = "".join(f"rate = fetch()\nv{n} = convert(a{n}, rate)\n" for n in range(5_000))
 check("side_by_side", [(before, splits), FORGOTTEN], "+ $1 = convert($2, rate)\n\n  5,000 supporting edits")
