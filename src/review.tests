@@ -542,3 +542,8 @@ test "calls that were edited as they were indented still teach their change" {
     unchanged("f(c)"),
   ]) == ["1.py:1 f(c, day)"]
 }
+
+test "a forgotten call is found though its statement became a return" {
+  expect suggested([two_edits, ("def g():\n  x = f(c)\n  return x", "def g():\n  return f(c)")])
+    == ["1.py:2 f(c, day)"]
+}
