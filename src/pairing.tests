@@ -339,3 +339,51 @@ test "every edit supports the change and none teaches a removal, wherever its st
   expect found.changes.map(change => change.lesson.examples.size) == [2 + history.edit_count]
   expect suggested_lines(found) == forgotten_lines(files)
 }
+
+// Code around a call, which is reworked without wrapping or unwrapping the call.
+table Setting | depth: Int | text: Str {
+  alone       | 0          | "CALL"
+  assigned    | 0          | "vN = CALL"
+  annotated   | 0          | "vN: int = CALL"
+  added_to    | 0          | "vN += CALL"
+  returned    | 0          | "return CALL"
+  condition   | 0          | "if CALL: goN()"
+  repeated    | 0          | "while CALL: goN()"
+  context     | 0          | "with CALL as vN: goN()"
+  first       | 1          | "showN(CALL, 1, 2)"
+  last        | 1          | "showN(1, 2, CALL)"
+  named       | 1          | "showN(1, 2, value=CALL)"
+  in_list     | 1          | "vN = [CALL, 1]"
+  in_tuple    | 1          | "vN = (CALL, 1)"
+  first_entry | 1          | "vN = \{'a': CALL, 'b': 1, 'c': 2}"
+  last_entry  | 1          | "vN = \{'b': 1, 'c': 2, 'a': CALL}"
+  left        | 1          | "vN = CALL + feeN"
+  right       | 1          | "vN = feeN + CALL"
+}
+
+type Reworks = List<(Setting, Setting, Bool)> where it.size <= 6
+
+test "a forgotten call is found however the code around it was reworked, and an edited one isn't" (
+  rule: Rewriting,
+  reworks: Reworks,
+) {
+  var history = History {}
+  for at, (from, drawn, is_edited) in reworks {
+    to = if drawn.depth == from.depth { drawn } else { from }
+    [was, now] = [(from, rule.before), (to, if is_edited { rule.after } else { rule.before })].map(
+      ((setting, call)) => {
+        setting.text
+          .replace("CALL", call.replace("X", "aN").replace("Y", "cN"))
+          .replace("N", "{at}")
+      }
+    ) else panic("there are two")
+
+    history.before.push(was)
+    history.after.push(Statement { text: now, call_count: if is_edited { 0 } else { 1 } })
+  }
+
+  // Two reworks may be a change of their own.
+  var found = history.review(rule, [history.after, []])
+  found.changes.retain(change => change.lesson.examples.any(it => it.after.source.name == "0.py"))
+  expect suggested_lines(found) == forgotten_lines([history.after])
+}
