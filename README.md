@@ -55,6 +55,7 @@ The proofs are about syntax trees, and about runs that don't panic. They stop be
 Parsing and printing, which Python does. Pairing old code with new, finding and grouping the edits, the shared context, and the report. Besides hand-written cases, these are tested on generated programs whose history is known:
 - The suggestions are just the forgotten places, and every edit supports the one change, while statements are repeated, added or removed around the edits, or one moves past them.
 - An edit still supports its change, and teaches no removal, when its statement or heading goes to another block, function, class or file.
+- A forgotten call is found when its statement becomes another kind, or the arguments or entries around it are reordered.
 - No edited or new call is suggested, under any mix of moves, rewrites and deletions. The exception is a statement that reads exactly as an old one did (see NOTES.md).
 - Statements that are inserted, removed, split, joined, replaced or put in a block are one change, even side by side, and taking its suggestions finishes the work. One such edit teaches nothing, and nor does deleting files.
 - The printed report is read back. Its pattern gives each supporting edit, and each suggestion names the right line and is valid Python in that statement.

@@ -201,8 +201,11 @@ fn Outline.likeness(self, other: Outline) -> Int {
 
 // Returns the share of their words that two nodes have in common, or 0 if it's only a few.
 pub fn Outline.shared_percent(self, other: Outline) -> Int {
-  if @kind != other.kind { return 0 }
+  if @kind == other.kind { @overlap(other) } else { 0 }
+}
 
+// The same for nodes of any kinds.
+fn Outline.overlap(self, other: Outline) -> Int {
   percent = 100 * (2 * @shared_count(other) + 1) / (@words.size + other.words.size + 1)
   if percent > 33 { percent } else { 0 }
 }
@@ -221,7 +224,16 @@ fn pair_up(before: [Place], after: [Place]) -> List<Step> {
     here = olds[old_at].likeness(news[new_at])
     later_new = best_likeness(olds[old_at], news[new_at + 1..])
     later_old = best_likeness(news[new_at], olds[old_at + 1..])
-    if here > 0 and here >= later_new and here >= later_old {
+
+    // `x = f(a)` may have become `return f(a)`, and then it isn't paired with some other
+    // assignment.
+    is_reworked = olds[old_at].kind != news[new_at].kind
+      and olds[old_at].overlap(news[new_at]) > max(later_new, later_old)
+    if is_reworked {
+      steps.extend([:removed(before[old_at]), :added(after[new_at])])
+      old_at += 1
+      new_at += 1
+    } else if here > 0 and here >= later_new and here >= later_old {
       steps.push(step_between(before[old_at], after[new_at]))
       old_at += 1
       new_at += 1

@@ -1,14 +1,14 @@
 // Compares the old and new versions of files, to find the edits and the code that's untouched.
-part moves
+part moves, reworks
 
 import ./align { Outline, Step }
 import ./syntax { Place, Token }
 import ./template
 import ./untouched { Untouched }
 
-// The smallest thing that can change: one node that's put in, taken out or altered. An addition
-// and a removal that turn out to be the same statement both become `moved`.
-pub type Difference = added(Place) | removed(Place) | altered | moved
+// The smallest thing that can change: one node that's put in, taken out, replaced by another kind
+// or altered. An addition and a removal that turn out to be the same statement both become `moved`.
+pub type Difference = added(Place) | removed(Place) | replaced(Place, Place) | altered | moved
 
 // Code that changed, and holds the differences from `first` up to `end`. Edits nest, since it's not
 // yet known whether a change is about a name, the call that it's in or the whole statement. An edit
@@ -57,7 +57,7 @@ pub data Comparison {
 }
 
 // Unlike statements that were compared because they stand in the same place. Either may have moved.
-pub data Guess { was: Place, now: Place, difference: Int }
+pub data Guess { was: Place, now: Place, first: Int, end: Int }
 
 // Statements of one size may differ just in their names or numbers, which is a likely edit.
 fn is_guess(was: Place, now: Place) -> Bool {
@@ -138,7 +138,7 @@ fn Comparison.add_contents(edit self, before: Place, after: Place) -> Finding {
 
     // The wrapped node's place has changed, but what's inside it is untouched.
     if wrapped is some((was, now)) { @keep(was.inside(), now.inside()) }
-    @differences.push(:altered)
+    @differences.push(if wrapped is none { :replaced(before, after) } else { :altered })
     return :more
   }
 
@@ -176,11 +176,13 @@ fn Comparison.add_steps(edit self, steps: [Step]) -> Finding {
 fn Comparison.add_step(edit self, step: Step) -> Finding {
   match step {
     :same(was, now) | :changed(was, now) => {
+      first = @differences.size
+      finding = @add_pair(was, now)
       if is_guess(was, now) {
-        @guesses.push(Guess { was, now, difference: @differences.size })
+        @guesses.push(Guess { was, now, first, end: @differences.size })
       }
 
-      return @add_pair(was, now)
+      return finding
     }
     :removed(was) => @differences.push(:removed(was))
     :added(now) => @differences.push(:added(now))

@@ -8,10 +8,9 @@ pub fn Comparison.follow_moves(edit self) {
   (removed, added) = (@removed_nodes(), @added_nodes())
 
   // What a guess's statements have in common has been kept, and mustn't be searched twice.
-  displaced = @guesses.map(guess => (guess.difference, guess.was))
-  arrived = @guesses
-    .filter(guess => not guess.was.heading_words().has_any(guess.now.heading_words()))
-    .map(guess => (guess.difference, guess.now))
+  unrelated = @guesses.filter(it => not it.was.heading_words().has_any(it.now.heading_words()))
+  displaced = @guesses.map(guess => (guess.first, guess.was))
+  arrived = unrelated.map(guess => (guess.first, guess.now))
   origins = by_code(removed + displaced)
   var destinations = by_code(added + arrived)
   @mark_copies(removed, added, origins, edit destinations)
@@ -31,10 +30,17 @@ pub fn Comparison.follow_moves(edit self) {
   )
 
   gained = strays_in(added + arrived, stray => origins.has(stray.statement.code()))
-  for (old_at, new_at) in edited_pairs(lost, gained) {
+  pairs = edited_pairs(lost, gained)
+  for (old_at, new_at) in pairs {
     @add_strays(lost[old_at], gained[new_at])
     if lost[old_at].statement.is_simple() { outlived.add(lost[old_at].difference) }
   }
+
+  @follow_expressions(
+    unpaired(lost, pairs.map(pair => pair.0)),
+    unpaired(gained, pairs.map(pair => pair.1)),
+    unrelated,
+  )
 
   differences = @differences[..]
   @edits.retain(found => {
@@ -174,9 +180,9 @@ fn strays_in(nodes: [(Int, Place)], is_copied: fn(Stray) -> Bool) -> List<Stray>
 // Returns the positions of the old and new statements that were edited as they moved.
 fn edited_pairs(before: [Stray], after: [Stray]) -> List<(Int, Int)> {
   olds = before.map(stray => align.heading_outline(stray.statement))
-  var unpaired = Map<Str, Set<Int>>()
+  var by_word = Map<Str, Set<Int>>()
   for at, outline in olds {
-    for word in outline.words { unpaired.get_or_insert(word, Set()).add(at) }
+    for word in outline.words { by_word.get_or_insert(word, Set()).add(at) }
   }
 
   var pairs = List<(Int, Int)>()
@@ -184,7 +190,7 @@ fn edited_pairs(before: [Stray], after: [Stray]) -> List<(Int, Int)> {
     outline = align.heading_outline(stray.statement)
 
     // One shared word is little to go on, outside the function that the statement was in.
-    candidates = with_rarest_words(outline, unpaired).filter(at => {
+    candidates = with_rarest_words(outline, by_word).filter(at => {
       olds[at].surely_became(outline)
         and olds[at].shared_percent(outline) > 0
         and (olds[at].shared_count(outline) > 1
@@ -192,11 +198,21 @@ fn edited_pairs(before: [Stray], after: [Stray]) -> List<(Int, Int)> {
     })
 
     old_at = candidates.min_by(at => (-olds[at].shared_percent(outline), at)) else continue
-    for word in olds[old_at].words { _ = unpaired[word].swap_remove(old_at) }
+    for word in olds[old_at].words { _ = by_word[word].swap_remove(old_at) }
     pairs.push((old_at, new_at))
   }
 
   pairs
+}
+
+fn unpaired(strays: [Stray], paired: [Int]) -> List<Place> {
+  positions = Set.of(paired)
+  var statements = List<Place>()
+  for at, stray in strays {
+    if not positions.has(at) { statements.push(stray.statement) }
+  }
+
+  statements
 }
 
 // Returns a few of the statements that share a word with the outline, the rarer the better.
@@ -236,13 +252,15 @@ fn Comparison.add_strays(edit self, before: Stray, after: Stray) {
   for edit found in @edits[first_edit..] { found.carriers = [before.difference, after.difference] }
 }
 
-// Returns the name of a statement's file, and of the function or class that it's in.
-fn home_of(statement: Place) -> (Text, Text?) {
-  var next = statement.parent()
+// The name of a file, and of a function or a class in it.
+type Home = (Text, Text?)
+
+fn home_of(place: Place) -> Home {
+  var next = place.parent()
   while next is some(node) {
     if syntax.defined_name(node.code()) is some(name) { return (node.source.name, name) }
     next = node.parent()
   }
 
-  (statement.source.name, none)
+  (place.source.name, none)
 }

@@ -380,6 +380,9 @@ test "a forgotten call is found however the code around it was reworked, and an 
 
     history.before.push(was)
     history.after.push(Statement { text: now, call_count: if is_edited { 0 } else { 1 } })
+
+    // A statement that comes to look as its neighbor did would be taken for an edit of that one.
+    history.add(rule, :bystander(:kept), at)
   }
 
   // Two reworks may be a change of their own.

@@ -547,3 +547,12 @@ test "a forgotten call is found though its statement became a return" {
   expect suggested([two_edits, ("def g():\n  x = f(c)\n  return x", "def g():\n  return f(c)")])
     == ["1.py:2 f(c, day)"]
 }
+
+test "a reworked statement isn't taken for an edit of its neighbor" {
+  expect suggested([two_edits, ("return f(c)\ny += f(d)", "if f(c): go()\nreturn f(d)")])
+    == ["1.py:1 f(c, day)", "1.py:2 f(d, day)"]
+}
+
+test "a call that's wrapped as its statement is reworked isn't suggested, but one inside it is" {
+  expect suggested([two_edits, ("x = f(f(c))", "return fixed(f(f(c)))")]) == ["1.py:1 f(c, day)"]
+}

@@ -1,0 +1,91 @@
+// Follows the expressions that outlast the code around them, as `f(a)` does when `x = f(a)` becomes
+// `return f(a)`.
+part of compare
+
+// `before` and `after` are the statements that have no partner. Those of the `unrelated` guesses
+// are among them unless they've been followed, so their differences mustn't be searched again.
+fn Comparison.follow_expressions(
+  edit self,
+  take before: List<Place>,
+  take after: List<Place>,
+  unrelated: [Guess],
+) {
+  var searched = Set<Int>()
+  for guess in unrelated {
+    for at in guess.first..guess.end { searched.add(at) }
+  }
+
+  for at, difference in @differences {
+    if searched.has(at) { continue }
+
+    match difference {
+      :removed(was) => if was.role() is not :statement { before.push(was) }
+      :added(now) => if now.role() is not :statement { after.push(now) }
+      :replaced(was, now) => {
+        before.push(was)
+        after.push(now)
+      }
+      :altered | :moved => {}
+    }
+  }
+
+  @keep_shared(before, after)
+}
+
+// Keeps each expression in the new code that's in the old code too, within one function. Blocks are
+// left out, since their statements have been followed.
+fn Comparison.keep_shared(edit self, before: [Place], after: [Place]) {
+  var origins = Map<(Home, [Token]), List<Place>>()
+  for outer in before {
+    home = home_of(outer)
+    for node in expressions_in(outer) {
+      code = outer.code()[node.start - outer.start..node.end - outer.start]
+      origins.get_or_insert((home, code), []).push(node)
+    }
+  }
+
+  for outer in after {
+    home = home_of(outer)
+    var searched_to = 0
+    for now in expressions_in(outer) {
+      if now.start < searched_to { continue }
+
+      code = outer.code()[now.start - outer.start..now.end - outer.start]
+      edit copies = origins.get((home, code)) else continue
+      was = copies.pop() else continue
+
+      // If it was wrapped or unwrapped, then its place has changed but what's in it hasn't.
+      if nesting(was) == nesting(now) { @keep(was, now) } else { @keep(was.inside(), now.inside()) }
+      searched_to = now.end
+    }
+  }
+}
+
+// Returns them outermost first. A name, a literal or a function that's called is left out, since
+// it's often typed again by chance.
+fn expressions_in(outer: Place) -> List<Place> {
+  var found = List<Place>(), at = outer.start
+  while at < outer.end {
+    if outer.source.tokens[at] is :open(label) {
+      node = outer.node_at(at)
+      is_callee = outer.source.tokens[at - 1] is :open(parent) and parent.kind == "Call"
+      if label.role is :expression and node.code().size > 2 and not is_callee { found.push(node) }
+      if label.role is :block { at = node.end - 1 }
+    }
+
+    at += 1
+  }
+
+  found
+}
+
+// Counts the expressions around a node.
+fn nesting(node: Place) -> Int {
+  var count = 0, next = node.parent()
+  while next is some(outer) and outer.role() is not :statement {
+    if outer.role() is :expression { count += 1 }
+    next = outer.parent()
+  }
+
+  count
+}
