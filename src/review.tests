@@ -556,3 +556,14 @@ test "a reworked statement isn't taken for an edit of its neighbor" {
 test "a call that's wrapped as its statement is reworked isn't suggested, but one inside it is" {
   expect suggested([two_edits, ("x = f(f(c))", "return fixed(f(f(c)))")]) == ["1.py:1 f(c, day)"]
 }
+
+test "an edited call isn't suggested for reading as its neighbor used to" {
+  expect suggested([
+    ("x = due(2024)\nshow(2024)", "x = due(2025)\nshow(2025)"),
+    ("load(2023)\nload(2024)", "load(2024)\nload(2025)"),
+  ]).is_empty()
+  expect suggested([
+    ("x = rate(a, b)\nshow(rate(c, d))", "x = rate(b, a)\nshow(rate(d, c))"),
+    ("both = [rate(eur, usd), rate(usd, eur)]", "both = [rate(usd, eur), rate(eur, usd)]"),
+  ]).is_empty()
+}
