@@ -390,3 +390,50 @@ test "a forgotten call is found however the code around it was reworked, and an 
   found.changes.retain(change => change.lesson.examples.any(it => it.after.source.name == "0.py"))
   expect suggested_lines(found) == forgotten_lines([history.after])
 }
+
+// Changes whose results can read as other places did before. X and Y are small numbers.
+table Cycle | before: Str          | after: Str {
+  rollover  | "load(202X)"         | "load(202Y)"
+  swap      | "rate(unitX, unitZ)" | "rate(unitZ, unitX)"
+}
+
+// ITEMS are joined by the separator.
+table Series | text: Str            | separator: Str {
+  statements | "ITEMS"              | "\n"
+  block      | "def run():\n ITEMS" | "\n "
+  items      | "every = [ITEMS]"    | ", "
+  arguments  | "show(ITEMS)"        | ", "
+}
+
+type Small = Int where 0 <= it <= 2
+type Numbers = List<(Small, Small)> where it.size <= 6
+type Addition = nothing | in_front | at_end
+
+test "finished work gets no suggestion, though its results read as their neighbors used to" (
+  cycle: Cycle,
+  series: Series,
+  numbers: Numbers,
+  addition: Addition,
+) {
+  var files = List<(Text, Text)>(), olds: List<Text> = ["start()"], news: List<Text> = ["start()"]
+  for at, (x, z) in numbers {
+    [was, now] = [cycle.before, cycle.after].map(call => {
+      call.replace("X", "{x}").replace("Y", "{x + 1}").replace("Z", "{z}")
+    }) else panic("there are two")
+
+    // The same edit is made twice elsewhere, so that it's sure to be learned.
+    files.push(("v{at} = {was}\nw{at}({was})", "v{at} = {now}\nw{at}({now})"))
+    olds.push(was)
+    news.push(now)
+  }
+
+  if addition is :in_front { news.insert(0, "added()") }
+  if addition is :at_end { news.push("added()") }
+  files.push(
+    (
+      series.text.replace("ITEMS", olds.join(series.separator)),
+      series.text.replace("ITEMS", news.join(series.separator)),
+    )
+  )
+  expect suggested_lines(reviewed(files)).is_empty()
+}
