@@ -2,6 +2,7 @@
 part moves, reworks
 
 import ./align { Outline, Step }
+import ./echoes { Echoes }
 import ./syntax { Place, Token }
 import ./template
 import ./untouched { Untouched }
@@ -54,6 +55,7 @@ pub data Comparison {
   edits: List<Edit> = [],
   untouched: List<Untouched> = [],
   guesses: List<Guess> = [],
+  echoes: Echoes = Echoes.new(),
 }
 
 // Unlike statements that were compared because they stand in the same place. Either may have moved.
@@ -104,9 +106,7 @@ fn Comparison.add_pair(edit self, before: Place, after: Place) -> Finding {
     return :nothing
   }
 
-  if before.role() is :list {
-    return @add_steps(align.align(before.children(), after.children()))
-  }
+  if before.role() is :list { return @add_steps(@steps_between(before, after)) }
 
   if before.role() is :identifier | :absent or after.role() is :absent {
     @differences.push(:altered)
@@ -167,6 +167,13 @@ fn shared_whole(before: Place, after: Place) -> (Place, Place)? {
   (try before.find_inside(after.code()), after)
 }
 
+// Pairs the items of two lists or two blocks.
+fn Comparison.steps_between(edit self, before: Place, after: Place) -> List<Step> {
+  (olds, news) = (before.children(), after.children())
+  @echoes.add_list(olds, news)
+  align.align(olds, news)
+}
+
 fn Comparison.add_steps(edit self, steps: [Step]) -> Finding {
   var finding: Finding = :nothing
   for step in steps { finding = finding.plus(@add_step(step)) }
@@ -206,7 +213,7 @@ fn stretch_of(step: Step) -> Stretch {
 }
 
 fn Comparison.add_block(edit self, before: Place, after: Place) {
-  steps = align.align(before.children(), after.children())
+  steps = @steps_between(before, after)
   var was = before.inside().emptied(), now = after.inside().emptied(), at = 0
   for stretch in steps.chunks_by(step => stretch_of(step)) {
     was = Place { ..was, start: was.end, end: was.end + stretch.sum(step => step.old_size()) }

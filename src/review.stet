@@ -2,6 +2,7 @@
 import io
 import ./compare { Comparison }
 import ./context { Context }
+import ./echoes { Echoes }
 import ./excerpt
 import ./folders { Skipped }
 import ./learn
@@ -18,6 +19,7 @@ pub table Doubt      | text: Str {
   other_surroundings | "its surroundings differ"
   other_call         | "it's called in another way"
   broken             | "the replacement wouldn't be valid here"
+  echo               | "it may be the result of an edit"
 }
 
 pub data NearMiss { place: Place, doubt: Doubt }
@@ -82,7 +84,7 @@ pub fn review(old_folder: Path, new_folder: Path) -> Review {
     search_file(edit changes, [Untouched.of(whole, whole) else panic("a file equals itself")], [])
   }
 
-  finish(edit changes, Wraps.among(comparison.edits))
+  finish(edit changes, Wraps.among(comparison.edits), comparison.echoes)
   Review { changes, unexplained: learned.unexplained, skipped }
 }
 
@@ -99,10 +101,34 @@ fn changes_in(comparison: Comparison, lessons: [Lesson]) -> List<Change> {
 }
 
 // Call this once, after the last file is searched.
-fn finish(edit changes: List<Change>, wraps: Wraps) {
+fn finish(edit changes: List<Change>, wraps: Wraps, echoes: Echoes) {
+  doubt_echoes(edit changes, echoes)
   for edit change in changes { change.finish(wraps) }
   drop_repeats(edit changes)
   changes.sort_by(change => change.rank())
+}
+
+// Once one change shows that an item was probably edited, none is suggested in it.
+fn doubt_echoes(edit changes: [Change], echoes: Echoes) {
+  var edited = Set<(Text, Int)>()
+  for change in changes {
+    for omission in change.omissions {
+      item = echoes.edited_item(omission.place, omission.replacement) else continue
+      for at in item.start..item.end { edited.add((item.source.name, at)) }
+    }
+  }
+
+  for edit change in changes { change.doubt(edited) }
+}
+
+fn Change.doubt(edit self, edited: Set<(Text, Int)>) {
+  for omission in @omissions {
+    if edited.has((omission.place.source.name, omission.place.start)) {
+      @near_misses.push(NearMiss { place: omission.place, doubt: :echo })
+    }
+  }
+
+  @omissions.retain(omission => not edited.has((omission.place.source.name, omission.place.start)))
 }
 
 fn Change.finish(edit self, wraps: Wraps) {
