@@ -567,3 +567,11 @@ test "an edited call isn't suggested for reading as its neighbor used to" {
     ("both = [rate(eur, usd), rate(usd, eur)]", "both = [rate(usd, eur), rate(eur, usd)]"),
   ]).is_empty()
 }
+
+test "adding the import doesn't hide the insertion that was forgotten just after it" {
+  expect suggested([
+    ("pay(a)", "check(a)\npay(a)"),
+    ("pay(b)", "check(b)\npay(b)"),
+    ("pay(c)", "from rules import check\npay(c)"),
+  ]) == ["2.py:2 check(c)\npay(c)"]
+}
