@@ -27,11 +27,15 @@ table Operand | text: Str | variable: Str {
 }
 
 // What comes before a site: nothing at all, another statement, or the heading of a new block.
-table Opening | text: Str       | indent: Str? {
-  adjacent    | ""              | none
-  statement   | "keptN = N"     | none
-  function    | "def fN():"     | "  "
-  loop        | "for iN in rN:" | "  "
+// Some are only in the new version.
+table Opening | text: Str        | indent: Str? | is_added: Bool {
+  adjacent    | ""               | none         | false
+  statement   | "keptN = N"      | none         | false
+  function    | "def fN():"      | "  "         | false
+  loop        | "for iN in rN:"  | "  "         | false
+  new_import  | "import mN"      | none         | true
+  new_helper  | "def hN(): pass" | none         | true
+  new_class   | "class CN: pass" | none         | true
 }
 
 type Fate = edited | forgotten | done_earlier
@@ -48,7 +52,7 @@ fn program(rule: Rule, sites: [Site], is_new: fn(Fate) -> Bool) -> Text {
       text.add("{site.opening.text}\n".replace("N", "{at}"))
       indent = inside
       lines.push("beginN()")
-    } else {
+    } else if is_new(:edited) or not site.opening.is_added {
       lines.push(site.opening.text)
     }
 
