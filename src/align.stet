@@ -139,7 +139,8 @@ fn best_pairs(before: [Place], after: [Place]) -> List<(Int, Int)> {
       paired = if before[old_at].code() == after[new_at].code() {
         (equal + 1, alike)
       } else {
-        (equal, alike + 1 + olds[old_at].likeness(news[new_at]))
+        (was, now) = (olds[old_at], news[new_at])
+        (equal, alike + 1 + if was.kind == now.kind { was.likeness(now) } else { was.overlap(now) })
       }
 
       scores[old_at][new_at] =
@@ -210,10 +211,17 @@ fn Outline.overlap(self, other: Outline) -> Int {
   if percent > 33 { percent } else { 0 }
 }
 
+// A new import or definition may happen to stand just where some other statement was removed.
+fn may_be_edited(before: Place, after: Place) -> Bool {
+  before.stands_apart() == after.stands_apart()
+    or outline_of(before).shared_count(outline_of(after)) > 0
+}
+
 // Pairs the items that lie between two unchanged ones.
 fn pair_up(before: [Place], after: [Place]) -> List<Step> {
   if before.size == after.size
-      and (before.size == 1 or before.all(item => item.role() is :expression)) {
+      and ((before.size == 1 and may_be_edited(before[0], after[0]))
+        or before.all(item => item.role() is :expression)) {
     return List.filled_by(before.size, at => step_between(before[at], after[at]))
   }
 
@@ -237,7 +245,8 @@ fn pair_up(before: [Place], after: [Place]) -> List<Step> {
       steps.push(step_between(before[old_at], after[new_at]))
       old_at += 1
       new_at += 1
-    } else if later_new > later_old {
+    } else if later_new > later_old or (later_old == 0 and after[new_at].stands_apart()) {
+      // A new definition goes first, so that it doesn't part a statement from its replacement.
       steps.push(:added(after[new_at]))
       new_at += 1
     } else {

@@ -86,8 +86,9 @@ pub fn Comparison.add_deleted_file(edit self, before: Place) {
   for statement in before.children() { @differences.push(:removed(statement)) }
 }
 
+// Returns what was added, if it may be an edit of the statement beside it.
 pub fn Comparison.additions(self) -> List<Place> {
-  @differences.filter_map(difference => if difference is :added(node) { node } else { none })
+  @added_nodes().filter_map(((_, node)) => if node.stands_apart() { none } else { node })
 }
 
 fn Comparison.keep(edit self, was: Place, now: Place) {
@@ -205,10 +206,7 @@ fn stretch_of(step: Step) -> Stretch {
   match step {
     :same(_, _) => :unchanged
     :changed(was, now) => if was.has_block() and now.has_block() { :apart } else { :hunk }
-    // An import or a definition comes and goes with its uses, whatever it happens to be next to.
-    :removed(node) | :added(node) => {
-      if node.is_import() or syntax.defined_name(node.code()) is not none { :apart } else { :hunk }
-    }
+    :removed(node) | :added(node) => if node.stands_apart() { :apart } else { :hunk }
   }
 }
 

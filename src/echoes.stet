@@ -9,8 +9,10 @@ pub fn Echoes.new() -> Echoes { Echoes { successors: Map() } }
 
 // Lines up the old items of a list with its new ones, from the front and from the back.
 pub fn Echoes.add_list(edit self, before: [Place], after: [Place]) {
-  @add_in_place(before, after, 0)
-  if before.size != after.size { @add_in_place(before, after, after.size - before.size) }
+  olds = before.filter(item => not item.stands_apart())
+  news = after.filter(item => not item.stands_apart())
+  @add_in_place(olds, news, 0)
+  if olds.size != news.size { @add_in_place(olds, news, news.size - olds.size) }
 }
 
 // Takes each old item to have become the new one that's `shift` places further on.

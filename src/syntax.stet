@@ -198,6 +198,9 @@ pub fn Place.is_simple(self) -> Bool {
   @role() is :statement and not @is_import() and not @has_block()
 }
 
+// An import or a definition comes and goes with its uses, whatever it happens to be next to.
+pub fn Place.stands_apart(self) -> Bool { @is_import() or defined_name(@code()) is not none }
+
 // Returns the words of a statement, without those in its blocks.
 pub fn Place.heading_words(self) -> Set<Str> {
   var found = Set<Str>(), at = @start
