@@ -575,3 +575,9 @@ test "adding the import doesn't hide the insertion that was forgotten just after
     ("pay(c)", "from rules import check\npay(c)"),
   ]) == ["2.py:2 check(c)\npay(c)"]
 }
+
+test "deleted code and new code in another file aren't edits for sharing a name and a digit" {
+  Fs.files["old/script.py"] = copy "out.indent(0)\nout.finish(1)".bytes
+  expect suggested([("", "check.equal(out, 0)\ncheck.equal(out, 1)"), unchanged("out.flush()")])
+    .is_empty()
+}
