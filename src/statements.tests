@@ -127,3 +127,24 @@ test "deleting whole files teaches nothing, whatever is in them" (
   texts = deleted.map(sites => versions(rule, sites).0)
   expect reviewed([(text, text)], deleted: texts + texts).changes.is_empty()
 }
+
+// What any two programs may have in common. W is a name that only one of them has.
+table Idiom | text: Str {
+  compared  | "check.equal(x, W)"
+  counted   | "W(x, 0)"
+  method    | "x.W(0)"
+  assigned  | "x = W(None)"
+  stored    | "x[W] = True"
+  passed    | "equal(W(x), x)"
+}
+
+type Idioms = List<Idiom> where 1 <= it.size <= 4
+
+test "deleting one long file and adding an unrelated one teaches nothing" (
+  deleted: Idioms,
+  added: Idioms,
+) {
+  before = List.filled_by(160, at => deleted[at % deleted.size].text.replace("W", "old{at}"))
+  after = List.filled_by(40, at => added[at % added.size].text.replace("W", "new"))
+  expect reviewed([("", after.join("\n"))], deleted: [before.join("\n")]).changes.size == 0
+}
