@@ -57,7 +57,7 @@ Parsing and printing, which Python does. Pairing old code with new, finding and 
 - An edit still supports its change, and teaches no removal, when its statement or heading goes to another block, function, class or file.
 - A forgotten call is found when its statement becomes another kind, or the arguments or entries around it are reordered.
 - No edited or new call is suggested, under any mix of moves, rewrites and deletions. The exception is a statement that reads exactly as an old one did (see NOTES.md). Even that isn't suggested when a whole list or block was edited in place, by rolling years over or swapping arguments.
-- Statements that are inserted, removed, split, joined, replaced or put in a block are one change, even side by side, and taking its suggestions finishes the work. One such edit teaches nothing, and nor does deleting files.
+- Statements that are inserted, removed, split, joined, replaced or put in a block are one change, even side by side, and taking its suggestions finishes the work. One such edit teaches nothing, and nor does deleting files, even if unrelated ones are added.
 - The printed report is read back. Its pattern gives each supporting edit, and each suggestion names the right line and is valid Python in that statement.
 - A place is a near miss, and gets no suggestion, just where the result wouldn't compile: a `return`, `yield`, `break` or `continue` in any nesting of blocks, or a repeated parameter.
 - One kind of edit is one change whichever arguments look alike, one more such edit hides no other place, and an argument is listed once if it was forgotten and never if it was edited.

@@ -184,9 +184,7 @@ pub fn heading_outline(statement: Place) -> Outline {
   Outline { kind: statement.label().kind, name: none, words: statement.heading_words() }
 }
 
-pub fn Outline.shared_count(self, other: Outline) -> Int {
-  @words.count(word => other.words.has(word))
-}
+fn Outline.shared_count(self, other: Outline) -> Int { @words.count(word => other.words.has(word)) }
 
 // Says whether one statement became another, wherever they stand. That needs more in common than
 // it does in one place: removing `print(a)` and adding `check(a)` further down isn't an edit.

@@ -185,15 +185,14 @@ fn edited_pairs(before: [Stray], after: [Stray]) -> List<(Int, Int)> {
     for word in outline.words { by_word.get_or_insert(word, Set()).add(at) }
   }
 
+  rare = Set.of(by_word.keys().filter(word => by_word[word].size <= max_rare_uses))
   var pairs = List<(Int, Int)>()
   for new_at, stray in after {
     outline = align.heading_outline(stray.statement)
-
-    // One shared word is little to go on, outside the function that the statement was in.
     candidates = with_rarest_words(outline, by_word).filter(at => {
       olds[at].surely_became(outline)
         and olds[at].shared_percent(outline) > 0
-        and (olds[at].shared_count(outline) > 1
+        and (is_recognizable(olds[at], outline, rare)
           or home_of(before[at].statement) == home_of(stray.statement))
     })
 
@@ -203,6 +202,15 @@ fn edited_pairs(before: [Stray], after: [Stray]) -> List<(Int, Int)> {
   }
 
   pairs
+}
+
+// A word that more of the removed statements have says little about any one of them.
+const max_rare_uses = 16
+
+// Outside the function that a statement was in, code that's a little like it may well be unrelated.
+fn is_recognizable(before: Outline, after: Outline, rare: Set<Str>) -> Bool {
+  shared = before.words.intersection(after.words).filter(it => not template.is_common_literal(it))
+  shared.size > 1 and (after.words.has_all(before.words) or shared.has_any(rare))
 }
 
 fn unpaired(strays: [Stray], paired: [Int]) -> List<Place> {
