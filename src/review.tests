@@ -581,3 +581,11 @@ test "deleted code and new code in another file aren't edits for sharing a name 
   expect suggested([("", "check.equal(out, 0)\ncheck.equal(out, 1)"), unchanged("out.flush()")])
     .is_empty()
 }
+
+test "a forgotten swap isn't hidden by another change to the argument that it's in" {
+  expect suggested([
+    ("show(a)\nshow(b)", "show(-a)\nshow(-b)"),
+    ("x = f(p, q)\ny = f(r, s)", "x = f(q, p)\ny = f(s, r)"),
+    unchanged("show(f(c, d))"),
+  ]).sorted() == ["2.py:1 f(d, c)", "2.py:1 show(-f(c, d))"]
+}
