@@ -589,3 +589,32 @@ test "a forgotten swap isn't hidden by another change to the argument that it's 
     unchanged("show(f(c, d))"),
   ]).sorted() == ["2.py:1 f(d, c)", "2.py:1 show(-f(c, d))"]
 }
+
+// Changes to an argument, X. Most bring in no name, and one brings the same as `add_argument`.
+table Touch | before: Str | after: Str {
+  negate    | "show(X)"   | "show(-X)"
+  spread    | "show(X)"   | "show(*X)"
+  listed    | "show(X)"   | "show([X])"
+  indexed   | "show(X)"   | "show(X[day])"
+  wrapped   | "show(X)"   | "show(D(X))"
+}
+
+test "a place that two different changes forgot is listed under both" (
+  outer: Touch,
+  inner: Rewriting,
+) {
+  [outers, inners] = [(outer.before, outer.after), (inner.before, inner.after)].map(
+    ((before, after)) => {
+      lines = "x = ONE\nreturn TWO"
+      [before, after].map(call => {
+        lines
+          .replace("ONE", call.replace("X", "a").replace("Y", "b"))
+          .replace("TWO", call.replace("X", "c.net").replace("Y", "d"))
+      })
+    }
+  ) else panic("there are two")
+
+  forgotten = outer.before.replace("X", inner.before.replace("X", "e").replace("Y", "f"))
+  found = review_of([(outers[0], outers[1]), (inners[0], inners[1]), unchanged(forgotten)])
+  expect found.changes.map(change => change.omissions.size) == [1, 1]
+}
