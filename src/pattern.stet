@@ -64,12 +64,26 @@ pub fn Pattern.reproduces(self, before: [Token], after: [Token]) -> Bool {
   @apply(before) is some(rewrite) and rewrite.size == before.size and rewrite.replacement == after
 }
 
-// Returns the names and literals that the replacement has more of than the match does, sorted.
-pub fn Pattern.new_words(self) -> List<Text> {
-  var words = template.words(@after).sorted()
-  for known in template.words(@before) {
-    if words.find(known) is some(at) { _ = words.remove(at) }
+// Names the nodes that the pattern brings in, or if there are none, those that it takes out. A
+// narrow pattern and a wide one that make the same edit have the same effect.
+pub fn Pattern.effect(self) -> List<Text> {
+  brought_in = surplus(@after, @before)
+  if brought_in.is_empty() { surplus(@before, @after).map(node => "no {node}") } else { brought_in }
+}
+
+// Names the nodes that one template has more of than another, sorted.
+fn surplus(pieces: [Piece], others: [Piece]) -> List<Text> {
+  var nodes = node_names(pieces).sorted()
+  for known in node_names(others) {
+    if nodes.find(known) is some(at) { _ = nodes.remove(at) }
   }
 
-  words.map(word => copy word)
+  nodes
+}
+
+fn node_names(pieces: [Piece]) -> List<Text> {
+  pieces.filter_map(piece => {
+    :fixed(:open(label)) = piece else return none
+    "{label.kind} {label.text}"
+  })
 }

@@ -221,7 +221,7 @@ fn Change.add(edit self, take omission: Omission) {
   }
 }
 
-// Several changes may bring the same words to one argument. It's listed under the best wide one.
+// Several changes may do the same thing to one argument. It's listed under the best wide one.
 // A wide change keeps the calls inside that argument, and a narrow one keeps nothing there.
 fn drop_repeats(edit changes: [Change]) {
   best_first = List.filled_by(changes.size, at => at).sorted_by(at => {
@@ -232,10 +232,10 @@ fn drop_repeats(edit changes: [Change]) {
   var starts = Set<(Text, Int, List<Text>)>(), insides = Set<(Text, Int, List<Text>)>()
   for number in best_first {
     edit change = changes[number]
-    words = change.lesson.pattern.new_words()
+    effect = change.lesson.pattern.effect()
     is_wide = change.lesson.is_wide()
     change.omissions.retain(omission => {
-      key = (copy omission.place.source.name, omission.rewritten().0, copy words)
+      key = (copy omission.place.source.name, omission.rewritten().0, copy effect)
       not (if is_wide { starts.has(key) } else { insides.has(key) })
     })
 
@@ -243,8 +243,8 @@ fn drop_repeats(edit changes: [Change]) {
 
     for omission in change.omissions {
       (start, end) = omission.rewritten()
-      starts.add((omission.place.source.name, start, words))
-      for at in start..end { insides.add((omission.place.source.name, at, words)) }
+      starts.add((omission.place.source.name, start, effect))
+      for at in start..end { insides.add((omission.place.source.name, at, effect)) }
     }
   }
 }
