@@ -1,10 +1,14 @@
 # Notes
 
 ## Open questions
-- **Is newly written code searched?** The spec says to search "the untouched code", so it isn't, even if it makes a call in the old way. Nor is a call that was edited for another reason. The twelfth place could be one of those, and it wouldn't be listed.
+- **Is newly written code searched?** The spec says to search "the untouched code", so it isn't, even if it makes a call in the old way. Nor is a call that was edited for another reason. The twelfth place could be one of those, and it wouldn't be listed. The alternative is to list them as near misses.
+- **Is a call changed if it was only wrapped, or pulled out into a variable?** It is, since the wrapper may be the person's own way to make the change. So `convert(c)` isn't listed once it has become `convert(c) + fee`, `ok and convert(c)` or `v = convert(c)`. The alternative is to suggest it for any change that isn't itself a wrapper.
 - **What about a statement that was both moved and edited?** It's followed if it keeps two thirds of its names and literals, and if it leaves its function, at least two that aren't `None`, a digit or the like. There it also has to keep them all, or keep one that at most 16 removed statements have. A heading is followed apart from its block. Otherwise it's taken for a removal and an addition, as when `convert(a)` moves and becomes `exchange(a)`, so it supports no change, and two of them can teach a removal. A statement that lands just where a similar one left is taken for an edit of that one. Two folders don't show which happened. For the same reason, a statement that reads exactly as one that left somewhere else is taken to have moved, and is searched, even if it was typed or edited. So is such an expression, within one function. But if the change was made just where that code stood in the same list or block, as when `[2023, 2024]` becomes `[2024, 2025]`, it's only a near miss.
-- **How much shared context is kept?** Only what names something, such as `tax(<here>)`, `total = <here>` or `if live:`. A bare `return <here>` is taken to be chance, and so is the function or class that the examples are in. A match outside the kept context is a near miss.
-- **What about the outer call in `convert(convert(Decimal(a), b), c)`?** Editing the inner call changes the outer one's code, so it's no longer suggested. Rules 4 and 9 clash there, and rule 4 wins, since the spec searches only untouched code. If both calls are edited, they aren't recognized as supporting edits.
+- **Is a statement that was removed in one place and added in another always a move?** It is, unless it was added at least twice more often than it was removed. So inserting `commit()` twice teaches nothing if a function that had one was deleted. The alternative is to learn the insertion anyway, and risk learning from a move.
+- **Does the order of named arguments matter?** It does, since a pattern has to give each edit exactly. Adding `on=day` first in one call and last in another has no pattern, and once `legacy=True` was dropped from the ends of calls, one that has it in the middle isn't listed. `*args` counts as one argument, so the replacement that's suggested for such a call may be wrong.
+- **Is all well if there was nothing to read?** Folders with no .py files exit with 0, and links are left out without a word. The alternative is to exit with 2.
+- **How much shared context is kept?** Only what names something, such as `tax(<here>)`, `total = <here>` or `if live:`. A bare `return <here>` is taken to be chance, and so is the function or class that the examples are in. A match outside the kept context is a near miss, which exits with 0. That's so even if the edits share it only by all being in one `if` or one statement.
+- **What about the outer call in `convert(convert(Decimal(a), b), c)`?** Editing the inner call changes the outer one's code, so it's no longer suggested. Rules 4 and 9 clash there, and rule 4 wins, since the spec searches only untouched code. If both calls are edited, they aren't recognized as supporting edits. Nor is any call whose argument was also edited in some other way, since no pattern gives it exactly.
 - **Is `show(f(a, day))` an edit to f or to show?** To f, since the call of f is what changed. So once f has a pattern of its own, the same edit to g doesn't join it just because both results go to show. The same goes for removing `float(…)` and `int(…)` from an argument. Rule 8 could be read the other way.
 - **Should wrapping the arguments of `fx.convert` and `fx.rate` be one change?** It is, as `fx.$1($2)`, since that's the report when no arguments look alike. Adding an argument to each is two changes.
 - **Should `await f(a)` be suggested in a function that isn't `async`?** It is, since that call was probably forgotten too. Any other replacement that wouldn't compile in its statement, function and loop is only a near miss, and the alternative is to make this one too.
@@ -40,6 +44,6 @@
 - A pattern reaches at most twelve levels of syntax out from what changed. Each term of a sum is a level.
 - A statement or an expression of more than some 1,000 nodes isn't used as context. In such a statement, a replacement is only checked to be valid in the code near it.
 - Changes are listed with the fewest omissions per supporting edit first, and finished ones last. One with more omissions than edits has a caution.
-- Identical statements are paired so that the edited ones among them meet their new forms. In a run of more than some 100 statements that are all repeated or changed, that only holds if the block kept its length, not counting imports. Otherwise an edit there may be taken for a removal and an addition.
+- Identical statements are paired so that the edited ones among them meet their new forms. In a run of more than some 100 statements that are all repeated or changed, that only holds if the block kept its length, not counting imports. Otherwise an edited one may be taken to have moved.
 - Files are paired by their paths. If either version can't be read or parsed, both are skipped. A folder that can't be listed ends the run.
 - Neither folder may be inside the other.

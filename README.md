@@ -38,7 +38,7 @@ Add --near to see 1 near miss.
 - It reads the .py files, apart from links and those in folders whose names begin with a dot.
 - It exits with 0 if there's no likely omission, 1 if there is, and 2 if a file was skipped or anything else went wrong.
 
-It compares syntax, and knows nothing of types or scopes, so renaming a local variable suggests renaming others of that name. It's meant for one piece of work at a time. A few edits among 100,000 lines take about two seconds. Two releases of Python's standard library take about a minute and 500 MB, and most of what it suggests there is noise.
+It compares syntax, and knows nothing of types or scopes, so renaming a local variable suggests renaming others of that name. It's meant for one piece of work at a time. A few edits among 100,000 lines take about two seconds. Two releases of Python's standard library take about two minutes and 600 MB, and most of what it suggests there is noise.
 
 ## What's proved
 - Every learned change has at least two supporting edits, and no two of them share any code, old or new. Its pattern turns the old syntax of each into exactly the new. All this is checked for each change on every run, and the proof is that none can skip the check.
