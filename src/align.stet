@@ -231,8 +231,7 @@ fn pair_up(before: [Place], after: [Place]) -> List<Step> {
     later_new = best_likeness(olds[old_at], news[new_at + 1..])
     later_old = best_likeness(news[new_at], olds[old_at + 1..])
 
-    // `x = f(a)` may have become `return f(a)`, and then it isn't paired with some other
-    // assignment.
+    // If `x = f(a)` became `return f(a)`, it mustn't be paired with some other assignment.
     is_reworked = olds[old_at].kind != news[new_at].kind
       and olds[old_at].overlap(news[new_at]) > max(later_new, later_old)
     if is_reworked {

@@ -7,7 +7,8 @@ pub fn Comparison.follow_moves(edit self) {
   @pair_definitions()
   (removed, added) = (@removed_nodes(), @added_nodes())
 
-  // What a guess's statements have in common has been kept, and mustn't be searched twice.
+  // Either statement of a guess may have moved. The new one is followed only if the two have
+  // nothing in common, since that has been kept and mustn't be searched twice.
   unrelated = @guesses.filter(it => not it.was.heading_words().has_any(it.now.heading_words()))
   displaced = @guesses.map(guess => (guess.first, guess.was))
   arrived = unrelated.map(guess => (guess.first, guess.now))
@@ -41,7 +42,11 @@ pub fn Comparison.follow_moves(edit self) {
     unpaired(gained, pairs.map(pair => pair.1)),
     unrelated,
   )
+  @drop_moves(outlived)
+}
 
+// Drops the edits that turned out to be nothing but moves.
+fn Comparison.drop_moves(edit self, outlived: Set<Int>) {
   differences = @differences[..]
   @edits.retain(found => {
     is_removal = found.after.code().is_empty()
