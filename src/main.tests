@@ -544,3 +544,81 @@ test "whichever read fails, the run either finds the omission or says that it ha
     }
   })
 }
+
+// Two calls that were edited to read as these do, and two with a starred argument that weren't.
+fn run_with_starred_calls(sale: Str, duty: Str) -> CommandResult {
+  text = """
+    def sale(s):
+        return convert(SALE)
+    def duty(value, code):
+        print(convert(DUTY))
+    def refund(pair, unit):
+        return convert(*pair, unit)
+    def rebate(paid, rest):
+        return convert(paid, *rest)
+    """
+  before = text.replace("SALE", "s.net, s.currency").replace("DUTY", "value, code")
+  after = text.replace("SALE", sale).replace("DUTY", duty)
+  run_on([("old/vat.py", before), ("new/vat.py", after)], "--near old new")
+}
+
+test "a swap isn't suggested for a call with a starred argument" with scenarios {
+  expect run_with_starred_calls("s.currency, s.net", "code, value") == CommandResult {
+    stdout: """
+      Change 1
+        - convert($1, $2)
+        + convert($2, $1)
+
+        2 supporting edits
+          vat.py:2
+            - convert(s.net, s.currency)
+            + convert(s.currency, s.net)
+          vat.py:4
+            - convert(value, code)
+            + convert(code, value)
+
+        0 likely omissions
+
+        2 near misses
+          vat.py:6: it's called in another way
+              return convert(*pair, unit)
+          vat.py:8: it's called in another way
+              return convert(paid, *rest)
+
+      1 change learned, 0 likely omissions.
+
+      """,
+  }
+}
+
+test "a starred argument isn't wrapped, but the one before it is" with scenarios {
+  outcome = run_with_starred_calls("Decimal(s.net), s.currency", "Decimal(value), code")
+  expect outcome == CommandResult {
+    exit_code: 1,
+    stdout: """
+      Change 1
+        - convert($1, $2)
+        + convert(Decimal($1), $2)
+
+        2 supporting edits
+          vat.py:2
+            - convert(s.net, s.currency)
+            + convert(Decimal(s.net), s.currency)
+          vat.py:4
+            - convert(value, code)
+            + convert(Decimal(value), code)
+
+        1 likely omission
+          vat.py:8
+            - return convert(paid, *rest)
+            + return convert(Decimal(paid), *rest)
+
+        1 near miss
+          vat.py:6: it's called in another way
+              return convert(*pair, unit)
+
+      1 change learned, 1 likely omission.
+
+      """,
+  }
+}
