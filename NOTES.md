@@ -5,7 +5,7 @@
 - **Is a call changed if it was only wrapped, or pulled out into a variable?** It is, since the wrapper may be the person's own way to make the change. So `convert(c)` isn't listed once it has become `convert(c) + fee`, `ok and convert(c)` or `v = convert(c)`. The alternative is to suggest it for any change that isn't itself a wrapper.
 - **What about a statement that was both moved and edited?** It's followed if it keeps two thirds of its names and literals, and if it leaves its function, at least two that aren't `None`, a digit or the like. There it also has to keep them all, or keep one that at most 16 removed statements have. A heading is followed apart from its block. Otherwise it's taken for a removal and an addition, as when `convert(a)` moves and becomes `exchange(a)`, so it supports no change, and two of them can teach a removal. A statement that lands just where a similar one left is taken for an edit of that one. Two folders don't show which happened. For the same reason, a statement that reads exactly as one that left somewhere else is taken to have moved, and is searched, even if it was typed or edited. So is such an expression, within one function. But if the change was made just where that code stood in the same list or block, as when `[2023, 2024]` becomes `[2024, 2025]`, it's only a near miss.
 - **Is a statement that was removed in one place and added in another always a move?** It is, unless it was added at least twice more often than it was removed. So inserting `commit()` twice teaches nothing if a function that had one was deleted. The alternative is to learn the insertion anyway, and risk learning from a move.
-- **Does the order of named arguments matter?** It does, since a pattern has to give each edit exactly. Adding `on=day` first in one call and last in another has no pattern, and once `legacy=True` was dropped from the ends of calls, one that has it in the middle isn't listed. `*args` counts as one argument, so the replacement that's suggested for such a call may be wrong.
+- **Does the order of named arguments matter?** It does, since a pattern has to give each edit exactly. Adding `on=day` first in one call and last in another has no pattern, and once `legacy=True` was dropped from the ends of calls, one that has it in the middle isn't listed.
 - **Is all well if there was nothing to read?** Folders with no .py files exit with 0, and links are left out without a word. The alternative is to exit with 2.
 - **How much shared context is kept?** Only what names something, such as `tax(<here>)`, `total = <here>` or `if live:`. A bare `return <here>` is taken to be chance, and so is the function or class that the examples are in. A match outside the kept context is a near miss, which exits with 0. That's so even if the edits share it only by all being in one `if` or one statement.
 - **What about the outer call in `convert(convert(Decimal(a), b), c)`?** Editing the inner call changes the outer one's code, so it's no longer suggested. Rules 4 and 9 clash there, and rule 4 wins, since the spec searches only untouched code. If both calls are edited, they aren't recognized as supporting edits. Nor is any call whose argument was also edited in some other way, since no pattern gives it exactly.
@@ -30,6 +30,8 @@
 - An expression is still searched when the code around it in its function is reworked, as from `x = f(a)` to `return f(a)`, if it's inside as many expressions as before. A lone name or literal isn't followed like that.
 - A change that wraps code isn't suggested inside a larger expression that was just given that wrapper, or more or less of it, as `amount` is in `Decimal(amount * qty)`. Unless it's about a function's calls, nor is it suggested inside any new wrapper on the argument where its own edits were made. Inside an edit that the change itself would make, it still is.
 - If a change adds code that it spells out, a place that already reads as the replacement does isn't suggested. Nor is an insertion, at a place where the person has inserted some other statement that isn't an import or a definition.
+- Where a blank for one piece of code takes a starred argument of a call, there's a suggestion only if that argument and the unnamed ones after it stay as they are, and are still that call's last unnamed arguments. Otherwise it's a near miss, for being called in another way. That includes a blank in the surroundings, as in `convert($1, <here>)`. My own edits to such calls support their change like any others.
+- If the replacement also renames that function, the call is the outermost one with a new name, or one that has all of several unnamed arguments. So `convert(*a)` isn't to become `round(exchange(*a))`, which has the shape of `exchange(Decimal(*a))`.
 - A match has to spell out a name or a literal. `self` and `cls` don't count, and nor do `None`, `True`, `False`, `''`, `...` and single digits, except in a comparison.
 - Edits that do the same thing to the same argument of one function are one change, in any order, and whichever of the arguments look alike. So are those in other named surroundings, such as `rates[<here>]` or `total = <here>`. An edit's surroundings are the nearest that name something, and the nearest call.
 - If all those arguments look alike, the pattern is about the argument alone, and an edit that does something different doesn't widen it. Otherwise such a narrow change is listed only if it explains an edit that no wider one does.

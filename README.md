@@ -60,6 +60,7 @@ Parsing and printing, which Python does. Pairing old code with new, finding and 
 - Statements that are inserted, removed, split, joined, replaced or put in a block are one change, even side by side, and taking its suggestions finishes the work. One such edit teaches nothing, and nor does deleting files, even if unrelated ones are added.
 - The printed report is read back. Its pattern gives each supporting edit, and each suggestion names the right line and is valid Python in that statement.
 - A place is a near miss, and gets no suggestion, just where the result wouldn't compile: a `return`, `yield`, `break` or `continue` in any nesting of blocks, or a repeated parameter.
+- A call with starred arguments is suggested just where the change leaves them, and the unnamed ones after them, as the call's last. Otherwise it's a near miss.
 - One kind of edit is one change whichever arguments look alike, one more such edit hides no other place, and an argument is listed once if it was forgotten and never if it was edited. A place that two different changes forgot is listed under both.
 
 A simulated disk that fails tests that a run either finds the omission or says that it had trouble.

@@ -1,6 +1,7 @@
 // The surroundings that a lesson's examples share, such as `tax(<here>)` or `with db.begin():`.
 import ./compare { Edit }
 import ./generalize
+import ./stars
 import ./syntax { Place, Token }
 import ./template { Piece }
 
@@ -32,6 +33,19 @@ pub fn Context.surrounds(self, place: Place) -> Bool {
   around = frames_around(place)
   @frames.all(pieces => fits_any(pieces, around))
 }
+
+// Says whether the place only fits by counting a starred argument before it as one, as it would in
+// `convert($1, <here>)`.
+pub fn Context.miscounts(self, place: Place) -> Bool {
+  @frames.any(pieces => {
+    pieces.has(:fixed(marker()[0])) and frames_around(place).all(frame => {
+      template.fit(pieces, frame) is none
+        or stars.tails(pieces, frame).any(tail => tail.has(marker()[0]))
+    })
+  })
+}
+
+fn marker() -> List<Token> { template.placeholder("<here>") }
 
 fn fits_any(pieces: [Piece], frames: [Frame]) -> Bool {
   frames.any(frame => template.fit(pieces, frame) is not none)
@@ -81,7 +95,7 @@ fn frame_of(node: Place, hole: Place) -> Frame? {
 
     token = node.source.tokens[at]
     if at == hole.start and not is_marked {
-      frame.append(template.placeholder("<here>"))
+      frame.append(marker())
       at = hole.end
       is_marked = true
     } else if token is :open(label) and label.role is :block and at + 1 != hole.start {

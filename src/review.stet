@@ -9,6 +9,7 @@ import ./learn
 import ./lesson { Lesson }
 import ./python { Python }
 import ./search { Omission }
+import ./stars
 import ./syntax { Place, Source }
 import ./template { Values }
 import ./untouched { Untouched }
@@ -214,6 +215,9 @@ fn Change.add(edit self, take omission: Omission) {
 
   if not @context.surrounds(omission.place) {
     @near_misses.push(NearMiss { place: omission.place, doubt: :other_surroundings })
+  } else if stars.disturbs(@lesson.pattern, omission.place.code())
+      or @context.miscounts(omission.place) {
+    @near_misses.push(NearMiss { place: omission.place, doubt: :other_call })
   } else if excerpt.breaks(omission.place, omission.replacement) {
     @near_misses.push(NearMiss { place: omission.place, doubt: :broken })
   } else {

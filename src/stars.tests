@@ -77,7 +77,8 @@ test "an edit to a call with a starred argument supports its change" {
 }
 
 test "a starred argument in a blank for many, or deeper in a blank, doesn't stop a suggestion" {
+  // This is learned as `f($1..., $2)`.
   runs: (Text, Text) = ("f(a)\nf(b, c)", "f(a, day)\nf(b, c, day)")
-  forgotten: Text = each("f(d, *e)", "f(g(*d))")
+  forgotten: Text = each("f(*d, e)", "f(g(*d))")
   expect reviewed([runs, (forgotten, forgotten)]).changes.map(it => it.omissions.size) == [1]
 }
