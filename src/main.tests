@@ -622,3 +622,8 @@ test "a starred argument isn't wrapped, but the one before it is" with scenarios
       """,
   }
 }
+
+test "a folder with no Python in it is named, and there's no report" with scenarios {
+  expect run_on([("old/vat.txt", "convert(paid, code)\n"), ("new/vat.py", "convert(paid, code)\n")])
+    == CommandResult { exit_code: 2, stderr: "unfinished: old: no Python files\n" }
+}
