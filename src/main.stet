@@ -38,6 +38,9 @@ fn main() -> u8 {
   // All is never well when something couldn't be read or parsed, or the report was lost.
   claim if review.has_file_trouble() or io.walk failed _ or io.write_stdout failed _ { result == 2 }
 
+  // Nor is it when a folder has nothing to compare, and then there's no report.
+  claim if review.has_empty_folder() { result == 2 and io.write_stdout never called }
+
   // Unless the report is lost, a review's exit code is the program's. There's no other way to 0 or
   // 1, apart from asking for help.
   claim io.write_stdout failed _

@@ -627,3 +627,34 @@ test "a folder with no Python in it is named, and there's no report" with scenar
   expect run_on([("old/vat.txt", "convert(paid, code)\n"), ("new/vat.py", "convert(paid, code)\n")])
     == CommandResult { exit_code: 2, stderr: "unfinished: old: no Python files\n" }
 }
+
+// What a folder may hold. Only the first two are read.
+table Item | name: Str              | is_read: Bool {
+  module   | "a.py"                 | true
+  nested   | "lib/deep/b.py"        | true
+  text     | "notes.txt"            | false
+  compiled | "lib/a.pyc"            | false
+  hidden   | "lib/.venv/c.py"       | false
+  folder   | "package.py/notes.txt" | false
+}
+
+test "there's a report just if both folders have Python to read, and each that hasn't is named" (
+  olds: Set<Item>,
+  news: Set<Item>,
+) with scenarios {
+  var files = List<(Text, Text)>(), complaints = ""
+  for (folder, items) in [("old", olds), ("new", news)] {
+    files.push(("{folder}/README", ""))
+    for item in items { files.push(("{folder}/{item.name}", "import os")) }
+    if not items.any(item => item.is_read) {
+      complaints.add("unfinished: {folder}: no Python files\n")
+    }
+  }
+
+  outcome = run_on(files.map(file => (file.0[..], file.1[..])))
+  if complaints.is_empty() {
+    expect outcome.exit_code == 0 and outcome.stdout.starts_with("0 changes learned")
+  } else {
+    expect outcome == CommandResult { exit_code: 2, stderr: complaints }
+  }
+}

@@ -44,10 +44,19 @@ pub data Review { changes: List<Change>, unexplained: Int, skipped: List<Skipped
 
 pub spec fn has_file_trouble() -> Bool { io.read failed _ or Python.parse failed _ }
 
+pub spec fn has_empty_folder() -> Bool {
+  any io.walk(_, _) returned entries {
+    not entries.any(entry => entry.stat.kind is :file and entry.name.ends_with(".py"))
+  }
+}
+
 pub fn review(old_folder: Path, new_folder: Path) -> Review {
   // A file is skipped just when it can't be read or parsed, and an unlisted folder ends the review.
   claim if succeeds { result.skipped.is_empty() == not has_file_trouble() }
   claim if succeeds { io.walk never failed }
+
+  // So does a folder with no Python in it.
+  claim if succeeds { not has_empty_folder() }
 
   old_names = folders.python_files(old_folder)
   new_names = folders.python_files(new_folder)

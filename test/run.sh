@@ -40,6 +40,13 @@ expect_text out '0 likely omissions'
 
 expect_exit 2 "$PROGRAM" old missing
 expect_text err 'no such file or folder'
+mkdir empty links
+ln -s ../old/vat.py links/vat.py
+for folder in empty links; do
+  expect_exit 2 "$PROGRAM" old "$folder"
+  expect_text err "$folder: no Python files"
+  test ! -s out
+done
 expect_exit 2 "$PROGRAM" old/vat.py new/vat.py
 expect_exit 0 "$PROGRAM" --help
 expect_text out usage
