@@ -6,7 +6,7 @@
 - **What about a statement that was both moved and edited?** It's followed if it keeps two thirds of its names and literals, and if it leaves its function, at least two that aren't `None`, a digit or the like. There it also has to keep them all, or keep one that at most 16 removed statements have. A heading is followed apart from its block. Otherwise it's taken for a removal and an addition, as when `convert(a)` moves and becomes `exchange(a)`, so it supports no change, and two of them can teach a removal. A statement that lands just where a similar one left is taken for an edit of that one. Two folders don't show which happened. For the same reason, a statement that reads exactly as one that left somewhere else is taken to have moved, and is searched, even if it was typed or edited. So is such an expression, within one function. But if the change was made just where that code stood in the same list or block, as when `[2023, 2024]` becomes `[2024, 2025]`, it's only a near miss.
 - **Is a statement that was removed in one place and added in another always a move?** It is, unless it was added at least twice more often than it was removed. So inserting `commit()` twice teaches nothing if a function that had one was deleted. The alternative is to learn the insertion anyway, and risk learning from a move.
 - **Does the order of named arguments matter?** It does, since a pattern has to give each edit exactly. Adding `on=day` first in one call and last in another has no pattern, and once `legacy=True` was dropped from the ends of calls, one that has it in the middle isn't listed.
-- **Is all well if there was nothing to read?** Folders with no .py files exit with 0, and links are left out without a word. The alternative is to exit with 2.
+- **Should links be mentioned?** They're left out without a word.
 - **How much shared context is kept?** Only what names something, such as `tax(<here>)`, `total = <here>` or `if live:`. A bare `return <here>` is taken to be chance, and so is the function or class that the examples are in. A match outside the kept context is a near miss, which exits with 0. That's so even if the edits share it only by all being in one `if` or one statement.
 - **What about the outer call in `convert(convert(Decimal(a), b), c)`?** Editing the inner call changes the outer one's code, so it's no longer suggested. Rules 4 and 9 clash there, and rule 4 wins, since the spec searches only untouched code. If both calls are edited, they aren't recognized as supporting edits. Nor is any call whose argument was also edited in some other way, since no pattern gives it exactly.
 - **Is `show(f(a, day))` an edit to f or to show?** To f, since the call of f is what changed. So once f has a pattern of its own, the same edit to g doesn't join it just because both results go to show. The same goes for removing `float(…)` and `int(…)` from an argument. Rule 8 could be read the other way.
@@ -23,6 +23,7 @@
 7. My files are only read. They're never changed or run.
 8. If one pattern reproduces all my edits to a function's calls, I'm shown one change, and every edit supports it.
 9. Making that same edit in one more place never hides another forgotten place.
+10. I'm never told that all is well when there was nothing to compare.
 
 ## Other rules
 - A place is the code that a pattern matches, so a call beside or inside an edited one can still be suggested. The name in an edited call counts as changed.

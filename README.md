@@ -36,7 +36,7 @@ Add --near to see 1 near miss.
 - Line numbers are the new folder's. Code is shown as `ast` prints it, without comments and with its own quotes.
 - `--near` also lists untouched places that get no suggestion but deserve a look: the surroundings differ, the function is called in another way, the replacement wouldn't be valid there, or it may be the result of an edit, as 2024 is when `[2023, 2024]` becomes `[2024, 2025]`.
 - It reads the .py files, apart from links and those in folders whose names begin with a dot.
-- It exits with 0 if there's no likely omission, 1 if there is, and 2 if a file was skipped or anything else went wrong.
+- It exits with 0 if there's no likely omission, 1 if there is, and 2 if a file was skipped or anything else went wrong. If either folder has no .py file to read, there's no report, and it exits with 2.
 
 It compares syntax, and knows nothing of types or scopes, so renaming a local variable suggests renaming others of that name. It's meant for one piece of work at a time. A few edits among 100,000 lines take about two seconds. Two releases of Python's standard library take about two minutes and 600 MB, and most of what it suggests there is noise.
 
@@ -46,7 +46,7 @@ It compares syntax, and knows nothing of types or scopes, so renaming a local va
 - A suggestion is the replacement of the change that it's listed under, filled with the same code that makes the match equal to what's at that place. It always differs from what's there.
 - A suggestion lies inside code that was marked as untouched, and such code has the same syntax as the old code that it was paired with. Choosing those pairs is only tested, so "a changed place is never suggested" rests on tests too.
 - Searching a file's untouched code finds every match that the pattern would change, and makes it a suggestion or a near miss. There are two exceptions: the pattern adds code and the place already reads that way, or it inserts a statement and something new stands just there. It's only tested that every file is searched, which matches are near misses, and which suggestions are then dropped as repeats or as part of a finished argument.
-- The exit code is 2 if a folder couldn't be listed, a file couldn't be read or parsed, or the report couldn't be written. Otherwise a review exits with 1 if it has a likely omission, and 0 if it has none. Once the command line is accepted, nothing else exits with 0 or 1. That every .py file is read, and that each skipped one is named, is only tested.
+- The exit code is 2 if a folder couldn't be listed or has no .py file, a file couldn't be read or parsed, or the report couldn't be written. Otherwise a review exits with 1 if it has a likely omission, and 0 if it has none. Once the command line is accepted, nothing else exits with 0 or 1. That every .py file is read, and that each skipped one is named, is only tested.
 - The Stet code only lists and reads files, and starts no program. The compiler checks this.
 
 The proofs are about syntax trees, and about runs that don't panic. They stop before the report is printed.

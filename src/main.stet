@@ -28,7 +28,11 @@ fn run(options: Options) -> u8 {
     return complain("OLD and NEW have to be separate folders, with neither inside the other")
   }
 
-  found = review.review(old_folder, new_folder)
+  found = review.review(old_folder, new_folder) catch review.NoPython(e) {
+    for folder in e.folders { _ = complain("{folder}: no Python files") }
+    return 2
+  }
+
   for file in found.skipped { _ = complain("skipped {file.message}") }
   io.write_stdout(report.report(found, lists_near_misses: options.near))
   found.exit_code()

@@ -42,6 +42,9 @@ spec fn lists(change: Change, source: Frozen<Source>, start: Int) -> Bool {
 
 pub data Review { changes: List<Change>, unexplained: Int, skipped: List<Skipped> }
 
+// One or both of the folders have no file to read.
+pub data NoPython { folders: List<Text> }
+
 pub spec fn has_file_trouble() -> Bool { io.read failed _ or Python.parse failed _ }
 
 pub spec fn has_empty_folder() -> Bool {
@@ -60,6 +63,11 @@ pub fn review(old_folder: Path, new_folder: Path) -> Review {
 
   old_names = folders.python_files(old_folder)
   new_names = folders.python_files(new_folder)
+  var empty = List<Text>()
+  if old_names.is_empty() { empty.push("{old_folder}") }
+  if new_names.is_empty() { empty.push("{new_folder}") }
+  if not empty.is_empty() { fail NoPython { folders: empty } }
+
   var comparison = Comparison {}, skipped = List<Skipped>(), unchanged = Map<Text, List<u8>>()
   for name in old_names.union(new_names).keys().sorted() {
     {
