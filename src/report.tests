@@ -184,3 +184,54 @@ test "a docstring is printed with its blank lines" {
   expect change.suggestions.map(shown => statements(shown.plus))
     == [statements("@cached\n{functions[2]}")]
 }
+
+// Surroundings with two positions for a call, A and B.
+table Around | text: Str {
+  branches   | "if live:\n  A\nelse:\n  B"
+  heading    | "while live(A, 0) > B: pass"
+  arguments  | "max(A, B)"
+  named      | "tax(A, rate=B)"
+  choice     | "A if live else B"
+  lookalike  | "show('<here>', A, B)"
+}
+
+type Levels = List<(Around, Bool, Bool)> where 1 <= it.size <= 3
+
+test "surroundings are headed with within if they have <here>, and otherwise with somewhere within" (
+  levels: Levels,
+) {
+  files = [("a", true), ("b * 2", false)].map(((argument, is_first_edit)) => {
+    var text = "convert({argument}@)"
+    for (around, first, second) in levels {
+      (inner, other) = if (if is_first_edit { first } else { second }) {
+        ("A", "B")
+      } else {
+        ("B", "A")
+      }
+
+      text = around.text.replace(other, "0").replace(inner, text)
+
+      // A statement can't go in an expression.
+      if around is :branches | :heading { break }
+    }
+
+    (text.replace("@", ""), text.replace("@", ", on=day"))
+  })
+
+  // The surroundings come before the first blank line.
+  printed = report(reviewed(files), false).cut_text("\n\n").0
+  var frames = List<(Str, Text)>()
+  for line in printed.lines()[3..] {
+    if line.starts_with("    ") {
+      frames[frames.size - 1].1.add(line)
+    } else {
+      frames.push((line, ""))
+    }
+  }
+
+  expect not frames.is_empty()
+  for (heading, code) in frames {
+    has_here = code.replace("'<here>'", "").contains("<here>")
+    expect heading == if has_here { "  within" } else { "  somewhere within" }
+  }
+}
