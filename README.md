@@ -31,7 +31,7 @@ Change 1
 Add --near to see 1 near miss.
 ```
 
-- `$1` is a blank for one piece of code, and `$1...` for any number of arguments, items or statements. Surroundings that the edits share are listed under `within`.
+- `$1` is a blank for one piece of code, and `$1...` for any number of arguments, items or statements. Surroundings that the edits share are listed under `within`, with `<here>` for the place. If the edits are in different parts of them, such as two branches of an `if`, the heading is `somewhere within`.
 - Edits that do the same thing to one argument of a function are one change, such as `convert($1, $2)` to `convert(Decimal($1), $2)`. Only if all those arguments look alike is the change narrower, such as `$1.net` to `Decimal($1.net)` within `convert(<here>, $1)`.
 - Line numbers are the new folder's. Code is shown as `ast` prints it, without comments and with its own quotes.
 - `--near` also lists untouched places that get no suggestion but deserve a look: the surroundings differ, the function is called in another way, the replacement wouldn't be valid there, or it may be the result of an edit, as 2024 is when `[2023, 2024]` becomes `[2024, 2025]`.
@@ -58,7 +58,7 @@ Parsing and printing, which Python does. Pairing old code with new, finding and 
 - A forgotten call is found when its statement becomes another kind, or the arguments or entries around it are reordered.
 - No edited or new call is suggested, under any mix of moves, rewrites and deletions. The exception is a statement that reads exactly as an old one did (see NOTES.md). Even that isn't suggested when a whole list or block was edited in place, by rolling years over or swapping arguments.
 - Statements that are inserted, removed, split, joined, replaced or put in a block are one change, even side by side, and taking its suggestions finishes the work. One such edit teaches nothing, and nor does deleting files, even if unrelated ones are added.
-- The printed report is read back. Its pattern gives each supporting edit, and each suggestion names the right line and is valid Python in that statement.
+- The printed report is read back. Its pattern gives each supporting edit, and each suggestion names the right line and is valid Python in that statement. Surroundings are headed `somewhere within` just if they have no `<here>`.
 - A place is a near miss, and gets no suggestion, just where the result wouldn't compile: a `return`, `yield`, `break` or `continue` in any nesting of blocks, or a repeated parameter.
 - A call with starred arguments is suggested just where the change leaves them, and the unnamed ones after them, as the call's last. Otherwise it's a near miss.
 - One kind of edit is one change whichever arguments look alike, one more such edit hides no other place, and an argument is listed once if it was forgotten and never if it was edited. A place that two different changes forgot is listed under both.

@@ -38,12 +38,15 @@ pub fn Context.surrounds(self, place: Place) -> Bool {
 // `convert($1, <here>)`.
 pub fn Context.miscounts(self, place: Place) -> Bool {
   @frames.any(pieces => {
-    pieces.has(:fixed(marker()[0])) and frames_around(place).all(frame => {
+    has_marker(pieces) and frames_around(place).all(frame => {
       template.fit(pieces, frame) is none
         or stars.tails(pieces, frame).any(tail => tail.has(marker()[0]))
     })
   })
 }
+
+// A template has no `<here>` if its examples are in different parts of it, such as two branches.
+pub fn has_marker(pieces: [Piece]) -> Bool { pieces.has(:fixed(marker()[0])) }
 
 fn marker() -> List<Token> { template.placeholder("<here>") }
 

@@ -1,5 +1,6 @@
 // Writes a review for a person to read.
 import printf
+import ./context
 import ./excerpt
 import ./review { Change, Review }
 import ./syntax { Place, Token }
@@ -40,7 +41,8 @@ fn describe(change: Change, number: Int) -> Text {
   text.add(marked("  - ", template.with_placeholders(pattern.before)))
   text.add(marked("  + ", template.with_placeholders(pattern.after)))
   for frame in change.context.frames {
-    text.add("  within\n{marked("    ", template.with_placeholders(frame))}")
+    heading = if context.has_marker(frame) { "within" } else { "somewhere within" }
+    text.add("  {heading}\n{marked("    ", template.with_placeholders(frame))}")
   }
 
   text.add("\n  {count(change.lesson.examples.size, "supporting edit")}\n")

@@ -188,7 +188,7 @@ test "a docstring is printed with its blank lines" {
 // Surroundings with two positions for a call, A and B.
 table Around | text: Str {
   branches   | "if live:\n  A\nelse:\n  B"
-  heading    | "while live(A, 0) > B: pass"
+  heading    | "for row in A: B"
   arguments  | "max(A, B)"
   named      | "tax(A, rate=B)"
   choice     | "A if live else B"
