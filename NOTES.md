@@ -1,17 +1,9 @@
 # Notes
 
 ## Open questions
-- **Is newly written code searched?** The spec says to search "the untouched code", so it isn't, even if it makes a call in the old way. Nor is a call that was edited for another reason. The twelfth place could be one of those, and it wouldn't be listed. The alternative is to list them as near misses.
-- **Is a call changed if it was only wrapped, or pulled out into a variable?** It is, since the wrapper may be the person's own way to make the change. So `convert(c)` isn't listed once it has become `convert(c) + fee`, `ok and convert(c)` or `v = convert(c)`. The alternative is to suggest it for any change that isn't itself a wrapper.
-- **What about a statement that was both moved and edited?** It's followed if it keeps two thirds of its names and literals, and if it leaves its function, at least two that aren't `None`, a digit or the like. There it also has to keep them all, or keep one that at most 16 removed statements have. A heading is followed apart from its block. Otherwise it's taken for a removal and an addition, as when `convert(a)` moves and becomes `exchange(a)`, so it supports no change, and two of them can teach a removal. A statement that lands just where a similar one left is taken for an edit of that one. Two folders don't show which happened. For the same reason, a statement that reads exactly as one that left somewhere else is taken to have moved, and is searched, even if it was typed or edited. So is such an expression, within one function. But if the change was made just where that code stood in the same list or block, as when `[2023, 2024]` becomes `[2024, 2025]`, it's only a near miss.
-- **Is a statement that was removed in one place and added in another always a move?** It is, unless it was added at least twice more often than it was removed. So inserting `commit()` twice teaches nothing if a function that had one was deleted. The alternative is to learn the insertion anyway, and risk learning from a move.
-- **Does the order of named arguments matter?** It does, since a pattern has to give each edit exactly. Adding `on=day` first in one call and last in another has no pattern, and once `legacy=True` was dropped from the ends of calls, one that has it in the middle isn't listed.
-- **Should links be mentioned?** They're left out without a word.
-- **How much shared context is kept?** Only what names something, such as `tax(<here>)`, `total = <here>` or `if live:`. A bare `return <here>` is taken to be chance, and so is the function or class that the examples are in. A match outside the kept context is a near miss, which exits with 0. That's so even if the edits share it only by all being in one `if` or one statement.
-- **What about the outer call in `convert(convert(Decimal(a), b), c)`?** Editing the inner call changes the outer one's code, so it's no longer suggested. Rules 4 and 9 clash there, and rule 4 wins, since the spec searches only untouched code. If both calls are edited, they aren't recognized as supporting edits. Nor is any call whose argument was also edited in some other way, since no pattern gives it exactly.
-- **Is `show(f(a, day))` an edit to f or to show?** To f, since the call of f is what changed. So once f has a pattern of its own, the same edit to g doesn't join it just because both results go to show. The same goes for removing `float(…)` and `int(…)` from an argument. Rule 8 could be read the other way.
-- **Should wrapping the arguments of `fx.convert` and `fx.rate` be one change?** It is, as `fx.$1($2)`, since that's the report when no arguments look alike. Adding an argument to each is two changes.
-- **Should `await f(a)` be suggested in a function that isn't `async`?** It is, since that call was probably forgotten too. Any other replacement that wouldn't compile in its statement, function and loop is only a near miss, and the alternative is to make this one too.
+- **Is `amount` in `convert(Decimal(amount * qty), c)` finished, for a change of `amount` to `Decimal(amount)`?** It isn't that change's result, and doesn't read as its replacement, so it's a near miss. But if that call is a supporting edit of a wider change that it repeats, it counts as listed already. The alternative is to list it always, or never.
+- **Does a new call "already read as the replacement" of a swap?** No, or no call would ever be listed for one. Only a change that adds code has a finished form that can be told by sight, so a new call whose arguments are already in the new order is a near miss.
+- **Does the rule for starred arguments cover `[*pair, unit]`, a class's bases or `**options`?** No, it's only about a call's unnamed arguments. So a suggestion for one of those may still be wrong.
 
 ## Rules that must always hold
 1. Applying a learned pattern to each of its supporting edits gives exactly the syntax that the person wrote.
@@ -24,21 +16,32 @@
 8. If one pattern reproduces all my edits to a function's calls, I'm shown one change, and every edit supports it.
 9. Making that same edit in one more place never hides another forgotten place.
 10. I'm never told that all is well when there was nothing to compare.
+11. A place that still fits a learned change, and isn't finished, is listed, whether or not I touched it.
 
 ## Other rules
 - A place is the code that a pattern matches, so a call beside or inside an edited one can still be suggested. The name in an edited call counts as changed.
+- Code that fits a change's pattern and surroundings, and that the change would alter, is a near miss if it isn't listed already, under that change or one that it repeats. That covers code that's new, was edited for another reason, was wrapped or pulled into a variable, or is around an edited call, and any place that the rules below keep from being suggested. It gets no replacement, and doesn't affect the exit code.
+- Finished work isn't listed. That's the result of one of the change's supporting edits, or, if the change adds code that it spells out, a place that already reads as the replacement does.
+- A call that was only wrapped, or pulled out into a variable, counts as changed, since that may be the person's own way to make the change.
+- Editing the inner call in `convert(convert(a, b), c)` changes the outer one, so that's only a near miss. Rules 4 and 9 clash there, and rule 4 wins. If both calls are edited, they aren't recognized as supporting edits. Nor is any call whose argument was also edited in some other way, since no pattern gives it exactly.
 - Where code was moved, indented or wrapped, what's inside it is still searched, but the statement or expression itself counts as changed. The exception is an argument that a change's own edit wrapped, which that change still searches.
 - An expression is still searched when the code around it in its function is reworked, as from `x = f(a)` to `return f(a)`, if it's inside as many expressions as before. A lone name or literal isn't followed like that.
 - A change that wraps code isn't suggested inside a larger expression that was just given that wrapper, or more or less of it, as `amount` is in `Decimal(amount * qty)`. Unless it's about a function's calls, nor is it suggested inside any new wrapper on the argument where its own edits were made. Inside an edit that the change itself would make, it still is.
-- If a change adds code that it spells out, a place that already reads as the replacement does isn't suggested. Nor is an insertion, at a place where the person has inserted some other statement that isn't an import or a definition.
+- An insertion isn't suggested at a place where the person has inserted some other statement that isn't an import or a definition.
 - Where a blank for one piece of code takes a starred argument of a call, there's a suggestion only if that argument and the unnamed ones after it stay as they are, and are still that call's last unnamed arguments. Otherwise it's a near miss, for being called in another way. That includes a blank in the surroundings, as in `convert($1, <here>)`. My own edits to such calls support their change like any others.
 - If the replacement also renames that function, the call is the outermost one with a new name, or one that has all of several unnamed arguments. So `convert(*a)` isn't to become `round(exchange(*a))`, which has the shape of `exchange(Decimal(*a))`.
+- The order of named arguments matters. Adding `on=day` first in one call and last in another has no pattern, and once `legacy=True` was dropped from the ends of calls, one that has it in the middle isn't listed.
+- Shared surroundings are kept only if they name something, such as `tax(<here>)`, `total = <here>` or `if live:`. A bare `return <here>` is taken to be chance, and so is the function or class that the examples are in. An untouched match outside them is a near miss, even if the edits share them only by all being in one `if` or one statement.
+- `await f(a)` is suggested even in a function that isn't `async`. Any other replacement that wouldn't compile in its statement, function and loop is only a near miss.
 - A match has to spell out a name or a literal. `self` and `cls` don't count, and nor do `None`, `True`, `False`, `''`, `...` and single digits, except in a comparison.
 - Edits that do the same thing to the same argument of one function are one change, in any order, and whichever of the arguments look alike. So are those in other named surroundings, such as `rates[<here>]` or `total = <here>`. An edit's surroundings are the nearest that name something, and the nearest call.
+- `show(f(a, day))` is an edit to f and not to show. So once f has a pattern of its own, the same edit to g doesn't join it just because both results go to show. The same goes for removing `float(…)` and `int(…)` from an argument.
 - If all those arguments look alike, the pattern is about the argument alone, and an edit that does something different doesn't widen it. Otherwise such a narrow change is listed only if it explains an edit that no wider one does.
 - If such a wider change and any other would add the same code to one argument, or only remove the same code, it's listed once, under the wider one.
-- Calls of different functions share a pattern only if they don't have patterns of their own, or if one pattern does the same thing inside an argument of all of them.
-- A statement that was added once accounts for one removal of it, as a move. If it was added at least twice more often than it was removed, each addition counts as an insertion.
+- Calls of different functions share a pattern only if they don't have patterns of their own, or if one pattern does the same thing inside an argument of all of them. So wrapping the arguments of `fx.convert` and `fx.rate` is one change, as `fx.$1($2)`, but adding an argument to each is two.
+- A statement that was both moved and edited is followed if it keeps two thirds of its names and literals, and if it leaves its function, at least two that aren't `None`, a digit or the like. There it also has to keep them all, or keep one that at most 16 removed statements have. A heading is followed apart from its block. Otherwise it's taken for a removal and an addition. A statement that lands just where a similar one left is taken for an edit of that one.
+- A statement that reads exactly as one that left somewhere else is taken to have moved, and is searched, even if it was typed or edited. So is such an expression, within one function. But if the change was made just where that code stood in the same list or block, as when `[2023, 2024]` becomes `[2024, 2025]`, it's only a near miss.
+- A statement that was added once accounts for one removal of it, as a move. If it was added at least twice more often than it was removed, each addition counts as an insertion. So inserting `commit()` twice teaches nothing if a function that had one was deleted.
 - Removing a block teaches nothing if one of its statements turns up somewhere else. Edits that always come with putting their statement in a block, or taking it out, are part of that change.
 - Splits, joins and replacements of statements that stand side by side each count as an edit. An insertion or a removal that touches some other edit counts only as part of that one.
 - Adding or removing a whole import, function, class or file teaches nothing. Editing one can.
@@ -48,5 +51,6 @@
 - A statement or an expression of more than some 1,000 nodes isn't used as context. In such a statement, a replacement is only checked to be valid in the code near it.
 - Changes are listed with the fewest omissions per supporting edit first, and finished ones last. One with more omissions than edits has a caution.
 - Identical statements are paired so that the edited ones among them meet their new forms. In a run of more than some 100 statements that are all repeated or changed, that only holds if the block kept its length, not counting imports. Otherwise an edited one may be taken to have moved.
+- Links are left out without a word.
 - Files are paired by their paths. If either version can't be read or parsed, both are skipped. A folder that can't be listed ends the run.
 - Neither folder may be inside the other.

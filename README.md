@@ -38,6 +38,10 @@ Add --near to see 1 near miss.
 - It reads the .py files, apart from links and those in folders whose names begin with a dot.
 - It exits with 0 if there's no likely omission, 1 if there is, and 2 if a file was skipped or anything else went wrong. If either folder has no .py file to read, there's no report, and it exits with 2.
 
+Two limits could mislead you:
+- A statement that's both moved and much rewritten reads as a removal, as when `convert(a)` moves and becomes `exchange(a)`. It supports no change, and two of them can teach deleting the rest.
+- A place outside the shared surroundings exits with 0, even if the edits share them only by all being in one `if`. It's a near miss if it's untouched, and otherwise isn't listed.
+
 It compares syntax, and knows nothing of types or scopes, so renaming a local variable suggests renaming others of that name. It's meant for one piece of work at a time. A few edits among 100,000 lines take about two seconds. Two releases of Python's standard library take about two minutes and 600 MB, and most of what it suggests there is noise.
 
 ## What's proved
