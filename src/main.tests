@@ -697,3 +697,248 @@ test "surroundings that have no <here> are headed with somewhere within" with sc
       """,
   }
 }
+
+test "a forgotten call is a near miss if it's new, edited, wrapped or pulled out" with scenarios {
+  files = [
+    (
+      "old/refunds.py",
+      """
+        def refund(paid, fee, code):
+            return convert(paid, code)
+        def rebate(due, unit):
+            owed = convert(due, unit)
+        def credit(note):
+            post(convert(note.gross, 'GBP'))
+        """,
+    ),
+    (
+      "old/vat.py",
+      """
+        def sale(s):
+            return convert(s.net, s.currency)
+        def duty(value, code):
+            print(convert(value, code))
+        """,
+    ),
+    (
+      "new/levy.py",
+      """
+        def levy(base, unit):
+            return convert(base, unit)
+        """,
+    ),
+    (
+      "new/refunds.py",
+      """
+        def refund(paid, fee, code):
+            return convert(paid - fee, code)
+        def rebate(due, unit):
+            owed = convert(due, unit) + charge
+        def credit(note):
+            local = convert(note.gross, 'GBP')
+            post(local)
+        """,
+    ),
+    (
+      "new/vat.py",
+      """
+        def sale(s):
+            return convert(s.net, s.currency, on=day)
+        def duty(value, code):
+            print(convert(value, code, on=day))
+        """,
+    ),
+  ]
+  expect run_on(files, "--near old new") == CommandResult {
+    stdout: """
+      Change 1
+        - convert($1, $2)
+        + convert($1, $2, on=day)
+
+        2 supporting edits
+          vat.py:2
+            - convert(s.net, s.currency)
+            + convert(s.net, s.currency, on=day)
+          vat.py:4
+            - convert(value, code)
+            + convert(value, code, on=day)
+
+        0 likely omissions
+
+        4 near misses
+          levy.py:2: it's new or was edited, and still has the old form
+              return convert(base, unit)
+          refunds.py:2: it's new or was edited, and still has the old form
+              return convert(paid - fee, code)
+          refunds.py:4: it's new or was edited, and still has the old form
+              owed = convert(due, unit) + charge
+          refunds.py:6: it's new or was edited, and still has the old form
+              local = convert(note.gross, 'GBP')
+
+      1 change learned, 0 likely omissions.
+      No pattern was found for 6 differences.
+
+      """,
+  }
+}
+
+test "so is the call around an edited one" with scenarios {
+  files = [
+    (
+      "old/vat.py",
+      """
+        def sale(s):
+            return convert(s.net, s.currency)
+        def duty(value, code):
+            print(convert(value, code))
+        def cross(paid, unit):
+            return convert(convert(paid, unit), 'EUR')
+        def refund(paid, code):
+            return convert(paid, code)
+        """,
+    ),
+    (
+      "new/vat.py",
+      """
+        def sale(s):
+            return convert(s.net, s.currency, on=day)
+        def duty(value, code):
+            print(convert(value, code, on=day))
+        def cross(paid, unit):
+            return convert(convert(paid, unit, on=day), 'EUR')
+        def refund(paid, code):
+            return convert(paid, code)
+        """,
+    ),
+  ]
+  expect run_on(files, "--near old new") == CommandResult {
+    exit_code: 1,
+    stdout: """
+      Change 1
+        - convert($1, $2)
+        + convert($1, $2, on=day)
+
+        3 supporting edits
+          vat.py:2
+            - convert(s.net, s.currency)
+            + convert(s.net, s.currency, on=day)
+          vat.py:4
+            - convert(value, code)
+            + convert(value, code, on=day)
+          vat.py:6
+            - convert(paid, unit)
+            + convert(paid, unit, on=day)
+
+        1 likely omission
+          vat.py:8
+            - return convert(paid, code)
+            + return convert(paid, code, on=day)
+
+        1 near miss
+          vat.py:6: it's new or was edited, and still has the old form
+              return convert(convert(paid, unit, on=day), 'EUR')
+
+      1 change learned, 1 likely omission.
+
+      """,
+  }
+}
+
+test "a new call isn't listed if its argument is already wrapped" with scenarios {
+  files = [
+    (
+      "old/vat.py",
+      """
+        def sale(s):
+            return convert(s.net, s.currency)
+        def duty(value, code):
+            print(convert(value, code))
+        """,
+    ),
+    (
+      "new/vat.py",
+      """
+        def sale(s):
+            return convert(Decimal(s.net), s.currency)
+        def duty(value, code):
+            print(convert(Decimal(value), code))
+        def levy(base, fee, unit):
+            owed = convert(Decimal(base), unit)
+            return owed + convert(fee, unit)
+        """,
+    ),
+  ]
+  expect run_on(files) == CommandResult {
+    stdout: """
+      Change 1
+        - convert($1, $2)
+        + convert(Decimal($1), $2)
+
+        2 supporting edits
+          vat.py:2
+            - convert(s.net, s.currency)
+            + convert(Decimal(s.net), s.currency)
+          vat.py:4
+            - convert(value, code)
+            + convert(Decimal(value), code)
+
+        0 likely omissions
+
+      1 change learned, 0 likely omissions.
+      Add --near to see 1 near miss.
+      No pattern was found for 1 difference.
+
+      """,
+  }
+}
+
+test "nor is a new call that's already wrapped itself" with scenarios {
+  files = [
+    (
+      "old/vat.py",
+      """
+        def sale(s):
+            return convert(s.net, s.currency)
+        def duty(value, code):
+            print(convert(value, code))
+        """,
+    ),
+    (
+      "new/vat.py",
+      """
+        def sale(s):
+            return round(convert(s.net, s.currency), 2)
+        def duty(value, code):
+            print(round(convert(value, code), 2))
+        def levy(base, fee, unit):
+            owed = round(convert(base, unit), 2)
+            return owed + convert(fee, unit)
+        """,
+    ),
+  ]
+  expect run_on(files, "--near old new") == CommandResult {
+    stdout: """
+      Change 1
+        - convert($1, $2)
+        + round(convert($1, $2), 2)
+
+        2 supporting edits
+          vat.py:2
+            - convert(s.net, s.currency)
+            + round(convert(s.net, s.currency), 2)
+          vat.py:4
+            - convert(value, code)
+            + round(convert(value, code), 2)
+
+        0 likely omissions
+
+        1 near miss
+          vat.py:7: it's new or was edited, and still has the old form
+              return owed + convert(fee, unit)
+
+      1 change learned, 0 likely omissions.
+      No pattern was found for 1 difference.
+
+      """,
+  }
+}

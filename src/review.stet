@@ -1,4 +1,6 @@
-// The whole job: compare the folders, learn from the edits and search what's untouched.
+// The whole job: compare the folders, learn from the edits and search the new code.
+part touched
+
 import io
 import ./compare { Comparison }
 import ./context { Context }
@@ -15,12 +17,13 @@ import ./template { Values }
 import ./untouched { Untouched }
 import ./wraps { Wraps }
 
-// Why an untouched place that resembles the examples gets no suggestion.
+// Why a place that resembles the examples gets no suggestion.
 pub table Doubt      | text: Str {
   other_surroundings | "its surroundings differ"
   other_call         | "it's called in another way"
   broken             | "the replacement wouldn't be valid here"
   echo               | "it may be the result of an edit"
+  touched            | "it's new or was edited, and still has the old form"
 }
 
 pub data NearMiss { place: Place, doubt: Doubt }
@@ -68,7 +71,8 @@ pub fn review(old_folder: Path, new_folder: Path) -> Review {
   if new_names.is_empty() { empty.push("{new_folder}") }
   if not empty.is_empty() { fail NoPython { folders: empty } }
 
-  var comparison = Comparison {}, skipped = List<Skipped>(), unchanged = Map<Text, List<u8>>()
+  var comparison = Comparison {}, skipped = List<Skipped>()
+  var changed = List<Place>(), unchanged = Map<Text, List<u8>>()
   for name in old_names.union(new_names).keys().sorted() {
     {
       before = if old_names.has(name) { folders.read(old_folder, name) } else { [] }
@@ -78,10 +82,10 @@ pub fn review(old_folder: Path, new_folder: Path) -> Review {
       } else if not new_names.has(name) {
         comparison.add_deleted_file(folders.parse(old_folder, name, before))
       } else {
-        comparison.add_file(
-          folders.parse(old_folder, name, before),
-          folders.parse(new_folder, name, after),
-        )
+        was = folders.parse(old_folder, name, before)
+        now = folders.parse(new_folder, name, after)
+        comparison.add_file(was, now)
+        changed.push(now)
       }
     } catch e {
       skipped.push(e)
@@ -102,7 +106,7 @@ pub fn review(old_folder: Path, new_folder: Path) -> Review {
     search_file(edit changes, [Untouched.of(whole, whole) else panic("a file equals itself")], [])
   }
 
-  finish(edit changes, Wraps.among(comparison.edits), comparison.echoes)
+  finish(edit changes, Wraps.among(comparison.edits), comparison.echoes, changed)
   Review { changes, unexplained: learned.unexplained, skipped }
 }
 
@@ -119,10 +123,15 @@ fn changes_in(comparison: Comparison, lessons: [Lesson]) -> List<Change> {
 }
 
 // Call this once, after the last file is searched.
-fn finish(edit changes: List<Change>, wraps: Wraps, echoes: Echoes) {
+fn finish(edit changes: List<Change>, wraps: Wraps, echoes: Echoes, changed: [Place]) {
   doubt_echoes(edit changes, echoes)
   for edit change in changes { change.finish(wraps) }
   drop_repeats(edit changes)
+  list_touched(edit changes, changed)
+  for edit change in changes {
+    change.near_misses.sort_by(miss => (miss.place.source.name[..], miss.place.start))
+  }
+
   changes.sort_by(change => change.rank())
 }
 
@@ -153,7 +162,6 @@ fn Change.finish(edit self, wraps: Wraps) {
   @search_arguments(wraps.arguments_of(@lesson))
   wraps.drop_finished(@lesson, edit @omissions)
   @omissions.sort_by(omission => (omission.place.source.name[..], omission.place.start))
-  @near_misses.sort_by(miss => (miss.place.source.name[..], miss.place.start))
 }
 
 fn search_file(edit changes: [Change], parts: [Untouched], additions: [Place]) {
@@ -190,7 +198,7 @@ fn Change.search(edit self, parts: [Untouched], additions: [Place], words: Set<S
     prove every part in parts {
       every start: Int, values: Values {
         if part.now.source == parts[0].now.source
-            and search.would_change(@lesson.pattern, values, part, start) {
+            and search.would_change(@lesson.pattern, values, part.now, start) {
           false
         }
       }

@@ -1,4 +1,4 @@
-// Finds the untouched places where a pattern applies.
+// Finds the places where a pattern applies. Only the untouched ones get a replacement.
 import ./pattern as patterns { Pattern }
 import ./syntax { Place, Source, Token }
 import ./template { Piece, Values }
@@ -19,8 +19,8 @@ pub fn Omission.rewritten(self) -> (Int, Int) {
   (start, start + was.size)
 }
 
-pub spec fn is_inside(place: Place, part: Untouched) -> Bool {
-  place.source == part.now.source and part.now.start <= place.start <= place.end <= part.now.end
+pub spec fn is_inside(place: Place, region: Place) -> Bool {
+  place.source == region.source and region.start <= place.start <= place.end <= region.end
 }
 
 // The replacement is what the pattern makes of the code that's there, and differs from it.
@@ -29,10 +29,10 @@ pub spec fn is_faithful(omission: Omission, pattern: Pattern) -> Bool {
   patterns.turns(pattern, code, omission.replacement) and omission.replacement != code
 }
 
-// With these values the pattern matches at a position in the part, and would change the code there.
-pub spec fn would_change(pattern: Pattern, values: Values, part: Untouched, start: Int) -> Bool {
-  part.now.start <= start < part.now.end
-    and template.matches(pattern.before, values, part.now.source.tokens[start..part.now.end])
+// With these values the pattern matches at a position in the region, and would change the code.
+pub spec fn would_change(pattern: Pattern, values: Values, region: Place, start: Int) -> Bool {
+  region.start <= start < region.end
+    and template.matches(pattern.before, values, region.source.tokens[start..region.end])
     and template.filled(pattern.after, values) != template.filled(pattern.before, values)
 }
 
@@ -41,10 +41,10 @@ pub spec fn is_for(
   omission: Omission,
   pattern: Pattern,
   values: Values,
-  part: Untouched,
+  region: Place,
   start: Int,
 ) -> Bool {
-  omission.place.source == part.now.source
+  omission.place.source == region.source
     and omission.place.start == start
     and omission.place.end == start + template.filled(pattern.before, values).size
     and omission.replacement == template.filled(pattern.after, values)
@@ -81,7 +81,7 @@ pub spec fn is_missed(
   additions: [Place],
 ) -> Bool {
   end = start + template.filled(pattern.before, values).size
-  would_change(pattern, values, part, start)
+  would_change(pattern, values, part.now, start)
     and not has_insertion(pattern, start, end, additions)
     and not is_already_made(pattern, part.now.source.tokens, start)
 }
@@ -89,7 +89,7 @@ pub spec fn is_missed(
 // Searches the untouched parts of one file. `additions` are the nodes that are new in it.
 pub fn omissions(pattern: Pattern, parts: [Untouched], additions: [Place]) -> List<Omission> {
   claim every omission in result {
-    is_faithful(omission, pattern) and any part in parts { is_inside(omission.place, part) }
+    is_faithful(omission, pattern) and any part in parts { is_inside(omission.place, part.now) }
   }
 
   // Every match is found, unless the person has dealt with its place.
@@ -97,7 +97,7 @@ pub fn omissions(pattern: Pattern, parts: [Untouched], additions: [Place]) -> Li
     every start: Int, values: Values {
       if part.now.source == parts[0].now.source
           and is_missed(pattern, values, part, start, additions) {
-        any omission in result { is_for(omission, pattern, values, part, start) }
+        any omission in result { is_for(omission, pattern, values, part.now, start) }
       }
     }
   }
@@ -108,13 +108,50 @@ pub fn omissions(pattern: Pattern, parts: [Untouched], additions: [Place]) -> Li
       and not is_already_made(pattern, parts[0].now.source.tokens, omission.place.start)
   }
 
-  found = parts.flat_map(part => omissions_in(pattern, part))
+  found = parts.flat_map(part => omissions_in(pattern, part.now))
   if found.is_empty() { return [] }
 
   done = already_made(pattern, parts[0].now.source)
   found.filter(omission => {
     not done.has(omission.place.start) and not got_insertion(pattern, omission.place, additions)
   })
+}
+
+// Returns each place in a file that the pattern would change, whether or not it was touched.
+// `words` are the file's.
+pub fn old_forms(pattern: Pattern, file: Place, words: Set<Str>) -> List<Place> {
+  proved require every token in file.source.tokens {
+    if syntax.word_of(token) is some(word) { words.has(word) }
+  }
+
+  // Every match is found, unless it already reads as the replacement does.
+  claim every start: Int, values: Values {
+    if would_change(pattern, values, file, start)
+        and not is_already_made(pattern, file.source.tokens, start) {
+      any place in result { place.source == file.source and place.start == start }
+    }
+  }
+
+  // And then it never is.
+  claim every place in result {
+    not is_already_made(pattern, file.source.tokens, place.start)
+  }
+
+  if not template.words(pattern.before).all(word => words.has(word)) {
+    prove every start: Int, values: Values {
+      if would_change(pattern, values, file, start) { false }
+    } by {
+      template.match_has_words(pattern.before, values, file.source.tokens, start, file.end)
+    }
+
+    return []
+  }
+
+  found = omissions_in(pattern, file)
+  if found.is_empty() { return [] }
+
+  done = already_made(pattern, file.source)
+  found.map(omission => omission.place).filter(place => not done.has(place.start))
 }
 
 // If a pattern inserts statements beside a place, and the person has put others just there, then
@@ -129,22 +166,22 @@ fn got_insertion(pattern: Pattern, place: Place, additions: [Place]) -> Bool {
       and additions.any(node => node.end == place.start))
 }
 
-fn omissions_in(pattern: Pattern, part: Untouched) -> List<Omission> {
+fn omissions_in(pattern: Pattern, region: Place) -> List<Omission> {
   claim every omission in result {
-    is_inside(omission.place, part) and is_faithful(omission, pattern)
+    is_inside(omission.place, region) and is_faithful(omission, pattern)
   }
 
   claim every start: Int, values: Values {
-    if would_change(pattern, values, part, start) {
-      any omission in result { is_for(omission, pattern, values, part, start) }
+    if would_change(pattern, values, region, start) {
+      any omission in result { is_for(omission, pattern, values, region, start) }
     }
   }
 
   var found = List<Omission>()
-  tokens = part.now.source.tokens[..]
-  for start in part.now.start..part.now.end {
-    rewrite = pattern.apply(tokens[start..part.now.end]) else continue
-    place = Place { source: part.now.source, start, end: start + rewrite.size }
+  tokens = region.source.tokens[..]
+  for start in region.start..region.end {
+    rewrite = pattern.apply(tokens[start..region.end]) else continue
+    place = Place { source: region.source, start, end: start + rewrite.size }
     if rewrite.replacement != place.code() {
       found.push(Omission { place, replacement: rewrite.replacement })
     }

@@ -1,6 +1,6 @@
 import ./syntax { Place }
 
-// Code in the new version that's just as it was in the old one. Only this is searched.
+// Code in the new version that's just as it was in the old one. Only this gets suggestions.
 pub type Untouched { pub readonly was: Place, pub readonly now: Place }
   claim @now.code() == @was.code()
 
