@@ -253,29 +253,32 @@ fn Change.add(edit self, take omission: Omission) {
 // Several changes may do the same thing to one argument. It's listed under the best wide one.
 // A wide change keeps the calls inside that argument, and a narrow one keeps nothing there.
 fn drop_repeats(edit changes: [Change]) {
-  best_first = List.filled_by(changes.size, at => at).sorted_by(at => {
-    lesson = changes[at].lesson
-    (not lesson.is_wide(), lesson.callee() is none, -lesson.examples.size)
-  })
-
   var starts = Set<(Text, Int, List<Text>)>(), insides = Set<(Text, Int, List<Text>)>()
-  for number in best_first {
+  for number in best_first(changes) {
     edit change = changes[number]
     effect = change.lesson.pattern.effect()
     is_wide = change.lesson.is_wide()
     change.omissions.retain(omission => {
-      key = (copy omission.place.source.name, omission.rewritten().0, copy effect)
+      key = (copy omission.place.source.name, omission.rewritten().start, copy effect)
       not (if is_wide { starts.has(key) } else { insides.has(key) })
     })
 
     if not is_wide { continue }
 
     for omission in change.omissions {
-      (start, end) = omission.rewritten()
-      starts.add((omission.place.source.name, start, effect))
-      for at in start..end { insides.add((omission.place.source.name, at, effect)) }
+      span = omission.rewritten()
+      starts.add((span.source.name, span.start, effect))
+      for at in span.start..span.end { insides.add((span.source.name, at, effect)) }
     }
   }
+}
+
+// Returns the changes' positions, with the one that gets a shared argument first.
+fn best_first(changes: [Change]) -> List<Int> {
+  List.filled_by(changes.size, at => at).sorted_by(at => {
+    lesson = changes[at].lesson
+    (not lesson.is_wide(), lesson.callee() is none, -lesson.examples.size)
+  })
 }
 
 // One place missed in twelve is likelier to be an oversight than ten are, so it comes first. A

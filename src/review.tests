@@ -602,6 +602,7 @@ table Touch | before: Str | after: Str {
 test "a place that two different changes forgot is listed under both" (
   outer: Touch,
   inner: Rewriting,
+  is_new: Bool,
 ) {
   [outers, inners] = [(outer.before, outer.after), (inner.before, inner.after)].map(
     ((before, after)) => {
@@ -615,6 +616,74 @@ test "a place that two different changes forgot is listed under both" (
   ) else panic("there are two")
 
   forgotten = outer.before.replace("X", inner.before.replace("X", "e").replace("Y", "f"))
-  found = review_of([(outers[0], outers[1]), (inners[0], inners[1]), unchanged(forgotten)])
-  expect found.changes.map(change => change.omissions.size) == [1, 1]
+  was = if is_new { "" } else { forgotten[..] }
+  found = review_of([(outers[0], outers[1]), (inners[0], inners[1]), (was, forgotten)])
+  counts = if is_new { (0, 1) } else { (1, 0) }
+  expect found.changes.map(change => (change.omissions.size, change.near_misses.size))
+    == [counts, counts]
+}
+
+// Returns each suggestion and near miss, with the code that its change matches.
+fn listings(files: [(Str, Str)]) -> List<Text> {
+  review_of(files).changes.flat_map(change => {
+    change.omissions.map(it => "omission: {syntax.unparse(it.place.code())}")
+      + change.near_misses.map(it => "{it.doubt}: {syntax.unparse(it.place.code())}")
+  })
+}
+
+test "a new argument that a narrow change and a wide one both fit is listed under the wide one" {
+  argument = each("amount", "amount * qty", "net(amount)")
+  expect listings([narrow_and_wide, ("", "convert({argument}, c)")])
+    == ["touched: convert({argument}, c)"]
+}
+
+test "a suggestion that was dropped as a repeat doesn't come back as a near miss" {
+  expect listings([narrow_and_wide, ("convert(amount, c)", "convert(amount, c)\nx = 1")])
+    == ["omission: convert(amount, c)"]
+}
+
+test "nor is an edited call a near miss for the argument that a narrow change suggests" {
+  expect listings([narrow_and_wide, ("convert(amount, c)", "convert(amount, d)")])
+    == ["omission: amount"]
+}
+
+test "the narrow change still has the rest of a new call" {
+  expect listings([narrow_and_wide, ("", "convert(paid, amount)")]).sorted()
+    == ["touched: amount", "touched: convert(paid, amount)"]
+}
+
+test "a narrow change lists nothing inside an argument that the wide one's edit finished" {
+  finished: (Str, Str) = ("convert(amount * qty, c)", "convert(Decimal(amount * qty), c)")
+  expect listings([narrow_and_wide, finished]).is_empty()
+}
+
+test "inside an argument that was wrapped in another way, it's a near miss" {
+  expect listings([
+    ("f(amount, a)\nf(amount, b)", "f(Decimal(amount), a)\nf(Decimal(amount), b)"),
+    ("f(amount * qty, c)", "f(float(amount * qty), c)"),
+  ]) == ["touched: amount"]
+}
+
+test "a new call inside a new argument is listed too" {
+  expect listings([
+    ("f(a)\nf(b)\ng(c)\ng(d)", "f(D(a))\nf(D(b))\ng(D(c))\ng(D(d))"),
+    ("", "f(g(e))"),
+  ]).sorted() == ["touched: f(g(e))", "touched: g(e)"]
+}
+
+test "a new argument is listed just once, whichever changes are learned" (
+  job: Job,
+  drawn: List<(Use, Bool, Bool)>,
+  new_use: Use,
+) {
+  uses = with_strays(drawn)
+  var texts = List.filled_by(uses.size, at => job.texts(uses[at].0, uses[at].1, at))
+  texts.push(("", job.texts("convert", Use { ..new_use, fate: :forgotten }, uses.size).1))
+
+  neighbor = samples.expression(Neighbor.literal.text)
+  listed = review_of(texts.map(pair => (pair.0[..], pair.1[..]))).changes.flat_map(change => {
+    change.omissions.map(it => it.place) + change.near_misses.map(it => it.place)
+  })
+
+  expect listed.count(place => file_number(place) == uses.size and place.code() != neighbor) == 1
 }

@@ -7,17 +7,8 @@ import ./untouched { Untouched }
 // Only this module can make one, so the claims on `omissions` cover every suggestion.
 pub type Omission { pub readonly place: Place, pub readonly replacement: List<Token> }
 
-// Returns where the tokens that the replacement changes start and end, in the file.
-pub fn Omission.rewritten(self) -> (Int, Int) {
-  var was = @place.code(), now = @replacement[..]
-  while not was.is_empty() and was.first() == now.first() { (was, now) = (was[1..], now[1..]) }
-  start = @place.end - was.size
-  while not was.is_empty() and was.last() == now.last() {
-    (was, now) = (was[..was.size - 1], now[..now.size - 1])
-  }
-
-  (start, start + was.size)
-}
+// Returns the tokens that the replacement changes.
+pub fn Omission.rewritten(self) -> Place { @place.span_unlike(@replacement) }
 
 pub spec fn is_inside(place: Place, region: Place) -> Bool {
   place.source == region.source and region.start <= place.start <= place.end <= region.end

@@ -213,6 +213,22 @@ pub fn Place.heading_words(self) -> Set<Str> {
   found
 }
 
+// Returns this place without the tokens at either end that the other code has too. What's left
+// needn't be whole nodes.
+pub fn Place.span_unlike(self, other: [Token]) -> Place {
+  var own = @code(), theirs = other
+  while not own.is_empty() and own.first() == theirs.first() {
+    (own, theirs) = (own[1..], theirs[1..])
+  }
+
+  start = @end - own.size
+  while not own.is_empty() and own.last() == theirs.last() {
+    (own, theirs) = (own[..own.size - 1], theirs[..theirs.size - 1])
+  }
+
+  Place { source: @source, start, end: start + own.size }
+}
+
 // Finds the first node below this one that has the given syntax.
 pub fn Place.find_inside(self, node: [Token]) -> Place? {
   for at in @start + 1..@end {

@@ -13,8 +13,16 @@ fn list_touched(edit changes: [Change], files: [Place]) {
     }
   }
 
-  for number, places in old_forms {
-    changes[number].add_touched(changes[number].unlisted(places))
+  effects = changes.map(change => change.lesson.pattern.effect())
+  for number in best_first(changes) {
+    var places = changes[number].unlisted(old_forms[number])
+    for other, effect in effects {
+      if other != number and effect == effects[number] and not places.is_empty() {
+        places = changes[number].without_repeats(places, changes[other])
+      }
+    }
+
+    changes[number].add_touched(places)
   }
 }
 
@@ -29,6 +37,38 @@ fn Change.unlisted(self, places: [Place]) -> List<Place> {
   places.filter(place => {
     not known.has((place.source.name, place.start, place.end)) and @context.surrounds(place)
   })
+}
+
+// Leaves out the arguments that another change with the same effect lists. As with suggestions, one
+// of the two has to be wide, and a narrow one keeps nothing inside a wide one's argument.
+fn Change.without_repeats(self, places: [Place], other: Change) -> List<Place> {
+  is_wide = @lesson.is_wide()
+  if not is_wide and not other.lesson.is_wide() { return copy places }
+
+  var taken = Set<(Text, Int)>()
+  for span in other.listed_spans() {
+    taken.add((span.source.name, span.start))
+    if not is_wide {
+      for at in span.start..span.end { taken.add((span.source.name, at)) }
+    }
+  }
+
+  places.filter(place => {
+    span = @span_at(place) else panic("the pattern fits")
+    not taken.has((span.source.name, span.start))
+  })
+}
+
+// Returns the tokens that the change's edits altered, or that it would alter where it lists a
+// place.
+fn Change.listed_spans(self) -> List<Place> {
+  @lesson.examples.map(example => example.after.span_unlike(example.before.code()))
+    + @omissions.map(omission => omission.rewritten())
+    + @near_misses.filter_map(miss => @span_at(miss.place))
+}
+
+fn Change.span_at(self, place: Place) -> Place? {
+  place.span_unlike((try @lesson.pattern.apply(place.code())).replacement)
 }
 
 fn Change.add_touched(edit self, places: [Place]) {
