@@ -148,3 +148,15 @@ test "deleting one long file and adding an unrelated one teaches nothing" (
   after = List.filled_by(40, at => added[at % added.size].text.replace("W", "new"))
   expect reviewed([("", after.join("\n"))], deleted: [before.join("\n")]).changes.size == 0
 }
+
+test "new statements in the old form are near misses, and those in the new form aren't" (
+  rule: Rule,
+  written: Sites,
+) {
+  // Statements that read as old ones did would be taken to have moved.
+  text = program(rule, written, fate => fate is not :forgotten).replace("(a", "(fresh")
+  found = reviewed([versions(rule, first_sites), ("", text)])
+  expect found.changes.map(change => (change.omissions.size, change.near_misses.size))
+    == [(0, written.count(site => site.fate is :forgotten))]
+  expect found.changes[0].near_misses.all(miss => miss.doubt is :touched)
+}
