@@ -61,8 +61,9 @@ pub fn review(old_folder: Path, new_folder: Path) -> Review {
   claim if succeeds { result.skipped.is_empty() == not has_file_trouble() }
   claim if succeeds { io.walk never failed }
 
-  // So does a folder with no Python in it.
+  // So does a folder with no Python in it, and no other is said to have none.
   claim if succeeds { not has_empty_folder() }
+  claim if fails NoPython(_) { has_empty_folder() }
 
   old_names = folders.python_files(old_folder)
   new_names = folders.python_files(new_folder)
