@@ -1,7 +1,7 @@
 # Notes
 
 ## Open questions
-- **Is `amount` in `convert(Decimal(amount * qty), c)` finished, for a change of `amount` to `Decimal(amount)`?** It isn't that change's result, and doesn't read as its replacement, so it's a near miss. But if that call is a supporting edit of a wider change that it repeats, it counts as listed already. The alternative is to list it always, or never.
+- **Is `amount` in `convert(Decimal(amount * qty), c)` finished, for a change of `amount` to `Decimal(amount)`?** It isn't that change's result, and doesn't read as its replacement, so it's a near miss. But if that call is a supporting edit of a wider change that shares some of its edits, it counts as listed already. The alternative is to list it always, or never.
 - **Does a new call "already read as the replacement" of a swap?** No, or no call would ever be listed for one. Only a change that adds code has a finished form that can be told by sight, so a new call whose arguments are already in the new order is a near miss.
 - **Does the rule for starred arguments cover `[*pair, unit]`, a class's bases or `**options`?** No, it's only about a call's unnamed arguments. So a suggestion for one of those may still be wrong.
 

@@ -2,7 +2,7 @@
 part touched
 
 import io
-import ./compare { Comparison }
+import ./compare { Comparison, differences_in }
 import ./context { Context }
 import ./echoes { Echoes }
 import ./excerpt

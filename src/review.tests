@@ -687,3 +687,10 @@ test "a new argument is listed just once, whichever changes are learned" (
 
   expect listed.count(place => file_number(place) == uses.size and place.code() != neighbor) == 1
 }
+
+test "a narrow change that shares no edit with the wide one still has a place in its argument" {
+  expect listings([
+    ("f(a)\nf(g(amount))", "f(D(a))\nf(D(g(amount)))"),
+    ("g(amount)\nx = g(amount)", "g(D(amount))\nx = g(D(amount))"),
+  ]) == ["touched: amount"]
+}

@@ -45,8 +45,14 @@ fn Change.without_repeats(self, places: [Place], other: Change) -> List<Place> {
   is_wide = @lesson.is_wide()
   if not is_wide and not other.lesson.is_wide() { return copy places }
 
+  // If the two explain some of the same edits, an argument that the other finished is done.
+  var spans = other.listed_spans()
+  if differences_in(@lesson.examples).has_any(differences_in(other.lesson.examples)) {
+    spans.append(other.lesson.examples.map(it => it.after.span_unlike(it.before.code())))
+  }
+
   var taken = Set<(Text, Int)>()
-  for span in other.listed_spans() {
+  for span in spans {
     taken.add((span.source.name, span.start))
     if not is_wide {
       for at in span.start..span.end { taken.add((span.source.name, at)) }
@@ -59,11 +65,9 @@ fn Change.without_repeats(self, places: [Place], other: Change) -> List<Place> {
   })
 }
 
-// Returns the tokens that the change's edits altered, or that it would alter where it lists a
-// place.
+// Returns the tokens that the change would alter in each suggestion and near miss.
 fn Change.listed_spans(self) -> List<Place> {
-  @lesson.examples.map(example => example.after.span_unlike(example.before.code()))
-    + @omissions.map(omission => omission.rewritten())
+  @omissions.map(omission => omission.rewritten())
     + @near_misses.filter_map(miss => @span_at(miss.place))
 }
 
