@@ -40,12 +40,13 @@ pub fn compared(before: Str, after: Str) -> Comparison {
 pub fn shown(pieces: [Piece]) -> Text { syntax.unparse(template.with_placeholders(pieces)) }
 
 // Reviews files that are each given by their old and new text, and named 0.py, 1.py and so on.
-// The `deleted` ones are only in the old folder.
-pub fn reviewed(files: [(Text, Text)], deleted: [Text] = []) -> Review {
+// The `deleted` ones are only in the old folder, and those at the `added` positions only in the
+// new.
+pub fn reviewed(files: [(Text, Text)], deleted: [Text] = [], added: [Int] = []) -> Review {
   var disk = FakeDisk.new()
   for at, text in deleted { disk.files["old/deleted{at}.py"] = copy text.bytes }
   for at, (before, after) in files {
-    disk.files["old/{at}.py"] = copy before.bytes
+    if not added.has(at) { disk.files["old/{at}.py"] = copy before.bytes }
     disk.files["new/{at}.py"] = copy after.bytes
   }
 

@@ -66,8 +66,9 @@ test "a place with the old form is listed once however it was touched, and finis
     (rule.text("vN = OLD<aN>", 0), rule.text("vN = NEW<aN>", 0)),
     (rule.text("show(OLD<aN * 2>)", 1), rule.text("show(NEW<aN * 2>)", 1)),
   ]
-  var omissions = List<Text>(), near_misses = List<Text>()
+  var omissions = List<Text>(), near_misses = List<Text>(), added = List<Int>()
   for fate in fates {
+    if fate is :in_new_file { added.push(files.size) }
     match rule.listing(fate) {
       :nothing => {}
       :omission => omissions.push("{files.size}.py")
@@ -77,7 +78,7 @@ test "a place with the old form is listed once however it was touched, and finis
     files.push((rule.text(fate.before, files.size), rule.text(fate.after, files.size)))
   }
 
-  found = reviewed(files)
+  found = reviewed(files, added: added)
   [change] = found.changes.filter(it => it.lesson.examples[0].after.source.name == "0.py") else {
     panic("the rule should be one change")
   }
