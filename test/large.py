@@ -43,6 +43,12 @@ check("unrelated_edits", [unrelated, TWO_EDITS, FORGOTTEN], ONE_MISSED)
 
 check("many_omissions", [TWO_EDITS, edited(statements.replace("@", ""))], "10,000 likely omissions")
 
+written = "", statements.replace("@", "")
+check("many_new", [TWO_EDITS, written, FORGOTTEN], "10,000 near misses")
+
+fees = "x = p + fee\ng(q + fee)\nz = r + fee\n"
+check("deep_new", [(fees, fees.replace("+", "-", 2)), ("", "t = a" + " + fee" * 2_000)], "2,000 near misses")
+
 chain = "x = convert(c@)" + " + a" * 2_000 + "\n"
 check("deep", [TWO_EDITS, edited(chain), edited(chain.replace("@", ""))], ONE_MISSED)
 
