@@ -34,7 +34,7 @@ Add --near to see 1 near miss.
 - `$1` is a blank for one piece of code, and `$1...` for any number of arguments, items or statements. Surroundings that the edits share are listed under `within`, with `<here>` for the place. If the edits are in different parts of them, such as two branches of an `if`, the heading is `somewhere within`.
 - Edits that do the same thing to one argument of a function are one change, such as `convert($1, $2)` to `convert(Decimal($1), $2)`. Only if all those arguments look alike is the change narrower, such as `$1.net` to `Decimal($1.net)` within `convert(<here>, $1)`.
 - Line numbers are the new folder's. Code is shown as `ast` prints it, without comments and with its own quotes.
-- `--near` also lists untouched places that get no suggestion but deserve a look: the surroundings differ, the function is called in another way, the replacement wouldn't be valid there, or it may be the result of an edit, as 2024 is when `[2023, 2024]` becomes `[2024, 2025]`.
+- `--near` also lists places that get no suggestion but deserve a look. Code that's new or was edited is listed if it still has the old form, in the same surroundings, and isn't finished work. Untouched code is listed if the surroundings differ, the function is called in another way (as when a change would disturb `*args`), the replacement wouldn't be valid there, or it may be the result of an edit, as 2024 is when `[2023, 2024]` becomes `[2024, 2025]`.
 - It reads the .py files, apart from links and those in folders whose names begin with a dot.
 - It exits with 0 if there's no likely omission, 1 if there is, and 2 if a file was skipped or anything else went wrong. If either folder has no .py file to read, there's no report, and it exits with 2.
 
@@ -50,6 +50,7 @@ It compares syntax, and knows nothing of types or scopes, so renaming a local va
 - A suggestion is the replacement of the change that it's listed under, filled with the same code that makes the match equal to what's at that place. It always differs from what's there.
 - A suggestion lies inside code that was marked as untouched, and such code has the same syntax as the old code that it was paired with. Choosing those pairs is only tested, so "a changed place is never suggested" rests on tests too.
 - Searching a file's untouched code finds every match that the pattern would change, and makes it a suggestion or a near miss. There are two exceptions: the pattern adds code and the place already reads that way, or it inserts a statement and something new stands just there. It's only tested that every file is searched, which matches are near misses, and which suggestions are then dropped as repeats or as part of a finished argument.
+- Searching a whole file for the old form finds every match that the pattern would change, touched or not, apart from just those where the pattern adds code and the place already reads that way. Adding them as near misses changes no suggestion. It's only tested that every new or changed file is searched, and which matches are then left out as listed already, as an edit's result or as outside the surroundings.
 - The exit code is 2 if a folder couldn't be listed or has no .py file, a file couldn't be read or parsed, or the report couldn't be written. Otherwise a review exits with 1 if it has a likely omission, and 0 if it has none. Once the command line is accepted, nothing else exits with 0 or 1. That every .py file is read, and that each skipped one is named, is only tested.
 - The Stet code only lists and reads files, and starts no program. The compiler checks this.
 
@@ -61,11 +62,12 @@ Parsing and printing, which Python does. Pairing old code with new, finding and 
 - An edit still supports its change, and teaches no removal, when its statement or heading goes to another block, function, class or file.
 - A forgotten call is found when its statement becomes another kind, or the arguments or entries around it are reordered.
 - No edited or new call is suggested, under any mix of moves, rewrites and deletions. The exception is a statement that reads exactly as an old one did (see NOTES.md). Even that isn't suggested when a whole list or block was edited in place, by rolling years over or swapping arguments.
+- A place with the old form is listed once if it's new, in a new file, edited for another reason, wrapped, pulled into a variable or around an edit. That's tried on changes to calls, keys, attributes and comparisons, and for new code, on changes to whole statements. An edit's result isn't listed, and nor is code that's written in the new form, except for a swap, whose new form looks like its old.
 - Statements that are inserted, removed, split, joined, replaced or put in a block are one change, even side by side, and taking its suggestions finishes the work. One such edit teaches nothing, and nor does deleting files, even if unrelated ones are added.
 - The printed report is read back. Its pattern gives each supporting edit, and each suggestion names the right line and is valid Python in that statement. Surroundings are headed `somewhere within` just if they have no `<here>`.
 - A place is a near miss, and gets no suggestion, just where the result wouldn't compile: a `return`, `yield`, `break` or `continue` in any nesting of blocks, or a repeated parameter.
 - A call with starred arguments is suggested just where the change leaves them, and the unnamed ones after them, as the call's last. Otherwise it's a near miss.
-- One kind of edit is one change whichever arguments look alike, one more such edit hides no other place, and an argument is listed once if it was forgotten and never if it was edited. A place that two different changes forgot is listed under both.
+- One kind of edit is one change whichever arguments look alike, one more such edit hides no other place, and an argument is listed once if it was forgotten or is new, and never suggested if it was edited. A place that two different changes forgot is listed under both.
 
 A simulated disk that fails tests that a run either finds the omission or says that it had trouble.
 
