@@ -1,9 +1,9 @@
 # Notes
 
 ## Open questions
-- **Is `amount` in `convert(Decimal(amount * qty), c)` finished, for a change of `amount` to `Decimal(amount)`?** It isn't that change's result, and doesn't read as its replacement, so it's a near miss. But if that call is a supporting edit of a wider change that shares some of its edits, it counts as listed already. The alternative is to list it always, or never.
-- **Does a new call "already read as the replacement" of a swap?** No, or no call would ever be listed for one. Only a change that adds code has a finished form that can be told by sight, so a new call whose arguments are already in the new order is a near miss.
-- **Does the rule for starred arguments cover `[*pair, unit]`, a class's bases or `**options`?** No, it's only about a call's unnamed arguments. So a suggestion for one of those may still be wrong.
+- **Does `*rest` count as an unnamed argument of a call?** Yes, as one. So where the edits had two unnamed arguments and gained a third, `post(a, b, *rest)` has it and isn't listed, though `rest` may be empty. The alternative is a near miss.
+- **Is an argument that's both named and edited a new one, as in `f(a, b)` to `f(a, to=b.upper())`?** Yes. It was only named or renamed if its value is just that of an argument that's gone from the call.
+- **When are a new argument's values "all alike"?** When they have the same syntax. `sale.date` and `bill.date` aren't alike.
 
 ## Rules that must always hold
 1. Applying a learned pattern to each of its supporting edits gives exactly the syntax that the person wrote.
@@ -17,20 +17,26 @@
 9. Making that same edit in one more place never hides another forgotten place.
 10. I'm never told that all is well when there was nothing to compare.
 11. A place that still fits a learned change, and isn't finished, is listed, whether or not I touched it.
+12. Every call of the function that lacks a new argument is listed under it, and no call that has it is.
+13. A new argument never comes with a suggested value.
+14. A call that I already changed is never a likely omission.
 
 ## Other rules
 - A place is the code that a pattern matches, so a call beside or inside an edited one can still be suggested. The name in an edited call counts as changed.
 - Code that fits a change's pattern and surroundings, and that the change would alter, is a near miss if it isn't listed already, under that change or one that it repeats. That covers code that's new, was edited for another reason, was wrapped or pulled into a variable, or is around an edited call, and any place that the rules below keep from being suggested. It gets no replacement, and doesn't affect the exit code.
 - Finished work isn't listed. That's the result of one of the change's supporting edits, or, if the change adds code that it spells out, a place that already reads as the replacement does.
+- For a change of `amount` to `Decimal(amount)`, the `amount` in `convert(Decimal(amount * qty), c)` isn't finished, so it's a near miss. But if that call is a supporting edit of a wider change that shares some of its edits, it counts as listed already.
+- A swap has no finished form that can be told by sight, so a new call whose arguments are already in the new order is a near miss.
 - A call that was only wrapped, or pulled out into a variable, counts as changed, since that may be the person's own way to make the change.
-- Editing the inner call in `convert(convert(a, b), c)` changes the outer one, so that's only a near miss. Rules 4 and 9 clash there, and rule 4 wins. If both calls are edited, they aren't recognized as supporting edits. Nor is any call whose argument was also edited in some other way, since no pattern gives it exactly.
+- Editing the inner call in `convert(convert(a, b), c)` changes the outer one, so that's only a near miss. Rules 4 and 9 clash there, and rule 4 wins. If both calls are edited, they don't support a change. Nor does any call whose argument was also edited in some other way, since no pattern gives it exactly.
 - Where code was moved, indented or wrapped, what's inside it is still searched, but the statement or expression itself counts as changed. The exception is an argument that a change's own edit wrapped, which that change still searches.
 - An expression is still searched when the code around it in its function is reworked, as from `x = f(a)` to `return f(a)`, if it's inside as many expressions as before. A lone name or literal isn't followed like that.
 - A change that wraps code isn't suggested inside a larger expression that was just given that wrapper, or more or less of it, as `amount` is in `Decimal(amount * qty)`. Unless it's about a function's calls, nor is it suggested inside any new wrapper on the argument where its own edits were made. Inside an edit that the change itself would make, it still is.
 - An insertion isn't suggested at a place where the person has inserted some other statement that isn't an import or a definition.
 - Where a blank for one piece of code takes a starred argument of a call, there's a suggestion only if that argument and the unnamed ones after it stay as they are, and are still that call's last unnamed arguments. Otherwise it's a near miss, for being called in another way. That includes a blank in the surroundings, as in `convert($1, <here>)`. My own edits to such calls support their change like any others.
 - If the replacement also renames that function, the call is the outermost one with a new name, or one that has all of several unnamed arguments. So `convert(*a)` isn't to become `round(exchange(*a))`, which has the shape of `exchange(Decimal(*a))`.
-- The order of named arguments matters. Adding `on=day` first in one call and last in another has no pattern, and once `legacy=True` was dropped from the ends of calls, one that has it in the middle isn't listed.
+- The rule for starred arguments is only about a call's unnamed arguments. So a suggestion for `[*pair, unit]`, a class's bases or `**options` may still be wrong.
+- The order of named arguments matters to a change. Adding `on=day` first in one call and last in another has no pattern, so it's a new argument, and once `legacy=True` was dropped from the ends of calls, one that has it in the middle isn't listed.
 - Shared surroundings are kept only if they name something, such as `tax(<here>)`, `total = <here>` or `if live:`. A bare `return <here>` is taken to be chance, and so is the function or class that the examples are in. An untouched match outside them is a near miss, even if the edits share them only by all being in one `if` or one statement.
 - `await f(a)` is suggested even in a function that isn't `async`. Any other replacement that wouldn't compile in its statement, function and loop is only a near miss.
 - A match has to spell out a name or a literal. `self` and `cls` don't count, and nor do `None`, `True`, `False`, `''`, `...` and single digits, except in a comparison.
@@ -50,6 +56,13 @@
 - A pattern reaches at most twelve levels of syntax out from what changed. Each term of a sum is a level.
 - A statement or an expression of more than some 1,000 nodes isn't used as context. In such a statement, a replacement is only checked to be valid in the code near it.
 - Changes are listed with the fewest omissions per supporting edit first, and finished ones last. One with more omissions than edits has a caution.
+- An edit adds a named argument if the call gains that name, in any position and whatever else was edited in its arguments. Each name counts separately. It adds an unnamed one if the call gains just one, and its other arguments, named or not, stay as they were. That's known by its position, taking the last if several fit.
+- Two or more edits that add the same argument to one function make a new argument, unless one change has all those edits, or their values are all alike and some change has one of them.
+- The function has to keep its last name, and its spelling is the one after the edit. A call that was also wrapped or unwrapped, or whose statement became another kind, supports no new argument. An old call supports it at most once.
+- A change whose edits do nothing but add new arguments isn't shown or counted. Any other stays, even if it lists the same call. Adding a new argument isn't a difference with no pattern, but dropping the named argument that stood in its place is one.
+- A call has a named argument if it has that name. It has an unnamed one if it's a supporting call, or has more unnamed arguments than any of those had before.
+- A call that lacks a new argument is a near miss for the first of these that applies. It's called in another way: the edits all spell the function alike and it doesn't, or it has `**`, or for a named argument it has more unnamed ones than any supporting call had before, or for an unnamed one it has a `*` or a name that no supporting call had. It's new or was edited, which includes a call that was wrapped, is around an edit, or may be the result of one. Its surroundings differ.
+- New arguments are listed in the order that they're first added in the new folder: by file, by the argument's line, and within a line in `ast`'s order, which has the condition of `a if c else b` first.
 - Identical statements are paired so that the edited ones among them meet their new forms. In a run of more than some 100 statements that are all repeated or changed, that only holds if the block kept its length, not counting imports. Otherwise an edited one may be taken to have moved.
 - Links are left out without a word.
 - Files are paired by their paths. If either version can't be read or parsed, both are skipped. A folder that can't be listed ends the run.
