@@ -53,6 +53,7 @@ pub fn nests(edits: [Edit]) -> List<[Edit]> { edits.chunks_by(found => (found.fi
 pub data Comparison {
   differences: List<Difference> = [],
   edits: List<Edit> = [],
+  edited_calls: List<Edit> = [],  // edits of any height, unless they wrap or unwrap a call
   untouched: List<Untouched> = [],
   guesses: List<Guess> = [],
   echoes: Echoes = Echoes.new(),
@@ -119,9 +120,10 @@ fn Comparison.add_pair(edit self, before: Place, after: Place) -> Finding {
   if finding is :nothing { return :nothing }
 
   height = @edits[first_edit..].map(inner => inner.height + 1).max() else 0
-  if height <= max_height {
-    is_tight = finding is :more
-    @edits.push(Edit { before, after, first, end: @differences.size, is_tight, height })
+  whole = Edit { before, after, first, end: @differences.size, is_tight: finding is :more, height }
+  if height <= max_height { @edits.push(whole) }
+  if before.label().kind == "Call" and shared_whole(before, after) is none {
+    @edited_calls.push(whole)
   }
 
   :one_edit

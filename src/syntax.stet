@@ -163,6 +163,9 @@ pub fn Place.role(self) -> Role { @label().role }
 pub fn Place.is_import(self) -> Bool { @label().kind is "Import" | "ImportFrom" }
 pub fn Place.line(self) -> Int { @source.lines[@start] }
 
+// Tells a node from all the others in its folder.
+pub fn Place.key(self) -> (Text, Int) { (@source.name, @start) }
+
 // Returns the node that opens at a position in the same file.
 pub fn Place.node_at(self, start: Int) -> Place {
   Place { source: @source, start, end: @source.ends[start] }
