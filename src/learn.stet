@@ -9,8 +9,8 @@ import ./pattern { Pattern }
 import ./syntax { Token }
 import ./template { Piece }
 
-// `unexplained` counts the differences that aren't moves, and are in no lesson's examples.
-pub data Learned { lessons: List<Lesson>, unexplained: Int }
+// `unexplained` has the differences that aren't moves, and are in no lesson's examples.
+pub data Learned { lessons: List<Lesson>, unexplained: Set<Int> }
 
 pub fn learn(comparison: Comparison) -> Learned {
   var lessons = List<Lesson>()
@@ -58,7 +58,8 @@ pub fn learn(comparison: Comparison) -> Learned {
     not found.examples.all(it => it.carriers is some(both) and both.all(at => taught.has(at)))
   })
 
-  Learned { lessons, unexplained: is_explained.count(is_it => not is_it) }
+  unexplained = List.filled_by(is_explained.size, at => at).filter(at => not is_explained[at])
+  Learned { lessons, unexplained: Set.of(unexplained) }
 }
 
 // Returns whether any of the differences was unexplained until now.

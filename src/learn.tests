@@ -56,7 +56,7 @@ test "a blank can be filled from further out in the statement" {
 test "edits that each bring in their own code teach nothing" {
   expect lessons(["f(a) => f(a, x)", "f(b) => f(b, y)"]).is_empty()
   expect lessons(["f(a) => round(f(a), x)", "f(b) => round(f(b), y)"]).is_empty()
-  expect learn(compared("f(a)\nf(b)", "f(a, x)\nf(b, y)")).unexplained == 2
+  expect learn(compared("f(a)\nf(b)", "f(a, x)\nf(b, y)")).unexplained.size == 2
 }
 
 test "a pattern has to name something" {

@@ -108,7 +108,7 @@ pub fn review(old_folder: Path, new_folder: Path) -> Review {
   }
 
   finish(edit changes, Wraps.among(comparison.edits), comparison.echoes, changed)
-  Review { changes, unexplained: learned.unexplained, skipped }
+  Review { changes, unexplained: learned.unexplained.size, skipped }
 }
 
 // Returns a change for each lesson, with what it finds in the files that were compared.

@@ -1,0 +1,90 @@
+import ./learn
+import ./samples { compared }
+
+// What's learned from some edits: the new arguments, each with its count of edits, the replacements
+// of the changes that stay, and how many differences are left.
+data Outcome { arguments: List<Text> = [], changes: List<Text> = [], unexplained: Int = 0 }
+
+// Each edit is written as "before => after".
+fn outcome(edits: [Str]) -> Outcome {
+  halves = edits.map(text => text.split_text(" => ").list())
+  comparison = compared(
+    halves.map(pair => pair[0]).join("\nkeep\n"),
+    halves.map(pair => pair[1]).join("\nkeep\n"),
+  )
+  learned = learn.learn(comparison)
+  found = among(comparison.edited_calls, learned.lessons)
+  additions = Additions.of(found)
+  Outcome {
+    arguments: found.map(it => match it.parameter {
+      :named(name) => "{it.gains.size}: {it.function} {name}="
+      :unnamed(position) => "{it.gains.size}: {it.function} {position}"
+    }),
+    changes: learned.lessons
+      .filter(it => not additions.supersede(it))
+      .map(it => samples.shown(it.pattern.after)),
+    unexplained: learned.unexplained.difference(additions.differences(comparison)).size,
+  }
+}
+
+test "a new argument takes two edits that add it to one function" {
+  expect outcome(["f(a) => f(a, on=x)", "m.f(b) => m.f(b, on=y)"])
+    == Outcome { arguments: ["2: f on="] }
+  other = each("g(b) => g(b, on=y)", "f(b) => f(b, at=y)", "f(b) => f(b, y)")
+  expect outcome(["f(a) => f(a, on=x)", other]) == Outcome { unexplained: 2 }
+  expect outcome(["f(a) => f(a, x)", "f(b) => f(y, b)"]) == Outcome { unexplained: 2 }
+}
+
+test "there's none if one change has all the edits" {
+  expect outcome(["f(a) => f(a, on=a.day)", "f(b) => f(b, on=b.day)"])
+    == Outcome { changes: ["f($1, on=$1.day)"] }
+  expect outcome(["a.t = f(x) => a.t = f(x, a.day)", "b.t = f(y) => b.t = f(y, b.day)"])
+    == Outcome { changes: ["$1.t = f($2, $1.day)"] }
+  expect outcome(["f(a, old=1) => f(a, on=day)", "f(b, old=1) => f(b, on=day)"])
+    == Outcome { changes: ["on=day"] }
+}
+
+test "nor if the values are all alike and some change adds it, but it takes both" {
+  alike: List<Str> = ["f(a) => f(a, on=day)", "f(b) => f(b, on=day)"]
+  expect outcome(alike + ["f(c) => f(d, on=day)"])
+    == Outcome { changes: ["f($1, on=day)"], unexplained: 2 }
+  expect outcome(alike + ["f(c) => f(c, on=when)"]) == Outcome { arguments: ["3: f on="] }
+  expect outcome(["f(a) => f(b, on=day)", "f(c) => f(d, on=day)"])
+    == Outcome { arguments: ["2: f on="], unexplained: 2 }
+}
+
+test "a change stays if any of its edits does more than add new arguments" {
+  odd = "f(c) => f(c, on=when)"
+  expect outcome(["f(a) => f(D(a), on=day)", "f(b) => f(D(b), on=day)", odd])
+    == Outcome { arguments: ["3: f on="], changes: ["f(D($1), on=day)"] }
+  expect outcome(["f(a) => f(a, on=day, by=me)", "f(b) => f(b, on=day, by=me)", odd])
+    == Outcome { arguments: ["3: f on="], changes: ["f($1, on=day, by=me)"] }
+}
+
+test "one that adds two new arguments goes" {
+  expect outcome([
+    "f(a) => f(a, on=day, by=me)",
+    "f(b) => f(b, on=day, by=me)",
+    "f(c) => f(c, by=you, on=when)",
+  ]) == Outcome { arguments: ["3: f on=", "3: f by="] }
+}
+
+test "only the adding stops being a difference" {
+  expect outcome(["f(a, b) => f(a, a, b)", "f(c, c) => f(c, d, c)", "f(e, e) => f(e, x, e)"])
+    == Outcome { arguments: ["3: f 2"] }
+  expect outcome(["f(a, old=1) => f(a, on=x)", "f(b) => f(b, on=y)"])
+    == Outcome { arguments: ["2: f on="], unexplained: 1 }
+}
+
+test "new arguments are in the order that they first stand in" {
+  expect outcome([
+    "f(g(a)) => f(g(a, z=p), y=q)",
+    "f(b) => f(b, y=r)",
+    "g(c) => g(c, z=s)",
+  ]).arguments == ["2: g z=", "2: f y="]
+  expect outcome([
+    "@f(a)\ndef h(): g(b) => @f(a, y=p)\ndef h(): g(b, z=q)",
+    "g(c) => g(c, z=r)",
+    "f(d) => f(d, y=s)",
+  ]).arguments == ["2: f y=", "2: g z="]
+}
