@@ -4,6 +4,7 @@ part touched
 import io
 import ./compare { Comparison, differences_in }
 import ./context { Context }
+import ./doubts { NearMiss }
 import ./echoes { Echoes }
 import ./excerpt
 import ./folders { Skipped }
@@ -16,17 +17,6 @@ import ./syntax { Place, Source }
 import ./template { Values }
 import ./untouched { Untouched }
 import ./wraps { Wraps }
-
-// Why a place that resembles the examples gets no suggestion.
-pub table Doubt      | text: Str {
-  other_surroundings | "its surroundings differ"
-  other_call         | "it's called in another way"
-  broken             | "the replacement wouldn't be valid here"
-  echo               | "it may be the result of an edit"
-  touched            | "it's new or was edited, and still has the old form"
-}
-
-pub data NearMiss { place: Place, doubt: Doubt }
 
 pub type Change {
   pub readonly lesson: Lesson,
