@@ -1,16 +1,23 @@
 // A new argument is one that several edits add to a function's calls, with values that no pattern
 // gives.
+part lacks
+
+import ./calls { Call }
 import ./compare { Comparison, Edit }
 import ./context { Context }
+import ./doubts { Doubt, NearMiss }
 import ./gains as gained { Gain, Parameter }
 import ./lesson { Lesson }
 import ./syntax { Place, Token }
+import ./untouched { Untouched }
 
 pub type NewArgument {
   pub readonly function: Text,
   pub readonly parameter: Parameter,
   pub readonly gains: List<Gain>,
   pub readonly context: Context,
+  usage: Usage,
+  lacks: List<Lack> = [],
 }
 
 // Returns the new arguments, in the order that they're first added in the new folder.
@@ -35,6 +42,7 @@ fn NewArgument.of(take gains: List<Gain>) -> NewArgument {
     function: gains[0].now.function,
     parameter: gains[0].added.parameter,
     context: context.shared_by(gains.map(gain => gain.whole)),
+    usage: Usage.of(gains),
     gains,
   }
 }

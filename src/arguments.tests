@@ -88,3 +88,49 @@ test "new arguments are in the order that they first stand in" {
     "f(d) => f(d, y=s)",
   ]).arguments == ["2: f y=", "2: g z="]
 }
+
+// Says how the one call of f in the last line is listed, after two edits.
+fn listing(edits: (Str, Str), before: Str, after: Str) -> Text {
+  comparison = compared("{edits.0}\nkeep\n{before}", "{edits.1}\nkeep\n{after}")
+  var found = among(comparison.edited_calls, [])
+  search_file(edit found, samples.file("{edits.1}\nkeep\n{after}"), comparison.untouched)
+  "omission".repeat(found[0].omissions().size)
+    + found[0].near_misses().map(miss => miss.doubt.name).join(" ")
+}
+
+fn untouched_listing(edits: (Str, Str), call: Str) -> Text { listing(edits, call, call) }
+
+const named: (Str, Str) = ("f(a)\nx = f(b, c)", "f(a, on=p)\nx = f(b, c, on=q)")
+const unnamed: (Str, Str) = ("f(a)\nx = f(b, c, by=me)", "f(p, a)\nx = f(q, b, c, by=me)")
+
+test "a call has a named argument if it has the name, however it's called" {
+  expect untouched_listing(named, each("f(on=z)", "m.f(d, e, g, on=z, **k)", "g(d)")) == ""
+  expect untouched_listing(named, each("f()", "f(d, e, by=me)", "f(*d)")) == "omission"
+  expect untouched_listing(named, each("m.f(d)", "f(d, **k)", "f(d, e, g)", "f(d, e, *g)"))
+    == "other_call"
+}
+
+test "it has an unnamed one if it has more than any supporting call had" {
+  expect untouched_listing(unnamed, each("f(d, e, g)", "m.f(d, e, g, **k)", "f(d, e, *g)")) == ""
+  expect untouched_listing(unnamed, each("f()", "f(d, e)", "f(d, by=you)")) == "omission"
+  expect untouched_listing(unnamed, each("m.f(d)", "f(d, **k)", "f(*d)", "f(d, db=e)"))
+    == "other_call"
+}
+
+test "any spelling will do if the edits have several" {
+  edits: (Str, Str) = ("f(a)\nx = m.f(b)", "f(a, on=p)\nx = m.f(b, on=q)")
+  expect untouched_listing(edits, each("f(d)", "n.f(d)", "g().f(d)")) == "omission"
+}
+
+test "a near miss has the first reason that applies" {
+  edits: (Str, Str) = ("tax(f(a))\nx = tax(f(b))", "tax(f(a, on=p))\nx = tax(f(b, on=q))")
+  expect listing(edits, "fee(f(d))", "fee(f(d, **k))") == "other_call"
+  expect listing(edits, "fee(f(d))", "fee(f(e))") == "touched"
+  expect listing(edits, "fee(f(d))", "fee(f(d))") == "other_surroundings"
+  expect listing(edits, "y = tax(f(d))", "z = tax(f(d))") == "omission"
+}
+
+test "a function may be called cls, which is too common to be a word" {
+  edits: (Str, Str) = ("x = cls(a)\ny = cls(b)", "x = cls(a, on=p)\ny = cls(b, on=q)")
+  expect untouched_listing(edits, "cls(d)") == "omission"
+}

@@ -34,3 +34,19 @@ fn keyword_of(place: Place) -> Keyword {
 }
 
 pub fn Call.names(self) -> List<Text> { @keywords.filter_map(keyword => copy keyword.name) }
+pub fn Call.has_star(self) -> Bool { @unnamed.any(argument => argument.label().kind == "Starred") }
+pub fn Call.has_double_star(self) -> Bool { @keywords.any(keyword => keyword.name is none) }
+
+// Returns the calls in some code, each before those inside it.
+pub fn calls_in(region: Place) -> List<Call> {
+  var found = List<Call>()
+  for at in region.start..region.end {
+    if region.source.tokens[at] is :open(label)
+        and label.kind == "Call"
+        and Call.of(region.node_at(at)) is some(call) {
+      found.push(call)
+    }
+  }
+
+  found
+}
