@@ -47,6 +47,8 @@ fn NewArgument.of(take gains: List<Gain>) -> NewArgument {
   }
 }
 
+pub fn NewArgument.edits(self) -> List<Edit> { @gains.map(gain => gain.whole) }
+
 // The line comes first, since ast has a decorator after its function's body.
 fn position(place: Place) -> (Text, Int, Int) { (place.source.name, place.line(), place.start) }
 

@@ -942,3 +942,161 @@ test "nor is a new call that's already wrapped itself" with scenarios {
       """,
   }
 }
+
+test "a call that lacks a new argument is listed, whatever values the edits give" with scenarios {
+  untouched = """
+    def refund(claim):
+        return -fx.convert(claim.paid, claim.currency)
+    def rebate(due, unit, day):
+        return fx.convert(due, unit, on=day)
+    """
+  files = [
+    (
+      "old/vat.py",
+      """
+        def sale(s):
+            return fx.convert(s.net, s.currency)
+        def duty(value, fee, code, when):
+            print(fx.convert(value, code))
+        def levy(base, unit, period):
+            owed = fx.convert(base, unit, exact=True)
+        """,
+    ),
+    ("old/refunds.py", untouched),
+    (
+      "new/vat.py",
+      """
+        def sale(s):
+            return fx.convert(s.net, s.currency, on=s.date)
+        def duty(value, fee, code, when):
+            print(fx.convert(value - fee, code, on=when))
+        def levy(base, unit, period):
+            owed = fx.convert(base, unit, on=period.end, exact=True)
+        """,
+    ),
+    ("new/refunds.py", untouched),
+  ]
+  expect run_on(files, "--near old new") == CommandResult {
+    exit_code: 1,
+    stdout: """
+      New argument 1
+        fx.convert is now given on=
+
+        3 supporting edits
+          vat.py:2
+            - fx.convert(s.net, s.currency)
+            + fx.convert(s.net, s.currency, on=s.date)
+          vat.py:4
+            - fx.convert(value, code)
+            + fx.convert(value - fee, code, on=when)
+          vat.py:6
+            - fx.convert(base, unit, exact=True)
+            + fx.convert(base, unit, on=period.end, exact=True)
+
+        1 likely omission
+          refunds.py:2
+              return -fx.convert(claim.paid, claim.currency)
+
+      0 changes learned, 1 new argument, 1 likely omission.
+      No pattern was found for 1 difference.
+
+      """,
+  }
+}
+
+test "repeated values don't each become a change, and new arguments come after the changes"
+    with scenarios {
+  files = [
+    (
+      "old/vat.py",
+      """
+        def sale(s, day):
+            return convert(s.net, s.currency)
+        def duty(value, code, day):
+            print(convert(value, code))
+        def levy(base, when):
+            owed = convert(base, 'USD')
+        def credit(note, unit, when):
+            yield convert(note.gross, unit)
+        def refund(paid, code):
+            return convert(paid, code)
+        """,
+    ),
+    (
+      "old/rates.py",
+      """
+        rate = rates[code]
+        print(rates[sale.currency])
+        back = rates[unit]
+        """,
+    ),
+    (
+      "new/vat.py",
+      """
+        def sale(s, day):
+            return convert(s.net, s.currency, on=day)
+        def duty(value, code, day):
+            print(convert(value, code, on=day))
+        def levy(base, when):
+            owed = convert(base, 'USD', on=when)
+        def credit(note, unit, when):
+            yield convert(note.gross, unit, on=when)
+        def refund(paid, code):
+            return convert(paid, code)
+        """,
+    ),
+    (
+      "new/rates.py",
+      """
+        rate = rates[code.upper()]
+        print(rates[sale.currency.upper()])
+        back = rates[unit]
+        """,
+    ),
+  ]
+  expect run_on(files) == CommandResult {
+    exit_code: 1,
+    stdout: """
+      Change 1
+        - rates[$1]
+        + rates[$1.upper()]
+
+        2 supporting edits
+          rates.py:1
+            - rates[code]
+            + rates[code.upper()]
+          rates.py:2
+            - rates[sale.currency]
+            + rates[sale.currency.upper()]
+
+        1 likely omission
+          rates.py:3
+            - back = rates[unit]
+            + back = rates[unit.upper()]
+
+      New argument 1
+        convert is now given on=
+
+        4 supporting edits
+          vat.py:2
+            - convert(s.net, s.currency)
+            + convert(s.net, s.currency, on=day)
+          vat.py:4
+            - convert(value, code)
+            + convert(value, code, on=day)
+          vat.py:6
+            - convert(base, 'USD')
+            + convert(base, 'USD', on=when)
+          vat.py:8
+            - convert(note.gross, unit)
+            + convert(note.gross, unit, on=when)
+
+        1 likely omission
+          vat.py:10
+              return convert(paid, code)
+
+      1 change learned, 1 new argument, 2 likely omissions.
+
+      """,
+  }
+}

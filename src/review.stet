@@ -2,6 +2,7 @@
 part touched
 
 import io
+import ./arguments { Additions, NewArgument }
 import ./compare { Comparison, differences_in }
 import ./context { Context }
 import ./doubts { NearMiss }
@@ -33,7 +34,12 @@ spec fn lists(change: Change, source: Frozen<Source>, start: Int) -> Bool {
     or change.near_misses.any(it => it.place.source == source and it.place.start == start)
 }
 
-pub data Review { changes: List<Change>, unexplained: Int, skipped: List<Skipped> }
+pub data Review {
+  changes: List<Change>,
+  new_arguments: List<NewArgument>,
+  unexplained: Int,
+  skipped: List<Skipped>,
+}
 
 // One or both of the folders have no file to read.
 pub data NoPython { folders: List<Text> }
@@ -85,7 +91,17 @@ pub fn review(old_folder: Path, new_folder: Path) -> Review {
 
   comparison.follow_moves()
   learned = learn.learn(comparison)
-  var changes = changes_in(comparison, learned.lessons)
+  var new_arguments = arguments.among(comparison.edited_calls, learned.lessons)
+  additions = Additions.of(new_arguments)
+  untouched = comparison.untouched.group_by(part => part.now.source.name)
+  var changes = changes_in(comparison, untouched, learned.lessons)
+
+  // A change that gives way to new arguments can still show that some code was edited.
+  doubt_echoes(edit changes, comparison.echoes)
+  changes.retain(change => not additions.supersede(change.lesson))
+  for file in changed {
+    arguments.search_file(edit new_arguments, file, untouched.get(file.source.name) else [])
+  }
 
   // These are most of the files, so each is parsed only now, and dropped once it's searched.
   for name, contents in unchanged {
@@ -94,19 +110,26 @@ pub fn review(old_folder: Path, new_folder: Path) -> Review {
       continue
     }
 
-    search_file(edit changes, [Untouched.of(whole, whole) else panic("a file equals itself")], [])
+    parts = [Untouched.of(whole, whole) else panic("a file equals itself")]
+    search_file(edit changes, parts, [])
+    arguments.search_file(edit new_arguments, whole, parts)
   }
 
-  finish(edit changes, Wraps.among(comparison.edits), comparison.echoes, changed)
-  Review { changes, unexplained: learned.unexplained.size, skipped }
+  finish(edit changes, Wraps.among(comparison.edits), changed)
+  unexplained = learned.unexplained.difference(additions.differences(comparison)).size
+  Review { changes, new_arguments, unexplained, skipped }
 }
 
 // Returns a change for each lesson, with what it finds in the files that were compared.
-fn changes_in(comparison: Comparison, lessons: [Lesson]) -> List<Change> {
+fn changes_in(
+  comparison: Comparison,
+  untouched: Map<Text, List<Untouched>>,
+  lessons: [Lesson],
+) -> List<Change> {
   var changes =
     lessons.map(lesson => Change { lesson, context: context.shared_by(lesson.examples) })
   additions = comparison.additions().group_by(node => node.source.name)
-  for name, parts in comparison.untouched.group_by(part => part.now.source.name) {
+  for name, parts in untouched {
     search_file(edit changes, parts, additions.get(name) else [])
   }
 
@@ -114,8 +137,7 @@ fn changes_in(comparison: Comparison, lessons: [Lesson]) -> List<Change> {
 }
 
 // Call this once, after the last file is searched.
-fn finish(edit changes: List<Change>, wraps: Wraps, echoes: Echoes, changed: [Place]) {
-  doubt_echoes(edit changes, echoes)
+fn finish(edit changes: List<Change>, wraps: Wraps, changed: [Place]) {
   for edit change in changes { change.finish(wraps) }
   drop_repeats(edit changes)
   list_touched(edit changes, changed)
@@ -278,14 +300,18 @@ fn Change.rank(self) -> (Bool, F64) {
   (@omissions.is_empty(), F64(@omissions.size) / F64(@lesson.examples.size))
 }
 
+spec fn has_omission(found: Review) -> Bool {
+  found.changes.any(change => not change.omissions.is_empty())
+    or found.new_arguments.any(argument => not argument.omissions().is_empty())
+}
+
 // The exit code, which follows diff's.
 pub fn Review.exit_code(self) -> u8 {
-  claim (result == 0)
-    == (@skipped.is_empty() and @changes.all(change => change.omissions.is_empty()))
-  claim (result == 1)
-    == (@skipped.is_empty() and @changes.any(change => not change.omissions.is_empty()))
+  claim (result == 0) == (@skipped.is_empty() and not has_omission(self))
+  claim (result == 1) == (@skipped.is_empty() and has_omission(self))
   claim (result == 2) == not @skipped.is_empty()
 
   if not @skipped.is_empty() { return 2 }
-  if @changes.any(change => not change.omissions.is_empty()) { 1 } else { 0 }
+  if @changes.any(change => not change.omissions.is_empty()) { return 1 }
+  if @new_arguments.any(argument => not argument.omissions().is_empty()) { 1 } else { 0 }
 }
