@@ -1100,3 +1100,240 @@ test "repeated values don't each become a change, and new arguments come after t
       """,
   }
 }
+
+test "a call that may pass the argument unseen, or was touched, is a near miss" with scenarios {
+  files = [
+    (
+      "old/vat.py",
+      """
+        def sale(s):
+            return convert(s.net, s.currency)
+        def duty(value, code, when):
+            print(convert(value, code))
+        """,
+    ),
+    (
+      "old/refunds.py",
+      """
+        def refund(paid, fee, code):
+            return convert(paid, code)
+        def rebate(due, unit, options):
+            return convert(due, unit, **options)
+        def credit(note):
+            return convert(note.gross, 'GBP', note.issued)
+        def offset(debt, unit):
+            return fx.convert(debt, unit)
+        def waiver(pair):
+            return convert(*pair)
+        """,
+    ),
+    (
+      "new/vat.py",
+      """
+        def sale(s):
+            return convert(s.net, s.currency, on=s.date)
+        def duty(value, code, when):
+            print(convert(value, code, on=when))
+        """,
+    ),
+    (
+      "new/refunds.py",
+      """
+        def refund(paid, fee, code):
+            return convert(paid - fee, code)
+        def rebate(due, unit, options):
+            return convert(due, unit, **options)
+        def credit(note):
+            return convert(note.gross, 'GBP', note.issued)
+        def offset(debt, unit):
+            return fx.convert(debt, unit)
+        def waiver(pair):
+            return convert(*pair)
+        """,
+    ),
+    (
+      "new/levy.py",
+      """
+        def levy(base, unit):
+            return convert(base, unit)
+        """,
+    ),
+  ]
+  expect run_on(files, "--near old new") == CommandResult {
+    exit_code: 1,
+    stdout: """
+      New argument 1
+        convert is now given on=
+
+        2 supporting edits
+          vat.py:2
+            - convert(s.net, s.currency)
+            + convert(s.net, s.currency, on=s.date)
+          vat.py:4
+            - convert(value, code)
+            + convert(value, code, on=when)
+
+        1 likely omission
+          refunds.py:10
+              return convert(*pair)
+
+        5 near misses
+          levy.py:2: it's new or was edited, and still has the old form
+              return convert(base, unit)
+          refunds.py:2: it's new or was edited, and still has the old form
+              return convert(paid - fee, code)
+          refunds.py:4: it's called in another way
+              return convert(due, unit, **options)
+          refunds.py:6: it's called in another way
+              return convert(note.gross, 'GBP', note.issued)
+          refunds.py:8: it's called in another way
+              return fx.convert(debt, unit)
+
+      0 changes learned, 1 new argument, 1 likely omission.
+      No pattern was found for 2 differences.
+
+      """,
+  }
+}
+
+test "an unnamed new argument is known by its position" with scenarios {
+  files = [
+    (
+      "old/ledger.py",
+      """
+        def sale(s, session):
+            post(s.account, s.net)
+        def duty(request, value):
+            return post('duty', value)
+        def refund(claim):
+            entry = post(claim.account, -claim.paid)
+        def rebate(db, due):
+            post(db, 'rebate', due)
+        def credit(row):
+            post(*row)
+        def levy(base, store):
+            post('levy', base, db=store)
+        """,
+    ),
+    (
+      "new/ledger.py",
+      """
+        def sale(s, session):
+            post(session, s.account, s.net)
+        def duty(request, value):
+            return post(request.db, 'duty', value)
+        def refund(claim):
+            entry = post(claim.account, -claim.paid)
+        def rebate(db, due):
+            post(db, 'rebate', due)
+        def credit(row):
+            post(*row)
+        def levy(base, store):
+            post('levy', base, db=store)
+        """,
+    ),
+  ]
+  expect run_on(files, "--near old new") == CommandResult {
+    exit_code: 1,
+    stdout: """
+      New argument 1
+        post is now given argument 1
+
+        2 supporting edits
+          ledger.py:2
+            - post(s.account, s.net)
+            + post(session, s.account, s.net)
+          ledger.py:4
+            - post('duty', value)
+            + post(request.db, 'duty', value)
+
+        1 likely omission
+          ledger.py:6
+              entry = post(claim.account, -claim.paid)
+
+        2 near misses
+          ledger.py:10: it's called in another way
+              post(*row)
+          ledger.py:12: it's called in another way
+              post('levy', base, db=store)
+
+      0 changes learned, 1 new argument, 1 likely omission.
+
+      """,
+  }
+}
+
+test "each name that's added is a new argument of its own" with scenarios {
+  files = [
+    (
+      "old/vat.py",
+      """
+        def sale(s):
+            return convert(s.net, s.currency)
+        def duty(value, code, when):
+            print(convert(value, code))
+        def credit(note):
+            local = convert(note.gross, 'GBP')
+        def refund(paid, code):
+            return convert(paid, code)
+        """,
+    ),
+    (
+      "new/vat.py",
+      """
+        def sale(s):
+            return convert(s.net, s.currency, rounding=UP, on=s.date)
+        def duty(value, code, when):
+            print(convert(value, code, on=when, rounding=UP))
+        def credit(note):
+            local = convert(note.gross, 'GBP', on=note.issued)
+        def refund(paid, code):
+            return convert(paid, code)
+        """,
+    ),
+  ]
+  expect run_on(files, "--near old new") == CommandResult {
+    exit_code: 1,
+    stdout: """
+      New argument 1
+        convert is now given rounding=
+
+        2 supporting edits
+          vat.py:2
+            - convert(s.net, s.currency)
+            + convert(s.net, s.currency, rounding=UP, on=s.date)
+          vat.py:4
+            - convert(value, code)
+            + convert(value, code, on=when, rounding=UP)
+
+        1 likely omission
+          vat.py:8
+              return convert(paid, code)
+
+        1 near miss
+          vat.py:6: it's new or was edited, and still has the old form
+              local = convert(note.gross, 'GBP', on=note.issued)
+
+      New argument 2
+        convert is now given on=
+
+        3 supporting edits
+          vat.py:2
+            - convert(s.net, s.currency)
+            + convert(s.net, s.currency, rounding=UP, on=s.date)
+          vat.py:4
+            - convert(value, code)
+            + convert(value, code, on=when, rounding=UP)
+          vat.py:6
+            - convert(note.gross, 'GBP')
+            + convert(note.gross, 'GBP', on=note.issued)
+
+        1 likely omission
+          vat.py:8
+              return convert(paid, code)
+
+      0 changes learned, 2 new arguments, 2 likely omissions.
+
+      """,
+  }
+}
