@@ -6,6 +6,7 @@ import ./calls { Call }
 import ./compare { Comparison, Edit }
 import ./context { Context }
 import ./doubts { Doubt, NearMiss }
+import ./echoes { Echoes }
 import ./gains as gained { Gain, Parameter }
 import ./lesson { Lesson }
 import ./syntax { Place, Token }

@@ -34,19 +34,31 @@ fn Echoes.add_in_place(edit self, before: [Place], after: [Place], shift: Int) {
   }
 }
 
-// Returns the item around a place, if the replacement has been made where that item's code used to
-// stand. Then the item is probably the result of an edit.
-pub fn Echoes.edited_item(self, place: Place, replacement: [Token]) -> Place? {
+// Returns the item around a place, if an edit of that place has been made where the item's code
+// used to stand. Then the item is probably the result of an edit. `is_edit` gets the tokens that
+// stand there for the place, which needn't be whole nodes.
+pub fn Echoes.edited_item(self, place: Place, is_edit: fn(Place) -> Bool) -> Place? {
   tokens = place.source.tokens[..]
   var next: Place? = place
   while next is some(item) {
     if @successors.get((item.source.name, item.start)) is some(successors) {
-      edited = tokens[item.start..place.start] + replacement + tokens[place.end..item.end]
-      if successors.any(successor => successor.code() == edited) { return item }
+      (head, tail) = (tokens[item.start..place.start], tokens[place.end..item.end])
+      if successors.any(it => between(it, head, tail) is some(middle) and is_edit(middle)) {
+        return item
+      }
     }
 
     next = item.parent()
   }
 
   none
+}
+
+fn between(place: Place, head: [Token], tail: [Token]) -> Place? {
+  code = place.code()
+  if code.size < head.size + tail.size or not code.starts_with(head) or not code.ends_with(tail) {
+    return none
+  }
+
+  Place { ..place, start: place.start + head.size, end: place.end - tail.size }
 }

@@ -97,10 +97,11 @@ pub fn review(old_folder: Path, new_folder: Path) -> Review {
   var changes = changes_in(comparison, untouched, learned.lessons)
 
   // A change that gives way to new arguments can still show that some code was edited.
-  doubt_echoes(edit changes, comparison.echoes)
+  edited = doubt_echoes(edit changes, comparison.echoes)
   changes.retain(change => not additions.supersede(change.lesson))
   for file in changed {
-    arguments.search_file(edit new_arguments, file, untouched.get(file.source.name) else [])
+    parts = untouched.get(file.source.name) else []
+    arguments.search_file(edit new_arguments, file, parts, comparison.echoes, edited)
   }
 
   // These are most of the files, so each is parsed only now, and dropped once it's searched.
@@ -112,7 +113,7 @@ pub fn review(old_folder: Path, new_folder: Path) -> Review {
 
     parts = [Untouched.of(whole, whole) else panic("a file equals itself")]
     search_file(edit changes, parts, [])
-    arguments.search_file(edit new_arguments, whole, parts)
+    arguments.search_file(edit new_arguments, whole, parts, comparison.echoes, edited)
   }
 
   finish(edit changes, Wraps.among(comparison.edits), changed)
@@ -148,17 +149,20 @@ fn finish(edit changes: List<Change>, wraps: Wraps, changed: [Place]) {
   changes.sort_by(change => change.rank())
 }
 
-// Once one change shows that an item was probably edited, none is suggested in it.
-fn doubt_echoes(edit changes: [Change], echoes: Echoes) {
+// Once one change shows that an item was probably edited, none is suggested in it. This returns the
+// positions in those items.
+fn doubt_echoes(edit changes: [Change], echoes: Echoes) -> Set<(Text, Int)> {
   var edited = Set<(Text, Int)>()
   for change in changes {
     for omission in change.omissions {
-      item = echoes.edited_item(omission.place, omission.replacement) else continue
+      item =
+        echoes.edited_item(omission.place, it => it.code() == omission.replacement) else continue
       for at in item.start..item.end { edited.add((item.source.name, at)) }
     }
   }
 
   for edit change in changes { change.doubt(edited) }
+  edited
 }
 
 fn Change.doubt(edit self, edited: Set<(Text, Int)>) {

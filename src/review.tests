@@ -694,3 +694,40 @@ test "a narrow change that shares no edit with the wide one still has a place in
     ("g(amount)\nx = g(amount)", "g(D(amount))\nx = g(D(amount))"),
   ]) == ["touched: amount"]
 }
+
+const two_dates: (Str, Str) = ("f(a)\nx = f(b)", "f(a, on=day)\nx = f(b, on=when)")
+
+// Returns the calls that are listed under the one new argument.
+fn lacking(files: [(Str, Str)]) -> List<Text> {
+  [argument] = review_of(files).new_arguments else panic("there should be one new argument")
+  argument.omissions().map(place => "omission: {syntax.unparse(place.code())}")
+    + argument.near_misses().map(it => "{it.doubt}: {syntax.unparse(it.place.code())}")
+}
+
+test "an edited call isn't a likely omission for reading as one that gained the argument used to" {
+  expect lacking([two_dates, ("f(c)\nf(d)", "f(d)\nf(d, on=then)")]) == ["touched: f(d)"]
+  expect lacking([two_dates, ("t = [-f(c), -f(d)]", "t = [-f(d), -f(d, on=then)]")])
+    == ["touched: f(d)"]
+}
+
+test "but it is if that one gained something else" {
+  expect lacking([two_dates, ("f(c)\nf(d)", "f(d)\nf(d, by=me)")])
+    == ["omission: f(d)", "touched: f(d, by=me)"]
+}
+
+test "nor is it one if a change shows that it was edited" {
+  expect lacking([
+    two_dates,
+    ("x = due(2024)\nshow(2024)", "x = due(2025)\nshow(2025)"),
+    ("f(2023)\nf(2024)", "f(2024)\nf(2025)"),
+  ]) == ["touched: f(2024)", "touched: f(2025)"]
+}
+
+test "a change that gives way to a new argument still keeps an edited call from being suggested" {
+  expect suggested([
+    two_dates,
+    ("y = f(g(a))\nshow(f(e))", "y = f(g(a), on=day)\nshow(f(e, on=day))"),
+    ("g(a)\nx = g(b)", "g(D(a))\nx = g(D(b))"),
+    ("f(g(c))\nf(g(d))", "f(g(d))\nf(g(d), on=day)"),
+  ]) == ["1.py:1 g(D(a))"]
+}
