@@ -46,7 +46,7 @@
 - If such a wider change and any other would add the same code to one argument, or only remove the same code, it's listed once, under the wider one.
 - Calls of different functions share a pattern only if they don't have patterns of their own, or if one pattern does the same thing inside an argument of all of them. So wrapping the arguments of `fx.convert` and `fx.rate` is one change, as `fx.$1($2)`, but adding an argument to each is two.
 - A statement that was both moved and edited is followed if it keeps two thirds of its names and literals, and if it leaves its function, at least two that aren't `None`, a digit or the like. There it also has to keep them all, or keep one that at most 16 removed statements have. A heading is followed apart from its block. Otherwise it's taken for a removal and an addition. A statement that lands just where a similar one left is taken for an edit of that one.
-- A statement that reads exactly as one that left somewhere else is taken to have moved, and is searched, even if it was typed or edited. So is such an expression, within one function. But if the change was made just where that code stood in the same list or block, as when `[2023, 2024]` becomes `[2024, 2025]`, it's only a near miss.
+- A statement that reads exactly as one that left somewhere else is taken to have moved, and is searched, even if it was typed or edited. So is such an expression, within one function. But if the change was made just where that code stood in the same list or block, as when `[2023, 2024]` becomes `[2024, 2025]`, it's only a near miss. So it is if a new argument was added there. Either way, that holds under every change and new argument.
 - A statement that was added once accounts for one removal of it, as a move. If it was added at least twice more often than it was removed, each addition counts as an insertion. So inserting `commit()` twice teaches nothing if a function that had one was deleted.
 - Removing a block teaches nothing if one of its statements turns up somewhere else. Edits that always come with putting their statement in a block, or taking it out, are part of that change.
 - Splits, joins and replacements of statements that stand side by side each count as an edit. An insertion or a removal that touches some other edit counts only as part of that one.

@@ -94,7 +94,7 @@ fn listing(edits: (Str, Str), before: Str, after: Str) -> Text {
   comparison = compared("{edits.0}\nkeep\n{before}", "{edits.1}\nkeep\n{after}")
   var found = among(comparison.edited_calls, [])
   file = samples.file("{edits.1}\nkeep\n{after}")
-  search_file(edit found, file, comparison.untouched, comparison.echoes, Set())
+  search_file(edit found, file, comparison.untouched, Set())
   "omission".repeat(found[0].omissions().size)
     + found[0].near_misses().map(miss => miss.doubt.name).join(" ")
 }

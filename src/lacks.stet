@@ -18,20 +18,35 @@ fn Usage.of(gains: [Gain]) -> Usage {
 // A call that lacks the argument. It's a likely omission unless there's a doubt.
 type Lack { place: Place, doubt: Doubt? }
 
+// After `[f(a), f(b)]` becomes `[f(b), f(b, on=day)]`, the first item may have been edited. This
+// returns such items, among the code that seems untouched.
+pub fn edited_items(arguments: [NewArgument], parts: [Untouched], echoes: Echoes) -> List<Place> {
+  if arguments.is_empty() { return [] }
+
+  known = Set.of(arguments.map(argument => (copy argument.function, copy argument.parameter)))
+  parts.flat_map(part => calls.calls_in(part.now)).filter_map(call => {
+    echoes.edited_item(call.place, place => {
+      syntax.first_node_size(place.code()) == place.code().size
+        and Call.of(place) is some(successor)
+        and gained.added_between(call, successor)
+          .any(it => known.has((call.function, it.parameter)))
+    })
+  })
+}
+
 // Searches one file of the new folder, whose untouched code is `parts`, apart from the positions
-// that a change has shown to be `edited`.
+// that were probably `edited`.
 pub fn search_file(
   edit arguments: [NewArgument],
   file: Place,
   parts: [Untouched],
-  echoes: Echoes,
   edited: Set<(Text, Int)>,
 ) {
   if arguments.is_empty() { return }
 
   found = calls.calls_in(file)
   untouched = untouched_calls(parts, edited)
-  for edit argument in arguments { argument.search(found, untouched, echoes) }
+  for edit argument in arguments { argument.search(found, untouched) }
 }
 
 // Returns where each call starts.
@@ -40,11 +55,10 @@ fn untouched_calls(parts: [Untouched], edited: Set<(Text, Int)>) -> Set<Int> {
   Set.of(found.filter(call => not edited.has(call.place.key())).map(call => call.place.start))
 }
 
-fn NewArgument.search(edit self, found: [Call], untouched: Set<Int>, echoes: Echoes) {
+fn NewArgument.search(edit self, found: [Call], untouched: Set<Int>) {
   for call in found {
     if call.function == @function and not @is_in(call) {
-      is_untouched = untouched.has(call.place.start) and not @is_echo(call, echoes)
-      @lacks.push(Lack { place: call.place, doubt: @doubt(call, is_untouched) })
+      @lacks.push(Lack { place: call.place, doubt: @doubt(call, untouched.has(call.place.start)) })
     }
   }
 }
@@ -54,17 +68,6 @@ fn NewArgument.is_in(self, call: Call) -> Bool {
     :named(name) => call.keywords.any(keyword => keyword.name == name)
     :unnamed(_) => @usage.places.has(call.place.key()) or call.unnamed.size > @usage.most_unnamed
   }
-}
-
-// After `[f(a), f(b)]` becomes `[f(b), f(b, on=day)]`, the first call may have been edited.
-fn NewArgument.is_echo(self, call: Call, echoes: Echoes) -> Bool {
-  item = echoes.edited_item(call.place, place => {
-    syntax.first_node_size(place.code()) == place.code().size
-      and Call.of(place) is some(successor)
-      and gained.added_between(call, successor).any(added => added.parameter == @parameter)
-  })
-
-  item is not none
 }
 
 fn NewArgument.doubt(self, call: Call, is_untouched: Bool) -> Doubt? {

@@ -6,7 +6,6 @@ import ./arguments { Additions, NewArgument }
 import ./compare { Comparison, differences_in }
 import ./context { Context }
 import ./doubts { NearMiss }
-import ./echoes { Echoes }
 import ./excerpt
 import ./folders { Skipped }
 import ./learn
@@ -94,14 +93,13 @@ pub fn review(old_folder: Path, new_folder: Path) -> Review {
   var new_arguments = arguments.among(comparison.edited_calls, learned.lessons)
   additions = Additions.of(new_arguments)
   untouched = comparison.untouched.group_by(part => part.now.source.name)
-  var changes = changes_in(comparison, untouched, learned.lessons)
-
-  // A change that gives way to new arguments can still show that some code was edited.
-  edited = doubt_echoes(edit changes, comparison.echoes)
-  changes.retain(change => not additions.supersede(change.lesson))
+  lessons = learned.lessons.filter(lesson => not additions.supersede(lesson))
+  var changes = changes_in(comparison, untouched, lessons)
+  edited = echoed_positions(comparison, changes, new_arguments)
+  for edit change in changes { change.doubt(edited) }
   for file in changed {
     parts = untouched.get(file.source.name) else []
-    arguments.search_file(edit new_arguments, file, parts, comparison.echoes, edited)
+    arguments.search_file(edit new_arguments, file, parts, edited)
   }
 
   // These are most of the files, so each is parsed only now, and dropped once it's searched.
@@ -113,7 +111,7 @@ pub fn review(old_folder: Path, new_folder: Path) -> Review {
 
     parts = [Untouched.of(whole, whole) else panic("a file equals itself")]
     search_file(edit changes, parts, [])
-    arguments.search_file(edit new_arguments, whole, parts, comparison.echoes, edited)
+    arguments.search_file(edit new_arguments, whole, parts, edited)
   }
 
   finish(edit changes, Wraps.among(comparison.edits), changed)
@@ -149,19 +147,25 @@ fn finish(edit changes: List<Change>, wraps: Wraps, changed: [Place]) {
   changes.sort_by(change => change.rank())
 }
 
-// Once one change shows that an item was probably edited, none is suggested in it. This returns the
-// positions in those items.
-fn doubt_echoes(edit changes: [Change], echoes: Echoes) -> Set<(Text, Int)> {
-  var edited = Set<(Text, Int)>()
+// Once a change or a new argument shows that an item was probably edited, nothing in it is a likely
+// omission. This returns the positions in those items.
+fn echoed_positions(
+  comparison: Comparison,
+  changes: [Change],
+  new_arguments: [NewArgument],
+) -> Set<(Text, Int)> {
+  var items = arguments.edited_items(new_arguments, comparison.untouched, comparison.echoes)
   for change in changes {
-    for omission in change.omissions {
-      item =
-        echoes.edited_item(omission.place, it => it.code() == omission.replacement) else continue
-      for at in item.start..item.end { edited.add((item.source.name, at)) }
-    }
+    items.append(change.omissions.filter_map(omission => {
+      comparison.echoes.edited_item(omission.place, it => it.code() == omission.replacement)
+    }))
   }
 
-  for edit change in changes { change.doubt(edited) }
+  var edited = Set<(Text, Int)>()
+  for item in items {
+    for at in item.start..item.end { edited.add((item.source.name, at)) }
+  }
+
   edited
 }
 
