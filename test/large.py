@@ -98,3 +98,22 @@ check("moved_far", [(before, ""), ("", backwards), FORGOTTEN], "convert($1, on=d
 
 splits = "".join(f"rate = fetch()\nv{n} = convert(a{n}, rate)\n" for n in range(5_000))
 check("side_by_side", [(before, splits), FORGOTTEN], "+ $1 = convert($2, rate)\n\n  5,000 supporting edits")
+
+# Each call is given a value of its own, so no pattern fits.
+dated = "".join(f"v{n} = convert(a{n}, on=d{n})\n" for n in range(2_000))
+undated = statements.replace("@", "")
+first_calls = "".join(undated.splitlines(keepends=True)[:2_000])
+check("many_dates", [(first_calls, dated), (undated, undated)], "1 new argument, 10,000 likely omissions.")
+
+functions = "".join(f"f{n}(a)\nv{n} = f{n}(b)\n" for n in range(500))
+given = "".join(f"f{n}(a, x{n})\nv{n} = f{n}(b, y{n})\n" for n in range(500))
+others = undated + "f7(last)\n"
+check("many_arguments", [(functions, given), (others, others)], "500 new arguments, 1 likely omission.")
+
+pairs = "".join(f"v{n} = convert(a{n}, on=d{n // 2})\n" for n in range(2_000))
+check("repeated_dates", [(undated, pairs + undated[len(first_calls):])], "1 new argument, 8,000 likely omissions.")
+
+# Each call in a chain is shown with all those before it, so the report itself is quadratic.
+added = "".join(f".add(a{n}, on=d{n})" for n in range(150))
+chain = "t = s" + "".join(f".add(a{n})" for n in range(150))
+check("deep_dates", [(chain, f"t = s{added}"), (chain, chain)], "1 new argument, 150 likely omissions.")
