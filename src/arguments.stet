@@ -20,6 +20,8 @@ pub type NewArgument {
   usage: Usage,
   lacks: List<Lack> = [],
 }
+  claim @gains.size >= 2
+  claim sums_up(@usage, @gains)
 
 // Returns the new arguments, in the order that they're first added in the new folder.
 pub fn among(edited_calls: [Edit], lessons: [Lesson]) -> List<NewArgument> {
@@ -39,6 +41,8 @@ pub fn among(edited_calls: [Edit], lessons: [Lesson]) -> List<NewArgument> {
 }
 
 fn NewArgument.of(take gains: List<Gain>) -> NewArgument {
+  proved require gains.size >= 2
+
   NewArgument {
     function: gains[0].now.function,
     parameter: gains[0].added.parameter,

@@ -1,5 +1,5 @@
 // A call, taken apart.
-import ./syntax { Place }
+import ./syntax { Place, Token }
 
 // `name` is none for `**options`.
 pub data Keyword { place: Place, name: Text?, value: Place }
@@ -13,12 +13,24 @@ pub data Call {
   keywords: List<Keyword>,
 }
 
+// A call such as `f(x)` or `a.f(x)` opens at this position.
+spec fn starts_named_call(tokens: [Token], at: Int) -> Bool {
+  tokens.get(at) is some(:open(call))
+    and call.kind == "Call"
+    and tokens.get(at + 1) is some(:open(callee))
+    and callee.kind is "Name" | "Attribute"
+}
+
 // Returns none if the node isn't a call, or its function has no name, as in `handlers[0](a)`.
 pub fn Call.of(node: Place) -> Call? {
+  claim if result is some(call) { call.place == node }
+  claim if starts_named_call(node.source.tokens, node.start) { result is not none }
+
   if node.label().kind != "Call" { return none }
 
-  function = try syntax.callee_name(node.code())
-  [callee, unnamed, keywords] = node.children() else panic("a call has three children")
+  callee = node.node_at(node.start + 1)
+  function = try syntax.last_name(callee.code())
+  [_, unnamed, keywords] = node.children() else panic("a call has three children")
   Call {
     place: node,
     function,
@@ -39,8 +51,21 @@ pub fn Call.has_double_star(self) -> Bool { @keywords.any(keyword => keyword.nam
 
 // Returns the calls in some code, each before those inside it.
 pub fn calls_in(region: Place) -> List<Call> {
+  claim every call in result {
+    call.place.source == region.source and region.start <= call.place.start < region.end
+  }
+
+  // None is overlooked, or found twice.
+  claim every at in region.start..region.end {
+    if starts_named_call(region.source.tokens, at) { result.any(call => call.place.start == at) }
+  }
+
+  claim every at in 1..result.size { result[at - 1].place.start < result[at].place.start }
+
   var found = List<Call>()
   for at in region.start..region.end {
+    invariant every call in found { call.place.start < at }
+
     if region.source.tokens[at] is :open(label)
         and label.kind == "Call"
         and Call.of(region.node_at(at)) is some(call) {

@@ -5,7 +5,18 @@ part of arguments
 // alike, and `most_unnamed` is from before the edits.
 type Usage { places: Set<(Text, Int)>, callee: Place?, most_unnamed: Int, names: Set<Text> }
 
+// What's kept of the supporting calls says as much as they do about who has an unnamed argument.
+spec fn sums_up(usage: Usage, gains: [Gain]) -> Bool {
+  gains.any(gain => gain.was.unnamed.size == usage.most_unnamed)
+    and gains.all(gain => gain.was.unnamed.size <= usage.most_unnamed)
+    and every key: (Text, Int) {
+      usage.places.has(key) == gains.any(gain => gain.now.place.key() == key)
+    }
+}
+
 fn Usage.of(gains: [Gain]) -> Usage {
+  claim sums_up(result, gains)
+
   first = gains[0].now.callee
   Usage {
     places: Set.of(gains.map(gain => gain.now.place.key())),
@@ -17,6 +28,22 @@ fn Usage.of(gains: [Gain]) -> Usage {
 
 // A call that lacks the argument. It's a likely omission unless there's a doubt.
 type Lack { place: Place, doubt: Doubt? }
+
+// It's a call of the argument's function, and doesn't have the argument.
+spec fn is_lacking(call: Call, argument: NewArgument) -> Bool {
+  call.function == argument.function and match argument.parameter {
+    :named(name) => every keyword in call.keywords { keyword.name != name }
+    :unnamed(_) => argument.gains.all(gain => gain.now.place.key() != call.place.key())
+      and argument.gains.any(gain => call.unnamed.size <= gain.was.unnamed.size)
+  }
+}
+
+// Just the calls that lack the argument were added to its list, once each.
+spec fn lists_lacking(before: NewArgument, after: NewArgument, found: [Call]) -> Bool {
+  after.lacks.map(lack => lack.place)
+    == before.lacks.map(lack => lack.place)
+      + found.filter(call => is_lacking(call, before)).map(call => call.place)
+}
 
 // After `[f(a), f(b)]` becomes `[f(b), f(b, on=day)]`, the first item may have been edited. This
 // returns such items, among the code that seems untouched.
@@ -42,6 +69,19 @@ pub fn search_file(
   parts: [Untouched],
   edited: Set<(Text, Int)>,
 ) {
+  claim every at in 0..arguments.size {
+    lists_lacking((old arguments)[at], arguments[at], calls.calls_in(file))
+  }
+
+  // A likely omission is in untouched code.
+  claim every at in 0..arguments.size {
+    every lack in arguments[at].lacks {
+      lack.doubt is not none
+        or (old arguments)[at].lacks.has(lack)
+        or is_untouched(lack.place.key(), parts)
+    }
+  }
+
   if arguments.is_empty() { return }
 
   found = calls.calls_in(file)
@@ -49,16 +89,31 @@ pub fn search_file(
   for edit argument in arguments { argument.search(found, untouched) }
 }
 
-// Returns where each call starts.
-fn untouched_calls(parts: [Untouched], edited: Set<(Text, Int)>) -> Set<Int> {
-  found = parts.flat_map(part => calls.calls_in(part.now))
-  Set.of(found.filter(call => not edited.has(call.place.key())).map(call => call.place.start))
+spec fn is_untouched(key: (Text, Int), parts: [Untouched]) -> Bool {
+  any part in parts {
+    part.now.source.name == key.0 and part.now.start <= key.1 < part.now.end
+  }
 }
 
-fn NewArgument.search(edit self, found: [Call], untouched: Set<Int>) {
+fn untouched_calls(parts: [Untouched], edited: Set<(Text, Int)>) -> Set<(Text, Int)> {
+  claim every key in result { is_untouched(key, parts) and not edited.has(key) }
+
+  found = parts.flat_map(part => calls.calls_in(part.now))
+  Set.of(found.map(call => call.place.key()).filter(key => not edited.has(key)))
+}
+
+fn NewArgument.search(edit self, found: [Call], untouched: Set<(Text, Int)>) {
+  claim lists_lacking(old self, self, found)
+  claim every lack in @lacks {
+    lack.doubt is not none or (old @lacks).has(lack) or untouched.has(lack.place.key())
+  }
+
   for call in found {
     if call.function == @function and not @is_in(call) {
-      @lacks.push(Lack { place: call.place, doubt: @doubt(call, untouched.has(call.place.start)) })
+      @lacks.push(Lack {
+        place: call.place,
+        doubt: @doubt(call, not untouched.has(call.place.key())),
+      })
     }
   }
 }
@@ -70,10 +125,10 @@ fn NewArgument.is_in(self, call: Call) -> Bool {
   }
 }
 
-fn NewArgument.doubt(self, call: Call, is_untouched: Bool) -> Doubt? {
+fn NewArgument.doubt(self, call: Call, is_touched: Bool) -> Doubt? {
   is_spelled_otherwise = @usage.callee is some(callee) and callee.code() != call.callee.code()
   if is_spelled_otherwise or @may_be_hidden_in(call) { return :other_call }
-  if not is_untouched { return :touched }
+  if is_touched { return :touched }
   if not @context.surrounds(call.place) { return :other_surroundings }
   none
 }
@@ -90,12 +145,24 @@ pub fn NewArgument.callee(self) -> Place? { @usage.callee }
 
 // These are just places, since only the person can choose the value.
 pub fn NewArgument.omissions(self) -> List<Place> {
+  claim every place: Place {
+    result.has(place) == @lacks.any(lack => lack.place == place and lack.doubt is none)
+  }
+
+  claim result.size == @lacks.count(lack => lack.doubt is none)
+
   @lacks
     .filter_map(lack => if lack.doubt is none { lack.place } else { none })
     .sorted_by(place => place.key())
 }
 
 pub fn NewArgument.near_misses(self) -> List<NearMiss> {
+  claim every miss: NearMiss {
+    result.has(miss) == @lacks.any(lack => lack.place == miss.place and lack.doubt == miss.doubt)
+  }
+
+  claim result.size == @lacks.count(lack => lack.doubt is not none)
+
   @lacks
     .filter_map(lack => NearMiss { place: lack.place, doubt: try lack.doubt })
     .sorted_by(miss => miss.place.key())

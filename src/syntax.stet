@@ -32,7 +32,11 @@ pub fn callee_name(code: [Token]) -> Str? {
   if label_of(code).kind == "Expr" { return callee_name(code[1..]) }
   if label_of(code).kind != "Call" { return none }
 
-  callee = code[1..1 + try first_node_size(code[1..])]
+  last_name(code[1..1 + try first_node_size(code[1..])])
+}
+
+// Returns `f` for the node `f` or `a.f`.
+pub fn last_name(callee: [Token]) -> Str? {
   match label_of(callee).kind {
     "Name" => label_of(callee).text[..]
     "Attribute" => label_of(callee.last_items(3)).text[..]
