@@ -38,9 +38,38 @@ Add --near to see 1 near miss.
 - It reads the .py files, apart from links and those in folders whose names begin with a dot.
 - It exits with 0 if there's no likely omission, 1 if there is, and 2 if a file was skipped or anything else went wrong. If either folder has no .py file to read, there's no report, and it exits with 2.
 
-Two limits could mislead you:
+## New arguments
+If two or more edits add the same argument to one function, but no pattern gives their values, the calls that lack it are listed after the changes. No value is suggested, since that's for you to choose.
+
+```text
+New argument 1
+  fx.convert is now given on=
+
+  2 supporting edits
+    vat.py:2
+      - fx.convert(s.net, s.currency)
+      + fx.convert(s.net, s.currency, on=s.date)
+    vat.py:4
+      - fx.convert(value, code)
+      + fx.convert(value, code, on=when)
+
+  1 likely omission
+    refunds.py:2
+        return -fx.convert(claim.paid, claim.currency)
+
+0 changes learned, 1 new argument, 1 likely omission.
+```
+
+- A named argument counts in any position, whatever else was edited in the call's arguments. Naming or renaming one that was there doesn't. An unnamed one counts if the other arguments stay as they were, and reads `convert is now given argument 3`.
+- It's a change instead if one change has all those edits, or if their values are all the same and some change adds it. A change that does nothing but add new arguments isn't shown.
+- A call that lacks the argument is only a near miss if the edits all spell the function alike and it doesn't, if it might pass the argument unseen (as with `**options`), if it's new or was edited, or if its surroundings differ. Likely omissions count toward the exit code as a change's do.
+
+## Limits
+These could mislead you:
+- **Functions that share a last name count as one** for a new argument. So edits to `fx.convert` and `image.convert` can make one between them, and then every call of anything named `convert` that lacks it is listed.
+- A call that was also wrapped or renamed, or whose statement became another kind, doesn't support a new argument.
 - A statement that's both moved and much rewritten reads as a removal, as when `convert(a)` moves and becomes `exchange(a)`. It supports no change, and two of them can teach deleting the rest.
-- A place outside the shared surroundings exits with 0, even if the edits share them only by all being in one `if`. It's a near miss if it's untouched, and otherwise isn't listed.
+- A place outside the shared surroundings exits with 0, even if the edits share them only by all being in one `if`. It's a near miss if it's untouched or lacks a new argument, and otherwise isn't listed.
 
 It compares syntax, and knows nothing of types or scopes, so renaming a local variable suggests renaming others of that name. It's meant for one piece of work at a time. A few edits among 100,000 lines take about two seconds. Two releases of Python's standard library take about two minutes and 600 MB, and most of what it suggests there is noise.
 
@@ -51,7 +80,8 @@ It compares syntax, and knows nothing of types or scopes, so renaming a local va
 - A suggestion lies inside code that was marked as untouched, and such code has the same syntax as the old code that it was paired with. Choosing those pairs is only tested, so "a changed place is never suggested" rests on tests too.
 - Searching a file's untouched code finds every match that the pattern would change, and makes it a suggestion or a near miss. There are two exceptions: the pattern adds code and the place already reads that way, or it inserts a statement and something new stands just there. It's only tested that every file is searched, which matches are near misses, and which suggestions are then dropped as repeats or as part of a finished argument.
 - Searching a whole file for the old form finds every match that the pattern would change, touched or not, apart from just those where the pattern adds code and the place already reads that way. Adding them as near misses changes no suggestion. It's only tested that every new or changed file is searched, and which matches are then left out as listed already, as an edit's result or as outside the surroundings.
-- The exit code is 2 if a folder couldn't be listed or has no .py file, a file couldn't be read or parsed, or the report couldn't be written. Otherwise a review exits with 1 if it has a likely omission, and 0 if it has none. Once the command line is accepted, nothing else exits with 0 or 1. That every .py file is read, and that each skipped one is named, is only tested.
+- Searching a file for a new argument lists each call of its function that lacks it, once, and no call that has it. Each is either a likely omission or a near miss, and a likely omission starts inside code that was marked as untouched. It's only tested that every file is searched, that a call's name and arguments are read correctly, which edits make a new argument, which calls are near misses, and that no value is printed for one.
+- The exit code is 2 if a folder couldn't be listed or has no .py file, a file couldn't be read or parsed, or the report couldn't be written. Otherwise a review exits with 1 if a change or a new argument has a likely omission, and 0 if it has none. Once the command line is accepted, nothing else exits with 0 or 1. That every .py file is read, and that each skipped one is named, is only tested.
 - The Stet code only lists and reads files, and starts no program. The compiler checks this.
 
 The proofs are about syntax trees, and about runs that don't panic. They stop before the report is printed.
@@ -68,6 +98,7 @@ Parsing and printing, which Python does. Pairing old code with new, finding and 
 - A place is a near miss, and gets no suggestion, just where the result wouldn't compile: a `return`, `yield`, `break` or `continue` in any nesting of blocks, or a repeated parameter.
 - A call with starred arguments is suggested just where the change leaves them, and the unnamed ones after them, as the call's last. Otherwise it's a near miss.
 - One kind of edit is one change whichever arguments look alike, one more such edit hides no other place, and an argument is listed once if it was forgotten or is new, and never suggested if it was edited. A place that two different changes forgot is listed under both.
+- The whole report for a named or unnamed new argument is compared with a model's, on calls that are given it, have it already, are forgotten, edited, new or wrapped, with any mix of spellings, stars and surroundings, and values that may repeat.
 
 A simulated disk that fails tests that a run either finds the omission or says that it had trouble.
 
