@@ -1545,3 +1545,203 @@ test "naming an argument adds nothing, and nor does one edit" with scenarios {
       """,
   }
 }
+
+test "calls that were wrapped and edited teach no renaming" with scenarios {
+  files = [
+    (
+      "old/vat.py",
+      """
+        def sale(s):
+            return convert(s.net, s.currency)
+        def duty(value, code):
+            print(convert(value, code))
+        def levy(base, fee, unit):
+            owed = convert(base, unit)
+        def credit(note):
+            yield convert(note.gross, 'GBP')
+        def refund(paid, code):
+            return -convert(paid, code)
+        """,
+    ),
+    (
+      "new/vat.py",
+      """
+        def sale(s):
+            return round(convert(s.net, s.currency), 2)
+        def duty(value, code):
+            print(round(convert(value, code), 2))
+        def levy(base, fee, unit):
+            owed = round(convert(base - fee, unit), 2)
+        def credit(note):
+            yield round(convert(note.gross, note.unit), 2)
+        def refund(paid, code):
+            return -convert(paid, code)
+        """,
+    ),
+  ]
+  expect run_on(files, "--near old new") == CommandResult {
+    exit_code: 1,
+    stdout: """
+      Change 1
+        - convert($1, $2)
+        + round(convert($1, $2), 2)
+
+        2 supporting edits
+          vat.py:2
+            - convert(s.net, s.currency)
+            + round(convert(s.net, s.currency), 2)
+          vat.py:4
+            - convert(value, code)
+            + round(convert(value, code), 2)
+
+        1 likely omission
+          vat.py:10
+            - return -convert(paid, code)
+            + return -round(convert(paid, code), 2)
+
+      1 change learned, 1 likely omission.
+      No pattern was found for 2 differences.
+
+      """,
+  }
+}
+
+test "they're one difference each, if no pattern gives them whole" with scenarios {
+  files = [
+    (
+      "old/books.py",
+      """
+        def sales(folder, name):
+            return load(folder)
+        def duties(path, backup):
+            rows = load(path)
+        def refunds(source):
+            print(load(source))
+        """,
+    ),
+    (
+      "new/books.py",
+      """
+        def sales(folder, name):
+            return list(load(folder / name))
+        def duties(path, backup):
+            rows = list(load(backup))
+        def refunds(source):
+            print(load(source))
+        """,
+    ),
+  ]
+  expect run_on(files, "--near old new") == CommandResult {
+    stdout: """
+      0 changes learned, 0 likely omissions.
+      No pattern was found for 2 differences.
+
+      """,
+  }
+}
+
+test "they're a change if one does" with scenarios {
+  files = [
+    (
+      "old/vat.py",
+      """
+        def sale(s, day):
+            return convert(s.net, s.currency)
+        def duty(value, code, day):
+            owed = convert(value, code)
+        def refund(paid, code):
+            return -convert(paid, code)
+        """,
+    ),
+    (
+      "new/vat.py",
+      """
+        def sale(s, day):
+            return round(convert(s.net, s.currency, on=day), 2)
+        def duty(value, code, day):
+            owed = round(convert(value, code, on=day), 2)
+        def refund(paid, code):
+            return -convert(paid, code)
+        """,
+    ),
+  ]
+  expect run_on(files, "--near old new") == CommandResult {
+    exit_code: 1,
+    stdout: """
+      Change 1
+        - convert($1, $2)
+        + round(convert($1, $2, on=day), 2)
+
+        2 supporting edits
+          vat.py:2
+            - convert(s.net, s.currency)
+            + round(convert(s.net, s.currency, on=day), 2)
+          vat.py:4
+            - convert(value, code)
+            + round(convert(value, code, on=day), 2)
+
+        1 likely omission
+          vat.py:6
+            - return -convert(paid, code)
+            + return -round(convert(paid, code, on=day), 2)
+
+      1 change learned, 1 likely omission.
+
+      """,
+  }
+}
+
+test "a real renaming is learned, though the old name is still called in the arguments"
+    with scenarios {
+  files = [
+    (
+      "old/vat.py",
+      """
+        def sale(net, via, code):
+            return convert(convert(net, via), code)
+        def duty(value, unit):
+            owed = convert(value, unit)
+        def refund(paid, code):
+            return -convert(paid, code)
+        """,
+    ),
+    (
+      "new/vat.py",
+      """
+        def sale(net, via, code):
+            return exchange(convert(net, via), code)
+        def duty(value, unit):
+            owed = exchange(value, unit)
+        def refund(paid, code):
+            return -convert(paid, code)
+        """,
+    ),
+  ]
+  expect run_on(files, "--near old new") == CommandResult {
+    exit_code: 1,
+    stdout: """
+      Change 1
+        - convert
+        + exchange
+
+        2 supporting edits
+          vat.py:2
+            - convert
+            + exchange
+          vat.py:4
+            - convert
+            + exchange
+
+        2 likely omissions
+          vat.py:2
+            - return exchange(convert(net, via), code)
+            + return exchange(exchange(net, via), code)
+          vat.py:6
+            - return -convert(paid, code)
+            + return -exchange(paid, code)
+
+      1 change learned, 2 likely omissions.
+
+      """,
+  }
+}

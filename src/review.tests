@@ -731,3 +731,10 @@ test "a change that gives way to a new argument still keeps an edited call from 
     ("f(g(c))\nf(g(d))", "f(g(d))\nf(g(d), on=day)"),
   ]) == ["1.py:1 g(D(a))"]
 }
+
+test "unwrapping and editing calls doesn't teach renaming the wrapper" {
+  expect suggested([
+    ("x = round(f(a), 2)\nshow(round(f(b), 2))", "x = f(a - fee)\nshow(f(c))"),
+    unchanged("round(ratio, 3)"),
+  ]).is_empty()
+}
