@@ -20,6 +20,7 @@
 12. Every call of the function that lacks a new argument is listed under it, and no call that has it is.
 13. A new argument never comes with a suggested value.
 14. A call that I already changed is never a likely omission.
+15. Wrapping or unwrapping a call never teaches that its function was renamed, whatever else I did to its arguments.
 
 ## Other rules
 - A place is the code that a pattern matches, so a call beside or inside an edited one can still be suggested. The name in an edited call counts as changed.
@@ -28,6 +29,8 @@
 - For a change of `amount` to `Decimal(amount)`, the `amount` in `convert(Decimal(amount * qty), c)` isn't finished, so it's a near miss. But if that call is a supporting edit of a wider change that shares some of its edits, it counts as listed already.
 - A swap has no finished form that can be told by sight, so a new call whose arguments are already in the new order is a near miss.
 - A call that was only wrapped, or pulled out into a variable, counts as changed, since that may be the person's own way to make the change.
+- A call was wrapped if, where it stood, there's now a larger expression that holds a call of the same function, spelled alike, with any arguments. That doesn't apply if the larger expression is itself such a call, or if the old call had one in its arguments. Unwrapped is the same, with old and new exchanged.
+- If such a call's arguments were edited too, the edit supports a change only as a whole. Otherwise it's one difference with no pattern, and nothing is learned from its parts. Its arguments are searched as reworked code is, so one that's now inside more or fewer expressions is only a near miss itself.
 - Editing the inner call in `convert(convert(a, b), c)` changes the outer one, so that's only a near miss. Rules 4 and 9 clash there, and rule 4 wins. If both calls are edited, they don't support a change. Nor does any call whose argument was also edited in some other way, since no pattern gives it exactly.
 - Where code was moved, indented or wrapped, what's inside it is still searched, but the statement or expression itself counts as changed. The exception is an argument that a change's own edit wrapped, which that change still searches.
 - An expression is still searched when the code around it in its function is reworked, as from `x = f(a)` to `return f(a)`, if it's inside as many expressions as before. A lone name or literal isn't followed like that.

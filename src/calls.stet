@@ -75,3 +75,40 @@ pub fn calls_in(region: Place) -> List<Call> {
 
   found
 }
+
+// A call that was wrapped or unwrapped, as it was and as it is, without the wrapper.
+pub data Rewrap { was: Place, now: Place }
+
+// Returns each way to read an edit as wrapping or unwrapping a call, whatever its arguments became.
+pub fn rewraps(before: Place, after: Place) -> List<Rewrap> {
+  wrapped_forms(before, after).map(now => Rewrap { was: before, now })
+    + wrapped_forms(after, before).map(was => Rewrap { was, now: after })
+}
+
+// Returns the calls that `call` may have become, if it was wrapped to make `outer`.
+fn wrapped_forms(call: Place, outer: Place) -> List<Place> {
+  callee = callee_of(call) else return []
+  if callee_of(outer) == callee { return [] }
+
+  // `f(f(a), b)` to `g(f(a), b)` is a renaming.
+  found = calls_inside(outer, callee)
+  if found.is_empty() or calls_inside(call, callee).is_empty() { found } else { [] }
+}
+
+// Returns a call's function as it's spelled, even if it has no name.
+fn callee_of(node: Place) -> [Token]? {
+  if node.label().kind != "Call" { return none }
+
+  node.source.tokens[node.start + 1..node.node_at(node.start + 1).end]
+}
+
+fn calls_inside(outer: Place, callee: [Token]) -> List<Place> {
+  var found = List<Place>()
+  for at in outer.start + 1..outer.end {
+    if outer.source.tokens[at] is :open(_) and callee_of(outer.node_at(at)) == callee {
+      found.push(outer.node_at(at))
+    }
+  }
+
+  found
+}

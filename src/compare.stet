@@ -2,13 +2,15 @@
 part moves, reworks
 
 import ./align { Outline, Step }
+import ./calls
 import ./echoes { Echoes }
 import ./syntax { Place, Token }
 import ./template
 import ./untouched { Untouched }
 
 // The smallest thing that can change: one node that's put in, taken out, replaced by another kind
-// or altered. An addition and a removal that turn out to be the same statement both become `moved`.
+// or altered. A call that's both wrapped and edited is `replaced`. An addition and a removal that
+// turn out to be the same statement both become `moved`.
 pub type Difference = added(Place) | removed(Place) | replaced(Place, Place) | altered | moved
 
 // Code that changed, and holds the differences from `first` up to `end`. Edits nest, since it's not
@@ -36,6 +38,16 @@ pub fn Edit.wrapper(self) -> List<Token>? {
   inner = try @wrapped()
   tokens = @after.source.tokens[..]
   tokens[@after.start..inner.start] + tokens[inner.end..@after.end]
+}
+
+// Returns the edits to the arguments of a call that this one wrapped or unwrapped. They're all part
+// of its one difference, so they're in no comparison's edits.
+pub fn Edit.hidden_parts(self) -> List<Edit> {
+  if @before.role() is not :expression { return [] }
+
+  var parts = Comparison {}
+  for call in calls.rewraps(@before, @after) { _ = parts.add_pair(call.was, call.now) }
+  parts.edits.map(part => Edit { ..part, first: @first, end: @end })
 }
 
 pub fn differences_in(examples: [Edit]) -> Set<Int> {
@@ -131,9 +143,11 @@ fn Comparison.add_pair(edit self, before: Place, after: Place) -> Finding {
 
 // Compares what's inside two nodes that differ.
 fn Comparison.add_contents(edit self, before: Place, after: Place) -> Finding {
-  // `f(x)` to `g(f(x))` isn't a change of f to g and x to f(x), though it has that shape.
+  // `f(x)` to `g(f(x))` or `g(f(y))` isn't a change of f to g and of x, though it has that shape.
   wrapped = shared_whole(before, after)
-  if wrapped is not none or before.label().kind != after.label().kind {
+  if wrapped is not none
+      or before.label().kind != after.label().kind
+      or not calls.rewraps(before, after).is_empty() {
     // Statements may have been moved into or out of one that has a block.
     if before.has_block() or after.has_block() {
       return @add_steps([:removed(before), :added(after)])

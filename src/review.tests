@@ -738,3 +738,14 @@ test "unwrapping and editing calls doesn't teach renaming the wrapper" {
     unchanged("round(ratio, 3)"),
   ]).is_empty()
 }
+
+test "a narrow change isn't suggested in a finished argument of a call that was wrapped too" {
+  finished = each("round(net(Decimal(amount * qty), c), 2)", "await net(Decimal(amount * qty), c)")
+  expect listings([narrow_and_wide, ("x = net(amount * qty, c)", "x = {finished}")])
+    == ["touched: amount"]
+}
+
+test "a forgotten place inside a call that was wrapped and edited is still listed" {
+  expect listings([two_edits, ("x = g(h(f(c)), f(d), p)", "x = round(g(h(f(c)), f(d), q), 2)")])
+    == ["omission: f(c)", "touched: f(d)"]
+}

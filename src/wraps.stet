@@ -13,9 +13,8 @@ pub type Wraps {
 }
 
 pub fn Wraps.among(edits: [Edit]) -> Wraps {
-  wraps = edits.filter(found => {
-    found.is_tight and found.before.role() is :expression and found.wrapped() is not none
-  })
+  wraps = edits.filter(found => is_wrap(found))
+  hidden = edits.flat_map(found => found.hidden_parts()).filter(part => is_wrap(part))
 
   var slots = Map<Int, Set<(Host, Int)>>()
   for found in hosts.hosted(edits) {
@@ -24,10 +23,14 @@ pub fn Wraps.among(edits: [Edit]) -> Wraps {
   }
 
   Wraps {
-    by_place: Map.of(wraps, wrap => ((wrap.after.source.name, wrap.after.start), wrap)),
+    by_place: Map.of(wraps + hidden, wrap => (wrap.after.key(), wrap)),
     by_difference: Map.of(wraps, wrap => (wrap.first, wrap)),
     slots,
   }
+}
+
+fn is_wrap(found: Edit) -> Bool {
+  found.is_tight and found.before.role() is :expression and found.wrapped() is not none
 }
 
 // Returns the arguments that a lesson's own edits wrapped. For that lesson it's the host that
