@@ -1,5 +1,6 @@
 // Works out which items of an old list became which items of a new one.
 import diff
+import ./calls
 import ./syntax { Place, Token }
 
 pub type Step = same(Place, Place) | changed(Place, Place) | removed(Place) | added(Place)
@@ -169,10 +170,11 @@ fn step_between(before: Place, after: Place) -> Step {
 }
 
 // What's compared to tell whether one node is an edited form of another.
-pub type Outline { kind: Str, name: Str?, pub readonly words: Set<Str> }
+pub type Outline { node: Place, kind: Str, name: Str?, pub readonly words: Set<Str> }
 
 fn outline_of(node: Place) -> Outline {
   Outline {
+    node,
     kind: node.label().kind,
     name: syntax.defined_name(node.code()),
     words: syntax.words(node.code()),
@@ -181,7 +183,12 @@ fn outline_of(node: Place) -> Outline {
 
 // Leaves out the statement's blocks, if it has any.
 pub fn heading_outline(statement: Place) -> Outline {
-  Outline { kind: statement.label().kind, name: none, words: statement.heading_words() }
+  Outline {
+    node: statement,
+    kind: statement.label().kind,
+    name: none,
+    words: statement.heading_words(),
+  }
 }
 
 fn Outline.shared_count(self, other: Outline) -> Int { @words.count(word => other.words.has(word)) }
@@ -195,7 +202,13 @@ pub fn Outline.surely_became(self, other: Outline) -> Bool {
 // Returns 0 for nodes that are unrelated, and more for those that are more alike.
 fn Outline.likeness(self, other: Outline) -> Int {
   is_namesake = @kind == other.kind and @name is not none and @name == other.name
-  if is_namesake { 101 } else { @shared_percent(other) }
+  if is_namesake { return 101 }
+
+  // A wrapper makes a call no less like what it was.
+  calls.rewraps(@node, other.node)
+      .map(call => outline_of(call.was).overlap(outline_of(call.now)))
+      .max()
+    else @shared_percent(other)
 }
 
 // Returns the share of their words that two nodes have in common, or 0 if it's only a few.
@@ -232,7 +245,8 @@ fn pair_up(before: [Place], after: [Place]) -> List<Step> {
     later_old = best_likeness(news[new_at], olds[old_at + 1..])
 
     // If `x = f(a)` became `return f(a)`, it mustn't be paired with some other assignment.
-    is_reworked = olds[old_at].kind != news[new_at].kind
+    is_reworked = here == 0
+      and olds[old_at].kind != news[new_at].kind
       and olds[old_at].overlap(news[new_at]) > max(later_new, later_old)
     if is_reworked {
       steps.extend([:removed(before[old_at]), :added(after[new_at])])

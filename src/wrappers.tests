@@ -108,3 +108,21 @@ test "a real renaming has just its own edits, beside calls that were wrapped and
     .filter(example => example.before.label().kind == "Name")
   expect renamed.map(example => copy example.after.source.name) == ["0.py", "1.py", "2.py"]
 }
+
+test "a wrapped and edited call isn't taken for a renaming of a call that came or went beside it" (
+  wrapper: Wrapper,
+  is_unwrapping: Bool,
+  is_first: Bool,
+) {
+  wrapped = wrapper.text.replace("X", "convert(aN, cN)")
+  longer = if is_first { "show({wrapped}, log(aN, bN))" } else { "show(log(aN, pN), {wrapped})" }
+  shorter = "show(convert(aN, bN))"
+  texts: (Text, Text) = if is_unwrapping { (longer, shorter) } else { (shorter, longer) }
+  found = reviewed(List.filled_by(2, at => Setting.assigned.file(texts, at)))
+  for example in found.changes.flat_map(change => copy change.lesson.examples) {
+    expect example.before.label().kind == "Call"
+  }
+
+  // If it has no pattern, each file has the wrapping and the other call.
+  expect found.unexplained == if found.changes.is_empty() { 4 } else { 0 }
+}
