@@ -1745,3 +1745,179 @@ test "a real renaming is learned, though the old name is still called in the arg
       """,
   }
 }
+
+test "a call that was wrapped supports a new argument, and is shown alone" with scenarios {
+  files = [
+    (
+      "old/vat.py",
+      """
+        def sale(s):
+            return fx.convert(s.net, s.currency)
+        def duty(value, code, when):
+            owed = fx.convert(value, code)
+        def refund(paid, code):
+            return -fx.convert(paid, code)
+        """,
+    ),
+    (
+      "new/vat.py",
+      """
+        def sale(s):
+            return round(fx.convert(s.net, s.currency, on=s.date), 2)
+        def duty(value, code, when):
+            owed = round(fx.convert(value, code, on=when), 2)
+        def refund(paid, code):
+            return -fx.convert(paid, code)
+        """,
+    ),
+  ]
+  expect run_on(files, "--near old new") == CommandResult {
+    exit_code: 1,
+    stdout: """
+      New argument 1
+        fx.convert is now given on=
+
+        2 supporting edits
+          vat.py:2
+            - fx.convert(s.net, s.currency)
+            + fx.convert(s.net, s.currency, on=s.date)
+          vat.py:4
+            - fx.convert(value, code)
+            + fx.convert(value, code, on=when)
+
+        1 likely omission
+          vat.py:6
+              return -fx.convert(paid, code)
+
+      0 changes learned, 1 new argument, 1 likely omission.
+      No pattern was found for 2 differences.
+
+      """,
+  }
+}
+
+test "so does one that was unwrapped" with scenarios {
+  files = [
+    (
+      "old/vat.py",
+      """
+        def sale(s):
+            return round(convert(s.net, s.currency), 2)
+        def duty(value, code, when):
+            owed = round(convert(value, code), 2)
+        def refund(paid, code):
+            return -round(convert(paid, code), 2)
+        def share(ratio):
+            return round(ratio, 3)
+        def label(price, unit):
+            print(convert(price, unit))
+        """,
+    ),
+    (
+      "new/vat.py",
+      """
+        def sale(s):
+            return convert(s.net, s.currency, on=s.date)
+        def duty(value, code, when):
+            owed = convert(value, code, on=when)
+        def refund(paid, code):
+            return -round(convert(paid, code), 2)
+        def share(ratio):
+            return round(ratio, 3)
+        def label(price, unit):
+            print(convert(price, unit))
+        """,
+    ),
+  ]
+  expect run_on(files, "--near old new") == CommandResult {
+    exit_code: 1,
+    stdout: """
+      New argument 1
+        convert is now given on=
+
+        2 supporting edits
+          vat.py:2
+            - convert(s.net, s.currency)
+            + convert(s.net, s.currency, on=s.date)
+          vat.py:4
+            - convert(value, code)
+            + convert(value, code, on=when)
+
+        2 likely omissions
+          vat.py:6
+              return -round(convert(paid, code), 2)
+          vat.py:10
+              print(convert(price, unit))
+
+      0 changes learned, 1 new argument, 2 likely omissions.
+      No pattern was found for 2 differences.
+
+      """,
+  }
+}
+
+test "any kind of wrapper will do, and a wrapped call that lacks the argument is a near miss"
+    with scenarios {
+  files = [
+    (
+      "old/vat.py",
+      """
+        async def sale(s):
+            return convert(s.net, s.currency)
+        def duty(value, code, when):
+            owed = convert(value, code)
+        def levy(base, unit, period):
+            print(convert(base, unit))
+        def credit(gross, fee, rate):
+            yield convert(gross, rate)
+        def refund(paid, code):
+            return -convert(paid, code)
+        """,
+    ),
+    (
+      "new/vat.py",
+      """
+        async def sale(s):
+            return await convert(s.net, s.currency, on=s.date)
+        def duty(value, code, when):
+            owed = convert(value, code, on=when).quantize(CENT)
+        def levy(base, unit, period):
+            print(convert(base, unit, on=period.end))
+        def credit(gross, fee, rate):
+            yield float(convert(gross - fee, rate))
+        def refund(paid, code):
+            return -convert(paid, code)
+        """,
+    ),
+  ]
+  expect run_on(files, "--near old new") == CommandResult {
+    exit_code: 1,
+    stdout: """
+      New argument 1
+        convert is now given on=
+
+        3 supporting edits
+          vat.py:2
+            - convert(s.net, s.currency)
+            + convert(s.net, s.currency, on=s.date)
+          vat.py:4
+            - convert(value, code)
+            + convert(value, code, on=when)
+          vat.py:6
+            - convert(base, unit)
+            + convert(base, unit, on=period.end)
+
+        1 likely omission
+          vat.py:10
+              return -convert(paid, code)
+
+        1 near miss
+          vat.py:8: it's new or was edited, and still has the old form
+              yield float(convert(gross - fee, rate))
+
+      0 changes learned, 1 new argument, 1 likely omission.
+      No pattern was found for 3 differences.
+
+      """,
+  }
+}
