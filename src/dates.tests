@@ -13,12 +13,24 @@ table Value | text: Str {
   unique    | "dateN"
 }
 
+// What may be put around a call, X, or taken off it, as it's given the date.
+table Wrapper | text: Str {
+  rounded     | "round(X, 2)"
+  taxed       | "tax(X)"
+  awaited     | "await X"
+  method      | "X.quantize(CENT)"
+  sum         | "feeN + abs(X)"
+}
+
+data Wrapping { wrapper: Wrapper, is_taken_off: Bool }
+
 type Count = Int where 0 <= it <= 2
 
 // A call has `aN`, and then these arguments. Each is in a file of its own.
 data Site {
   fate: Fate,
   value: Value = :unique,
+  wrapping: Wrapping? = none,
   more: Count = 0,
   has_star: Bool = false,
   has_date: Bool = false,
@@ -30,15 +42,20 @@ data Site {
 
 type Sites = List<Site> where it.size <= 7
 
+fn Site.is_given(self) -> Bool { @fate is :given | :given_and_edited }
+
 // An unnamed date is argument 2.
 fn Site.call(self, is_named: Bool, is_new: Bool) -> Text {
   is_edited = is_new and @fate is :edited | :given_and_edited
-  has_date = if @fate is :given | :given_and_edited { is_new } else { @has_date }
+  has_date = if @is_given() { is_new } else { @has_date }
+
+  // A wrapper with a value that repeats would be a change.
+  value = if @is_given() and @wrapping is not none { Value.unique } else { @value }
   var arguments: List<Text> = [if is_edited { "aN - feeN" } else { "aN" }]
-  if has_date and not is_named { arguments.push(@value.text) }
+  if has_date and not is_named { arguments.push(value.text) }
   for at in 0..@more { arguments.push("b{at}N") }
   if @has_star { arguments.push("*restN") }
-  if has_date and is_named { arguments.push("on={@value.text}") }
+  if has_date and is_named { arguments.push("on={value.text}") }
   if @has_by { arguments.push("by=meN") }
   if @has_options { arguments.push("**optionsN") }
   "{@spelling()}({arguments.join(", ")})"
@@ -53,6 +70,10 @@ fn Site.statement(self, is_named: Bool, is_new: Bool) -> Text {
 
   var code = @call(is_named, is_new)
   if @fate is :wrapped and is_new { code = "{code} + feeN" }
+  if @is_given() and @wrapping is some(wrapping) and wrapping.is_taken_off != is_new {
+    code = wrapping.wrapper.text.replace("X", code)
+  }
+
   if @is_taxed { "vN = tax({code})" } else { "vN = {code}" }
 }
 
@@ -68,7 +89,7 @@ fn Site.unnamed(self) -> Int {
 type Listing = nothing | omission | near_miss(Text)
 
 fn Site.listing(self, is_named: Bool, edits: [Site]) -> Listing {
-  has_date = @has_date or @fate is :given | :given_and_edited
+  has_date = @has_date or @is_given()
   unnamed = @unnamed() + if has_date and not is_named { 1 } else { 0 }
   has_more = edits.all(other => unnamed > other.unnamed())
   if @supports(is_named) or (if is_named { has_date } else { has_more }) { return :nothing }
@@ -148,5 +169,7 @@ test "just the calls that lack the date are listed, with no value, and no touche
   expect found.exit_code() == if expected.ends_with(" 0 likely omissions.\n") { 0 } else { 1 }
 
   // Adding the date is no difference, but all else is.
-  expect (found.unexplained == 0) == sites.all(site => site.fate is :given | :forgotten)
+  expect (found.unexplained == 0) == sites.all(site => {
+    site.fate is :forgotten or (site.fate is :given and site.wrapping is none)
+  })
 }
