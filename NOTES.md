@@ -61,7 +61,8 @@
 - Changes are listed with the fewest omissions per supporting edit first, and finished ones last. One with more omissions than edits has a caution.
 - An edit adds a named argument if the call gains that name, in any position and whatever else was edited in its arguments. Each name counts separately. It adds an unnamed one if the call gains just one, and its other arguments, named or not, stay as they were. That's known by its position, taking the last if several fit.
 - Two or more edits that add the same argument to one function make a new argument, unless one change has all those edits, or their values are all alike and some change has one of them.
-- The function has to keep its last name, and its spelling is the one after the edit. A call that was also wrapped or unwrapped, or whose statement became another kind, supports no new argument. An old call supports it at most once.
+- The function has to keep its last name, and its spelling is the one after the edit. A call whose statement became another kind supports no new argument. An old call supports it at most once.
+- A call that was also wrapped or unwrapped supports a new argument like any other, unless the larger expression holds several calls of the function. It's shown alone, the wrapper is no part of its surroundings, and the edit is still one difference with no pattern.
 - A change whose edits do nothing but add new arguments isn't shown or counted. Any other stays, even if it lists the same call. Adding a new argument isn't a difference with no pattern, but dropping the named argument that stood in its place is one.
 - A call has a named argument if it has that name. It has an unnamed one if it's a supporting call, or has more unnamed arguments than any of those had before.
 - A call that lacks a new argument is a near miss for the first of these that applies. It's called in another way: the edits all spell the function alike and it doesn't, or it has `**`, or for a named argument it has more unnamed ones than any supporting call had before, or for an unnamed one it has a `*` or a name that no supporting call had. It's new or was edited, which includes a call that was wrapped, is around an edit, or may be the result of one. Its surroundings differ.

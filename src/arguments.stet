@@ -3,7 +3,7 @@
 part lacks
 
 import ./calls { Call }
-import ./compare { Comparison, Edit }
+import ./compare { Comparison, Edit, EditedCall }
 import ./context { Context }
 import ./doubts { Doubt, NearMiss }
 import ./echoes { Echoes }
@@ -24,7 +24,7 @@ pub type NewArgument {
   claim sums_up(@usage, @gains)
 
 // Returns the new arguments, in the order that they're first added in the new folder.
-pub fn among(edited_calls: [Edit], lessons: [Lesson]) -> List<NewArgument> {
+pub fn among(edited_calls: [EditedCall], lessons: [Lesson]) -> List<NewArgument> {
   groups = gained.gains_in(edited_calls)
     .group_by(gain => (copy gain.now.function, gain.added.parameter))
     .values()
@@ -52,7 +52,10 @@ fn NewArgument.of(take gains: List<Gain>) -> NewArgument {
   }
 }
 
-pub fn NewArgument.edits(self) -> List<Edit> { @gains.map(gain => gain.whole) }
+// Each is an edit of the call alone, without any wrapper.
+pub fn NewArgument.edits(self) -> List<Edit> {
+  @gains.map(gain => Edit { ..gain.whole, before: gain.was.place, after: gain.now.place })
+}
 
 // The line comes first, since ast has a decorator after its function's body.
 fn position(place: Place) -> (Text, Int, Int) { (place.source.name, place.line(), place.start) }

@@ -76,13 +76,27 @@ pub fn calls_in(region: Place) -> List<Call> {
   found
 }
 
-// A call that was wrapped or unwrapped, as it was and as it is, without the wrapper.
-pub data Rewrap { was: Place, now: Place }
+// A call as it was and as it is, without any wrapper that came or went.
+pub data Versions { was: Place, now: Place }
+
+// Returns the calls that were edited when one node became another. A wrapper that holds several
+// calls of the function doesn't show which of them is the old one.
+pub fn edited_by(before: Place, after: Place) -> List<Versions> {
+  (news, olds) = (wrapped_forms(before, after), wrapped_forms(after, before))
+  var found = List<Versions>()
+  if news is [now] { found.push(Versions { was: before, now }) }
+  if olds is [was] { found.push(Versions { was, now: after }) }
+  if news.is_empty() and olds.is_empty() and before.label().kind == "Call" {
+    found.push(Versions { was: before, now: after })
+  }
+
+  found
+}
 
 // Returns each way to read an edit as wrapping or unwrapping a call, whatever its arguments became.
-pub fn rewraps(before: Place, after: Place) -> List<Rewrap> {
-  wrapped_forms(before, after).map(now => Rewrap { was: before, now })
-    + wrapped_forms(after, before).map(was => Rewrap { was, now: after })
+pub fn rewraps(before: Place, after: Place) -> List<Versions> {
+  wrapped_forms(before, after).map(now => Versions { was: before, now })
+    + wrapped_forms(after, before).map(was => Versions { was, now: after })
 }
 
 // Returns the calls that `call` may have become, if it was wrapped to make `outer`.

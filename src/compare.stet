@@ -2,7 +2,7 @@
 part moves, reworks
 
 import ./align { Outline, Step }
-import ./calls
+import ./calls { Versions }
 import ./echoes { Echoes }
 import ./syntax { Place, Token }
 import ./template
@@ -62,10 +62,13 @@ pub fn differences_in(examples: [Edit]) -> Set<Int> {
 // Splits a comparison's edits into runs that hold the same differences, each from the inside out.
 pub fn nests(edits: [Edit]) -> List<[Edit]> { edits.chunks_by(found => (found.first, found.end)) }
 
+// If the call was wrapped or unwrapped, `whole` has the wrapper too.
+pub data EditedCall { whole: Edit, call: Versions }
+
 pub data Comparison {
   differences: List<Difference> = [],
   edits: List<Edit> = [],
-  edited_calls: List<Edit> = [],  // edits of any height, unless they wrap or unwrap a call
+  edited_calls: List<EditedCall> = [],  // of any height, unless one version holds the other
   untouched: List<Untouched> = [],
   guesses: List<Guess> = [],
   echoes: Echoes = Echoes.new(),
@@ -134,8 +137,8 @@ fn Comparison.add_pair(edit self, before: Place, after: Place) -> Finding {
   height = @edits[first_edit..].map(inner => inner.height + 1).max() else 0
   whole = Edit { before, after, first, end: @differences.size, is_tight: finding is :more, height }
   if height <= max_height { @edits.push(whole) }
-  if before.label().kind == "Call" and shared_whole(before, after) is none {
-    @edited_calls.push(whole)
+  for call in calls.edited_by(before, after) {
+    if shared_whole(before, after) is none { @edited_calls.push(EditedCall { whole, call }) }
   }
 
   :one_edit

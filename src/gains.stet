@@ -1,6 +1,6 @@
 // Finds the arguments that edits add to calls, whatever their values.
 import ./calls { Call }
-import ./compare { Edit }
+import ./compare { Edit, EditedCall }
 import ./syntax { Place, Token }
 
 // An unnamed argument is known by its position, from 1.
@@ -9,22 +9,25 @@ pub type Parameter = named(Text) | unnamed(Int)
 // An argument that a call was given. `place` has the name as well as the value.
 pub data Added { parameter: Parameter, place: Place }
 
-// An edit of a call that adds an argument, with the call as it was and as it is.
+// An edit of a call that adds an argument, with the call as it was and as it is. If it was wrapped
+// or unwrapped, `whole` has the wrapper too.
 pub data Gain { whole: Edit, was: Frozen<Call>, now: Frozen<Call>, added: Added }
 
 // Returns the gains in a comparison's edited calls, in order.
-pub fn gains_in(edited_calls: [Edit]) -> List<Gain> {
+pub fn gains_in(edited_calls: [EditedCall]) -> List<Gain> {
   // A call that moved may have been compared first with the one that took its place.
   var latest = Map<(Text, Int), Int>()
-  for at, whole in edited_calls { latest[whole.before.key()] = at }
+  for at, found in edited_calls { latest[found.call.was.key()] = at }
 
   var gains = List<Gain>()
-  for at, whole in edited_calls {
-    if latest[whole.before.key()] != at { continue }
+  for at, found in edited_calls {
+    if latest[found.call.was.key()] != at { continue }
 
-    was = Frozen.of(Call.of(whole.before) else continue)
-    now = Frozen.of(Call.of(whole.after) else continue)
-    for added in added_between(was.value, now.value) { gains.push(Gain { whole, was, now, added }) }
+    was = Frozen.of(Call.of(found.call.was) else continue)
+    now = Frozen.of(Call.of(found.call.now) else continue)
+    for added in added_between(was.value, now.value) {
+      gains.push(Gain { whole: found.whole, was, now, added })
+    }
   }
 
   gains

@@ -53,6 +53,26 @@ test "wrapping or unwrapping a call in another of that function adds nothing" {
   expect added("f(f(a, on=day))", "f(a, on=day)").is_empty()
 }
 
+test "a call that was wrapped or unwrapped too counts, under the same rules" {
+  expect added("f(a)", each("g(f(b, on=day))", "await f(a, on=day)")) == ["on=day"]
+  expect added(each("g(f(b))", "-f(a)"), "f(a, on=day)") == ["on=day"]
+  expect added("f(a)", "g(f(a, day), 2)") == ["2: day"]
+  expect added("f(a, b)", each("g(f(a, to=b))", "g(f(c, b, day))", "g(f(a, c), on=day)")).is_empty()
+  expect added("f(g(a))", "g(f(a, on=day))") == ["on=day"]
+  expect added("show(f(a))", "show(await f(a, on=day), 2)") == ["on=day"]
+}
+
+test "but not if it was respelled, had such a call inside, or its statement became another kind" {
+  expect added("f(a)", each("g(h(a, on=day))", "g(m.f(a, on=day))")).is_empty()
+  expect added("f(f(a))", "await f(f(a), on=day)").is_empty()
+  expect added("x = f(a)", "return g(f(a, on=day))").is_empty()
+}
+
+test "nor if the larger expression holds several calls of the function" {
+  expect added("f(a)", each("f(a, on=x) + f(b, on=y)", "g(f(f(b), on=x))")).is_empty()
+  expect added("f(a) + f(b)", "f(a, on=x)").is_empty()
+}
+
 test "calls inside one another each count, however deep the other edits are" {
   expect added("f(f(a))", "f(f(a, on=x), on=y)") == ["on=x", "on=y"]
   terms = " + b".repeat(20)
