@@ -2,7 +2,7 @@
 // gives.
 part lacks
 
-import ./calls { Call }
+import ./calls { Call, Versions }
 import ./compare { Comparison, Edit, EditedCall }
 import ./context { Context }
 import ./doubts { Doubt, NearMiss }

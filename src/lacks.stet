@@ -51,14 +51,35 @@ pub fn edited_items(arguments: [NewArgument], parts: [Untouched], echoes: Echoes
   if arguments.is_empty() { return [] }
 
   known = Set.of(arguments.map(argument => (copy argument.function, copy argument.parameter)))
-  parts.flat_map(part => calls.calls_in(part.now)).filter_map(call => {
-    echoes.edited_item(call.place, place => {
+  functions = Set.of(arguments.map(argument => copy argument.function))
+  found =
+    parts.flat_map(part => calls.calls_in(part.now)).filter(call => functions.has(call.function))
+  with_wrappers(found).filter_map(node => {
+    echoes.edited_item(node, place => {
       syntax.first_node_size(place.code()) == place.code().size
-        and Call.of(place) is some(successor)
-        and gained.added_between(call, successor)
-          .any(it => known.has((call.function, it.parameter)))
+        and calls.edited_by(node, place).any(call => adds_one_of(call, known))
     })
   })
+}
+
+// Returns the calls, and each expression around one, since the edit may have unwrapped it.
+fn with_wrappers(found: [Call]) -> List<Place> {
+  var nodes = List<Place>(), seen = Set<(Text, Int)>()
+  for call in found {
+    var next: Place? = call.place
+    while next is some(node) and node.role() is not :statement and seen.add(node.key()) {
+      if node.role() is :expression { nodes.push(node) }
+      next = node.parent()
+    }
+  }
+
+  nodes
+}
+
+fn adds_one_of(call: Versions, known: Set<(Text, Parameter)>) -> Bool {
+  was = Call.of(call.was) else return false
+  now = Call.of(call.now) else return false
+  gained.added_between(was, now).any(added => known.has((was.function, added.parameter)))
 }
 
 // Searches one file of the new folder, whose untouched code is `parts`, apart from the positions

@@ -710,6 +710,16 @@ test "an edited call isn't a likely omission for reading as one that gained the 
     == ["touched: f(d)"]
 }
 
+test "nor if that one was wrapped or unwrapped as well" {
+  wrapper = each("await X", "round(X, 2)", "X.total")
+  (before, after) = each(("X", wrapper), (wrapper, "X"))
+  [first, second] =
+    ["f(c)", "f(d)"].map(call => before.replace("X", call)) else panic("there are two")
+  dated = after.replace("X", "f(d, on=then)")
+  expect lacking([two_dates, ("t = [{first}, {second}]", "t = [{second}, {dated}]")])
+    == ["touched: f(d)"]
+}
+
 test "but it is if that one gained something else" {
   expect lacking([two_dates, ("f(c)\nf(d)", "f(d)\nf(d, by=me)")])
     == ["omission: f(d)", "touched: f(d, by=me)"]
