@@ -1,9 +1,8 @@
 # Notes
 
 ## Open questions
-- **Does `*rest` count as an unnamed argument of a call?** Yes, as one. So where the edits had two unnamed arguments and gained a third, `post(a, b, *rest)` has it and isn't listed, though `rest` may be empty. The alternative is a near miss.
-- **Is an argument that's both named and edited a new one, as in `f(a, b)` to `f(a, to=b.upper())`?** Yes. It was only named or renamed if its value is just that of an argument that's gone from the call.
-- **When are a new argument's values "all alike"?** When they have the same syntax. `sale.date` and `bill.date` aren't alike.
+- **Is `other.convert` the same function as `convert`, when it's the wrapper or stands in one?** No, since it's not spelled alike. So `convert(a)` to `other.convert(convert(b))` is a wrapping, and so is `q.filter(a)` to `q.filter(live).filter(a)`. The alternative is to go by the last name, which would teach a renaming there.
+- **Does a call in the arguments of a wrapped call support a new argument of its own, as `rate` might when `convert(rate(a))` becomes `round(convert(rate(a, on=day)))`?** No. Nothing is learned from the parts of such an edit, apart from what the wrapped call itself gained.
 
 ## Rules that must always hold
 1. Applying a learned pattern to each of its supporting edits gives exactly the syntax that the person wrote.
@@ -60,11 +59,12 @@
 - A statement or an expression of more than some 1,000 nodes isn't used as context. In such a statement, a replacement is only checked to be valid in the code near it.
 - Changes are listed with the fewest omissions per supporting edit first, and finished ones last. One with more omissions than edits has a caution.
 - An edit adds a named argument if the call gains that name, in any position and whatever else was edited in its arguments. Each name counts separately. It adds an unnamed one if the call gains just one, and its other arguments, named or not, stay as they were. That's known by its position, taking the last if several fit.
-- Two or more edits that add the same argument to one function make a new argument, unless one change has all those edits, or their values are all alike and some change has one of them.
+- An argument was only named or renamed if its value is just that of one that's gone from the call. So `f(a, b)` to `f(a, to=b.upper())` adds `to=`.
+- Two or more edits that add the same argument to one function make a new argument, unless one change has all those edits, or their values are all alike and some change has one of them. Values are alike if they have the same syntax, so `sale.date` and `bill.date` aren't.
 - The function has to keep its last name, and its spelling is the one after the edit. A call whose statement became another kind supports no new argument. An old call supports it at most once.
 - A call that was also wrapped or unwrapped supports a new argument like any other, unless the larger expression holds several calls of the function. It's shown alone, the wrapper is no part of its surroundings, and the edit is still one difference with no pattern.
 - A change whose edits do nothing but add new arguments isn't shown or counted. Any other stays, even if it lists the same call. Adding a new argument isn't a difference with no pattern, but dropping the named argument that stood in its place is one.
-- A call has a named argument if it has that name. It has an unnamed one if it's a supporting call, or has more unnamed arguments than any of those had before.
+- A call has a named argument if it has that name. It has an unnamed one if it's a supporting call, or has more unnamed arguments than any of those had before, not counting its own starred ones, which may be empty. Elsewhere a starred argument counts as one, even in what a supporting call had before.
 - A call that lacks a new argument is a near miss for the first of these that applies. It's called in another way: the edits all spell the function alike and it doesn't, or it has `**`, or for a named argument it has more unnamed ones than any supporting call had before, or for an unnamed one it has a `*` or a name that no supporting call had. It's new or was edited, which includes a call that was wrapped, is around an edit, or may be the result of one. Its surroundings differ.
 - New arguments are listed in the order that they're first added in the new folder: by file, by the argument's line, and within a line in `ast`'s order, which has the condition of `a if c else b` first.
 - Identical statements are paired so that the edited ones among them meet their new forms. In a run of more than some 100 statements that are all repeated or changed, that only holds if the block kept its length, not counting imports. Otherwise an edited one may be taken to have moved.
