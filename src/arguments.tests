@@ -111,8 +111,10 @@ test "a call has a named argument if it has the name, however it's called" {
     == "other_call"
 }
 
-test "it has an unnamed one if it has more than any supporting call had" {
-  expect untouched_listing(unnamed, each("f(d, e, g)", "m.f(d, e, g, **k)", "f(d, e, *g)")) == ""
+test "it has an unnamed one if it has more than any supporting call had, without its stars" {
+  expect untouched_listing(unnamed, each("f(d, e, g)", "m.f(d, e, g, **k)", "f(d, e, g, *h)")) == ""
+  expect untouched_listing(unnamed, each("f(d, e, *g)", "f(*d, *e, *g)", "f(*d, e, g)"))
+    == "other_call"
   expect untouched_listing(unnamed, each("f()", "f(d, e)", "f(d, by=you)")) == "omission"
   expect untouched_listing(unnamed, each("m.f(d)", "f(d, **k)", "f(*d)", "f(d, db=e)"))
     == "other_call"

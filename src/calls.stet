@@ -46,8 +46,13 @@ fn keyword_of(place: Place) -> Keyword {
 }
 
 pub fn Call.names(self) -> List<Text> { @keywords.filter_map(keyword => copy keyword.name) }
-pub fn Call.has_star(self) -> Bool { @unnamed.any(argument => argument.label().kind == "Starred") }
+pub fn Call.has_star(self) -> Bool { @unnamed.any(argument => is_starred(argument)) }
 pub fn Call.has_double_star(self) -> Bool { @keywords.any(keyword => keyword.name is none) }
+
+pub fn is_starred(argument: Place) -> Bool { argument.label().kind == "Starred" }
+
+// Counts the unnamed arguments that are sure to be passed, since a starred one may be empty.
+pub fn Call.fewest_unnamed(self) -> Int { @unnamed.count(argument => not is_starred(argument)) }
 
 // Returns the calls in some code, each before those inside it.
 pub fn calls_in(region: Place) -> List<Call> {

@@ -91,11 +91,12 @@ type Listing = nothing | omission | near_miss(Text)
 fn Site.listing(self, is_named: Bool, edits: [Site]) -> Listing {
   has_date = @has_date or @is_given()
   unnamed = @unnamed() + if has_date and not is_named { 1 } else { 0 }
-  has_more = edits.all(other => unnamed > other.unnamed())
-  if @supports(is_named) or (if is_named { has_date } else { has_more }) { return :nothing }
+  unstarred = unnamed - if @has_star { 1 } else { 0 }
+  has_it = if is_named { has_date } else { edits.all(other => unstarred > other.unnamed()) }
+  if @supports(is_named) or has_it { return :nothing }
 
   is_unseen = if is_named {
-    has_more
+    edits.all(other => unnamed > other.unnamed())
   } else {
     @has_star or (@has_by and not edits.any(other => other.has_by))
   }

@@ -34,7 +34,9 @@ spec fn is_lacking(call: Call, argument: NewArgument) -> Bool {
   call.function == argument.function and match argument.parameter {
     :named(name) => every keyword in call.keywords { keyword.name != name }
     :unnamed(_) => argument.gains.all(gain => gain.now.place.key() != call.place.key())
-      and argument.gains.any(gain => call.unnamed.size <= gain.was.unnamed.size)
+      and argument.gains.any(gain => {
+        call.unnamed.count(it => not calls.is_starred(it)) <= gain.was.unnamed.size
+      })
   }
 }
 
@@ -142,7 +144,8 @@ fn NewArgument.search(edit self, found: [Call], untouched: Set<(Text, Int)>) {
 fn NewArgument.is_in(self, call: Call) -> Bool {
   match @parameter {
     :named(name) => call.keywords.any(keyword => keyword.name == name)
-    :unnamed(_) => @usage.places.has(call.place.key()) or call.unnamed.size > @usage.most_unnamed
+    :unnamed(_) =>
+      @usage.places.has(call.place.key()) or call.fewest_unnamed() > @usage.most_unnamed
   }
 }
 

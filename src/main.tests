@@ -1921,3 +1921,58 @@ test "any kind of wrapper will do, and a wrapped call that lacks the argument is
       """,
   }
 }
+
+test "a starred argument may be empty, so it doesn't give a call an unnamed new argument"
+    with scenarios {
+  files = [
+    (
+      "old/ledger.py",
+      """
+        def sale(s):
+            post(s.account, s.net)
+        def duty(value, when):
+            return post('duty', value)
+        def refund(account, paid, rest):
+            entry = post(account, paid, *rest)
+        def rebate(account, due, day, rest):
+            post(account, due, day, *rest)
+        """,
+    ),
+    (
+      "new/ledger.py",
+      """
+        def sale(s):
+            post(s.account, s.net, s.date)
+        def duty(value, when):
+            return post('duty', value, when)
+        def refund(account, paid, rest):
+            entry = post(account, paid, *rest)
+        def rebate(account, due, day, rest):
+            post(account, due, day, *rest)
+        """,
+    ),
+  ]
+  expect run_on(files, "--near old new") == CommandResult {
+    stdout: """
+      New argument 1
+        post is now given argument 3
+
+        2 supporting edits
+          ledger.py:2
+            - post(s.account, s.net)
+            + post(s.account, s.net, s.date)
+          ledger.py:4
+            - post('duty', value)
+            + post('duty', value, when)
+
+        0 likely omissions
+
+        1 near miss
+          ledger.py:6: it's called in another way
+              entry = post(account, paid, *rest)
+
+      0 changes learned, 1 new argument, 0 likely omissions.
+
+      """,
+  }
+}
