@@ -117,3 +117,17 @@ check("repeated_dates", [(undated, pairs + undated[len(first_calls):])], "1 new 
 added = "".join(f".add(a{n}, on=d{n})" for n in range(150))
 chain = "t = s" + "".join(f".add(a{n})" for n in range(150))
 check("deep_dates", [(chain, f"t = s{added}"), (chain, chain)], "1 new argument, 150 likely omissions.")
+
+# Calls that are wrapped as well as edited.
+rounded = "".join(f"v{n} = round(convert(a{n}, on=d{n}), 2)\n" for n in range(2_000))
+check("many_wrapped", [(first_calls, rounded), FORGOTTEN], "0 changes learned, 1 new argument, 1 likely omission.")
+
+items = "".join(f"  convert(a{n}),\n" for n in range(2_000))
+awaited = "".join(f"  await convert(a{n}, on=d{n}),\n" for n in range(2_000))
+lists = f"t = [\n{items}  convert(last),\n]\n", f"t = [\n{awaited}  added,\n  convert(last),\n]\n"
+check("wrapped_in_list", [lists], "2,000 supporting edits")
+
+# One wrapper is as deep as it's long, and another holds a call of the function at each level.
+short = "x = convert(a)\ny = convert(b)\nz = convert(c)\n"
+long = f"x = convert(a, on=p){' + fee' * 2_000}\ny = -convert(b, on=q)\nz = convert(d){' + convert(e, on=r)' * 2_000}\n"
+check("deep_wrapper", [(short, long), FORGOTTEN], "on=\n\n  2 supporting edits")
