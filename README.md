@@ -61,13 +61,19 @@ New argument 1
 ```
 
 - A named argument counts in any position, whatever else was edited in the call's arguments. Naming or renaming one that was there doesn't. An unnamed one counts if the other arguments stay as they were, and reads `convert is now given argument 3`.
+- A call counts even if it was wrapped or unwrapped too, as when `convert(a)` becomes `await convert(a, on=day)`. It's shown without the wrapper.
 - It's a change instead if one change has all those edits, or if their values are all the same and some change adds it. A change that does nothing but add new arguments isn't shown.
-- A call that lacks the argument is only a near miss if the edits all spell the function alike and it doesn't, if it might pass the argument unseen (as with `**options`), if it's new or was edited, or if its surroundings differ. Likely omissions count toward the exit code as a change's do.
+- A call that lacks the argument is only a near miss if the edits all spell the function alike and it doesn't, if it might pass the argument unseen (as with `**options`, or with `*rest` for an unnamed one), if it's new or was edited, or if its surroundings differ. Likely omissions count toward the exit code as a change's do.
+
+## Wrapped calls
+A call was wrapped if a larger expression now stands in its place, and holds a call of the same function, spelled alike. Unwrapped is the reverse. If you edited its arguments too, as from `convert(a, b)` to `round(convert(a - fee, b), 2)`, that's a change only if one pattern gives the whole of two or more such edits. Otherwise it's one difference with no pattern. No renaming or other change is learned from its parts.
 
 ## Limits
 These could mislead you:
 - **Functions that share a last name count as one** for a new argument. So edits to `fx.convert` and `image.convert` can make one between them, and then every call of anything named `convert` that lacks it is listed.
-- A call that was also wrapped or renamed, or whose statement became another kind, doesn't support a new argument.
+- A call that was also renamed, or whose statement became another kind, doesn't support a new argument. Nor does a wrapped or unwrapped one if the larger expression holds several calls of the function, or a call in the arguments of one that was wrapped and edited.
+- A call isn't taken to be wrapped if the larger expression is itself a call of its function, if it had such a call in its arguments, or if its function is now spelled another way. The same goes for unwrapping. So `convert(convert(a), b)` to `exchange(convert(a), b)` is learned as a renaming, as it should be, but `convert(convert(a), b)` to `round(convert(convert(a), c), 2)` reads as one too.
+- If you edit a call and add a similar one just beside it, as `log(a, b)` is to `convert(a, b)`, the new one may be taken for the old one, renamed.
 - A statement that's both moved and much rewritten reads as a removal, as when `convert(a)` moves and becomes `exchange(a)`. It supports no change, and two of them can teach deleting the rest.
 - A place outside the shared surroundings exits with 0, even if the edits share them only by all being in one `if`. It's a near miss if it's untouched or lacks a new argument, and otherwise isn't listed.
 
@@ -98,7 +104,8 @@ Parsing and printing, which Python does. Pairing old code with new, finding and 
 - A place is a near miss, and gets no suggestion, just where the result wouldn't compile: a `return`, `yield`, `break` or `continue` in any nesting of blocks, or a repeated parameter.
 - A call with starred arguments is suggested just where the change leaves them, and the unnamed ones after them, as the call's last. Otherwise it's a near miss.
 - One kind of edit is one change whichever arguments look alike, one more such edit hides no other place, and an argument is listed once if it was forgotten or is new, and never suggested if it was edited. A place that two different changes forgot is listed under both.
-- The whole report for a named or unnamed new argument is compared with a model's, on calls that are given it, have it already, are forgotten, edited, new or wrapped, with any mix of spellings, stars and surroundings, and values that may repeat.
+- The whole report for a named or unnamed new argument is compared with a model's, on calls that are given it, have it already, are forgotten, edited, new or wrapped, with any mix of spellings, stars and surroundings, and values that may repeat. Those that are given it may be wrapped or unwrapped too.
+- A call that was wrapped or unwrapped and edited supports a change whole, or is one difference, for ten wrappers and eight kinds of edit. A real renaming beside such calls has just its own edits.
 
 A simulated disk that fails tests that a run either finds the omission or says that it had trouble.
 
