@@ -1,8 +1,7 @@
 # Notes
 
 ## Open questions
-- **Is `other.convert` the same function as `convert`, when it's the wrapper or stands in one?** No, since it's not spelled alike. So `convert(a)` to `other.convert(convert(b))` is a wrapping, and so is `q.filter(a)` to `q.filter(live).filter(a)`. The alternative is to go by the last name, which would teach a renaming there.
-- **Does a call in the arguments of a wrapped call support a new argument of its own, as `rate` might when `convert(rate(a))` becomes `round(convert(rate(a, on=day)))`?** No. Nothing is learned from the parts of such an edit, apart from what the wrapped call itself gained.
+- **What if `--exclude` leaves OLD or NEW with no Python file?** There's no report, the folder is named, and the exit code is 2, as for any folder with nothing to read. The ticket asks for 0 when nothing was forgotten or skipped in the files that remain, but rule 10 wins, so a slip such as `--exclude '*'` can't pass for a finished edit.
 
 ## Rules that must always hold
 1. Applying a learned pattern to each of its supporting edits gives exactly the syntax that the person wrote.
@@ -20,6 +19,8 @@
 13. A new argument never comes with a suggested value.
 14. A call that I already changed is never a likely omission.
 15. Wrapping or unwrapping a call never teaches that its function was renamed, whatever else I did to its arguments.
+16. A file that I left out is never read, and nothing in the report comes from it.
+17. `--exclude` leaves out nothing but what I named.
 
 ## Other rules
 - A place is the code that a pattern matches, so a call beside or inside an edited one can still be suggested. The name in an edited call counts as changed.
@@ -29,6 +30,7 @@
 - A swap has no finished form that can be told by sight, so a new call whose arguments are already in the new order is a near miss.
 - A call that was only wrapped, or pulled out into a variable, counts as changed, since that may be the person's own way to make the change.
 - A call was wrapped if, where it stood, there's now a larger expression that holds a call of the same function, spelled alike, with any arguments. That doesn't apply if the larger expression is itself such a call, or if the old call had one in its arguments. Unwrapped is the same, with old and new exchanged.
+- For wrapping, `other.convert` isn't the same function as `convert`. So `convert(a)` to `other.convert(convert(b))` is a wrapping, and so is `q.filter(a)` to `q.filter(live).filter(a)`.
 - If such a call's arguments were edited too, the edit supports a change only as a whole. Otherwise it's one difference with no pattern, and nothing is learned from its parts. Its arguments are searched as reworked code is, so one that's now inside more or fewer expressions is only a near miss itself.
 - Editing the inner call in `convert(convert(a, b), c)` changes the outer one, so that's only a near miss. Rules 4 and 9 clash there, and rule 4 wins. If both calls are edited, they don't support a change. Nor does any call whose argument was also edited in some other way, since no pattern gives it exactly.
 - Where code was moved, indented or wrapped, what's inside it is still searched, but the statement or expression itself counts as changed. The exception is an argument that a change's own edit wrapped, which that change still searches.
@@ -63,11 +65,14 @@
 - Two or more edits that add the same argument to one function make a new argument, unless one change has all those edits, or their values are all alike and some change has one of them. Values are alike if they have the same syntax, so `sale.date` and `bill.date` aren't.
 - The function has to keep its last name, and its spelling is the one after the edit. A call whose statement became another kind supports no new argument. An old call supports it at most once.
 - A call that was also wrapped or unwrapped supports a new argument like any other, unless the larger expression holds several calls of the function. It's shown alone, the wrapper is no part of its surroundings, and the edit is still one difference with no pattern.
+- A call in the arguments of a wrapped and edited call supports no new argument of its own. So `rate` gains nothing when `convert(rate(a))` becomes `round(convert(rate(a, on=day)))`.
 - A change whose edits do nothing but add new arguments isn't shown or counted. Any other stays, even if it lists the same call. Adding a new argument isn't a difference with no pattern, but dropping the named argument that stood in its place is one.
 - A call has a named argument if it has that name. It has an unnamed one if it's a supporting call, or has more unnamed arguments than any of those had before, not counting its own starred ones, which may be empty. Elsewhere a starred argument counts as one, even in what a supporting call had before.
 - A call that lacks a new argument is a near miss for the first of these that applies. It's called in another way: the edits all spell the function alike and it doesn't, or it has `**`, or for a named argument it has more unnamed ones than any supporting call had before, or for an unnamed one it has a `*` or a name that no supporting call had. It's new or was edited, which includes a call that was wrapped, is around an edit, or may be the result of one. Its surroundings differ.
 - New arguments are listed in the order that they're first added in the new folder: by file, by the argument's line, and within a line in `ast`'s order, which has the condition of `a if c else b` first.
 - Identical statements are paired so that the edited ones among them meet their new forms. In a run of more than some 100 statements that are all repeated or changed, that only holds if the block kept its length, not counting imports. Otherwise an edited one may be taken to have moved.
 - Links are left out without a word.
-- Files are paired by their paths. If either version can't be read or parsed, both are skipped. A folder that can't be listed ends the run.
-- Neither folder may be inside the other.
+- The word after `--exclude` is its NAME, even if it begins with a dash. A `*` matches a leading dot too.
+- Code that was moved into something that's left out reads as removed, and code that was moved out of it as new.
+- Files are paired by their paths. If either version can't be read or parsed, both are skipped. A folder that can't be listed ends the run, unless it's left out.
+- Neither folder may be inside the other, even if `--exclude` names the inner one.
