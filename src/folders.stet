@@ -1,18 +1,20 @@
 // Reads the Python files in the two folders.
 import io
+import ./exclusions { Exclusions }
 import ./python { NotPython }
 import ./syntax { Place }
 
 // A file that had to be left out, and why.
 pub data Skipped { message: Text }
 
-// Returns the names of the Python files below a folder. Links aren't followed, since an edit that
-// was seen under two names would count as two examples.
-pub fn python_files(folder: Path) -> Set<Text> {
+// Returns the names of the Python files below a folder, apart from those that are excluded. Links
+// aren't followed, since an edit that was seen under two names would count as two examples.
+pub fn python_files(folder: Path, excluded: Exclusions) -> Set<Text> {
   Set.of(
     io
-      .walk(folder, below => not "/{below}".contains("/."))
+      .walk(folder, below => not "/{below}".contains("/.") and not excluded.cover(below))
       .filter(entry => entry.stat.kind is :file and entry.name.ends_with(".py"))
+      .filter(entry => not excluded.cover(entry.name))
       .map(entry => entry.name)
   )
 }

@@ -1,9 +1,10 @@
-// unfinished [--near] OLD NEW
+// unfinished [--near] [--exclude NAME]... OLD NEW
 //
 // Exits with 0 if nothing seems to have been missed, 1 if something does, and 2 for trouble.
 import cli
 import io
 import system
+import ./exclusions { Exclusions }
 import ./report
 import ./review
 
@@ -16,9 +17,18 @@ data Options {
   before: cli.File,  // the folder as it was before the edits
   after: cli.File,   // the folder as it is now
   near: Bool,        // also list the places that resemble the edits but get no suggestion
+  exclude: Names,    // leave out each file or folder of this name, where * is any characters
 }
 
-Options is cli.Cli { before as "OLD", after as "NEW" }
+Options is cli.Cli { before as "OLD", after as "NEW", exclude as "--exclude NAME" }
+
+// AnyText lets a name begin with a dash.
+type Names = List<cli.AnyText>
+  where it.all(name => is_name(name.text())), "a name can't be empty or have a /"
+
+fn is_name(text: Str) -> Bool { not text.is_empty() and not text.has('/') }
+
+fn Options.excluded(self) -> Exclusions { Exclusions.of(@exclude.map(name => name.text())) }
 
 fn complain(message: Str) -> u8 { io.report(2, "unfinished: {system.unquoted_line(message)}") }
 
@@ -28,7 +38,7 @@ fn run(options: Options) -> u8 {
     return complain("OLD and NEW have to be separate folders, with neither inside the other")
   }
 
-  found = review.review(old_folder, new_folder) catch review.NoPython(e) {
+  found = review.review(old_folder, new_folder, options.excluded()) catch review.NoPython(e) {
     for folder in e.folders { _ = complain("{folder}: no Python files") }
     return 2
   }
@@ -43,12 +53,14 @@ fn main() -> u8 {
   claim if review.has_file_trouble() or io.walk failed _ or io.write_stdout failed _ { result == 2 }
 
   // Nor is it when a folder has nothing to compare, and then there's no report.
-  claim if review.has_empty_folder() { result == 2 and io.write_stdout never called }
+  claim every cli.read<Options>(_, _, _, _, _) returned given {
+    if review.has_empty_folder(given.excluded()) { result == 2 and io.write_stdout never called }
+  }
 
   // Unless the report is lost, a review's exit code is the program's. There's no other way to 0 or
   // 1, apart from asking for help.
   claim io.write_stdout failed _
-    or every review.review(_, _) returned found { result == found.exit_code() }
+    or every review.review(_, _, _) returned found { result == found.exit_code() }
   claim result == 2 or review.review returned _ or cli.read failed _
 
   options = cli.read<Options>("unfinished") catch e { return cli.report(e) }

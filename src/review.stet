@@ -7,6 +7,7 @@ import ./compare { Comparison, differences_in }
 import ./context { Context }
 import ./doubts { NearMiss }
 import ./excerpt
+import ./exclusions { Exclusions }
 import ./folders { Skipped }
 import ./learn
 import ./lesson { Lesson }
@@ -45,23 +46,25 @@ pub data NoPython { folders: List<Text> }
 
 pub spec fn has_file_trouble() -> Bool { io.read failed _ or Python.parse failed _ }
 
-pub spec fn has_empty_folder() -> Bool {
+pub spec fn has_empty_folder(excluded: Exclusions) -> Bool {
   any io.walk(_, _) returned entries {
-    not entries.any(entry => entry.stat.kind is :file and entry.name.ends_with(".py"))
+    not entries.any(entry => {
+      entry.stat.kind is :file and entry.name.ends_with(".py") and not excluded.cover(entry.name)
+    })
   }
 }
 
-pub fn review(old_folder: Path, new_folder: Path) -> Review {
+pub fn review(old_folder: Path, new_folder: Path, excluded: Exclusions) -> Review {
   // A file is skipped just when it can't be read or parsed, and an unlisted folder ends the review.
   claim if succeeds { result.skipped.is_empty() == not has_file_trouble() }
   claim if succeeds { io.walk never failed }
 
   // So does a folder with no Python in it, and no other is said to have none.
-  claim if succeeds { not has_empty_folder() }
-  claim if fails NoPython(_) { has_empty_folder() }
+  claim if succeeds { not has_empty_folder(excluded) }
+  claim if fails NoPython(_) { has_empty_folder(excluded) }
 
-  old_names = folders.python_files(old_folder)
-  new_names = folders.python_files(new_folder)
+  old_names = folders.python_files(old_folder, excluded)
+  new_names = folders.python_files(new_folder, excluded)
   var empty = List<Text>()
   if old_names.is_empty() { empty.push("{old_folder}") }
   if new_names.is_empty() { empty.push("{new_folder}") }

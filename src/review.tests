@@ -12,7 +12,7 @@ fn review_of(files: [(Str, Str)]) -> Review {
     Fs.files["new/{at}.py"] = copy after.bytes
   }
 
-  review("old", "new")
+  review("old", "new", Exclusions.of([]))
 }
 
 fn suggested(files: [(Str, Str)]) -> List<Text> {

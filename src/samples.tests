@@ -1,6 +1,7 @@
 // Helpers that turn Python's text into what the tests need.
 import system { FakeDisk }
 import ./compare { Comparison }
+import ./exclusions { Exclusions }
 import ./review { Review }
 import ./search { Omission }
 import ./syntax { Place, Token }
@@ -50,7 +51,9 @@ pub fn reviewed(files: [(Text, Text)], deleted: [Text] = [], added: [Int] = []) 
     disk.files["new/{at}.py"] = copy after.bytes
   }
 
-  with Fs, Disk, FileInfo, FileControl = take disk { review.review("old", "new") }
+  with Fs, Disk, FileInfo, FileControl = take disk {
+    review.review("old", "new", Exclusions.of([]))
+  }
 }
 
 // Returns the top-level statement that an omission is in, with the replacement made.
