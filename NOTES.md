@@ -2,6 +2,7 @@
 
 ## Open questions
 - **What if `--exclude` leaves OLD or NEW with no Python file?** There's no report, the folder is named, and the exit code is 2, as for any folder with nothing to read. The ticket asks for 0 when nothing was forgotten or skipped in the files that remain, but rule 10 wins, so a slip such as `--exclude '*'` can't pass for a finished edit.
+- **What if something that's left out can't even be looked up, as with a dead mount?** Its name is looked up as the folder above it is listed, so that folder can't be listed, and the run ends with 2, as it does without the option. Leaving out that folder gets past it. The alternative is a walk of our own in place of the library's, for every run.
 
 ## Rules that must always hold
 1. Applying a learned pattern to each of its supporting edits gives exactly the syntax that the person wrote.

@@ -2186,3 +2186,69 @@ test "there's no report if all of a folder's Python is left out" with scenarios 
   expect run_on([("old/attic/vat.py", old_vat), ("new/vat.py", new_vat)], "--exclude attic old new")
     == CommandResult { exit_code: 2, stderr: "unfinished: old: no Python files\n" }
 }
+
+test "the folders above OLD and NEW aren't compared" with scenarios {
+  files = [("build/old/vat.py", old_vat), ("build/new/vat.py", new_vat)]
+  outcome = run_on(files, "--exclude build --exclude old build/old build/new/")
+  expect outcome.exit_code == 0 and outcome.stdout.starts_with(vat_change)
+}
+
+table Spot  | path: Str {
+  top       | "vat.py"
+  alike     | "build.py"
+  built     | "build/vat.py"
+  deep      | "tools/build/lib/duty.py"
+  rebuilt   | "rebuild/duty.py"
+  generated | "tools/fx_pb2.py"
+  in_new    | "new/Build/duty.py"
+}
+
+// Each NAME has the spots that it leaves out, worked out by hand.
+table Exclusion | word: Str   | spots: List<Spot> {
+  build         | "build"     | [:built, :deep]
+  ending        | "*build"    | [:built, :deep, :rebuilt]
+  beginning     | "build*"    | [:alike, :built, :deep]
+  file          | "vat.py"    | [:top, :built]
+  generated     | "*_pb2.py"  | [:generated]
+  tools         | "tools"     | [:deep, :generated]
+  new           | "new"       | [:in_new]
+  old           | "old"       | []
+  across        | "tools*.py" | []
+  question      | "?uild"     | []
+}
+
+// What became of a file, which has N in its names to tell it from the others.
+table Fate  | before: Str?          | after: Str? {
+  edited    | "xN = convert(aN, b)" | "xN = convert(aN, to=b)"
+  dated     | "xN = convert(aN, b)" | "xN = convert(aN, b, on=dN)"
+  forgotten | "xN = convert(aN, b)" | "xN = convert(aN, b)"
+  added     | none                  | "xN = convert(aN, b)"
+  deleted   | "xN = convert(aN, b)" | none
+  broken    | "xN = ("              | "xN = ("
+}
+
+type FewExclusions = List<Exclusion> where it.size <= 3
+
+test "leaving things out gives just what pruning both folders by hand does" (
+  fates: [Fate?; 7],
+  names: FewExclusions,
+  is_near: Bool,
+) with scenarios {
+  var whole = List<(Text, Text)>(), pruned = List<(Text, Text)>()
+  for spot in Spot.all {
+    fate = fates[Int(spot)] else continue
+    for (folder, version) in [("old", fate.before), ("new", fate.after)] {
+      text = version else continue
+      file = ("{folder}/{spot.path}", text.replace("N", "{Int(spot)}"))
+      whole.push(file)
+      if not names.any(name => name.spots.has(spot)) { pruned.push(file) }
+    }
+  }
+
+  // These keep the folders there, whatever is pruned.
+  notes: List<(Str, Str)> = [("old/README", ""), ("new/README", "")]
+  options = names.map(name => "--exclude '{name.word}'").join(" ")
+  rest = if is_near { "--near old new" } else { "old new" }
+  expect run_on(notes + whole.map(file => (file.0[..], file.1[..])), "{options} {rest}")
+    == run_on(notes + pruned.map(file => (file.0[..], file.1[..])), rest)
+}
