@@ -7,9 +7,28 @@ import ./syntax { Place }
 // A file that had to be left out, and why.
 pub data Skipped { message: Text }
 
+spec fn is_listed_python(entries: [io.WalkEntry], name: Str) -> Bool {
+  name.ends_with(".py") and any entry in entries { entry.name == name and entry.stat.kind is :file }
+}
+
 // Returns the names of the Python files below a folder, apart from those that are excluded. Links
 // aren't followed, since an edit that was seen under two names would count as two examples.
 pub fn python_files(folder: Path, excluded: Exclusions) -> Set<Text> {
+  claim if succeeds { io.walk(folder, _) returned _ }
+
+  // Nothing that's excluded is kept, and no other Python file that was listed is left out.
+  claim if succeeds {
+    every name in result { not excluded.cover(name) }
+  }
+
+  claim if succeeds {
+    every io.walk(_, _) returned entries {
+      every name: Text {
+        excluded.cover(name) or result.has(name) == is_listed_python(entries, name)
+      }
+    }
+  }
+
   Set.of(
     io
       .walk(folder, below => not "/{below}".contains("/.") and not excluded.cover(below))
@@ -20,6 +39,10 @@ pub fn python_files(folder: Path, excluded: Exclusions) -> Set<Text> {
 }
 
 pub fn read(folder: Path, name: Str) -> List<u8> {
+  claim before io.read(file) {
+    folder.inside(name) is some(named) and identical(file, named)
+  }
+
   path = folder.inside(name) else panic("a listed name is inside its folder")
   io.read(path) catch e { fail Skipped { message: "{e.unquoted()}" } }
 }

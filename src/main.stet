@@ -5,12 +5,20 @@ import cli
 import io
 import system
 import ./exclusions { Exclusions }
+import ./folders
 import ./report
 import ./review
 
 // Files are only read. They're never changed or run.
 claim never uses files except [io.is_within, io.walk, io.read]
 claim never uses programs
+
+// Nothing that the command line leaves out is ever read.
+claim never uses io.read except [folders.read]
+
+claim before folders.read(_, name) {
+  any cli.read<Options>(_, _, _, _, _) returned given { not given.excluded().cover(name) }
+}
 
 // Learns the pattern behind similar edits to Python code, and finds the places that were missed.
 data Options {
@@ -33,6 +41,9 @@ fn Options.excluded(self) -> Exclusions { Exclusions.of(@exclude.map(name => nam
 fn complain(message: Str) -> u8 { io.report(2, "unfinished: {system.unquoted_line(message)}") }
 
 fn run(options: Options) -> u8 {
+  // The review leaves out what the command line names, and nothing else.
+  claim before review.review(_, _, excluded) { identical(excluded, options.excluded()) }
+
   (old_folder, new_folder) = (options.before.path(), options.after.path())
   if io.is_within(old_folder, new_folder) or io.is_within(new_folder, old_folder) {
     return complain("OLD and NEW have to be separate folders, with neither inside the other")
@@ -53,9 +64,7 @@ fn main() -> u8 {
   claim if review.has_file_trouble() or io.walk failed _ or io.write_stdout failed _ { result == 2 }
 
   // Nor is it when a folder has nothing to compare, and then there's no report.
-  claim every cli.read<Options>(_, _, _, _, _) returned given {
-    if review.has_empty_folder(given.excluded()) { result == 2 and io.write_stdout never called }
-  }
+  claim if review.has_empty_folder() { result == 2 and io.write_stdout never called }
 
   // Unless the report is lost, a review's exit code is the program's. There's no other way to 0 or
   // 1, apart from asking for help.

@@ -46,12 +46,8 @@ pub data NoPython { folders: List<Text> }
 
 pub spec fn has_file_trouble() -> Bool { io.read failed _ or Python.parse failed _ }
 
-pub spec fn has_empty_folder(excluded: Exclusions) -> Bool {
-  any io.walk(_, _) returned entries {
-    not entries.any(entry => {
-      entry.stat.kind is :file and entry.name.ends_with(".py") and not excluded.cover(entry.name)
-    })
-  }
+pub spec fn has_empty_folder() -> Bool {
+  any folders.python_files(_, _) returned names { names.is_empty() }
 }
 
 pub fn review(old_folder: Path, new_folder: Path, excluded: Exclusions) -> Review {
@@ -60,8 +56,14 @@ pub fn review(old_folder: Path, new_folder: Path, excluded: Exclusions) -> Revie
   claim if succeeds { io.walk never failed }
 
   // So does a folder with no Python in it, and no other is said to have none.
-  claim if succeeds { not has_empty_folder(excluded) }
-  claim if fails NoPython(_) { has_empty_folder(excluded) }
+  claim if succeeds { not has_empty_folder() }
+  claim if fails NoPython(_) { has_empty_folder() }
+
+  // Both folders are listed, without what's excluded.
+  claim if succeeds or fails NoPython(_) {
+    folders.python_files(old_folder, excluded) returned _
+      and folders.python_files(new_folder, excluded) returned _
+  }
 
   old_names = folders.python_files(old_folder, excluded)
   new_names = folders.python_files(new_folder, excluded)
