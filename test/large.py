@@ -6,7 +6,7 @@ import subprocess
 import time
 
 
-def check(name, files, summary):
+def check(name, files, summary, options=()):
     """Each of `files` is the old text of a file and its new text."""
     for side, folder in enumerate(["old", "new"]):
         path = pathlib.Path(name, folder)
@@ -14,7 +14,7 @@ def check(name, files, summary):
         for number, texts in enumerate(files):
             (path / f"m{number}.py").write_text(texts[side])
     start = time.monotonic()
-    command = [os.environ["PROGRAM"], "old", "new"]
+    command = [os.environ["PROGRAM"], *options, "old", "new"]
     run = subprocess.run(command, cwd=name, capture_output=True, text=True, timeout=60)
     print(f"{name}: {time.monotonic() - start:.1f} s")
     assert run.returncode == 1 and summary in run.stdout, (name, run.stderr, run.stdout[-500:])
@@ -131,3 +131,10 @@ check("wrapped_in_list", [lists], "2,000 supporting edits")
 short = "x = convert(a)\ny = convert(b)\nz = convert(c)\n"
 long = f"x = convert(a, on=p){' + fee' * 2_000}\ny = -convert(b, on=q)\nz = convert(d){' + convert(e, on=r)' * 2_000}\n"
 check("deep_wrapper", [(short, long), FORGOTTEN], "on=\n\n  2 supporting edits")
+
+# Each of a thousand names is tried on each of 5,000 files, and only the last name matches any.
+names = [f"*x{n}*.py" for n in range(999)] + ["m*0*.py"]
+options = [word for name in names for word in ("--exclude", name)]
+files = [("", "print 'total'\n") if "0" in str(n) else ("", "") for n in range(5_000)]
+files[1:3] = TWO_EDITS, FORGOTTEN
+check("many_excluded", files, ONE_MISSED, options)

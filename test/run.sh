@@ -38,6 +38,18 @@ expect_exit 0 "$PROGRAM" old new
 expect_text out '4 supporting edits'
 expect_text out '0 likely omissions'
 
+# What's left out needn't be Python, or have a name in UTF-8.
+mkdir new/attic
+latin_1=$(printf 'caf\351')
+echo 'print "total"' | tee new/attic/totals.py > "new/${latin_1}_pb2.py"
+expect_exit 2 "$PROGRAM" old new
+expect_text out '2 files had to be skipped'
+for name in '*_pb2.py' "$latin_1*"; do
+  expect_exit 0 "$PROGRAM" --exclude attic old new --exclude "$name"
+  expect_text out '4 supporting edits'
+  test ! -s err
+done
+
 expect_exit 2 "$PROGRAM" old missing
 expect_text err 'no such file or folder'
 mkdir empty links
@@ -50,3 +62,4 @@ done
 expect_exit 2 "$PROGRAM" old/vat.py new/vat.py
 expect_exit 0 "$PROGRAM" --help
 expect_text out usage
+expect_text out '--exclude NAME'
