@@ -35,8 +35,18 @@ Add --near to see 1 near miss.
 - Edits that do the same thing to one argument of a function are one change, such as `convert($1, $2)` to `convert(Decimal($1), $2)`. Only if all those arguments look alike is the change narrower, such as `$1.net` to `Decimal($1.net)` within `convert(<here>, $1)`.
 - Line numbers are the new folder's. Code is shown as `ast` prints it, without comments and with its own quotes.
 - `--near` also lists places that get no suggestion but deserve a look. Code that's new or was edited is listed if it still has the old form, in the same surroundings, and isn't finished work. Untouched code is listed if the surroundings differ, the function is called in another way (as when a change would disturb `*args`), the replacement wouldn't be valid there, or it may be the result of an edit, as 2024 is when `[2023, 2024]` becomes `[2024, 2025]`.
-- It reads the .py files, apart from links and those in folders whose names begin with a dot.
+- It reads the .py files, apart from links, those in folders whose names begin with a dot, and those that you leave out with `--exclude`.
 - It exits with 0 if there's no likely omission, 1 if there is, and 2 if a file was skipped or anything else went wrong. If either folder has no .py file to read, there's no report, and it exits with 2.
+
+## Leaving out folders and files
+`--exclude NAME` leaves out each file or folder of that name, at any depth inside OLD and NEW, with everything in it. Give it as often as you like.
+
+    out/unfinished --exclude build --exclude venv --exclude '*_pb2.py' old new
+
+- NAME has to match the whole name, and case matters, so `build` doesn't match `rebuild`, `Build` or `build.py`. A `*` stands for any run of characters, even none, and no other character is special. Quote it, so that your shell leaves it alone.
+- The names of OLD and NEW themselves, and of the folders above them, aren't compared.
+- What's left out isn't opened, and nothing in the report comes from it. If that leaves either folder with no .py file, there's no report, and it exits with 2.
+- A NAME that matches nothing is no error. One that's empty or has a `/` is refused, with exit code 2.
 
 ## New arguments
 If two or more edits add the same argument to one function, but no pattern gives their values, the calls that lack it are listed after the changes. No value is suggested, since that's for you to choose.
@@ -76,6 +86,7 @@ These could mislead you:
 - If you edit a call and add a similar one just beside it, as `log(a, b)` is to `convert(a, b)`, the new one may be taken for the old one, renamed.
 - A statement that's both moved and much rewritten reads as a removal, as when `convert(a)` moves and becomes `exchange(a)`. It supports no change, and two of them can teach deleting the rest.
 - A place outside the shared surroundings exits with 0, even if the edits share them only by all being in one `if`. It's a near miss if it's untouched or lacks a new argument, and otherwise isn't listed.
+- Something that can't even be looked up, such as a dead mount, ends the run with 2 though you left it out. Leave out the folder that it's in.
 
 It compares syntax, and knows nothing of types or scopes, so renaming a local variable suggests renaming others of that name. It's meant for one piece of work at a time. A few edits among 100,000 lines take about two seconds. Two releases of Python's standard library take about two minutes and 600 MB, and most of what it suggests there is noise.
 
@@ -87,7 +98,8 @@ It compares syntax, and knows nothing of types or scopes, so renaming a local va
 - Searching a file's untouched code finds every match that the pattern would change, and makes it a suggestion or a near miss. There are two exceptions: the pattern adds code and the place already reads that way, or it inserts a statement and something new stands just there. It's only tested that every file is searched, which matches are near misses, and which suggestions are then dropped as repeats or as part of a finished argument.
 - Searching a whole file for the old form finds every match that the pattern would change, touched or not, apart from just those where the pattern adds code and the place already reads that way. Adding them as near misses changes no suggestion. It's only tested that every new or changed file is searched, and which matches are then left out as listed already, as an edit's result or as outside the surroundings.
 - Searching a file for a new argument lists each call of its function that lacks it, once, and no call that has it. Each is either a likely omission or a near miss, and a likely omission starts inside code that was marked as untouched. It's only tested that every file is searched, that a call's name and arguments are read correctly, which edits make a new argument, which calls are near misses, and that no value is printed for one.
-- The exit code is 2 if a folder couldn't be listed or has no .py file, a file couldn't be read or parsed, or the report couldn't be written. Otherwise a review exits with 1 if a change or a new argument has a likely omission, and 0 if it has none. Once the command line is accepted, nothing else exits with 0 or 1. That every .py file is read, and that each skipped one is named, is only tested.
+- The exit code is 2 if a folder couldn't be listed or has no .py file that isn't left out, a file couldn't be read or parsed, or the report couldn't be written. Otherwise a review exits with 1 if a change or a new argument has a likely omission, and 0 if it has none. Once the command line is accepted, nothing else exits with 0 or 1. That every .py file is read, and that each skipped one is named, is only tested.
+- No file is read whose path matches an `--exclude` NAME, and of the .py files that are listed, no other is left out. It's only tested which paths match a NAME, that just the right folders are listed, and that the report has nothing from what's left out.
 - The Stet code only lists and reads files, and starts no program. The compiler checks this.
 
 The proofs are about syntax trees, and about runs that don't panic. They stop before the report is printed.
@@ -106,6 +118,8 @@ Parsing and printing, which Python does. Pairing old code with new, finding and 
 - One kind of edit is one change whichever arguments look alike, one more such edit hides no other place, and an argument is listed once if it was forgotten or is new, and never suggested if it was edited. A place that two different changes forgot is listed under both.
 - The whole report for a named or unnamed new argument is compared with a model's, on calls that are given it, have it already, are forgotten, edited, new or wrapped, with any mix of spellings, stars and surroundings, and values that may repeat. Those that are given it may be wrapped or unwrapped too.
 - A call that was wrapped or unwrapped and edited supports a change whole, or is one difference, for ten wrappers and eight kinds of edit. A real renaming beside such calls has just its own edits.
+
+With `--exclude`, the whole output and the exit code are compared with those for folders that were pruned by hand. Matching is compared with a slow model, on every short NAME and name made of `a`, `é`, `*`, `?` and `\`.
 
 A simulated disk that fails tests that a run either finds the omission or says that it had trouble.
 
