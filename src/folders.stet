@@ -14,7 +14,7 @@ spec fn is_listed_python(entries: [io.WalkEntry], name: Str) -> Bool {
 // Returns the names of the Python files below a folder, apart from those that are excluded. Links
 // aren't followed, since an edit that was seen under two names would count as two examples.
 pub fn python_files(folder: Path, excluded: Exclusions) -> Set<Text> {
-  claim if succeeds { io.walk(folder, _) returned _ }
+  claim if succeeds { io.walk(folder, _) returned _ and io.walk never failed }
 
   // Nothing that's excluded is kept, and no other Python file that was listed is left out.
   claim if succeeds {

@@ -44,6 +44,12 @@ fn run(options: Options) -> u8 {
   // The review leaves out what the command line names, and nothing else.
   claim before review.review(_, _, excluded) { identical(excluded, options.excluded()) }
 
+  // Trouble with a file or a folder either fails the run or makes it exit with 2.
+  claim if succeeds
+      and (review.has_file_trouble() or io.walk failed _ or io.write_stdout failed _) {
+    result == 2
+  }
+
   (old_folder, new_folder) = (options.before.path(), options.after.path())
   if io.is_within(old_folder, new_folder) or io.is_within(new_folder, old_folder) {
     return complain("OLD and NEW have to be separate folders, with neither inside the other")
