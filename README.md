@@ -91,18 +91,32 @@ These could mislead you:
 It compares syntax, and knows nothing of types or scopes, so renaming a local variable suggests renaming others of that name. It's meant for one piece of work at a time. A few edits among 100,000 lines take about two seconds. Two releases of Python's standard library take about two minutes and 600 MB, and most of what it suggests there is noise.
 
 ## What's proved
-- Every learned change has at least two supporting edits, and no two of them share any code, old or new. Its pattern turns the old syntax of each into exactly the new. All this is checked for each change on every run, and the proof is that none can skip the check.
+Changes and suggestions:
+- Every learned change has at least two supporting edits, which share no code. Its pattern turns the old syntax of each into exactly the new. This is checked on every run, and the proof is that no change can skip the check.
 - A replacement uses only blanks that its match fills.
-- A suggestion is the replacement of the change that it's listed under, filled with the same code that makes the match equal to what's at that place. It always differs from what's there.
-- A suggestion lies inside code that was marked as untouched, and such code has the same syntax as the old code that it was paired with. Choosing those pairs is only tested, so "a changed place is never suggested" rests on tests too.
-- Searching a file's untouched code finds every match that the pattern would change, and makes it a suggestion or a near miss. There are two exceptions: the pattern adds code and the place already reads that way, or it inserts a statement and something new stands just there. It's only tested that every file is searched, which matches are near misses, and which suggestions are then dropped as repeats or as part of a finished argument.
-- Searching a whole file for the old form finds every match that the pattern would change, touched or not, apart from just those where the pattern adds code and the place already reads that way. Adding them as near misses changes no suggestion. It's only tested that every new or changed file is searched, and which matches are then left out as listed already, as an edit's result or as outside the surroundings.
-- Searching a file for a new argument lists each call of its function that lacks it, once, and no call that has it. Each is either a likely omission or a near miss, and a likely omission starts inside code that was marked as untouched. It's only tested that every file is searched, that a call's name and arguments are read correctly, which edits make a new argument, which calls are near misses, and that no value is printed for one.
-- The exit code is 2 if a folder couldn't be listed or has no .py file that isn't left out, a file couldn't be read or parsed, or the report couldn't be written. Otherwise a review exits with 1 if a change or a new argument has a likely omission, and 0 if it has none. Once the command line is accepted, nothing else exits with 0 or 1. That every .py file is read, and that each skipped one is named, is only tested.
-- No file is read whose path matches an `--exclude` NAME, and of the .py files that are listed, no other is left out. It's only tested which paths match a NAME, that just the right folders are listed, and that the report has nothing from what's left out.
+- A suggestion is its change's pattern applied to the code that's really there, and it always alters that code.
+- A suggestion is only made in code that was judged to be untouched, which has the same syntax as some old code. That judgment is only tested, so "a changed place is never suggested" isn't proved.
+
+Searching a file:
+- In untouched code, every place that a pattern would alter is found. There are two exceptions: the pattern adds code and the place already reads that way, or it inserts a statement and you've put something new just there.
+- In new or edited code, every such place is found too, unless the pattern adds code and the place already reads that way. Listing these as near misses alters no suggestion.
+- A new argument lists each call of its function that seems to lack it, once, and no other call. Only a call that starts in untouched code can be a likely omission.
+
+"Seems to lack it" is judged by sight. A call has a named argument if it has that name. It has an unnamed one if it's a supporting edit, or has more unnamed arguments than any of those had before. So after two calls like `log('sold')` gain a first argument, a forgotten `log('refund %s', c)` isn't listed.
+
+Files and exit codes:
+- The exit code is 2 if a folder couldn't be listed, OLD or NEW has no .py file to read, a file couldn't be read or parsed, or the report couldn't be written. Otherwise a finished review exits with 1 if it has a likely omission, and 0 if it has none. Once the command line is accepted, nothing else exits with 0 or 1.
+- A file that matches an `--exclude` NAME is never read. Every other .py file in the folders that are entered is kept for the review.
 - The Stet code only lists and reads files, and starts no program. The compiler checks this.
 
-The proofs are about syntax trees, and about runs that don't panic. They stop before the report is printed.
+**It isn't proved that every forgotten place is reported,** so an exit code of 0 is no guarantee. These steps around the proved ones are only tested:
+- which folders are entered, which paths match a NAME, and that nothing in the report comes from what's left out
+- that every file that's kept is read and searched, and that each skipped one is named
+- which changes and new arguments are learned, and that a call's name and arguments are read correctly
+- whether a place that was found becomes a likely omission, becomes a near miss, or is dropped. It may be dropped as a repeat, as finished work, or as new or edited code outside the shared surroundings
+- printing the report, and that it gives no value for a new argument
+
+The proofs are about syntax trees, and about runs that don't panic.
 
 ## What's only tested
 Parsing and printing, which Python does. Pairing old code with new, finding and grouping the edits, the shared context, and the report. Besides hand-written cases, these are tested on generated programs whose history is known:
