@@ -1,8 +1,7 @@
 # Notes
 
 ## Open questions
-- **What if `--exclude` leaves OLD or NEW with no Python file?** There's no report, the folder is named, and the exit code is 2, as for any folder with nothing to read. The ticket asks for 0 when nothing was forgotten or skipped in the files that remain, but rule 10 wins, so a slip such as `--exclude '*'` can't pass for a finished edit.
-- **What if something that's left out can't even be looked up, as with a dead mount?** Its name is looked up as the folder above it is listed, so that folder can't be listed, and the run ends with 2, as it does without the option. Leaving out that folder gets past it. The alternative is a walk of our own in place of the library's, for every run.
+None.
 
 ## Rules that must always hold
 1. Applying a learned pattern to each of its supporting edits gives exactly the syntax that the person wrote.
@@ -77,3 +76,5 @@
 - Code that was moved into something that's left out reads as removed, and code that was moved out of it as new.
 - Files are paired by their paths. If either version can't be read or parsed, both are skipped. A folder that can't be listed ends the run, unless it's left out.
 - Neither folder may be inside the other, even if `--exclude` names the inner one.
+- If `--exclude` leaves OLD or NEW with no Python file, there's no report, the folder is named, and the exit code is 2. So a slip such as `--exclude '*'` can't pass for a finished edit.
+- Something that can't even be looked up, such as a dead mount, keeps the folder above it from being listed, even if it's left out. That ends the run with 2, unless that folder is left out too.
