@@ -2252,3 +2252,108 @@ test "leaving things out gives just what pruning both folders by hand does" (
   expect run_on(notes + whole.map(file => (file.0[..], file.1[..])), "{options} {rest}")
     == run_on(notes + pruned.map(file => (file.0[..], file.1[..])), rest)
 }
+
+test "an edited call supports its change, though its statement was annotated" with scenarios {
+  files = [
+    (
+      "old/a.py",
+      """
+        def sale(s):
+            return convert(s.net, s.currency)
+        def duty(value, code):
+            due = convert(value, code)
+        def refund(c):
+            print(convert(c.paid, c.code))
+        """,
+    ),
+    (
+      "new/a.py",
+      """
+        def sale(s):
+            return convert(s.net, s.currency, day)
+        def duty(value, code):
+            due: Money = convert(value, code, day)
+        def refund(c):
+            print(convert(c.paid, c.code))
+        """,
+    ),
+  ]
+  expect run_on(files, "old new") == CommandResult {
+    exit_code: 1,
+    stdout: """
+      Change 1
+        - convert($1, $2)
+        + convert($1, $2, day)
+
+        2 supporting edits
+          a.py:2
+            - convert(s.net, s.currency)
+            + convert(s.net, s.currency, day)
+          a.py:4
+            - convert(value, code)
+            + convert(value, code, day)
+
+        1 likely omission
+          a.py:6
+            - print(convert(c.paid, c.code))
+            + print(convert(c.paid, c.code, day))
+
+      1 change learned, 1 likely omission.
+      No pattern was found for 1 difference.
+
+      """,
+  }
+}
+
+test "it supports a new argument, though its statement or its condition changed shape"
+    with scenarios {
+  files = [
+    (
+      "old/a.py",
+      """
+        def sale(s):
+            net = convert(s.net, s.currency)
+        def duty(value, code):
+            if convert(value, code) > cap:
+                stop()
+        def refund(c):
+            print(convert(c.paid, c.code))
+        """,
+    ),
+    (
+      "new/a.py",
+      """
+        def sale(s):
+            return convert(s.net, s.currency, on=s.date)
+        def duty(value, code):
+            if convert(value, code, on=when) > cap and live:
+                stop()
+        def refund(c):
+            print(convert(c.paid, c.code))
+        """,
+    ),
+  ]
+  expect run_on(files, "--near old new") == CommandResult {
+    exit_code: 1,
+    stdout: """
+      New argument 1
+        convert is now given on=
+
+        2 supporting edits
+          a.py:2
+            - convert(s.net, s.currency)
+            + convert(s.net, s.currency, on=s.date)
+          a.py:4
+            - convert(value, code)
+            + convert(value, code, on=when)
+
+        1 likely omission
+          a.py:7
+              print(convert(c.paid, c.code))
+
+      0 changes learned, 1 new argument, 1 likely omission.
+      No pattern was found for 2 differences.
+
+      """,
+  }
+}
