@@ -1,0 +1,108 @@
+// Tests that an edited call is followed when the code around it changes shape, on drawn programs
+// whose history is known.
+import ./review { Review }
+import ./samples { reviewed }
+
+// Each is tried in both directions. X is the call, N is the site's number, and `;` is a new line.
+table Shape  | one: Str                      | other: Str {
+  annotated  | "vN = X"                      | "vN: Money = X"
+  returned   | "vN = X"                      | "return X"
+  added_to   | "vN = vN + X"                 | "vN += X"
+  checked    | "X"                           | "if X: goN()"
+  joined     | "vN = X;return vN"            | "return X"
+  in_product | "vN = X;return vN * qtyN"     | "return X * qtyN"
+  in_call    | "vN = X;return round(vN, 2)"  | "return round(X, 2)"
+  in_heading | "vN = X;if vN > capN: goN()"  | "if X > capN: goN()"
+  from_afar  | "vN = X;checkN();return vN"   | "checkN();return X"
+  named      | "payN(X)"                     | "payN(amount=X)"
+  reordered  | "payN(X, toN)"                | "payN(toN, X)"
+  bracketed  | "vN = sum([X for iN in rN])"  | "vN = sum(X for iN in rN)"
+  looped     | "for iN in rN: vN.append(X)"  | "vN = [X for iN in rN]"
+  chosen     | "if okN: vN = X;else: vN = 0" | "vN = X if okN else 0"
+  formatted  | "vN = 'due %s' % X"           | "vN = f'due \{X}'"
+  tupled     | "vN = [X, feeN]"              | "vN = (X, feeN)"
+  condition  | "if X > capN: goN()"          | "if X > capN and liveN: goN()"
+  elif       | "if X > capN: goN()"          | "if shutN: skipN();elif X > capN: goN()"
+  after_call | "if X: goN()"                 | "if known(aN, cN): skipN();elif X: goN()"
+  summed     | "vN = X + feeN"               | "vN = X + feeN + taxN"
+  beside     | "vN = X + convert(pN, qN)"    | "return X + convert(pN, qN)"
+  in_edited  | "vN = payN(X)"                | "return payN(X)"
+}
+
+// What the arguments `aN, cN` become.
+table Arguments | text: Str {
+  extended      | "aN, cN, day"
+  dated         | "aN, cN, on=day"
+  dropped       | "aN"
+  emptied       | ""
+  named         | "aN, to=cN"
+  swapped       | "cN, aN"
+  wrapped       | "Decimal(aN), cN"
+}
+
+data Site { shape: Shape, is_reversed: Bool }
+type Sites = List<Site> where it.size <= 4
+
+// Returns a function's old text and its new text, in which the call has these arguments.
+fn Site.texts(self, arguments: Str, number: Int) -> (Text, Text) {
+  (was, now) = if @is_reversed { (@shape.other, @shape.one) } else { (@shape.one, @shape.other) }
+  [before, after] = [(was, "aN, cN"), (now, arguments)].map(((shape, inside)) => {
+    "def fN():;{shape}"
+      .replace("X", "convert({inside})")
+      .replace("N", "{number}")
+      .replace(";", "\n  ")
+  }) else panic("there are two")
+
+  (before, after)
+}
+
+// Reviews the sites, then two edits with no reshaping, and then a forgotten call, a file for each.
+fn reviewed_with(sites: [Site], arguments: Str) -> Review {
+  var files = List.filled_by(sites.size, at => sites[at].texts(arguments, at))
+  for plain in ["wN = convert(X)", "showN(convert(X))"] {
+    files.push(
+      (
+        plain.replace("X", "aN, cN").replace("N", "{files.size}"),
+        plain.replace("X", arguments).replace("N", "{files.size}"),
+      )
+    )
+  }
+
+  reviewed(files + [("convert(paid, code)", "convert(paid, code)")])
+}
+
+fn file_names(count: Int) -> List<Text> { List.filled_by(count, at => "{at}.py") }
+
+test "every edit supports the change, in order, however the code around it was reshaped" (
+  arguments: Arguments,
+  sites: Sites,
+) {
+  // Two reshapings may be a change of their own.
+  [change] = reviewed_with(sites, arguments.text).changes
+      .filter(it => it.lesson.callee() == "convert") else {
+    panic("the edits should be one change")
+  }
+
+  expect change.lesson.examples.map(it => copy it.after.source.name) == file_names(sites.size + 2)
+  expect change.omissions.any(it => it.place.source.name == "{sites.size + 2}.py")
+}
+
+test "or supports the new argument" (is_named: Bool, sites: Sites) {
+  arguments = if is_named { "aN, cN, on=dN" } else { "aN, cN, dN" }
+  [argument] = reviewed_with(sites, arguments).new_arguments else panic("there should be one")
+  expect argument.edits().map(it => copy it.after.source.name) == file_names(sites.size + 2)
+  expect argument.omissions().any(it => it.source.name == "{sites.size + 2}.py")
+}
+
+test "the reshaping counts as the differences that it would be alone" {
+  site = Site { shape: each(Shape.all), is_reversed: each(false, true) }
+  arguments = each("aN, cN, day", "aN, cN, on=dN", "Decimal(aN), cN")
+  expect reviewed_with([site], arguments).unexplained
+    == reviewed([site.texts("aN, cN", 0)]).unexplained
+}
+
+test "two edits are enough, though both were reshaped, and even in the same way" {
+  site = Site { shape: each(Shape.all), is_reversed: each(false, true) }
+  found = reviewed(List.filled_by(2, at => site.texts("aN, cN, day", at)))
+  expect found.changes.any(it => samples.shown(it.lesson.pattern.after) == "convert($1, $2, day)")
+}
