@@ -21,6 +21,7 @@ None.
 15. Wrapping or unwrapping a call never teaches that its function was renamed, whatever else I did to its arguments.
 16. A file that I left out is never read, and nothing in the report comes from it.
 17. `--exclude` leaves out nothing but what I named.
+18. Reshaping the code around an edited call, within README.md's rule for reshaped code, never loses that edit.
 
 ## Other rules
 - A place is the code that a pattern matches, so a call beside or inside an edited one can still be suggested. The name in an edited call counts as changed.
@@ -35,6 +36,11 @@ None.
 - Editing the inner call in `convert(convert(a, b), c)` changes the outer one, so that's only a near miss. Rules 4 and 9 clash there, and rule 4 wins. If both calls are edited, they don't support a change. Nor does any call whose argument was also edited in some other way, since no pattern gives it exactly.
 - Where code was moved, indented or wrapped, what's inside it is still searched, but the statement or expression itself counts as changed. The exception is an argument that a change's own edit wrapped, which that change still searches.
 - An expression is still searched when the code around it in its function is reworked, as from `x = f(a)` to `return f(a)`, if it's inside as many expressions as before. A lone name or literal isn't followed like that.
+- For an edited call in reshaped code, the smallest piece of changed code counts: an expression, a statement, and then a run of changed statements. A call that reads exactly as an old one did isn't an edited one.
+- Further apart in one function, or in a run that has several, two calls are the same if each is the only edited call of its function in its statement, and one has two thirds of the other's names and literals.
+- If two edits were reshaped in the same way, the edit of the call is one change, and the whole is another. An `if` that becomes an `elif` was reshaped, and not put in a block.
+- A call that differs only by a variable that came or went, as `pay(due)` does from `pay(convert(a))`, wasn't edited.
+- A call that was wrapped as its statement became another kind, as from `x = f(a)` to `return round(f(b))`, keeps the rules for wrapped calls. But `yield` and `+=` wrap nothing, and if a whole sum gains a term, as from `f(a) + x` to `f(b) + x + y`, the call in it wasn't wrapped.
 - A change that wraps code isn't suggested inside a larger expression that was just given that wrapper, or more or less of it, as `amount` is in `Decimal(amount * qty)`. Unless it's about a function's calls, nor is it suggested inside any new wrapper on the argument where its own edits were made. Inside an edit that the change itself would make, it still is.
 - An insertion isn't suggested at a place where the person has inserted some other statement that isn't an import or a definition.
 - Where a blank for one piece of code takes a starred argument of a call, there's a suggestion only if that argument and the unnamed ones after it stay as they are, and are still that call's last unnamed arguments. Otherwise it's a near miss, for being called in another way. That includes a blank in the surroundings, as in `convert($1, <here>)`. My own edits to such calls support their change like any others.
@@ -63,7 +69,7 @@ None.
 - An edit adds a named argument if the call gains that name, in any position and whatever else was edited in its arguments. Each name counts separately. It adds an unnamed one if the call gains just one, and its other arguments, named or not, stay as they were. That's known by its position, taking the last if several fit.
 - An argument was only named or renamed if its value is just that of one that's gone from the call. So `f(a, b)` to `f(a, to=b.upper())` adds `to=`.
 - Two or more edits that add the same argument to one function make a new argument, unless one change has all those edits, or their values are all alike and some change has one of them. Values are alike if they have the same syntax, so `sale.date` and `bill.date` aren't.
-- The function has to keep its last name, and its spelling is the one after the edit. A call whose statement became another kind supports no new argument. An old call supports it at most once.
+- The function has to keep its last name, and its spelling is the one after the edit. An old call supports it at most once.
 - A call that was also wrapped or unwrapped supports a new argument like any other, unless the larger expression holds several calls of the function. It's shown alone, the wrapper is no part of its surroundings, and the edit is still one difference with no pattern.
 - A call in the arguments of a wrapped and edited call supports no new argument of its own. So `rate` gains nothing when `convert(rate(a))` becomes `round(convert(rate(a, on=day)))`.
 - A change whose edits do nothing but add new arguments isn't shown or counted. Any other stays, even if it lists the same call. Adding a new argument isn't a difference with no pattern, but dropping the named argument that stood in its place is one.

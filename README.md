@@ -78,10 +78,14 @@ New argument 1
 ## Wrapped calls
 A call was wrapped if a larger expression now stands in its place, and holds a call of the same function, spelled alike. Unwrapped is the reverse. If you edited its arguments too, as from `convert(a, b)` to `round(convert(a - fee, b), 2)`, that's a change only if one pattern gives the whole of two or more such edits. Otherwise it's one difference with no pattern. No renaming or other change is learned from its parts.
 
+## Reshaped code
+An edit still counts if you changed the shape of the code around the call, as by annotating a variable, joining or splitting statements, naming an argument, adding to a condition or turning an `if` into an `elif`. If the reshaped code has just one edited call of a function before, and one after, spelled alike, they're the same call. It supports a change or a new argument like any other. The reshaping counts as the differences that it would be alone.
+
 ## Limits
 These could mislead you:
 - **Functions that share a last name count as one** for a new argument. So edits to `fx.convert` and `image.convert` can make one between them, and then every call of anything named `convert` that lacks it is listed.
-- A call that was also renamed, or whose statement became another kind, doesn't support a new argument. Nor does a wrapped or unwrapped one if the larger expression holds several calls of the function, or a call in the arguments of one that was wrapped and edited.
+- **Several edited calls of one function in one piece of reshaped code support nothing,** as when `x = convert(a) + convert(b)` becomes `return convert(a, day) + convert(b, day)`. Nothing says which is which. Nor does a call there that was renamed or is now spelled another way.
+- A call that was also renamed doesn't support a new argument. Nor does a wrapped or unwrapped one if the larger expression holds several calls of the function, or a call in the arguments of one that was wrapped and edited.
 - A call isn't taken to be wrapped if the larger expression is itself a call of its function, if it had such a call in its arguments, or if its function is now spelled another way. The same goes for unwrapping. So `convert(convert(a), b)` to `exchange(convert(a), b)` is learned as a renaming, as it should be, but `convert(convert(a), b)` to `round(convert(convert(a), c), 2)` reads as one too.
 - If you edit a call and add a similar one just beside it, as `log(a, b)` is to `convert(a, b)`, the new one may be taken for the old one, renamed.
 - A statement that's both moved and much rewritten reads as a removal, as when `convert(a)` moves and becomes `exchange(a)`. It supports no change, and two of them can teach deleting the rest.

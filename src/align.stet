@@ -54,6 +54,11 @@ pub fn is_surely_edited(before: Place, after: Place) -> Bool {
   outline_of(before).surely_became(outline_of(after))
 }
 
+// The same, though the edit may have dropped much.
+pub fn are_surely_alike(before: Place, after: Place) -> Bool {
+  is_surely_edited(before, after) or is_surely_edited(after, before)
+}
+
 // Returns the positions of the items that haven't changed.
 fn equal_pairs(before: [Place], after: [Place]) -> List<(Int, Int)> {
   var by_diff = List<(Int, Int)>()

@@ -104,6 +104,13 @@ pub fn rewraps(before: Place, after: Place) -> List<Versions> {
     + wrapped_forms(after, before).map(was => Versions { was, now: after })
 }
 
+// Says whether either node is a call, and the other holds a call of its function.
+pub fn may_be_rewrapped(before: Place, after: Place) -> Bool {
+  [(before, after), (after, before)].any(((call, outer)) => {
+    callee_of(call) is some(callee) and not calls_inside(outer, callee).is_empty()
+  })
+}
+
 // Returns the calls that `call` may have become, if it was wrapped to make `outer`.
 fn wrapped_forms(call: Place, outer: Place) -> List<Place> {
   callee = callee_of(call) else return []
@@ -130,4 +137,27 @@ fn calls_inside(outer: Place, callee: [Token]) -> List<Place> {
   }
 
   found
+}
+
+pub fn spelling(call: Place) -> List<Token> { callee_of(call) else panic("it's a call") }
+
+// Says whether the other code begins with this code, apart from the arguments of their calls.
+pub fn are_alike_outside(code: Place, other: Place) -> Bool {
+  var at = code.start, other_at = other.start
+  while at < code.end {
+    token = code.source.tokens[at]
+    if token != other.source.tokens[other_at] { return false }
+
+    is_arguments = token is :open(label)
+      and label.role is :list
+      and code.node_at(at).parent() is some(parent)
+      and parent.label().kind == "Call"
+    if is_arguments {
+      (at, other_at) = (code.node_at(at).end, other.node_at(other_at).end)
+    } else {
+      (at, other_at) = (at + 1, other_at + 1)
+    }
+  }
+
+  true
 }

@@ -1,5 +1,5 @@
 // Compares the old and new versions of files, to find the edits and the code that's untouched.
-part moves, reworks
+part moves, reshapes, reworks
 
 import ./align { Outline, Step }
 import ./calls { Versions }
@@ -24,7 +24,11 @@ pub data Edit {
   is_tight: Bool,
   height: Int = 0,             // how deep the edits inside it nest
   carriers: [Int; 2]? = none,  // if its statement moved, the removal and the addition that hold it
+  anchor: Int? = none,         // if the code around it was reshaped, the difference for that
 }
+
+// Edits are listed in this order. One in reshaped code is found late, but goes where that code is.
+pub fn Edit.rank(self) -> Int { @anchor.map(at => at + 1) else @end }
 
 // A long sum nests as deep as it has terms. Trying a pattern for each pair of its levels would take
 // minutes, and none of the outer ones is a small edit.
@@ -76,6 +80,8 @@ pub data Comparison {
 
 // Unlike statements that were compared because they stand in the same place. Either may have moved.
 pub data Guess { was: Place, now: Place, first: Int, end: Int }
+
+fn Guess.is_unrelated(self) -> Bool { not @was.heading_words().has_any(@now.heading_words()) }
 
 // Statements of one size may differ just in their names or numbers, which is a likely edit.
 fn is_guess(was: Place, now: Place) -> Bool {
@@ -150,7 +156,8 @@ fn Comparison.add_contents(edit self, before: Place, after: Place) -> Finding {
   wrapped = shared_whole(before, after)
   if wrapped is not none
       or before.label().kind != after.label().kind
-      or not calls.rewraps(before, after).is_empty() {
+      or not calls.rewraps(before, after).is_empty()
+      or is_nested(before, after) {
     // Statements may have been moved into or out of one that has a block.
     if before.has_block() or after.has_block() {
       return @add_steps([:removed(before), :added(after)])
@@ -185,6 +192,45 @@ fn Comparison.add_contents(edit self, before: Place, after: Place) -> Finding {
 fn shared_whole(before: Place, after: Place) -> (Place, Place)? {
   if after.find_inside(before.code()) is some(moved) { return (before, moved) }
   (try before.find_inside(after.code()), after)
+}
+
+// Says whether one of the nodes would be found whole inside the other, but for edits to its calls.
+// That's so when `if f(a):` becomes `elif f(b):`, or `f(a) + x` becomes `f(b) + x + y`.
+fn is_nested(before: Place, after: Place) -> Bool {
+  not calls.are_alike_outside(before.heading(), after)
+    and (holds_alike(before, after) or holds_alike(after, before))
+}
+
+fn holds_alike(outer: Place, inner: Place) -> Bool {
+  // Any two calls of a function are alike in this way, and wrapping one has rules of its own.
+  if inner.label().kind == "Call" and calls.calls_in(inner.children()[0]).is_empty() {
+    return false
+  }
+
+  var tries = 0
+  for at in outer.start + 1..outer.end {
+    if outer.source.tokens[at] != inner.code()[0] { continue }
+    if calls.are_alike_outside(inner, outer.node_at(at)) { return true }
+
+    // Trying every level of a long sum, at each of its levels, would take cubic time.
+    tries += 1
+    if tries == max_height { break }
+  }
+
+  false
+}
+
+// Returns the untouched code of each file. What was followed in two ways is there just once.
+pub fn Comparison.untouched_by_file(self) -> Map<Text, List<Untouched>> {
+  var files = Map<Text, List<Untouched>>()
+  for name, parts in @untouched.group_by(part => part.now.source.name) {
+    edit kept = files.get_or_insert(name, [])
+    for part in parts.sorted_by(part => (part.now.start, -part.now.end)) {
+      if kept.last() is not some(last) or not last.now.holds(part.now) { kept.push(part) }
+    }
+  }
+
+  files
 }
 
 // Pairs the items of two lists or two blocks.

@@ -30,7 +30,7 @@ pub fn gains_in(edited_calls: [EditedCall]) -> List<Gain> {
     }
   }
 
-  gains
+  gains.sorted_by(gain => gain.whole.rank())
 }
 
 pub fn added_between(was: Call, now: Call) -> List<Added> {

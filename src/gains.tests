@@ -59,13 +59,13 @@ test "a call that was wrapped or unwrapped too counts, under the same rules" {
   expect added("f(a)", "g(f(a, day), 2)") == ["2: day"]
   expect added("f(a, b)", each("g(f(a, to=b))", "g(f(c, b, day))", "g(f(a, c), on=day)")).is_empty()
   expect added("f(g(a))", "g(f(a, on=day))") == ["on=day"]
+  expect added("x = f(a)", "return g(f(a, on=day))") == ["on=day"]
   expect added("show(f(a))", "show(await f(a, on=day), 2)") == ["on=day"]
 }
 
-test "but not if it was respelled, had such a call inside, or its statement became another kind" {
+test "but not if it was respelled, or had such a call inside" {
   expect added("f(a)", each("g(h(a, on=day))", "g(m.f(a, on=day))")).is_empty()
   expect added("f(f(a))", "await f(f(a), on=day)").is_empty()
-  expect added("x = f(a)", "return g(f(a, on=day))").is_empty()
 }
 
 test "nor if the larger expression holds several calls of the function" {

@@ -71,7 +71,7 @@ fn explain(edit is_explained: [Bool], held: Set<Int>) -> Bool {
 
 // Returns the edits that still need a lesson, in order, with each family's as one group.
 fn leftovers(edits: [Edit], is_explained: [Bool], families: [Family]) -> List<Group> {
-  var is_done = copy is_explained, family_of = Map<(Int, Int, Int), Int>()
+  var is_done = copy is_explained, family_of = Map<Position, Int>()
   for number, family in families {
     for at in family.held { is_done[at] = false }
     for example in family.lesson.examples { family_of[position(example)] = number }
@@ -92,9 +92,11 @@ fn leftovers(edits: [Edit], is_explained: [Bool], families: [Family]) -> List<Gr
   groups
 }
 
-// Orders edits as they were found, with each after those inside it.
-fn position(example: Edit) -> (Int, Int, Int) {
-  (example.end, -example.first, example.before.code().size)
+type Position = (Int, Int, Int, Int)
+
+// Orders edits as they're listed, with each after those inside it.
+fn position(example: Edit) -> Position {
+  (example.rank(), example.end, -example.first, example.before.code().size)
 }
 
 // Prefers the lesson that explains more, then the one with more examples, then the smaller one.

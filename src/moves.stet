@@ -9,7 +9,7 @@ pub fn Comparison.follow_moves(edit self) {
 
   // Either statement of a guess may have moved. The new one is followed only if the two have
   // nothing in common, since that has been kept and mustn't be searched twice.
-  unrelated = @guesses.filter(it => not it.was.heading_words().has_any(it.now.heading_words()))
+  unrelated = @guesses.filter(guess => guess.is_unrelated())
   displaced = @guesses.map(guess => (guess.first, guess.was))
   arrived = unrelated.map(guess => (guess.first, guess.now))
   origins = by_code(removed + displaced)
@@ -37,11 +37,10 @@ pub fn Comparison.follow_moves(edit self) {
     if lost[old_at].statement.is_simple() { outlived.add(lost[old_at].difference) }
   }
 
-  @follow_expressions(
-    unpaired(lost, pairs.map(pair => pair.0)),
-    unpaired(gained, pairs.map(pair => pair.1)),
-    unrelated,
-  )
+  (olds, news) =
+    (unpaired(lost, pairs.map(pair => pair.0)), unpaired(gained, pairs.map(pair => pair.1)))
+  @follow_expressions(olds.map(it => it.statement), news.map(it => it.statement), unrelated)
+  outlived.add_all(@follow_reshapings(olds, news))
   @drop_moves(outlived)
 }
 
@@ -199,6 +198,7 @@ fn edited_pairs(before: [Stray], after: [Stray]) -> List<(Int, Int)> {
         and olds[at].shared_percent(outline) > 0
         and (is_recognizable(olds[at], outline, rare)
           or home_of(before[at].statement) == home_of(stray.statement))
+        and not (stray.statement.has_block() and is_nested(before[at].statement, stray.statement))
     })
 
     old_at = candidates.min_by(at => (-olds[at].shared_percent(outline), at)) else continue
@@ -218,14 +218,14 @@ fn is_recognizable(before: Outline, after: Outline, rare: Set<Str>) -> Bool {
   shared.size > 1 and (after.words.has_all(before.words) or shared.has_any(rare))
 }
 
-fn unpaired(strays: [Stray], paired: [Int]) -> List<Place> {
+fn unpaired(strays: [Stray], paired: [Int]) -> List<Stray> {
   positions = Set.of(paired)
-  var statements = List<Place>()
+  var others = List<Stray>()
   for at, stray in strays {
-    if not positions.has(at) { statements.push(stray.statement) }
+    if not positions.has(at) { others.push(stray) }
   }
 
-  statements
+  others
 }
 
 // Returns a few of the statements that share a word with the outline, the rarer the better.
@@ -245,7 +245,7 @@ fn with_rarest_words(outline: Outline, by_word: Map<Str, Set<Int>>) -> List<Int>
 
 // Compares two statements apart from their blocks, whose statements are followed one by one.
 fn Comparison.add_strays(edit self, before: Stray, after: Stray) {
-  first_edit = @edits.size
+  (first_edit, first_call) = (@edits.size, @edited_calls.size)
   if before.statement.has_block() {
     new_children = after.statement.children()
     for at, child in before.statement.children() {
@@ -255,11 +255,21 @@ fn Comparison.add_strays(edit self, before: Stray, after: Stray) {
     }
   } else {
     _ = @add_pair(before.statement, after.statement)
+  }
+
+  // One that has a block has moved if it would have, had its calls not been edited.
+  if before.statement.is_simple() or calls.are_alike_outside(before.statement, after.statement) {
     for stray in [before, after] {
-      if @differences[stray.difference] is :removed(node) | :added(node) and node.is_simple() {
+      if @differences[stray.difference] is :removed(node) | :added(node)
+          and node.key() == stray.statement.key() {
         @differences[stray.difference] = :moved
       }
     }
+  }
+
+  // To its author, an `if` that became an `elif` was reshaped, and not put in a block.
+  if before.statement.is_elif() != after.statement.is_elif() {
+    return @anchor(first_edit, first_call, after.difference)
   }
 
   for edit found in @edits[first_edit..] { found.carriers = [before.difference, after.difference] }

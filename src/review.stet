@@ -97,7 +97,7 @@ pub fn review(old_folder: Path, new_folder: Path, excluded: Exclusions) -> Revie
   learned = learn.learn(comparison)
   var new_arguments = arguments.among(comparison.edited_calls, learned.lessons)
   additions = Additions.of(new_arguments)
-  untouched = comparison.untouched.group_by(part => part.now.source.name)
+  untouched = comparison.untouched_by_file()
   lessons = learned.lessons.filter(lesson => not additions.supersede(lesson))
   var changes = changes_in(comparison, untouched, lessons)
   edited = echoed_positions(comparison, changes, new_arguments)

@@ -4,29 +4,29 @@ import ./review { Review }
 import ./samples { reviewed }
 
 // Each is tried in both directions. X is the call, N is the site's number, and `;` is a new line.
-table Shape  | one: Str                      | other: Str {
-  annotated  | "vN = X"                      | "vN: Money = X"
-  returned   | "vN = X"                      | "return X"
-  added_to   | "vN = vN + X"                 | "vN += X"
-  checked    | "X"                           | "if X: goN()"
-  joined     | "vN = X;return vN"            | "return X"
-  in_product | "vN = X;return vN * qtyN"     | "return X * qtyN"
-  in_call    | "vN = X;return round(vN, 2)"  | "return round(X, 2)"
-  in_heading | "vN = X;if vN > capN: goN()"  | "if X > capN: goN()"
-  from_afar  | "vN = X;checkN();return vN"   | "checkN();return X"
-  named      | "payN(X)"                     | "payN(amount=X)"
-  reordered  | "payN(X, toN)"                | "payN(toN, X)"
-  bracketed  | "vN = sum([X for iN in rN])"  | "vN = sum(X for iN in rN)"
-  looped     | "for iN in rN: vN.append(X)"  | "vN = [X for iN in rN]"
-  chosen     | "if okN: vN = X;else: vN = 0" | "vN = X if okN else 0"
-  formatted  | "vN = 'due %s' % X"           | "vN = f'due \{X}'"
-  tupled     | "vN = [X, feeN]"              | "vN = (X, feeN)"
-  condition  | "if X > capN: goN()"          | "if X > capN and liveN: goN()"
-  elif       | "if X > capN: goN()"          | "if shutN: skipN();elif X > capN: goN()"
-  after_call | "if X: goN()"                 | "if known(aN, cN): skipN();elif X: goN()"
-  summed     | "vN = X + feeN"               | "vN = X + feeN + taxN"
-  beside     | "vN = X + convert(pN, qN)"    | "return X + convert(pN, qN)"
-  in_edited  | "vN = payN(X)"                | "return payN(X)"
+table Shape  | one: Str                     | other: Str {
+  annotated  | "vN = X"                     | "vN: Money = X"
+  returned   | "vN = X"                     | "return X"
+  added_to   | "vN = vN + X"                | "vN += X"
+  checked    | "X"                          | "if X: goN()"
+  joined     | "vN = X;return vN"           | "return X"
+  in_product | "vN = X;return vN * qtyN"    | "return X * qtyN"
+  in_call    | "vN = X;return round(vN, 2)" | "return round(X, 2)"
+  in_heading | "vN = X;if vN > capN: goN()" | "if X > capN: goN()"
+  from_afar  | "vN = X;checkN();return vN"  | "checkN();return X"
+  named      | "payN(X)"                    | "payN(amount=X)"
+  reordered  | "payN(X, toN)"               | "payN(toN, X)"
+  bracketed  | "vN = sum([X for iN in rN])" | "vN = sum(X for iN in rN)"
+  looped     | "for iN in rN: vN.append(X)" | "vN = [X for iN in rN]"
+  yielded    | "vN = X"                     | "yield X"
+  formatted  | "vN = 'due %s' % X"          | "vN = f'due \{X}'"
+  tupled     | "vN = [X, feeN]"             | "vN = (X, feeN)"
+  condition  | "if X > capN: goN()"         | "if X > capN and liveN: goN()"
+  elif       | "if X > capN: goN()"         | "if shutN: skipN();elif X > capN: goN()"
+  after_call | "if X: goN()"                | "if known(aN, cN): skipN();elif X: goN()"
+  summed     | "vN = X + feeN"              | "vN = X + feeN + taxN"
+  beside     | "vN = X + convert(pN, qN)"   | "return X + convert(pN, qN)"
+  in_edited  | "vN = payN(X)"               | "return payN(X)"
 }
 
 // What the arguments `aN, cN` become.
@@ -105,4 +105,48 @@ test "two edits are enough, though both were reshaped, and even in the same way"
   site = Site { shape: each(Shape.all), is_reversed: each(false, true) }
   found = reviewed(List.filled_by(2, at => site.texts("aN, cN, day", at)))
   expect found.changes.any(it => samples.shown(it.lesson.pattern.after) == "convert($1, $2, day)")
+}
+
+// Makes an edit twice, and returns what each change turns its match into.
+fn learned(before: Str, after: Str) -> List<Text> {
+  files = List.filled_by(2, at => {
+    (before.replace("N", "{at}").replace(";", "\n"), after.replace("N", "{at}").replace(";", "\n"))
+  })
+
+  reviewed(files).changes.map(it => samples.shown(it.lesson.pattern.after))
+}
+
+test "a call is followed inside one that was edited, or out of it" {
+  after = each("return pay(amount=f(aN, day), by=N)", "v = f(aN, day);return pay(v, nowN)")
+  expect learned("pay(f(aN))", after).has("f($1, day)")
+}
+
+test "reshaped statements side by side each have their own call" {
+  expect learned(
+    "v = f(aN, b);w = f(cN, d)",
+    "v: T = f(aN, b, day);w: T = f(cN, d, day){each("", ";addedN()")}",
+  ).has("f($1, $2, day)")
+}
+
+test "nothing says which is which, if one reshaped statement has several edited calls" {
+  expect learned("vN = f(aN) + f(bN)", "wN: TN = f(aN, day) + f(bN, day)").is_empty()
+}
+
+test "a call that was wrapped as well supports a change only with its wrapper" {
+  expect learned("vN = f(aN)", "wN: TN = round(f(aN, day))") == ["round(f($1, day))"]
+}
+
+test "a call isn't taken for one that's spelled another way, or for an unlike one further off" {
+  expect learned("vN = f(aN)", "wN: TN = fx.f(aN, day)").is_empty()
+  expect learned("vN = f(aN, bN);keptN()", "keptN();return f(cN, dN, day)")
+    .all(it => not it.contains("day"))
+}
+
+test "a forgotten call inside a followed one is suggested once" {
+  found = reviewed([
+    ("g(a)\nx = g(b)", "g(a, day)\nx = g(b, day)"),
+    ("v = f(g(c), d)", "return f(g(c), e)"),
+  ])
+
+  expect found.changes.map(it => it.omissions.size) == [1]
 }

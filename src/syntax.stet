@@ -170,6 +170,11 @@ pub fn Place.line(self) -> Int { @source.lines[@start] }
 // Tells a node from all the others in its folder.
 pub fn Place.key(self) -> (Text, Int) { (@source.name, @start) }
 
+// Both places have to be in the same folder.
+pub fn Place.holds(self, other: Place) -> Bool {
+  @source.name == other.source.name and @start <= other.start and other.end <= @end
+}
+
 // Returns the node that opens at a position in the same file.
 pub fn Place.node_at(self, start: Int) -> Place {
   Place { source: @source, start, end: @source.ends[start] }
@@ -198,6 +203,29 @@ pub fn Place.emptied(self) -> Place { Place { ..self, end: @start } }
 
 pub fn Place.has_block(self) -> Bool {
   @code().any(token => token is :open(label) and label.role is :block)
+}
+
+// Returns the tokens before the first block, or all of them.
+pub fn Place.heading(self) -> Place {
+  size = @code().find_where(token => token is :open(label) and label.role is :block)
+  Place { ..self, end: @start + (size else return self) }
+}
+
+// Returns `x` for the statement `x = a` or `x: T = a`.
+pub fn Place.variable(self) -> Place? {
+  target = match @label().kind {
+    "Assign" => @node_at(@start + 2)
+    "AnnAssign" => @node_at(@start + 1)
+    else => return none
+  }
+
+  if target.label().kind == "Name" { target } else { none }
+}
+
+// Says whether this is an `if` that's all of another's `else`.
+pub fn Place.is_elif(self) -> Bool {
+  outer = @parent()?.parent() else return false
+  @label().kind == "If" and outer.label().kind == "If" and outer.children()[2].inside() == self
 }
 
 // Says whether this is a statement that has no block, and isn't an import.

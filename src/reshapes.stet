@@ -1,0 +1,255 @@
+// Follows the calls that were edited as the code around them changed shape, as when `x = f(a)`
+// becomes `return f(a, day)`.
+part of compare
+
+// Old or new code that has no partner, and the difference that it's in.
+type Loose { node: Place, difference: Int, is_new: Bool }
+
+// A call in such code.
+type LooseCall { call: Place, outer: Loose }
+
+// The calls in `size` neighboring differences, or if that's none, in a whole function. Each is
+// given by its position among all the loose calls.
+type Region { members: List<Int>, size: Int? }
+
+// `lost` and `gained` are the statements that have no partner. This returns the differences that
+// hold an old call that was followed.
+fn Comparison.follow_reshapings(edit self, lost: [Stray], gained: [Stray]) -> Set<Int> {
+  var loose = lost.map(it => Loose { node: it.statement, difference: it.difference, is_new: false })
+    + gained.map(it => Loose { node: it.statement, difference: it.difference, is_new: true })
+
+  // A guess has differences of its own, which stand unless one of its statements was followed.
+  var unpaired = Set.of(loose.map(it => (it.is_new, it.node.key()))), void = Set<Int>()
+  for guess in @guesses {
+    was_stayed = unpaired.swap_remove((false, guess.was.key()))
+    now_stayed = unpaired.swap_remove((true, guess.now.key())) or not guess.is_unrelated()
+    if not (was_stayed and now_stayed) {
+      for at in guess.first..guess.end { void.add(at) }
+    }
+  }
+
+  loose.retain(it => unpaired.has((it.is_new, it.node.key())))
+  @follow_calls(loose + @loose_from(0).filter(it => not void.has(it.difference)), 0)
+}
+
+// Returns the loose code in the differences from this one on, apart from statements that were
+// removed or added, and calls that were wrapped or unwrapped.
+fn Comparison.loose_from(self, first: Int) -> List<Loose> {
+  var loose = List<Loose>()
+  for difference in first..@differences.size {
+    match @differences[difference] {
+      :removed(node) | :added(node) => if node.role() is not :statement {
+        loose.push(Loose { node, difference, is_new: @differences[difference] is :added(_) })
+      }
+      :replaced(was, now) => if not calls.may_be_rewrapped(was, now) {
+        loose.push(Loose { node: was, difference, is_new: false })
+        loose.push(Loose { node: now, difference, is_new: true })
+      }
+      :altered | :moved => {}
+    }
+  }
+
+  loose
+}
+
+// Compares the old and new versions of the calls in some loose code, whose edits start at
+// `first_edit`. What that finds is no part of those edits, so it can teach a change by itself.
+fn Comparison.follow_calls(edit self, loose: [Loose], first_edit: Int) -> Set<Int> {
+  found = loose.flat_map(outer => {
+    expressions_in(outer.node)
+      .filter(node => node.label().kind == "Call")
+      .map(call => LooseCall { call, outer })
+  })
+
+  variables = variables_in(loose)
+  var compared = Map<(Text, Int), Place>(), outlived = Set<Int>()
+  for (was, now, size) in same_calls(found, regions_of(found, @edits[first_edit..])) {
+    if was_compared(was.call, now.call, compared)
+        or is_inlining(was, now.call, variables)
+        or is_inlining(now, was.call, variables) {
+      continue
+    }
+
+    (first, edit_count, call_count) = (@differences.size, @edits.size, @edited_calls.size)
+    both = @add_versions(was, now, size)
+    compared[both.was.key()] = both.now
+    outlived.add(was.outer.difference)
+    _ = @follow_calls(@loose_from(first), edit_count)
+    @anchor(edit_count, call_count, min(was.outer.difference, now.outer.difference))
+  }
+
+  outlived
+}
+
+// The variables that came or went with some loose code, each with whether it's new.
+type Variables = Set<(Bool, Home, Text)>
+
+fn variables_in(loose: [Loose]) -> Variables {
+  assigned = Set.of(loose.filter_map(it => {
+    (it.is_new, home_of(it.node), copy (try it.node.variable()).label().text)
+  }))
+
+  assigned.filter(((is_new, home, name)) => not assigned.has((not is_new, home, name)))
+}
+
+// Says whether a call differs from its other version only in having such a variable, as `pay(x)`
+// does from `pay(f(a))`. That's part of the reshaping, and no edit of `pay`.
+fn is_inlining(own: LooseCall, other: Place, variables: Variables) -> Bool {
+  own.call.span_unlike(other.code()).code() is [:open(label)]
+    and label.kind == "Name"
+    and variables.has((own.outer.is_new, home_of(own.call), label.text))
+}
+
+// Says whether two calls are inside code that has been compared.
+fn was_compared(was: Place, now: Place, compared: Map<(Text, Int), Place>) -> Bool {
+  var next: Place? = was
+  while next is some(node) {
+    if compared.get(node.key()) is some(partner) and partner.holds(now) { return true }
+    next = node.parent()
+  }
+
+  false
+}
+
+// Compares two calls, with as much of the code around them as goes with them, and returns that.
+fn Comparison.add_versions(edit self, was: LooseCall, now: LooseCall, size: Int?) -> Versions {
+  (before, after) = (was.outer, now.outer)
+  if before.node.role() is :statement and calls.are_alike_outside(before.node, after.node) {
+    @add_strays(
+      Stray { statement: before.node, difference: before.difference },
+      Stray { statement: after.node, difference: after.difference },
+    )
+
+    return Versions { was: before.node, now: after.node }
+  }
+
+  // Among more differences than these, a larger expression may have come from elsewhere.
+  is_one_for_one = size is 1 | 2 and @is_whole(before) and @is_whole(after)
+  both = if is_one_for_one and rewrapped(was, now) is some(wrapped) {
+    wrapped
+  } else {
+    Versions { was: was.call, now: now.call }
+  }
+
+  _ = @add_pair(both.was, both.now)
+  both
+}
+
+// Says whether the code is all that its difference removed, added or replaced.
+fn Comparison.is_whole(self, loose: Loose) -> Bool {
+  @differences[loose.difference] is not :removed(node) | :added(node)
+    or node.key() == loose.node.key()
+}
+
+// Returns the call and its wrapper, if it was wrapped or unwrapped as well, as from `x = f(a)` to
+// `return round(f(b))`. A `yield` is no wrapper, and nor is the `x +` that `x +=` stands for.
+fn rewrapped(was: LooseCall, now: LooseCall) -> Versions? {
+  (before, after) = (was.outermost(), now.outermost())
+  is_rewrapped = (before.start == was.call.start) != (after.start == now.call.start)
+    and [before, after].all(it => it.label().kind != "Yield")
+    and [was, now].all(it => it.outer.node.label().kind != "AugAssign")
+    and not calls.rewraps(before, after).is_empty()
+  if is_rewrapped { Versions { was: before, now: after } } else { none }
+}
+
+// Returns the largest expression in the loose code that is the call or holds it.
+fn LooseCall.outermost(self) -> Place {
+  expressions_in(@outer.node).first_where(node => node.holds(@call)) else panic("the call is one")
+}
+
+// Returns the regions that have a call, each after those inside it.
+fn regions_of(found: [LooseCall], edits: [Edit]) -> List<Region> {
+  if found.is_empty() { return [] }
+
+  numbers = List.filled_by(found.size, at => at)
+  by_difference = numbers.group_by(at => found[at].outer.difference)
+  var regions = List<Region>()
+  for nest in nests(edits) {
+    var members = List<Int>()
+    for at in nest[0].first..nest[0].end {
+      if by_difference.get(at) is some(more) { members.extend(more) }
+    }
+
+    if not members.is_empty() {
+      regions.push(Region { members, size: nest[0].end - nest[0].first })
+    }
+  }
+
+  homes = numbers.group_by(at => home_of(found[at].outer.node))
+  regions + homes.values().map(members => Region { members, size: none })
+}
+
+// Returns each old call with its edited form, and the size of the region that they're in. A call
+// comes before those inside it.
+fn same_calls(found: [LooseCall], regions: [Region]) -> List<(LooseCall, LooseCall, Int?)> {
+  // A call that reads as it did wasn't edited.
+  var is_paired = List.filled(found.size, false)
+  for region in regions {
+    for (olds, news) in versions_by(found, region, is_paired, call => copy call.code()) {
+      for at in 0..min(olds.size, news.size) {
+        (is_paired[olds[at]], is_paired[news[at]]) = (true, true)
+      }
+    }
+  }
+
+  var pairs = List<(LooseCall, LooseCall, Int?)>()
+  for region in regions {
+    for (olds, news) in versions_by(found, region, is_paired, call => calls.spelling(call)) {
+      chosen = if region.size is none {
+        alike_calls(found, olds, news)
+      } else if olds is [was] and news is [now] {
+        [(was, now)]
+      } else {
+        []
+      }
+
+      for (was, now) in chosen {
+        (is_paired[was], is_paired[now]) = (true, true)
+        pairs.push((found[was], found[now], region.size))
+      }
+    }
+  }
+
+  pairs.sorted_by(((was, _, _)) => (was.outer.difference, was.call.start))
+}
+
+// Groups a region's calls that aren't paired yet, and splits each group into the old and the new.
+fn versions_by(
+  found: [LooseCall],
+  region: Region,
+  is_paired: [Bool],
+  key: fn(Place) -> List<Token>,
+) -> List<(List<Int>, List<Int>)> {
+  groups = region.members.filter(at => not is_paired[at]).group_by(at => key(found[at].call))
+  groups.values().map(group => {
+    (group.filter(at => not found[at].outer.is_new), group.filter(at => found[at].outer.is_new))
+  })
+}
+
+// Calls that stand apart, or among others of their function, have to be alike as well.
+fn alike_calls(found: [LooseCall], olds: [Int], news: [Int]) -> List<(Int, Int)> {
+  var waiting = lone_calls(found, olds), pairs = List<(Int, Int)>()
+  for now in lone_calls(found, news) {
+    call = found[now].call
+    candidates = waiting.first_items(align.lookahead).map(at => found[at].call)
+    closest = align.closest(call, candidates) else continue
+    if align.are_surely_alike(candidates[closest], call) {
+      pairs.push((waiting.remove(closest), now))
+    }
+  }
+
+  pairs
+}
+
+// Leaves out the calls that share their loose code with another of these.
+fn lone_calls(found: [LooseCall], members: [Int]) -> List<Int> {
+  members.chunks_by(at => found[at].outer.node.start).filter_map(run => {
+    if run is [only] { only } else { none }
+  })
+}
+
+// Has the edits and the edited calls from these on listed where a difference is.
+fn Comparison.anchor(edit self, first_edit: Int, first_call: Int, difference: Int) {
+  for edit found in @edits[first_edit..] { found.anchor = difference }
+  for edit found in @edited_calls[first_call..] { found.whole.anchor = difference }
+}
