@@ -44,6 +44,7 @@ fn without_chance_pairs(steps: [Step]) -> List<Step> {
       and was.is_simple()
       and now.is_simple()
       and not is_surely_edited(was, now)
+      and not calls.are_split(was, now)
       and (added.first_items(lookahead).any(other => is_surely_edited(was, other))
         or removed.first_items(lookahead).any(other => is_surely_edited(other, now)))
     if is_chance { [:removed(was), :added(now)] } else { [step] }
@@ -242,7 +243,8 @@ fn pair_up(before: [Place], after: [Place]) -> List<Step> {
   }
 
   olds = before.map(item => outline_of(item))
-  news = after.map(item => outline_of(item))
+  inlined = inlined_calls(before, after)
+  news = after.map(item => outline_before_edits(item, inlined))
   var steps = List<Step>(), old_at = 0, new_at = 0
   while old_at < olds.size and new_at < news.size {
     here = olds[old_at].likeness(news[new_at])
@@ -274,6 +276,50 @@ fn pair_up(before: [Place], after: [Place]) -> List<Step> {
   for item in before[old_at..] { steps.push(:removed(item)) }
   for item in after[new_at..] { steps.push(:added(item)) }
   steps
+}
+
+// Finds the calls that went into a variable or out of one, as statements were split or joined.
+// Each old one is returned under the start of its new form.
+fn inlined_calls(before: [Place], after: [Place]) -> Map<Int, Place> {
+  var found = Map<Int, Place>()
+  if before.size == after.size { return found }
+
+  [olds, news] = [before, after].map(items => {
+    items
+      .filter(item => item.role() is :statement and not item.stands_apart())
+      .flat_map(item => calls.calls_in(item.heading()))
+      .group_by(call => calls.spelling(call.place))
+  }) else panic("there are two")
+
+  for spelling, candidates in olds {
+    if candidates is [was]
+        and news.get(spelling) is some([now])
+        and variable_of(was.place) != variable_of(now.place) {
+      found[now.place.start] = was.place
+    }
+  }
+
+  found
+}
+
+fn variable_of(call: Place) -> Text? { copy (try call.parent()?.variable()).label().text }
+
+// Such statements are paired as they would be if those calls hadn't been edited too.
+fn outline_before_edits(node: Place, inlined: Map<Int, Place>) -> Outline {
+  if inlined.is_empty() { return outline_of(node) }
+
+  var words = Set<Str>(), at = node.start
+  while at < node.end {
+    if inlined.get(at) is some(was) {
+      words.add_all(syntax.words(was.code()))
+      at = node.node_at(at).end
+    } else {
+      if syntax.word_of(node.source.tokens[at]) is some(word) { words.add(word) }
+      at += 1
+    }
+  }
+
+  Outline { ..outline_of(node), words }
 }
 
 fn best_likeness(outline: Outline, others: [Outline]) -> Int {

@@ -161,3 +161,17 @@ pub fn are_alike_outside(code: Place, other: Place) -> Bool {
 
   true
 }
+
+// Says whether one statement assigns a call of the other's to a variable, and is followed by the
+// rest of it, as `y = f(b)` and `x = pay(y)` are for `x = pay(f(a))`.
+pub fn are_split(one: Place, other: Place) -> Bool {
+  [(one, other), (other, one)].any(((assignment, joined)) => {
+    variable = assignment.variable() else return false
+    callee = assignment.children().filter_map(child => callee_of(child)).first() else return false
+    tokens = joined.source.tokens[..]
+    calls_inside(joined, callee).any(call => {
+      rest = tokens[joined.start..call.start] + variable.code() + tokens[call.end..joined.end]
+      assignment.source.tokens[assignment.end..].starts_with(rest)
+    })
+  })
+}

@@ -8,10 +8,16 @@ import ./syntax { Place, Token }
 import ./template
 import ./untouched { Untouched }
 
-// The smallest thing that can change: one node that's put in, taken out, replaced by another kind
-// or altered. A call that's both wrapped and edited is `replaced`. An addition and a removal that
-// turn out to be the same statement both become `moved`.
-pub type Difference = added(Place) | removed(Place) | replaced(Place, Place) | altered | moved
+// The smallest thing that can change: one node that's put in, taken out, replaced by another kind,
+// wrapped or unwrapped, or altered. A call that's both wrapped and edited is `replaced`. An
+// addition and a removal that turn out to be the same statement both become `moved`.
+pub type Difference =
+  | added(Place)
+  | removed(Place)
+  | replaced(Place, Place)
+  | rewrapped(Place, Place)
+  | altered
+  | moved
 
 // Code that changed, and holds the differences from `first` up to `end`. Edits nest, since it's not
 // yet known whether a change is about a name, the call that it's in or the whole statement. An edit
@@ -165,7 +171,9 @@ fn Comparison.add_contents(edit self, before: Place, after: Place) -> Finding {
 
     // The wrapped node's place has changed, but what's inside it is untouched.
     if wrapped is some((was, now)) { @keep(was.inside(), now.inside()) }
-    @differences.push(if wrapped is none { :replaced(before, after) } else { :altered })
+    @differences.push(
+      if wrapped is none { :replaced(before, after) } else { :rewrapped(before, after) }
+    )
     return :more
   }
 

@@ -29,27 +29,39 @@ fn Comparison.follow_reshapings(edit self, lost: [Stray], gained: [Stray]) -> Se
   }
 
   loose.retain(it => unpaired.has((it.is_new, it.node.key())))
-  @follow_calls(loose + @loose_from(0).filter(it => not void.has(it.difference)), 0)
+  others = @loose_from(0, variables_in(loose)).filter(it => not void.has(it.difference))
+  @follow_calls(loose + others, 0)
 }
 
 // Returns the loose code in the differences from this one on, apart from statements that were
-// removed or added, and calls that were wrapped or unwrapped.
-fn Comparison.loose_from(self, first: Int) -> List<Loose> {
+// removed or added, and code that was really wrapped or unwrapped.
+fn Comparison.loose_from(self, first: Int, variables: Variables) -> List<Loose> {
   var loose = List<Loose>()
   for difference in first..@differences.size {
     match @differences[difference] {
       :removed(node) | :added(node) => if node.role() is not :statement {
         loose.push(Loose { node, difference, is_new: @differences[difference] is :added(_) })
       }
-      :replaced(was, now) => if not calls.may_be_rewrapped(was, now) {
-        loose.push(Loose { node: was, difference, is_new: false })
-        loose.push(Loose { node: now, difference, is_new: true })
+      :replaced(was, now) | :rewrapped(was, now) => {
+        is_wrap = @differences[difference] is :rewrapped(_, _) or calls.may_be_rewrapped(was, now)
+        both = [
+          Loose { node: was, difference, is_new: false },
+          Loose { node: now, difference, is_new: true },
+        ]
+        is_joined_or_split =
+          seems_rewrapped(was, now) or both.any(it => is_variable(it.node.code(), it, variables))
+        if is_joined_or_split or not is_wrap { loose.extend(both) }
       }
       :altered | :moved => {}
     }
   }
 
   loose
+}
+
+// `x = pay(f(a))` only seems to be unwrapped when it's split into `y = f(a)` and `x = pay(y)`.
+fn seems_rewrapped(was: Place, now: Place) -> Bool {
+  was.parent() is some(before) and now.parent() is some(after) and calls.are_split(before, after)
 }
 
 // Compares the old and new versions of the calls in some loose code, whose edits start at
@@ -74,7 +86,7 @@ fn Comparison.follow_calls(edit self, loose: [Loose], first_edit: Int) -> Set<In
     both = @add_versions(was, now, size)
     compared[both.was.key()] = both.now
     outlived.add(was.outer.difference)
-    _ = @follow_calls(@loose_from(first), edit_count)
+    _ = @follow_calls(@loose_from(first, variables), edit_count)
     @anchor(edit_count, call_count, min(was.outer.difference, now.outer.difference))
   }
 
@@ -85,19 +97,29 @@ fn Comparison.follow_calls(edit self, loose: [Loose], first_edit: Int) -> Set<In
 type Variables = Set<(Bool, Home, Text)>
 
 fn variables_in(loose: [Loose]) -> Variables {
-  assigned = Set.of(loose.filter_map(it => {
-    (it.is_new, home_of(it.node), copy (try it.node.variable()).label().text)
-  }))
-
+  assigned = Set.of(loose.filter_map(it => (it.is_new, home_of(it.node), try it.assigned_name())))
   assigned.filter(((is_new, home, name)) => not assigned.has((not is_new, home, name)))
+}
+
+// Returns `x` if the code is `x = a`, or is its value.
+fn Loose.assigned_name(self) -> Text? {
+  variable = @node.variable() else try (try @node.parent()).variable()
+  copy variable.label().text
+}
+
+// Says whether these tokens of some loose code are a use of such a variable. It's no wrapping if
+// `pay(a)` is joined with `a = f(a)`.
+fn is_variable(tokens: [Token], outer: Loose, variables: Variables) -> Bool {
+  tokens is [:open(label)] | [:open(label), :close]
+    and label.kind == "Name"
+    and outer.assigned_name() != label.text
+    and variables.has((outer.is_new, home_of(outer.node), label.text))
 }
 
 // Says whether a call differs from its other version only in having such a variable, as `pay(x)`
 // does from `pay(f(a))`. That's part of the reshaping, and no edit of `pay`.
 fn is_inlining(own: LooseCall, other: Place, variables: Variables) -> Bool {
-  own.call.span_unlike(other.code()).code() is [:open(label)]
-    and label.kind == "Name"
-    and variables.has((own.outer.is_new, home_of(own.call), label.text))
+  is_variable(own.call.span_unlike(other.code()).code(), own.outer, variables)
 }
 
 // Says whether two calls are inside code that has been compared.
@@ -146,6 +168,7 @@ fn Comparison.is_whole(self, loose: Loose) -> Bool {
 fn rewrapped(was: LooseCall, now: LooseCall) -> Versions? {
   (before, after) = (was.outermost(), now.outermost())
   is_rewrapped = (before.start == was.call.start) != (after.start == now.call.start)
+    and not seems_rewrapped(before, after)
     and [before, after].all(it => it.label().kind != "Yield")
     and [was, now].all(it => it.outer.node.label().kind != "AugAssign")
     and not calls.rewraps(before, after).is_empty()

@@ -25,7 +25,7 @@ fn Comparison.follow_expressions(
         before.push(was)
         after.push(now)
       }
-      :altered | :moved => {}
+      :rewrapped(_, _) | :altered | :moved => {}
     }
   }
 

@@ -4,29 +4,33 @@ import ./review { Review }
 import ./samples { reviewed }
 
 // Each is tried in both directions. X is the call, N is the site's number, and `;` is a new line.
-table Shape  | one: Str                     | other: Str {
-  annotated  | "vN = X"                     | "vN: Money = X"
-  returned   | "vN = X"                     | "return X"
-  added_to   | "vN = vN + X"                | "vN += X"
-  checked    | "X"                          | "if X: goN()"
-  joined     | "vN = X;return vN"           | "return X"
-  in_product | "vN = X;return vN * qtyN"    | "return X * qtyN"
-  in_call    | "vN = X;return round(vN, 2)" | "return round(X, 2)"
-  in_heading | "vN = X;if vN > capN: goN()" | "if X > capN: goN()"
-  from_afar  | "vN = X;checkN();return vN"  | "checkN();return X"
-  named      | "payN(X)"                    | "payN(amount=X)"
-  reordered  | "payN(X, toN)"               | "payN(toN, X)"
-  bracketed  | "vN = sum([X for iN in rN])" | "vN = sum(X for iN in rN)"
-  looped     | "for iN in rN: vN.append(X)" | "vN = [X for iN in rN]"
-  yielded    | "vN = X"                     | "yield X"
-  formatted  | "vN = 'due %s' % X"          | "vN = f'due \{X}'"
-  tupled     | "vN = [X, feeN]"             | "vN = (X, feeN)"
-  condition  | "if X > capN: goN()"         | "if X > capN and liveN: goN()"
-  elif       | "if X > capN: goN()"         | "if shutN: skipN();elif X > capN: goN()"
-  after_call | "if X: goN()"                | "if known(aN, cN): skipN();elif X: goN()"
-  summed     | "vN = X + feeN"              | "vN = X + feeN + taxN"
-  beside     | "vN = X + convert(pN, qN)"   | "return X + convert(pN, qN)"
-  in_edited  | "vN = payN(X)"               | "return payN(X)"
+table Shape    | one: Str                           | other: Str {
+  annotated    | "vN = X"                           | "vN: Money = X"
+  returned     | "vN = X"                           | "return X"
+  added_to     | "vN = vN + X"                      | "vN += X"
+  checked      | "X"                                | "if X: goN()"
+  joined       | "vN = X;return vN"                 | "return X"
+  in_product   | "vN = X;return vN * qtyN"          | "return X * qtyN"
+  in_call      | "vN = X;return round(vN, 2)"       | "return round(X, 2)"
+  in_heading   | "vN = X;if vN > capN: goN()"       | "if X > capN: goN()"
+  in_sum       | "vN = X;wN = vN + feeN"            | "wN = X + feeN"
+  in_value     | "vN = X;wN = payN(vN)"             | "wN = payN(X)"
+  rebound      | "aN = X;payN(aN, toN, whenN, byN)" | "payN(X, toN, whenN, byN)"
+  also_rebound | "aN = X;wN = aN + feeN"            | "wN = X + feeN"
+  from_afar    | "vN = X;checkN();return vN"        | "checkN();return X"
+  named        | "payN(X)"                          | "payN(amount=X)"
+  reordered    | "payN(X, toN)"                     | "payN(toN, X)"
+  bracketed    | "vN = sum([X for iN in rN])"       | "vN = sum(X for iN in rN)"
+  looped       | "for iN in rN: vN.append(X)"       | "vN = [X for iN in rN]"
+  yielded      | "vN = X"                           | "yield X"
+  formatted    | "vN = 'due %s' % X"                | "vN = f'due \{X}'"
+  tupled       | "vN = [X, feeN]"                   | "vN = (X, feeN)"
+  condition    | "if X > capN: goN()"               | "if X > capN and liveN: goN()"
+  elif         | "if X > capN: goN()"               | "if shutN: skipN();elif X > capN: goN()"
+  after_call   | "if X: goN()"                      | "if known(aN, cN): skipN();elif X: goN()"
+  summed       | "vN = X + feeN"                    | "vN = X + feeN + taxN"
+  beside       | "vN = X + convert(pN, qN)"         | "return X + convert(pN, qN)"
+  in_edited    | "vN = payN(X)"                     | "return payN(X)"
 }
 
 // What the arguments `aN, cN` become.
@@ -96,7 +100,7 @@ test "or supports the new argument" (is_named: Bool, sites: Sites) {
 
 test "the reshaping counts as the differences that it would be alone" {
   site = Site { shape: each(Shape.all), is_reversed: each(false, true) }
-  arguments = each("aN, cN, day", "aN, cN, on=dN", "Decimal(aN), cN")
+  arguments = each(Arguments.all.map(it => it.text) + ["aN, cN, on=dN"])
   expect reviewed_with([site], arguments).unexplained
     == reviewed([site.texts("aN, cN", 0)]).unexplained
 }
