@@ -759,3 +759,13 @@ test "a forgotten place inside a call that was wrapped and edited is still liste
   expect listings([two_edits, ("x = g(h(f(c)), f(d), p)", "x = round(g(h(f(c)), f(d), q), 2)")])
     == ["omission: f(c)", "touched: f(d)"]
 }
+
+test "turning two comparisons around doesn't teach renaming their calls" {
+  expect suggested([
+    (
+      "x = convert(a, b) > limit(k, y)\nz = convert(c, d) + limit(j, y)",
+      "x = limit(k, y) < convert(a, b)\nz = limit(j, y) + convert(c, d)",
+    ),
+    unchanged("print(convert(e, f))"),
+  ]).is_empty()
+}
