@@ -1,0 +1,97 @@
+// Tests of code that trades places with other code, on drawn programs whose history is known.
+import ./review { Review }
+import ./samples { reviewed }
+
+// The code at A and B trades places, if it's of the right `kind`. N is the site's number, and `;`
+// is a new line.
+type Kind = expression | statement | definition
+
+table Frame  | kind: Kind  | text: Str {
+  operands   | :expression | "vN = A > B"
+  terms      | :expression | "vN = A + feeN + B"
+  products   | :expression | "vN = A * qtyN > B * qtyN"
+  branches   | :expression | "vN = A if okN else B"
+  items      | :expression | "vN = [A, idN, B]"
+  neighbors  | :expression | "vN = (A, B)"
+  arguments  | :expression | "showN(A, idN, B)"
+  values     | :expression | "showN(netN=A, idN=1, feeN=B)"
+  conditions | :expression | "if A: goN();elif B: stopN()"
+  around     | :statement  | "A;checkN();B"
+  adjacent   | :statement  | "A;B"
+  past_two   | :statement  | "A;checkN();logN();B;closeN()"
+  if_else    | :statement  | "if okN:; A;else:; B"
+  functions  | :statement  | "def gN():; A;def hN():; B"
+  beside     | :definition | "A;B"
+  apart      | :definition | "A;def checkN(): pass;B"
+  methods    | :definition | "class CN:; A; def checkN(): pass; B"
+  classes    | :definition | "class CN:; A;class DN:; B"
+}
+
+// The other call, beside `convert(aN, cN)`.
+table Other | text: Str {
+  unlike    | "limit(kN, yN)"
+  alike     | "limit(aN, cN)"
+  constant  | "limit(k, y)"
+  bare      | "limit()"
+  namesake  | "units.convert(aN, cN)"
+  nested    | "limit(rate(kN), yN)"
+}
+
+// What holds the call, X, in a statement. V is a name of its own.
+table Holder | text: Str {
+  alone      | "X"
+  assigned   | "VN = X"
+  shown      | "print(X)"
+  condition  | "if X: VN()"
+}
+
+data Site { frame: Frame, other: Other, holder: Holder }
+type Sites = List<Site> where it.size <= 3
+
+// Returns the old text and the new, in which the call of `convert` has these arguments.
+fn Site.texts(self, arguments: Str, number: Int) -> (Text, Text) {
+  [was, now, other] = [
+    ("convert(aN, cN)", "due"),
+    ("convert({arguments})", "due"),
+    (@other.text, "fee"),
+  ].map(((call, name)) => match @frame.kind {
+    :expression => copy call
+    :statement => @holder.text.replace("X", call).replace("V", name)
+    :definition => "def {name}N(s): return {call}"
+  }) else panic("there are three")
+
+  [before, after] = [(was, other), (other, now)].map(((first, second)) => {
+    @frame.text.replace("A", first).replace("B", second).replace("N", "{number}").replace(";", "\n")
+  }) else panic("there are two")
+
+  (before, after)
+}
+
+const two_edits: (Text, Text) =
+  ("x = convert(p, q)\nshow(convert(r, s))", "x = convert(p, q, day)\nshow(convert(r, s, day))")
+
+fn omission_files(found: Review) -> List<Text> {
+  found.changes.flat_map(change => change.omissions.map(it => copy it.place.source.name))
+}
+
+// Each is done twice, so that anything in it could be learned.
+test "trading places teaches nothing about the calls themselves" (
+  sites: Sites,
+) {
+  files = List.filled_by(2 * sites.size, at => sites[at / 2].texts("aN, cN", at))
+  others: Text = "v = convert(e, f)\nlimit(k, y)\nlimit(e, f)\nprint(limit())\nunits.convert(e, f)"
+  expect omission_files(reviewed(files + [(others, others)])).all(it => it != "{files.size}.py")
+}
+
+test "a forgotten call is suggested once, whatever it traded places with" {
+  site = Site { frame: each(Frame.all), other: each(Other.all), holder: each(Holder.all) }
+  found = reviewed([two_edits, site.texts("aN, cN", 0)])
+  expect found.changes.size == 1 and omission_files(found) == ["1.py"]
+  expect (found.unexplained == 0) == (site.frame.kind is not :expression)
+}
+
+test "and an edited one supports its change" {
+  site = Site { frame: each(Frame.all), other: each(Other.all), holder: each(Holder.all) }
+  found = reviewed([two_edits, site.texts("aN, cN, day", 0)])
+  expect found.changes.map(it => (it.lesson.examples.size, it.omissions.size)) == [(3, 0)]
+}
