@@ -60,6 +60,7 @@ None.
 - A statement that was added once accounts for one removal of it, as a move. If it was added at least twice more often than it was removed, each addition counts as an insertion. So inserting `commit()` twice teaches nothing if a function that had one was deleted.
 - Removing a block teaches nothing if one of its statements turns up somewhere else. Edits that always come with putting their statement in a block, or taking it out, are part of that change.
 - Splits, joins and replacements of statements that stand side by side each count as an edit. An insertion or a removal that touches some other edit counts only as part of that one.
+- A function or a class is compared with the one of its name in the same block, wherever that stands. One that's replaced by another that shares no name with it anywhere, apart from `self` or `cls`, was removed and added. Literals aren't names.
 - Adding or removing a whole import, function, class or file teaches nothing. Editing one can.
 - A pattern drops a run of arguments only if every example dropped some there, or if it removes the whole statement.
 - A removal is suggested even if the statement is the only one in its block, which then needs a `pass`.

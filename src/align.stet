@@ -1,16 +1,33 @@
 // Works out which items of an old list became which items of a new one.
+part partners
+
 import diff
 import ./calls
 import ./syntax { Place, Token }
 
-pub type Step = same(Place, Place) | changed(Place, Place) | removed(Place) | added(Place)
+// An item that's compared out of turn has `left` its old place, and `arrived` at its new one.
+pub type Step =
+  | same(Place, Place)
+  | changed(Place, Place)
+  | removed(Place)
+  | added(Place)
+  | left(Place)
+  | arrived(Place, Place)
 
 pub fn Step.old_size(self) -> Int {
-  if self is :same(was, _) | :changed(was, _) | :removed(was) { was.code().size } else { 0 }
+  if self is :same(was, _) | :changed(was, _) | :removed(was) | :left(was) {
+    was.code().size
+  } else {
+    0
+  }
 }
 
 pub fn Step.new_size(self) -> Int {
-  if self is :same(_, now) | :changed(_, now) | :added(now) { now.code().size } else { 0 }
+  if self is :same(_, now) | :changed(_, now) | :added(now) | :arrived(_, now) {
+    now.code().size
+  } else {
+    0
+  }
 }
 
 // How many changed items are looked through for a better partner. This keeps the time linear.
@@ -30,7 +47,7 @@ pub fn align(before: [Place], after: [Place]) -> List<Step> {
     new_from = new_at + 1
   }
 
-  without_chance_pairs(steps + pair_up(before[old_from..], after[new_from..]))
+  with_namesakes(without_chance_pairs(steps + pair_up(before[old_from..], after[new_from..])))
 }
 
 // A statement that moved may land just where another one left. This parts two such statements, if

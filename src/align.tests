@@ -8,6 +8,8 @@ fn steps(before: Str, after: Str) -> Text {
       :changed(was, now) => "{was.line()}~{now.line()}"
       :removed(was) => "-{was.line()}"
       :added(now) => "+{now.line()}"
+      :left(was) => "({was.line()})"
+      :arrived(was, now) => "{was.line()}>{now.line()}"
     })
     .join(" ")
 }
@@ -26,11 +28,23 @@ test "functions are paired by name" {
   expect steps("def f(): a(b)", "def g(): a(b)\ndef f(): c(d)") == "+1 1~2"
 }
 
+test "they are wherever they stand, and however they were edited" {
+  expect steps("def f(): a(b)\nx()\ndef g(): a(c)", "def g(): a(c)\nx()\ndef f(): d(e)")
+    == "(1) 3>1 2=2 (3) 1>3"
+}
+
+test "one is taken for a renaming of another only if they share a name, apart from self or cls" {
+  expect steps("def f(self, a): return 0", "def g(self, a): return 1") == "1~1"
+  expect steps("def f(self, cls): return 'EUR'", "def g(self, cls): return 'EUR'") == "-1 +1"
+  expect steps("class F: pass", "def g(): pass") == "-1 +1"
+}
+
 table Line    | text: Str {
   call        | "f(a)"
   longer_call | "f(a, b)"
   assignment  | "x = f(a)"
   function    | "def f(): pass"
+  other       | "def g(): f(a)"
 }
 
 test "the steps cover both lists in order" (before: List<Line>, after: List<Line>) {
@@ -38,8 +52,14 @@ test "the steps cover both lists in order" (before: List<Line>, after: List<Line
   olds = file(before.map(line => line.text).join("\n")).children()
   news = file(after.map(line => line.text).join("\n")).children()
   for step in align(olds, news) {
-    if step is :same(was, _) | :changed(was, _) | :removed(was) { old_lines.push(was.line()) }
-    if step is :same(_, now) | :changed(_, now) | :added(now) { new_lines.push(now.line()) }
+    if step is :same(was, _) | :changed(was, _) | :removed(was) | :left(was) {
+      old_lines.push(was.line())
+    }
+
+    if step is :same(_, now) | :changed(_, now) | :added(now) | :arrived(_, now) {
+      new_lines.push(now.line())
+    }
+
     if step is :same(was, now) { expect was.code() == now.code() }
     if step is :changed(was, now) { expect was.code() != now.code() }
   }

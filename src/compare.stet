@@ -256,7 +256,7 @@ fn Comparison.add_steps(edit self, steps: [Step]) -> Finding {
 
 fn Comparison.add_step(edit self, step: Step) -> Finding {
   match step {
-    :same(was, now) | :changed(was, now) => {
+    :same(was, now) | :changed(was, now) | :arrived(was, now) => {
       first = @differences.size
       finding = @add_pair(was, now)
       if is_guess(was, now) {
@@ -267,6 +267,7 @@ fn Comparison.add_step(edit self, step: Step) -> Finding {
     }
     :removed(was) => @differences.push(:removed(was))
     :added(now) => @differences.push(:added(now))
+    :left(_) => return :nothing
   }
 
   :more
@@ -280,6 +281,7 @@ fn stretch_of(step: Step) -> Stretch {
     :same(_, _) => :unchanged
     :changed(was, now) => if was.has_block() and now.has_block() { :apart } else { :hunk }
     :removed(node) | :added(node) => if node.stands_apart() { :apart } else { :hunk }
+    :left(_) | :arrived(_, _) => :apart
   }
 }
 

@@ -75,9 +75,7 @@ fn omission_files(found: Review) -> List<Text> {
 }
 
 // Each is done twice, so that anything in it could be learned.
-test "trading places teaches nothing about the calls themselves" (
-  sites: Sites,
-) {
+test "trading places teaches nothing about the calls themselves" (sites: Sites) {
   files = List.filled_by(2 * sites.size, at => sites[at / 2].texts("aN, cN", at))
   others: Text = "v = convert(e, f)\nlimit(k, y)\nlimit(e, f)\nprint(limit())\nunits.convert(e, f)"
   expect omission_files(reviewed(files + [(others, others)])).all(it => it != "{files.size}.py")

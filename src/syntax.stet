@@ -21,6 +21,13 @@ pub fn word_of(token: Token) -> Str? {
 
 pub fn words(code: [Token]) -> Set<Str> { Set.of(code.filter_map(token => word_of(token))) }
 
+// Leaves out the literals.
+pub fn names(code: [Token]) -> Set<Str> {
+  Set.of(code.filter_map(token => {
+    if token is :open(label) and label.kind == "Constant" { none } else { word_of(token) }
+  }))
+}
+
 // Returns the name of the function or class that the code begins with.
 pub fn defined_name(code: [Token]) -> Str? {
   is_definition = label_of(code).kind is "FunctionDef" | "AsyncFunctionDef" | "ClassDef"

@@ -1,0 +1,72 @@
+// Finds the items whose partner in a list isn't what stands in their place.
+part of align
+
+// Has each function or class compared with the one of its name, wherever that stands.
+fn with_namesakes(steps: [Step]) -> List<Step> {
+  unsettled = steps.filter(step => step.old_name() != step.new_name())
+  old_names = Set.of(unsettled.filter_map(step => step.old_name()))
+  new_names = Set.of(unsettled.filter_map(step => step.new_name()))
+  parted = steps.flat_map(step => {
+    :changed(was, now) = step else return [step]
+    (old_name, new_name) = (step.old_name(), step.new_name())
+    is_chance = old_name != new_name
+      and ((old_name is some(name) and new_names.has(name))
+        or (new_name is some(name) and old_names.has(name))
+        or (old_name is not none and new_name is not none and not share_a_name(was, now)))
+    if is_chance { [:removed(was), :added(now)] } else { [step] }
+  })
+
+  joined(parted, namesakes(parted))
+}
+
+fn Step.old_name(self) -> Text? {
+  if self is :changed(was, _) | :removed(was) { syntax.defined_name(was.code()) } else { none }
+}
+
+fn Step.new_name(self) -> Text? {
+  if self is :changed(_, now) | :added(now) { syntax.defined_name(now.code()) } else { none }
+}
+
+fn share_a_name(before: Place, after: Place) -> Bool {
+  syntax.names(before.code()).has_any(syntax.names(after.code()))
+}
+
+// Returns the positions of each removal and the addition that has its name. If several have one
+// name, as a property's getter and setter do, the most alike go together.
+fn namesakes(steps: [Step]) -> List<(Int, Int)> {
+  var waiting = Map<Text, List<Int>>(), pairs = List<(Int, Int)>()
+  for at, step in steps {
+    if step is :removed(_) and step.old_name() is some(name) {
+      waiting.get_or_insert(name, []).push(at)
+    }
+  }
+
+  for at, step in steps {
+    :added(now) = step else continue
+    edit candidates = waiting.get(step.new_name() else continue) else continue
+    if candidates.is_empty() { continue }
+
+    nodes = candidates.first_items(lookahead).map(other => steps[other].lone_node())
+    best = nodes.find_where(node => node.code() == now.code()) else closest(now, nodes) else 0
+    pairs.push((candidates.remove(best), at))
+  }
+
+  pairs
+}
+
+fn Step.lone_node(self) -> Place {
+  :removed(node) | :added(node) = self else panic("it's a removal or an addition")
+  node
+}
+
+// Makes one item of the removal and the addition at each pair of positions.
+fn joined(take steps: List<Step>, pairs: [(Int, Int)]) -> List<Step> {
+  var result = take steps
+  for (from, to) in pairs {
+    was = result[from].lone_node()
+    result[to] = :arrived(was, result[to].lone_node())
+    result[from] = :left(was)
+  }
+
+  result
+}
