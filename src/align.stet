@@ -77,6 +77,14 @@ pub fn are_surely_alike(before: Place, after: Place) -> Bool {
   is_surely_edited(before, after) or is_surely_edited(after, before)
 }
 
+// Says whether another node is plainly a better partner for this one than a rival is: it only
+// gained or lost words, or it's surely alike and has more in common.
+pub fn is_closer(node: Place, other: Place, rival: Place) -> Bool {
+  (own, theirs) = (outline_of(node), outline_of(other))
+  own.shared_count(theirs) == min(own.words.size, theirs.words.size)
+    or (are_surely_alike(node, other) and own.overlap(theirs) > own.overlap(outline_of(rival)))
+}
+
 // Returns the positions of the items that haven't changed.
 fn equal_pairs(before: [Place], after: [Place]) -> List<(Int, Int)> {
   var by_diff = List<(Int, Int)>()

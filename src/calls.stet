@@ -139,6 +139,30 @@ fn calls_inside(outer: Place, callee: [Token]) -> List<Place> {
   found
 }
 
+// Names the function of each call in some code, such as `fx.convert`. A name goes back only as far
+// as its dots do, so that a long chain of calls doesn't take quadratic time.
+pub fn functions_in(region: Place) -> List<Text> {
+  var names = List<Text>()
+  for at, token in region.code() {
+    if token is :open(label) and label.kind == "Call" {
+      names.push(dotted_name(region.node_at(region.start + at + 1)))
+    }
+  }
+
+  names
+}
+
+fn dotted_name(callee: Place) -> Text {
+  var words = List<Text>(), node = callee
+  while syntax.last_name(node.code()) is some(word) {
+    words.push(word)
+    if node.label().kind == "Name" { break }
+    node = node.node_at(node.start + 1)
+  }
+
+  words.reversed().join(".")
+}
+
 pub fn spelling(call: Place) -> List<Token> { callee_of(call) else panic("it's a call") }
 
 // Says whether the other code begins with this code, apart from the arguments of their calls.

@@ -1,5 +1,5 @@
 // Compares the old and new versions of files, to find the edits and the code that's untouched.
-part moves, reshapes, reworks
+part moves, reshapes, reworks, trades
 
 import ./align { Outline, Step }
 import ./calls { Versions }
@@ -80,14 +80,22 @@ pub data Comparison {
   edits: List<Edit> = [],
   edited_calls: List<EditedCall> = [],  // of any height, unless one version holds the other
   untouched: List<Untouched> = [],
-  guesses: List<Guess> = [],
+  meetings: List<Meeting> = [],  // those that may yet turn out to be chance
+  guesses: List<Meeting> = [],   // of unlike statements, either of which may have moved
   echoes: Echoes = Echoes.new(),
 }
 
-// Unlike statements that were compared because they stand in the same place. Either may have moved.
-pub data Guess { was: Place, now: Place, first: Int, end: Int }
+// How much a comparison had found at some point.
+type Progress { differences: Int = 0, edits: Int = 0, edited_calls: Int = 0 }
 
-fn Guess.is_unrelated(self) -> Bool { not @was.heading_words().has_any(@now.heading_words()) }
+fn Comparison.progress(self) -> Progress {
+  Progress { differences: @differences.size, edits: @edits.size, edited_calls: @edited_calls.size }
+}
+
+// Nodes that were compared because they stand in the same place, and the differences between them.
+pub data Meeting { was: Place, now: Place, first: Int, end: Int }
+
+fn Meeting.is_unrelated(self) -> Bool { not @was.heading_words().has_any(@now.heading_words()) }
 
 // Statements of one size may differ just in their names or numbers, which is a likely edit.
 fn is_guess(was: Place, now: Place) -> Bool {
@@ -144,6 +152,7 @@ fn Comparison.add_pair(edit self, before: Place, after: Place) -> Finding {
 
   (first, first_edit) = (@differences.size, @edits.size)
   finding = @add_contents(before, after)
+  @meetings.push(Meeting { was: before, now: after, first, end: @differences.size })
   if finding is :nothing { return :nothing }
 
   height = @edits[first_edit..].map(inner => inner.height + 1).max() else 0
@@ -260,7 +269,7 @@ fn Comparison.add_step(edit self, step: Step) -> Finding {
       first = @differences.size
       finding = @add_pair(was, now)
       if is_guess(was, now) {
-        @guesses.push(Guess { was, now, first, end: @differences.size })
+        @guesses.push(Meeting { was, now, first, end: @differences.size })
       }
 
       return finding

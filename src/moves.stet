@@ -4,6 +4,7 @@ part of compare
 
 // Call this once, after the last file is added.
 pub fn Comparison.follow_moves(edit self) {
+  @part_trades(Progress {})
   @pair_definitions()
   (removed, added) = (@removed_nodes(), @added_nodes())
 
@@ -32,11 +33,13 @@ pub fn Comparison.follow_moves(edit self) {
 
   gained = strays_in(added + arrived, stray => origins.has(stray.statement.code()))
   pairs = edited_pairs(lost, gained)
+  start = @progress()
   for (old_at, new_at) in pairs {
     @add_strays(lost[old_at], gained[new_at])
     if lost[old_at].statement.is_simple() { outlived.add(lost[old_at].difference) }
   }
 
+  @part_trades(start)
   (olds, news) =
     (unpaired(lost, pairs.map(pair => pair.0)), unpaired(gained, pairs.map(pair => pair.1)))
   @follow_expressions(olds.map(it => it.statement), news.map(it => it.statement), unrelated)
@@ -142,6 +145,7 @@ fn Comparison.pair_definitions(edit self) {
     if not destinations.has(node.code()) { namesakes.get_or_insert(name, []).push((at, node)) }
   }
 
+  start = @progress()
   for (at, node) in added {
     if origins.has(node.code()) { continue }
 
@@ -153,6 +157,8 @@ fn Comparison.pair_definitions(edit self) {
     @differences[at] = :moved
     _ = @add_pair(origin, node)
   }
+
+  @part_trades(start)
 }
 
 // A statement with no exact copy on the other side, and the removal or the addition that it's in.
@@ -245,7 +251,7 @@ fn with_rarest_words(outline: Outline, by_word: Map<Str, Set<Int>>) -> List<Int>
 
 // Compares two statements apart from their blocks, whose statements are followed one by one.
 fn Comparison.add_strays(edit self, before: Stray, after: Stray) {
-  (first_edit, first_call) = (@edits.size, @edited_calls.size)
+  start = @progress()
   if before.statement.has_block() {
     new_children = after.statement.children()
     for at, child in before.statement.children() {
@@ -269,10 +275,10 @@ fn Comparison.add_strays(edit self, before: Stray, after: Stray) {
 
   // To its author, an `if` that became an `elif` was reshaped, and not put in a block.
   if before.statement.is_elif() != after.statement.is_elif() {
-    return @anchor(first_edit, first_call, after.difference)
+    return @anchor(start, after.difference)
   }
 
-  for edit found in @edits[first_edit..] { found.carriers = [before.difference, after.difference] }
+  for edit found in @edits[start.edits..] { found.carriers = [before.difference, after.difference] }
 }
 
 // The name of a file, and of a function or a class in it.

@@ -93,3 +93,48 @@ test "and an edited one supports its change" {
   found = reviewed([two_edits, site.texts("aN, cN, day", 0)])
   expect found.changes.map(it => (it.lesson.examples.size, it.omissions.size)) == [(3, 0)]
 }
+
+// Returns each change that two such edits teach. N is the edit's number, and `;` is a new line.
+fn learned(before: Str, after: Str) -> List<Text> {
+  files = List.filled_by(2, at => {
+    (before.replace("N", "{at}").replace(";", "\n"), after.replace("N", "{at}").replace(";", "\n"))
+  })
+
+  reviewed(files).changes.map(it => {
+    "{samples.shown(it.lesson.pattern.before)} => {samples.shown(it.lesson.pattern.after)}"
+  })
+}
+
+test "swapping the same arguments is still a swap, though they're calls" {
+  expect learned("vN = f(g(aN), xN, h(bN))", "vN = f(h(bN), xN, g(aN))")
+    == ["f(g($1), $2, h($3)) => f(h($3), $2, g($1))"]
+}
+
+test "calls are followed around a ring, or if both were edited, or a new one takes the place" {
+  (before, after) = each(
+    ("vN = f(aN) + g(aN) + h(aN)", "wN = g(aN) + h(aN) + f(aN, day)"),
+    ("v = f(aN);k();w = g(bN)", "w = g(bN, nowN);k();v = f(aN, day)"),
+    ("v = [f(aN), x]", "v = [gN(b), x, f(aN, day)]"),
+  )
+
+  expect learned(before, after).has("f($1) => f($1, day)")
+}
+
+test "a renaming is still learned beside a new call in the old form, or beside another renaming" {
+  expect learned("v = f(aN);k()", "v = g(aN);k();w = f(aN)") == ["f => g"]
+  expect learned("v = f(aN);k();w = g(aN)", "v = g(aN);k();w = h(aN)") == ["f => g", "g => h"]
+  expect learned("v = f(aN, b);k();w = g(aN, c)", "v = g(aN, b);k();w = f(aN, c)")
+    == ["f => g", "g => f"]
+}
+
+test "a forgotten call is found in a statement that moved, whatever is new in its old place" {
+  found =
+    reviewed([two_edits, ("v = convert(a, b)\nk()", "w = limit(c, d)\nk()\nv = convert(a, b)")])
+  expect omission_files(found) == ["1.py"] and found.unexplained == 1
+}
+
+test "functions may trade files" {
+  (due, fee) = ("def due(s): return convert(s.net, c)", "def fee(s): return limit(s.vat, k)")
+  found = reviewed([two_edits, (due, fee), (fee, due)])
+  expect omission_files(found) == ["2.py"] and found.unexplained == 0
+}

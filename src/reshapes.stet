@@ -5,6 +5,10 @@ part of compare
 // Old or new code that has no partner, and the difference that it's in.
 type Loose { node: Place, difference: Int, is_new: Bool }
 
+fn both_sides(was: Place, now: Place, difference: Int) -> List<Loose> {
+  [Loose { node: was, difference, is_new: false }, Loose { node: now, difference, is_new: true }]
+}
+
 // A call in such code.
 type LooseCall { call: Place, outer: Loose }
 
@@ -44,10 +48,7 @@ fn Comparison.loose_from(self, first: Int, variables: Variables) -> List<Loose> 
       }
       :replaced(was, now) | :rewrapped(was, now) => {
         is_wrap = @differences[difference] is :rewrapped(_, _) or calls.may_be_rewrapped(was, now)
-        both = [
-          Loose { node: was, difference, is_new: false },
-          Loose { node: now, difference, is_new: true },
-        ]
+        both = both_sides(was, now, difference)
         is_joined_or_split =
           seems_rewrapped(was, now) or both.any(it => is_variable(it.node.code(), it, variables))
         if is_joined_or_split or not is_wrap { loose.extend(both) }
@@ -82,12 +83,13 @@ fn Comparison.follow_calls(edit self, loose: [Loose], first_edit: Int) -> Set<In
       continue
     }
 
-    (first, edit_count, call_count) = (@differences.size, @edits.size, @edited_calls.size)
+    start = @progress()
     both = @add_versions(was, now, size)
+    @part_trades(start)
     compared[both.was.key()] = both.now
     outlived.add(was.outer.difference)
-    _ = @follow_calls(@loose_from(first, variables), edit_count)
-    @anchor(edit_count, call_count, min(was.outer.difference, now.outer.difference))
+    _ = @follow_calls(@loose_from(start.differences, variables), start.edits)
+    @anchor(start, min(was.outer.difference, now.outer.difference))
   }
 
   outlived
@@ -271,8 +273,8 @@ fn lone_calls(found: [LooseCall], members: [Int]) -> List<Int> {
   })
 }
 
-// Has the edits and the edited calls from these on listed where a difference is.
-fn Comparison.anchor(edit self, first_edit: Int, first_call: Int, difference: Int) {
-  for edit found in @edits[first_edit..] { found.anchor = difference }
-  for edit found in @edited_calls[first_call..] { found.whole.anchor = difference }
+// Has the edits and the edited calls since `start` listed where a difference is.
+fn Comparison.anchor(edit self, start: Progress, difference: Int) {
+  for edit found in @edits[start.edits..] { found.anchor = difference }
+  for edit found in @edited_calls[start.edited_calls..] { found.whole.anchor = difference }
 }

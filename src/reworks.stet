@@ -8,7 +8,7 @@ fn Comparison.follow_expressions(
   edit self,
   take before: List<Place>,
   take after: List<Place>,
-  unrelated: [Guess],
+  unrelated: [Meeting],
 ) {
   var searched = Set<Int>()
   for guess in unrelated {
