@@ -47,7 +47,8 @@ pub fn align(before: [Place], after: [Place]) -> List<Step> {
     new_from = new_at + 1
   }
 
-  with_namesakes(without_chance_pairs(steps + pair_up(before[old_from..], after[new_from..])))
+  steps.append(pair_up(before[old_from..], after[new_from..]))
+  with_namesakes(without_chance_pairs(without_crossed_pairs(steps)))
 }
 
 // A statement that moved may land just where another one left. This parts two such statements, if

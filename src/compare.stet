@@ -296,6 +296,7 @@ fn stretch_of(step: Step) -> Stretch {
 
 fn Comparison.add_block(edit self, before: Place, after: Place) {
   steps = @steps_between(before, after)
+  @keep_reordered(steps)
   var was = before.inside().emptied(), now = after.inside().emptied(), at = 0
   for stretch in steps.chunks_by(step => stretch_of(step)) {
     was = Place { ..was, start: was.end, end: was.end + stretch.sum(step => step.old_size()) }
@@ -307,6 +308,21 @@ fn Comparison.add_block(edit self, before: Place, after: Place) {
     }
 
     at += stretch.size
+  }
+}
+
+// When statements change places in their block, it's chance which of them seem to have stayed. So
+// those that seem to have moved are just as untouched.
+fn Comparison.keep_reordered(edit self, steps: [Step]) {
+  var origins = Copies()
+  for step in steps {
+    if step is :removed(was) { origins.get_or_insert(was.code(), []).push(was) }
+  }
+
+  for step in steps {
+    :added(now) = step else continue
+    edit copies = origins.get(now.code()) else continue
+    if copies.pop() is some(was) { @keep(was, now) }
   }
 }
 

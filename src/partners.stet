@@ -1,6 +1,36 @@
 // Finds the items whose partner in a list isn't what stands in their place.
 part of align
 
+// Parts the statements of a block that traded places, whatever they call. One of two may have been
+// edited too. Statements with the same words may have had their arguments swapped, so they stay.
+fn without_crossed_pairs(steps: [Step]) -> List<Step> {
+  var by_old_code = Map<[Token], Int>(), crossed = Set<Int>()
+  for at, step in steps {
+    if step is :changed(was, _) and was.role() is :statement { by_old_code[was.code()] = at }
+  }
+
+  for at, step in steps {
+    :changed(was, now) = step else continue
+    other = by_old_code.get(now.code()) else continue
+    :changed(_, successor) = steps[other] else panic("only changed steps are indexed")
+    own = outline_of(was)
+    if own.shared_percent(outline_of(successor)) > own.shared_percent(outline_of(now)) {
+      crossed.extend([at, other])
+    }
+  }
+
+  var parted = List<Step>()
+  for at, step in steps {
+    if crossed.has(at) and step is :changed(was, now) {
+      parted.extend([:removed(was), :added(now)])
+    } else {
+      parted.push(step)
+    }
+  }
+
+  parted
+}
+
 // Has each function or class compared with the one of its name, wherever that stands.
 fn with_namesakes(steps: [Step]) -> List<Step> {
   unsettled = steps.filter(step => step.old_name() != step.new_name())

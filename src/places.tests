@@ -138,3 +138,39 @@ test "functions may trade files" {
   found = reviewed([two_edits, (due, fee), (fee, due)])
   expect omission_files(found) == ["2.py"] and found.unexplained == 0
 }
+
+// Statements of one function's calls, or of none.
+table Line | text: Str {
+  net      | "net = convert(s.net, c)"
+  vat      | "vat = convert(s.vat, c)"
+  alone    | "convert(paid, code)"
+  plain    | "total = s.net"
+  getter   | "@property\ndef due(s): return convert(s.due, c)"
+  setter   | "@due.setter\ndef due(s, v): s.due = convert(v, c)"
+}
+
+test "any two statements of a block may trade places, and that's no difference" {
+  (one, other, between) = (each(Line.all), each(Line.all), each("", "check()"))
+  found = reviewed([
+    two_edits,
+    ("{one.text}\n{between}\n{other.text}", "{other.text}\n{between}\n{one.text}"),
+  ])
+
+  expect found.changes.map(it => it.omissions.size) == [[one, other].count(it => it is not :plain)]
+  expect found.unexplained == 0
+}
+
+test "unless they have the same words, and so may have had their arguments swapped" {
+  expect learned("f(aN, bN);k();f(bN, aN)", "f(bN, aN);k();f(aN, bN)") == ["f($1, $2) => f($2, $1)"]
+}
+
+test "a forgotten change to a whole statement is found in any order of its block" {
+  lines: List<Text> = ["log(c)", "k()", "w = limit(d)"]
+  order = each([0, 2, 1], [1, 0, 2], [1, 2, 0], [2, 0, 1], [2, 1, 0])
+  found = reviewed([
+    ("log(a)\nk()\nlog(b)", "k()"),
+    (lines.join("\n"), order.map(at => copy lines[at]).join("\n")),
+  ])
+
+  expect omission_files(found) == ["1.py"]
+}
