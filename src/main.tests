@@ -2548,3 +2548,97 @@ test "statements that trade places are searched, and are no difference" with sce
       """,
   }
 }
+
+test "an edited import is found, though the statement after it was edited too" with scenarios {
+  files = [
+    (
+      "old/a.py",
+      """
+        import fx
+        def sale(s):
+            return fx.convert(s.net)
+        """,
+    ),
+    (
+      "old/b.py",
+      """
+        import fx
+        def duty(code):
+            print(fx.rate(code))
+        """,
+    ),
+    (
+      "old/c.py",
+      """
+        import fx
+        def refund(c):
+            return fx.convert(c.paid)
+        """,
+    ),
+    (
+      "new/a.py",
+      """
+        import money
+        def sale(s):
+            return money.convert(s.net)
+        """,
+    ),
+    (
+      "new/b.py",
+      """
+        import money
+        def duty(code):
+            print(money.rate(code))
+        """,
+    ),
+    (
+      "new/c.py",
+      """
+        import fx
+        def refund(c):
+            return money.convert(c.paid)
+        """,
+    ),
+  ]
+  expect run_on(files, "old new") == CommandResult {
+    exit_code: 1,
+    stdout: """
+      Change 1
+        - fx
+        + money
+
+        2 supporting edits
+          a.py:1
+            - fx
+            + money
+          b.py:1
+            - fx
+            + money
+
+        1 likely omission
+          c.py:1
+            - import fx
+            + import money
+
+      Change 2
+        - fx
+        + money
+
+        3 supporting edits
+          a.py:3
+            - fx
+            + money
+          b.py:3
+            - fx
+            + money
+          c.py:3
+            - fx
+            + money
+
+        0 likely omissions
+
+      2 changes learned, 1 likely omission.
+
+      """,
+  }
+}
