@@ -1,0 +1,59 @@
+// Tests that an edited import teaches its change, on drawn programs whose history is known.
+import ./samples { reviewed }
+
+// Ways to edit an import.
+table Rule   | before: Str              | after: Str {
+  renamed    | "import fx"              | "import money"
+  moved      | "import fx"              | "import tax.fx"
+  aliased    | "import fx"              | "import money as fx"
+  taken_from | "from fx import convert" | "from money import convert"
+  reworded   | "from fx import convert" | "from money import exchange"
+  other_kind | "import fx"              | "from tax import fx"
+}
+
+// What happens beside it. N is the statement's number.
+table Neighbor  | before: Str            | after: Str {
+  untouched     | "keptN = 1"            | "keptN = 1"
+  edited        | "vN = rateN(aN)"       | "vN = rateN(aN, bN)"
+  rewritten     | "vN = rateN(aN)"       | "wN = feeN"
+  docstring     | "'oldN'"               | "'newN'"
+  function      | "def fN(): goN()"      | "def fN(): stopN()"
+  removed       | "removedN()"           | ""
+  added         | ""                     | "addedN()"
+  new_function  | ""                     | "def gN(): pass"
+  other_renamed | "import oldN"          | "import newN"
+  other_edited  | "from mN import aN"    | "from mN import aN, bN"
+  other_added   | ""                     | "import extraN"
+  other_removed | "from goneN import aN" | ""
+}
+
+type Neighbors = List<Neighbor> where it.size <= 3
+data Module { above: Neighbors, below: Neighbors }
+
+// The module goes on to use what it imported.
+fn Module.texts(self, rule: Rule, number: Int) -> (Text, Text) {
+  var before = List<Text>(), after = List<Text>()
+  for at, neighbor in @above + @below {
+    before.push(neighbor.before.replace("N", "{number}{at}"))
+    after.push(neighbor.after.replace("N", "{number}{at}"))
+  }
+
+  [was, now] = [(before, rule.before), (after, rule.after)].map(((lines, line)) => {
+    name = line.split(' ').last()?.cut('.').0 else panic("an import ends with a name")
+    (lines[..@above.size] + [copy line] + lines[@above.size..] + ["use{number}({name})"]).join("\n")
+  }) else panic("there are two")
+
+  (was, now)
+}
+
+test "an edited import supports its change, whatever was edited beside it" (
+  rule: Rule,
+  modules: [Module; 2],
+) {
+  files = List.filled_by(2, at => modules[at].texts(rule, at))
+  found = reviewed(files + [(rule.before, rule.before)])
+  suggestions = found.changes
+    .flat_map(change => change.omissions.filter(it => it.place.source.name == "2.py"))
+    .map(omission => samples.statement_after(omission))
+  expect suggestions == [samples.statements(rule.after)]
+}
