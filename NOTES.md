@@ -66,6 +66,7 @@ None.
 - Splits, joins and replacements of statements that stand side by side each count as an edit. An insertion or a removal that touches some other edit counts only as part of that one.
 - A function or a class is compared with the one of its name in the same block, wherever that stands. One that's replaced by another that shares no name with it anywhere, apart from `self` or `cls`, was removed and added. Literals aren't names.
 - Adding or removing a whole import, function, class or file teaches nothing. Editing one can.
+- An old import and a new one that stand between the same unchanged statements are one edited import. Among several, those go together that share words, then those whose names are used equally often, and then those of one kind, in order. If that leaves more on one side than the other, they were removed and added.
 - A pattern drops a run of arguments only if every example dropped some there, or if it removes the whole statement.
 - A removal is suggested even if the statement is the only one in its block, which then needs a `pass`.
 - A pattern reaches at most twelve levels of syntax out from what changed. Each term of a sum is a level.

@@ -84,6 +84,77 @@ fn namesakes(steps: [Step]) -> List<(Int, Int)> {
   pairs
 }
 
+// What an old import and a new one need to share, from the surest sign that they're the same one.
+table Sign      | needs_uses: Bool | needs_kind: Bool {
+  uses_and_kind | true             | true
+  uses          | true             | false
+  kind          | false            | true
+  order         | false            | false
+}
+
+// An edited import may share no word with its old form, so this pairs the imports that came and
+// went between two unchanged statements. Those that share a sign go in order, if there are as many
+// old ones as new ones.
+fn with_edited_imports(steps: [Step]) -> List<Step> {
+  var removed = Set<[Token]>(), added = Set<[Token]>()
+  for step in steps {
+    if step is :removed(was) and was.is_import() { removed.add(was.code()) }
+    if step is :added(now) and now.is_import() { added.add(now.code()) }
+  }
+
+  if removed.is_empty() or added.is_empty() { return steps }
+
+  moved = removed.intersection(added)
+  uses = import_uses(steps)
+  var pairs = List<(Int, Int)>()
+  for run in List.filled_by(steps.size, at => at).chunks_by(at => steps[at] is :same(_, _)) {
+    var waiting = run.filter(at => uses.has(at) and not moved.has(steps[at].lone_node().code()))
+    for sign in Sign.all {
+      groups = waiting.filter(at => uses[at] > 0 or not sign.needs_uses).group_by(at => {
+        (
+          if sign.needs_uses { uses[at] } else { 0 },
+          sign.needs_kind and steps[at].lone_node().label().kind == "Import",
+        )
+      })
+
+      for _, group in groups {
+        olds = group.filter(at => steps[at] is :removed(_))
+        news = group.filter(at => steps[at] is :added(_))
+        if olds.size != news.size { continue }
+
+        for at, from in olds { pairs.push((from, news[at])) }
+        paired = Set.of(group)
+        waiting.retain(at => not paired.has(at))
+      }
+    }
+  }
+
+  joined(steps, pairs)
+}
+
+// For each import that was removed or added, counts how often its block uses the names in it.
+fn import_uses(steps: [Step]) -> Map<Int, Int> {
+  var tallies = Map<Bool, Map<Text, Int>>(), uses = Map<Int, Int>()
+  for at, step in steps {
+    :removed(node) | :added(node) = step else continue
+    if not node.is_import() { continue }
+
+    tally = tallies.get_or_insert_by(step is :added(_), () => variables_used(node))
+    uses[at] = syntax.words(node.code()).keys().sum(word => tally.get(word.cut('.').0) else 0)
+  }
+
+  uses
+}
+
+fn variables_used(statement: Place) -> Map<Text, Int> {
+  var tally = Map<Text, Int>()
+  for token in (statement.parent() else panic("it's in a block")).code() {
+    if token is :open(label) and label.kind == "Name" { tally.increment(label.text) }
+  }
+
+  tally
+}
+
 fn Step.lone_node(self) -> Place {
   :removed(node) | :added(node) = self else panic("it's a removal or an addition")
   node
