@@ -2642,3 +2642,32 @@ test "an edited import is found, though the statement after it was edited too" w
       """,
   }
 }
+
+test "dropping a named argument from different positions doesn't teach overwriting any two"
+    with scenarios {
+  files = [
+    (
+      "old/a.py",
+      """
+        x = convert(a, on=day, legacy=True)
+        print(convert(b, legacy=True, on=day))
+        y = convert(c, to='EUR', rounding=UP)
+        """,
+    ),
+    (
+      "new/a.py",
+      """
+        x = convert(a, on=day)
+        print(convert(b, on=day))
+        y = convert(c, to='EUR', rounding=UP)
+        """,
+    ),
+  ]
+  expect run_on(files, "--near old new") == CommandResult {
+    stdout: """
+      0 changes learned, 0 likely omissions.
+      No pattern was found for 2 differences.
+
+      """,
+  }
+}
