@@ -23,6 +23,7 @@ None.
 17. `--exclude` leaves out nothing but what I named.
 18. Reshaping the code around an edited call, within README.md's rule for reshaped code, never loses that edit.
 19. Functions, or calls of different functions, that only traded places teach no renaming and hide no forgotten place.
+20. A change never drops or overwrites a named argument that its edits left as it was.
 
 ## Other rules
 - A place is the code that a pattern matches, so a call beside or inside an edited one can still be suggested. The name in an edited call counts as changed.
@@ -48,6 +49,8 @@ None.
 - If the replacement also renames that function, the call is the outermost one with a new name, or one that has all of several unnamed arguments. So `convert(*a)` isn't to become `round(exchange(*a))`, which has the shape of `exchange(Decimal(*a))`.
 - The rule for starred arguments is only about a call's unnamed arguments. So a suggestion for `[*pair, unit]`, a class's bases or `**options` may still be wrong.
 - The order of named arguments matters to a change. Adding `on=day` first in one call and last in another has no pattern, so it's a new argument, and once `legacy=True` was dropped from the ends of calls, one that has it in the middle isn't listed.
+- A pattern that takes a named argument which an edit kept, or just its name or its value, into a blank, and then spells it out anew, isn't a pattern for that edit. That goes for rule 8 too.
+- If a blank would drop or alter a named argument that the change's edits only ever kept, that place is a near miss, for being called in another way.
 - Shared surroundings are kept only if they name something, such as `tax(<here>)`, `total = <here>` or `if live:`. A bare `return <here>` is taken to be chance, and so is the function or class that the examples are in. An untouched match outside them is a near miss, even if the edits share them only by all being in one `if` or one statement.
 - `await f(a)` is suggested even in a function that isn't `async`. Any other replacement that wouldn't compile in its statement, function and loop is only a near miss.
 - A match has to spell out a name or a literal. `self` and `cls` don't count, and nor do `None`, `True`, `False`, `''`, `...` and single digits, except in a comparison.

@@ -89,6 +89,7 @@ These could mislead you:
 - A call isn't taken to be wrapped if the larger expression is itself a call of its function, if it had such a call in its arguments, or if its function is now spelled another way. The same goes for unwrapping. So `convert(convert(a), b)` to `exchange(convert(a), b)` is learned as a renaming, as it should be, but `convert(convert(a), b)` to `round(convert(convert(a), c), 2)` reads as one too.
 - If you edit a call and add a similar one just beside it, as `log(a, b)` is to `convert(a, b)`, the new one may be taken for the old one, renamed.
 - A statement that's both moved and much rewritten reads as a removal, as when `convert(a)` moves and becomes `exchange(a)`. It supports no change, and two of them can teach deleting the rest.
+- **Dropping a named argument from different positions may teach nothing,** as with `legacy=True` in `convert(a, on=day, legacy=True)` and `convert(b, legacy=True, on=day)`. The only pattern for both would overwrite any two named arguments, so it doesn't count. They're differences with no pattern, and a third call that still has `legacy=True` isn't listed.
 - A place outside the shared surroundings exits with 0, even if the edits share them only by all being in one `if`. It's a near miss if it's untouched or lacks a new argument, and otherwise isn't listed.
 - Something that can't even be looked up, such as a dead mount, ends the run with 2 though you left it out. Leave out the folder that it's in.
 

@@ -48,7 +48,8 @@ pub fn align(before: [Place], after: [Place]) -> List<Step> {
   }
 
   steps.append(pair_up(before[old_from..], after[new_from..]))
-  with_edited_imports(with_namesakes(without_chance_pairs(without_crossed_pairs(steps))))
+  parted = without_chance_pairs(without_crossed_pairs(without_kept_keywords(steps)))
+  with_edited_imports(with_namesakes(parted))
 }
 
 // A statement that moved may land just where another one left. This parts two such statements, if

@@ -1,6 +1,7 @@
 // Finds what several pieces of code have in common (anti-unification). Where they differ there's a
 // blank, and wherever they differ in the same way it's the same blank. That's how the blanks of a
 // replacement are tied to those of its match.
+import ./keywords
 import ./pattern { Pattern }
 import ./syntax { Token }
 import ./template { Extent, Piece }
@@ -133,7 +134,9 @@ pub fn pattern_for(befores: Column, afters: Column) -> Pattern? {
     }
 
     found = Pattern.of(before, writer.pieces) else continue
-    if every at in 0..befores.size { found.reproduces(befores[at], afters[at]) } { return found }
+    if every at in 0..befores.size { keywords.explains(found, befores[at], afters[at]) } {
+      return found
+    }
   }
 
   none

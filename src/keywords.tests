@@ -72,3 +72,34 @@ test "no suggestion drops or overwrites a named argument that the edits left as 
 }
 
 fn file_number(name: Str) -> Int { name.trim_suffix(".py").to_int() else panic("it's numbered") }
+
+// Each edit is a file's old text and its new text. Returns each change with its count of edits.
+fn learned(edits: [(Text, Text)]) -> List<Text> {
+  reviewed(edits).changes.map(it => {
+    "{it.lesson.examples.size}: {samples.shown(it.lesson.pattern.before)} => {samples.shown(it.lesson.pattern.after)}"
+  })
+}
+
+test "an edit that kept an argument doesn't support overwriting it, wherever it comes" {
+  var edits: List<(Text, Text)> = [("f(a, on=x)", "g(a, 1, on=z)"), ("f(b, on=y)", "g(b, 1, on=z)")]
+  edits.insert(each(0..=2), ("f(c, on=z)", "g(c, 1, on=z)"))
+  expect not learned(edits).has("3: f($1, on=$2) => g($1, 1, on=z)")
+}
+
+test "a named argument that only moved isn't overwritten by the one in its place" {
+  expect learned([
+    ("f(w=0, on=day, x=1, to=unit)", "f(w=0, to=unit, x=1, on=day)"),
+    ("g(a, on=day, y=2, to=unit, z=3)", "g(a, to=unit, y=2, on=day, z=3)"),
+  ]).is_empty()
+}
+
+test "a change that drops the last named argument spares one that its edits kept" {
+  forgotten: Text = "f(c, legacy=True, on=day)\nf(d, on=day, legacy=True)"
+  [change] = reviewed([
+    ("f(a, on=day, legacy=True)\nf(b, to=unit, fast=1)", "f(a, on=day)\nf(b, to=unit)"),
+    (forgotten, forgotten),
+  ]).changes else panic("there should be one change")
+
+  expect change.omissions.map(it => it.place.line()) == [2]
+  expect change.near_misses.map(it => (it.place.line(), it.doubt)) == [(1, :other_call)]
+}

@@ -4,6 +4,7 @@ part families
 import ./compare { Comparison, Edit, differences_in }
 import ./generalize
 import ./hosts
+import ./keywords
 import ./lesson { Lesson, without_overlaps }
 import ./pattern { Pattern }
 import ./syntax { Token }
@@ -152,7 +153,9 @@ fn add_to_a_group(edit groups: List<Group>, other: Group) {
 
 fn Group.admit(edit self, more: [Edit]) -> Bool {
   if @pattern is not some(known)
-      or not more.all(example => known.reproduces(example.before.code(), example.after.code())) {
+      or not more.all(
+        example => keywords.explains(known, example.before.code(), example.after.code())
+      ) {
     // Most edits fail with just one other, which is much quicker to try than the whole group.
     if @examples.size + more.size > 2 and telling_pattern([@examples[0], more[0]]) is none {
       return false

@@ -1,6 +1,8 @@
 import ./compare { Edit }
+import ./keywords
 import ./pattern { Pattern }
-import ./syntax { Place }
+import ./syntax { Place, Token }
+import ./template
 
 // A learned change, with the edits that support it.
 pub type Lesson { pub readonly pattern: Pattern, pub readonly examples: List<Edit> }
@@ -103,3 +105,15 @@ pub fn Lesson.callee(self) -> Str? {
 
 // Says whether the pattern takes in the surroundings of what changed, for some example.
 pub fn Lesson.is_wide(self) -> Bool { @examples.any(example => not example.is_tight) }
+
+// Says whether the pattern would drop or alter a named argument of this code that the examples only
+// ever kept. One whose name the pattern spells out is no such accident.
+pub fn Lesson.harms_kept_argument(self, code: [Token]) -> Bool {
+  spelled = template.words(@pattern.before)
+  keywords.fates(@pattern, code).lost.any(name => {
+    if spelled.has(name) { return false }
+
+    fates = @examples.map(example => keywords.fates(@pattern, example.before.code()))
+    fates.any(it => it.kept.has(name)) and not fates.any(it => it.lost.has(name))
+  })
+}

@@ -31,6 +31,22 @@ fn without_crossed_pairs(steps: [Step]) -> List<Step> {
   parted
 }
 
+// A named argument that only moved wasn't overwritten by the one that's now in its place.
+fn without_kept_keywords(steps: [Step]) -> List<Step> {
+  var olds = Set<[Token]>(), news = Set<[Token]>()
+  for step in steps {
+    if step is :changed(was, _) | :removed(was) and is_keyword(was) { olds.add(was.code()) }
+    if step is :changed(_, now) | :added(now) and is_keyword(now) { news.add(now.code()) }
+  }
+
+  steps.flat_map(step => {
+    :changed(was, now) = step else return [step]
+    if news.has(was.code()) or olds.has(now.code()) { [:removed(was), :added(now)] } else { [step] }
+  })
+}
+
+fn is_keyword(item: Place) -> Bool { item.label().kind == "keyword" }
+
 // Has each function or class compared with the one of its name, wherever that stands.
 fn with_namesakes(steps: [Step]) -> List<Step> {
   unsettled = steps.filter(step => step.old_name() != step.new_name())

@@ -267,7 +267,8 @@ fn Change.add(edit self, take omission: Omission) {
   if not @context.surrounds(omission.place) {
     @near_misses.push(NearMiss { place: omission.place, doubt: :other_surroundings })
   } else if stars.disturbs(@lesson.pattern, omission.place.code())
-      or @context.miscounts(omission.place) {
+      or @context.miscounts(omission.place)
+      or @lesson.harms_kept_argument(omission.place.code()) {
     @near_misses.push(NearMiss { place: omission.place, doubt: :other_call })
   } else if excerpt.breaks(omission.place, omission.replacement) {
     @near_misses.push(NearMiss { place: omission.place, doubt: :broken })
