@@ -2671,3 +2671,59 @@ test "dropping a named argument from different positions doesn't teach overwriti
       """,
   }
 }
+
+test "a starred item of a list isn't wrapped, but the one before it is" with scenarios {
+  files = [
+    (
+      "old/a.py",
+      """
+        def sale(net, cur):
+            register([net, cur])
+        def duty(d):
+            return register([d.value, 'USD'])
+        def refund(pair, unit):
+            register([*pair, unit])
+        def levy(paid, rest):
+            register([paid, *rest])
+        """,
+    ),
+    (
+      "new/a.py",
+      """
+        def sale(net, cur):
+            register([Decimal(net), cur])
+        def duty(d):
+            return register([Decimal(d.value), 'USD'])
+        def refund(pair, unit):
+            register([*pair, unit])
+        def levy(paid, rest):
+            register([paid, *rest])
+        """,
+    ),
+  ]
+  expect run_on(files, "old new") == CommandResult {
+    exit_code: 1,
+    stdout: """
+      Change 1
+        - register([$1, $2])
+        + register([Decimal($1), $2])
+
+        2 supporting edits
+          a.py:2
+            - register([net, cur])
+            + register([Decimal(net), cur])
+          a.py:4
+            - register([d.value, 'USD'])
+            + register([Decimal(d.value), 'USD'])
+
+        1 likely omission
+          a.py:8
+            - register([paid, *rest])
+            + register([Decimal(paid), *rest])
+
+      1 change learned, 1 likely omission.
+      Add --near to see 1 near miss.
+
+      """,
+  }
+}
