@@ -48,16 +48,14 @@ fn edited(rule: Rule, stars: Stars, number: Int) -> (Text, Text) {
   (line(rule.before, stars, number), line(rule.after, stars, number))
 }
 
-test "a forgotten call is suggested just if its starred arguments are steady, or is a near miss" (
-  rule: Rule,
-  sites: Sites,
-) {
-  var files = List.filled_by(2, at => edited(rule, [false; 3], at))
+// Makes the edit twice with no star, and forgets it at each site.
+fn check_sites(before: Str, after: Str, steady: Str, sites: [Stars]) {
+  var files = List.filled_by(2, at => (line(before, [false; 3], at), line(after, [false; 3], at)))
   var suggested = List<Text>(), doubted = List<Text>()
   for stars in sites {
-    (was, meant) = edited(rule, stars, files.size)
+    (was, meant) = (line(before, stars, files.size), line(after, stars, files.size))
     is_safe = every at in 0..3 {
-      not (stars[at] and rule.before.contains(letters[at])) or rule.steady.contains(letters[at])
+      not (stars[at] and before.contains(letters[at])) or steady.contains(letters[at])
     }
 
     if is_safe { suggested.push(meant) } else { doubted.push("{files.size}.py") }
@@ -68,6 +66,54 @@ test "a forgotten call is suggested just if its starred arguments are steady, or
   expect change.omissions.map(it => statement_after(it)) == suggested.map(it => statements(it))
   expect change.near_misses.map(miss => copy miss.place.source.name) == doubted
   expect change.near_misses.all(miss => miss.doubt is :other_call)
+}
+
+test "a forgotten call is suggested just if its starred arguments are steady, or is a near miss" (
+  rule: Rule,
+  sites: Sites,
+) {
+  check_sites(rule.before, rule.after, rule.steady, sites)
+}
+
+// The same for the items between `<` and `>`, which stand for any kind of brackets.
+table ItemRule   | before: Str         | after: Str             | steady: Str {
+  add_first      | "f(<X, Y, Z>)"      | "f(<day, X, Y, Z>)"    | "XYZ"
+  add_second     | "f(<X, Y, Z>)"      | "f(<X, day, Y, Z>)"    | "YZ"
+  add_last       | "f(<X, Y, Z>)"      | "f(<X, Y, Z, day>)"    | ""
+  drop_first     | "f(<X, Y, Z>)"      | "f(<Y, Z>)"            | "YZ"
+  swap           | "f(<X, Y, Z>)"      | "f(<Y, X, Z>)"         | "Z"
+  wrap_first     | "f(<X, Y, Z>)"      | "f(<D(X), Y, Z>)"      | "YZ"
+  wrap_last      | "f(<X, Y, Z>)"      | "f(<X, Y, D(Z)>)"      | ""
+  nest_last      | "f(<X, Y, Z>)"      | "f(<X, Y, <Z,>>)"      | ""
+  wrap_whole     | "f(<X, Y, Z>)"      | "f(sorted(<X, Y, Z>))" | "XYZ"
+  add_argument   | "f(<X, Y, Z>)"      | "f(<X, Y, Z>, day)"    | "XYZ"
+  regroup        | "f(<X, Y>, <Z,>)"   | "f(<X,>, <Z, Y>)"      | ""
+  to_call        | "f(<X, Y, Z>)"      | "f(Row(X, Y, Z))"      | "XYZ"
+  in_surrounding | "f(<X, amount, Z>)" | "f(<X, D(amount), Z>)" | "Z"
+}
+
+table Brackets | open: Str | close: Str {
+  list         | "["       | "]"
+  tuple        | "("       | ")"
+  set          | "\{"      | "}"
+}
+
+test "and so is a list, a tuple or a set, for its starred items" (
+  rule: ItemRule,
+  brackets: Brackets,
+  sites: Sites,
+) {
+  [before, after] = [rule.before, rule.after].map(code => {
+    code.replace("<", brackets.open).replace(">", brackets.close)
+  }) else panic("there are two")
+
+  check_sites(before, after, rule.steady, sites)
+}
+
+test "a list may become a tuple, if its starred items stay as they are" {
+  sites = [[true, false, false], [false, true, false]]
+  check_sites("f([X, Y])", "f((X, Y), day)", "XY", sites)
+  check_sites("f([X, Y])", "f((X, D(Y)))", "", sites)
 }
 
 test "an edit to a call with a starred argument supports its change" {
