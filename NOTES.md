@@ -47,7 +47,7 @@ None.
 - An insertion isn't suggested at a place where the person has inserted some other statement that isn't an import or a definition.
 - Where a blank for one piece of code takes a starred argument of a call, there's a suggestion only if that argument and the unnamed ones after it stay as they are, and are still that call's last unnamed arguments. Otherwise it's a near miss, for being called in another way. That includes a blank in the surroundings, as in `convert($1, <here>)`. My own edits to such calls support their change like any others.
 - If the replacement also renames that function, the call is the outermost one with a new name, or one that has all of several unnamed arguments. So `convert(*a)` isn't to become `round(exchange(*a))`, which has the shape of `exchange(Decimal(*a))`.
-- The rule for starred arguments is only about a call's unnamed arguments. So a suggestion for `[*pair, unit]`, a class's bases or `**options` may still be wrong.
+- The rule for starred arguments holds for the items of a list, a tuple or a set too. Several of one kind are told apart by their order, and one that becomes another kind or a call counts as renamed. A suggestion for a class's bases or `**options` may still be wrong.
 - The order of named arguments matters to a change. Adding `on=day` first in one call and last in another has no pattern, so it's a new argument, and once `legacy=True` was dropped from the ends of calls, one that has it in the middle isn't listed.
 - A pattern that takes a named argument which an edit kept, or just its name or its value, into a blank, and then spells it out anew, isn't a pattern for that edit. That goes for rule 8 too.
 - If a blank would drop or alter a named argument that the change's edits only ever kept, that place is a near miss, for being called in another way.

@@ -34,7 +34,7 @@ Add --near to see 1 near miss.
 - `$1` is a blank for one piece of code, and `$1...` for any number of arguments, items or statements. Surroundings that the edits share are listed under `within`, with `<here>` for the place. If the edits are in different parts of them, such as two branches of an `if`, the heading is `somewhere within`.
 - Edits that do the same thing to one argument of a function are one change, such as `convert($1, $2)` to `convert(Decimal($1), $2)`. Only if all those arguments look alike is the change narrower, such as `$1.net` to `Decimal($1.net)` within `convert(<here>, $1)`.
 - Line numbers are the new folder's. Code is shown as `ast` prints it, without comments and with its own quotes.
-- `--near` also lists places that get no suggestion but deserve a look. Code that's new or was edited is listed if it still has the old form, in the same surroundings, and isn't finished work. Untouched code is listed if the surroundings differ, the function is called in another way (as when a change would disturb `*args`), the replacement wouldn't be valid there, or it may be the result of an edit, as 2024 is when `[2023, 2024]` becomes `[2024, 2025]`.
+- `--near` also lists places that get no suggestion but deserve a look. Code that's new or was edited is listed if it still has the old form, in the same surroundings, and isn't finished work. Untouched code is listed if the surroundings differ, the function is called in another way (as when a change would disturb `*args`, a starred item or a named argument that the edits kept), the replacement wouldn't be valid there, or it may be the result of an edit, as 2024 is when `[2023, 2024]` becomes `[2024, 2025]`.
 - It reads the .py files, apart from links, those in folders whose names begin with a dot, and those that you leave out with `--exclude`.
 - It exits with 0 if there's no likely omission, 1 if there is, and 2 if a file was skipped or anything else went wrong. If either folder has no .py file to read, there's no report, and it exits with 2.
 

@@ -76,20 +76,20 @@ test "a forgotten call is suggested just if its starred arguments are steady, or
 }
 
 // The same for the items between `<` and `>`, which stand for any kind of brackets.
-table ItemRule   | before: Str         | after: Str             | steady: Str {
-  add_first      | "f(<X, Y, Z>)"      | "f(<day, X, Y, Z>)"    | "XYZ"
-  add_second     | "f(<X, Y, Z>)"      | "f(<X, day, Y, Z>)"    | "YZ"
-  add_last       | "f(<X, Y, Z>)"      | "f(<X, Y, Z, day>)"    | ""
-  drop_first     | "f(<X, Y, Z>)"      | "f(<Y, Z>)"            | "YZ"
-  swap           | "f(<X, Y, Z>)"      | "f(<Y, X, Z>)"         | "Z"
-  wrap_first     | "f(<X, Y, Z>)"      | "f(<D(X), Y, Z>)"      | "YZ"
-  wrap_last      | "f(<X, Y, Z>)"      | "f(<X, Y, D(Z)>)"      | ""
-  nest_last      | "f(<X, Y, Z>)"      | "f(<X, Y, <Z,>>)"      | ""
-  wrap_whole     | "f(<X, Y, Z>)"      | "f(sorted(<X, Y, Z>))" | "XYZ"
-  add_argument   | "f(<X, Y, Z>)"      | "f(<X, Y, Z>, day)"    | "XYZ"
-  regroup        | "f(<X, Y>, <Z,>)"   | "f(<X,>, <Z, Y>)"      | ""
-  to_call        | "f(<X, Y, Z>)"      | "f(Row(X, Y, Z))"      | "XYZ"
-  in_surrounding | "f(<X, amount, Z>)" | "f(<X, D(amount), Z>)" | "Z"
+table ItemRule   | before: Str              | after: Str                  | steady: Str {
+  add_first      | "f(<X, Y, Z>)"           | "f(<day, X, Y, Z>)"         | "XYZ"
+  add_second     | "f(<X, Y, Z>)"           | "f(<X, day, Y, Z>)"         | "YZ"
+  add_last       | "f(<X, Y, Z>)"           | "f(<X, Y, Z, day>)"         | ""
+  drop_first     | "f(<X, Y, Z>)"           | "f(<Y, Z>)"                 | "YZ"
+  swap           | "f(<X, Y, Z>)"           | "f(<Y, X, Z>)"              | "Z"
+  wrap_first     | "f(<X, Y, Z>)"           | "f(<D(X), Y, Z>)"           | "YZ"
+  wrap_last      | "f(<X, Y, Z>)"           | "f(<X, Y, D(Z)>)"           | ""
+  nest_last      | "f(<X, Y, Z>)"           | "f(<X, Y, <Z,>>)"           | ""
+  wrap_whole     | "f(<X, Y, Z>)"           | "f(sorted(<X, Y, Z>))"      | "XYZ"
+  add_argument   | "f(<X, Y, Z>)"           | "f(<X, Y, Z>, day)"         | "XYZ"
+  regroup        | "f(<X, Y>, <Z,>)"        | "f(<X,>, <Z, Y>)"           | ""
+  to_call        | "f(<X, Y, Z>)"           | "f(Row(X, Y, Z))"           | "XYZ"
+  in_surrounding | "f(<key, X, amount, Z>)" | "f(<key, X, D(amount), Z>)" | "Z"
 }
 
 table Brackets | open: Str | close: Str {
