@@ -8,7 +8,14 @@ type Trade { meeting: Meeting, went: Bool, came: Bool }
 
 // Looks through the meetings since the last call, which are those since `start`.
 fn Comparison.part_trades(edit self, start: Progress) {
-  suspects = replace(edit @meetings, []).filter(meeting => meeting.has_other_functions())
+  // Of those that have the same differences, only a call or a statement adds to the innermost.
+  suspects = replace(edit @meetings, [])
+    .chunks_by(meeting => (meeting.first, meeting.end))
+    .flat_map(nest => {
+      [nest[0]]
+        + nest[1..].filter(it => it.was.role() is :statement or it.was.label().kind == "Call")
+    })
+    .filter(meeting => meeting.has_other_functions())
   if suspects.is_empty() { return }
 
   nodes = @census_nodes(suspects, start.differences)
