@@ -132,6 +132,46 @@ short = "x = convert(a)\ny = convert(b)\nz = convert(c)\n"
 long = f"x = convert(a, on=p){' + fee' * 2_000}\ny = -convert(b, on=q)\nz = convert(d){' + convert(e, on=r)' * 2_000}\n"
 check("deep_wrapper", [(short, long), FORGOTTEN], "on=\n\n  2 supporting edits")
 
+
+def numbered(template, count=5_000):
+    return "".join(template.format(n=n) for n in range(count))
+
+
+def learned(count):
+    return f"convert($1, on=day)\n\n  {count:,} supporting edits"
+
+
+# Calls that are edited as the code around them is reshaped.
+plain = numbered("v{n} = convert(a{n})\n")
+annotated = numbered("v{n}: T{n} = convert(a{n}, on=day)\n")
+check("many_reshaped", [(plain, annotated), FORGOTTEN], learned(5_000))
+check("reshaped_in_a_run", [(plain, annotated + "added()\n"), FORGOTTEN], learned(5_000))
+
+split = numbered("v{n} = convert(a{n})\nkept{n}()\nif v{n} > cap{n}: go{n}()\n", 2_000)
+joined = numbered("kept{n}()\nif convert(a{n}, on=day) > cap{n}: go{n}()\n", 2_000)
+check("many_joined", [(split, joined), FORGOTTEN], learned(2_000))
+
+branches = edited(numbered("elif convert(a{n}@) > cap{n}: go{n}()\n", 400))
+check("new_branch", [(branches[0][2:], "if closed: pass\n" + branches[1]), TWO_EDITS, FORGOTTEN], learned(402))
+
+terms = edited("t = convert(a@)" + numbered(" + fee{n}(b)", 2_000))
+check("new_term", [(terms[0], terms[1] + " + tax"), TWO_EDITS, FORGOTTEN], learned(3))
+
+# Code that trades places.
+turned = numbered("v{n} = convert(a{n}) > limit(b{n})\n"), numbered("v{n} = limit(b{n}) < convert(a{n}, on=day)\n")
+check("many_turned", [turned, FORGOTTEN], learned(5_000))
+
+traded = "v{n} = convert(a{n})\n", "kept{n}()\nkept{n}(1)\n", "w{n} = limit(b{n})\n", "kept{n}(2)\nkept{n}(3)\n"
+swapped = numbered("".join(traded), 2_000), numbered("".join(traded[n] for n in [2, 1, 0, 3]), 2_000)
+check("many_swapped", [swapped, TWO_EDITS], "1 change learned, 2,000 likely omissions.")
+
+methods = [edited(f"def f{n}(a):\n  return convert(b{n}@)\n") for n in range(5_000)]
+backwards = "".join(old for old, _ in methods), "".join(new for _, new in reversed(methods))
+check("many_functions", [backwards, FORGOTTEN], learned(5_000))
+
+imports = numbered("import old{n}\n", 2_000), numbered("import new{n}\n", 2_000)
+check("many_imports", [imports, imports, ("import old7\n",) * 2], "2,000 changes learned, 1 likely omission.")
+
 # Each of a thousand names is tried on each of 5,000 files, and only the last name matches any.
 names = [f"*x{n}*.py" for n in range(999)] + ["m*0*.py"]
 options = [word for name in names for word in ("--exclude", name)]
