@@ -87,6 +87,7 @@ These could mislead you:
 - **Several edited calls of one function in one piece of reshaped code support nothing,** as when `x = convert(a) + convert(b)` becomes `return convert(a, day) + convert(b, day)`. Nothing says which is which. Nor does a call there that was renamed or is now spelled another way.
 - A call that was also renamed doesn't support a new argument. Nor does a wrapped or unwrapped one if the larger expression holds several calls of the function, or a call in the arguments of one that was wrapped and edited.
 - A call isn't taken to be wrapped if the larger expression is itself a call of its function, if it had such a call in its arguments, or if its function is now spelled another way. The same goes for unwrapping. So `convert(convert(a), b)` to `exchange(convert(a), b)` is learned as a renaming, as it should be, but `convert(convert(a), b)` to `round(convert(convert(a), c), 2)` reads as one too.
+- A call that's edited as it goes to another function, without the rest of its statement, supports nothing.
 - If you edit a call and add a similar one just beside it, as `log(a, b)` is to `convert(a, b)`, the new one may be taken for the old one, renamed.
 - A statement that's both moved and much rewritten reads as a removal, as when `convert(a)` moves and becomes `exchange(a)`. It supports no change, and two of them can teach deleting the rest.
 - **Dropping a named argument from different positions may teach nothing,** as with `legacy=True` in `convert(a, on=day, legacy=True)` and `convert(b, legacy=True, on=day)`. The only pattern for both would overwrite any two named arguments, so it doesn't count. They're differences with no pattern, and a third call that still has `legacy=True` isn't listed.

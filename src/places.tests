@@ -15,6 +15,7 @@ table Frame  | kind: Kind  | text: Str {
   neighbors  | :expression | "vN = (A, B)"
   arguments  | :expression | "showN(A, idN, B)"
   values     | :expression | "showN(netN=A, idN=1, feeN=B)"
+  homes      | :expression | "def gN(): vN = A;def hN(): return B"
   conditions | :expression | "if A: goN();elif B: stopN()"
   around     | :statement  | "A;checkN();B"
   adjacent   | :statement  | "A;B"
@@ -91,7 +92,10 @@ test "a forgotten call is suggested once, whatever it traded places with" {
 test "and an edited one supports its change" {
   site = Site { frame: each(Frame.all), other: each(Other.all), holder: each(Holder.all) }
   found = reviewed([two_edits, site.texts("aN, cN, day", 0)])
-  expect found.changes.map(it => (it.lesson.examples.size, it.omissions.size)) == [(3, 0)]
+
+  // A call that's edited as it goes to another function is followed only with its statement.
+  count = if site.frame is :homes { 2 } else { 3 }
+  expect found.changes.map(it => (it.lesson.examples.size, it.omissions.size)) == [(count, 0)]
 }
 
 // Returns each change that two such edits teach. N is the edit's number, and `;` is a new line.

@@ -11,10 +11,7 @@ fn Comparison.part_trades(edit self, start: Progress) {
   // Of those that have the same differences, only a call or a statement adds to the innermost.
   suspects = replace(edit @meetings, [])
     .chunks_by(meeting => (meeting.first, meeting.end))
-    .flat_map(nest => {
-      [nest[0]]
-        + nest[1..].filter(it => it.was.role() is :statement or it.was.label().kind == "Call")
-    })
+    .flat_map(nest => [nest[0]] + nest[1..].filter(it => is_statement_or_call(it.was)))
     .filter(meeting => meeting.has_other_functions())
   if suspects.is_empty() { return }
 
@@ -38,6 +35,10 @@ fn Comparison.part_trades(edit self, start: Progress) {
   }
 
   if not trades.is_empty() { @forget(trades, start) }
+}
+
+fn is_statement_or_call(node: Place) -> Bool {
+  node.role() is :statement or node.label().kind == "Call"
 }
 
 // Leaves the differences that there would be, had the two not been compared.
@@ -140,9 +141,9 @@ fn Peers.across(self, is_new: Bool) -> [Loose] {
   if others.size >= own.size { others } else { [] }
 }
 
-// A statement may have moved anywhere if it reads as it did. Other code is only followed within a
-// function. `by_function` has the nodes of each kind by the first function that they call, and
-// `rivals` has what each suspect met.
+// A statement or a call may have moved anywhere if it reads as it did. Other code is only followed
+// within a function. `by_function` has the nodes of each kind by the first function that they call,
+// and `rivals` has what each suspect met.
 type Census {
   by_code: Map<(Home?, [Token]), Peers>,
   by_function: Map<(Home, Text, Text), Peers>,
@@ -150,7 +151,7 @@ type Census {
 }
 
 fn code_key(node: Place) -> (Home?, [Token]) {
-  (if node.role() is :statement { none } else { home_of(node) }, node.code())
+  (if is_statement_or_call(node) { none } else { home_of(node) }, node.code())
 }
 
 fn function_key(node: Place) -> (Home, Text, Text)? {
