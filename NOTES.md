@@ -61,7 +61,7 @@ None.
 - Calls of different functions share a pattern only if they don't have patterns of their own, or if one pattern does the same thing inside an argument of all of them. So wrapping the arguments of `fx.convert` and `fx.rate` is one change, as `fx.$1($2)`, but adding an argument to each is two.
 - A statement that was both moved and edited is followed if it keeps two thirds of its names and literals, and if it leaves its function, at least two that aren't `None`, a digit or the like. There it also has to keep them all, or keep one that at most 16 removed statements have. A heading is followed apart from its block. Otherwise it's taken for a removal and an addition. A statement that lands just where a similar one left is taken for an edit of that one, unless the next rule parts them.
 - Code isn't an edit of what stood in its place if they call different functions, and each turns up elsewhere, as it was or edited. One's turning up will do if it has a call, and the two don't look like a renaming or a wrapping. A call, a statement or a definition that reads as it did may turn up anywhere, and other code within its function. That only holds if there are as many copies of it as before.
-- Within one block, statements that traded places have moved whatever they call, unless they have just the same names and literals, as `rate(a, b)` and `rate(b, a)` do. Elsewhere, calls of one function that traded places are taken for edits of each other.
+- Within one block, statements that traded places or were sorted have moved whatever they call, unless two that stand in one place have just the same names and literals, as `rate(a, b)` and `rate(b, a)` do. Elsewhere, calls of one function that traded places are taken for edits of each other.
 - Moving a statement or a definition is no difference. But a statement with a block is a removal and an addition if it moves and more than its calls' arguments change. An expression that traded places is a difference at each place, or two for a named argument, and supports a change only as part of code that holds both, as a swap of arguments does.
 - A statement that reads exactly as one that left somewhere else is taken to have moved, and is searched, even if it was typed or edited. So is such an expression, within one function. But if the change was made just where that code stood in the same list or block, as when `[2023, 2024]` becomes `[2024, 2025]`, it's only a near miss. So it is if a new argument was added there. Either way, that holds under every change and new argument.
 - A statement that was added once accounts for one removal of it, as a move. If it was added at least twice more often than it was removed, each addition counts as an insertion. So inserting `commit()` twice teaches nothing if a function that had one was deleted.

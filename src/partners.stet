@@ -1,21 +1,47 @@
 // Finds the items whose partner in a list isn't what stands in their place.
 part of align
 
-// Parts the statements of a block that traded places, whatever they call. One of two may have been
-// edited too. Statements with the same words may have had their arguments swapped, so they stay.
+// A statement that seems to have changed, and the position of its step.
+type Pair { was: Place, now: Place, at: Int }
+
+// Parts the statements of a block that only changed places, whatever they call.
 fn without_crossed_pairs(steps: [Step]) -> List<Step> {
-  var by_old_code = Map<[Token], Int>(), crossed = Set<Int>()
+  // Statements with the same words may have had their arguments swapped, so they stay.
+  var pairs = List<Pair>(), removed = Set<[Token]>(), added = Set<[Token]>()
   for at, step in steps {
-    if step is :changed(was, _) and was.role() is :statement { by_old_code[was.code()] = at }
+    if step is :removed(was) { removed.add(was.code()) }
+    if step is :added(now) { added.add(now.code()) }
+    if step is :changed(was, now)
+        and was.role() is :statement
+        and syntax.words(was.code()) != syntax.words(now.code()) {
+      pairs.push(Pair { was, now, at })
+    }
   }
 
-  for at, step in steps {
-    :changed(was, now) = step else continue
-    other = by_old_code.get(now.code()) else continue
-    :changed(_, successor) = steps[other] else panic("only changed steps are indexed")
-    own = outline_of(was)
-    if own.shared_percent(outline_of(successor)) > own.shared_percent(outline_of(now)) {
-      crossed.extend([at, other])
+  // Each old statement may be the new one of another pair. They all moved if that leads back to the
+  // start, or from a removal to an addition. Otherwise they were edited, as years are rolled over.
+  var by_new_code = Map<[Token], Int>(), seen = Set<Int>(), crossed = Set<Int>()
+  for number, pair in pairs { by_new_code[pair.now.code()] = number }
+  numbers = List.filled_by(pairs.size, number => number)
+  for first in numbers.sorted_by(number => not removed.has(pairs[number].now.code())) {
+    var chain = List<Int>(), next: Int? = first
+    while next is some(number) and seen.add(number) {
+      chain.push(number)
+      next = by_new_code.get(pairs[number].was.code())
+    }
+
+    (start, end) = (pairs[first].now.code(), pairs[chain.last() else continue].was.code())
+    if start == end or (removed.has(start) and added.has(end)) {
+      crossed.extend(chain.map(number => pairs[number].at))
+    }
+  }
+
+  // One of two that traded places may have been edited too.
+  for pair in pairs {
+    other = pairs[by_new_code.get(pair.was.code()) else continue]
+    own = outline_of(other.was)
+    if own.shared_percent(outline_of(pair.now)) > own.shared_percent(outline_of(other.now)) {
+      crossed.extend([pair.at, other.at])
     }
   }
 

@@ -178,3 +178,19 @@ test "a forgotten change to a whole statement is found in any order of its block
 
   expect omission_files(found) == ["1.py"]
 }
+
+test "sorting a long block is no difference, though its statements are all alike" (
+  stride: u8,
+  has_numbers: Bool,
+) {
+  lines =
+    List.filled_by(101, at => "register('c{at}'{if has_numbers { ", {at % 7}" } else { "" }})")
+  shuffled = List.filled_by(101, at => copy lines[at * (Int(stride) % 100 + 1) % 101])
+  found = reviewed([(shuffled.join("\n"), lines.join("\n"))])
+  expect found.changes.is_empty() and found.unexplained == 0
+}
+
+test "but rolling years over is an edit of each, though they then read as their neighbors did" {
+  expect learned("f(2023);kN();f(2024);jN();f(2025)", "f(2024);kN();f(2025);jN();f(2026)")
+    == ["2023 => 2024", "2024 => 2025", "2025 => 2026"]
+}
