@@ -37,7 +37,8 @@ pub const lookahead = 32
 // ones.
 const max_comparisons = 10_000
 
-// Returns steps that cover both lists, in order.
+// Returns steps that cover both lists, in order. Items are paired by their places first, and then
+// those pairs that are chance are parted.
 pub fn align(before: [Place], after: [Place]) -> List<Step> {
   var steps = List<Step>(), old_from = 0, new_from = 0
   for (old_at, new_at) in with_best_copies(before, after, equal_pairs(before, after)) {

@@ -203,8 +203,8 @@ fn Step.lone_node(self) -> Place {
 }
 
 // Makes one item of the removal and the addition at each pair of positions.
-fn joined(take steps: List<Step>, pairs: [(Int, Int)]) -> List<Step> {
-  var result = take steps
+fn joined(steps: [Step], pairs: [(Int, Int)]) -> List<Step> {
+  var result = copy steps
   for (from, to) in pairs {
     was = result[from].lone_node()
     result[to] = :arrived(was, result[to].lone_node())

@@ -1,6 +1,6 @@
 // Tests of code that trades places with other code, on drawn programs whose history is known.
 import ./review { Review }
-import ./samples { reviewed }
+import ./samples { reviewed, taught }
 
 // The code at A and B trades places, if it's of the right `kind`. N is the site's number, and `;`
 // is a new line.
@@ -98,19 +98,8 @@ test "and an edited one supports its change" {
   expect found.changes.map(it => (it.lesson.examples.size, it.omissions.size)) == [(count, 0)]
 }
 
-// Returns each change that two such edits teach. N is the edit's number, and `;` is a new line.
-fn learned(before: Str, after: Str) -> List<Text> {
-  files = List.filled_by(2, at => {
-    (before.replace("N", "{at}").replace(";", "\n"), after.replace("N", "{at}").replace(";", "\n"))
-  })
-
-  reviewed(files).changes.map(it => {
-    "{samples.shown(it.lesson.pattern.before)} => {samples.shown(it.lesson.pattern.after)}"
-  })
-}
-
 test "swapping the same arguments is still a swap, though they're calls" {
-  expect learned("vN = f(g(aN), xN, h(bN))", "vN = f(h(bN), xN, g(aN))")
+  expect taught("vN = f(g(aN), xN, h(bN))", "vN = f(h(bN), xN, g(aN))")
     == ["f(g($1), $2, h($3)) => f(h($3), $2, g($1))"]
 }
 
@@ -121,13 +110,13 @@ test "calls are followed around a ring, or if both were edited, or a new one tak
     ("v = [f(aN), x]", "v = [gN(b), x, f(aN, day)]"),
   )
 
-  expect learned(before, after).has("f($1) => f($1, day)")
+  expect taught(before, after).has("f($1) => f($1, day)")
 }
 
 test "a renaming is still learned beside a new call in the old form, or beside another renaming" {
-  expect learned("v = f(aN);k()", "v = g(aN);k();w = f(aN)") == ["f => g"]
-  expect learned("v = f(aN);k();w = g(aN)", "v = g(aN);k();w = h(aN)") == ["f => g", "g => h"]
-  expect learned("v = f(aN, b);k();w = g(aN, c)", "v = g(aN, b);k();w = f(aN, c)")
+  expect taught("v = f(aN);k()", "v = g(aN);k();w = f(aN)") == ["f => g"]
+  expect taught("v = f(aN);k();w = g(aN)", "v = g(aN);k();w = h(aN)") == ["f => g", "g => h"]
+  expect taught("v = f(aN, b);k();w = g(aN, c)", "v = g(aN, b);k();w = f(aN, c)")
     == ["f => g", "g => f"]
 }
 
@@ -165,7 +154,7 @@ test "any two statements of a block may trade places, and that's no difference" 
 }
 
 test "unless they have the same words, and so may have had their arguments swapped" {
-  expect learned("f(aN, bN);k();f(bN, aN)", "f(bN, aN);k();f(aN, bN)") == ["f($1, $2) => f($2, $1)"]
+  expect taught("f(aN, bN);k();f(bN, aN)", "f(bN, aN);k();f(aN, bN)") == ["f($1, $2) => f($2, $1)"]
 }
 
 test "a forgotten change to a whole statement is found in any order of its block" {
@@ -191,6 +180,6 @@ test "sorting a long block is no difference, though its statements are all alike
 }
 
 test "but rolling years over is an edit of each, though they then read as their neighbors did" {
-  expect learned("f(2023);kN();f(2024);jN();f(2025)", "f(2024);kN();f(2025);jN();f(2026)")
+  expect taught("f(2023);kN();f(2024);jN();f(2025)", "f(2024);kN();f(2025);jN();f(2026)")
     == ["2023 => 2024", "2024 => 2025", "2025 => 2026"]
 }

@@ -56,6 +56,18 @@ pub fn reviewed(files: [(Text, Text)], deleted: [Text] = [], added: [Int] = []) 
   }
 }
 
+// Returns each change that two edits like this teach. N is the edit's number, and `;` is a new
+// line.
+pub fn taught(before: Str, after: Str) -> List<Text> {
+  files = List.filled_by(2, at => {
+    (before.replace("N", "{at}").replace(";", "\n"), after.replace("N", "{at}").replace(";", "\n"))
+  })
+
+  reviewed(files).changes.map(it => {
+    "{shown(it.lesson.pattern.before)} => {shown(it.lesson.pattern.after)}"
+  })
+}
+
 // Returns the top-level statement that an omission is in, with the replacement made.
 pub fn statement_after(omission: Omission) -> List<Token> {
   var statement = omission.place

@@ -1,7 +1,7 @@
 // Tests that an edited call is followed when the code around it changes shape, on drawn programs
 // whose history is known.
 import ./review { Review }
-import ./samples { reviewed }
+import ./samples { reviewed, taught }
 
 // Each is tried in both directions. X is the call, N is the site's number, and `;` is a new line.
 table Shape    | one: Str                           | other: Str {
@@ -111,38 +111,29 @@ test "two edits are enough, though both were reshaped, and even in the same way"
   expect found.changes.any(it => samples.shown(it.lesson.pattern.after) == "convert($1, $2, day)")
 }
 
-// Makes an edit twice, and returns what each change turns its match into.
-fn learned(before: Str, after: Str) -> List<Text> {
-  files = List.filled_by(2, at => {
-    (before.replace("N", "{at}").replace(";", "\n"), after.replace("N", "{at}").replace(";", "\n"))
-  })
-
-  reviewed(files).changes.map(it => samples.shown(it.lesson.pattern.after))
-}
-
 test "a call is followed inside one that was edited, or out of it" {
   after = each("return pay(amount=f(aN, day), by=N)", "v = f(aN, day);return pay(v, nowN)")
-  expect learned("pay(f(aN))", after).has("f($1, day)")
+  expect taught("pay(f(aN))", after).has("f($1) => f($1, day)")
 }
 
 test "reshaped statements side by side each have their own call" {
-  expect learned(
+  expect taught(
     "v = f(aN, b);w = f(cN, d)",
     "v: T = f(aN, b, day);w: T = f(cN, d, day){each("", ";addedN()")}",
-  ).has("f($1, $2, day)")
+  ).has("f($1, $2) => f($1, $2, day)")
 }
 
 test "nothing says which is which, if one reshaped statement has several edited calls" {
-  expect learned("vN = f(aN) + f(bN)", "wN: TN = f(aN, day) + f(bN, day)").is_empty()
+  expect taught("vN = f(aN) + f(bN)", "wN: TN = f(aN, day) + f(bN, day)").is_empty()
 }
 
 test "a call that was wrapped as well supports a change only with its wrapper" {
-  expect learned("vN = f(aN)", "wN: TN = round(f(aN, day))") == ["round(f($1, day))"]
+  expect taught("vN = f(aN)", "wN: TN = round(f(aN, day))") == ["f($1) => round(f($1, day))"]
 }
 
 test "a call isn't taken for one that's spelled another way, or for an unlike one further off" {
-  expect learned("vN = f(aN)", "wN: TN = fx.f(aN, day)").is_empty()
-  expect learned("vN = f(aN, bN);keptN()", "keptN();return f(cN, dN, day)")
+  expect taught("vN = f(aN)", "wN: TN = fx.f(aN, day)").is_empty()
+  expect taught("vN = f(aN, bN);keptN()", "keptN();return f(cN, dN, day)")
     .all(it => not it.contains("day"))
 }
 
