@@ -81,14 +81,19 @@ A call was wrapped if a larger expression now stands in its place, and holds a c
 ## Reshaped code
 An edit still counts if you changed the shape of the code around the call, as by annotating a variable, joining or splitting statements, naming an argument, adding to a condition or turning an `if` into an `elif`. If the reshaped code has just one edited call of a function before, and one after, spelled alike, they're the same call. It supports a change or a new argument like any other. The reshaping counts as the differences that it would be alone.
 
+## Code that trades places
+A function or a class is compared with the one of its name in the same block, wherever that stands. Statements, and calls of different functions, that still read as they did have moved, so they teach no renaming and are searched. Moving a statement or a definition is no difference. Swapping the same arguments in several calls is still learned as a swap.
+
 ## Limits
 These could mislead you:
 - **Functions that share a last name count as one** for a new argument. So edits to `fx.convert` and `image.convert` can make one between them, and then every call of anything named `convert` that lacks it is listed.
 - **Several edited calls of one function in one piece of reshaped code support nothing,** as when `x = convert(a) + convert(b)` becomes `return convert(a, day) + convert(b, day)`. Nothing says which is which. Nor does a call there that was renamed or is now spelled another way.
 - A call that was also renamed doesn't support a new argument. Nor does a wrapped or unwrapped one if the larger expression holds several calls of the function, or a call in the arguments of one that was wrapped and edited.
 - A call isn't taken to be wrapped if the larger expression is itself a call of its function, if it had such a call in its arguments, or if its function is now spelled another way. The same goes for unwrapping. So `convert(convert(a), b)` to `exchange(convert(a), b)` is learned as a renaming, as it should be, but `convert(convert(a), b)` to `round(convert(convert(a), c), 2)` reads as one too.
+- Two calls of the same function that trade places are taken for edits of each other, unless their whole statements did so within one block. If they were forgotten, they're only near misses.
 - A call that's edited as it goes to another function, without the rest of its statement, supports nothing.
 - If you edit a call and add a similar one just beside it, as `log(a, b)` is to `convert(a, b)`, the new one may be taken for the old one, renamed.
+- If you rename an import and add or remove another of its kind beside it, the edit counts only if the old and new names are used equally often, or share a word.
 - A statement that's both moved and much rewritten reads as a removal, as when `convert(a)` moves and becomes `exchange(a)`. It supports no change, and two of them can teach deleting the rest.
 - **Dropping a named argument from different positions may teach nothing,** as with `legacy=True` in `convert(a, on=day, legacy=True)` and `convert(b, legacy=True, on=day)`. The only pattern for both would overwrite any two named arguments, so it doesn't count. They're differences with no pattern, and a third call that still has `legacy=True` isn't listed.
 - A place outside the shared surroundings exits with 0, even if the edits share them only by all being in one `if`. It's a near miss if it's untouched or lacks a new argument, and otherwise isn't listed.
@@ -128,13 +133,17 @@ The proofs are about syntax trees, and about runs that don't panic.
 Parsing and printing, which Python does. Pairing old code with new, finding and grouping the edits, the shared context, and the report. Besides hand-written cases, these are tested on generated programs whose history is known:
 - The suggestions are just the forgotten places, and every edit supports the one change, while statements are repeated, added or removed around the edits, or one moves past them.
 - An edit still supports its change, and teaches no removal, when its statement or heading goes to another block, function, class or file.
-- A forgotten call is found when its statement becomes another kind, or the arguments or entries around it are reordered.
+- A forgotten call is found when its statement becomes another kind and it's inside as many expressions as before, or the arguments or entries around it are reordered.
+- An edited call supports its change or new argument under some 25 reshapings, each in both directions, and the reshaping counts as it would alone.
+- When calls of different functions, statements or functions trade places, nothing is suggested for other calls, a forgotten call is suggested once, and an edited one supports its change. Sorting a block is no difference.
+- An edited import supports its change, whatever is edited, added or removed beside it.
+- No suggestion drops or overwrites a named argument that its change's edits kept, in any order of the arguments.
 - No edited or new call is suggested, under any mix of moves, rewrites and deletions. The exception is a statement that reads exactly as an old one did (see NOTES.md). Even that isn't suggested when a whole list or block was edited in place, by rolling years over or swapping arguments.
 - A place with the old form is listed once if it's new, in a new file, edited for another reason, wrapped, pulled into a variable or around an edit. That's tried on changes to calls, keys, attributes and comparisons, and for new code, on changes to whole statements. An edit's result isn't listed, and nor is code that's written in the new form, except for a swap, whose new form looks like its old.
 - Statements that are inserted, removed, split, joined, replaced or put in a block are one change, even side by side, and taking its suggestions finishes the work. One such edit teaches nothing, and nor does deleting files, even if unrelated ones are added.
 - The printed report is read back. Its pattern gives each supporting edit, and each suggestion names the right line and is valid Python in that statement. Surroundings are headed `somewhere within` just if they have no `<here>`.
 - A place is a near miss, and gets no suggestion, just where the result wouldn't compile: a `return`, `yield`, `break` or `continue` in any nesting of blocks, or a repeated parameter.
-- A call with starred arguments is suggested just where the change leaves them, and the unnamed ones after them, as the call's last. Otherwise it's a near miss.
+- A call with starred arguments is suggested just where the change leaves them, and the unnamed ones after them, as the call's last. Otherwise it's a near miss. So is a list, a tuple or a set with starred items.
 - One kind of edit is one change whichever arguments look alike, one more such edit hides no other place, and an argument is listed once if it was forgotten or is new, and never suggested if it was edited. A place that two different changes forgot is listed under both.
 - The whole report for a named or unnamed new argument is compared with a model's, on calls that are given it, have it already, are forgotten, edited, new or wrapped, with any mix of spellings, stars and surroundings, and values that may repeat. Those that are given it may be wrapped or unwrapped too.
 - A call that was wrapped or unwrapped and edited supports a change whole, or is one difference, for ten wrappers and eight kinds of edit. A real renaming beside such calls has just its own edits.

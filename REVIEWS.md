@@ -1,4 +1,5 @@
 # Reviews
+Each review describes the program as it was then. Bugs 1, 3, 5, 6, 7 and 8 have since been fixed, as have the gaps about inverting an `if` and about `[*pair, unit]`. Bugs 2, 4, 9, 10 and 11 are open.
 
 ## 2027-01-09, at f1bf542
 I found four bugs, each seen in the built program. Unless it says otherwise, each input is old/a.py and new/a.py.
