@@ -17,7 +17,7 @@ type LooseCall { call: Place, outer: Loose }
 type Region { members: List<Int>, size: Int? }
 
 // `lost` and `gained` are the statements that have no partner. This returns the differences that
-// hold an old call that was followed.
+// hold a call that was followed.
 fn Comparison.follow_reshapings(edit self, lost: [Stray], gained: [Stray]) -> Set<Int> {
   var loose = lost.map(it => Loose { node: it.statement, difference: it.difference, is_new: false })
     + gained.map(it => Loose { node: it.statement, difference: it.difference, is_new: true })
@@ -34,7 +34,21 @@ fn Comparison.follow_reshapings(edit self, lost: [Stray], gained: [Stray]) -> Se
 
   loose.retain(it => unpaired.has((it.is_new, it.node.key())))
   others = @loose_from(0, variables_in(loose)).filter(it => not void.has(it.difference))
-  @follow_calls(loose + others, 0)
+  followed = @follow_calls(loose + others, 0)
+
+  // What only seemed to be wrapped or unwrapped mustn't teach that.
+  differences = @differences[..]
+  @edits.retain(found => {
+    found.end > found.first + 1
+      or not (followed.has(found.first) and is_wrap(differences[found.first]))
+  })
+
+  followed
+}
+
+fn is_wrap(difference: Difference) -> Bool {
+  difference is :rewrapped(_, _)
+    or (difference is :replaced(was, now) and calls.may_be_rewrapped(was, now))
 }
 
 // Returns the loose code in the differences from this one on, apart from statements that were
@@ -47,11 +61,10 @@ fn Comparison.loose_from(self, first: Int, variables: Variables) -> List<Loose> 
         loose.push(Loose { node, difference, is_new: @differences[difference] is :added(_) })
       }
       :replaced(was, now) | :rewrapped(was, now) => {
-        is_wrap = @differences[difference] is :rewrapped(_, _) or calls.may_be_rewrapped(was, now)
         both = both_sides(was, now, difference)
         is_joined_or_split =
           seems_rewrapped(was, now) or both.any(it => is_variable(it.node.code(), it, variables))
-        if is_joined_or_split or not is_wrap { loose.extend(both) }
+        if is_joined_or_split or not is_wrap(@differences[difference]) { loose.extend(both) }
       }
       :altered | :moved => {}
     }
@@ -75,7 +88,7 @@ fn Comparison.follow_calls(edit self, loose: [Loose], first_edit: Int) -> Set<In
   })
 
   variables = variables_in(loose)
-  var compared = Map<(Text, Int), Place>(), outlived = Set<Int>()
+  var compared = Map<(Text, Int), Place>(), followed = Set<Int>()
   for (was, now, size) in same_calls(found, regions_of(found, @edits[first_edit..])) {
     if was_compared(was.call, now.call, compared)
         or is_inlining(was, now.call, variables)
@@ -87,12 +100,12 @@ fn Comparison.follow_calls(edit self, loose: [Loose], first_edit: Int) -> Set<In
     both = @add_versions(was, now, size)
     @part_trades(start)
     compared[both.was.key()] = both.now
-    outlived.add(was.outer.difference)
+    followed.extend([was.outer.difference, now.outer.difference])
     _ = @follow_calls(@loose_from(start.differences, variables), start.edits)
     @anchor(start, min(was.outer.difference, now.outer.difference))
   }
 
-  outlived
+  followed
 }
 
 // The variables that came or went with some loose code, each with whether it's new.

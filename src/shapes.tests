@@ -145,3 +145,9 @@ test "a forgotten call inside a followed one is suggested once" {
 
   expect found.changes.map(it => it.omissions.size) == [1]
 }
+
+test "a call that went into a variable of its argument's name wasn't unwrapped" {
+  expect taught("payN(f(aN, cN), toN, whenN, byN)", "aN = f(aN, to=cN);payN(aN, toN, whenN, byN)")
+      .filter(it => it.starts_with("f("))
+    == ["f($1, $2) => f($1, to=$2)"]
+}
