@@ -1,9 +1,5 @@
 # Notes
 
-## Open questions
-- **What if two edits were also reshaped in the same way, as by annotating both?** The edit of the call is one change, and the whole, with its reshaping, is another. So a forgotten call is found in any statement, but one in an assignment is listed under both. The alternative is to show only the whole, which hides the others.
-- **Have two calls of the same function moved, if they trade places?** Only if their whole statements did, within one block. Otherwise they're taken for edits of each other, since the ticket's rule is about different functions, and `rate(a, b)` beside `rate(b, a)` may have been edited.
-
 ## Rules that must always hold
 1. Applying a learned pattern to each of its supporting edits gives exactly the syntax that the person wrote.
 2. No pattern is learned from fewer than two edits, in different places.
@@ -41,6 +37,7 @@
 - An expression is still searched when the code around it in its function is reworked, as from `x = f(a)` to `return f(a)`, if it's inside as many expressions as before. A lone name or literal isn't followed like that.
 - For an edited call in reshaped code, the smallest piece of changed code counts: an expression, a statement, and then a run of changed statements. A call that reads exactly as an old one did isn't an edited one.
 - Further apart in one function, or in a run that has several, two calls are the same if each is the only edited call of its function in its statement, and one has two thirds of the other's names and literals.
+- If two edits were also reshaped in the same way, as by annotating both, the edit of the call is one change, and the whole with its reshaping is another. So a forgotten call is found in any statement, and one in an assignment is listed under both.
 - An `if` that becomes an `elif` was reshaped, and not put in a block.
 - A call that differs only by a variable that came or went, as `pay(due)` does from `pay(convert(a))`, wasn't edited.
 - A call that was wrapped as its statement became another kind, as from `x = f(a)` to `return round(f(b))`, keeps the rules for wrapped calls. But `yield` and `+=` wrap nothing, and if a whole sum gains a term, as from `f(a) + x` to `f(b) + x + y`, the call in it wasn't wrapped.
@@ -53,7 +50,7 @@
 - A pattern that takes a named argument which an edit kept, or just its name or its value, into a blank, and then spells it out anew, isn't a pattern for that edit. That goes for rule 8 too.
 - If a blank would drop or alter a named argument that the change's edits only ever kept, that place is a near miss, for being called in another way.
 - Shared surroundings are kept only if they name something, such as `tax(<here>)`, `total = <here>` or `if live:`. A bare `return <here>` is taken to be chance, and so is the function or class that the examples are in. An untouched match outside them is a near miss, even if the edits share them only by all being in one `if` or one statement.
-- `await f(a)` is suggested even in a function that isn't `async`. Any other replacement that wouldn't compile in its statement, function and loop is only a near miss.
+- `await f(a)` is suggested even in a function that isn't `async`. Another replacement is only a near miss if it wouldn't compile in its statement, given whether that's in a function and in a loop. Nothing else around it is considered, so some suggestions don't compile.
 - A match has to spell out a name or a literal. `self` and `cls` don't count, and nor do `None`, `True`, `False`, `''`, `...` and single digits, except in a comparison.
 - Edits that do the same thing to the same argument of one function are one change, in any order, and whichever of the arguments look alike. So are those in other named surroundings, such as `rates[<here>]` or `total = <here>`. An edit's surroundings are the nearest that name something, and the nearest call.
 - `show(f(a, day))` is an edit to f and not to show. So once f has a pattern of its own, the same edit to g doesn't join it just because both results go to show. The same goes for removing `float(…)` and `int(…)` from an argument.
@@ -63,6 +60,7 @@
 - A statement that was both moved and edited is followed if it keeps two thirds of its names and literals, and if it leaves its function, at least two that aren't `None`, a digit or the like. There it also has to keep them all, or keep one that at most 16 removed statements have. A heading is followed apart from its block. Otherwise it's taken for a removal and an addition, unless a call in it is followed as in reshaped code. A statement that lands just where a similar one left is taken for an edit of that one, unless the next rule parts them.
 - Code isn't an edit of what stood in its place if they call different functions, and each turns up elsewhere, as it was or edited. One's turning up will do if it has a call, and the two don't look like a renaming or a wrapping. A call, a statement or a definition that reads as it did may turn up anywhere, and other code within its function. That only holds if at least as many copies of it came as went.
 - Within one block, statements that traded places or were sorted have moved whatever they call, unless two that stand in one place have just the same names and literals, as `rate(a, b)` and `rate(b, a)` do.
+- Two calls of the same function that trade places have moved only if their whole statements did, within one block. Otherwise they're taken for edits of each other.
 - Moving a statement or a definition is no difference. But a statement with a block is a removal and an addition if it moves and more than its calls' arguments change. An expression that traded places is a difference at each place, or two for a named argument, and supports a change only as part of code that holds both, as a swap of arguments does.
 - A statement that reads exactly as one that left somewhere else is taken to have moved, and is searched, even if it was typed or edited. So is such an expression, within one function. But if the change was made just where that code stood in the same list or block, as when `[2023, 2024]` becomes `[2024, 2025]`, it's only a near miss. So it is if a new argument was added there. Either way, that holds under every change and new argument.
 - A statement that was added once accounts for one removal of it, as a move. If it was added at least twice more often than it was removed, each addition counts as an insertion. So inserting `commit()` twice teaches nothing if a function that had one was deleted.
