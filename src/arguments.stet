@@ -9,7 +9,7 @@ import ./doubts { Doubt, NearMiss }
 import ./echoes { Echoes }
 import ./gains as gained { Gain, Parameter }
 import ./lesson { Lesson }
-import ./syntax { Place, Token }
+import ./syntax { Place, Position, Token }
 import ./untouched { Untouched }
 
 pub type NewArgument {
@@ -35,7 +35,7 @@ pub fn among(edited_calls: [EditedCall], lessons: [Lesson]) -> List<NewArgument>
   groups
     .filter(gains => not is_left_to_changes(gains, teachers))
     .sorted_by(
-      gains => gains.map(gain => position(gain.added.place)).min() else panic("it has two")
+      gains => gains.map(gain => reading_order(gain.added.place)).min() else panic("it has two")
     )
     .map(gains => NewArgument.of(gains))
 }
@@ -58,19 +58,19 @@ pub fn NewArgument.edits(self) -> List<Edit> {
 }
 
 // The line comes first, since ast has a decorator after its function's body.
-fn position(place: Place) -> (Text, Int, Int) { (place.source.name, place.line(), place.start) }
+fn reading_order(place: Place) -> (Text, Int, Int) {
+  (place.source.name, place.line(), place.start)
+}
 
 // For each argument that was added, the numbers of the lessons that have it in an example.
-type Teachers = Map<(Text, Int), Set<Int>>
+type Teachers = Map<Position, Set<Int>>
 
 fn teachers_of(added: [Place], lessons: [Lesson]) -> Teachers {
-  var teachers: Teachers = Map.of(added, place => (place.key(), Set<Int>()))
+  var teachers: Teachers = Map.of(added, place => (place.position(), Set<Int>()))
   for number, found in lessons {
     for example in found.examples {
       for at in example.after.start..example.after.end {
-        if edit teachers.get((example.after.source.name, at)) is some(numbers) {
-          numbers.add(number)
-        }
+        if edit teachers.get(example.after.position_at(at)) is some(numbers) { numbers.add(number) }
       }
     }
   }
@@ -80,20 +80,20 @@ fn teachers_of(added: [Place], lessons: [Lesson]) -> Teachers {
 
 // One change has all of these edits, or they all give the value that some change does.
 fn is_left_to_changes(gains: [Gain], teachers: Teachers) -> Bool {
-  numbers = gains.map(gain => teachers[gain.added.place.key()])
+  numbers = gains.map(gain => teachers[gain.added.place.position()])
   numbers[0].any(number => numbers.all(others => others.has(number)))
     or (gains.all(gain => gain.added.place.code() == gains[0].added.place.code())
       and numbers.any(others => not others.is_empty()))
 }
 
 // Where the new arguments were added.
-pub type Additions { places: Set<(Text, Int)>, unnamed_lists: Set<(Text, Int)> }
+pub type Additions { places: Set<Position>, unnamed_lists: Set<Position> }
 
 pub fn Additions.of(arguments: [NewArgument]) -> Additions {
-  var places = Set<(Text, Int)>(), unnamed_lists = Set<(Text, Int)>()
+  var places = Set<Position>(), unnamed_lists = Set<Position>()
   for argument in arguments {
     for gain in argument.gains {
-      places.add(gain.added.place.key())
+      places.add(gain.added.place.position())
       if argument.parameter is :unnamed(_) { unnamed_lists.add(list_of(gain.added.place)) }
     }
   }
@@ -101,7 +101,7 @@ pub fn Additions.of(arguments: [NewArgument]) -> Additions {
   Additions { places, unnamed_lists }
 }
 
-fn list_of(item: Place) -> (Text, Int) { (item.parent() else panic("it's in a list")).key() }
+fn list_of(item: Place) -> Position { (item.parent() else panic("it's in a list")).position() }
 
 // Says whether a lesson's edits do nothing but add new arguments.
 pub fn Additions.supersede(self, found: Lesson) -> Bool {
@@ -112,7 +112,7 @@ pub fn Additions.supersede(self, found: Lesson) -> Bool {
 fn Additions.taken_from(self, place: Place) -> List<Token> {
   var code = List<Token>(), at = place.start
   while at < place.end {
-    if @places.has((place.source.name, at)) {
+    if @places.has(place.position_at(at)) {
       at = place.node_at(at).end
     } else {
       code.push(place.source.tokens[at])
@@ -130,14 +130,14 @@ pub fn Additions.differences(self, comparison: Comparison) -> Set<Int> {
   // If several positions fit an unnamed argument, the comparison may have chosen another.
   for at, difference in comparison.differences {
     if difference is :added(node)
-        and (@places.has(node.key()) or @unnamed_lists.has(list_of(node))) {
+        and (@places.has(node.position()) or @unnamed_lists.has(list_of(node))) {
       held.add(at)
     }
   }
 
   // If a named one was compared with one that it replaced, a difference is left for that removal.
   for found in comparison.edits {
-    if @places.has(found.after.key()) and found.after.label().kind == "keyword" {
+    if @places.has(found.after.position()) and found.after.label().kind == "keyword" {
       for at in found.first + 1..found.end { held.add(at) }
     }
   }

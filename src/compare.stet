@@ -4,7 +4,7 @@ part moves, reshapes, reworks, trades
 import ./align { Outline, Step }
 import ./calls { Versions }
 import ./echoes { Echoes }
-import ./syntax { Place, Token }
+import ./syntax { Place, Position, Token }
 import ./template
 import ./untouched { Untouched }
 

@@ -1,9 +1,9 @@
 // When `[2023, 2024]` becomes `[2024, 2025]`, the new 2024 reads as its neighbor did. It may be
 // that neighbor, or each item may have been edited where it stands.
-import ./syntax { Place, Token }
+import ./syntax { Place, Position, Token }
 
-// For each such item, by its file and position, what now stands where that neighbor did.
-pub type Echoes { successors: Map<(Text, Int), List<Place>> }
+// For each such item, by its position, what now stands where that neighbor did.
+pub type Echoes { successors: Map<Position, List<Place>> }
 
 pub fn Echoes.new() -> Echoes { Echoes { successors: Map() } }
 
@@ -30,7 +30,7 @@ fn Echoes.add_in_place(edit self, before: [Place], after: [Place], shift: Int) {
     if was.code() == item.code() or scattered.has(item.code()) { continue }
 
     successor = successors.get(item.code()) else continue
-    @successors.get_or_insert((item.source.name, item.start), []).push(successor)
+    @successors.get_or_insert(item.position(), []).push(successor)
   }
 }
 
@@ -41,7 +41,7 @@ pub fn Echoes.edited_item(self, place: Place, is_edit: fn(Place) -> Bool) -> Pla
   tokens = place.source.tokens[..]
   var next: Place? = place
   while next is some(item) {
-    if @successors.get((item.source.name, item.start)) is some(successors) {
+    if @successors.get(item.position()) is some(successors) {
       (head, tail) = (tokens[item.start..place.start], tokens[place.end..item.end])
       if successors.any(it => between(it, head, tail) is some(middle) and is_edit(middle)) {
         return item

@@ -1,7 +1,7 @@
 // Finds the arguments that edits add to calls, whatever their values.
 import ./calls { Call }
 import ./compare { Edit, EditedCall }
-import ./syntax { Place, Token }
+import ./syntax { Place, Position, Token }
 
 // An unnamed argument is known by its position, from 1.
 pub type Parameter = named(Text) | unnamed(Int)
@@ -16,12 +16,12 @@ pub data Gain { whole: Edit, was: Frozen<Call>, now: Frozen<Call>, added: Added 
 // Returns the gains in a comparison's edited calls, in order.
 pub fn gains_in(edited_calls: [EditedCall]) -> List<Gain> {
   // A call that moved may have been compared first with the one that took its place.
-  var latest = Map<(Text, Int), Int>()
-  for at, found in edited_calls { latest[found.call.was.key()] = at }
+  var latest = Map<Position, Int>()
+  for at, found in edited_calls { latest[found.call.was.position()] = at }
 
   var gains = List<Gain>()
   for at, found in edited_calls {
-    if latest[found.call.was.key()] != at { continue }
+    if latest[found.call.was.position()] != at { continue }
 
     was = Frozen.of(Call.of(found.call.was) else continue)
     now = Frozen.of(Call.of(found.call.now) else continue)

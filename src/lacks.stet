@@ -3,14 +3,14 @@ part of arguments
 
 // What the supporting calls have in common. `callee` is none unless they all spell the function
 // alike, and `most_unnamed` is from before the edits.
-type Usage { places: Set<(Text, Int)>, callee: Place?, most_unnamed: Int, names: Set<Text> }
+type Usage { places: Set<Position>, callee: Place?, most_unnamed: Int, names: Set<Text> }
 
 // What's kept of the supporting calls says as much as they do about who has an unnamed argument.
 spec fn sums_up(usage: Usage, gains: [Gain]) -> Bool {
   gains.any(gain => gain.was.unnamed.size == usage.most_unnamed)
     and gains.all(gain => gain.was.unnamed.size <= usage.most_unnamed)
-    and every key: (Text, Int) {
-      usage.places.has(key) == gains.any(gain => gain.now.place.key() == key)
+    and every position: Position {
+      usage.places.has(position) == gains.any(gain => gain.now.place.position() == position)
     }
 }
 
@@ -19,7 +19,7 @@ fn Usage.of(gains: [Gain]) -> Usage {
 
   first = gains[0].now.callee
   Usage {
-    places: Set.of(gains.map(gain => gain.now.place.key())),
+    places: Set.of(gains.map(gain => gain.now.place.position())),
     callee: if gains.all(gain => gain.now.callee.code() == first.code()) { first } else { none },
     most_unnamed: gains.map(gain => gain.was.unnamed.size).max() else panic("there's a gain"),
     names: Set.of(gains.flat_map(gain => gain.was.names())),
@@ -33,7 +33,7 @@ type Lack { place: Place, doubt: Doubt? }
 spec fn is_lacking(call: Call, argument: NewArgument) -> Bool {
   call.function == argument.function and match argument.parameter {
     :named(name) => every keyword in call.keywords { keyword.name != name }
-    :unnamed(_) => argument.gains.all(gain => gain.now.place.key() != call.place.key())
+    :unnamed(_) => argument.gains.all(gain => gain.now.place.position() != call.place.position())
       and argument.gains.any(gain => {
         call.unnamed.count(it => not calls.is_starred(it)) <= gain.was.unnamed.size
       })
@@ -66,10 +66,10 @@ pub fn edited_items(arguments: [NewArgument], parts: [Untouched], echoes: Echoes
 
 // Returns the calls, and each expression around one, since the edit may have unwrapped it.
 fn with_wrappers(found: [Call]) -> List<Place> {
-  var nodes = List<Place>(), seen = Set<(Text, Int)>()
+  var nodes = List<Place>(), seen = Set<Position>()
   for call in found {
     var next: Place? = call.place
-    while next is some(node) and node.role() is not :statement and seen.add(node.key()) {
+    while next is some(node) and node.role() is not :statement and seen.add(node.position()) {
       if node.role() is :expression { nodes.push(node) }
       next = node.parent()
     }
@@ -90,7 +90,7 @@ pub fn search_file(
   edit arguments: [NewArgument],
   file: Place,
   parts: [Untouched],
-  edited: Set<(Text, Int)>,
+  edited: Set<Position>,
 ) {
   claim every at in 0..arguments.size {
     lists_lacking((old arguments)[at], arguments[at], calls.calls_in(file))
@@ -101,7 +101,7 @@ pub fn search_file(
     every lack in arguments[at].lacks {
       lack.doubt is not none
         or (old arguments)[at].lacks.has(lack)
-        or is_untouched(lack.place.key(), parts)
+        or is_untouched(lack.place.position(), parts)
     }
   }
 
@@ -112,30 +112,30 @@ pub fn search_file(
   for edit argument in arguments { argument.search(found, untouched) }
 }
 
-spec fn is_untouched(key: (Text, Int), parts: [Untouched]) -> Bool {
+spec fn is_untouched(position: Position, parts: [Untouched]) -> Bool {
   any part in parts {
-    part.now.source.name == key.0 and part.now.start <= key.1 < part.now.end
+    part.now.source.name == position.file and part.now.start <= position.at < part.now.end
   }
 }
 
-fn untouched_calls(parts: [Untouched], edited: Set<(Text, Int)>) -> Set<(Text, Int)> {
-  claim every key in result { is_untouched(key, parts) and not edited.has(key) }
+fn untouched_calls(parts: [Untouched], edited: Set<Position>) -> Set<Position> {
+  claim every position in result { is_untouched(position, parts) and not edited.has(position) }
 
   found = parts.flat_map(part => calls.calls_in(part.now))
-  Set.of(found.map(call => call.place.key()).filter(key => not edited.has(key)))
+  Set.of(found.map(call => call.place.position()).filter(position => not edited.has(position)))
 }
 
-fn NewArgument.search(edit self, found: [Call], untouched: Set<(Text, Int)>) {
+fn NewArgument.search(edit self, found: [Call], untouched: Set<Position>) {
   claim lists_lacking(old self, self, found)
   claim every lack in @lacks {
-    lack.doubt is not none or (old @lacks).has(lack) or untouched.has(lack.place.key())
+    lack.doubt is not none or (old @lacks).has(lack) or untouched.has(lack.place.position())
   }
 
   for call in found {
     if call.function == @function and not @is_in(call) {
       @lacks.push(Lack {
         place: call.place,
-        doubt: @doubt(call, not untouched.has(call.place.key())),
+        doubt: @doubt(call, not untouched.has(call.place.position())),
       })
     }
   }
@@ -145,7 +145,7 @@ fn NewArgument.is_in(self, call: Call) -> Bool {
   match @parameter {
     :named(name) => call.keywords.any(keyword => keyword.name == name)
     :unnamed(_) =>
-      @usage.places.has(call.place.key()) or call.fewest_unnamed() > @usage.most_unnamed
+      @usage.places.has(call.place.position()) or call.fewest_unnamed() > @usage.most_unnamed
   }
 }
 
@@ -177,7 +177,7 @@ pub fn NewArgument.omissions(self) -> List<Place> {
 
   @lacks
     .filter_map(lack => if lack.doubt is none { lack.place } else { none })
-    .sorted_by(place => place.key())
+    .sorted_by(place => place.position())
 }
 
 pub fn NewArgument.near_misses(self) -> List<NearMiss> {
@@ -189,5 +189,5 @@ pub fn NewArgument.near_misses(self) -> List<NearMiss> {
 
   @lacks
     .filter_map(lack => NearMiss { place: lack.place, doubt: try lack.doubt })
-    .sorted_by(miss => miss.place.key())
+    .sorted_by(miss => miss.place.position())
 }

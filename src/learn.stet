@@ -72,15 +72,15 @@ fn explain(edit is_explained: [Bool], held: Set<Int>) -> Bool {
 
 // Returns the edits that still need a lesson, in order, with each family's as one group.
 fn leftovers(edits: [Edit], is_explained: [Bool], families: [Family]) -> List<Group> {
-  var is_done = copy is_explained, family_of = Map<Position, Int>()
+  var is_done = copy is_explained, family_of = Map<Order, Int>()
   for number, family in families {
     for at in family.held { is_done[at] = false }
-    for example in family.lesson.examples { family_of[position(example)] = number }
+    for example in family.lesson.examples { family_of[order_of(example)] = number }
   }
 
   var groups = List<Group>(), taken = Set<Int>()
   for example in edits {
-    if family_of.get(position(example)) is some(number) {
+    if family_of.get(order_of(example)) is some(number) {
       found = families[number].lesson
       if taken.add(number) {
         groups.push(Group { ..Group.of(found.examples), pattern: found.pattern })
@@ -93,10 +93,10 @@ fn leftovers(edits: [Edit], is_explained: [Bool], families: [Family]) -> List<Gr
   groups
 }
 
-type Position = (Int, Int, Int, Int)
+type Order = (Int, Int, Int, Int)
 
 // Orders edits as they're listed, with each after those inside it.
-fn position(example: Edit) -> Position {
+fn order_of(example: Edit) -> Order {
   (example.rank(), example.end, -example.first, example.before.code().size)
 }
 
@@ -128,7 +128,7 @@ fn Group.of(take examples: List<Edit>) -> Group { Group { words: words_of(exampl
 
 fn Group.lesson(self) -> Lesson? {
   shared = try @pattern
-  examples = without_overlaps(@examples.sorted_by(example => position(example)))
+  examples = without_overlaps(@examples.sorted_by(example => order_of(example)))
   if examples.size < 2 { return none }
 
   // An edit that's left out mustn't make the pattern wider.

@@ -267,7 +267,7 @@ fn Comparison.add_strays(edit self, before: Stray, after: Stray) {
   if before.statement.is_simple() or calls.are_alike_outside(before.statement, after.statement) {
     for stray in [before, after] {
       if @differences[stray.difference] is :removed(node) | :added(node)
-          and node.key() == stray.statement.key() {
+          and node.position() == stray.statement.position() {
         @differences[stray.difference] = :moved
       }
     }

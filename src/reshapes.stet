@@ -23,16 +23,16 @@ fn Comparison.follow_reshapings(edit self, lost: [Stray], gained: [Stray]) -> Se
     + gained.map(it => Loose { node: it.statement, difference: it.difference, is_new: true })
 
   // A guess has differences of its own, which stand unless one of its statements was followed.
-  var unpaired = Set.of(loose.map(it => (it.is_new, it.node.key()))), void = Set<Int>()
+  var unpaired = Set.of(loose.map(it => (it.is_new, it.node.position()))), void = Set<Int>()
   for guess in @guesses {
-    was_stayed = unpaired.swap_remove((false, guess.was.key()))
-    now_stayed = unpaired.swap_remove((true, guess.now.key())) or not guess.is_unrelated()
+    was_stayed = unpaired.swap_remove((false, guess.was.position()))
+    now_stayed = unpaired.swap_remove((true, guess.now.position())) or not guess.is_unrelated()
     if not (was_stayed and now_stayed) {
       for at in guess.first..guess.end { void.add(at) }
     }
   }
 
-  loose.retain(it => unpaired.has((it.is_new, it.node.key())))
+  loose.retain(it => unpaired.has((it.is_new, it.node.position())))
   others = @loose_from(0, variables_in(loose)).filter(it => not void.has(it.difference))
   followed = @follow_calls(loose + others, 0)
 
@@ -88,7 +88,7 @@ fn Comparison.follow_calls(edit self, loose: [Loose], first_edit: Int) -> Set<In
   })
 
   variables = variables_in(loose)
-  var compared = Map<(Text, Int), Place>(), followed = Set<Int>()
+  var compared = Map<Position, Place>(), followed = Set<Int>()
   for (was, now, size) in same_calls(found, regions_of(found, @edits[first_edit..])) {
     if was_compared(was.call, now.call, compared)
         or is_inlining(was, now.call, variables)
@@ -99,7 +99,7 @@ fn Comparison.follow_calls(edit self, loose: [Loose], first_edit: Int) -> Set<In
     start = @progress()
     both = @add_versions(was, now, size)
     @part_trades(start)
-    compared[both.was.key()] = both.now
+    compared[both.was.position()] = both.now
     followed.extend([was.outer.difference, now.outer.difference])
     _ = @follow_calls(@loose_from(start.differences, variables), start.edits)
     @anchor(start, min(was.outer.difference, now.outer.difference))
@@ -138,10 +138,10 @@ fn is_inlining(own: LooseCall, other: Place, variables: Variables) -> Bool {
 }
 
 // Says whether two calls are inside code that has been compared.
-fn was_compared(was: Place, now: Place, compared: Map<(Text, Int), Place>) -> Bool {
+fn was_compared(was: Place, now: Place, compared: Map<Position, Place>) -> Bool {
   var next: Place? = was
   while next is some(node) {
-    if compared.get(node.key()) is some(partner) and partner.holds(now) { return true }
+    if compared.get(node.position()) is some(partner) and partner.holds(now) { return true }
     next = node.parent()
   }
 
@@ -175,7 +175,7 @@ fn Comparison.add_versions(edit self, was: LooseCall, now: LooseCall, size: Int?
 // Says whether the code is all that its difference removed, added or replaced.
 fn Comparison.is_whole(self, loose: Loose) -> Bool {
   @differences[loose.difference] is not :removed(node) | :added(node)
-    or node.key() == loose.node.key()
+    or node.position() == loose.node.position()
 }
 
 // Returns the call and its wrapper, if it was wrapped or unwrapped as well, as from `x = f(a)` to

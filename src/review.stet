@@ -14,7 +14,7 @@ import ./lesson { Lesson }
 import ./python { Python }
 import ./search { Omission }
 import ./stars
-import ./syntax { Place, Source }
+import ./syntax { Place, Position, Source }
 import ./template { Values }
 import ./untouched { Untouched }
 import ./wraps { Wraps }
@@ -145,9 +145,7 @@ fn finish(edit changes: List<Change>, wraps: Wraps, changed: [Place]) {
   for edit change in changes { change.finish(wraps) }
   drop_repeats(edit changes)
   list_touched(edit changes, changed)
-  for edit change in changes {
-    change.near_misses.sort_by(miss => (miss.place.source.name[..], miss.place.start))
-  }
+  for edit change in changes { change.near_misses.sort_by(miss => miss.place.position()) }
 
   changes.sort_by(change => change.rank())
 }
@@ -158,7 +156,7 @@ fn echoed_positions(
   comparison: Comparison,
   changes: [Change],
   new_arguments: [NewArgument],
-) -> Set<(Text, Int)> {
+) -> Set<Position> {
   var items = arguments.edited_items(new_arguments, comparison.untouched, comparison.echoes)
   for change in changes {
     items.append(change.omissions.filter_map(omission => {
@@ -166,28 +164,25 @@ fn echoed_positions(
     }))
   }
 
-  var edited = Set<(Text, Int)>()
-  for item in items {
-    for at in item.start..item.end { edited.add((item.source.name, at)) }
-  }
-
+  var edited = Set<Position>()
+  for item in items { edited.extend(item.positions()) }
   edited
 }
 
-fn Change.doubt(edit self, edited: Set<(Text, Int)>) {
+fn Change.doubt(edit self, edited: Set<Position>) {
   for omission in @omissions {
-    if edited.has((omission.place.source.name, omission.place.start)) {
+    if edited.has(omission.place.position()) {
       @near_misses.push(NearMiss { place: omission.place, doubt: :echo })
     }
   }
 
-  @omissions.retain(omission => not edited.has((omission.place.source.name, omission.place.start)))
+  @omissions.retain(omission => not edited.has(omission.place.position()))
 }
 
 fn Change.finish(edit self, wraps: Wraps) {
   @search_arguments(wraps.arguments_of(@lesson))
   wraps.drop_finished(@lesson, edit @omissions)
-  @omissions.sort_by(omission => (omission.place.source.name[..], omission.place.start))
+  @omissions.sort_by(omission => omission.place.position())
 }
 
 fn search_file(edit changes: [Change], parts: [Untouched], additions: [Place]) {
@@ -280,13 +275,13 @@ fn Change.add(edit self, take omission: Omission) {
 // Several changes may do the same thing to one argument. It's listed under the best wide one.
 // A wide change keeps the calls inside that argument, and a narrow one keeps nothing there.
 fn drop_repeats(edit changes: [Change]) {
-  var starts = Set<(Text, Int, List<Text>)>(), insides = Set<(Text, Int, List<Text>)>()
+  var starts = Set<(Position, List<Text>)>(), insides = Set<(Position, List<Text>)>()
   for number in best_first(changes) {
     edit change = changes[number]
     effect = change.lesson.pattern.effect()
     is_wide = change.lesson.is_wide()
     change.omissions.retain(omission => {
-      key = (copy omission.place.source.name, omission.rewritten().start, copy effect)
+      key = (omission.rewritten().position(), copy effect)
       not (if is_wide { starts.has(key) } else { insides.has(key) })
     })
 
@@ -294,8 +289,8 @@ fn drop_repeats(edit changes: [Change]) {
 
     for omission in change.omissions {
       span = omission.rewritten()
-      starts.add((span.source.name, span.start, effect))
-      for at in span.start..span.end { insides.add((span.source.name, at, effect)) }
+      starts.add((span.position(), copy effect))
+      for position in span.positions() { insides.add((position, copy effect)) }
     }
   }
 }

@@ -174,8 +174,18 @@ pub fn Place.role(self) -> Role { @label().role }
 pub fn Place.is_import(self) -> Bool { @label().kind is "Import" | "ImportFrom" }
 pub fn Place.line(self) -> Int { @source.lines[@start] }
 
-// Tells a node from all the others in its folder.
-pub fn Place.key(self) -> (Text, Int) { (@source.name, @start) }
+// Where a token is. That of a node's first token tells the node from all the others in its folder.
+pub data Position { file: Text, at: Int }
+
+Position is Ordered
+
+pub fn Place.position(self) -> Position { @position_at(@start) }
+pub fn Place.position_at(self, at: Int) -> Position { Position { file: @source.name, at } }
+
+// Returns the position of each of the place's tokens.
+pub fn Place.positions(self) -> List<Position> {
+  List.filled_by(@end - @start, offset => @position_at(@start + offset))
+}
 
 // Both places have to be in the same folder.
 pub fn Place.holds(self, other: Place) -> Bool {

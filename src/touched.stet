@@ -33,9 +33,9 @@ fn Change.unlisted(self, places: [Place]) -> List<Place> {
     + @lesson.examples.map(example => example.after)
 
   // The end matters, since what's left of a removal starts where the next statement does.
-  known = Set.of(listed.map(place => (place.source.name, place.start, place.end)))
+  known = Set.of(listed.map(place => (place.position(), place.end)))
   places.filter(place => {
-    not known.has((place.source.name, place.start, place.end)) and @context.surrounds(place)
+    not known.has((place.position(), place.end)) and @context.surrounds(place)
   })
 }
 
@@ -51,17 +51,15 @@ fn Change.without_repeats(self, places: [Place], other: Change) -> List<Place> {
     spans.append(other.lesson.examples.map(it => it.after.span_unlike(it.before.code())))
   }
 
-  var taken = Set<(Text, Int)>()
+  var taken = Set<Position>()
   for span in spans {
-    taken.add((span.source.name, span.start))
-    if not is_wide {
-      for at in span.start..span.end { taken.add((span.source.name, at)) }
-    }
+    taken.add(span.position())
+    if not is_wide { taken.extend(span.positions()) }
   }
 
   places.filter(place => {
     span = @span_at(place) else panic("the pattern fits")
-    not taken.has((span.source.name, span.start))
+    not taken.has(span.position())
   })
 }
 

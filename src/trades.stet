@@ -124,8 +124,8 @@ fn Comparison.census_nodes(self, suspects: [Meeting], first: Int) -> List<Loose>
     }
   }
 
-  var seen = Set<(Bool, (Text, Int))>()
-  nodes.filter(it => seen.add((it.is_new, it.node.key()))).sorted_by(it => it.difference)
+  var seen = Set<(Bool, Position)>()
+  nodes.filter(it => seen.add((it.is_new, it.node.position()))).sorted_by(it => it.difference)
 }
 
 // The old and the new nodes that have something in common.
@@ -147,7 +147,7 @@ fn Peers.across(self, is_new: Bool) -> [Loose] {
 type Census {
   by_code: Map<(Home?, [Token]), Peers>,
   by_function: Map<(Home, Text, Text), Peers>,
-  rivals: Map<(Bool, (Text, Int)), Place>,
+  rivals: Map<(Bool, Position), Place>,
 }
 
 fn code_key(node: Place) -> (Home?, [Token]) {
@@ -162,8 +162,8 @@ fn Census.of(nodes: [Loose], suspects: [Meeting]) -> Census {
   sizes = Set.of(suspects.flat_map(it => [it.was.code().size, it.now.code().size]))
   var census = Census { by_code: Map(), by_function: Map(), rivals: Map() }
   for meeting in suspects {
-    census.rivals[(false, meeting.was.key())] = meeting.now
-    census.rivals[(true, meeting.now.key())] = meeting.was
+    census.rivals[(false, meeting.was.position())] = meeting.now
+    census.rivals[(true, meeting.now.position())] = meeting.was
   }
 
   for loose in nodes {
@@ -204,7 +204,7 @@ fn Census.has_moved(self, node: Place, rival: Place, is_new: Bool, difference: I
   // If the rival moved, this may have taken its place, even in another function.
   opposite = @by_code[code_key(rival)].across(not is_new)
     .first_items(align.lookahead)
-    .filter_map(other => copy try @rivals.get((is_new, other.node.key())))
+    .filter_map(other => copy try @rivals.get((is_new, other.node.position())))
     .filter(other => calls.functions_in(other).first() == key.2)
   (nearby.map(other => other.node) + opposite).any(
     other => not rival.holds(other) and align.is_closer(node, other, rival)

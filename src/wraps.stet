@@ -3,11 +3,11 @@ import ./compare { Edit }
 import ./hosts { Host }
 import ./lesson { Lesson }
 import ./search { Omission }
-import ./syntax { Place }
+import ./syntax { Place, Position }
 import ./untouched { Untouched }
 
 pub type Wraps {
-  by_place: Map<(Text, Int), Edit>,  // by the file and the position of the new code
+  by_place: Map<Position, Edit>,  // by the position of the new code
   by_difference: Map<Int, Edit>,
   slots: Map<Int, Set<(Host, Int)>>,  // each difference's hosts, with its position in them
 }
@@ -23,7 +23,7 @@ pub fn Wraps.among(edits: [Edit]) -> Wraps {
   }
 
   Wraps {
-    by_place: Map.of(wraps + hidden, wrap => (wrap.after.key(), wrap)),
+    by_place: Map.of(wraps + hidden, wrap => (wrap.after.position(), wrap)),
     by_difference: Map.of(wraps, wrap => (wrap.first, wrap)),
     slots,
   }
@@ -73,7 +73,7 @@ pub fn Wraps.drop_finished(self, lesson: Lesson, edit omissions: List<Omission>)
 fn Wraps.around(self, place: Place) -> List<Edit> {
   var found = List<Edit>(), next = place.parent()
   while next is some(node) {
-    if @by_place.get((node.source.name, node.start)) is some(wrap) { found.push(wrap) }
+    if @by_place.get(node.position()) is some(wrap) { found.push(wrap) }
     next = node.parent()
   }
 
