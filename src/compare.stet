@@ -3,8 +3,9 @@ part moves, reshapes, reworks, trades
 
 import ./align { Outline, Step }
 import ./calls { Versions }
+import ./copies { Copies }
 import ./echoes { Echoes }
-import ./syntax { Place, Position, Token }
+import ./syntax { Home, Place, Position, Token }
 import ./template
 import ./untouched { Untouched }
 
@@ -314,15 +315,10 @@ fn Comparison.add_block(edit self, before: Place, after: Place) {
 // When statements change places in their block, it's chance which of them seem to have stayed. So
 // those that seem to have moved are just as untouched.
 fn Comparison.keep_reordered(edit self, steps: [Step]) {
-  var origins = Copies()
+  removed = steps.filter_map(step => if step is :removed(was) { was } else { none })
+  var origins = Copies.of(removed)
   for step in steps {
-    if step is :removed(was) { origins.get_or_insert(was.code(), []).push(was) }
-  }
-
-  for step in steps {
-    :added(now) = step else continue
-    edit copies = origins.get(now.code()) else continue
-    if copies.pop() is some(was) { @keep(was, now) }
+    if step is :added(now) and origins.take_one(now) is some(was) { @keep(was, now) }
   }
 }
 

@@ -13,8 +13,9 @@ pub fn Comparison.follow_moves(edit self) {
   unrelated = @guesses.filter(guess => guess.is_unrelated())
   displaced = @guesses.map(guess => (guess.first, guess.was))
   arrived = unrelated.map(guess => (guess.first, guess.now))
-  origins = by_code(removed + displaced)
-  var destinations = by_code(added + arrived)
+  (olds, news) = ((removed + displaced).map(it => it.1), (added + arrived).map(it => it.1))
+  origins = Copies.of_statements(olds)
+  var destinations = Copies.of_statements(news)
   @mark_copies(removed, added, origins, edit destinations)
   for (_, node) in added + arrived { @keep_moved(node, origins) }
 
@@ -23,7 +24,7 @@ pub fn Comparison.follow_moves(edit self) {
   lost = strays_in(
     removed.filter(((at, _)) => @differences[at] is not :moved) + displaced,
     stray => {
-      if not take_copy(edit destinations, stray.statement) { return false }
+      if destinations.take_one(stray.statement) is none { return false }
 
       words = syntax.words(stray.statement.code())
       if not words.all(word => template.is_common_literal(word)) { outlived.add(stray.difference) }
@@ -31,7 +32,7 @@ pub fn Comparison.follow_moves(edit self) {
     },
   )
 
-  gained = strays_in(added + arrived, stray => origins.has(stray.statement.code()))
+  gained = strays_in(added + arrived, stray => not origins.like(stray.statement).is_empty())
   pairs = edited_pairs(lost, gained)
   start = @progress()
   for (old_at, new_at) in pairs {
@@ -40,10 +41,10 @@ pub fn Comparison.follow_moves(edit self) {
   }
 
   @part_trades(start)
-  (olds, news) =
+  (left, came) =
     (unpaired(lost, pairs.map(pair => pair.0)), unpaired(gained, pairs.map(pair => pair.1)))
-  @follow_expressions(olds.map(it => it.statement), news.map(it => it.statement), unrelated)
-  outlived.add_all(@follow_reshapings(olds, news))
+  @follow_expressions(left.map(it => it.statement), came.map(it => it.statement), unrelated)
+  outlived.add_all(@follow_reshapings(left, came))
   @drop_moves(outlived)
 }
 
@@ -67,7 +68,7 @@ fn Comparison.mark_copies(
   edit destinations: Copies,
 ) {
   for (at, node) in removed {
-    if take_copy(edit destinations, node) { @differences[at] = :moved }
+    if destinations.take_one(node) is not none { @differences[at] = :moved }
   }
 
   // Nothing says which of several added copies was moved. If two or more can't have been, they may
@@ -75,16 +76,9 @@ fn Comparison.mark_copies(
   var counts = Map<[Token], Int>()
   for (_, node) in added { counts.increment(node.code()) }
   for (at, node) in added {
-    if origins.get(node.code()) is some(copies) and counts[node.code()] < copies.size + 2 {
-      @differences[at] = :moved
-    }
+    removals = origins.like(node).size
+    if removals > 0 and counts[node.code()] < removals + 2 { @differences[at] = :moved }
   }
-}
-
-// Each copy that was added accounts for just one that was removed.
-fn take_copy(edit destinations: Copies, node: Place) -> Bool {
-  edit copies = destinations.get(node.code()) else return false
-  copies.pop() is not none
 }
 
 fn Comparison.removed_nodes(self) -> List<(Int, Place)> {
@@ -105,29 +99,10 @@ fn Comparison.nodes(self, pick: fn(Difference) -> Place?) -> List<(Int, Place)> 
   found
 }
 
-// Statements, by their syntax.
-type Copies = Map<[Token], List<Place>>
-
-// Indexes all the statements in these nodes.
-fn by_code(nodes: [(Int, Place)]) -> Copies {
-  var index = Copies()
-  for (_, outer) in nodes {
-    code = outer.code()
-    for at, token in code {
-      if token is :open(label) and label.role is :statement {
-        node = outer.node_at(outer.start + at)
-        index.get_or_insert(code[at..at + node.code().size], []).push(node)
-      }
-    }
-  }
-
-  index
-}
-
 // As with a node that was wrapped, a moved statement's place has changed but what's in it hasn't.
 fn Comparison.keep_moved(edit self, node: Place, origins: Copies) {
-  if node.role() is :statement and origins.get(node.code()) is some(copies) {
-    @keep(copies[0].inside(), node.inside())
+  if node.role() is :statement and origins.like(node) is [was, ..] {
+    @keep(was.inside(), node.inside())
   } else if node.role() is not :expression {
     for child in node.children() { @keep_moved(child, origins) }
   }
@@ -203,7 +178,7 @@ fn edited_pairs(before: [Stray], after: [Stray]) -> List<(Int, Int)> {
       olds[at].surely_became(outline)
         and olds[at].shared_percent(outline) > 0
         and (is_recognizable(olds[at], outline, rare)
-          or home_of(before[at].statement) == home_of(stray.statement))
+          or before[at].statement.home() == stray.statement.home())
         and not (stray.statement.has_block() and is_nested(before[at].statement, stray.statement))
     })
 
@@ -279,17 +254,4 @@ fn Comparison.add_strays(edit self, before: Stray, after: Stray) {
   }
 
   for edit found in @edits[start.edits..] { found.carriers = [before.difference, after.difference] }
-}
-
-// The name of a file, and of a function or a class in it.
-type Home = (Text, Text?)
-
-fn home_of(place: Place) -> Home {
-  var next = place.parent()
-  while next is some(node) {
-    if syntax.defined_name(node.code()) is some(name) { return (node.source.name, name) }
-    next = node.parent()
-  }
-
-  (place.source.name, none)
 }

@@ -82,7 +82,7 @@ fn seems_rewrapped(was: Place, now: Place) -> Bool {
 // `first_edit`. What that finds is no part of those edits, so it can teach a change by itself.
 fn Comparison.follow_calls(edit self, loose: [Loose], first_edit: Int) -> Set<Int> {
   found = loose.flat_map(outer => {
-    expressions_in(outer.node)
+    outer.node.expressions()
       .filter(node => node.label().kind == "Call")
       .map(call => LooseCall { call, outer })
   })
@@ -112,7 +112,7 @@ fn Comparison.follow_calls(edit self, loose: [Loose], first_edit: Int) -> Set<In
 type Variables = Set<(Bool, Home, Text)>
 
 fn variables_in(loose: [Loose]) -> Variables {
-  assigned = Set.of(loose.filter_map(it => (it.is_new, home_of(it.node), try it.assigned_name())))
+  assigned = Set.of(loose.filter_map(it => (it.is_new, it.node.home(), try it.assigned_name())))
   assigned.filter(((is_new, home, name)) => not assigned.has((not is_new, home, name)))
 }
 
@@ -128,7 +128,7 @@ fn is_variable(tokens: [Token], outer: Loose, variables: Variables) -> Bool {
   tokens is [:open(label)] | [:open(label), :close]
     and label.kind == "Name"
     and outer.assigned_name() != label.text
-    and variables.has((outer.is_new, home_of(outer.node), label.text))
+    and variables.has((outer.is_new, outer.node.home(), label.text))
 }
 
 // Says whether a call differs from its other version only in having such a variable, as `pay(x)`
@@ -192,7 +192,7 @@ fn rewrapped(was: LooseCall, now: LooseCall) -> Versions? {
 
 // Returns the largest expression in the loose code that is the call or holds it.
 fn LooseCall.outermost(self) -> Place {
-  expressions_in(@outer.node).first_where(node => node.holds(@call)) else panic("the call is one")
+  @outer.node.expressions().first_where(node => node.holds(@call)) else panic("the call is one")
 }
 
 // Returns the regions that have a call, each after those inside it.
@@ -213,7 +213,7 @@ fn regions_of(found: [LooseCall], edits: [Edit]) -> List<Region> {
     }
   }
 
-  homes = numbers.group_by(at => home_of(found[at].outer.node))
+  homes = numbers.group_by(at => found[at].outer.node.home())
   regions + homes.values().map(members => Region { members, size: none })
 }
 

@@ -37,17 +37,17 @@ fn Comparison.follow_expressions(
 fn Comparison.keep_shared(edit self, before: [Place], after: [Place]) {
   var origins = Map<(Home, [Token]), List<Place>>()
   for outer in before {
-    home = home_of(outer)
-    for node in expressions_in(outer) {
+    home = outer.home()
+    for node in outer.expressions() {
       code = outer.code()[node.start - outer.start..node.end - outer.start]
       origins.get_or_insert((home, code), []).push(node)
     }
   }
 
   for outer in after {
-    home = home_of(outer)
+    home = outer.home()
     var searched_to = 0
-    for now in expressions_in(outer) {
+    for now in outer.expressions() {
       if now.start < searched_to { continue }
 
       code = outer.code()[now.start - outer.start..now.end - outer.start]
@@ -59,24 +59,6 @@ fn Comparison.keep_shared(edit self, before: [Place], after: [Place]) {
       searched_to = now.end
     }
   }
-}
-
-// Returns them outermost first. A name, a literal or a function that's called is left out, since
-// it's often typed again by chance.
-fn expressions_in(outer: Place) -> List<Place> {
-  var found = List<Place>(), at = outer.start
-  while at < outer.end {
-    if outer.source.tokens[at] is :open(label) {
-      node = outer.node_at(at)
-      is_callee = outer.source.tokens[at - 1] is :open(parent) and parent.kind == "Call"
-      if label.role is :expression and node.code().size > 2 and not is_callee { found.push(node) }
-      if label.role is :block { at = node.end - 1 }
-    }
-
-    at += 1
-  }
-
-  found
 }
 
 // Counts the expressions around a node.

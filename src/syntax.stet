@@ -202,6 +202,20 @@ pub fn Place.parent(self) -> Place? {
   if @start == 0 { none } else { @node_at(@source.parents[@start]) }
 }
 
+// The name of a file, and of a function or a class in it.
+pub type Home = (Text, Text?)
+
+// Returns the nearest function or class around this place.
+pub fn Place.home(self) -> Home {
+  var next = @parent()
+  while next is some(node) {
+    if defined_name(node.code()) is some(name) { return (@source.name, name) }
+    next = node.parent()
+  }
+
+  (@source.name, none)
+}
+
 pub fn Place.children(self) -> List<Place> {
   var children = List<Place>(), at = @start + 1
   while @source.tokens[at] is not :close {
@@ -260,6 +274,24 @@ pub fn Place.heading_words(self) -> Set<Str> {
     token = @source.tokens[at]
     if word_of(token) is some(word) { found.add(word) }
     at = if token is :open(label) and label.role is :block { @source.ends[at] } else { at + 1 }
+  }
+
+  found
+}
+
+// Returns the expressions outside any block, outermost first. A name, a literal or a function
+// that's called is left out, since it's often typed again by chance.
+pub fn Place.expressions(self) -> List<Place> {
+  var found = List<Place>(), at = @start
+  while at < @end {
+    if @source.tokens[at] is :open(label) {
+      node = @node_at(at)
+      is_callee = @source.tokens[at - 1] is :open(parent) and parent.kind == "Call"
+      if label.role is :expression and node.code().size > 2 and not is_callee { found.push(node) }
+      if label.role is :block { at = node.end - 1 }
+    }
+
+    at += 1
   }
 
   found

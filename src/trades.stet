@@ -151,11 +151,11 @@ type Census {
 }
 
 fn code_key(node: Place) -> (Home?, [Token]) {
-  (if is_statement_or_call(node) { none } else { home_of(node) }, node.code())
+  (if is_statement_or_call(node) { none } else { node.home() }, node.code())
 }
 
 fn function_key(node: Place) -> (Home, Text, Text)? {
-  (home_of(node), node.label().kind, copy try calls.functions_in(node).first())
+  (node.home(), node.label().kind, copy try calls.functions_in(node).first())
 }
 
 fn Census.of(nodes: [Loose], suspects: [Meeting]) -> Census {
