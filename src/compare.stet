@@ -1,5 +1,5 @@
 // Compares the old and new versions of files, to find the edits and the code that's untouched.
-part moves, reshapes, reworks, trades
+part loose, moves, reshapes, reworks, trades
 
 import ./align { Outline, Step }
 import ./calls { Versions }
@@ -125,7 +125,7 @@ pub fn Comparison.add_deleted_file(edit self, before: Place) {
 
 // Returns what was added, if it may be an edit of the statement beside it.
 pub fn Comparison.additions(self) -> List<Place> {
-  @added_nodes().filter_map(((_, node)) => if node.stands_apart() { none } else { node })
+  @added().filter_map(it => if it.node.stands_apart() { none } else { it.node })
 }
 
 fn Comparison.keep(edit self, was: Place, now: Place) {

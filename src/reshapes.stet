@@ -2,28 +2,18 @@
 // becomes `return f(a, day)`.
 part of compare
 
-// Old or new code that has no partner, and the difference that it's in.
-type Loose { node: Place, difference: Int, is_new: Bool }
-
-fn both_sides(was: Place, now: Place, difference: Int) -> List<Loose> {
-  [Loose { node: was, difference, is_new: false }, Loose { node: now, difference, is_new: true }]
-}
-
-// A call in such code.
+// A call in some loose code.
 type LooseCall { call: Place, outer: Loose }
 
 // The calls in `size` neighboring differences, or if that's none, in a whole function. Each is
 // given by its position among all the loose calls.
 type Region { members: List<Int>, size: Int? }
 
-// `lost` and `gained` are the statements that have no partner. This returns the differences that
-// hold a call that was followed.
-fn Comparison.follow_reshapings(edit self, lost: [Stray], gained: [Stray]) -> Set<Int> {
-  var loose = lost.map(it => Loose { node: it.statement, difference: it.difference, is_new: false })
-    + gained.map(it => Loose { node: it.statement, difference: it.difference, is_new: true })
-
+// `statements` are those that have no partner. This returns the differences that hold a call that
+// was followed.
+fn Comparison.follow_reshapings(edit self, statements: [Loose]) -> Set<Int> {
   // A guess has differences of its own, which stand unless one of its statements was followed.
-  var unpaired = Set.of(loose.map(it => (it.is_new, it.node.position()))), void = Set<Int>()
+  var unpaired = Set.of(statements.map(it => it.identity())), void = Set<Int>()
   for guess in @guesses {
     was_stayed = unpaired.swap_remove((false, guess.was.position()))
     now_stayed = unpaired.swap_remove((true, guess.now.position())) or not guess.is_unrelated()
@@ -32,8 +22,8 @@ fn Comparison.follow_reshapings(edit self, lost: [Stray], gained: [Stray]) -> Se
     }
   }
 
-  loose.retain(it => unpaired.has((it.is_new, it.node.position())))
-  others = @loose_from(0, variables_in(loose)).filter(it => not void.has(it.difference))
+  loose = statements.filter(it => unpaired.has(it.identity()))
+  others = @reshaped_from(0, variables_in(loose)).filter(it => not void.has(it.difference))
   followed = @follow_calls(loose + others, 0)
 
   // What only seemed to be wrapped or unwrapped mustn't teach that.
@@ -53,24 +43,16 @@ fn is_wrap(difference: Difference) -> Bool {
 
 // Returns the loose code in the differences from this one on, apart from statements that were
 // removed or added, and code that was really wrapped or unwrapped.
-fn Comparison.loose_from(self, first: Int, variables: Variables) -> List<Loose> {
-  var loose = List<Loose>()
-  for difference in first..@differences.size {
-    match @differences[difference] {
-      :removed(node) | :added(node) => if node.role() is not :statement {
-        loose.push(Loose { node, difference, is_new: @differences[difference] is :added(_) })
-      }
-      :replaced(was, now) | :rewrapped(was, now) => {
-        both = both_sides(was, now, difference)
-        is_joined_or_split =
-          seems_rewrapped(was, now) or both.any(it => is_variable(it.node.code(), it, variables))
-        if is_joined_or_split or not is_wrap(@differences[difference]) { loose.extend(both) }
-      }
-      :altered | :moved => {}
-    }
-  }
-
-  loose
+fn Comparison.reshaped_from(self, first: Int, variables: Variables) -> List<Loose> {
+  @loose_where(it => not it.is_lone_statement(), first)
+    .chunks_by(it => it.difference)
+    .flat_map(sides => {
+      is_really_wrapped = sides is [was, now]
+        and is_wrap(@differences[was.difference])
+        and not seems_rewrapped(was.node, now.node)
+        and not sides.any(it => is_variable(it.node.code(), it, variables))
+      if is_really_wrapped { [] } else { copy sides }
+    })
 }
 
 // `x = pay(f(a))` only seems to be unwrapped when it's split into `y = f(a)` and `x = pay(y)`.
@@ -101,7 +83,7 @@ fn Comparison.follow_calls(edit self, loose: [Loose], first_edit: Int) -> Set<In
     @part_trades(start)
     compared[both.was.position()] = both.now
     followed.extend([was.outer.difference, now.outer.difference])
-    _ = @follow_calls(@loose_from(start.differences, variables), start.edits)
+    _ = @follow_calls(@reshaped_from(start.differences, variables), start.edits)
     @anchor(start, min(was.outer.difference, now.outer.difference))
   }
 
@@ -152,11 +134,7 @@ fn was_compared(was: Place, now: Place, compared: Map<Position, Place>) -> Bool 
 fn Comparison.add_versions(edit self, was: LooseCall, now: LooseCall, size: Int?) -> Versions {
   (before, after) = (was.outer, now.outer)
   if before.node.role() is :statement and calls.are_alike_outside(before.node, after.node) {
-    @add_strays(
-      Stray { statement: before.node, difference: before.difference },
-      Stray { statement: after.node, difference: after.difference },
-    )
-
+    @add_moved_pair(before, after)
     return Versions { was: before.node, now: after.node }
   }
 
@@ -170,12 +148,6 @@ fn Comparison.add_versions(edit self, was: LooseCall, now: LooseCall, size: Int?
 
   _ = @add_pair(both.was, both.now)
   both
-}
-
-// Says whether the code is all that its difference removed, added or replaced.
-fn Comparison.is_whole(self, loose: Loose) -> Bool {
-  @differences[loose.difference] is not :removed(node) | :added(node)
-    or node.position() == loose.node.position()
 }
 
 // Returns the call and its wrapper, if it was wrapped or unwrapped as well, as from `x = f(a)` to

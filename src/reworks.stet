@@ -2,39 +2,24 @@
 // `return f(a)`.
 part of compare
 
-// `before` and `after` are the statements that have no partner. Those of the `unrelated` guesses
-// are among them unless they've been followed, so their differences mustn't be searched again.
-fn Comparison.follow_expressions(
-  edit self,
-  take before: List<Place>,
-  take after: List<Place>,
-  unrelated: [Meeting],
-) {
+// `statements` are those that have no partner. Those of the `unrelated` guesses are among them
+// unless they've been followed, so their differences mustn't be searched again.
+fn Comparison.follow_expressions(edit self, statements: [Loose], unrelated: [Meeting]) {
   var searched = Set<Int>()
   for guess in unrelated {
     for at in guess.first..guess.end { searched.add(at) }
   }
 
-  for at, difference in @differences {
-    if searched.has(at) { continue }
-
-    match difference {
-      :removed(was) => if was.role() is not :statement { before.push(was) }
-      :added(now) => if now.role() is not :statement { after.push(now) }
-      :replaced(was, now) => {
-        before.push(was)
-        after.push(now)
-      }
-      :rewrapped(_, _) | :altered | :moved => {}
-    }
-  }
-
-  @keep_shared(before, after)
+  // What's inside code that was only wrapped has been kept already.
+  others = @loose_where(it => not it.is_lone_statement() and it is not :rewrapped(_, _))
+  @keep_shared(statements + others.filter(it => not searched.has(it.difference)))
 }
 
 // Keeps each expression in the new code that's in the old code too, within one function. Blocks are
 // left out, since their statements have been followed.
-fn Comparison.keep_shared(edit self, before: [Place], after: [Place]) {
+fn Comparison.keep_shared(edit self, loose: [Loose]) {
+  before = loose.filter_map(it => if it.is_new { none } else { it.node })
+  after = loose.filter_map(it => if it.is_new { it.node } else { none })
   var origins = Map<(Home, [Token]), List<Place>>()
   for outer in before {
     home = outer.home()

@@ -107,25 +107,16 @@ fn Meeting.is_plausible(self) -> Bool {
 fn Comparison.census_nodes(self, suspects: [Meeting], first: Int) -> List<Loose> {
   var nodes = suspects.flat_map(it => both_sides(it.was, it.now, it.first))
   kinds = Set.of(nodes.map(it => copy it.node.label().kind))
-  for difference in first..@differences.size {
-    outers: List<Loose> = match @differences[difference] {
-      :removed(node) => [Loose { node, difference, is_new: false }]
-      :added(node) => [Loose { node, difference, is_new: true }]
-      :replaced(was, now) => both_sides(was, now, difference)
-      :rewrapped(_, _) | :altered | :moved => []
-    }
-
-    for outer in outers {
-      for at, token in outer.node.code() {
-        if token is :open(label) and not label.kind.is_empty() and kinds.has(label.kind) {
-          nodes.push(Loose { ..outer, node: outer.node.node_at(outer.node.start + at) })
-        }
+  for outer in @loose_where(it => it is not :rewrapped(_, _), first) {
+    for at, token in outer.node.code() {
+      if token is :open(label) and not label.kind.is_empty() and kinds.has(label.kind) {
+        nodes.push(outer.node_at(outer.node.start + at))
       }
     }
   }
 
-  var seen = Set<(Bool, Position)>()
-  nodes.filter(it => seen.add((it.is_new, it.node.position()))).sorted_by(it => it.difference)
+  var seen = Set<Identity>()
+  nodes.filter(it => seen.add(it.identity())).sorted_by(it => it.difference)
 }
 
 // The old and the new nodes that have something in common.
@@ -147,7 +138,7 @@ fn Peers.across(self, is_new: Bool) -> [Loose] {
 type Census {
   by_code: Map<(Home?, [Token]), Peers>,
   by_function: Map<(Home, Text, Text), Peers>,
-  rivals: Map<(Bool, Position), Place>,
+  rivals: Map<Identity, Place>,
 }
 
 fn code_key(node: Place) -> (Home?, [Token]) {
@@ -204,7 +195,7 @@ fn Census.has_moved(self, node: Place, rival: Place, is_new: Bool, difference: I
   // If the rival moved, this may have taken its place, even in another function.
   opposite = @by_code[code_key(rival)].across(not is_new)
     .first_items(align.lookahead)
-    .filter_map(other => copy try @rivals.get((is_new, other.node.position())))
+    .filter_map(other => copy try @rivals.get(other.identity()))
     .filter(other => calls.functions_in(other).first() == key.2)
   (nearby.map(other => other.node) + opposite).any(
     other => not rival.holds(other) and align.is_closer(node, other, rival)
