@@ -1,5 +1,5 @@
 // Compares the old and new versions of files, to find the edits and the code that's untouched.
-part loose, moves, reshapes, reworks, trades
+part following, loose, moves, reshapes, reworks, trades
 
 import ./align { Outline, Step }
 import ./calls { Versions }
@@ -81,13 +81,14 @@ pub data Comparison {
   edits: List<Edit> = [],
   edited_calls: List<EditedCall> = [],  // of any height, unless one version holds the other
   untouched: List<Untouched> = [],
-  meetings: List<Meeting> = [],  // those that may yet turn out to be chance
-  guesses: List<Meeting> = [],   // of unlike statements, either of which may have moved
+  meetings: List<Meeting> = [],    // those that may yet turn out to be chance
+  guesses: List<Meeting> = [],     // of unlike statements, either of which may have moved
+  parted: Progress = Progress {},  // what had been found when trades were last parted
   echoes: Echoes = Echoes.new(),
 }
 
 // How much a comparison had found at some point.
-type Progress { differences: Int = 0, edits: Int = 0, edited_calls: Int = 0 }
+pub data Progress { differences: Int = 0, edits: Int = 0, edited_calls: Int = 0 }
 
 fn Comparison.progress(self) -> Progress {
   Progress { differences: @differences.size, edits: @edits.size, edited_calls: @edited_calls.size }

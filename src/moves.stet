@@ -2,61 +2,87 @@
 // removal and an addition, but most of the code in them is as it was.
 part of compare
 
-// Call this once, after the last file is added.
-pub fn Comparison.follow_moves(edit self) {
-  @part_trades(Progress {})
-  @pair_definitions()
+// Compares each function or class that was added with one of that name that was removed, in any
+// block or file. `align` has paired those within one block, where the name is enough. It can't see
+// further, and further off many definitions share a name, so here they have to be alike as well.
+fn Comparison.follow_definitions(edit self) {
+  (removed, added) = (@removed(), @added())
+  origins = Set.of(removed.map(it => it.node.code()))
+  destinations = Set.of(added.map(it => it.node.code()))
+
+  var namesakes = Map<Text, List<Loose>>()
+  for was in removed {
+    name = syntax.defined_name(was.node.code()) else continue
+    if not destinations.has(was.node.code()) { namesakes.get_or_insert(name, []).push(was) }
+  }
+
+  for now in added {
+    if origins.has(now.node.code()) { continue }
+
+    name = syntax.defined_name(now.node.code()) else continue
+    edit candidates = namesakes.get(name) else continue
+    closest = align.closest(now.node, nodes_of(candidates)) else continue
+    was = candidates.remove(closest)
+    @differences[was.difference] = :moved
+    @differences[now.difference] = :moved
+    _ = @add_pair(was.node, now.node)
+  }
+}
+
+// The statements that have no partner yet, as the passes hand them on.
+type Strays {
+  lost: List<Loose>,
+  gained: List<Loose>,
+  outlived: Set<Int>,  // the differences that hold an old statement that now stands somewhere else
+  guessed: Set<Int>,   // those of the guesses whose statements are both among the strays
+}
+
+// Follows the statements that read as they did, and returns the others.
+fn Comparison.follow_copies(edit self) -> Strays {
   (removed, added) = (@removed(), @added())
 
   // Either statement of a guess may have moved. The new one is followed only if the two have
   // nothing in common, since that has been kept and mustn't be searched twice.
-  unrelated = @guesses.filter(guess => guess.is_unrelated())
-  displaced = @guesses.map(guess => Loose.of_old(guess.was, guess.first))
-  arrived = added + unrelated.map(guess => Loose.of_new(guess.now, guess.first))
+  var displaced = List<Loose>(), arrived = copy added, guessed = Set<Int>()
+  for guess in @guesses {
+    displaced.push(Loose.of_old(guess.was, guess.first))
+    if not guess.is_unrelated() { continue }
+
+    arrived.push(Loose.of_new(guess.now, guess.first))
+    for at in guess.first..guess.end { guessed.add(at) }
+  }
+
   (olds, news) = (nodes_of(removed + displaced), nodes_of(arrived))
   origins = Copies.of_statements(olds)
   var destinations = Copies.of_statements(news)
   @mark_copies(removed, added, origins, edit destinations)
   for node in news { @keep_moved(node, origins) }
 
-  // These removals hold a statement that now stands somewhere else.
   var outlived = Set<Int>()
-  lost = statements_in(
-    removed.filter(it => @differences[it.difference] is not :moved) + displaced,
-    it => {
-      if destinations.take_one(it.node) is none { return false }
+  still_removed = removed.filter(it => @differences[it.difference] is not :moved)
+  lost = statements_in(still_removed + displaced, it => {
+    if destinations.take_one(it.node) is none { return false }
 
-      words = syntax.words(it.node.code())
-      if not words.all(word => template.is_common_literal(word)) { outlived.add(it.difference) }
-      true
-    },
-  )
+    words = syntax.words(it.node.code())
+    if not words.all(word => template.is_common_literal(word)) { outlived.add(it.difference) }
+    true
+  })
 
   gained = statements_in(arrived, it => not origins.like(it.node).is_empty())
-  pairs = edited_pairs(lost, gained)
-  start = @progress()
-  for (old_at, new_at) in pairs {
-    @add_moved_pair(lost[old_at], gained[new_at])
-    if lost[old_at].node.is_simple() { outlived.add(lost[old_at].difference) }
-  }
-
-  @part_trades(start)
-  statements =
-    unpaired(lost, pairs.map(pair => pair.0)) + unpaired(gained, pairs.map(pair => pair.1))
-  @follow_expressions(statements, unrelated)
-  outlived.add_all(@follow_reshapings(statements))
-  @drop_moves(outlived)
+  Strays { lost, gained, outlived, guessed }
 }
 
-// Drops the edits that turned out to be nothing but moves.
-fn Comparison.drop_moves(edit self, outlived: Set<Int>) {
-  differences = @differences[..]
-  @edits.retain(found => {
-    is_removal = found.after.code().is_empty()
-    any at in found.first..found.end {
-      differences[at] is not :moved and not (is_removal and outlived.has(at))
-    }
-  })
+// Compares the statements that were edited as they moved, and takes them out of the strays.
+fn Comparison.follow_edited_statements(edit self, edit strays: Strays) {
+  pairs = edited_pairs(strays.lost, strays.gained)
+  for (old_at, new_at) in pairs {
+    was = strays.lost[old_at]
+    @add_moved_pair(was, strays.gained[new_at])
+    if was.node.is_simple() { strays.outlived.add(was.difference) }
+  }
+
+  strays.lost = unpaired(strays.lost, pairs.map(pair => pair.0))
+  strays.gained = unpaired(strays.gained, pairs.map(pair => pair.1))
 }
 
 // Marks the removals and the additions that have exact copies on the other side as moved.
@@ -90,34 +116,6 @@ fn Comparison.keep_moved(edit self, node: Place, origins: Copies) {
   } else if node.role() is not :expression {
     for child in node.children() { @keep_moved(child, origins) }
   }
-}
-
-// Compares each function or class that was added with one of that name that was removed.
-fn Comparison.pair_definitions(edit self) {
-  (removed, added) = (@removed(), @added())
-  origins = Set.of(removed.map(it => it.node.code()))
-  destinations = Set.of(added.map(it => it.node.code()))
-
-  var namesakes = Map<Text, List<Loose>>()
-  for was in removed {
-    name = syntax.defined_name(was.node.code()) else continue
-    if not destinations.has(was.node.code()) { namesakes.get_or_insert(name, []).push(was) }
-  }
-
-  start = @progress()
-  for now in added {
-    if origins.has(now.node.code()) { continue }
-
-    name = syntax.defined_name(now.node.code()) else continue
-    edit candidates = namesakes.get(name) else continue
-    closest = align.closest(now.node, nodes_of(candidates)) else continue
-    was = candidates.remove(closest)
-    @differences[was.difference] = :moved
-    @differences[now.difference] = :moved
-    _ = @add_pair(was.node, now.node)
-  }
-
-  @part_trades(start)
 }
 
 // Returns the statements in some loose code, apart from imports, and from each one that `is_copied`

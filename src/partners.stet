@@ -73,7 +73,8 @@ fn without_kept_keywords(steps: [Step]) -> List<Step> {
 
 fn is_keyword(item: Place) -> Bool { item.label().kind == "keyword" }
 
-// Has each function or class compared with the one of its name, wherever that stands.
+// Has each function or class compared with the one of its name, wherever that stands in the block
+// and however it was edited. One that left its block is found later, by `follow_definitions`.
 fn with_namesakes(steps: [Step]) -> List<Step> {
   unsettled = steps.filter(step => step.old_name() != step.new_name())
   old_names = Set.of(unsettled.filter_map(step => step.old_name()))

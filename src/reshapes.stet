@@ -80,7 +80,7 @@ fn Comparison.follow_calls(edit self, loose: [Loose], first_edit: Int) -> Set<In
 
     start = @progress()
     both = @add_versions(was, now, size)
-    @part_trades(start)
+    @part_trades()
     compared[both.was.position()] = both.now
     followed.extend([was.outer.difference, now.outer.difference])
     _ = @follow_calls(@reshaped_from(start.differences, variables), start.edits)

@@ -2,17 +2,12 @@
 // `return f(a)`.
 part of compare
 
-// `statements` are those that have no partner. Those of the `unrelated` guesses are among them
-// unless they've been followed, so their differences mustn't be searched again.
-fn Comparison.follow_expressions(edit self, statements: [Loose], unrelated: [Meeting]) {
-  var searched = Set<Int>()
-  for guess in unrelated {
-    for at in guess.first..guess.end { searched.add(at) }
-  }
-
+// `statements` are those that have no partner. They stand for the `guessed` differences, which
+// mustn't be searched again.
+fn Comparison.follow_expressions(edit self, statements: [Loose], guessed: Set<Int>) {
   // What's inside code that was only wrapped has been kept already.
   others = @loose_where(it => not it.is_lone_statement() and it is not :rewrapped(_, _))
-  @keep_shared(statements + others.filter(it => not searched.has(it.difference)))
+  @keep_shared(statements + others.filter(it => not guessed.has(it.difference)))
 }
 
 // Keeps each expression in the new code that's in the old code too, within one function. Blocks are

@@ -6,8 +6,13 @@ part of compare
 // whether its new code stood somewhere else.
 type Trade { meeting: Meeting, went: Bool, came: Bool }
 
-// Looks through the meetings since the last call, which are those since `start`.
-fn Comparison.part_trades(edit self, start: Progress) {
+// Looks through the code that was compared since the last call.
+fn Comparison.part_trades(edit self) {
+  @part_trades_since(@parted)
+  @parted = @progress()
+}
+
+fn Comparison.part_trades_since(edit self, start: Progress) {
   // Of those that have the same differences, only a call or a statement adds to the innermost.
   suspects = replace(edit @meetings, [])
     .chunks_by(meeting => (meeting.first, meeting.end))
