@@ -3,6 +3,7 @@ part partners
 
 import diff
 import ./calls
+import ./likeness { Outline, outline_of }
 import ./syntax { Place, Token }
 
 // An item that's compared out of turn has `left` its old place, and `arrived` at its new one.
@@ -37,9 +38,24 @@ pub const lookahead = 32
 // ones.
 const max_comparisons = 10_000
 
-// Returns steps that cover both lists, in order. Items are paired by their places first, and then
-// those pairs that are chance are parted.
+// Returns steps that cover both lists, in order. Items are paired by their places first, then the
+// pairs that are chance are parted, and then what's left over is joined out of turn.
 pub fn align(before: [Place], after: [Place]) -> List<Step> {
+  // This is about a call's named arguments, which the other repairs leave alone.
+  var steps = without_kept_keywords(paired_by_place(before, after))
+
+  // The first follows chains of pairs, so it needs them whole. The second takes the removals and
+  // additions that it leaves as rivals.
+  steps = without_crossed_pairs(steps)
+  steps = without_chance_pairs(steps)
+
+  // These join removals with additions, so they come last. Imports go after definitions, since
+  // parting a definition from what stood in its place may free an import.
+  steps = with_namesakes(steps)
+  with_edited_imports(steps)
+}
+
+fn paired_by_place(before: [Place], after: [Place]) -> List<Step> {
   var steps = List<Step>(), old_from = 0, new_from = 0
   for (old_at, new_at) in with_best_copies(before, after, equal_pairs(before, after)) {
     steps.append(pair_up(before[old_from..old_at], after[new_from..new_at]))
@@ -49,43 +65,7 @@ pub fn align(before: [Place], after: [Place]) -> List<Step> {
   }
 
   steps.append(pair_up(before[old_from..], after[new_from..]))
-  parted = without_chance_pairs(without_crossed_pairs(without_kept_keywords(steps)))
-  with_edited_imports(with_namesakes(parted))
-}
-
-// A statement that moved may land just where another one left. This parts two such statements, if
-// one of them plainly belongs with a third.
-fn without_chance_pairs(steps: [Step]) -> List<Step> {
-  removed = steps.filter_map(step => if step is :removed(was) { was } else { none })
-  added = steps.filter_map(step => if step is :added(now) { now } else { none })
-  steps.flat_map(step => {
-    :changed(was, now) = step else return [step]
-    is_chance = removed.size + added.size > 0
-      and was.is_simple()
-      and now.is_simple()
-      and not is_surely_edited(was, now)
-      and not calls.are_split(was, now)
-      and (added.first_items(lookahead).any(other => is_surely_edited(was, other))
-        or removed.first_items(lookahead).any(other => is_surely_edited(other, now)))
-    if is_chance { [:removed(was), :added(now)] } else { [step] }
-  })
-}
-
-pub fn is_surely_edited(before: Place, after: Place) -> Bool {
-  outline_of(before).surely_became(outline_of(after))
-}
-
-// The same, though the edit may have dropped much.
-pub fn are_surely_alike(before: Place, after: Place) -> Bool {
-  is_surely_edited(before, after) or is_surely_edited(after, before)
-}
-
-// Says whether another node is plainly a better partner for this one than a rival is: it only
-// gained or lost words, or it's surely alike and has more in common.
-pub fn is_closer(node: Place, other: Place, rival: Place) -> Bool {
-  (own, theirs) = (outline_of(node), outline_of(other))
-  own.shared_count(theirs) == min(own.words.size, theirs.words.size)
-    or (are_surely_alike(node, other) and own.overlap(theirs) > own.overlap(outline_of(rival)))
+  steps
 }
 
 // Returns the positions of the items that haven't changed.
@@ -175,7 +155,13 @@ fn best_pairs(before: [Place], after: [Place]) -> List<(Int, Int)> {
         (equal + 1, alike)
       } else {
         (was, now) = (olds[old_at], news[new_at])
-        (equal, alike + 1 + if was.kind == now.kind { was.likeness(now) } else { was.overlap(now) })
+        score = if was.kind == now.kind {
+          pairing_score(was, now)
+        } else {
+          was.percent_alike_in_any_kind(now)
+        }
+
+        (equal, alike + 1 + score)
       }
 
       scores[old_at][new_at] =
@@ -203,57 +189,19 @@ fn step_between(before: Place, after: Place) -> Step {
   if before.code() == after.code() { :same(before, after) } else { :changed(before, after) }
 }
 
-// What's compared to tell whether one node is an edited form of another.
-pub type Outline { node: Place, kind: Str, name: Str?, pub readonly words: Set<Str> }
+// Definitions of one name go together before any others, so this is above any percent.
+const namesake_score = 100 + 1
 
-fn outline_of(node: Place) -> Outline {
-  Outline {
-    node,
-    kind: node.label().kind,
-    name: syntax.defined_name(node.code()),
-    words: syntax.words(node.code()),
-  }
-}
-
-// Leaves out the statement's blocks, if it has any.
-pub fn heading_outline(statement: Place) -> Outline {
-  Outline {
-    node: statement,
-    kind: statement.label().kind,
-    name: none,
-    words: statement.heading_words(),
-  }
-}
-
-fn Outline.shared_count(self, other: Outline) -> Int { @words.count(word => other.words.has(word)) }
-
-// Says whether one statement became another, wherever they stand. That needs more in common than
-// it does in one place: removing `print(a)` and adding `check(a)` further down isn't an edit.
-pub fn Outline.surely_became(self, other: Outline) -> Bool {
-  @kind == other.kind and 3 * @shared_count(other) >= 2 * @words.size and not @words.is_empty()
-}
-
-// Returns 0 for nodes that are unrelated, and more for those that are more alike.
-fn Outline.likeness(self, other: Outline) -> Int {
-  is_namesake = @kind == other.kind and @name is not none and @name == other.name
-  if is_namesake { return 101 }
+// Returns 0 for items of a list that are unrelated, and more for those that are likelier partners.
+fn pairing_score(one: Outline, other: Outline) -> Int {
+  is_namesake = one.kind == other.kind and one.name is not none and one.name == other.name
+  if is_namesake { return namesake_score }
 
   // A wrapper makes a call no less like what it was.
-  calls.rewraps(@node, other.node)
-      .map(call => outline_of(call.was).overlap(outline_of(call.now)))
+  calls.rewraps(one.node, other.node)
+      .map(call => outline_of(call.was).percent_alike_in_any_kind(outline_of(call.now)))
       .max()
-    else @shared_percent(other)
-}
-
-// Returns the share of their words that two nodes have in common, or 0 if it's only a few.
-pub fn Outline.shared_percent(self, other: Outline) -> Int {
-  if @kind == other.kind { @overlap(other) } else { 0 }
-}
-
-// The same for nodes of any kinds.
-fn Outline.overlap(self, other: Outline) -> Int {
-  percent = 100 * (2 * @shared_count(other) + 1) / (@words.size + other.words.size + 1)
-  if percent > 33 { percent } else { 0 }
+    else one.percent_alike(other)
 }
 
 // A new import or definition may happen to stand just where some other statement was removed.
@@ -275,14 +223,14 @@ fn pair_up(before: [Place], after: [Place]) -> List<Step> {
   news = after.map(item => outline_before_edits(item, inlined))
   var steps = List<Step>(), old_at = 0, new_at = 0
   while old_at < olds.size and new_at < news.size {
-    here = olds[old_at].likeness(news[new_at])
-    later_new = best_likeness(olds[old_at], news[new_at + 1..])
-    later_old = best_likeness(news[new_at], olds[old_at + 1..])
+    here = pairing_score(olds[old_at], news[new_at])
+    later_new = best_score(olds[old_at], news[new_at + 1..])
+    later_old = best_score(news[new_at], olds[old_at + 1..])
 
     // If `x = f(a)` became `return f(a)`, it mustn't be paired with some other assignment.
     is_reworked = here == 0
       and olds[old_at].kind != news[new_at].kind
-      and olds[old_at].overlap(news[new_at]) > max(later_new, later_old)
+      and olds[old_at].percent_alike_in_any_kind(news[new_at]) > max(later_new, later_old)
     if is_reworked {
       steps.extend([:removed(before[old_at]), :added(after[new_at])])
       old_at += 1
@@ -350,16 +298,8 @@ fn outline_before_edits(node: Place, inlined: Map<Int, Place>) -> Outline {
   Outline { ..outline_of(node), words }
 }
 
-fn best_likeness(outline: Outline, others: [Outline]) -> Int {
+fn best_score(outline: Outline, others: [Outline]) -> Int {
   var best = 0
-  for other in others.first_items(lookahead) { best = max(best, outline.likeness(other)) }
+  for other in others.first_items(lookahead) { best = max(best, pairing_score(outline, other)) }
   best
-}
-
-// Returns the position of the candidate that's most like the node, if any is like it.
-pub fn closest(node: Place, candidates: [Place]) -> Int? {
-  outline = outline_of(node)
-  percents = candidates.map(candidate => outline.shared_percent(outline_of(candidate)))
-  at = try percents.find_max_by(percent => percent)
-  if percents[at] > 0 { at } else { none }
 }

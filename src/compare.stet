@@ -1,10 +1,11 @@
 // Compares the old and new versions of files, to find the edits and the code that's untouched.
 part following, loose, moves, reshapes, reworks, trades
 
-import ./align { Outline, Step }
+import ./align { Step }
 import ./calls { Versions }
 import ./copies { Copies }
 import ./echoes { Echoes }
+import ./likeness { Outline }
 import ./syntax { Home, Place, Position, Token }
 import ./template
 import ./untouched { Untouched }
@@ -104,7 +105,7 @@ fn is_guess(was: Place, now: Place) -> Bool {
   was.is_simple()
     and now.is_simple()
     and was.code().size != now.code().size
-    and not align.is_surely_edited(was, now)
+    and not likeness.is_mostly_kept(was, now)
 }
 
 // What a node learns from its children: that they're unchanged apart from their blocks, that one
@@ -220,6 +221,9 @@ fn is_nested(before: Place, after: Place) -> Bool {
     and (holds_alike(before, after) or holds_alike(after, before))
 }
 
+// Trying every level of a long sum, at each of its levels, would take cubic time.
+const max_nesting_tries = 12
+
 fn holds_alike(outer: Place, inner: Place) -> Bool {
   // Any two calls of a function are alike in this way, and wrapping one has rules of its own.
   if inner.label().kind == "Call" and calls.calls_in(inner.children()[0]).is_empty() {
@@ -231,9 +235,8 @@ fn holds_alike(outer: Place, inner: Place) -> Bool {
     if outer.source.tokens[at] != inner.code()[0] { continue }
     if calls.are_alike_outside(inner, outer.node_at(at)) { return true }
 
-    // Trying every level of a long sum, at each of its levels, would take cubic time.
     tries += 1
-    if tries == max_height { break }
+    if tries == max_nesting_tries { break }
   }
 
   false

@@ -21,7 +21,7 @@ fn Comparison.follow_definitions(edit self) {
 
     name = syntax.defined_name(now.node.code()) else continue
     edit candidates = namesakes.get(name) else continue
-    closest = align.closest(now.node, nodes_of(candidates)) else continue
+    closest = likeness.closest(now.node, nodes_of(candidates)) else continue
     was = candidates.remove(closest)
     @differences[was.difference] = :moved
     @differences[now.difference] = :moved
@@ -144,7 +144,7 @@ fn statements_in(loose: [Loose], is_copied: fn(Loose) -> Bool) -> List<Loose> {
 
 // Returns the positions of the old and new statements that were edited as they moved.
 fn edited_pairs(before: [Loose], after: [Loose]) -> List<(Int, Int)> {
-  olds = before.map(was => align.heading_outline(was.node))
+  olds = before.map(was => likeness.heading_outline(was.node))
   var by_word = Map<Str, Set<Int>>()
   for at, outline in olds {
     for word in outline.words { by_word.get_or_insert(word, Set()).add(at) }
@@ -153,15 +153,15 @@ fn edited_pairs(before: [Loose], after: [Loose]) -> List<(Int, Int)> {
   rare = Set.of(by_word.keys().filter(word => by_word[word].size <= max_rare_uses))
   var pairs = List<(Int, Int)>()
   for new_at, now in after {
-    outline = align.heading_outline(now.node)
+    outline = likeness.heading_outline(now.node)
     candidates = with_rarest_words(outline, by_word).filter(at => {
-      olds[at].surely_became(outline)
-        and olds[at].shared_percent(outline) > 0
+      olds[at].is_mostly_kept(outline)
+        and olds[at].percent_alike(outline) > 0
         and (is_recognizable(olds[at], outline, rare) or before[at].node.home() == now.node.home())
         and not (now.node.has_block() and is_nested(before[at].node, now.node))
     })
 
-    old_at = candidates.min_by(at => (-olds[at].shared_percent(outline), at)) else continue
+    old_at = candidates.min_by(at => (-olds[at].percent_alike(outline), at)) else continue
     for word in olds[old_at].words { _ = by_word[word].swap_remove(old_at) }
     pairs.push((old_at, new_at))
   }

@@ -1,5 +1,22 @@
-// Finds the items whose partner in a list isn't what stands in their place.
+// Finds the items whose partner in a list isn't what stands in their place. These are `align`'s
+// repairs, in its order.
 part of align
+
+// A named argument that only moved wasn't overwritten by the one that's now in its place.
+fn without_kept_keywords(steps: [Step]) -> List<Step> {
+  var olds = Set<[Token]>(), news = Set<[Token]>()
+  for step in steps {
+    if step is :changed(was, _) | :removed(was) and is_keyword(was) { olds.add(was.code()) }
+    if step is :changed(_, now) | :added(now) and is_keyword(now) { news.add(now.code()) }
+  }
+
+  steps.flat_map(step => {
+    :changed(was, now) = step else return [step]
+    if news.has(was.code()) or olds.has(now.code()) { [:removed(was), :added(now)] } else { [step] }
+  })
+}
+
+fn is_keyword(item: Place) -> Bool { item.label().kind == "keyword" }
 
 // A statement that seems to have changed, and the position of its step.
 type Pair { was: Place, now: Place, at: Int }
@@ -40,7 +57,7 @@ fn without_crossed_pairs(steps: [Step]) -> List<Step> {
   for pair in pairs {
     other = pairs[by_new_code.get(pair.was.code()) else continue]
     own = outline_of(other.was)
-    if own.shared_percent(outline_of(pair.now)) > own.shared_percent(outline_of(other.now)) {
+    if own.percent_alike(outline_of(pair.now)) > own.percent_alike(outline_of(other.now)) {
       crossed.extend([pair.at, other.at])
     }
   }
@@ -57,21 +74,23 @@ fn without_crossed_pairs(steps: [Step]) -> List<Step> {
   parted
 }
 
-// A named argument that only moved wasn't overwritten by the one that's now in its place.
-fn without_kept_keywords(steps: [Step]) -> List<Step> {
-  var olds = Set<[Token]>(), news = Set<[Token]>()
-  for step in steps {
-    if step is :changed(was, _) | :removed(was) and is_keyword(was) { olds.add(was.code()) }
-    if step is :changed(_, now) | :added(now) and is_keyword(now) { news.add(now.code()) }
-  }
-
+// A statement that moved may land just where another one left. This parts two such statements, if
+// one of them plainly belongs with a third.
+fn without_chance_pairs(steps: [Step]) -> List<Step> {
+  removed = steps.filter_map(step => if step is :removed(was) { was } else { none })
+  added = steps.filter_map(step => if step is :added(now) { now } else { none })
   steps.flat_map(step => {
     :changed(was, now) = step else return [step]
-    if news.has(was.code()) or olds.has(now.code()) { [:removed(was), :added(now)] } else { [step] }
+    is_chance = removed.size + added.size > 0
+      and was.is_simple()
+      and now.is_simple()
+      and not likeness.is_mostly_kept(was, now)
+      and not calls.are_split(was, now)
+      and (added.first_items(lookahead).any(other => likeness.is_mostly_kept(was, other))
+        or removed.first_items(lookahead).any(other => likeness.is_mostly_kept(other, now)))
+    if is_chance { [:removed(was), :added(now)] } else { [step] }
   })
 }
-
-fn is_keyword(item: Place) -> Bool { item.label().kind == "keyword" }
 
 // Has each function or class compared with the one of its name, wherever that stands in the block
 // and however it was edited. One that left its block is found later, by `follow_definitions`.
@@ -120,7 +139,8 @@ fn namesakes(steps: [Step]) -> List<(Int, Int)> {
     if candidates.is_empty() { continue }
 
     nodes = candidates.first_items(lookahead).map(other => steps[other].lone_node())
-    best = nodes.find_where(node => node.code() == now.code()) else closest(now, nodes) else 0
+    best =
+      nodes.find_where(node => node.code() == now.code()) else likeness.closest(now, nodes) else 0
     pairs.push((candidates.remove(best), at))
   }
 

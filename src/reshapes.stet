@@ -242,8 +242,8 @@ fn alike_calls(found: [LooseCall], olds: [Int], news: [Int]) -> List<(Int, Int)>
   for now in lone_calls(found, news) {
     call = found[now].call
     candidates = waiting.first_items(align.lookahead).map(at => found[at].call)
-    closest = align.closest(call, candidates) else continue
-    if align.are_surely_alike(candidates[closest], call) {
+    closest = likeness.closest(call, candidates) else continue
+    if likeness.is_either_mostly_kept(candidates[closest], call) {
       pairs.push((waiting.remove(closest), now))
     }
   }

@@ -97,12 +97,11 @@ fn Meeting.has_other_functions(self) -> Bool {
   olds.is_empty() != news.is_empty() or not (olds.has_all(news) or news.has_all(olds))
 }
 
-// Says whether the old code may well have been renamed, wrapped or unwrapped.
-fn Meeting.is_plausible(self) -> Bool {
+// A renaming keeps most of the words apart from the functions' names. Unwrapping counts too.
+fn Meeting.looks_renamed_or_wrapped(self) -> Bool {
   functions = Set.of(calls.functions_in(@was).flat_map(it => it.split('.').map(word => copy word)))
   rest = syntax.words(@was.code()).filter(word => not functions.has(word))
-  kept = syntax.words(@now.code())
-  3 * rest.count(word => kept.has(word)) >= 2 * rest.size
+  likeness.keeps_two_thirds(rest, syntax.words(@now.code()))
     or shared_whole(@was, @now) is not none
     or calls.may_be_rewrapped(@was, @now)
 }
@@ -183,7 +182,8 @@ fn Census.trade(self, meeting: Meeting) -> Trade? {
   )
 
   mover = if went { meeting.was } else if came { meeting.now } else { return none }
-  is_trade = (went and came) or not (calls.functions_in(mover).is_empty() or meeting.is_plausible())
+  is_trade = (went and came)
+    or not (calls.functions_in(mover).is_empty() or meeting.looks_renamed_or_wrapped())
   if is_trade { Trade { meeting, went, came } } else { none }
 }
 
@@ -203,7 +203,7 @@ fn Census.has_moved(self, node: Place, rival: Place, is_new: Bool, difference: I
     .filter_map(other => copy try @rivals.get(other.identity()))
     .filter(other => calls.functions_in(other).first() == key.2)
   (nearby.map(other => other.node) + opposite).any(
-    other => not rival.holds(other) and align.is_closer(node, other, rival)
+    other => not rival.holds(other) and likeness.is_closer(node, other, rival)
   )
 }
 
