@@ -198,7 +198,7 @@ fn pairing_score(one: Outline, other: Outline) -> Int {
   if is_namesake { return namesake_score }
 
   // A wrapper makes a call no less like what it was.
-  calls.rewraps(one.node, other.node)
+  calls.wrapped_calls(one.node, other.node)
       .map(call => outline_of(call.was).percent_alike_in_any_kind(outline_of(call.now)))
       .max()
     else one.percent_alike(other)

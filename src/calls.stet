@@ -98,14 +98,17 @@ pub fn edited_by(before: Place, after: Place) -> List<Versions> {
   found
 }
 
-// Returns each way to read an edit as wrapping or unwrapping a call, whatever its arguments became.
-pub fn rewraps(before: Place, after: Place) -> List<Versions> {
+// Returns each call that an edit may have wrapped or unwrapped, whether or not its arguments were
+// edited too.
+pub fn wrapped_calls(before: Place, after: Place) -> List<Versions> {
   wrapped_forms(before, after).map(now => Versions { was: before, now })
     + wrapped_forms(after, before).map(was => Versions { was, now: after })
 }
 
-// Says whether either node is a call, and the other holds a call of its function.
-pub fn may_be_rewrapped(before: Place, after: Place) -> Bool {
+// Says whether either node is a call, and the other holds a call of its function. That's true of
+// every wrapped call, but also of `f(f(a))` to `g(f(a))`, which `wrapped_calls` takes for a
+// renaming.
+pub fn are_nested_calls(before: Place, after: Place) -> Bool {
   [(before, after), (after, before)].any(((call, outer)) => {
     callee_of(call) is some(callee) and not calls_inside(outer, callee).is_empty()
   })

@@ -11,13 +11,14 @@ import ./template
 import ./untouched { Untouched }
 
 // The smallest thing that can change: one node that's put in, taken out, replaced by another kind,
-// wrapped or unwrapped, or altered. A call that's both wrapped and edited is `replaced`. An
-// addition and a removal that turn out to be the same statement both become `moved`.
+// or altered. It was `only_wrapped` if something was put around it or taken off it, and it's
+// otherwise as it was. A call that's both wrapped and edited is `replaced`. An addition and a
+// removal that turn out to be the same statement both become `moved`.
 pub type Difference =
   | added(Place)
   | removed(Place)
   | replaced(Place, Place)
-  | rewrapped(Place, Place)
+  | only_wrapped(Place, Place)
   | altered
   | moved
 
@@ -58,7 +59,7 @@ pub fn Edit.hidden_parts(self) -> List<Edit> {
   if @before.role() is not :expression { return [] }
 
   var parts = Comparison {}
-  for call in calls.rewraps(@before, @after) { _ = parts.add_pair(call.was, call.now) }
+  for call in calls.wrapped_calls(@before, @after) { _ = parts.add_pair(call.was, call.now) }
   parts.edits.map(part => Edit { ..part, first: @first, end: @end })
 }
 
@@ -174,7 +175,7 @@ fn Comparison.add_contents(edit self, before: Place, after: Place) -> Finding {
   wrapped = shared_whole(before, after)
   if wrapped is not none
       or before.label().kind != after.label().kind
-      or not calls.rewraps(before, after).is_empty()
+      or not calls.wrapped_calls(before, after).is_empty()
       or is_nested(before, after) {
     // Statements may have been moved into or out of one that has a block.
     if before.has_block() or after.has_block() {
@@ -184,7 +185,7 @@ fn Comparison.add_contents(edit self, before: Place, after: Place) -> Finding {
     // The wrapped node's place has changed, but what's inside it is untouched.
     if wrapped is some((was, now)) { @keep(was.inside(), now.inside()) }
     @differences.push(
-      if wrapped is none { :replaced(before, after) } else { :rewrapped(before, after) }
+      if wrapped is none { :replaced(before, after) } else { :only_wrapped(before, after) }
     )
     return :more
   }

@@ -5,7 +5,7 @@ import ./syntax { Token }
 import ./template { Piece }
 
 // A named argument of a call that a template spells out, and the blanks that take any of it.
-data Keyword { code: List<Token>, blanks: List<Int> }
+data NamedArgument { code: List<Token>, blanks: List<Int> }
 
 // Says whether a pattern reproduces an edit, and not just by luck.
 pub fn explains(pattern: Pattern, before: [Token], after: [Token]) -> Bool {
@@ -48,18 +48,18 @@ pub fn fates(pattern: Pattern, code: [Token]) -> Fates {
 }
 
 // Returns those of the match, and those of the replacement.
-fn keywords_in(pattern: Pattern, code: [Token]) -> (List<Keyword>, List<Keyword>) {
+fn keywords_in(pattern: Pattern, code: [Token]) -> (List<NamedArgument>, List<NamedArgument>) {
   values = (template.fit(pattern.before, code) else panic("the pattern fits")).values
   (spelled(pattern.before, values), spelled(pattern.after, values))
 }
 
-fn spelled(pieces: [Piece], values: template.Values) -> List<Keyword> {
-  var found = List<Keyword>()
+fn spelled(pieces: [Piece], values: template.Values) -> List<NamedArgument> {
+  var found = List<NamedArgument>()
   for at, piece in pieces {
     match piece {
       :fixed(token) => if is_keyword(token) { found.push(keyword_at(pieces[at..], values)) }
       :blank(number, _) => for node in syntax.siblings(values[number]) {
-        if is_keyword(node[0]) { found.push(Keyword { code: node, blanks: [number] }) }
+        if is_keyword(node[0]) { found.push(NamedArgument { code: node, blanks: [number] }) }
       }
     }
   }
@@ -70,8 +70,8 @@ fn spelled(pieces: [Piece], values: template.Values) -> List<Keyword> {
 fn is_keyword(token: Token) -> Bool { token is :open(label) and label.kind == "keyword" }
 
 // Returns the one that the pieces begin with.
-fn keyword_at(pieces: [Piece], values: template.Values) -> Keyword {
-  var keyword = Keyword { code: [], blanks: [] }, depth = 0
+fn keyword_at(pieces: [Piece], values: template.Values) -> NamedArgument {
+  var keyword = NamedArgument { code: [], blanks: [] }, depth = 0
   for piece in pieces {
     match piece {
       :fixed(token) => {

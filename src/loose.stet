@@ -38,7 +38,7 @@ fn Comparison.loose_where(self, wanted: fn(Difference) -> Bool, first: Int = 0) 
     match @differences[at] {
       :removed(was) => loose.push(Loose.of_old(was, at))
       :added(now) => loose.push(Loose.of_new(now, at))
-      :replaced(was, now) | :rewrapped(was, now) => loose.append(both_sides(was, now, at))
+      :replaced(was, now) | :only_wrapped(was, now) => loose.append(both_sides(was, now, at))
       :altered | :moved => {}
     }
   }

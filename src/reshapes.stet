@@ -30,15 +30,15 @@ fn Comparison.follow_reshapings(edit self, statements: [Loose]) -> Set<Int> {
   differences = @differences[..]
   @edits.retain(found => {
     found.end > found.first + 1
-      or not (followed.has(found.first) and is_wrap(differences[found.first]))
+      or not (followed.has(found.first) and differences[found.first].looks_like_wrapping())
   })
 
   followed
 }
 
-fn is_wrap(difference: Difference) -> Bool {
-  difference is :rewrapped(_, _)
-    or (difference is :replaced(was, now) and calls.may_be_rewrapped(was, now))
+// Says whether one side is the other with something around it, or is around a call like the other.
+fn Difference.looks_like_wrapping(self) -> Bool {
+  self is :only_wrapped(_, _) or (self is :replaced(was, now) and calls.are_nested_calls(was, now))
 }
 
 // Returns the loose code in the differences from this one on, apart from statements that were
@@ -48,15 +48,16 @@ fn Comparison.reshaped_from(self, first: Int, variables: Variables) -> List<Loos
     .chunks_by(it => it.difference)
     .flat_map(sides => {
       is_really_wrapped = sides is [was, now]
-        and is_wrap(@differences[was.difference])
-        and not seems_rewrapped(was.node, now.node)
+        and @differences[was.difference].looks_like_wrapping()
+        and not are_split_values(was.node, now.node)
         and not sides.any(it => is_variable(it.node.code(), it, variables))
       if is_really_wrapped { [] } else { copy sides }
     })
 }
 
-// `x = pay(f(a))` only seems to be unwrapped when it's split into `y = f(a)` and `x = pay(y)`.
-fn seems_rewrapped(was: Place, now: Place) -> Bool {
+// Says whether these are the values of statements that were split or joined. `x = pay(f(a))` only
+// seems to be unwrapped when it's split into `y = f(a)` and `x = pay(y)`.
+fn are_split_values(was: Place, now: Place) -> Bool {
   was.parent() is some(before) and now.parent() is some(after) and calls.are_split(before, after)
 }
 
@@ -140,7 +141,7 @@ fn Comparison.add_versions(edit self, was: LooseCall, now: LooseCall, size: Int?
 
   // Among more differences than these, a larger expression may have come from elsewhere.
   is_one_for_one = size is 1 | 2 and @is_whole(before) and @is_whole(after)
-  both = if is_one_for_one and rewrapped(was, now) is some(wrapped) {
+  both = if is_one_for_one and versions_with_wrapper(was, now) is some(wrapped) {
     wrapped
   } else {
     Versions { was: was.call, now: now.call }
@@ -152,14 +153,14 @@ fn Comparison.add_versions(edit self, was: LooseCall, now: LooseCall, size: Int?
 
 // Returns the call and its wrapper, if it was wrapped or unwrapped as well, as from `x = f(a)` to
 // `return round(f(b))`. A `yield` is no wrapper, and nor is the `x +` that `x +=` stands for.
-fn rewrapped(was: LooseCall, now: LooseCall) -> Versions? {
+fn versions_with_wrapper(was: LooseCall, now: LooseCall) -> Versions? {
   (before, after) = (was.outermost(), now.outermost())
-  is_rewrapped = (before.start == was.call.start) != (after.start == now.call.start)
-    and not seems_rewrapped(before, after)
+  has_wrapper = (before.start == was.call.start) != (after.start == now.call.start)
+    and not are_split_values(before, after)
     and [before, after].all(it => it.label().kind != "Yield")
     and [was, now].all(it => it.outer.node.label().kind != "AugAssign")
-    and not calls.rewraps(before, after).is_empty()
-  if is_rewrapped { Versions { was: before, now: after } } else { none }
+    and not calls.wrapped_calls(before, after).is_empty()
+  if has_wrapper { Versions { was: before, now: after } } else { none }
 }
 
 // Returns the largest expression in the loose code that is the call or holds it.

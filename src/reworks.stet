@@ -6,7 +6,7 @@ part of compare
 // mustn't be searched again.
 fn Comparison.follow_expressions(edit self, statements: [Loose], guessed: Set<Int>) {
   // What's inside code that was only wrapped has been kept already.
-  others = @loose_where(it => not it.is_lone_statement() and it is not :rewrapped(_, _))
+  others = @loose_where(it => not it.is_lone_statement() and it is not :only_wrapped(_, _))
   @keep_shared(statements + others.filter(it => not guessed.has(it.difference)))
 }
 

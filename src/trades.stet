@@ -103,7 +103,7 @@ fn Meeting.looks_renamed_or_wrapped(self) -> Bool {
   rest = syntax.words(@was.code()).filter(word => not functions.has(word))
   likeness.keeps_two_thirds(rest, syntax.words(@now.code()))
     or shared_whole(@was, @now) is not none
-    or calls.may_be_rewrapped(@was, @now)
+    or calls.are_nested_calls(@was, @now)
 }
 
 // Returns all the code that may have moved: the suspects', and whatever was removed, added or
@@ -111,7 +111,7 @@ fn Meeting.looks_renamed_or_wrapped(self) -> Bool {
 fn Comparison.census_nodes(self, suspects: [Meeting], first: Int) -> List<Loose> {
   var nodes = suspects.flat_map(it => both_sides(it.was, it.now, it.first))
   kinds = Set.of(nodes.map(it => copy it.node.label().kind))
-  for outer in @loose_where(it => it is not :rewrapped(_, _), first) {
+  for outer in @loose_where(it => it is not :only_wrapped(_, _), first) {
     for at, token in outer.node.code() {
       if token is :open(label) and not label.kind.is_empty() and kinds.has(label.kind) {
         nodes.push(outer.node_at(outer.node.start + at))

@@ -13,8 +13,9 @@ pub type Wraps {
 }
 
 pub fn Wraps.among(edits: [Edit]) -> Wraps {
-  wraps = edits.filter(found => is_wrap(found))
-  hidden = edits.flat_map(found => found.hidden_parts()).filter(part => is_wrap(part))
+  wraps = edits.filter(found => only_wraps_an_expression(found))
+  hidden =
+    edits.flat_map(found => found.hidden_parts()).filter(part => only_wraps_an_expression(part))
 
   var slots = Map<Int, Set<(Host, Int)>>()
   for found in hosts.hosted(edits) {
@@ -29,7 +30,7 @@ pub fn Wraps.among(edits: [Edit]) -> Wraps {
   }
 }
 
-fn is_wrap(found: Edit) -> Bool {
+fn only_wraps_an_expression(found: Edit) -> Bool {
   found.is_tight and found.before.role() is :expression and found.wrapped() is not none
 }
 
