@@ -55,7 +55,7 @@
 - Edits that do the same thing to the same argument of one function are one change, in any order, and whichever of the arguments look alike. So are those in other named surroundings, such as `rates[<here>]` or `total = <here>`. An edit's surroundings are the nearest that name something, and the nearest call.
 - `show(f(a, day))` is an edit to f and not to show. So once f has a pattern of its own, the same edit to g doesn't join it just because both results go to show. The same goes for removing `float(…)` and `int(…)` from an argument.
 - If all those arguments look alike, the pattern is about the argument alone, and an edit that does something different doesn't widen it. Otherwise such a narrow change is listed only if it explains an edit that no wider one does.
-- If such a wider change and any other would add the same code to one argument, or only remove the same code, it's listed once, under the wider one.
+- If such a wider change and any other would add the same code to one argument, or only remove the same code, it's listed once, under the wider one. But if they only insert code, as in adding an argument, a narrow change and a wide one both suggest it.
 - Calls of different functions share a pattern only if they don't have patterns of their own, or if one pattern does the same thing inside an argument of all of them. So wrapping the arguments of `fx.convert` and `fx.rate` is one change, as `fx.$1($2)`, but adding an argument to each is two.
 - A statement that was both moved and edited is followed if it keeps two thirds of its names and literals, and if it leaves its function, at least two that aren't `None`, a digit or the like. There it also has to keep them all, or keep one that at most 16 removed statements have. A heading is followed apart from its block. Otherwise it's taken for a removal and an addition, unless a call in it is followed as in reshaped code. A statement that lands just where a similar one left is taken for an edit of that one, unless the next rule parts them.
 - Code isn't an edit of what stood in its place if they call different functions, and each turns up elsewhere, as it was or edited. One's turning up will do if it has a call, and the two don't look like a renaming or a wrapping. A call, a statement or a definition that reads as it did may turn up anywhere, and other code within its function. That only holds if at least as many copies of it came as went.

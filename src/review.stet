@@ -1,5 +1,5 @@
 // The whole job: compare the folders, learn from the edits and search the new code.
-part touched
+part repeats, touched
 
 import io
 import ./arguments { Additions, NewArgument }
@@ -143,7 +143,7 @@ fn changes_in(
 // Call this once, after the last file is searched.
 fn finish(edit changes: List<Change>, wraps: Wraps, changed: [Place]) {
   for edit change in changes { change.finish(wraps) }
-  drop_repeats(edit changes)
+  drop_repeated_omissions(edit changes)
   list_touched(edit changes, changed)
   for edit change in changes { change.near_misses.sort_by(miss => miss.place.position()) }
 
@@ -270,37 +270,6 @@ fn Change.add(edit self, take omission: Omission) {
   } else {
     @omissions.push(omission)
   }
-}
-
-// Several changes may do the same thing to one argument. It's listed under the best wide one.
-// A wide change keeps the calls inside that argument, and a narrow one keeps nothing there.
-fn drop_repeats(edit changes: [Change]) {
-  var starts = Set<(Position, List<Text>)>(), insides = Set<(Position, List<Text>)>()
-  for number in best_first(changes) {
-    edit change = changes[number]
-    effect = change.lesson.pattern.effect()
-    is_wide = change.lesson.is_wide()
-    change.omissions.retain(omission => {
-      key = (omission.rewritten().position(), copy effect)
-      not (if is_wide { starts.has(key) } else { insides.has(key) })
-    })
-
-    if not is_wide { continue }
-
-    for omission in change.omissions {
-      span = omission.rewritten()
-      starts.add((span.position(), copy effect))
-      for position in span.positions() { insides.add((position, copy effect)) }
-    }
-  }
-}
-
-// Returns the changes' positions, with the one that gets a shared argument first.
-fn best_first(changes: [Change]) -> List<Int> {
-  List.filled_by(changes.size, at => at).sorted_by(at => {
-    lesson = changes[at].lesson
-    (not lesson.is_wide(), lesson.callee() is none, -lesson.examples.size)
-  })
 }
 
 // One place missed in twelve is likelier to be an oversight than ten are, so it comes first. A

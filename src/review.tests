@@ -637,6 +637,16 @@ test "a new argument that a narrow change and a wide one both fit is listed unde
     == ["touched: convert({argument}, c)"]
 }
 
+test "an argument that a narrow change and a wide one both insert is suggested twice, or doubted once" {
+  edits: (Str, Str) = (
+    "tax(g(a))\ntax(h(b))\nx = f(c)\nshow(f(d))",
+    "tax(g(a, day))\ntax(h(b, day))\nx = f(c, day)\nshow(f(d, day))",
+  )
+
+  expect listings([edits, unchanged("tax(f(e))")]) == ["omission: f(e)", "omission: tax(f(e))"]
+  expect listings([edits, ("", "tax(f(e))")]) == ["touched: tax(f(e))"]
+}
+
 test "a suggestion that was dropped as a repeat doesn't come back as a near miss" {
   expect listings([narrow_and_wide, ("convert(amount, c)", "convert(amount, c)\nx = 1")])
     == ["omission: convert(amount, c)"]

@@ -14,7 +14,7 @@ fn list_touched(edit changes: [Change], files: [Place]) {
   }
 
   effects = changes.map(change => change.lesson.pattern.effect())
-  for number in best_first(changes) {
+  for number in widest_first(changes) {
     var places = changes[number].unlisted(old_forms[number])
     for other, effect in effects {
       if other != number and effect == effects[number] and not places.is_empty() {
@@ -37,40 +37,6 @@ fn Change.unlisted(self, places: [Place]) -> List<Place> {
   places.filter(place => {
     not known.has((place.position(), place.end)) and @context.surrounds(place)
   })
-}
-
-// Leaves out the arguments that another change with the same effect lists. As with suggestions, one
-// of the two has to be wide, and a narrow one keeps nothing inside a wide one's argument.
-fn Change.without_repeats(self, places: [Place], other: Change) -> List<Place> {
-  is_wide = @lesson.is_wide()
-  if not is_wide and not other.lesson.is_wide() { return copy places }
-
-  // If the two explain some of the same edits, an argument that the other finished is done.
-  var spans = other.listed_spans()
-  if differences_in(@lesson.examples).has_any(differences_in(other.lesson.examples)) {
-    spans.append(other.lesson.examples.map(it => it.after.span_unlike(it.before.code())))
-  }
-
-  var taken = Set<Position>()
-  for span in spans {
-    taken.add(span.position())
-    if not is_wide { taken.extend(span.positions()) }
-  }
-
-  places.filter(place => {
-    span = @span_at(place) else panic("the pattern fits")
-    not taken.has(span.position())
-  })
-}
-
-// Returns the tokens that the change would alter in each suggestion and near miss.
-fn Change.listed_spans(self) -> List<Place> {
-  @omissions.map(omission => omission.rewritten())
-    + @near_misses.filter_map(miss => @span_at(miss.place))
-}
-
-fn Change.span_at(self, place: Place) -> Place? {
-  place.span_unlike((try @lesson.pattern.apply(place.code())).replacement)
 }
 
 fn Change.add_touched(edit self, places: [Place]) {
