@@ -1,5 +1,5 @@
 // The whole job: compare the folders, learn from the edits and search the new code.
-part repeats, touched
+part changes, repeats, touched
 
 import io
 import ./arguments { Additions, NewArgument }
@@ -18,21 +18,6 @@ import ./syntax { Place, Position, Source }
 import ./template { Values }
 import ./untouched { Untouched }
 import ./wraps { Wraps }
-
-pub type Change {
-  pub readonly lesson: Lesson,
-  pub readonly context: Context,
-  pub readonly omissions: List<Omission> = [],
-  pub readonly near_misses: List<NearMiss> = [],
-}
-  // A suggestion comes from the pattern that it's listed under.
-  claim every omission in @omissions { search.is_faithful(omission, @lesson.pattern) }
-
-// The change has a suggestion or a near miss at this position in the file.
-spec fn lists(change: Change, source: Frozen<Source>, start: Int) -> Bool {
-  change.omissions.any(it => it.place.source == source and it.place.start == start)
-    or change.near_misses.any(it => it.place.source == source and it.place.start == start)
-}
 
 pub data Review {
   changes: List<Change>,
@@ -65,89 +50,121 @@ pub fn review(old_folder: Path, new_folder: Path, excluded: Exclusions) -> Revie
       and folders.python_files(new_folder, excluded) returned _
   }
 
-  old_names = folders.python_files(old_folder, excluded)
-  new_names = folders.python_files(new_folder, excluded)
+  (before, after) = list_folders(old_folder, new_folder, excluded)
+  files = compare_files(before, after)
+  var found = Review.learned_from(files)
+  found.search_changed(files)
+  found.search_unchanged(new_folder, files.unchanged)
+  found.finish(files)
+  found
+}
+
+// OLD or NEW, with the names of its Python files.
+type Folder { path: Path, names: Set<Text> }
+
+fn list_folders(old_folder: Path, new_folder: Path, excluded: Exclusions) -> (Folder, Folder) {
+  before = Folder { path: old_folder, names: folders.python_files(old_folder, excluded) }
+  after = Folder { path: new_folder, names: folders.python_files(new_folder, excluded) }
   var empty = List<Text>()
-  if old_names.is_empty() { empty.push("{old_folder}") }
-  if new_names.is_empty() { empty.push("{new_folder}") }
+  if before.names.is_empty() { empty.push("{old_folder}") }
+  if after.names.is_empty() { empty.push("{new_folder}") }
   if not empty.is_empty() { fail NoPython { folders: empty } }
 
-  var comparison = Comparison {}, skipped = List<Skipped>()
-  var changed = List<Place>(), unchanged = Map<Text, List<u8>>()
-  for name in old_names.union(new_names).keys().sorted() {
-    {
-      before = if old_names.has(name) { folders.read(old_folder, name) } else { [] }
-      after = if new_names.has(name) { folders.read(new_folder, name) } else { [] }
-      if before == after {
-        unchanged[name] = after
-      } else if not new_names.has(name) {
-        comparison.add_deleted_file(folders.parse(old_folder, name, before))
-      } else {
-        was = folders.parse(old_folder, name, before)
-        now = folders.parse(new_folder, name, after)
-        comparison.add_file(was, now)
-        changed.push(now)
-      }
-    } catch e {
-      skipped.push(e)
-    }
+  (before, after)
+}
+
+// A file that's missing from a folder reads as an empty one.
+fn Folder.read(self, name: Str) -> List<u8> {
+  if @names.has(name) { folders.read(@path, name) } else { [] }
+}
+
+// `changed` has the new version of each file that's new or differs. The `unchanged` ones are most
+// of the files, so they aren't parsed yet.
+type Files {
+  comparison: Comparison = Comparison {},
+  changed: List<Place> = [],
+  unchanged: Map<Text, List<u8>> = Map(),
+  skipped: List<Skipped> = [],
+}
+
+fn compare_files(before: Folder, after: Folder) -> Files {
+  claim result.skipped.is_empty() == not has_file_trouble()
+
+  var files = Files {}
+  for name in before.names.union(after.names).keys().sorted() {
+    files.add(name, before, after) catch e { files.skipped.push(e) }
   }
 
-  comparison.follow_moves()
-  learned = learn.learn(comparison)
-  var new_arguments = arguments.among(comparison.edited_calls, learned.lessons)
+  files.comparison.follow_moves()
+  files
+}
+
+fn Files.add(edit self, name: Str, before: Folder, after: Folder) {
+  (old_bytes, new_bytes) = (before.read(name), after.read(name))
+  if old_bytes == new_bytes {
+    @unchanged[name] = new_bytes
+  } else if not after.names.has(name) {
+    @comparison.add_deleted_file(folders.parse(before.path, name, old_bytes))
+  } else {
+    was = folders.parse(before.path, name, old_bytes)
+    now = folders.parse(after.path, name, new_bytes)
+    @comparison.add_file(was, now)
+    @changed.push(now)
+  }
+}
+
+// Returns the changes and the new arguments, with no places listed under them yet.
+fn Review.learned_from(files: Files) -> Review {
+  learned = learn.learn(files.comparison)
+  new_arguments = arguments.among(files.comparison.edited_calls, learned.lessons)
   additions = Additions.of(new_arguments)
-  untouched = comparison.untouched_by_file()
-  lessons = learned.lessons.filter(lesson => not additions.supersede(lesson))
-  var changes = changes_in(comparison, untouched, lessons)
-  edited = echoed_positions(comparison, changes, new_arguments)
-  for edit change in changes { change.doubt(edited) }
-  for file in changed {
-    parts = untouched.get(file.source.name) else []
-    arguments.search_file(edit new_arguments, file, parts, edited)
+  Review {
+    changes: learned.lessons
+      .filter(lesson => not additions.supersede(lesson))
+      .map(lesson => Change { lesson, context: context.shared_by(lesson.examples) }),
+    new_arguments,
+    unexplained: learned.unexplained.difference(additions.differences(files.comparison)).size,
+    skipped: files.skipped,
+  }
+}
+
+fn Review.search_changed(edit self, files: Files) {
+  untouched = files.comparison.untouched_by_file()
+  additions = files.comparison.additions().group_by(node => node.source.name)
+  for name, parts in untouched {
+    search_file(edit @changes, parts, additions.get(name) else [])
   }
 
-  // These are most of the files, so each is parsed only now, and dropped once it's searched.
+  edited = echoed_positions(files.comparison, @changes, @new_arguments)
+  for edit change in @changes { change.doubt(edited) }
+  for file in files.changed {
+    parts = untouched.get(file.source.name) else []
+    arguments.search_file(edit @new_arguments, file, parts, edited)
+  }
+}
+
+// Each file is parsed only now, and dropped once it's searched.
+fn Review.search_unchanged(edit self, folder: Path, unchanged: Map<Text, List<u8>>) {
   for name, contents in unchanged {
-    whole = folders.parse(new_folder, name, contents) catch e {
-      skipped.push(e)
+    whole = folders.parse(folder, name, contents) catch e {
+      @skipped.push(e)
       continue
     }
 
     parts = [Untouched.of(whole, whole) else panic("a file equals itself")]
-    search_file(edit changes, parts, [])
-    arguments.search_file(edit new_arguments, whole, parts, edited)
+    search_file(edit @changes, parts, [])
+    arguments.search_file(edit @new_arguments, whole, parts, Set())
   }
-
-  finish(edit changes, Wraps.among(comparison.edits), changed)
-  unexplained = learned.unexplained.difference(additions.differences(comparison)).size
-  Review { changes, new_arguments, unexplained, skipped }
 }
 
-// Returns a change for each lesson, with what it finds in the files that were compared.
-fn changes_in(
-  comparison: Comparison,
-  untouched: Map<Text, List<Untouched>>,
-  lessons: [Lesson],
-) -> List<Change> {
-  var changes =
-    lessons.map(lesson => Change { lesson, context: context.shared_by(lesson.examples) })
-  additions = comparison.additions().group_by(node => node.source.name)
-  for name, parts in untouched {
-    search_file(edit changes, parts, additions.get(name) else [])
-  }
-
-  changes
-}
-
-// Call this once, after the last file is searched.
-fn finish(edit changes: List<Change>, wraps: Wraps, changed: [Place]) {
-  for edit change in changes { change.finish(wraps) }
-  drop_repeated_omissions(edit changes)
-  list_touched(edit changes, changed)
-  for edit change in changes { change.near_misses.sort_by(miss => miss.place.position()) }
-
-  changes.sort_by(change => change.rank())
+// Settles what each change lists, and puts it all in order.
+fn Review.finish(edit self, files: Files) {
+  wraps = Wraps.among(files.comparison.edits)
+  for edit change in @changes { change.finish(wraps) }
+  drop_repeated_omissions(edit @changes)
+  list_touched(edit @changes, files.changed)
+  for edit change in @changes { change.near_misses.sort_by(miss => miss.place.position()) }
+  @changes.sort_by(change => change.rank())
 }
 
 // Once a change or a new argument shows that an item was probably edited, nothing in it is a likely
@@ -167,115 +184,6 @@ fn echoed_positions(
   var edited = Set<Position>()
   for item in items { edited.extend(item.positions()) }
   edited
-}
-
-fn Change.doubt(edit self, edited: Set<Position>) {
-  for omission in @omissions {
-    if edited.has(omission.place.position()) {
-      @near_misses.push(NearMiss { place: omission.place, doubt: :echo })
-    }
-  }
-
-  @omissions.retain(omission => not edited.has(omission.place.position()))
-}
-
-fn Change.finish(edit self, wraps: Wraps) {
-  @search_arguments(wraps.arguments_of(@lesson))
-  wraps.drop_finished(@lesson, edit @omissions)
-  @omissions.sort_by(omission => omission.place.position())
-}
-
-fn search_file(edit changes: [Change], parts: [Untouched], additions: [Place]) {
-  words = syntax.words(parts[0].now.source.tokens)
-  for edit change in changes {
-    change.search(parts, additions, words)
-    if change.lesson.callee() is some(callee) and words.has(callee) {
-      for place in search.other_calls(change.lesson.pattern, callee, parts) {
-        change.near_misses.push(NearMiss { place, doubt: :other_call })
-      }
-    }
-  }
-}
-
-// Searches the untouched parts of one file, which has these words.
-fn Change.search(edit self, parts: [Untouched], additions: [Place], words: Set<Str>) {
-  proved require parts.size > 0
-  proved require every token in parts[0].now.source.tokens {
-    if syntax.word_of(token) is some(word) { words.has(word) }
-  }
-
-  // Whatever was missed is listed.
-  claim every part in parts {
-    every start: Int, values: Values {
-      if part.now.source == parts[0].now.source
-          and search.is_missed(@lesson.pattern, values, part, start, additions) {
-        lists(self, part.now.source, start)
-      }
-    }
-  }
-
-  // Most files lack a word that a pattern needs, which saves trying it at every node.
-  if not template.words(@lesson.pattern.before).all(word => words.has(word)) {
-    prove every part in parts {
-      every start: Int, values: Values {
-        if part.now.source == parts[0].now.source
-            and search.would_change(@lesson.pattern, values, part.now, start) {
-          false
-        }
-      }
-    } by {
-      template.match_has_words(
-        @lesson.pattern.before, values, part.now.source.tokens, start, part.now.end,
-      )
-    }
-
-    return
-  }
-
-  found = search.omissions(@lesson.pattern, parts, additions)
-  for at, omission in found {
-    invariant @lesson == old @lesson
-    invariant every earlier in found[..at] {
-      lists(self, earlier.place.source, earlier.place.start)
-    }
-
-    @add(omission)
-  }
-}
-
-// What's inside these arguments has been searched already, so only a match of a whole one is added.
-fn Change.search_arguments(edit self, arguments: [Untouched]) {
-  claim identical(@lesson, old @lesson)
-
-  for _, parts in arguments.group_by(part => part.now.source.name) {
-    starts = Set.of(parts.map(part => part.now.start))
-    for omission in search.omissions(@lesson.pattern, parts, []) {
-      if starts.has(omission.place.start) { @add(omission) }
-    }
-  }
-}
-
-fn Change.add(edit self, take omission: Omission) {
-  proved require search.is_faithful(omission, @lesson.pattern)
-  claim identical(@lesson, old @lesson)
-
-  if not @context.surrounds(omission.place) {
-    @near_misses.push(NearMiss { place: omission.place, doubt: :other_surroundings })
-  } else if stars.disturbs(@lesson.pattern, omission.place.code())
-      or @context.miscounts(omission.place)
-      or @lesson.harms_kept_argument(omission.place.code()) {
-    @near_misses.push(NearMiss { place: omission.place, doubt: :other_call })
-  } else if excerpt.breaks(omission.place, omission.replacement) {
-    @near_misses.push(NearMiss { place: omission.place, doubt: :broken })
-  } else {
-    @omissions.push(omission)
-  }
-}
-
-// One place missed in twelve is likelier to be an oversight than ten are, so it comes first. A
-// finished change needs no attention, and comes last.
-fn Change.rank(self) -> (Bool, F64) {
-  (@omissions.is_empty(), F64(@omissions.size) / F64(@lesson.examples.size))
 }
 
 spec fn has_omission(found: Review) -> Bool {
