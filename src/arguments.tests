@@ -1,5 +1,5 @@
 import ./learn
-import ./samples { compared }
+import ./samples { compared, compared_edits }
 
 // What's learned from some edits: the new arguments, each with its count of edits, the replacements
 // of the changes that stay, and how many differences are left.
@@ -7,11 +7,7 @@ data Outcome { arguments: List<Text> = [], changes: List<Text> = [], unexplained
 
 // Each edit is written as "before => after".
 fn outcome(edits: [Str]) -> Outcome {
-  halves = edits.map(text => text.split_text(" => ").list())
-  comparison = compared(
-    halves.map(pair => pair[0]).join("\nkeep\n"),
-    halves.map(pair => pair[1]).join("\nkeep\n"),
-  )
+  comparison = compared_edits(edits)
   learned = learn.learn(comparison)
   found = among(comparison.edited_calls, learned.lessons)
   additions = Additions.of(found)

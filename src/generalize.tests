@@ -1,14 +1,14 @@
 import ./python
-import ./samples { expression, statements }
+import ./samples { expression, halves, shown_pattern, statements }
 
 // Each edit is written as "before => after", and so is the result.
 fn learned(
   edits: [Str],
   read: fn(Str) -> List<Token> fails python.NotPython = expression,
 ) -> Text? {
-  halves = edits.map(text => text.split_text(" => ").map(half => read(half)))
-  found = try pattern_for(halves.map(pair => pair[0][..]), halves.map(pair => pair[1][..]))
-  "{samples.shown(found.before)} => {samples.shown(found.after)}"
+  befores = edits.map(text => read(halves(text).0))
+  afters = edits.map(text => read(halves(text).1))
+  shown_pattern(try pattern_for(befores.map(code => code[..]), afters.map(code => code[..])))
 }
 
 test "what differs is a blank, and what's shared stays" {

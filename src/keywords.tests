@@ -1,7 +1,7 @@
 // Tests that a change leaves alone the named arguments that its edits did, on drawn calls that have
 // them in any order.
 import ./calls { Call }
-import ./samples { reviewed }
+import ./samples { Texts, file_number, reviewed, shown_lesson }
 import ./syntax { Token }
 
 // No edit alters or drops these, though it may move them. N is the call's number.
@@ -60,7 +60,7 @@ test "no suggestion drops or overwrites a named argument that the edits left as 
   }
 
   for change in reviewed(files).changes {
-    supports = change.lesson.examples.map(it => file_number(it.after.source.name))
+    supports = change.lesson.examples.map(it => file_number(it.after))
     for omission in change.omissions {
       before = named(omission.place.node_at(1).code())
       after = named(samples.statement_after(omission))
@@ -71,13 +71,9 @@ test "no suggestion drops or overwrites a named argument that the edits left as 
   }
 }
 
-fn file_number(name: Str) -> Int { name.trim_suffix(".py").to_int() else panic("it's numbered") }
-
-// Each edit is a file's old text and its new text. Returns each change with its count of edits.
-fn learned(edits: [(Text, Text)]) -> List<Text> {
-  reviewed(edits).changes.map(it => {
-    "{it.lesson.examples.size}: {samples.shown(it.lesson.pattern.before)} => {samples.shown(it.lesson.pattern.after)}"
-  })
+// Returns each change with its count of edits.
+fn learned(files: [Texts]) -> List<Text> {
+  reviewed(files).changes.map(it => shown_lesson(it.lesson))
 }
 
 test "an edit that kept an argument doesn't support overwriting it, wherever it comes" {

@@ -1,18 +1,8 @@
-import ./samples { compared }
+import ./samples { compared, compared_edits, shown_lesson }
 
 // Each edit is a line, written as "before => after". A lesson is written with its examples' count.
 fn lessons(edits: [Str]) -> List<Text> {
-  halves = edits.map(text => text.split_text(" => ").list())
-  learn(
-    compared(
-      halves.map(pair => pair[0]).join("\nkeep\n"),
-      halves.map(pair => pair[1]).join("\nkeep\n"),
-    )
-  ).lessons
-    .map(found => {
-      before = samples.shown(found.pattern.before)
-      "{found.examples.size}: {before} => {samples.shown(found.pattern.after)}"
-    })
+  learn(compared_edits(edits)).lessons.map(found => shown_lesson(found))
 }
 
 test "one edit teaches nothing, and two do" {

@@ -1,27 +1,9 @@
 import io
-import system { FakeDisk }
-import ./samples { Rewriting, statement_after }
+import ./samples {
+  Rewriting, Texts, disk_with, file_number, listings, reviewed, statement_after, suggested,
+  two_edits, unchanged,
+}
 import ./syntax { Token }
-
-with Fs, Disk, FileInfo, FileControl = FakeDisk.new()
-
-// Reviews files that are each given by their old and new text, and named 0.py, 1.py and so on.
-fn review_of(files: [(Str, Str)]) -> Review {
-  for at, (before, after) in files {
-    Fs.files["old/{at}.py"] = copy before.bytes
-    Fs.files["new/{at}.py"] = copy after.bytes
-  }
-
-  review("old", "new", Exclusions.of([]))
-}
-
-fn suggested(files: [(Str, Str)]) -> List<Text> {
-  review_of(files).changes.flat_map(change => change.omissions.map(omission => {
-    "{omission.place.source.name}:{omission.place.line()} {syntax.unparse(omission.replacement)}"
-  }))
-}
-
-fn unchanged(text: Str) -> (Str, Str) { (text, text) }
 
 test "an inserted statement is suggested after the same kind of statement" {
   expect suggested([
@@ -41,7 +23,7 @@ test "or before it" {
 }
 
 test "one insertion between two equal statements is one example" {
-  expect review_of([("f()\nf()", "f()\nf()\nf()")]).changes.is_empty()
+  expect reviewed([("f()\nf()", "f()\nf()\nf()")]).changes.is_empty()
 }
 
 test "a statement is removed" {
@@ -67,8 +49,6 @@ test "the import that came with a change isn't suggested for every file" {
   ]) == ["2.py:2 f(c, fx.day)"]
 }
 
-const two_edits: (Str, Str) = ("f(a)\nf(b)", "f(a, day)\nf(b, day)")
-
 test "code that was only indented is still searched" {
   expect suggested([two_edits, ("x = f(c)\ny = 1", "if ready:\n  x = f(c)\n  y = 1")])
     == ["1.py:2 f(c, day)"]
@@ -85,7 +65,7 @@ test "a function that moved to another file has its edits and its omissions" {
 }
 
 test "moving statements doesn't teach removing them" {
-  found = review_of([("log(a)\nx = 1\nlog(b)\nlog(c)", "x = 1\nlog(c)"), ("", "log(a)\nlog(b)")])
+  found = reviewed([("log(a)\nx = 1\nlog(b)\nlog(c)", "x = 1\nlog(c)"), ("", "log(a)\nlog(b)")])
   expect found.changes.is_empty() and found.unexplained == 0
 }
 
@@ -177,7 +157,7 @@ test "the suggestions are just the forgotten sites, edited as the others were" (
     }
   }
 
-  [change] = review_of([(before, after)]).changes else panic("there should be one change")
+  [change] = reviewed([(before, after)]).changes else panic("there should be one change")
   expect change.lesson.examples.size == sites.count(site => site.fate is :edited)
   expect change.omissions.map(omission => (omission.place.line(), statement_after(omission)))
     == expected
@@ -190,16 +170,18 @@ test "a call that was edited in another way isn't suggested for renaming" {
   ]) == ["1.py:2 g"]
 }
 
-test "a file that can't be read is skipped, and the review isn't clean" {
+test "a file that can't be read is skipped, and the review isn't clean"
+    with Fs, Disk, FileInfo, FileControl = disk_with([unchanged("x = 1"), two_edits]) {
   Fs.read.answer_next(:failed(:denied))
-  found = review_of([unchanged("x = 1"), two_edits])
+  found = review("old", "new", Exclusions.of([]))
   expect found.skipped.map(file => file.message) == ["old/0.py: access is denied"]
   expect found.changes.size == 1 and found.exit_code() == 2
 }
 
-test "a folder that can't be listed ends the review" {
+test "a folder that can't be listed ends the review"
+    with Fs, Disk, FileInfo, FileControl = disk_with([two_edits, unchanged("x = 1")]) {
   Fs.denied = [each("old/1.py", "new/1.py")]
-  expect review_of([two_edits, unchanged("x = 1")]) fails io.Error { reason: :denied, .. }
+  expect review("old", "new", Exclusions.of([])) fails io.Error { reason: :denied, .. }
 }
 
 // In these, X is the code that's edited, Y is what stands beside it, and F is the host's name.
@@ -266,12 +248,7 @@ fn Job.texts(self, name: Str, use: Use, number: Int) -> (Text, Text) {
 
 // Reviews the uses, with each in a file of its own, numbered by its position.
 fn Job.review(self, uses: [(Str, Use)]) -> Review {
-  texts = List.filled_by(uses.size, at => @texts(uses[at].0, uses[at].1, at))
-  review_of(texts.map(pair => (pair.0[..], pair.1[..])))
-}
-
-fn file_number(place: Place) -> Int {
-  place.source.name.trim_suffix(".py").to_int() else panic("the files are numbered")
+  reviewed(List.filled_by(uses.size, at => @texts(uses[at].0, uses[at].1, at)))
 }
 
 fn suggested_files(found: Review) -> List<Int> {
@@ -342,13 +319,13 @@ test "every edit supports the one change, and one more edit hides no other place
 }
 
 // The last edit is outside convert's calls, so `amount` has a change of its own as well.
-const narrow_and_wide: (Str, Str) = (
+const narrow_and_wide: Texts = (
   "convert(amount, a)\nconvert(value, b)\nshow(amount)",
   "convert(Decimal(amount), a)\nconvert(Decimal(value), b)\nshow(Decimal(amount))",
 )
 
 test "a narrow change isn't suggested inside an argument that was just given the same wrapper" {
-  all_alike: (Str, Str) = (
+  all_alike: Texts = (
     "convert(amount, a)\nconvert(amount, b)",
     "convert(Decimal(amount), a)\nconvert(Decimal(amount), b)",
   )
@@ -443,7 +420,7 @@ test "a forgotten call inside a forgotten argument is listed too" {
 }
 
 test "wrapping a call's argument doesn't hide a forgotten call that is that argument" {
-  edits: (Str, Str) = ("convert(a, b)\nconvert(c, d)", "convert(D(a), b)\nconvert(D(c), d)")
+  edits: Texts = ("convert(a, b)\nconvert(c, d)", "convert(D(a), b)\nconvert(D(c), d)")
   expect suggested([edits, ("convert(convert(e, f), g)", "convert(D(convert(e, f)), g)")])
     == ["1.py:1 convert(D(e), f)"]
 }
@@ -460,7 +437,7 @@ test "a host inside an argument is suggested whether or not the outer one was ed
   (before, after) = job.texts("convert", Use { ..outer, argument: :value, fate }, 2)
   files.push((before.replace("value", nested), after.replace("value", nested)))
 
-  found = review_of(files.map(pair => (pair.0[..], pair.1[..])))
+  found = reviewed(files)
   expect suggested_files(found) == if is_edited { [2] } else { [2, 2] }
 }
 
@@ -475,20 +452,20 @@ test "an edit isn't lost because its statement is repeated and an import was add
 
 test "one insertion isn't two examples for being after one statement and before the next" {
   inserted = each("f(a)", "f(b)")
-  expect review_of([("f(a)\nf(b)\nx = 1\nf(c)", "f(a)\n{inserted}\nf(b)\nx = 1\nf(c)")]).changes
+  expect reviewed([("f(a)\nf(b)\nx = 1\nf(c)", "f(a)\n{inserted}\nf(b)\nx = 1\nf(c)")]).changes
     .is_empty()
 }
 
 test "removing a statement once doesn't make moves of all its insertions" {
-  inserted: (Str, Str) = ("run(a)", "run(a)\ncommit()")
+  inserted: Texts = ("run(a)", "run(a)\ncommit()")
   found =
-    review_of([("x = 1\ncommit()", "x = 1"), inserted, inserted, inserted, unchanged("run(a)")])
+    reviewed([("x = 1\ncommit()", "x = 1"), inserted, inserted, inserted, unchanged("run(a)")])
   expect found.changes.map(change => (change.lesson.examples.size, change.omissions.size))
     == [(3, 1)]
 }
 
 test "nor does adding it once make moves of all its removals" {
-  removed: (Str, Str) = ("x = 1\nlog(a)", "x = 1")
+  removed: Texts = ("x = 1\nlog(a)", "x = 1")
   expect suggested([("y = 2", "y = 2\nlog(a)"), removed, removed, removed, unchanged("log(a)")])
     == ["4.py:1 "]
 }
@@ -526,8 +503,8 @@ test "a nonlocal is suggested, though its variable is outside the statement" {
 }
 
 test "deleting a script doesn't teach deleting the calls that it made" {
-  Fs.files["old/script.py"] = copy "print(rates)\nprint(total)".bytes
-  expect suggested([unchanged("print(invoice)")]).is_empty()
+  expect suggested([unchanged("print(invoice)")], deleted: ["print(rates)\nprint(total)"])
+    .is_empty()
 }
 
 test "calls that were edited as they moved to another function don't teach deleting the rest" {
@@ -577,9 +554,10 @@ test "adding the import doesn't hide the insertion that was forgotten just after
 }
 
 test "deleted code and new code in another file aren't edits for sharing a name and a digit" {
-  Fs.files["old/script.py"] = copy "out.indent(0)\nout.finish(1)".bytes
-  expect suggested([("", "check.equal(out, 0)\ncheck.equal(out, 1)"), unchanged("out.flush()")])
-    .is_empty()
+  expect suggested(
+    [("", "check.equal(out, 0)\ncheck.equal(out, 1)"), unchanged("out.flush()")],
+    deleted: ["out.indent(0)\nout.finish(1)"],
+  ).is_empty()
 }
 
 test "a forgotten swap isn't hidden by another change to the argument that it's in" {
@@ -617,18 +595,10 @@ test "a place that two different changes forgot is listed under both" (
 
   forgotten = outer.before.replace("X", inner.before.replace("X", "e").replace("Y", "f"))
   was = if is_new { "" } else { forgotten[..] }
-  found = review_of([(outers[0], outers[1]), (inners[0], inners[1]), (was, forgotten)])
+  found = reviewed([(outers[0], outers[1]), (inners[0], inners[1]), (was, forgotten)])
   counts = if is_new { (0, 1) } else { (1, 0) }
   expect found.changes.map(change => (change.omissions.size, change.near_misses.size))
     == [counts, counts]
-}
-
-// Returns each suggestion and near miss, with the code that its change matches.
-fn listings(files: [(Str, Str)]) -> List<Text> {
-  review_of(files).changes.flat_map(change => {
-    change.omissions.map(it => "omission: {syntax.unparse(it.place.code())}")
-      + change.near_misses.map(it => "{it.doubt}: {syntax.unparse(it.place.code())}")
-  })
 }
 
 test "a new argument that a narrow change and a wide one both fit is listed under the wide one" {
@@ -638,7 +608,7 @@ test "a new argument that a narrow change and a wide one both fit is listed unde
 }
 
 test "an argument that a narrow change and a wide one both insert is suggested twice, or doubted once" {
-  edits: (Str, Str) = (
+  edits: Texts = (
     "tax(g(a))\ntax(h(b))\nx = f(c)\nshow(f(d))",
     "tax(g(a, day))\ntax(h(b, day))\nx = f(c, day)\nshow(f(d, day))",
   )
@@ -663,7 +633,7 @@ test "the narrow change still has the rest of a new call" {
 }
 
 test "a narrow change lists nothing inside an argument that the wide one's edit finished" {
-  finished: (Str, Str) = ("convert(amount * qty, c)", "convert(Decimal(amount * qty), c)")
+  finished: Texts = ("convert(amount * qty, c)", "convert(Decimal(amount * qty), c)")
   expect listings([narrow_and_wide, finished]).is_empty()
 }
 
@@ -691,7 +661,7 @@ test "a new argument is listed just once, whichever changes are learned" (
   texts.push(("", job.texts("convert", Use { ..new_use, fate: :forgotten }, uses.size).1))
 
   neighbor = samples.expression(Neighbor.literal.text)
-  listed = review_of(texts.map(pair => (pair.0[..], pair.1[..]))).changes.flat_map(change => {
+  listed = reviewed(texts).changes.flat_map(change => {
     change.omissions.map(it => it.place) + change.near_misses.map(it => it.place)
   })
 
@@ -705,11 +675,11 @@ test "a narrow change that shares no edit with the wide one still has a place in
   ]) == ["touched: amount"]
 }
 
-const two_dates: (Str, Str) = ("f(a)\nx = f(b)", "f(a, on=day)\nx = f(b, on=when)")
+const two_dates: Texts = ("f(a)\nx = f(b)", "f(a, on=day)\nx = f(b, on=when)")
 
 // Returns the calls that are listed under the one new argument.
-fn lacking(files: [(Str, Str)]) -> List<Text> {
-  [argument] = review_of(files).new_arguments else panic("there should be one new argument")
+fn lacking(files: [Texts]) -> List<Text> {
+  [argument] = reviewed(files).new_arguments else panic("there should be one new argument")
   argument.omissions().map(place => "omission: {syntax.unparse(place.code())}")
     + argument.near_misses().map(it => "{it.doubt}: {syntax.unparse(it.place.code())}")
 }

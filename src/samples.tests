@@ -2,6 +2,8 @@
 import system { FakeDisk }
 import ./compare { Comparison }
 import ./exclusions { Exclusions }
+import ./lesson { Lesson }
+import ./pattern { Pattern }
 import ./review { Review }
 import ./search { Omission }
 import ./syntax { Place, Token }
@@ -38,12 +40,39 @@ pub fn compared(before: Str, after: Str) -> Comparison {
   comparison
 }
 
+// Splits an edit that's written as "before => after".
+pub fn halves(text: Str) -> (Str, Str) {
+  (before, after) = text.cut_text(" => ")
+  (before, after else panic("an edit has an arrow"))
+}
+
+// Compares a file that has each of these edits, with an untouched statement between them.
+pub fn compared_edits(edits: [Str]) -> Comparison {
+  compared(
+    edits.map(text => halves(text).0).join("\nkeep\n"),
+    edits.map(text => halves(text).1).join("\nkeep\n"),
+  )
+}
+
 pub fn shown(pieces: [Piece]) -> Text { syntax.unparse(template.with_placeholders(pieces)) }
 
-// Reviews files that are each given by their old and new text, and named 0.py, 1.py and so on.
-// The `deleted` ones are only in the old folder, and those at the `added` positions only in the
-// new.
-pub fn reviewed(files: [(Text, Text)], deleted: [Text] = [], added: [Int] = []) -> Review {
+pub fn shown_pattern(pattern: Pattern) -> Text {
+  "{shown(pattern.before)} => {shown(pattern.after)}"
+}
+
+// The pattern comes after the count of its examples.
+pub fn shown_lesson(lesson: Lesson) -> Text {
+  "{lesson.examples.size}: {shown_pattern(lesson.pattern)}"
+}
+
+// A file's old text and its new text.
+pub type Texts = (Text, Text)
+
+pub fn unchanged(text: Str) -> Texts { (text, text) }
+
+// Has the files in the folders old and new, as 0.py, 1.py and so on. The `deleted` ones are only in
+// the old folder, and those at the `added` positions only in the new.
+pub fn disk_with(files: [Texts], deleted: [Text] = [], added: [Int] = []) -> FakeDisk {
   var disk = FakeDisk.new()
   for at, text in deleted { disk.files["old/deleted{at}.py"] = copy text.bytes }
   for at, (before, after) in files {
@@ -51,10 +80,36 @@ pub fn reviewed(files: [(Text, Text)], deleted: [Text] = [], added: [Int] = []) 
     disk.files["new/{at}.py"] = copy after.bytes
   }
 
-  with Fs, Disk, FileInfo, FileControl = take disk {
+  disk
+}
+
+pub fn reviewed(files: [Texts], deleted: [Text] = [], added: [Int] = []) -> Review {
+  with Fs, Disk, FileInfo, FileControl = disk_with(files, deleted, added) {
     review.review("old", "new", Exclusions.of([]))
   }
 }
+
+pub fn file_number(place: Place) -> Int {
+  place.source.name.trim_suffix(".py").to_int() else panic("the files are numbered")
+}
+
+// Returns each suggestion's file and line, with its replacement.
+pub fn suggested(files: [Texts], deleted: [Text] = []) -> List<Text> {
+  reviewed(files, deleted).changes.flat_map(change => change.omissions.map(omission => {
+    "{omission.place.source.name}:{omission.place.line()} {syntax.unparse(omission.replacement)}"
+  }))
+}
+
+// Returns each suggestion and near miss, with the code that its change matches.
+pub fn listings(files: [Texts]) -> List<Text> {
+  reviewed(files).changes.flat_map(change => {
+    change.omissions.map(it => "omission: {syntax.unparse(it.place.code())}")
+      + change.near_misses.map(it => "{it.doubt}: {syntax.unparse(it.place.code())}")
+  })
+}
+
+// These teach `f($1)` to `f($1, day)`.
+pub const two_edits: Texts = ("f(a)\nf(b)", "f(a, day)\nf(b, day)")
 
 // Returns each change that two edits like this teach. N is the edit's number, and `;` is a new
 // line.
@@ -63,9 +118,7 @@ pub fn taught(before: Str, after: Str) -> List<Text> {
     (before.replace("N", "{at}").replace(";", "\n"), after.replace("N", "{at}").replace(";", "\n"))
   })
 
-  reviewed(files).changes.map(it => {
-    "{shown(it.lesson.pattern.before)} => {shown(it.lesson.pattern.after)}"
-  })
+  reviewed(files).changes.map(it => shown_pattern(it.lesson.pattern))
 }
 
 // Returns the top-level statement that an omission is in, with the replacement made.
