@@ -1,7 +1,7 @@
 // Gives `convert` a date in drawn programs whose history is known, and compares the whole report
 // with one that's written from the ticket's rules.
 import ./report
-import ./samples { reviewed }
+import ./samples { filled, filled_edit, reviewed }
 
 type Fate = given | given_and_edited | forgotten | edited | written | wrapped
 
@@ -117,10 +117,10 @@ fn expected_report(sites: [Site], is_named: Bool) -> Text {
   edits = sites.filter(site => site.supports(is_named))
   var supports = List<Text>(), omissions = List<Text>(), near_misses = List<Text>()
   for at, site in sites {
-    shown = "        {site.statement(is_named, true)}\n".replace("N", "{at}")
+    shown = filled("        {site.statement(is_named, true)}\n", at)
     if site.supports(is_named) {
       both = "      - {site.call(is_named, false)}\n      + {site.call(is_named, true)}\n"
-      supports.push("    {at}.py:1\n{both}".replace("N", "{at}"))
+      supports.push(filled("    {at}.py:1\n{both}", at))
     }
 
     match site.listing(is_named, edits) {
@@ -158,10 +158,7 @@ test "just the calls that lack the date are listed, with no value, and no touche
   sites =
     [first_two.0, first_two.1].map(site => Site { ..site, fate: :given, value: :unique }) + others
   files = List.filled_by(sites.size, at => {
-    (
-      sites[at].statement(is_named, false).replace("N", "{at}"),
-      sites[at].statement(is_named, true).replace("N", "{at}"),
-    )
+    filled_edit(sites[at].statement(is_named, false), sites[at].statement(is_named, true), at)
   })
 
   found = reviewed(files)

@@ -1,5 +1,5 @@
 import ./python
-import ./samples { expression, halves, shown_pattern, statements }
+import ./samples { expression, filled, halves, shown_pattern, statements }
 
 // Each edit is written as "before => after", and so is the result.
 fn learned(
@@ -73,7 +73,7 @@ test "edits that follow one rule always have a pattern" (
 ) {
   var edits = List<Text>()
   for (x, y) in [first] + others {
-    edits.push("{rule.before} => {rule.after}".replace("X", x.text).replace("Y", y.text))
+    edits.push(filled("{rule.before} => {rule.after}", x: x.text, y: y.text))
   }
 
   expect learned(edits.map(text => text[..])) is not none

@@ -1,5 +1,5 @@
 // Tests that an edited import teaches its change, on drawn programs whose history is known.
-import ./samples { reviewed }
+import ./samples { Texts, filled, reviewed }
 
 // Ways to edit an import.
 table Rule   | before: Str              | after: Str {
@@ -30,20 +30,19 @@ table Neighbor  | before: Str            | after: Str {
 type Neighbors = List<Neighbor> where it.size <= 3
 data Module { above: Neighbors, below: Neighbors }
 
+fn Module.texts(self, rule: Rule, number: Int) -> Texts {
+  (@text(rule.before, number, it => copy it.before), @text(rule.after, number, it => copy it.after))
+}
+
 // The module goes on to use what it imported.
-fn Module.texts(self, rule: Rule, number: Int) -> (Text, Text) {
-  var before = List<Text>(), after = List<Text>()
-  for at, neighbor in @above + @below {
-    before.push(neighbor.before.replace("N", "{number}{at}"))
-    after.push(neighbor.after.replace("N", "{number}{at}"))
-  }
+fn Module.text(self, edited: Str, number: Int, version: fn(Neighbor) -> Text) -> Text {
+  var lines = List<Text>()
+  for at, neighbor in @above + @below { lines.push(filled(version(neighbor), 10 * number + at)) }
+  lines.insert(@above.size, edited)
 
-  [was, now] = [(before, rule.before), (after, rule.after)].map(((lines, line)) => {
-    name = line.split(' ').last()?.cut('.').0 else panic("an import ends with a name")
-    (lines[..@above.size] + [copy line] + lines[@above.size..] + ["use{number}({name})"]).join("\n")
-  }) else panic("there are two")
-
-  (was, now)
+  name = edited.split(' ').last()?.cut('.').0 else panic("an import ends with a name")
+  lines.push("use{number}({name})")
+  lines.join("\n")
 }
 
 test "an edited import supports its change, whatever was edited beside it" (

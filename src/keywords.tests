@@ -1,7 +1,7 @@
 // Tests that a change leaves alone the named arguments that its edits did, on drawn calls that have
 // them in any order.
 import ./calls { Call }
-import ./samples { Texts, file_number, reviewed, shown_lesson }
+import ./samples { Texts, file_number, filled_edit, reviewed, shown_lesson }
 import ./syntax { Token }
 
 // No edit alters or drops these, though it may move them. N is the call's number.
@@ -25,7 +25,7 @@ table Extra | function: Str | added: List<Text> {
   extended  | "convert"     | ["fresh=True"]
 }
 
-fn Site.texts(self, extra: Extra, number: Int) -> (Text, Text) {
+fn Site.texts(self, extra: Extra, number: Int) -> Texts {
   kept = Set.of(@kept).keys().map(it => copy it.text)
   var before = copy kept, after = kept + extra.added
   before.insert(
@@ -33,9 +33,10 @@ fn Site.texts(self, extra: Extra, number: Int) -> (Text, Text) {
     if @is_other_dropped { "fast=1" } else { "legacy=True" },
   )
   if @is_reversed { after.reverse() }
-  (
-    "vN = convert(aN, {before.join(", ")})".replace("N", "{number}"),
-    "vN = {extra.function}(aN, {after.join(", ")})".replace("N", "{number}"),
+  filled_edit(
+    "vN = convert(aN, {before.join(", ")})",
+    "vN = {extra.function}(aN, {after.join(", ")})",
+    number,
   )
 }
 
@@ -77,7 +78,7 @@ fn learned(files: [Texts]) -> List<Text> {
 }
 
 test "an edit that kept an argument doesn't support overwriting it, wherever it comes" {
-  var edits: List<(Text, Text)> = [("f(a, on=x)", "g(a, 1, on=z)"), ("f(b, on=y)", "g(b, 1, on=z)")]
+  var edits: List<Texts> = [("f(a, on=x)", "g(a, 1, on=z)"), ("f(b, on=y)", "g(b, 1, on=z)")]
   edits.insert(each(0..=2), ("f(c, on=z)", "g(c, 1, on=z)"))
   expect not learned(edits).has("3: f($1, on=$2) => g($1, 1, on=z)")
 }

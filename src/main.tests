@@ -1,5 +1,6 @@
 // These run the real main, and the real Python, on a simulated disk.
 import server/scenarios { CommandResult, run_command }
+import ./samples
 
 fn run_on(files: [(Str, Str)], arguments: Str = "old new") -> CommandResult {
   var outcome = CommandResult {}
@@ -2239,7 +2240,7 @@ test "leaving things out gives just what pruning both folders by hand does" (
     fate = fates[Int(spot)] else continue
     for (folder, version) in [("old", fate.before), ("new", fate.after)] {
       text = version else continue
-      file = ("{folder}/{spot.path}", text.replace("N", "{Int(spot)}"))
+      file = ("{folder}/{spot.path}", samples.filled(text, Int(spot)))
       whole.push(file)
       if not names.any(name => name.spots.has(spot)) { pruned.push(file) }
     }

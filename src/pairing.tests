@@ -1,16 +1,16 @@
 // Tests of how old code is paired with new, on drawn programs whose history is known. Their
 // statements are repeated, moved, added and removed around the edits.
 import ./review { Review }
-import ./samples { Rewriting, reviewed }
+import ./samples { Rewriting, Texts, filled, filled_edit, reviewed }
 import ./syntax
 
-// In these, N is the line's number, so only the first two are ever repeated.
+// Where a call, X, stands. N is the line's number, so only the first two are ever repeated.
 table Form   | text: Str {
-  repeated   | "CALL"
-  also_twice | "total = CALL"
-  assigned   | "vN = CALL"
-  argument   | "showN(1, CALL)"
-  two_calls  | "wN = [CALL, CALL]"
+  repeated   | "X"
+  also_twice | "total = X"
+  assigned   | "vN = X"
+  argument   | "showN(1, X)"
+  two_calls  | "wN = [X, X]"
 }
 
 type Fate = edited | forgotten
@@ -23,10 +23,13 @@ type Line = site(Site) | bystander(Bystander)
 type Lines = List<Line> where it.size <= 14
 
 fn Form.holding(self, call: Str, number: Int) -> Text {
-  arguments = if self is :repeated | :also_twice { ("a", "c") } else { ("aN", "cN") }
-  @text
-    .replace("CALL", call.replace("X", arguments.0).replace("Y", arguments.1))
-    .replace("N", "{number}")
+  (x, y) = if self is :repeated | :also_twice { ("a", "c") } else { ("aN", "cN") }
+  filled(@text, number, x: filled(call, number, x, y))
+}
+
+// Puts a call in a sample, with arguments that no other call has.
+fn with_call(sample: Str, call: Str, number: Int) -> Text {
+  filled(sample, number, x: filled(call, number, "aN", "cN"))
 }
 
 fn Site.call_count(self) -> Int {
@@ -85,13 +88,10 @@ fn history_of(rule: Rewriting, lines: [Line]) -> History {
 }
 
 // Two edits that have nothing else in common, so that the pattern is as wide as the rule.
-fn first_edits(rule: Rewriting) -> (Text, Text) {
-  [before, after] = [rule.before, rule.after].map(call => {
-    first = call.replace("X", "p").replace("Y", "'EUR'")
-    "first = {first}\nsecond({call.replace("X", "q * 2").replace("Y", "r")})"
-  }) else panic("there are two")
+fn first_edits(rule: Rewriting) -> Texts { (first_calls(rule.before), first_calls(rule.after)) }
 
-  (before, after)
+fn first_calls(call: Str) -> Text {
+  "first = {filled(call, x: "p", y: "'EUR'")}\nsecond({filled(call, x: "q * 2", y: "r")})"
 }
 
 // Reviews the history, given the new statements of its own file, 1.py, and of a new one, 2.py.
@@ -279,10 +279,10 @@ table Home  | heading: Str                            | indent: Str | ending: St
 
 // Unlike a `Form`, each of these is unique, so there's no doubt what became of it.
 table Use  | text: Str {
-  alone    | "CALL"
-  assigned | "vN = CALL"
-  argument | "showN(1, CALL)"
-  heading  | "for iN in CALL: goN()"
+  alone    | "X"
+  assigned | "vN = X"
+  argument | "showN(1, X)"
+  heading  | "for iN in X: goN()"
 }
 
 type Uses = List<(Use, Fate)> where 1 <= it.size <= 4
@@ -290,11 +290,12 @@ data Relocation { from: Home, to: Home, is_to_other_file: Bool, uses: Uses }
 type Relocations = List<Relocation> where it.size <= 3
 
 fn Home.holding(self, statements: [Statement], number: Int) -> List<Statement> {
-  [heading, ending] = [@heading, @ending].map(text => {
-    text.split(';').map(line => Statement { text: line.replace("N", "{number}") })
-  }) else panic("there are two")
+  indented = statements.map(it => Statement { ..it, text: "{@indent}{it.text}" })
+  statements_of(@heading, number) + indented + statements_of(@ending, number)
+}
 
-  heading + statements.map(it => Statement { ..it, text: "{@indent}{it.text}" }) + ending
+fn statements_of(sample: Str, number: Int) -> List<Statement> {
+  filled(sample, number).split('\n').map(line => Statement { text: line })
 }
 
 test "every edit supports the change and none teaches a removal, wherever its statement went" (
@@ -305,12 +306,8 @@ test "every edit supports the change and none teaches a removal, wherever its st
   for number, relocation in relocations {
     var before = List<Statement>(), after = List<Statement>()
     for at, (use, fate) in relocation.uses {
-      [was, meant] = [rule.before, rule.after].map(call => {
-        use.text
-          .replace("CALL", call.replace("X", "aN").replace("Y", "cN"))
-          .replace("N", "{number}{at}")
-      }) else panic("there are two")
-
+      was = with_call(use.text, rule.before, 10 * number + at)
+      meant = with_call(use.text, rule.after, 10 * number + at)
       before.push(Statement { text: was })
       if fate is :edited { history.edit_count += 1 }
       after.push(
@@ -342,23 +339,23 @@ test "every edit supports the change and none teaches a removal, wherever its st
 
 // Code around a call, which is reworked without wrapping or unwrapping the call.
 table Setting | depth: Int | text: Str {
-  alone       | 0          | "CALL"
-  assigned    | 0          | "vN = CALL"
-  annotated   | 0          | "vN: int = CALL"
-  added_to    | 0          | "vN += CALL"
-  returned    | 0          | "return CALL"
-  condition   | 0          | "if CALL: goN()"
-  repeated    | 0          | "while CALL: goN()"
-  context     | 0          | "with CALL as vN: goN()"
-  first       | 1          | "showN(CALL, 1, 2)"
-  last        | 1          | "showN(1, 2, CALL)"
-  named       | 1          | "showN(1, 2, value=CALL)"
-  in_list     | 1          | "vN = [CALL, 1]"
-  in_tuple    | 1          | "vN = (CALL, 1)"
-  first_entry | 1          | "vN = \{'a': CALL, 'b': 1, 'c': 2}"
-  last_entry  | 1          | "vN = \{'b': 1, 'c': 2, 'a': CALL}"
-  left        | 1          | "vN = CALL + feeN"
-  right       | 1          | "vN = feeN + CALL"
+  alone       | 0          | "X"
+  assigned    | 0          | "vN = X"
+  annotated   | 0          | "vN: int = X"
+  added_to    | 0          | "vN += X"
+  returned    | 0          | "return X"
+  condition   | 0          | "if X: goN()"
+  repeated    | 0          | "while X: goN()"
+  context     | 0          | "with X as vN: goN()"
+  first       | 1          | "showN(X, 1, 2)"
+  last        | 1          | "showN(1, 2, X)"
+  named       | 1          | "showN(1, 2, value=X)"
+  in_list     | 1          | "vN = [X, 1]"
+  in_tuple    | 1          | "vN = (X, 1)"
+  first_entry | 1          | "vN = \{'a': X, 'b': 1, 'c': 2}"
+  last_entry  | 1          | "vN = \{'b': 1, 'c': 2, 'a': X}"
+  left        | 1          | "vN = X + feeN"
+  right       | 1          | "vN = feeN + X"
 }
 
 type Reworks = List<(Setting, Setting, Bool)> where it.size <= 6
@@ -370,15 +367,8 @@ test "a forgotten call is found however the code around it was reworked, and an 
   var history = History {}
   for at, (from, drawn, is_edited) in reworks {
     to = if drawn.depth == from.depth { drawn } else { from }
-    [was, now] = [(from, rule.before), (to, if is_edited { rule.after } else { rule.before })].map(
-      ((setting, call)) => {
-        setting.text
-          .replace("CALL", call.replace("X", "aN").replace("Y", "cN"))
-          .replace("N", "{at}")
-      }
-    ) else panic("there are two")
-
-    history.before.push(was)
+    now = with_call(to.text, if is_edited { rule.after } else { rule.before }, at)
+    history.before.push(with_call(from.text, rule.before, at))
     history.after.push(Statement { text: now, call_count: if is_edited { 0 } else { 1 } })
 
     // A statement that comes to look as its neighbor did would be taken for an edit of that one.
@@ -391,10 +381,11 @@ test "a forgotten call is found however the code around it was reworked, and an 
   expect suggested_lines(found) == forgotten_lines([history.after])
 }
 
-// Changes whose results can read as other places did before. X and Y are small numbers.
+// Changes whose results can read as other places did before. N and Y are small numbers, and X is
+// the one after N.
 table Cycle | before: Str          | after: Str {
-  rollover  | "load(202X)"         | "load(202Y)"
-  swap      | "rate(unitX, unitZ)" | "rate(unitZ, unitX)"
+  rollover  | "load(202N)"         | "load(202X)"
+  swap      | "rate(unitN, unitY)" | "rate(unitY, unitN)"
 }
 
 // ITEMS are joined by the separator.
@@ -415,11 +406,9 @@ test "finished work gets no suggestion, though its results read as their neighbo
   numbers: Numbers,
   addition: Addition,
 ) {
-  var files = List<(Text, Text)>(), olds: List<Text> = ["start()"], news: List<Text> = ["start()"]
-  for at, (x, z) in numbers {
-    [was, now] = [cycle.before, cycle.after].map(call => {
-      call.replace("X", "{x}").replace("Y", "{x + 1}").replace("Z", "{z}")
-    }) else panic("there are two")
+  var files = List<Texts>(), olds: List<Text> = ["start()"], news: List<Text> = ["start()"]
+  for at, (number, other) in numbers {
+    (was, now) = filled_edit(cycle.before, cycle.after, number, x: "{number + 1}", y: "{other}")
 
     // The same edit is made twice elsewhere, so that it's sure to be learned.
     files.push(("v{at} = {was}\nw{at}({was})", "v{at} = {now}\nw{at}({now})"))

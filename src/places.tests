@@ -1,6 +1,6 @@
 // Tests of code that trades places with other code, on drawn programs whose history is known.
 import ./review { Review }
-import ./samples { reviewed, taught }
+import ./samples { Texts, filled_edit, reviewed, taught }
 
 // The code at A and B trades places, if it's of the right `kind`. N is the site's number, and `;`
 // is a new line.
@@ -50,25 +50,25 @@ data Site { frame: Frame, other: Other, holder: Holder }
 type Sites = List<Site> where it.size <= 3
 
 // Returns the old text and the new, in which the call of `convert` has these arguments.
-fn Site.texts(self, arguments: Str, number: Int) -> (Text, Text) {
-  [was, now, other] = [
-    ("convert(aN, cN)", "due"),
-    ("convert({arguments})", "due"),
-    (@other.text, "fee"),
-  ].map(((call, name)) => match @frame.kind {
+fn Site.texts(self, arguments: Str, number: Int) -> Texts {
+  (was, now) = (@holding("convert(aN, cN)", "due"), @holding("convert({arguments})", "due"))
+  other = @holding(@other.text, "fee")
+  filled_edit(@frame.holding(was, other), @frame.holding(other, now), number)
+}
+
+fn Site.holding(self, call: Str, name: Str) -> Text {
+  match @frame.kind {
     :expression => copy call
     :statement => @holder.text.replace("X", call).replace("V", name)
     :definition => "def {name}N(s): return {call}"
-  }) else panic("there are three")
-
-  [before, after] = [(was, other), (other, now)].map(((first, second)) => {
-    @frame.text.replace("A", first).replace("B", second).replace("N", "{number}").replace(";", "\n")
-  }) else panic("there are two")
-
-  (before, after)
+  }
 }
 
-const two_edits: (Text, Text) =
+fn Frame.holding(self, first: Str, second: Str) -> Text {
+  @text.replace("A", first).replace("B", second)
+}
+
+const two_edits: Texts =
   ("x = convert(p, q)\nshow(convert(r, s))", "x = convert(p, q, day)\nshow(convert(r, s, day))")
 
 fn omission_files(found: Review) -> List<Text> {

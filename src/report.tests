@@ -1,6 +1,6 @@
 // These read a printed report back as its reader would, and check it against the files' text. They
 // use Python's parser, but none of the program's matching.
-import ./samples { reviewed, statements }
+import ./samples { filled, reviewed, statements }
 import ./syntax
 
 // Code that's printed with `-` and `+`, under a heading such as `0.py:3`.
@@ -86,19 +86,12 @@ type Sites = List<Site> where it.size <= 8
 
 // Puts the site's own code in a rule, or in a printed pattern.
 fn Site.fill(self, text: Str, number: Int) -> Text {
-  text
-    .replace("$3...,", "R")
-    .replace("$3...", "R")
-    .replace("$1", "X")
-    .replace("$2", "Y")
-    .replace("X", "({@operand.text})")
-    .replace("Y", "cN")
-    .replace("R", @named.text)
-    .replace("N", "{number}")
+  sample = text.replace("$3...,", "R").replace("$3...", "R").replace("$1", "X").replace("$2", "Y")
+  filled(sample.replace("R", @named.text), number, x: "({@operand.text})", y: "cN")
 }
 
 fn Site.text(self, code: Str, number: Int) -> Text {
-  @setting.text.replace("N", "{number}").replace("CODE", "({@fill(code, number)})")
+  filled(@setting.text, number).replace("CODE", "({@fill(code, number)})")
 }
 
 // Python's parser lets a repeated keyword through, but its compiler doesn't.
@@ -168,8 +161,8 @@ test "a clause of a longer statement is listed at its own line" {
   for at in 0..3 {
     headings.push("0.py:{after.count("\n") + clause.before.cut_text("X").0.count("\n") + 1}")
     now = if at < 2 { clause.before.replace(clause.from, clause.to) } else { clause.before }
-    before.add("{clause.before}\n".replace("X", "aN").replace("N", "{at}"))
-    after.add("{now}\n".replace("X", "aN").replace("N", "{at}"))
+    before.add(filled("{clause.before}\n", at, x: "aN"))
+    after.add(filled("{now}\n", at, x: "aN"))
   }
 
   [change] = read_back(report(reviewed([(before, after)]), false)) else panic("there's one change")

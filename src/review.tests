@@ -1,6 +1,6 @@
 import io
 import ./samples {
-  Rewriting, Texts, disk_with, file_number, listings, reviewed, statement_after, suggested,
+  Rewriting, Texts, disk_with, file_number, filled, listings, reviewed, statement_after, suggested,
   two_edits, unchanged,
 }
 import ./syntax { Token }
@@ -100,14 +100,14 @@ test "statements that only happened to go with a removal aren't part of it" {
   ]) == ["2.py:1 ", "2.py:3 "]
 }
 
-// In these, N is the site's number, so that no two sites are alike by chance.
+// Where a call, X, stands.
 table Setting | text: Str {
-  assigned    | "vN = CALL"
-  returned    | "return CALL"
-  alone       | "CALL"
-  argument    | "showN(1, CALL)"
-  condition   | "if CALL > limitN: pass"
-  entry       | "tN = \{'kN': [CALL for iN in rN]}"
+  assigned    | "vN = X"
+  returned    | "return X"
+  alone       | "X"
+  argument    | "showN(1, X)"
+  condition   | "if X > limitN: pass"
+  entry       | "tN = \{'kN': [X for iN in rN]}"
 }
 
 table Amount | text: Str {
@@ -121,9 +121,7 @@ type Fate = edited | forgotten | done_earlier | edited_otherwise
 data Site { setting: Setting, amount: Amount, fate: Fate }
 
 fn Site.line(self, call: Str, number: Int) -> Text {
-  @setting.text
-    .replace("CALL", call.replace("X", @amount.text).replace("Y", "cN"))
-    .replace("N", "{number}")
+  filled(@setting.text, number, x: filled(call, number, x: @amount.text, y: "cN"))
 }
 
 test "the suggestions are just the forgotten sites, edited as the others were" (
@@ -227,7 +225,7 @@ data Use { setting: Setting, argument: Argument, neighbor: Neighbor, fate: Fate,
 data Job { host: Host, treatment: Treatment }
 
 // Returns a statement's old text and its new text.
-fn Job.texts(self, name: Str, use: Use, number: Int) -> (Text, Text) {
+fn Job.texts(self, name: Str, use: Use, number: Int) -> Texts {
   (was, now) = match use.fate {
     :edited => ("X", @treatment.text)
     :forgotten => ("X", "X")
@@ -235,15 +233,12 @@ fn Job.texts(self, name: Str, use: Use, number: Int) -> (Text, Text) {
     :edited_otherwise => ("X", "fixedN(X)")
   }
 
-  [before, after] = [was, now].map(argument => {
-    use.setting.text
-      .replace("CALL", @host.text.replace("F", name).replace("X", argument))
-      .replace("X", use.argument.text)
-      .replace("Y", use.neighbor.text)
-      .replace("N", "{number}")
-  }) else panic("there are two")
+  (@statement(name, use, was, number), @statement(name, use, now, number))
+}
 
-  (before, after)
+fn Job.statement(self, name: Str, use: Use, treatment: Str, number: Int) -> Text {
+  host = @host.text.replace("F", name).replace("X", treatment)
+  filled(use.setting.text, number, x: filled(host, number, use.argument.text, use.neighbor.text))
 }
 
 // Reviews the uses, with each in a file of its own, numbered by its position.
@@ -577,25 +572,22 @@ table Touch | before: Str | after: Str {
   wrapped   | "show(X)"   | "show(D(X))"
 }
 
+fn twice(call: Str) -> Text {
+  "x = {filled(call, x: "a", y: "b")}\nreturn {filled(call, x: "c.net", y: "d")}"
+}
+
 test "a place that two different changes forgot is listed under both" (
   outer: Touch,
   inner: Rewriting,
   is_new: Bool,
 ) {
-  [outers, inners] = [(outer.before, outer.after), (inner.before, inner.after)].map(
-    ((before, after)) => {
-      lines = "x = ONE\nreturn TWO"
-      [before, after].map(call => {
-        lines
-          .replace("ONE", call.replace("X", "a").replace("Y", "b"))
-          .replace("TWO", call.replace("X", "c.net").replace("Y", "d"))
-      })
-    }
-  ) else panic("there are two")
-
-  forgotten = outer.before.replace("X", inner.before.replace("X", "e").replace("Y", "f"))
+  forgotten = filled(outer.before, x: filled(inner.before, x: "e", y: "f"))
   was = if is_new { "" } else { forgotten[..] }
-  found = reviewed([(outers[0], outers[1]), (inners[0], inners[1]), (was, forgotten)])
+  found = reviewed([
+    (twice(outer.before), twice(outer.after)),
+    (twice(inner.before), twice(inner.after)),
+    (was, forgotten),
+  ])
   counts = if is_new { (0, 1) } else { (1, 0) }
   expect found.changes.map(change => (change.omissions.size, change.near_misses.size))
     == [counts, counts]
@@ -693,9 +685,8 @@ test "an edited call isn't a likely omission for reading as one that gained the 
 test "nor if that one was wrapped or unwrapped as well" {
   wrapper = each("await X", "round(X, 2)", "X.total")
   (before, after) = each(("X", wrapper), (wrapper, "X"))
-  [first, second] =
-    ["f(c)", "f(d)"].map(call => before.replace("X", call)) else panic("there are two")
-  dated = after.replace("X", "f(d, on=then)")
+  (first, second) = (filled(before, x: "f(c)"), filled(before, x: "f(d)"))
+  dated = filled(after, x: "f(d, on=then)")
   expect lacking([two_dates, ("t = [{first}, {second}]", "t = [{second}, {dated}]")])
     == ["touched: f(d)"]
 }

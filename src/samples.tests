@@ -70,6 +70,17 @@ pub type Texts = (Text, Text)
 
 pub fn unchanged(text: Str) -> Texts { (text, text) }
 
+// Fills in a sample of Python. X and Y stand for the code that's given, and `;` for a new line. N
+// stands for the number, in that code too, so that no two sites are alike by chance.
+pub fn filled(sample: Str, number: Int = 0, x: Str = "X", y: Str = "Y") -> Text {
+  sample.replace("X", x).replace("Y", y).replace("N", "{number}").replace(";", "\n")
+}
+
+// Fills in both sides of an edit alike.
+pub fn filled_edit(before: Str, after: Str, number: Int, x: Str = "X", y: Str = "Y") -> Texts {
+  (filled(before, number, x, y), filled(after, number, x, y))
+}
+
 // Has the files in the folders old and new, as 0.py, 1.py and so on. The `deleted` ones are only in
 // the old folder, and those at the `added` positions only in the new.
 pub fn disk_with(files: [Texts], deleted: [Text] = [], added: [Int] = []) -> FakeDisk {
@@ -111,13 +122,9 @@ pub fn listings(files: [Texts]) -> List<Text> {
 // These teach `f($1)` to `f($1, day)`.
 pub const two_edits: Texts = ("f(a)\nf(b)", "f(a, day)\nf(b, day)")
 
-// Returns each change that two edits like this teach. N is the edit's number, and `;` is a new
-// line.
+// Returns each change that two edits like this sample teach.
 pub fn taught(before: Str, after: Str) -> List<Text> {
-  files = List.filled_by(2, at => {
-    (before.replace("N", "{at}").replace(";", "\n"), after.replace("N", "{at}").replace(";", "\n"))
-  })
-
+  files = List.filled_by(2, at => filled_edit(before, after, at))
   reviewed(files).changes.map(it => shown_pattern(it.lesson.pattern))
 }
 

@@ -1,5 +1,5 @@
 // Tests that a suggestion is made just where Python's compiler would accept it, on drawn nestings.
-import ./samples { reviewed }
+import ./samples { filled, reviewed }
 
 // `;` stands for a new line, and the last line opens a block.
 table Scope | text: Str {
@@ -48,10 +48,10 @@ fn Site.allows(self, rule: Rule) -> Bool {
 
 fn Site.text(self, code: Str, number: Int) -> Text {
   name = if @is_named_day { "day" } else { "a{number}" }
-  blocks = @scopes.map(scope => scope.text.replace("N", "{number}")) + [code.replace("X", name)]
+  blocks = @scopes.map(scope => filled(scope.text, number)) + [filled(code, x: name)]
   var text = ""
   for depth, block in blocks {
-    for line in block.split(';') { text.add("{" ".repeat(depth)}{line}\n") }
+    for line in block.split('\n') { text.add("{" ".repeat(depth)}{line}\n") }
   }
 
   text

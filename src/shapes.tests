@@ -1,7 +1,7 @@
 // Tests that an edited call is followed when the code around it changes shape, on drawn programs
 // whose history is known.
 import ./review { Review }
-import ./samples { reviewed, taught }
+import ./samples { Texts, filled, reviewed, taught }
 
 // Each is tried in both directions. X is the call, N is the site's number, and `;` is a new line.
 table Shape    | one: Str                           | other: Str {
@@ -48,28 +48,20 @@ data Site { shape: Shape, is_reversed: Bool }
 type Sites = List<Site> where it.size <= 4
 
 // Returns a function's old text and its new text, in which the call has these arguments.
-fn Site.texts(self, arguments: Str, number: Int) -> (Text, Text) {
+fn Site.texts(self, arguments: Str, number: Int) -> Texts {
   (was, now) = if @is_reversed { (@shape.other, @shape.one) } else { (@shape.one, @shape.other) }
-  [before, after] = [(was, "aN, cN"), (now, arguments)].map(((shape, inside)) => {
-    "def fN():;{shape}"
-      .replace("X", "convert({inside})")
-      .replace("N", "{number}")
-      .replace(";", "\n  ")
-  }) else panic("there are two")
+  (in_function(was, "aN, cN", number), in_function(now, arguments, number))
+}
 
-  (before, after)
+fn in_function(shape: Str, arguments: Str, number: Int) -> Text {
+  filled("def fN():;{shape}", number, x: "convert({arguments})").replace("\n", "\n  ")
 }
 
 // Reviews the sites, then two edits with no reshaping, and then a forgotten call, a file for each.
 fn reviewed_with(sites: [Site], arguments: Str) -> Review {
   var files = List.filled_by(sites.size, at => sites[at].texts(arguments, at))
   for plain in ["wN = convert(X)", "showN(convert(X))"] {
-    files.push(
-      (
-        plain.replace("X", "aN, cN").replace("N", "{files.size}"),
-        plain.replace("X", arguments).replace("N", "{files.size}"),
-      )
-    )
+    files.push((filled(plain, files.size, x: "aN, cN"), filled(plain, files.size, x: arguments)))
   }
 
   reviewed(files + [("convert(paid, code)", "convert(paid, code)")])

@@ -1,5 +1,5 @@
 // Tests of calls with starred arguments, under each kind of change to a call.
-import ./samples { reviewed, statement_after, statements }
+import ./samples { Texts, filled, reviewed, statement_after, statements }
 
 // X, Y and Z are a site's own arguments. `steady` has those that may be starred without harm, since
 // neither they nor the unnamed ones after them are altered, reordered or followed by another.
@@ -41,10 +41,10 @@ fn line(call: Str, stars: Stars, number: Int) -> Text {
     text = text.replace(letter, "{if stars[at] { "*" } else { "" }}{letter.lower_ascii()}N")
   }
 
-  text.replace("N", "{number}")
+  filled(text, number)
 }
 
-fn edited(rule: Rule, stars: Stars, number: Int) -> (Text, Text) {
+fn edited(rule: Rule, stars: Stars, number: Int) -> Texts {
   (line(rule.before, stars, number), line(rule.after, stars, number))
 }
 
@@ -98,16 +98,14 @@ table Brackets | open: Str | close: Str {
   set          | "\{"      | "}"
 }
 
+fn Brackets.put_in(self, code: Str) -> Text { code.replace("<", @open).replace(">", @close) }
+
 test "and so is a list, a tuple or a set, for its starred items" (
   rule: ItemRule,
   brackets: Brackets,
   sites: Sites,
 ) {
-  [before, after] = [rule.before, rule.after].map(code => {
-    code.replace("<", brackets.open).replace(">", brackets.close)
-  }) else panic("there are two")
-
-  check_sites(before, after, rule.steady, sites)
+  check_sites(brackets.put_in(rule.before), brackets.put_in(rule.after), rule.steady, sites)
 }
 
 test "a list may become a tuple, if its starred items stay as they are" {
@@ -124,7 +122,7 @@ test "an edit to a call with a starred argument supports its change" {
 
 test "a starred argument in a blank for many, or deeper in a blank, doesn't stop a suggestion" {
   // This is learned as `f($1..., $2)`.
-  runs: (Text, Text) = ("f(a)\nf(b, c)", "f(a, day)\nf(b, c, day)")
+  runs: Texts = ("f(a)\nf(b, c)", "f(a, day)\nf(b, c, day)")
   forgotten: Text = each("f(*d, e)", "f(g(*d))")
   expect reviewed([runs, (forgotten, forgotten)]).changes.map(it => it.omissions.size) == [1]
 }

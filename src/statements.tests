@@ -1,17 +1,17 @@
 // Tests of edits to whole statements, on drawn programs whose omissions are known.
 import ./review { Review }
-import ./samples { reviewed }
+import ./samples { Texts, filled, reviewed }
 import ./syntax { Token }
 
-// In these, X is the site's own code, V is its variable, and `;` stands for a new line.
+// In these, X is the site's own code, Y is its variable, and `;` stands for a new line.
 table Rule      | before: Str                           | after: Str {
   insert_after  | "db.run(X)"                           | "db.run(X);db.commit()"
   insert_before | "pay(X)"                              | "check(X);pay(X)"
-  insert_two    | "V = lock(X)"                         | "V = lock(X);audit(V);tick()"
+  insert_two    | "Y = lock(X)"                         | "Y = lock(X);audit(Y);tick()"
   remove        | "log(X)"                              | ""
-  split         | "V = convert(X)"                      | "rate = fetch();V = convert(X, rate)"
-  split_after   | "V = round(convert(X))"               | "V = convert(X);settle(V)"
-  join          | "rate = fetch();V = convert(X, rate)" | "V = convert(X)"
+  split         | "Y = convert(X)"                      | "rate = fetch();Y = convert(X, rate)"
+  split_after   | "Y = round(convert(X))"               | "Y = convert(X);settle(Y)"
+  join          | "rate = fetch();Y = convert(X, rate)" | "Y = convert(X)"
   replace       | "assert valid(X)"                     | "require(X, strict=True)"
   enclose       | "save(X)"                             | "with lock:;  save(X)"
   enclose_edit  | "save(X)"                             | "with lock:;  save(X, now)"
@@ -49,7 +49,7 @@ fn program(rule: Rule, sites: [Site], is_new: fn(Fate) -> Bool) -> Text {
     var lines = List<Text>()
     if site.opening.indent is some(inside) {
       // Each block has a statement that stays, so that no removal empties it.
-      text.add("{site.opening.text}\n".replace("N", "{at}"))
+      text.add(filled("{site.opening.text}\n", at))
       indent = inside
       lines.push("beginN()")
     } else if is_new(:edited) or not site.opening.is_added {
@@ -57,10 +57,10 @@ fn program(rule: Rule, sites: [Site], is_new: fn(Fate) -> Bool) -> Text {
     }
 
     form = if is_new(site.fate) { rule.after } else { rule.before }
-    code = form.replace("X", site.operand.text).replace("V", site.operand.variable)
-    for line in code.split(';') { lines.push(line) }
-    for line in lines {
-      if not line.is_empty() { text.add("{indent}{line}\n".replace("N", "{at}")) }
+    lines.push(form)
+    code = filled(lines.join(";"), at, site.operand.text, site.operand.variable)
+    for line in code.lines() {
+      if not line.is_empty() { text.add("{indent}{line}\n") }
     }
   }
 
@@ -68,7 +68,7 @@ fn program(rule: Rule, sites: [Site], is_new: fn(Fate) -> Bool) -> Text {
 }
 
 // Returns the old text and the new.
-fn versions(rule: Rule, sites: [Site]) -> (Text, Text) {
+fn versions(rule: Rule, sites: [Site]) -> Texts {
   (
     program(rule, sites, fate => fate is :done_earlier),
     program(rule, sites, fate => fate is not :forgotten),

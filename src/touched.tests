@@ -1,6 +1,6 @@
 // Tests that a place with the old form is listed however it was touched, and that finished work
 // isn't, on drawn programs whose history is known.
-import ./samples { reviewed }
+import ./samples { Texts, filled, reviewed }
 
 // X and Y are a site's own code. A rule `is_evident` if its finished form can be told by sight.
 table Rule      | before: Str            | after: Str                | is_evident: Bool {
@@ -39,11 +39,11 @@ fn Rule.text(self, site: Str, number: Int) -> Text {
   while text.cut_last('<') is (head, some(rest)) {
     (argument, tail) = rest.cut('>')
     form = if head.ends_with("OLD") { @before } else { @after }
-    code = form.replace("X", argument).replace("Y", "cN")
+    code = filled(form, number, x: argument, y: "cN")
     text = "{head[..head.size - 3]}{code}{tail else panic("it's closed")}"
   }
 
-  text.replace("N", "{number}").replace(";", "\n")
+  filled(text, number)
 }
 
 fn Rule.listing(self, fate: Fate) -> Listing {
@@ -62,7 +62,7 @@ test "a place with the old form is listed once however it was touched, and finis
   fates: Fates,
 ) {
   // Two edits that have nothing else in common, so that the pattern is as wide as the rule.
-  var files: List<(Text, Text)> = [
+  var files: List<Texts> = [
     (rule.text("vN = OLD<aN>", 0), rule.text("vN = NEW<aN>", 0)),
     (rule.text("show(OLD<aN * 2>)", 1), rule.text("show(NEW<aN * 2>)", 1)),
   ]
@@ -88,7 +88,7 @@ test "a place with the old form is listed once however it was touched, and finis
   expect change.near_misses.all(miss => miss.doubt is :touched)
 }
 
-fn near_misses(files: [(Text, Text)]) -> List<Text> {
+fn near_misses(files: [Texts]) -> List<Text> {
   reviewed(files).changes.flat_map(change => change.near_misses.map(miss => {
     "{miss.place.source.name}:{miss.place.line()} {miss.doubt}"
   }))

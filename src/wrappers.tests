@@ -1,6 +1,6 @@
 // Tests what's learned from calls that were wrapped or unwrapped and edited too, on drawn programs
 // whose history is known.
-import ./samples { reviewed }
+import ./samples { Texts, filled, reviewed }
 
 // X is the call.
 table Wrapper | text: Str {
@@ -40,7 +40,7 @@ table Setting | text: Str {
 data Job { wrapper: Wrapper, arguments: Arguments, is_qualified: Bool, is_unwrapping: Bool }
 
 // Returns the old expression and the new one.
-fn Job.texts(self) -> (Text, Text) {
+fn Job.texts(self) -> Texts {
   function = if @is_qualified { "fx.convert" } else { "convert" }
   (was, now) = ("{function}(aN, net(cN), by=me)", "{function}({@arguments.text})")
   if @is_unwrapping {
@@ -50,18 +50,15 @@ fn Job.texts(self) -> (Text, Text) {
   }
 }
 
-fn Setting.file(self, texts: (Text, Text), number: Int) -> (Text, Text) {
-  (
-    @text.replace("X", texts.0).replace("N", "{number}"),
-    @text.replace("X", texts.1).replace("N", "{number}"),
-  )
+fn Setting.file(self, texts: Texts, number: Int) -> Texts {
+  (filled(@text, number, x: texts.0), filled(@text, number, x: texts.1))
 }
 
 type Jobs = List<(Job, Setting, Setting)> where 1 <= it.size <= 3
 
 // Each job is done twice, so that any part of it could be learned.
 test "a wrapped and edited call supports a change whole, or is one difference" (jobs: Jobs) {
-  var files = List<(Text, Text)>(), wholes = Map<Text, (Text, Text)>()
+  var files = List<Texts>(), wholes = Map<Text, Texts>()
   for (job, one, other) in jobs {
     for setting in [one, other] {
       wholes["{files.size}.py"] = Setting.alone.file(job.texts(), files.size)
@@ -94,7 +91,7 @@ test "a real renaming has just its own edits, beside calls that were wrapped and
   renamings: (Renaming, Renaming),
   jobs: Jobs,
 ) {
-  var files = List<(Text, Text)>()
+  var files = List<Texts>()
   for renaming in [Renaming.plain, renamings.0, renamings.1] {
     files.push(Setting.assigned.file((renaming.before, renaming.after), files.size))
   }
@@ -117,7 +114,7 @@ test "a wrapped and edited call isn't taken for a renaming of a call that came o
   wrapped = wrapper.text.replace("X", "convert(aN, cN)")
   longer = if is_first { "show({wrapped}, log(aN, bN))" } else { "show(log(aN, pN), {wrapped})" }
   shorter = "show(convert(aN, bN))"
-  texts: (Text, Text) = if is_unwrapping { (longer, shorter) } else { (shorter, longer) }
+  texts: Texts = if is_unwrapping { (longer, shorter) } else { (shorter, longer) }
   found = reviewed(List.filled_by(2, at => Setting.assigned.file(texts, at)))
   for example in found.changes.flat_map(change => copy change.lesson.examples) {
     expect example.before.label().kind == "Call"
