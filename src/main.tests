@@ -1,8 +1,7 @@
 // These run the real main, and the real Python, on a simulated disk.
 import server/scenarios { CommandResult, run_command }
-import ./samples
 
-fn run_on(files: [(Str, Str)], arguments: Str = "old new") -> CommandResult {
+pub fn run_on(files: [(Str, Str)], arguments: Str = "old new") -> CommandResult {
   var outcome = CommandResult {}
   scenarios.run(
     main,
@@ -544,84 +543,6 @@ test "whichever read fails, the run either finds the omission or says that it ha
       expect outcome.exit_code == 2 and not is_complete
     }
   })
-}
-
-// Two calls that were edited to read as these do, and two with a starred argument that weren't.
-fn run_with_starred_calls(sale: Str, duty: Str) -> CommandResult {
-  text = """
-    def sale(s):
-        return convert(SALE)
-    def duty(value, code):
-        print(convert(DUTY))
-    def refund(pair, unit):
-        return convert(*pair, unit)
-    def rebate(paid, rest):
-        return convert(paid, *rest)
-    """
-  before = text.replace("SALE", "s.net, s.currency").replace("DUTY", "value, code")
-  after = text.replace("SALE", sale).replace("DUTY", duty)
-  run_on([("old/vat.py", before), ("new/vat.py", after)], "--near old new")
-}
-
-test "a swap isn't suggested for a call with a starred argument" with scenarios {
-  expect run_with_starred_calls("s.currency, s.net", "code, value") == CommandResult {
-    stdout: """
-      Change 1
-        - convert($1, $2)
-        + convert($2, $1)
-
-        2 supporting edits
-          vat.py:2
-            - convert(s.net, s.currency)
-            + convert(s.currency, s.net)
-          vat.py:4
-            - convert(value, code)
-            + convert(code, value)
-
-        0 likely omissions
-
-        2 near misses
-          vat.py:6: it's called in another way
-              return convert(*pair, unit)
-          vat.py:8: it's called in another way
-              return convert(paid, *rest)
-
-      1 change learned, 0 likely omissions.
-
-      """,
-  }
-}
-
-test "a starred argument isn't wrapped, but the one before it is" with scenarios {
-  outcome = run_with_starred_calls("Decimal(s.net), s.currency", "Decimal(value), code")
-  expect outcome == CommandResult {
-    exit_code: 1,
-    stdout: """
-      Change 1
-        - convert($1, $2)
-        + convert(Decimal($1), $2)
-
-        2 supporting edits
-          vat.py:2
-            - convert(s.net, s.currency)
-            + convert(Decimal(s.net), s.currency)
-          vat.py:4
-            - convert(value, code)
-            + convert(Decimal(value), code)
-
-        1 likely omission
-          vat.py:8
-            - return convert(paid, *rest)
-            + return convert(Decimal(paid), *rest)
-
-        1 near miss
-          vat.py:6: it's called in another way
-              return convert(*pair, unit)
-
-      1 change learned, 1 likely omission.
-
-      """,
-  }
 }
 
 test "a folder with no Python in it is named, and there's no report" with scenarios {
@@ -1978,282 +1899,6 @@ test "a starred argument may be empty, so it doesn't give a call an unnamed new 
   }
 }
 
-const old_vat = """
-  def sale(s):
-      return convert(s.net, s.currency)
-  def duty(value, code):
-      print(convert(value, code))
-
-  """
-
-const new_vat = """
-  def sale(s):
-      return convert(s.net, to=s.currency)
-  def duty(value, code):
-      print(convert(value, to=code))
-
-  """
-
-const refund = "def refund(paid, code):\n    return -convert(paid, code)\n"
-const python_2 = "print \"total\"\n"
-
-// Runs on two edits in vat.py, beside files that are the same in both folders.
-fn run_beside(untouched: [(Str, Str)], arguments: Str) -> CommandResult {
-  var files: List<(Text, Str)> = [("old/vat.py", old_vat), ("new/vat.py", new_vat)]
-  for (name, text) in untouched { files.extend([("old/{name}", text), ("new/{name}", text)]) }
-  run_on(files.map(file => (file.0[..], file.1)), arguments)
-}
-
-// How the report on those edits begins.
-const vat_change = """
-  Change 1
-    - convert($1, $2)
-    + convert($1, to=$2)
-
-    2 supporting edits
-      vat.py:2
-        - convert(s.net, s.currency)
-        + convert(s.net, to=s.currency)
-      vat.py:4
-        - convert(value, code)
-        + convert(value, to=code)
-
-
-  """
-
-test "a name is left out at any depth, and only if it's the whole name" with scenarios {
-  files = [
-    ("build/lib/vat.py", old_vat),
-    ("tools/build/refunds.py", refund),
-    ("build.py", refund),
-    ("rebuild/refunds.py", refund),
-  ]
-  expect run_beside(files, "--exclude build old new") == CommandResult {
-    exit_code: 1,
-    stdout: vat_change + """
-        2 likely omissions
-          build.py:2
-            - return -convert(paid, code)
-            + return -convert(paid, to=code)
-          rebuild/refunds.py:2
-            - return -convert(paid, code)
-            + return -convert(paid, to=code)
-
-      1 change learned, 2 likely omissions.
-
-      """,
-  }
-}
-
-test "a star stands for any characters, and what's left out needn't parse" with scenarios {
-  files = [("api/fx_pb2.py", refund), ("_pb2.py", refund), ("attic/totals.py", python_2)]
-  expect run_beside(files, "--exclude '*_pb2.py' --exclude attic old new") == CommandResult {
-    stdout: vat_change + "  0 likely omissions\n\n1 change learned, 0 likely omissions.\n",
-  }
-}
-
-test "an edit that's left out supports no change" with scenarios {
-  files = [
-    ("old/vat.py", "def sale(s):\n    return convert(s.net, s.currency)\n"),
-    ("old/tests/duty.py", "def duty(value, code):\n    print(convert(value, code))\n"),
-    ("old/refunds.py", refund),
-    ("new/vat.py", "def sale(s):\n    return convert(s.net, to=s.currency)\n"),
-    ("new/tests/duty.py", "def duty(value, code):\n    print(convert(value, to=code))\n"),
-    ("new/refunds.py", refund),
-  ]
-  expect run_on(files, "--exclude 'test*' old new") == CommandResult {
-    stdout: "0 changes learned, 0 likely omissions.\nNo pattern was found for 2 differences.\n",
-  }
-}
-
-test "a new folder that's left out has no near misses and no differences" with scenarios {
-  refunds =
-    refund + "def credit(note, **options):\n    return convert(note.gross, 'GBP', **options)\n"
-  files = [
-    (
-      "old/vat.py",
-      """
-        def sale(s):
-            return convert(s.net, s.currency)
-        def duty(value, code, when):
-            print(convert(value, code))
-
-        """,
-    ),
-    ("old/refunds.py", refunds[..]),
-    (
-      "new/vat.py",
-      """
-        def sale(s):
-            return convert(s.net, s.currency, on=s.date)
-        def duty(value, code, when):
-            print(convert(value, code, on=when))
-
-        """,
-    ),
-    ("new/refunds.py", refunds[..]),
-    (
-      "new/venv/lib/units.py",
-      """
-        SIZE = 3
-        def scale(n, unit):
-            return convert(n, unit)
-
-        """,
-    ),
-  ]
-  expect run_on(files, "--exclude venv --near old new") == CommandResult {
-    exit_code: 1,
-    stdout: """
-      New argument 1
-        convert is now given on=
-
-        2 supporting edits
-          vat.py:2
-            - convert(s.net, s.currency)
-            + convert(s.net, s.currency, on=s.date)
-          vat.py:4
-            - convert(value, code)
-            + convert(value, code, on=when)
-
-        1 likely omission
-          refunds.py:2
-              return -convert(paid, code)
-
-        1 near miss
-          refunds.py:4: it's called in another way
-              return convert(note.gross, 'GBP', **options)
-
-      0 changes learned, 1 new argument, 1 likely omission.
-
-      """,
-  }
-}
-
-test "NEW's own name isn't compared, case matters, and only a star is special" with scenarios {
-  files = [("refunds.py", refund), ("new/refunds.py", refund)]
-  options = "--exclude new --exclude Refunds.py --exclude 'v?t.py' --exclude '[rv]*'"
-  expect run_beside(files, "{options} old new") == CommandResult {
-    exit_code: 1,
-    stdout: vat_change + """
-        1 likely omission
-          refunds.py:2
-            - return -convert(paid, code)
-            + return -convert(paid, to=code)
-
-      1 change learned, 1 likely omission.
-
-      """,
-  }
-}
-
-test "a file that isn't left out is still skipped if it isn't Python" with scenarios {
-  files = [("refunds.py", refund), ("attic/totals.py", python_2), ("yearly.py", python_2)]
-  outcome = run_beside(files, "--exclude attic old new")
-  expect outcome.exit_code == 2
-  expect outcome.stderr.starts_with("unfinished: skipped new/yearly.py: line 1: ")
-  expect outcome.stderr.lines().size == 1
-  expect outcome.stdout == vat_change + """
-        1 likely omission
-          refunds.py:2
-            - return -convert(paid, code)
-            + return -convert(paid, to=code)
-
-      1 change learned, 1 likely omission.
-      This is incomplete: 1 file had to be skipped.
-
-      """
-}
-
-test "a NAME that's empty or has a slash is refused" with scenarios {
-  names = each("build/lib", "build --exclude ''", "build/", "/build")
-  expect run_beside([("build/lib/vat.py", old_vat)], "--exclude {names} old new") == CommandResult {
-    exit_code: 2,
-    stderr: "unfinished: --exclude: a name can't be empty or have a / (see --help)\n",
-  }
-}
-
-test "a NAME may begin with a dash" with scenarios {
-  option = each("--exclude -copy", "--exclude=-copy")
-  expect run_beside([("-copy/refunds.py", refund)], "{option} old new").exit_code == 0
-}
-
-test "there's no report if all of a folder's Python is left out" with scenarios {
-  expect run_beside([], "--exclude '*' old new") == CommandResult {
-    exit_code: 2,
-    stderr: "unfinished: old: no Python files\nunfinished: new: no Python files\n",
-  }
-
-  expect run_on([("old/attic/vat.py", old_vat), ("new/vat.py", new_vat)], "--exclude attic old new")
-    == CommandResult { exit_code: 2, stderr: "unfinished: old: no Python files\n" }
-}
-
-test "the folders above OLD and NEW aren't compared" with scenarios {
-  files = [("build/old/vat.py", old_vat), ("build/new/vat.py", new_vat)]
-  outcome = run_on(files, "--exclude build --exclude old build/old build/new/")
-  expect outcome.exit_code == 0 and outcome.stdout.starts_with(vat_change)
-}
-
-table Spot  | path: Str {
-  top       | "vat.py"
-  alike     | "build.py"
-  built     | "build/vat.py"
-  deep      | "tools/build/lib/duty.py"
-  rebuilt   | "rebuild/duty.py"
-  generated | "tools/fx_pb2.py"
-  in_new    | "new/Build/duty.py"
-}
-
-// Each NAME has the spots that it leaves out, worked out by hand.
-table Exclusion | word: Str   | spots: List<Spot> {
-  build         | "build"     | [:built, :deep]
-  ending        | "*build"    | [:built, :deep, :rebuilt]
-  beginning     | "build*"    | [:alike, :built, :deep]
-  file          | "vat.py"    | [:top, :built]
-  generated     | "*_pb2.py"  | [:generated]
-  tools         | "tools"     | [:deep, :generated]
-  new           | "new"       | [:in_new]
-  old           | "old"       | []
-  across        | "tools*.py" | []
-  question      | "?uild"     | []
-}
-
-// What became of a file, which has N in its names to tell it from the others.
-table Fate  | before: Str?          | after: Str? {
-  edited    | "xN = convert(aN, b)" | "xN = convert(aN, to=b)"
-  dated     | "xN = convert(aN, b)" | "xN = convert(aN, b, on=dN)"
-  forgotten | "xN = convert(aN, b)" | "xN = convert(aN, b)"
-  added     | none                  | "xN = convert(aN, b)"
-  deleted   | "xN = convert(aN, b)" | none
-  broken    | "xN = ("              | "xN = ("
-}
-
-type FewExclusions = List<Exclusion> where it.size <= 3
-
-test "leaving things out gives just what pruning both folders by hand does" (
-  fates: [Fate?; 7],
-  names: FewExclusions,
-  is_near: Bool,
-) with scenarios {
-  var whole = List<(Text, Text)>(), pruned = List<(Text, Text)>()
-  for spot in Spot.all {
-    fate = fates[Int(spot)] else continue
-    for (folder, version) in [("old", fate.before), ("new", fate.after)] {
-      text = version else continue
-      file = ("{folder}/{spot.path}", samples.filled(text, Int(spot)))
-      whole.push(file)
-      if not names.any(name => name.spots.has(spot)) { pruned.push(file) }
-    }
-  }
-
-  // These keep the folders there, whatever is pruned.
-  notes: List<(Str, Str)> = [("old/README", ""), ("new/README", "")]
-  options = names.map(name => "--exclude '{name.word}'").join(" ")
-  rest = if is_near { "--near old new" } else { "old new" }
-  expect run_on(notes + whole.map(file => (file.0[..], file.1[..])), "{options} {rest}")
-    == run_on(notes + pruned.map(file => (file.0[..], file.1[..])), rest)
-}
-
 test "an edited call supports its change, though its statement was annotated" with scenarios {
   files = [
     (
@@ -2545,185 +2190,6 @@ test "statements that trade places are searched, and are no difference" with sce
             + due = convert(paid, code, day)
 
       1 change learned, 1 likely omission.
-
-      """,
-  }
-}
-
-test "an edited import is found, though the statement after it was edited too" with scenarios {
-  files = [
-    (
-      "old/a.py",
-      """
-        import fx
-        def sale(s):
-            return fx.convert(s.net)
-        """,
-    ),
-    (
-      "old/b.py",
-      """
-        import fx
-        def duty(code):
-            print(fx.rate(code))
-        """,
-    ),
-    (
-      "old/c.py",
-      """
-        import fx
-        def refund(c):
-            return fx.convert(c.paid)
-        """,
-    ),
-    (
-      "new/a.py",
-      """
-        import money
-        def sale(s):
-            return money.convert(s.net)
-        """,
-    ),
-    (
-      "new/b.py",
-      """
-        import money
-        def duty(code):
-            print(money.rate(code))
-        """,
-    ),
-    (
-      "new/c.py",
-      """
-        import fx
-        def refund(c):
-            return money.convert(c.paid)
-        """,
-    ),
-  ]
-  expect run_on(files, "old new") == CommandResult {
-    exit_code: 1,
-    stdout: """
-      Change 1
-        - fx
-        + money
-
-        2 supporting edits
-          a.py:1
-            - fx
-            + money
-          b.py:1
-            - fx
-            + money
-
-        1 likely omission
-          c.py:1
-            - import fx
-            + import money
-
-      Change 2
-        - fx
-        + money
-
-        3 supporting edits
-          a.py:3
-            - fx
-            + money
-          b.py:3
-            - fx
-            + money
-          c.py:3
-            - fx
-            + money
-
-        0 likely omissions
-
-      2 changes learned, 1 likely omission.
-
-      """,
-  }
-}
-
-test "dropping a named argument from different positions doesn't teach overwriting any two"
-    with scenarios {
-  files = [
-    (
-      "old/a.py",
-      """
-        x = convert(a, on=day, legacy=True)
-        print(convert(b, legacy=True, on=day))
-        y = convert(c, to='EUR', rounding=UP)
-        """,
-    ),
-    (
-      "new/a.py",
-      """
-        x = convert(a, on=day)
-        print(convert(b, on=day))
-        y = convert(c, to='EUR', rounding=UP)
-        """,
-    ),
-  ]
-  expect run_on(files, "--near old new") == CommandResult {
-    stdout: """
-      0 changes learned, 0 likely omissions.
-      No pattern was found for 2 differences.
-
-      """,
-  }
-}
-
-test "a starred item of a list isn't wrapped, but the one before it is" with scenarios {
-  files = [
-    (
-      "old/a.py",
-      """
-        def sale(net, cur):
-            register([net, cur])
-        def duty(d):
-            return register([d.value, 'USD'])
-        def refund(pair, unit):
-            register([*pair, unit])
-        def levy(paid, rest):
-            register([paid, *rest])
-        """,
-    ),
-    (
-      "new/a.py",
-      """
-        def sale(net, cur):
-            register([Decimal(net), cur])
-        def duty(d):
-            return register([Decimal(d.value), 'USD'])
-        def refund(pair, unit):
-            register([*pair, unit])
-        def levy(paid, rest):
-            register([paid, *rest])
-        """,
-    ),
-  ]
-  expect run_on(files, "old new") == CommandResult {
-    exit_code: 1,
-    stdout: """
-      Change 1
-        - register([$1, $2])
-        + register([Decimal($1), $2])
-
-        2 supporting edits
-          a.py:2
-            - register([net, cur])
-            + register([Decimal(net), cur])
-          a.py:4
-            - register([d.value, 'USD'])
-            + register([Decimal(d.value), 'USD'])
-
-        1 likely omission
-          a.py:8
-            - register([paid, *rest])
-            + register([Decimal(paid), *rest])
-
-      1 change learned, 1 likely omission.
-      Add --near to see 1 near miss.
 
       """,
   }

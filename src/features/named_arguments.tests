@@ -1,8 +1,10 @@
 // Tests that a change leaves alone the named arguments that its edits did, on drawn calls that have
 // them in any order.
-import ./calls { Call }
-import ./samples { Texts, file_number, filled_edit, reviewed, shown_lesson }
-import ./syntax { Token }
+import server/scenarios { CommandResult }
+import ../calls { Call }
+import ../main { run_on }
+import ../samples { Texts, file_number, filled_edit, reviewed, shown_lesson }
+import ../syntax { Token }
 
 // No edit alters or drops these, though it may move them. N is the call's number.
 table Kept | text: Str {
@@ -99,4 +101,33 @@ test "a change that drops the last named argument spares one that its edits kept
 
   expect change.omissions.map(it => it.place.line()) == [2]
   expect change.near_misses.map(it => (it.place.line(), it.doubt)) == [(1, :other_call)]
+}
+
+test "dropping a named argument from different positions doesn't teach overwriting any two"
+    with scenarios {
+  files = [
+    (
+      "old/a.py",
+      """
+        x = convert(a, on=day, legacy=True)
+        print(convert(b, legacy=True, on=day))
+        y = convert(c, to='EUR', rounding=UP)
+        """,
+    ),
+    (
+      "new/a.py",
+      """
+        x = convert(a, on=day)
+        print(convert(b, on=day))
+        y = convert(c, to='EUR', rounding=UP)
+        """,
+    ),
+  ]
+  expect run_on(files, "--near old new") == CommandResult {
+    stdout: """
+      0 changes learned, 0 likely omissions.
+      No pattern was found for 2 differences.
+
+      """,
+  }
 }

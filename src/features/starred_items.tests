@@ -1,5 +1,7 @@
-// Tests of calls with starred arguments, under each kind of change to a call.
-import ./samples { Texts, filled, reviewed, statement_after, statements }
+// Tests of starred arguments and items, under each kind of change to a call or a list.
+import server/scenarios { CommandResult }
+import ../main { run_on }
+import ../samples { Texts, filled, reviewed, statement_after, statements }
 
 // X, Y and Z are a site's own arguments. `steady` has those that may be starred without harm, since
 // neither they nor the unnamed ones after them are altered, reordered or followed by another.
@@ -125,4 +127,138 @@ test "a starred argument in a blank for many, or deeper in a blank, doesn't stop
   runs: Texts = ("f(a)\nf(b, c)", "f(a, day)\nf(b, c, day)")
   forgotten: Text = each("f(*d, e)", "f(g(*d))")
   expect reviewed([runs, (forgotten, forgotten)]).changes.map(it => it.omissions.size) == [1]
+}
+
+// Two calls that were edited to read as these do, and two with a starred argument that weren't.
+fn run_with_starred_calls(sale: Str, duty: Str) -> CommandResult {
+  text = """
+    def sale(s):
+        return convert(SALE)
+    def duty(value, code):
+        print(convert(DUTY))
+    def refund(pair, unit):
+        return convert(*pair, unit)
+    def rebate(paid, rest):
+        return convert(paid, *rest)
+    """
+  before = text.replace("SALE", "s.net, s.currency").replace("DUTY", "value, code")
+  after = text.replace("SALE", sale).replace("DUTY", duty)
+  run_on([("old/vat.py", before), ("new/vat.py", after)], "--near old new")
+}
+
+test "a swap isn't suggested for a call with a starred argument" with scenarios {
+  expect run_with_starred_calls("s.currency, s.net", "code, value") == CommandResult {
+    stdout: """
+      Change 1
+        - convert($1, $2)
+        + convert($2, $1)
+
+        2 supporting edits
+          vat.py:2
+            - convert(s.net, s.currency)
+            + convert(s.currency, s.net)
+          vat.py:4
+            - convert(value, code)
+            + convert(code, value)
+
+        0 likely omissions
+
+        2 near misses
+          vat.py:6: it's called in another way
+              return convert(*pair, unit)
+          vat.py:8: it's called in another way
+              return convert(paid, *rest)
+
+      1 change learned, 0 likely omissions.
+
+      """,
+  }
+}
+
+test "a starred argument isn't wrapped, but the one before it is" with scenarios {
+  outcome = run_with_starred_calls("Decimal(s.net), s.currency", "Decimal(value), code")
+  expect outcome == CommandResult {
+    exit_code: 1,
+    stdout: """
+      Change 1
+        - convert($1, $2)
+        + convert(Decimal($1), $2)
+
+        2 supporting edits
+          vat.py:2
+            - convert(s.net, s.currency)
+            + convert(Decimal(s.net), s.currency)
+          vat.py:4
+            - convert(value, code)
+            + convert(Decimal(value), code)
+
+        1 likely omission
+          vat.py:8
+            - return convert(paid, *rest)
+            + return convert(Decimal(paid), *rest)
+
+        1 near miss
+          vat.py:6: it's called in another way
+              return convert(*pair, unit)
+
+      1 change learned, 1 likely omission.
+
+      """,
+  }
+}
+
+test "a starred item of a list isn't wrapped, but the one before it is" with scenarios {
+  files = [
+    (
+      "old/a.py",
+      """
+        def sale(net, cur):
+            register([net, cur])
+        def duty(d):
+            return register([d.value, 'USD'])
+        def refund(pair, unit):
+            register([*pair, unit])
+        def levy(paid, rest):
+            register([paid, *rest])
+        """,
+    ),
+    (
+      "new/a.py",
+      """
+        def sale(net, cur):
+            register([Decimal(net), cur])
+        def duty(d):
+            return register([Decimal(d.value), 'USD'])
+        def refund(pair, unit):
+            register([*pair, unit])
+        def levy(paid, rest):
+            register([paid, *rest])
+        """,
+    ),
+  ]
+  expect run_on(files, "old new") == CommandResult {
+    exit_code: 1,
+    stdout: """
+      Change 1
+        - register([$1, $2])
+        + register([Decimal($1), $2])
+
+        2 supporting edits
+          a.py:2
+            - register([net, cur])
+            + register([Decimal(net), cur])
+          a.py:4
+            - register([d.value, 'USD'])
+            + register([Decimal(d.value), 'USD'])
+
+        1 likely omission
+          a.py:8
+            - register([paid, *rest])
+            + register([Decimal(paid), *rest])
+
+      1 change learned, 1 likely omission.
+      Add --near to see 1 near miss.
+
+      """,
+  }
 }

@@ -1,5 +1,7 @@
-// Tests that an edited import teaches its change, on drawn programs whose history is known.
-import ./samples { Texts, filled, reviewed }
+// Tests that an edited import teaches its change.
+import server/scenarios { CommandResult }
+import ../main { run_on }
+import ../samples { Texts, filled, reviewed }
 
 // Ways to edit an import.
 table Rule   | before: Str              | after: Str {
@@ -55,4 +57,98 @@ test "an edited import supports its change, whatever was edited beside it" (
     .flat_map(change => change.omissions.filter(it => it.place.source.name == "2.py"))
     .map(omission => samples.statement_after(omission))
   expect suggestions == [samples.statements(rule.after)]
+}
+
+test "an edited import is found, though the statement after it was edited too" with scenarios {
+  files = [
+    (
+      "old/a.py",
+      """
+        import fx
+        def sale(s):
+            return fx.convert(s.net)
+        """,
+    ),
+    (
+      "old/b.py",
+      """
+        import fx
+        def duty(code):
+            print(fx.rate(code))
+        """,
+    ),
+    (
+      "old/c.py",
+      """
+        import fx
+        def refund(c):
+            return fx.convert(c.paid)
+        """,
+    ),
+    (
+      "new/a.py",
+      """
+        import money
+        def sale(s):
+            return money.convert(s.net)
+        """,
+    ),
+    (
+      "new/b.py",
+      """
+        import money
+        def duty(code):
+            print(money.rate(code))
+        """,
+    ),
+    (
+      "new/c.py",
+      """
+        import fx
+        def refund(c):
+            return money.convert(c.paid)
+        """,
+    ),
+  ]
+  expect run_on(files, "old new") == CommandResult {
+    exit_code: 1,
+    stdout: """
+      Change 1
+        - fx
+        + money
+
+        2 supporting edits
+          a.py:1
+            - fx
+            + money
+          b.py:1
+            - fx
+            + money
+
+        1 likely omission
+          c.py:1
+            - import fx
+            + import money
+
+      Change 2
+        - fx
+        + money
+
+        3 supporting edits
+          a.py:3
+            - fx
+            + money
+          b.py:3
+            - fx
+            + money
+          c.py:3
+            - fx
+            + money
+
+        0 likely omissions
+
+      2 changes learned, 1 likely omission.
+
+      """,
+  }
 }
