@@ -28,12 +28,12 @@ test "functions are paired by name" {
   expect steps("def f(): a(b)", "def g(): a(b)\ndef f(): c(d)") == "+1 1~2"
 }
 
-test "they are wherever they stand, and however they were edited" {
+test "functions are paired by name wherever they stand, and however they were edited" {
   expect steps("def f(): a(b)\nx()\ndef g(): a(c)", "def g(): a(c)\nx()\ndef f(): d(e)")
     == "(1) 3>1 2=2 (3) 1>3"
 }
 
-test "one is taken for a renaming of another only if they share a name, apart from self or cls" {
+test "a definition is taken for a renamed one only if they share a name, apart from self or cls" {
   expect steps("def f(self, a): return 0", "def g(self, a): return 1") == "1~1"
   expect steps("def f(self, cls): return 'EUR'", "def g(self, cls): return 'EUR'") == "-1 +1"
   expect steps("class F: pass", "def g(): pass") == "-1 +1"

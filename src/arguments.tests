@@ -31,7 +31,7 @@ test "a new argument takes two edits that add it to one function" {
   expect outcome(["f(a) => f(a, x)", "f(b) => f(y, b)"]) == Outcome { unexplained: 2 }
 }
 
-test "there's none if one change has all the edits" {
+test "there's no new argument if one change has all the edits" {
   expect outcome(["f(a) => f(a, on=a.day)", "f(b) => f(b, on=b.day)"])
     == Outcome { changes: ["f($1, on=$1.day)"] }
   expect outcome(["a.t = f(x) => a.t = f(x, a.day)", "b.t = f(y) => b.t = f(y, b.day)"])
@@ -40,7 +40,7 @@ test "there's none if one change has all the edits" {
     == Outcome { changes: ["on=day"] }
 }
 
-test "nor if the values are all alike and some change adds it, but it takes both" {
+test "there's no new argument if the values are all alike and some change adds it, but it takes both" {
   alike: List<Str> = ["f(a) => f(a, on=day)", "f(b) => f(b, on=day)"]
   expect outcome(alike + ["f(c) => f(d, on=day)"])
     == Outcome { changes: ["f($1, on=day)"], unexplained: 2 }
@@ -57,7 +57,7 @@ test "a change stays if any of its edits does more than add new arguments" {
     == Outcome { arguments: ["3: f on="], changes: ["f($1, on=day, by=me)"] }
 }
 
-test "one that adds two new arguments goes" {
+test "a change that only adds two new arguments isn't shown" {
   expect outcome([
     "f(a) => f(a, on=day, by=me)",
     "f(b) => f(b, on=day, by=me)",
@@ -65,7 +65,7 @@ test "one that adds two new arguments goes" {
   ]) == Outcome { arguments: ["3: f on=", "3: f by="] }
 }
 
-test "only the adding stops being a difference" {
+test "only the adding of a new argument stops being a difference" {
   expect outcome(["f(a, b) => f(a, a, b)", "f(c, c) => f(c, d, c)", "f(e, e) => f(e, x, e)"])
     == Outcome { arguments: ["3: f 2"] }
   expect outcome(["f(a, old=1) => f(a, on=x)", "f(b) => f(b, on=y)"])
@@ -107,7 +107,7 @@ test "a call has a named argument if it has the name, however it's called" {
     == "other_call"
 }
 
-test "it has an unnamed one if it has more than any supporting call had, without its stars" {
+test "a call has an unnamed argument if it has more than any supporting call had, without its stars" {
   expect untouched_listing(unnamed, each("f(d, e, g)", "m.f(d, e, g, **k)", "f(d, e, g, *h)")) == ""
   expect untouched_listing(unnamed, each("f(d, e, *g)", "f(*d, *e, *g)", "f(*d, e, g)"))
     == "other_call"
@@ -116,7 +116,7 @@ test "it has an unnamed one if it has more than any supporting call had, without
     == "other_call"
 }
 
-test "any spelling will do if the edits have several" {
+test "a call that's spelled in any way is an omission if the edits have several spellings" {
   edits: (Str, Str) = ("f(a)\nx = m.f(b)", "f(a, on=p)\nx = m.f(b, on=q)")
   expect untouched_listing(edits, each("f(d)", "n.f(d)", "g().f(d)")) == "omission"
 }

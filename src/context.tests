@@ -18,7 +18,7 @@ test "a call that's around every example is kept, at any depth" {
   expect shown("tax(f(a))\ntax(f(b))\nfee(f(c))").is_empty()
 }
 
-test "so are a key and a block's heading" {
+test "a key or a block's heading that's around every example is kept" {
   expect shown(`x = {'net': f(a)}` + "\n" + `y = {1: 2, 'net': f(b)}`) == ["'net': <here>"]
   expect shown("with db.begin():\n  x = f(a)\n  g()\nwith other.begin():\n  if y: return f(b)")
     == ["with $1.begin():\n    <here>"]
@@ -29,7 +29,7 @@ test "a shape that names nothing isn't context, and nor is the function that the
   expect shown("def g():\n  x = f(a)\n  y = f(b)").is_empty()
 }
 
-test "a place has to be in the same branch" {
+test "a place is in the surroundings only if it's in the same branch" {
   context = context_in("if live:\n  f(a)\n  f(b)")
   surrounds = ["if live: f(z)", "if live: g()\nelse: f(z)", "if other: f(z)", "f(z)"].map(code => {
     context.surrounds(file(code).find_inside(samples.expression("f(z)")) else panic("it's there"))

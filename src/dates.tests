@@ -1,5 +1,5 @@
 // Gives `convert` a date in drawn programs whose history is known, and compares the whole report
-// with one that's written from the ticket's rules.
+// with one that's written from NOTES.md's rules for new arguments.
 import ./report
 import ./samples { filled, filled_edit, reviewed }
 

@@ -9,7 +9,7 @@ test "a replacement is shown in its statement, with the parentheses that it need
   expect syntax.unparse(excerpt_of("x = 2 * f(a)", "f(a)", "a + b").after) == "x = 2 * (a + b)"
 }
 
-test "a block or a long statement is left out" {
+test "a block or a long statement is left out of an excerpt" {
   expect syntax.unparse(excerpt_of("if f(a) > 1: g()", "f(a)", "b").after) == "b > 1"
   long = "x = [-f(a){", 1".repeat(100)}]"
   expect syntax.unparse(excerpt_of(long, "f(a)", "b").after) == "-b"
@@ -28,7 +28,7 @@ test "a replacement that can't stand there is broken" {
   expect not is_broken_by("with f(a) as b: g()", "f(a)", "f(a, day)")
 }
 
-test "so is one that's only wrong in its heading, or in a statement that's too long to show" {
+test "a replacement is broken though it's only wrong in a heading, or in a statement too long to show" {
   long = "a.rate = [1{", 1".repeat(200)}]"
   code =
     each("for a.rate in b: g()", "with b as a.rate: g()", "match b:\n case a.rate: g()", long[..])

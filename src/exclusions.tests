@@ -22,7 +22,7 @@ test covers {
 expect not Exclusions.of([]).cover("vat.py")
 expect Exclusions.of(["attic", "venv"]).cover(each("attic/a.py", "venv/a.py"))
 
-// The ticket's rule, a character at a time.
+// The rule for matching a NAME, a character at a time.
 fn matches_slowly(pattern: [Char], name: [Char]) -> Bool {
   first = pattern.first() else return name.is_empty()
   if first != '*' {

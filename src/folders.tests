@@ -10,7 +10,7 @@ test "a folder that's left out needn't be listable" {
   expect python_files("old", Exclusions.of(["attic"])) == Set.of(["vat.py"])
 }
 
-// Listing a folder looks up each name in it. See the open question in NOTES.md.
+// Listing a folder looks up each name in it.
 test "a name that can't even be looked up fails the folder above it, unless that's left out" {
   for name in ["vat.py", "lib/attic/totals.py"] { Fs.files["old/{name}"] = [] }
   Fs.denied = ["old/lib/attic"]

@@ -36,13 +36,13 @@ test "an unnamed argument is known by its position, and the last if several fit"
   expect added("f(a, a, b)", "f(a, a, a, b)") == ["3: a"]
 }
 
-test "it counts only if it's the only one, and the rest stay as they were" {
+test "an unnamed argument counts only if it's the only one added, and the rest stay as they were" {
   after = each("f(a, b, x, y, to=c)", "f(b, a, x, to=c)", "f(x, a, d, to=c)", "f(a, b, x, to=d)")
   expect added("f(a, b, to=c)", after).is_empty()
   expect added("f(a, to=c)", "f(a, c)").is_empty()
 }
 
-test "the function has to keep its last name" {
+test "a call gains nothing unless its function keeps its last name" {
   expect added("f(a)", "self.fx.f(a, on=day)") == ["on=day"]
   expect added("f(a)", "g(a, on=day)").is_empty()
   expect added("fs[0](a)", "fs[0](a, on=day)").is_empty()
@@ -63,12 +63,12 @@ test "a call that was wrapped or unwrapped too counts, under the same rules" {
   expect added("show(f(a))", "show(await f(a, on=day), 2)") == ["on=day"]
 }
 
-test "but not if it was respelled, or had such a call inside" {
+test "a wrapped call gains nothing if it was respelled, or had a call of its function inside" {
   expect added("f(a)", each("g(h(a, on=day))", "g(m.f(a, on=day))")).is_empty()
   expect added("f(f(a))", "await f(f(a), on=day)").is_empty()
 }
 
-test "nor if the larger expression holds several calls of the function" {
+test "a wrapped call gains nothing if the larger expression holds several calls of the function" {
   expect added("f(a)", each("f(a, on=x) + f(b, on=y)", "g(f(f(b), on=x))")).is_empty()
   expect added("f(a) + f(b)", "f(a, on=x)").is_empty()
 }

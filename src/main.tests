@@ -117,7 +117,7 @@ test "near misses are counted, and listed on request" with scenarios {
     """)
 }
 
-test "without --near, the report says that there are some" with scenarios {
+test "without --near, the report says that there are near misses" with scenarios {
   outcome =
     run_on([("old/a.py", "f(a)\nf(b)\nf(x=c)"), ("new/a.py", "f(a, day)\nf(b, day)\nf(x=c)")])
   expect outcome.stdout.ends_with("0 likely omissions.\nAdd --near to see 1 near miss.\n")
@@ -198,7 +198,8 @@ test "one change to an argument is learned whole, though two of the arguments lo
   }
 }
 
-test "it's learned whole where each argument looks like another, across files" with scenarios {
+test "one change is learned whole where each argument looks like another, across files"
+    with scenarios {
   files = [
     (
       "old/duty.py",
@@ -704,7 +705,7 @@ test "a forgotten call is a near miss if it's new, edited, wrapped or pulled out
   }
 }
 
-test "so is the call around an edited one" with scenarios {
+test "the call around an edited one is a near miss" with scenarios {
   files = [
     (
       "old/vat.py",
@@ -814,7 +815,7 @@ test "a new call isn't listed if its argument is already wrapped" with scenarios
   }
 }
 
-test "nor is a new call that's already wrapped itself" with scenarios {
+test "a new call isn't listed if it's already wrapped itself" with scenarios {
   files = [
     (
       "old/vat.py",
@@ -1528,7 +1529,8 @@ test "calls that were wrapped and edited teach no renaming" with scenarios {
   }
 }
 
-test "they're one difference each, if no pattern gives them whole" with scenarios {
+test "wrapped and edited calls are one difference each, if no pattern gives them whole"
+    with scenarios {
   files = [
     (
       "old/books.py",
@@ -1562,7 +1564,7 @@ test "they're one difference each, if no pattern gives them whole" with scenario
   }
 }
 
-test "they're a change if one does" with scenarios {
+test "wrapped and edited calls are a change if one pattern gives them whole" with scenarios {
   files = [
     (
       "old/vat.py",
@@ -1718,7 +1720,7 @@ test "a call that was wrapped supports a new argument, and is shown alone" with 
   }
 }
 
-test "so does one that was unwrapped" with scenarios {
+test "a call that was unwrapped supports a new argument" with scenarios {
   files = [
     (
       "old/vat.py",
@@ -1778,7 +1780,7 @@ test "so does one that was unwrapped" with scenarios {
   }
 }
 
-test "any kind of wrapper will do, and a wrapped call that lacks the argument is a near miss"
+test "a call in any kind of wrapper supports a new argument, or is a near miss if it lacks it"
     with scenarios {
   files = [
     (
@@ -1951,7 +1953,7 @@ test "an edited call supports its change, though its statement was annotated" wi
   }
 }
 
-test "it supports a new argument, though its statement or its condition changed shape"
+test "an edited call supports a new argument, though its statement or its condition changed shape"
     with scenarios {
   files = [
     (

@@ -13,7 +13,7 @@ test "a blank carries its code into the replacement" {
   expect applied("f(_1, _2)", "_2.g(_1)", "f(a[0], b + c)") == "(b + c).g(a[0])"
 }
 
-test "the fixed parts have to be there" {
+test "a pattern applies only where its fixed parts are there" {
   expect applied("f(_1, 2)", "_1", each("g(a, 2)", "f(a, 3)", "f(a)", "f(a, 2, b)", "f")) is none
 }
 

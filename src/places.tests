@@ -89,7 +89,7 @@ test "a forgotten call is suggested once, whatever it traded places with" {
   expect (found.unexplained == 0) == (site.frame.kind is not :expression)
 }
 
-test "and an edited one supports its change" {
+test "an edited call supports its change, whatever it traded places with" {
   site = Site { frame: each(Frame.all), other: each(Other.all), holder: each(Holder.all) }
   found = reviewed([two_edits, site.texts("aN, cN, day", 0)])
 
@@ -153,7 +153,7 @@ test "any two statements of a block may trade places, and that's no difference" 
   expect found.unexplained == 0
 }
 
-test "unless they have the same words, and so may have had their arguments swapped" {
+test "statements with the same words haven't traded places, but had their arguments swapped" {
   expect taught("f(aN, bN);k();f(bN, aN)", "f(bN, aN);k();f(aN, bN)") == ["f($1, $2) => f($2, $1)"]
 }
 
@@ -179,7 +179,7 @@ test "sorting a long block is no difference, though its statements are all alike
   expect found.changes.is_empty() and found.unexplained == 0
 }
 
-test "but rolling years over is an edit of each, though they then read as their neighbors did" {
+test "rolling years over is an edit of each, though they then read as their neighbors did" {
   expect taught("f(2023);kN();f(2024);jN();f(2025)", "f(2024);kN();f(2025);jN();f(2026)")
     == ["2023 => 2024", "2024 => 2025", "2025 => 2026"]
 }

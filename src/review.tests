@@ -14,7 +14,7 @@ test "an inserted statement is suggested after the same kind of statement" {
   ]) == ["2.py:3 db.run(d)\ndb.commit()"]
 }
 
-test "or before it" {
+test "an inserted statement is suggested before the same kind of statement" {
   expect suggested([
     ("pay(a)", "check(a)\npay(a)"),
     ("pay(b)", "check(b)\npay(b)"),
@@ -26,7 +26,7 @@ test "one insertion between two equal statements is one example" {
   expect reviewed([("f()\nf()", "f()\nf()\nf()")]).changes.is_empty()
 }
 
-test "a statement is removed" {
+test "removing a statement is suggested where it was forgotten" {
   expect suggested([("x = 1\nprint(a)\nprint(b)", "x = 1"), unchanged("y = 2\nprint(c)")])
     == ["1.py:2 "]
 }
@@ -331,14 +331,14 @@ test "a narrow change isn't suggested inside an argument that was just given the
   ]).is_empty()
 }
 
-test "nor if the argument was wrapped in another way, in the host where the change was made" {
+test "a narrow change isn't suggested inside an argument of its host that was wrapped in another way" {
   expect suggested([
     ("f(amount, a)\nf(amount, b)", "f(Decimal(str(amount)), a)\nf(Decimal(str(amount)), b)"),
     ("f(amount * qty, c)", "f({each("Decimal", "float")}(amount * qty), c)"),
   ]).is_empty()
 }
 
-test "but it is beside that argument, or inside some other wrapper" {
+test "a narrow change is suggested beside a finished argument, or inside some other wrapper" {
   expect suggested([
     narrow_and_wide,
     ("convert(paid, fee(amount))", "convert(Decimal(paid), fee(amount))"),
@@ -375,7 +375,7 @@ test "a call inside one that was just wrapped is a place of its own" {
     == ["0.py:2 round(f(b))"]
 }
 
-test "nor is one that was wrapped in any other way, beside edits that are all alike" (
+test "an argument that was wrapped in another way isn't suggested, beside edits that are all alike" (
   job: Job,
   alike: Use,
   others: List<Use>,
@@ -391,7 +391,7 @@ test "an argument that a narrow change and a wide one both fit is listed once, u
     == ["1.py:1 convert(Decimal({argument}), c)"]
 }
 
-test "the narrow change still has the rest of that call" {
+test "a narrow change still has the rest of a call that a wide one suggests" {
   expect suggested([narrow_and_wide, unchanged("convert(paid, amount)")]).sorted()
     == ["1.py:1 Decimal(amount)", "1.py:1 convert(Decimal(paid), amount)"]
 }
@@ -459,7 +459,7 @@ test "removing a statement once doesn't make moves of all its insertions" {
     == [(3, 1)]
 }
 
-test "nor does adding it once make moves of all its removals" {
+test "adding a statement once doesn't make moves of all its removals" {
   removed: Texts = ("x = 1\nlog(a)", "x = 1")
   expect suggested([("y = 2", "y = 2\nlog(a)"), removed, removed, removed, unchanged("log(a)")])
     == ["4.py:1 "]
@@ -593,7 +593,7 @@ test "a place that two different changes forgot is listed under both" (
     == [counts, counts]
 }
 
-test "a new argument that a narrow change and a wide one both fit is listed under the wide one" {
+test "an argument in new code that a narrow change and a wide one both fit is listed under the wide one" {
   argument = each("amount", "amount * qty", "net(amount)")
   expect listings([narrow_and_wide, ("", "convert({argument}, c)")])
     == ["touched: convert({argument}, c)"]
@@ -614,12 +614,12 @@ test "a suggestion that was dropped as a repeat doesn't come back as a near miss
     == ["omission: convert(amount, c)"]
 }
 
-test "nor is an edited call a near miss for the argument that a narrow change suggests" {
+test "an edited call isn't a near miss for the argument that a narrow change suggests" {
   expect listings([narrow_and_wide, ("convert(amount, c)", "convert(amount, d)")])
     == ["omission: amount"]
 }
 
-test "the narrow change still has the rest of a new call" {
+test "a narrow change still has the rest of a new call that a wide one lists" {
   expect listings([narrow_and_wide, ("", "convert(paid, amount)")]).sorted()
     == ["touched: amount", "touched: convert(paid, amount)"]
 }
@@ -629,21 +629,21 @@ test "a narrow change lists nothing inside an argument that the wide one's edit 
   expect listings([narrow_and_wide, finished]).is_empty()
 }
 
-test "inside an argument that was wrapped in another way, it's a near miss" {
+test "a narrow change has a near miss inside an argument that was wrapped in another way" {
   expect listings([
     ("f(amount, a)\nf(amount, b)", "f(Decimal(amount), a)\nf(Decimal(amount), b)"),
     ("f(amount * qty, c)", "f(float(amount * qty), c)"),
   ]) == ["touched: amount"]
 }
 
-test "a new call inside a new argument is listed too" {
+test "a new call inside the argument of another new call is listed too" {
   expect listings([
     ("f(a)\nf(b)\ng(c)\ng(d)", "f(D(a))\nf(D(b))\ng(D(c))\ng(D(d))"),
     ("", "f(g(e))"),
   ]).sorted() == ["touched: f(g(e))", "touched: g(e)"]
 }
 
-test "a new argument is listed just once, whichever changes are learned" (
+test "an argument in new code is listed just once, whichever changes are learned" (
   job: Job,
   drawn: List<(Use, Bool, Bool)>,
   new_use: Use,
@@ -682,7 +682,7 @@ test "an edited call isn't a likely omission for reading as one that gained the 
     == ["touched: f(d)"]
 }
 
-test "nor if that one was wrapped or unwrapped as well" {
+test "an edited call isn't a likely omission for reading as a wrapped or unwrapped one used to" {
   wrapper = each("await X", "round(X, 2)", "X.total")
   (before, after) = each(("X", wrapper), (wrapper, "X"))
   (first, second) = (filled(before, x: "f(c)"), filled(before, x: "f(d)"))
@@ -691,12 +691,12 @@ test "nor if that one was wrapped or unwrapped as well" {
     == ["touched: f(d)"]
 }
 
-test "but it is if that one gained something else" {
+test "a call is a likely omission if it reads as one that gained some other argument used to" {
   expect lacking([two_dates, ("f(c)\nf(d)", "f(d)\nf(d, by=me)")])
     == ["omission: f(d)", "touched: f(d, by=me)"]
 }
 
-test "nor is it one if a change shows that it was edited" {
+test "a call isn't a likely omission for a new argument if a change shows that it was edited" {
   expect lacking([
     two_dates,
     ("x = due(2024)\nshow(2024)", "x = due(2025)\nshow(2025)"),

@@ -83,7 +83,10 @@ test "every edit supports the change, in order, however the code around it was r
   expect change.omissions.any(it => it.place.source.name == "{sites.size + 2}.py")
 }
 
-test "or supports the new argument" (is_named: Bool, sites: Sites) {
+test "every edit supports the new argument, in order, however the code around it was reshaped" (
+  is_named: Bool,
+  sites: Sites,
+) {
   arguments = if is_named { "aN, cN, on=dN" } else { "aN, cN, dN" }
   [argument] = reviewed_with(sites, arguments).new_arguments else panic("there should be one")
   expect argument.edits().map(it => copy it.after.source.name) == file_names(sites.size + 2)

@@ -5,7 +5,7 @@ test "layout, comments and quotes aren't syntax" {
   expect statements("f(a, 'x', 16)") == statements("f(\n  (a),  # why\n  u\"x\",\n  0x10,\n)")
 }
 
-test "names, operators and the types of literals are" {
+test "names, operators and the types of literals are syntax" {
   texts = [
     "a",
     "'a'",

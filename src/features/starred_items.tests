@@ -102,7 +102,7 @@ table Brackets | open: Str | close: Str {
 
 fn Brackets.put_in(self, code: Str) -> Text { code.replace("<", @open).replace(">", @close) }
 
-test "and so is a list, a tuple or a set, for its starred items" (
+test "a forgotten list, tuple or set is suggested just if its starred items are steady" (
   rule: ItemRule,
   brackets: Brackets,
   sites: Sites,
