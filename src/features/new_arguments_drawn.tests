@@ -1,7 +1,7 @@
-// Gives `convert` a date in drawn programs whose history is known, and compares the whole report
-// with one that's written from NOTES.md's rules for new arguments.
-import ./report
-import ./samples { filled, filled_edit, reviewed }
+// Gives `convert` a new argument, a date, in drawn programs whose history is known, and compares
+// the whole report with one that's written from the rules in NOTES.md.
+import ../report
+import ../samples { filled, filled_edit, reviewed }
 
 type Fate = given | given_and_edited | forgotten | edited | written | wrapped
 
