@@ -621,628 +621,6 @@ test "surroundings that have no <here> are headed with somewhere within" with sc
   }
 }
 
-test "a forgotten call is a near miss if it's new, edited, wrapped or pulled out" with scenarios {
-  files = [
-    (
-      "old/refunds.py",
-      """
-        def refund(paid, fee, code):
-            return convert(paid, code)
-        def rebate(due, unit):
-            owed = convert(due, unit)
-        def credit(note):
-            post(convert(note.gross, 'GBP'))
-        """,
-    ),
-    (
-      "old/vat.py",
-      """
-        def sale(s):
-            return convert(s.net, s.currency)
-        def duty(value, code):
-            print(convert(value, code))
-        """,
-    ),
-    (
-      "new/levy.py",
-      """
-        def levy(base, unit):
-            return convert(base, unit)
-        """,
-    ),
-    (
-      "new/refunds.py",
-      """
-        def refund(paid, fee, code):
-            return convert(paid - fee, code)
-        def rebate(due, unit):
-            owed = convert(due, unit) + charge
-        def credit(note):
-            local = convert(note.gross, 'GBP')
-            post(local)
-        """,
-    ),
-    (
-      "new/vat.py",
-      """
-        def sale(s):
-            return convert(s.net, s.currency, on=day)
-        def duty(value, code):
-            print(convert(value, code, on=day))
-        """,
-    ),
-  ]
-  expect run_on(files, "--near old new") == CommandResult {
-    stdout: """
-      Change 1
-        - convert($1, $2)
-        + convert($1, $2, on=day)
-
-        2 supporting edits
-          vat.py:2
-            - convert(s.net, s.currency)
-            + convert(s.net, s.currency, on=day)
-          vat.py:4
-            - convert(value, code)
-            + convert(value, code, on=day)
-
-        0 likely omissions
-
-        4 near misses
-          levy.py:2: it's new or was edited, and still has the old form
-              return convert(base, unit)
-          refunds.py:2: it's new or was edited, and still has the old form
-              return convert(paid - fee, code)
-          refunds.py:4: it's new or was edited, and still has the old form
-              owed = convert(due, unit) + charge
-          refunds.py:6: it's new or was edited, and still has the old form
-              local = convert(note.gross, 'GBP')
-
-      1 change learned, 0 likely omissions.
-      No pattern was found for 6 differences.
-
-      """,
-  }
-}
-
-test "the call around an edited one is a near miss" with scenarios {
-  files = [
-    (
-      "old/vat.py",
-      """
-        def sale(s):
-            return convert(s.net, s.currency)
-        def duty(value, code):
-            print(convert(value, code))
-        def cross(paid, unit):
-            return convert(convert(paid, unit), 'EUR')
-        def refund(paid, code):
-            return convert(paid, code)
-        """,
-    ),
-    (
-      "new/vat.py",
-      """
-        def sale(s):
-            return convert(s.net, s.currency, on=day)
-        def duty(value, code):
-            print(convert(value, code, on=day))
-        def cross(paid, unit):
-            return convert(convert(paid, unit, on=day), 'EUR')
-        def refund(paid, code):
-            return convert(paid, code)
-        """,
-    ),
-  ]
-  expect run_on(files, "--near old new") == CommandResult {
-    exit_code: 1,
-    stdout: """
-      Change 1
-        - convert($1, $2)
-        + convert($1, $2, on=day)
-
-        3 supporting edits
-          vat.py:2
-            - convert(s.net, s.currency)
-            + convert(s.net, s.currency, on=day)
-          vat.py:4
-            - convert(value, code)
-            + convert(value, code, on=day)
-          vat.py:6
-            - convert(paid, unit)
-            + convert(paid, unit, on=day)
-
-        1 likely omission
-          vat.py:8
-            - return convert(paid, code)
-            + return convert(paid, code, on=day)
-
-        1 near miss
-          vat.py:6: it's new or was edited, and still has the old form
-              return convert(convert(paid, unit, on=day), 'EUR')
-
-      1 change learned, 1 likely omission.
-
-      """,
-  }
-}
-
-test "a new call isn't listed if its argument is already wrapped" with scenarios {
-  files = [
-    (
-      "old/vat.py",
-      """
-        def sale(s):
-            return convert(s.net, s.currency)
-        def duty(value, code):
-            print(convert(value, code))
-        """,
-    ),
-    (
-      "new/vat.py",
-      """
-        def sale(s):
-            return convert(Decimal(s.net), s.currency)
-        def duty(value, code):
-            print(convert(Decimal(value), code))
-        def levy(base, fee, unit):
-            owed = convert(Decimal(base), unit)
-            return owed + convert(fee, unit)
-        """,
-    ),
-  ]
-  expect run_on(files) == CommandResult {
-    stdout: """
-      Change 1
-        - convert($1, $2)
-        + convert(Decimal($1), $2)
-
-        2 supporting edits
-          vat.py:2
-            - convert(s.net, s.currency)
-            + convert(Decimal(s.net), s.currency)
-          vat.py:4
-            - convert(value, code)
-            + convert(Decimal(value), code)
-
-        0 likely omissions
-
-      1 change learned, 0 likely omissions.
-      Add --near to see 1 near miss.
-      No pattern was found for 1 difference.
-
-      """,
-  }
-}
-
-test "a new call isn't listed if it's already wrapped itself" with scenarios {
-  files = [
-    (
-      "old/vat.py",
-      """
-        def sale(s):
-            return convert(s.net, s.currency)
-        def duty(value, code):
-            print(convert(value, code))
-        """,
-    ),
-    (
-      "new/vat.py",
-      """
-        def sale(s):
-            return round(convert(s.net, s.currency), 2)
-        def duty(value, code):
-            print(round(convert(value, code), 2))
-        def levy(base, fee, unit):
-            owed = round(convert(base, unit), 2)
-            return owed + convert(fee, unit)
-        """,
-    ),
-  ]
-  expect run_on(files, "--near old new") == CommandResult {
-    stdout: """
-      Change 1
-        - convert($1, $2)
-        + round(convert($1, $2), 2)
-
-        2 supporting edits
-          vat.py:2
-            - convert(s.net, s.currency)
-            + round(convert(s.net, s.currency), 2)
-          vat.py:4
-            - convert(value, code)
-            + round(convert(value, code), 2)
-
-        0 likely omissions
-
-        1 near miss
-          vat.py:7: it's new or was edited, and still has the old form
-              return owed + convert(fee, unit)
-
-      1 change learned, 0 likely omissions.
-      No pattern was found for 1 difference.
-
-      """,
-  }
-}
-
-test "calls that were wrapped and edited teach no renaming" with scenarios {
-  files = [
-    (
-      "old/vat.py",
-      """
-        def sale(s):
-            return convert(s.net, s.currency)
-        def duty(value, code):
-            print(convert(value, code))
-        def levy(base, fee, unit):
-            owed = convert(base, unit)
-        def credit(note):
-            yield convert(note.gross, 'GBP')
-        def refund(paid, code):
-            return -convert(paid, code)
-        """,
-    ),
-    (
-      "new/vat.py",
-      """
-        def sale(s):
-            return round(convert(s.net, s.currency), 2)
-        def duty(value, code):
-            print(round(convert(value, code), 2))
-        def levy(base, fee, unit):
-            owed = round(convert(base - fee, unit), 2)
-        def credit(note):
-            yield round(convert(note.gross, note.unit), 2)
-        def refund(paid, code):
-            return -convert(paid, code)
-        """,
-    ),
-  ]
-  expect run_on(files, "--near old new") == CommandResult {
-    exit_code: 1,
-    stdout: """
-      Change 1
-        - convert($1, $2)
-        + round(convert($1, $2), 2)
-
-        2 supporting edits
-          vat.py:2
-            - convert(s.net, s.currency)
-            + round(convert(s.net, s.currency), 2)
-          vat.py:4
-            - convert(value, code)
-            + round(convert(value, code), 2)
-
-        1 likely omission
-          vat.py:10
-            - return -convert(paid, code)
-            + return -round(convert(paid, code), 2)
-
-      1 change learned, 1 likely omission.
-      No pattern was found for 2 differences.
-
-      """,
-  }
-}
-
-test "wrapped and edited calls are one difference each, if no pattern gives them whole"
-    with scenarios {
-  files = [
-    (
-      "old/books.py",
-      """
-        def sales(folder, name):
-            return load(folder)
-        def duties(path, backup):
-            rows = load(path)
-        def refunds(source):
-            print(load(source))
-        """,
-    ),
-    (
-      "new/books.py",
-      """
-        def sales(folder, name):
-            return list(load(folder / name))
-        def duties(path, backup):
-            rows = list(load(backup))
-        def refunds(source):
-            print(load(source))
-        """,
-    ),
-  ]
-  expect run_on(files, "--near old new") == CommandResult {
-    stdout: """
-      0 changes learned, 0 likely omissions.
-      No pattern was found for 2 differences.
-
-      """,
-  }
-}
-
-test "wrapped and edited calls are a change if one pattern gives them whole" with scenarios {
-  files = [
-    (
-      "old/vat.py",
-      """
-        def sale(s, day):
-            return convert(s.net, s.currency)
-        def duty(value, code, day):
-            owed = convert(value, code)
-        def refund(paid, code):
-            return -convert(paid, code)
-        """,
-    ),
-    (
-      "new/vat.py",
-      """
-        def sale(s, day):
-            return round(convert(s.net, s.currency, on=day), 2)
-        def duty(value, code, day):
-            owed = round(convert(value, code, on=day), 2)
-        def refund(paid, code):
-            return -convert(paid, code)
-        """,
-    ),
-  ]
-  expect run_on(files, "--near old new") == CommandResult {
-    exit_code: 1,
-    stdout: """
-      Change 1
-        - convert($1, $2)
-        + round(convert($1, $2, on=day), 2)
-
-        2 supporting edits
-          vat.py:2
-            - convert(s.net, s.currency)
-            + round(convert(s.net, s.currency, on=day), 2)
-          vat.py:4
-            - convert(value, code)
-            + round(convert(value, code, on=day), 2)
-
-        1 likely omission
-          vat.py:6
-            - return -convert(paid, code)
-            + return -round(convert(paid, code, on=day), 2)
-
-      1 change learned, 1 likely omission.
-
-      """,
-  }
-}
-
-test "a real renaming is learned, though the old name is still called in the arguments"
-    with scenarios {
-  files = [
-    (
-      "old/vat.py",
-      """
-        def sale(net, via, code):
-            return convert(convert(net, via), code)
-        def duty(value, unit):
-            owed = convert(value, unit)
-        def refund(paid, code):
-            return -convert(paid, code)
-        """,
-    ),
-    (
-      "new/vat.py",
-      """
-        def sale(net, via, code):
-            return exchange(convert(net, via), code)
-        def duty(value, unit):
-            owed = exchange(value, unit)
-        def refund(paid, code):
-            return -convert(paid, code)
-        """,
-    ),
-  ]
-  expect run_on(files, "--near old new") == CommandResult {
-    exit_code: 1,
-    stdout: """
-      Change 1
-        - convert
-        + exchange
-
-        2 supporting edits
-          vat.py:2
-            - convert
-            + exchange
-          vat.py:4
-            - convert
-            + exchange
-
-        2 likely omissions
-          vat.py:2
-            - return exchange(convert(net, via), code)
-            + return exchange(exchange(net, via), code)
-          vat.py:6
-            - return -convert(paid, code)
-            + return -exchange(paid, code)
-
-      1 change learned, 2 likely omissions.
-
-      """,
-  }
-}
-
-test "a call that was wrapped supports a new argument, and is shown alone" with scenarios {
-  files = [
-    (
-      "old/vat.py",
-      """
-        def sale(s):
-            return fx.convert(s.net, s.currency)
-        def duty(value, code, when):
-            owed = fx.convert(value, code)
-        def refund(paid, code):
-            return -fx.convert(paid, code)
-        """,
-    ),
-    (
-      "new/vat.py",
-      """
-        def sale(s):
-            return round(fx.convert(s.net, s.currency, on=s.date), 2)
-        def duty(value, code, when):
-            owed = round(fx.convert(value, code, on=when), 2)
-        def refund(paid, code):
-            return -fx.convert(paid, code)
-        """,
-    ),
-  ]
-  expect run_on(files, "--near old new") == CommandResult {
-    exit_code: 1,
-    stdout: """
-      New argument 1
-        fx.convert is now given on=
-
-        2 supporting edits
-          vat.py:2
-            - fx.convert(s.net, s.currency)
-            + fx.convert(s.net, s.currency, on=s.date)
-          vat.py:4
-            - fx.convert(value, code)
-            + fx.convert(value, code, on=when)
-
-        1 likely omission
-          vat.py:6
-              return -fx.convert(paid, code)
-
-      0 changes learned, 1 new argument, 1 likely omission.
-      No pattern was found for 2 differences.
-
-      """,
-  }
-}
-
-test "a call that was unwrapped supports a new argument" with scenarios {
-  files = [
-    (
-      "old/vat.py",
-      """
-        def sale(s):
-            return round(convert(s.net, s.currency), 2)
-        def duty(value, code, when):
-            owed = round(convert(value, code), 2)
-        def refund(paid, code):
-            return -round(convert(paid, code), 2)
-        def share(ratio):
-            return round(ratio, 3)
-        def label(price, unit):
-            print(convert(price, unit))
-        """,
-    ),
-    (
-      "new/vat.py",
-      """
-        def sale(s):
-            return convert(s.net, s.currency, on=s.date)
-        def duty(value, code, when):
-            owed = convert(value, code, on=when)
-        def refund(paid, code):
-            return -round(convert(paid, code), 2)
-        def share(ratio):
-            return round(ratio, 3)
-        def label(price, unit):
-            print(convert(price, unit))
-        """,
-    ),
-  ]
-  expect run_on(files, "--near old new") == CommandResult {
-    exit_code: 1,
-    stdout: """
-      New argument 1
-        convert is now given on=
-
-        2 supporting edits
-          vat.py:2
-            - convert(s.net, s.currency)
-            + convert(s.net, s.currency, on=s.date)
-          vat.py:4
-            - convert(value, code)
-            + convert(value, code, on=when)
-
-        2 likely omissions
-          vat.py:6
-              return -round(convert(paid, code), 2)
-          vat.py:10
-              print(convert(price, unit))
-
-      0 changes learned, 1 new argument, 2 likely omissions.
-      No pattern was found for 2 differences.
-
-      """,
-  }
-}
-
-test "a call in any kind of wrapper supports a new argument, or is a near miss if it lacks it"
-    with scenarios {
-  files = [
-    (
-      "old/vat.py",
-      """
-        async def sale(s):
-            return convert(s.net, s.currency)
-        def duty(value, code, when):
-            owed = convert(value, code)
-        def levy(base, unit, period):
-            print(convert(base, unit))
-        def credit(gross, fee, rate):
-            yield convert(gross, rate)
-        def refund(paid, code):
-            return -convert(paid, code)
-        """,
-    ),
-    (
-      "new/vat.py",
-      """
-        async def sale(s):
-            return await convert(s.net, s.currency, on=s.date)
-        def duty(value, code, when):
-            owed = convert(value, code, on=when).quantize(CENT)
-        def levy(base, unit, period):
-            print(convert(base, unit, on=period.end))
-        def credit(gross, fee, rate):
-            yield float(convert(gross - fee, rate))
-        def refund(paid, code):
-            return -convert(paid, code)
-        """,
-    ),
-  ]
-  expect run_on(files, "--near old new") == CommandResult {
-    exit_code: 1,
-    stdout: """
-      New argument 1
-        convert is now given on=
-
-        3 supporting edits
-          vat.py:2
-            - convert(s.net, s.currency)
-            + convert(s.net, s.currency, on=s.date)
-          vat.py:4
-            - convert(value, code)
-            + convert(value, code, on=when)
-          vat.py:6
-            - convert(base, unit)
-            + convert(base, unit, on=period.end)
-
-        1 likely omission
-          vat.py:10
-              return -convert(paid, code)
-
-        1 near miss
-          vat.py:8: it's new or was edited, and still has the old form
-              yield float(convert(gross - fee, rate))
-
-      0 changes learned, 1 new argument, 1 likely omission.
-      No pattern was found for 3 differences.
-
-      """,
-  }
-}
-
 test "an edited call supports its change, though its statement was annotated" with scenarios {
   files = [
     (

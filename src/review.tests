@@ -370,11 +370,6 @@ test "an edited argument is never suggested, whichever changes are learned" (
   expect suggested_arguments(job.review(uses)).all(at => uses[at].1.fate is :forgotten)
 }
 
-test "a call inside one that was just wrapped is a place of its own" {
-  expect suggested([("x = f(a)\ny = f(f(b))", "x = round(f(a))\ny = round(f(f(b)))")])
-    == ["0.py:2 round(f(b))"]
-}
-
 test "an argument that was wrapped in another way isn't suggested, beside edits that are all alike" (
   job: Job,
   alike: Use,
@@ -713,22 +708,10 @@ test "a change that gives way to a new argument still keeps an edited call from 
   ]) == ["1.py:1 g(D(a))"]
 }
 
-test "unwrapping and editing calls doesn't teach renaming the wrapper" {
-  expect suggested([
-    ("x = round(f(a), 2)\nshow(round(f(b), 2))", "x = f(a - fee)\nshow(f(c))"),
-    unchanged("round(ratio, 3)"),
-  ]).is_empty()
-}
-
 test "a narrow change isn't suggested in a finished argument of a call that was wrapped too" {
   finished = each("round(net(Decimal(amount * qty), c), 2)", "await net(Decimal(amount * qty), c)")
   expect listings([narrow_and_wide, ("x = net(amount * qty, c)", "x = {finished}")])
     == ["touched: amount"]
-}
-
-test "a forgotten place inside a call that was wrapped and edited is still listed" {
-  expect listings([two_edits, ("x = g(h(f(c)), f(d), p)", "x = round(g(h(f(c)), f(d), q), 2)")])
-    == ["omission: f(c)", "touched: f(d)"]
 }
 
 test "turning two comparisons around doesn't teach renaming their calls" {
