@@ -620,299 +620,3 @@ test "surroundings that have no <here> are headed with somewhere within" with sc
       """,
   }
 }
-
-test "an edited call supports its change, though its statement was annotated" with scenarios {
-  files = [
-    (
-      "old/a.py",
-      """
-        def sale(s):
-            return convert(s.net, s.currency)
-        def duty(value, code):
-            due = convert(value, code)
-        def refund(c):
-            print(convert(c.paid, c.code))
-        """,
-    ),
-    (
-      "new/a.py",
-      """
-        def sale(s):
-            return convert(s.net, s.currency, day)
-        def duty(value, code):
-            due: Money = convert(value, code, day)
-        def refund(c):
-            print(convert(c.paid, c.code))
-        """,
-    ),
-  ]
-  expect run_on(files, "old new") == CommandResult {
-    exit_code: 1,
-    stdout: """
-      Change 1
-        - convert($1, $2)
-        + convert($1, $2, day)
-
-        2 supporting edits
-          a.py:2
-            - convert(s.net, s.currency)
-            + convert(s.net, s.currency, day)
-          a.py:4
-            - convert(value, code)
-            + convert(value, code, day)
-
-        1 likely omission
-          a.py:6
-            - print(convert(c.paid, c.code))
-            + print(convert(c.paid, c.code, day))
-
-      1 change learned, 1 likely omission.
-      No pattern was found for 1 difference.
-
-      """,
-  }
-}
-
-test "an edited call supports a new argument, though its statement or its condition changed shape"
-    with scenarios {
-  files = [
-    (
-      "old/a.py",
-      """
-        def sale(s):
-            net = convert(s.net, s.currency)
-        def duty(value, code):
-            if convert(value, code) > cap:
-                stop()
-        def refund(c):
-            print(convert(c.paid, c.code))
-        """,
-    ),
-    (
-      "new/a.py",
-      """
-        def sale(s):
-            return convert(s.net, s.currency, on=s.date)
-        def duty(value, code):
-            if convert(value, code, on=when) > cap and live:
-                stop()
-        def refund(c):
-            print(convert(c.paid, c.code))
-        """,
-    ),
-  ]
-  expect run_on(files, "--near old new") == CommandResult {
-    exit_code: 1,
-    stdout: """
-      New argument 1
-        convert is now given on=
-
-        2 supporting edits
-          a.py:2
-            - convert(s.net, s.currency)
-            + convert(s.net, s.currency, on=s.date)
-          a.py:4
-            - convert(value, code)
-            + convert(value, code, on=when)
-
-        1 likely omission
-          a.py:7
-              print(convert(c.paid, c.code))
-
-      0 changes learned, 1 new argument, 1 likely omission.
-      No pattern was found for 2 differences.
-
-      """,
-  }
-}
-
-test "functions that trade places teach nothing, and are searched" with scenarios {
-  files = [
-    (
-      "old/refunds.py",
-      """
-        def refund(c):
-            return convert(c.paid, c.code)
-        def check():
-            pass
-        def fee(c):
-            return lookup(c.kind, c.year)
-        """,
-    ),
-    (
-      "old/totals.py",
-      """
-        def net(s):
-            audit(s.net)
-            return s.net
-        def check():
-            pass
-        def vat(s):
-            audit(s.vat)
-            return s.vat
-        print(s.net)
-        """,
-    ),
-    (
-      "old/vat.py",
-      """
-        def sale(s):
-            return convert(s.net, s.currency)
-        def duty(value, code):
-            print(convert(value, code))
-        """,
-    ),
-    (
-      "new/refunds.py",
-      """
-        def fee(c):
-            return lookup(c.kind, c.year)
-        def check():
-            pass
-        def refund(c):
-            return convert(c.paid, c.code)
-        """,
-    ),
-    (
-      "new/totals.py",
-      """
-        def vat(s):
-            audit(s.vat)
-            return s.vat
-        def check():
-            pass
-        def net(s):
-            audit(s.net)
-            return s.net
-        print(s.net)
-        """,
-    ),
-    (
-      "new/vat.py",
-      """
-        def sale(s):
-            return convert(s.net, s.currency, day)
-        def duty(value, code):
-            print(convert(value, code, day))
-        """,
-    ),
-  ]
-  expect run_on(files, "--near old new") == CommandResult {
-    exit_code: 1,
-    stdout: """
-      Change 1
-        - convert($1, $2)
-        + convert($1, $2, day)
-
-        2 supporting edits
-          vat.py:2
-            - convert(s.net, s.currency)
-            + convert(s.net, s.currency, day)
-          vat.py:4
-            - convert(value, code)
-            + convert(value, code, day)
-
-        1 likely omission
-          refunds.py:6
-            - return convert(c.paid, c.code)
-            + return convert(c.paid, c.code, day)
-
-      1 change learned, 1 likely omission.
-
-      """,
-  }
-}
-
-test "a function that's replaced by an unrelated one was removed, and the other added"
-    with scenarios {
-  files = [
-    (
-      "old/a.py",
-      """
-        def sale(amount, code):
-            return amount * rate(code)
-        def check():
-            pass
-        def credit(amount, code):
-            post(-amount, code)
-        def refund(amount, code):
-            pay(amount)
-        """,
-    ),
-    (
-      "new/a.py",
-      """
-        def version():
-            return VERSION
-        def check():
-            pass
-        def today():
-            return clock.now()
-        def refund(amount, code):
-            pay(amount)
-        """,
-    ),
-  ]
-  expect run_on(files, "--near old new") == CommandResult {
-    stdout: """
-      0 changes learned, 0 likely omissions.
-      No pattern was found for 4 differences.
-
-      """,
-  }
-}
-
-test "statements that trade places are searched, and are no difference" with scenarios {
-  files = [
-    (
-      "old/a.py",
-      """
-        def sale(s):
-            return convert(s.net, s.currency)
-        def duty(value, code):
-            print(convert(value, code))
-        def refund(paid, code):
-            due = convert(paid, code)
-            check()
-            fee = lookup(kind, year)
-        """,
-    ),
-    (
-      "new/a.py",
-      """
-        def sale(s):
-            return convert(s.net, s.currency, day)
-        def duty(value, code):
-            print(convert(value, code, day))
-        def refund(paid, code):
-            fee = lookup(kind, year)
-            check()
-            due = convert(paid, code)
-        """,
-    ),
-  ]
-  expect run_on(files, "--near old new") == CommandResult {
-    exit_code: 1,
-    stdout: """
-      Change 1
-        - convert($1, $2)
-        + convert($1, $2, day)
-
-        2 supporting edits
-          a.py:2
-            - convert(s.net, s.currency)
-            + convert(s.net, s.currency, day)
-          a.py:4
-            - convert(value, code)
-            + convert(value, code, day)
-
-        1 likely omission
-          a.py:8
-            - due = convert(paid, code)
-            + due = convert(paid, code, day)
-
-      1 change learned, 1 likely omission.
-
-      """,
-  }
-}

@@ -49,26 +49,6 @@ test "the import that came with a change isn't suggested for every file" {
   ]) == ["2.py:2 f(c, fx.day)"]
 }
 
-test "code that was only indented is still searched" {
-  expect suggested([two_edits, ("x = f(c)\ny = 1", "if ready:\n  x = f(c)\n  y = 1")])
-    == ["1.py:2 f(c, day)"]
-  expect suggested([two_edits, ("if a:\n  x = f(c)", "while b:\n  x = f(c)")])
-    == ["1.py:2 f(c, day)"]
-}
-
-test "a function that moved to another file has its edits and its omissions" {
-  found = suggested([
-    ("def total():\n  x = f(a)\n  y = f(b)\n  z = f(c)", ""),
-    ("", "def total():\n  x = f(a, day)\n  y = f(b, day)\n  z = f(c)"),
-  ])
-  expect found == ["1.py:4 f(c, day)"]
-}
-
-test "moving statements doesn't teach removing them" {
-  found = reviewed([("log(a)\nx = 1\nlog(b)\nlog(c)", "x = 1\nlog(c)"), ("", "log(a)\nlog(b)")])
-  expect found.changes.is_empty() and found.unexplained == 0
-}
-
 test "a statement that was wrapped in another way isn't suggested" {
   expect suggested([
     ("save(a)", "with lock:\n  save(a)"),
@@ -431,41 +411,10 @@ test "a host inside an argument is suggested whether or not the outer one was ed
   expect suggested_files(found) == if is_edited { [2] } else { [2, 2] }
 }
 
-test "an edit isn't lost because its statement is repeated and an import was added" {
-  expect suggested([
-    (
-      "show(f(a))\nx = f(b)\nshow(f(a))\ny = f(c)",
-      "import D\nshow(f(D(a)))\nx = f(D(b))\nshow(f(a))\ny = f(D(c))",
-    ),
-  ]) == ["0.py:4 f(D(a))"]
-}
-
 test "one insertion isn't two examples for being after one statement and before the next" {
   inserted = each("f(a)", "f(b)")
   expect reviewed([("f(a)\nf(b)\nx = 1\nf(c)", "f(a)\n{inserted}\nf(b)\nx = 1\nf(c)")]).changes
     .is_empty()
-}
-
-test "removing a statement once doesn't make moves of all its insertions" {
-  inserted: Texts = ("run(a)", "run(a)\ncommit()")
-  found =
-    reviewed([("x = 1\ncommit()", "x = 1"), inserted, inserted, inserted, unchanged("run(a)")])
-  expect found.changes.map(change => (change.lesson.examples.size, change.omissions.size))
-    == [(3, 1)]
-}
-
-test "adding a statement once doesn't make moves of all its removals" {
-  removed: Texts = ("x = 1\nlog(a)", "x = 1")
-  expect suggested([("y = 2", "y = 2\nlog(a)"), removed, removed, removed, unchanged("log(a)")])
-    == ["4.py:1 "]
-}
-
-test "a removal and an unrelated insertion further down aren't one edit" {
-  expect suggested([
-    ("print(a)\nx = 1\npay(a)", "x = 1\ncheck(a)\npay(a)"),
-    ("print(b)\ny = 2\npay(b)", "y = 2\ncheck(b)\npay(b)"),
-    unchanged("print(c)\nz = 3\npay(c)"),
-  ]).sorted() == ["2.py:1 ", "2.py:3 check(c)\npay(c)"]
 }
 
 test "one odd edit at the start of a long sum doesn't hold up the review" {
@@ -492,62 +441,12 @@ test "a nonlocal is suggested, though its variable is outside the statement" {
     == ["2.py:2 nonlocal x\ncount(x)"]
 }
 
-test "deleting a script doesn't teach deleting the calls that it made" {
-  expect suggested([unchanged("print(invoice)")], deleted: ["print(rates)\nprint(total)"])
-    .is_empty()
-}
-
-test "calls that were edited as they moved to another function don't teach deleting the rest" {
-  before = "def old():\n  start()\n  f(a)\n  f(b)\ndef new():\n  finish()"
-  after = "def old():\n  start()\ndef new():\n  finish()\n  f(a, day)\n  f(b, day)"
-  expect suggested([(before, after), unchanged("f(c)")]) == ["1.py:1 f(c, day)"]
-}
-
-test "calls that were edited as they were indented still teach their change" {
-  expect suggested([
-    ("x = f(a)\ny = f(b)", "with lock:\n  x = f(a, day)\n  y = f(b, day)"),
-    unchanged("f(c)"),
-  ]) == ["1.py:1 f(c, day)"]
-}
-
-test "a forgotten call is found though its statement became a return" {
-  expect suggested([two_edits, ("def g():\n  x = f(c)\n  return x", "def g():\n  return f(c)")])
-    == ["1.py:2 f(c, day)"]
-}
-
-test "a reworked statement isn't taken for an edit of its neighbor" {
-  expect suggested([two_edits, ("return f(c)\ny += f(d)", "if f(c): go()\nreturn f(d)")])
-    == ["1.py:1 f(c, day)", "1.py:2 f(d, day)"]
-}
-
-test "a call that's wrapped as its statement is reworked isn't suggested, but one inside it is" {
-  expect suggested([two_edits, ("x = f(f(c))", "return fixed(f(f(c)))")]) == ["1.py:1 f(c, day)"]
-}
-
-test "an edited call isn't suggested for reading as its neighbor used to" {
-  expect suggested([
-    ("x = due(2024)\nshow(2024)", "x = due(2025)\nshow(2025)"),
-    ("load(2023)\nload(2024)", "load(2024)\nload(2025)"),
-  ]).is_empty()
-  expect suggested([
-    ("x = rate(a, b)\nshow(rate(c, d))", "x = rate(b, a)\nshow(rate(d, c))"),
-    ("both = [rate(eur, usd), rate(usd, eur)]", "both = [rate(usd, eur), rate(eur, usd)]"),
-  ]).is_empty()
-}
-
 test "adding the import doesn't hide the insertion that was forgotten just after it" {
   expect suggested([
     ("pay(a)", "check(a)\npay(a)"),
     ("pay(b)", "check(b)\npay(b)"),
     ("pay(c)", "from rules import check\npay(c)"),
   ]) == ["2.py:2 check(c)\npay(c)"]
-}
-
-test "deleted code and new code in another file aren't edits for sharing a name and a digit" {
-  expect suggested(
-    [("", "check.equal(out, 0)\ncheck.equal(out, 1)"), unchanged("out.flush()")],
-    deleted: ["out.indent(0)\nout.finish(1)"],
-  ).is_empty()
 }
 
 test "a forgotten swap isn't hidden by another change to the argument that it's in" {
@@ -662,64 +561,8 @@ test "a narrow change that shares no edit with the wide one still has a place in
   ]) == ["touched: amount"]
 }
 
-const two_dates: Texts = ("f(a)\nx = f(b)", "f(a, on=day)\nx = f(b, on=when)")
-
-// Returns the calls that are listed under the one new argument.
-fn lacking(files: [Texts]) -> List<Text> {
-  [argument] = reviewed(files).new_arguments else panic("there should be one new argument")
-  argument.omissions().map(place => "omission: {syntax.unparse(place.code())}")
-    + argument.near_misses().map(it => "{it.doubt}: {syntax.unparse(it.place.code())}")
-}
-
-test "an edited call isn't a likely omission for reading as one that gained the argument used to" {
-  expect lacking([two_dates, ("f(c)\nf(d)", "f(d)\nf(d, on=then)")]) == ["touched: f(d)"]
-  expect lacking([two_dates, ("t = [-f(c), -f(d)]", "t = [-f(d), -f(d, on=then)]")])
-    == ["touched: f(d)"]
-}
-
-test "an edited call isn't a likely omission for reading as a wrapped or unwrapped one used to" {
-  wrapper = each("await X", "round(X, 2)", "X.total")
-  (before, after) = each(("X", wrapper), (wrapper, "X"))
-  (first, second) = (filled(before, x: "f(c)"), filled(before, x: "f(d)"))
-  dated = filled(after, x: "f(d, on=then)")
-  expect lacking([two_dates, ("t = [{first}, {second}]", "t = [{second}, {dated}]")])
-    == ["touched: f(d)"]
-}
-
-test "a call is a likely omission if it reads as one that gained some other argument used to" {
-  expect lacking([two_dates, ("f(c)\nf(d)", "f(d)\nf(d, by=me)")])
-    == ["omission: f(d)", "touched: f(d, by=me)"]
-}
-
-test "a call isn't a likely omission for a new argument if a change shows that it was edited" {
-  expect lacking([
-    two_dates,
-    ("x = due(2024)\nshow(2024)", "x = due(2025)\nshow(2025)"),
-    ("f(2023)\nf(2024)", "f(2024)\nf(2025)"),
-  ]) == ["touched: f(2024)", "touched: f(2025)"]
-}
-
-test "a change that gives way to a new argument still keeps an edited call from being suggested" {
-  expect suggested([
-    two_dates,
-    ("y = f(g(a))\nshow(f(e))", "y = f(g(a), on=day)\nshow(f(e, on=day))"),
-    ("g(a)\nx = g(b)", "g(D(a))\nx = g(D(b))"),
-    ("f(g(c))\nf(g(d))", "f(g(d))\nf(g(d), on=day)"),
-  ]) == ["1.py:1 g(D(a))"]
-}
-
 test "a narrow change isn't suggested in a finished argument of a call that was wrapped too" {
   finished = each("round(net(Decimal(amount * qty), c), 2)", "await net(Decimal(amount * qty), c)")
   expect listings([narrow_and_wide, ("x = net(amount * qty, c)", "x = {finished}")])
     == ["touched: amount"]
-}
-
-test "turning two comparisons around doesn't teach renaming their calls" {
-  expect suggested([
-    (
-      "x = convert(a, b) > limit(k, y)\nz = convert(c, d) + limit(j, y)",
-      "x = limit(k, y) < convert(a, b)\nz = limit(j, y) + convert(c, d)",
-    ),
-    unchanged("print(convert(e, f))"),
-  ]).is_empty()
 }

@@ -1,6 +1,8 @@
-// Tests of code that trades places with other code, on drawn programs whose history is known.
-import ./review { Review }
-import ./samples { Texts, filled_edit, reviewed, taught }
+// Tests of calls, statements and definitions that trade places with others.
+import server/scenarios { CommandResult }
+import ../main { run_on }
+import ../review { Review }
+import ../samples { Texts, filled_edit, reviewed, suggested, taught, unchanged }
 
 // The code at A and B trades places, if it's of the right `kind`. N is the site's number, and `;`
 // is a new line.
@@ -182,4 +184,205 @@ test "sorting a long block is no difference, though its statements are all alike
 test "rolling years over is an edit of each, though they then read as their neighbors did" {
   expect taught("f(2023);kN();f(2024);jN();f(2025)", "f(2024);kN();f(2025);jN();f(2026)")
     == ["2023 => 2024", "2024 => 2025", "2025 => 2026"]
+}
+
+test "functions that trade places teach nothing, and are searched" with scenarios {
+  files = [
+    (
+      "old/refunds.py",
+      """
+        def refund(c):
+            return convert(c.paid, c.code)
+        def check():
+            pass
+        def fee(c):
+            return lookup(c.kind, c.year)
+        """,
+    ),
+    (
+      "old/totals.py",
+      """
+        def net(s):
+            audit(s.net)
+            return s.net
+        def check():
+            pass
+        def vat(s):
+            audit(s.vat)
+            return s.vat
+        print(s.net)
+        """,
+    ),
+    (
+      "old/vat.py",
+      """
+        def sale(s):
+            return convert(s.net, s.currency)
+        def duty(value, code):
+            print(convert(value, code))
+        """,
+    ),
+    (
+      "new/refunds.py",
+      """
+        def fee(c):
+            return lookup(c.kind, c.year)
+        def check():
+            pass
+        def refund(c):
+            return convert(c.paid, c.code)
+        """,
+    ),
+    (
+      "new/totals.py",
+      """
+        def vat(s):
+            audit(s.vat)
+            return s.vat
+        def check():
+            pass
+        def net(s):
+            audit(s.net)
+            return s.net
+        print(s.net)
+        """,
+    ),
+    (
+      "new/vat.py",
+      """
+        def sale(s):
+            return convert(s.net, s.currency, day)
+        def duty(value, code):
+            print(convert(value, code, day))
+        """,
+    ),
+  ]
+  expect run_on(files, "--near old new") == CommandResult {
+    exit_code: 1,
+    stdout: """
+      Change 1
+        - convert($1, $2)
+        + convert($1, $2, day)
+
+        2 supporting edits
+          vat.py:2
+            - convert(s.net, s.currency)
+            + convert(s.net, s.currency, day)
+          vat.py:4
+            - convert(value, code)
+            + convert(value, code, day)
+
+        1 likely omission
+          refunds.py:6
+            - return convert(c.paid, c.code)
+            + return convert(c.paid, c.code, day)
+
+      1 change learned, 1 likely omission.
+
+      """,
+  }
+}
+
+test "a function that's replaced by an unrelated one was removed, and the other added"
+    with scenarios {
+  files = [
+    (
+      "old/a.py",
+      """
+        def sale(amount, code):
+            return amount * rate(code)
+        def check():
+            pass
+        def credit(amount, code):
+            post(-amount, code)
+        def refund(amount, code):
+            pay(amount)
+        """,
+    ),
+    (
+      "new/a.py",
+      """
+        def version():
+            return VERSION
+        def check():
+            pass
+        def today():
+            return clock.now()
+        def refund(amount, code):
+            pay(amount)
+        """,
+    ),
+  ]
+  expect run_on(files, "--near old new") == CommandResult {
+    stdout: """
+      0 changes learned, 0 likely omissions.
+      No pattern was found for 4 differences.
+
+      """,
+  }
+}
+
+test "statements that trade places are searched, and are no difference" with scenarios {
+  files = [
+    (
+      "old/a.py",
+      """
+        def sale(s):
+            return convert(s.net, s.currency)
+        def duty(value, code):
+            print(convert(value, code))
+        def refund(paid, code):
+            due = convert(paid, code)
+            check()
+            fee = lookup(kind, year)
+        """,
+    ),
+    (
+      "new/a.py",
+      """
+        def sale(s):
+            return convert(s.net, s.currency, day)
+        def duty(value, code):
+            print(convert(value, code, day))
+        def refund(paid, code):
+            fee = lookup(kind, year)
+            check()
+            due = convert(paid, code)
+        """,
+    ),
+  ]
+  expect run_on(files, "--near old new") == CommandResult {
+    exit_code: 1,
+    stdout: """
+      Change 1
+        - convert($1, $2)
+        + convert($1, $2, day)
+
+        2 supporting edits
+          a.py:2
+            - convert(s.net, s.currency)
+            + convert(s.net, s.currency, day)
+          a.py:4
+            - convert(value, code)
+            + convert(value, code, day)
+
+        1 likely omission
+          a.py:8
+            - due = convert(paid, code)
+            + due = convert(paid, code, day)
+
+      1 change learned, 1 likely omission.
+
+      """,
+  }
+}
+
+test "turning two comparisons around doesn't teach renaming their calls" {
+  expect suggested([
+    (
+      "x = convert(a, b) > limit(k, y)\nz = convert(c, d) + limit(j, y)",
+      "x = limit(k, y) < convert(a, b)\nz = limit(j, y) + convert(c, d)",
+    ),
+    unchanged("print(convert(e, f))"),
+  ]).is_empty()
 }

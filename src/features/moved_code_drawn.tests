@@ -1,8 +1,8 @@
 // Tests of how old code is paired with new, on drawn programs whose history is known. Their
 // statements are repeated, moved, added and removed around the edits.
-import ./review { Review }
-import ./samples { Rewriting, Texts, filled, filled_edit, reviewed }
-import ./syntax
+import ../review { Review }
+import ../samples { Rewriting, Texts, filled, reviewed }
+import ../syntax
 
 // Where a call, X, stands. N is the line's number, so only the first two are ever repeated.
 table Form   | text: Str {
@@ -379,50 +379,4 @@ test "a forgotten call is found however the code around it was reworked, and an 
   var found = history.review(rule, [history.after, []])
   found.changes.retain(change => change.lesson.examples.any(it => it.after.source.name == "0.py"))
   expect suggested_lines(found) == forgotten_lines([history.after])
-}
-
-// Changes whose results can read as other places did before. N and Y are small numbers, and X is
-// the one after N.
-table Cycle | before: Str          | after: Str {
-  rollover  | "load(202N)"         | "load(202X)"
-  swap      | "rate(unitN, unitY)" | "rate(unitY, unitN)"
-}
-
-// ITEMS are joined by the separator.
-table Series | text: Str            | separator: Str {
-  statements | "ITEMS"              | "\n"
-  block      | "def run():\n ITEMS" | "\n "
-  items      | "every = [ITEMS]"    | ", "
-  arguments  | "show(ITEMS)"        | ", "
-}
-
-type Small = Int where 0 <= it <= 2
-type Numbers = List<(Small, Small)> where it.size <= 6
-type Addition = nothing | in_front | at_end
-
-test "finished work gets no suggestion, though its results read as their neighbors used to" (
-  cycle: Cycle,
-  series: Series,
-  numbers: Numbers,
-  addition: Addition,
-) {
-  var files = List<Texts>(), olds: List<Text> = ["start()"], news: List<Text> = ["start()"]
-  for at, (number, other) in numbers {
-    (was, now) = filled_edit(cycle.before, cycle.after, number, x: "{number + 1}", y: "{other}")
-
-    // The same edit is made twice elsewhere, so that it's sure to be learned.
-    files.push(("v{at} = {was}\nw{at}({was})", "v{at} = {now}\nw{at}({now})"))
-    olds.push(was)
-    news.push(now)
-  }
-
-  if addition is :in_front { news.insert(0, "added()") }
-  if addition is :at_end { news.push("added()") }
-  files.push(
-    (
-      series.text.replace("ITEMS", olds.join(series.separator)),
-      series.text.replace("ITEMS", news.join(series.separator)),
-    )
-  )
-  expect suggested_lines(reviewed(files)).is_empty()
 }

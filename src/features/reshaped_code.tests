@@ -1,7 +1,8 @@
-// Tests that an edited call is followed when the code around it changes shape, on drawn programs
-// whose history is known.
-import ./review { Review }
-import ./samples { Texts, filled, reviewed, taught }
+// Tests that a call is followed when the code around it changes shape.
+import server/scenarios { CommandResult }
+import ../main { run_on }
+import ../review { Review }
+import ../samples { Texts, filled, reviewed, suggested, taught, two_edits }
 
 // Each is tried in both directions. X is the call, N is the site's number, and `;` is a new line.
 table Shape    | one: Str                           | other: Str {
@@ -145,4 +146,123 @@ test "a call that went into a variable of its argument's name wasn't unwrapped" 
   expect taught("payN(f(aN, cN), toN, whenN, byN)", "aN = f(aN, to=cN);payN(aN, toN, whenN, byN)")
       .filter(it => it.starts_with("f("))
     == ["f($1, $2) => f($1, to=$2)"]
+}
+
+test "an edited call supports its change, though its statement was annotated" with scenarios {
+  files = [
+    (
+      "old/a.py",
+      """
+        def sale(s):
+            return convert(s.net, s.currency)
+        def duty(value, code):
+            due = convert(value, code)
+        def refund(c):
+            print(convert(c.paid, c.code))
+        """,
+    ),
+    (
+      "new/a.py",
+      """
+        def sale(s):
+            return convert(s.net, s.currency, day)
+        def duty(value, code):
+            due: Money = convert(value, code, day)
+        def refund(c):
+            print(convert(c.paid, c.code))
+        """,
+    ),
+  ]
+  expect run_on(files, "old new") == CommandResult {
+    exit_code: 1,
+    stdout: """
+      Change 1
+        - convert($1, $2)
+        + convert($1, $2, day)
+
+        2 supporting edits
+          a.py:2
+            - convert(s.net, s.currency)
+            + convert(s.net, s.currency, day)
+          a.py:4
+            - convert(value, code)
+            + convert(value, code, day)
+
+        1 likely omission
+          a.py:6
+            - print(convert(c.paid, c.code))
+            + print(convert(c.paid, c.code, day))
+
+      1 change learned, 1 likely omission.
+      No pattern was found for 1 difference.
+
+      """,
+  }
+}
+
+test "an edited call supports a new argument, though its statement or its condition changed shape"
+    with scenarios {
+  files = [
+    (
+      "old/a.py",
+      """
+        def sale(s):
+            net = convert(s.net, s.currency)
+        def duty(value, code):
+            if convert(value, code) > cap:
+                stop()
+        def refund(c):
+            print(convert(c.paid, c.code))
+        """,
+    ),
+    (
+      "new/a.py",
+      """
+        def sale(s):
+            return convert(s.net, s.currency, on=s.date)
+        def duty(value, code):
+            if convert(value, code, on=when) > cap and live:
+                stop()
+        def refund(c):
+            print(convert(c.paid, c.code))
+        """,
+    ),
+  ]
+  expect run_on(files, "--near old new") == CommandResult {
+    exit_code: 1,
+    stdout: """
+      New argument 1
+        convert is now given on=
+
+        2 supporting edits
+          a.py:2
+            - convert(s.net, s.currency)
+            + convert(s.net, s.currency, on=s.date)
+          a.py:4
+            - convert(value, code)
+            + convert(value, code, on=when)
+
+        1 likely omission
+          a.py:7
+              print(convert(c.paid, c.code))
+
+      0 changes learned, 1 new argument, 1 likely omission.
+      No pattern was found for 2 differences.
+
+      """,
+  }
+}
+
+test "a forgotten call is found though its statement became a return" {
+  expect suggested([two_edits, ("def g():\n  x = f(c)\n  return x", "def g():\n  return f(c)")])
+    == ["1.py:2 f(c, day)"]
+}
+
+test "a reworked statement isn't taken for an edit of its neighbor" {
+  expect suggested([two_edits, ("return f(c)\ny += f(d)", "if f(c): go()\nreturn f(d)")])
+    == ["1.py:1 f(c, day)", "1.py:2 f(d, day)"]
+}
+
+test "a call that's wrapped as its statement is reworked isn't suggested, but one inside it is" {
+  expect suggested([two_edits, ("x = f(f(c))", "return fixed(f(f(c)))")]) == ["1.py:1 f(c, day)"]
 }
