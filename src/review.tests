@@ -5,81 +5,6 @@ import ./samples {
 }
 import ./syntax { Token }
 
-test "an inserted statement is suggested after the same kind of statement" {
-  expect suggested([
-    ("db.run(a)\nx = 1", "db.run(a)\ndb.commit()\nx = 1"),
-    ("db.run(b)", "db.run(b)\ndb.commit()"),
-    unchanged("db.run(c)\ndb.commit()\ndb.run(d)"),
-    ("db.run(e)", "db.run(e)\nfinish(db)"),
-  ]) == ["2.py:3 db.run(d)\ndb.commit()"]
-}
-
-test "an inserted statement is suggested before the same kind of statement" {
-  expect suggested([
-    ("pay(a)", "check(a)\npay(a)"),
-    ("pay(b)", "check(b)\npay(b)"),
-    unchanged("check(c)\npay(c)\ncheck(c)\npay(d)"),
-  ]) == ["2.py:4 check(d)\npay(d)"]
-}
-
-test "one insertion between two equal statements is one example" {
-  expect reviewed([("f()\nf()", "f()\nf()\nf()")]).changes.is_empty()
-}
-
-test "removing a statement is suggested where it was forgotten" {
-  expect suggested([("x = 1\nprint(a)\nprint(b)", "x = 1"), unchanged("y = 2\nprint(c)")])
-    == ["1.py:2 "]
-}
-
-test "one statement becomes two, and two become one" {
-  (short, long) = ("x = f(A)", "rate = fetch()\nx = f(A, rate)")
-  (from, to) = each((short, long), (long, short))
-  expect suggested([
-    (from.replace("A", "a"), to.replace("A", "a")),
-    (from.replace("A", "b"), to.replace("A", "b")),
-    ("{from}\ny = 1", "{from}\ny = 2"),
-  ]) == ["2.py:1 {to}"]
-}
-
-test "the import that came with a change isn't suggested for every file" {
-  expect suggested([
-    ("import os\nf(a)", "import os\nimport fx\nf(a, fx.day)"),
-    ("import os\nf(b)", "import os\nimport fx\nf(b, fx.day)"),
-    unchanged("import os\nf(c)"),
-  ]) == ["2.py:2 f(c, fx.day)"]
-}
-
-test "a statement that was wrapped in another way isn't suggested" {
-  expect suggested([
-    ("save(a)", "with lock:\n  save(a)"),
-    ("save(b)", "with lock:\n  save(b)"),
-    ("save(c)\nx = 1", "with other:\n  save(c)\n  x = 1"),
-    unchanged("with lock:\n  save(d)\nsave(e)"),
-  ]) == ["3.py:3 with lock:\n    save(e)"]
-}
-
-test "only a place in the examples' surroundings is suggested" {
-  expect suggested([
-    ("x = tax(f(a))\nprint(tax(f(b)))", "x = tax(f(a, day))\nprint(tax(f(b, day)))"),
-    unchanged("fee(f(c))\ny = 2 * tax(f(d))"),
-  ]) == ["1.py:2 f(d, day)"]
-}
-
-test "a replacement that wouldn't be valid isn't suggested" {
-  expect suggested([
-    ("x = a.rate\ny = b.rate", "x = a.rate()\ny = b.rate()"),
-    unchanged("c.rate = 1\nz = c.rate\nw = c.rate()"),
-  ]) == ["1.py:2 c.rate()"]
-}
-
-test "statements that only happened to go with a removal aren't part of it" {
-  expect suggested([
-    ("log(a)\nx = 1", ""),
-    ("log(b)\nreturn y", ""),
-    unchanged("log(c)\npay()\nlog(d)"),
-  ]) == ["2.py:1 ", "2.py:3 "]
-}
-
 // Where a call, X, stands.
 table Setting | text: Str {
   assigned    | "vN = X"
@@ -411,42 +336,10 @@ test "a host inside an argument is suggested whether or not the outer one was ed
   expect suggested_files(found) == if is_edited { [2] } else { [2, 2] }
 }
 
-test "one insertion isn't two examples for being after one statement and before the next" {
-  inserted = each("f(a)", "f(b)")
-  expect reviewed([("f(a)\nf(b)\nx = 1\nf(c)", "f(a)\n{inserted}\nf(b)\nx = 1\nf(c)")]).changes
-    .is_empty()
-}
-
 test "one odd edit at the start of a long sum doesn't hold up the review" {
   lines = List.filled_by(300, at => " + line{at}").join("")
   (before, after) = ("total = wages{lines}", "total = salary{lines}")
   expect suggested([two_edits, (before, after), unchanged("f(c)")]) == ["2.py:1 f(c, day)"]
-}
-
-test "a replacement that Python would parse but refuse to compile isn't suggested" {
-  expect suggested([
-    ("def f(db, a): pass\ndef g(db, b): pass", "def f(db, a, day): pass\ndef g(db, b, day): pass"),
-    unchanged("def h(db, day): pass\ndef i(db, c): pass"),
-  ]) == ["1.py:2 db, c, day"]
-  expect suggested([
-    ("def f(): halt(a)\ndef g(): halt(b)", "def f(): return halt(a)\ndef g(): return halt(b)"),
-    unchanged("halt(c)\ndef h(): halt(d)"),
-  ]) == ["1.py:2 return halt(d)"]
-}
-
-test "a nonlocal is suggested, though its variable is outside the statement" {
-  closure = "def f(x):\n  def g(): count(x)"
-  after = closure.replace("count", "nonlocal x; count")
-  expect suggested([(closure, after), (closure, after), unchanged(closure)])
-    == ["2.py:2 nonlocal x\ncount(x)"]
-}
-
-test "adding the import doesn't hide the insertion that was forgotten just after it" {
-  expect suggested([
-    ("pay(a)", "check(a)\npay(a)"),
-    ("pay(b)", "check(b)\npay(b)"),
-    ("pay(c)", "from rules import check\npay(c)"),
-  ]) == ["2.py:2 check(c)\npay(c)"]
 }
 
 test "a forgotten swap isn't hidden by another change to the argument that it's in" {

@@ -1,7 +1,7 @@
-// Tests of edits to whole statements, on drawn programs whose omissions are known.
-import ./review { Review }
-import ./samples { Texts, filled, reviewed }
-import ./syntax { Token }
+// Tests of edits that insert, remove, split, join or replace whole statements.
+import ../review { Review }
+import ../samples { Texts, filled, reviewed, suggested, unchanged }
+import ../syntax { Token }
 
 // In these, X is the site's own code, Y is its variable, and `;` stands for a new line.
 table Rule      | before: Str                           | after: Str {
@@ -159,4 +159,79 @@ test "new statements in the old form are near misses, and those in the new form 
   expect found.changes.map(change => (change.omissions.size, change.near_misses.size))
     == [(0, written.count(site => site.fate is :forgotten))]
   expect found.changes[0].near_misses.all(miss => miss.doubt is :touched)
+}
+
+test "an inserted statement is suggested after the same kind of statement" {
+  expect suggested([
+    ("db.run(a)\nx = 1", "db.run(a)\ndb.commit()\nx = 1"),
+    ("db.run(b)", "db.run(b)\ndb.commit()"),
+    unchanged("db.run(c)\ndb.commit()\ndb.run(d)"),
+    ("db.run(e)", "db.run(e)\nfinish(db)"),
+  ]) == ["2.py:3 db.run(d)\ndb.commit()"]
+}
+
+test "an inserted statement is suggested before the same kind of statement" {
+  expect suggested([
+    ("pay(a)", "check(a)\npay(a)"),
+    ("pay(b)", "check(b)\npay(b)"),
+    unchanged("check(c)\npay(c)\ncheck(c)\npay(d)"),
+  ]) == ["2.py:4 check(d)\npay(d)"]
+}
+
+test "one insertion between two equal statements is one example" {
+  expect reviewed([("f()\nf()", "f()\nf()\nf()")]).changes.is_empty()
+}
+
+test "removing a statement is suggested where it was forgotten" {
+  expect suggested([("x = 1\nprint(a)\nprint(b)", "x = 1"), unchanged("y = 2\nprint(c)")])
+    == ["1.py:2 "]
+}
+
+test "one statement becomes two, and two become one" {
+  (short, long) = ("x = f(A)", "rate = fetch()\nx = f(A, rate)")
+  (from, to) = each((short, long), (long, short))
+  expect suggested([
+    (from.replace("A", "a"), to.replace("A", "a")),
+    (from.replace("A", "b"), to.replace("A", "b")),
+    ("{from}\ny = 1", "{from}\ny = 2"),
+  ]) == ["2.py:1 {to}"]
+}
+
+test "the import that came with a change isn't suggested for every file" {
+  expect suggested([
+    ("import os\nf(a)", "import os\nimport fx\nf(a, fx.day)"),
+    ("import os\nf(b)", "import os\nimport fx\nf(b, fx.day)"),
+    unchanged("import os\nf(c)"),
+  ]) == ["2.py:2 f(c, fx.day)"]
+}
+
+test "a statement that was wrapped in another way isn't suggested" {
+  expect suggested([
+    ("save(a)", "with lock:\n  save(a)"),
+    ("save(b)", "with lock:\n  save(b)"),
+    ("save(c)\nx = 1", "with other:\n  save(c)\n  x = 1"),
+    unchanged("with lock:\n  save(d)\nsave(e)"),
+  ]) == ["3.py:3 with lock:\n    save(e)"]
+}
+
+test "statements that only happened to go with a removal aren't part of it" {
+  expect suggested([
+    ("log(a)\nx = 1", ""),
+    ("log(b)\nreturn y", ""),
+    unchanged("log(c)\npay()\nlog(d)"),
+  ]) == ["2.py:1 ", "2.py:3 "]
+}
+
+test "one insertion isn't two examples for being after one statement and before the next" {
+  inserted = each("f(a)", "f(b)")
+  expect reviewed([("f(a)\nf(b)\nx = 1\nf(c)", "f(a)\n{inserted}\nf(b)\nx = 1\nf(c)")]).changes
+    .is_empty()
+}
+
+test "adding the import doesn't hide the insertion that was forgotten just after it" {
+  expect suggested([
+    ("pay(a)", "check(a)\npay(a)"),
+    ("pay(b)", "check(b)\npay(b)"),
+    ("pay(c)", "from rules import check\npay(c)"),
+  ]) == ["2.py:2 check(c)\npay(c)"]
 }

@@ -1,5 +1,5 @@
-// Tests that a suggestion is made just where Python's compiler would accept it, on drawn nestings.
-import ./samples { filled, reviewed }
+// Tests that a replacement which can't stand in its statement, function or loop isn't suggested.
+import ../samples { filled, reviewed, suggested, unchanged }
 
 // `;` stands for a new line, and the last line opens a block.
 table Scope | text: Str {
@@ -74,4 +74,29 @@ test "a forgotten place is suggested if the result compiles there, and is a near
   [change] = reviewed(files).changes else panic("there should be one change")
   expect change.omissions.map(omission => copy omission.place.source.name) == allowed
   expect change.near_misses.map(miss => copy miss.place.source.name) == refused
+}
+
+test "a replacement that wouldn't be valid isn't suggested" {
+  expect suggested([
+    ("x = a.rate\ny = b.rate", "x = a.rate()\ny = b.rate()"),
+    unchanged("c.rate = 1\nz = c.rate\nw = c.rate()"),
+  ]) == ["1.py:2 c.rate()"]
+}
+
+test "a replacement that Python would parse but refuse to compile isn't suggested" {
+  expect suggested([
+    ("def f(db, a): pass\ndef g(db, b): pass", "def f(db, a, day): pass\ndef g(db, b, day): pass"),
+    unchanged("def h(db, day): pass\ndef i(db, c): pass"),
+  ]) == ["1.py:2 db, c, day"]
+  expect suggested([
+    ("def f(): halt(a)\ndef g(): halt(b)", "def f(): return halt(a)\ndef g(): return halt(b)"),
+    unchanged("halt(c)\ndef h(): halt(d)"),
+  ]) == ["1.py:2 return halt(d)"]
+}
+
+test "a nonlocal is suggested, though its variable is outside the statement" {
+  closure = "def f(x):\n  def g(): count(x)"
+  after = closure.replace("count", "nonlocal x; count")
+  expect suggested([(closure, after), (closure, after), unchanged(closure)])
+    == ["2.py:2 nonlocal x\ncount(x)"]
 }
