@@ -1,6 +1,8 @@
-// These run the real main, and the real Python, on a simulated disk.
+// Tests of the report's layout, the files that are read and the exit codes. Each feature has its
+// own in features/.
 import server/scenarios { CommandResult, run_command }
 
+// Runs the real main, and the real Python, on a simulated disk.
 pub fn run_on(files: [(Str, Str)], arguments: Str = "old new") -> CommandResult {
   var outcome = CommandResult {}
   scenarios.run(
@@ -137,356 +139,6 @@ test "the likeliest oversight comes first, and a change that's mostly unmade has
       "  Most places still have the old form, so check that this was meant for them.",
       "  - e($1)",
     ]
-}
-
-test "one change to an argument is learned whole, though two of the arguments look alike"
-    with scenarios {
-  files = [
-    (
-      "old/vat.py",
-      """
-        def sale(s):
-            return convert(s.net, s.currency)
-        def credit(c):
-            total = convert(c.net, 'USD')
-        def duty(value, code):
-            print(convert(value, code))
-        def refund(paid, code):
-            return convert(paid, code)
-        """,
-    ),
-    (
-      "new/vat.py",
-      """
-        def sale(s):
-            return convert(Decimal(s.net), s.currency)
-        def credit(c):
-            total = convert(Decimal(c.net), 'USD')
-        def duty(value, code):
-            print(convert(Decimal(value), code))
-        def refund(paid, code):
-            return convert(paid, code)
-        """,
-    ),
-  ]
-  expect run_on(files) == CommandResult {
-    exit_code: 1,
-    stdout: """
-      Change 1
-        - convert($1, $2)
-        + convert(Decimal($1), $2)
-
-        3 supporting edits
-          vat.py:2
-            - convert(s.net, s.currency)
-            + convert(Decimal(s.net), s.currency)
-          vat.py:4
-            - convert(c.net, 'USD')
-            + convert(Decimal(c.net), 'USD')
-          vat.py:6
-            - convert(value, code)
-            + convert(Decimal(value), code)
-
-        1 likely omission
-          vat.py:8
-            - return convert(paid, code)
-            + return convert(Decimal(paid), code)
-
-      1 change learned, 1 likely omission.
-
-      """,
-  }
-}
-
-test "one change is learned whole where each argument looks like another, across files"
-    with scenarios {
-  files = [
-    (
-      "old/duty.py",
-      """
-        def duty(value, code):
-            print(convert(value, code))
-        def sale(amount, currency):
-            return convert(amount, currency)
-        """,
-    ),
-    (
-      "old/refunds.py",
-      """
-        def refund(paid, code):
-            return convert(paid, code)
-        def rebate(amount):
-            due = convert(amount, 'GBP')
-        """,
-    ),
-    (
-      "old/vat.py",
-      """
-        def credit(amount):
-            total = convert(amount, 'USD')
-        def levy(value, unit):
-            owed = convert(value, unit)
-        """,
-    ),
-    (
-      "new/duty.py",
-      """
-        def duty(value, code):
-            print(convert(Decimal(value), code))
-        def sale(amount, currency):
-            return convert(Decimal(amount), currency)
-        """,
-    ),
-    (
-      "new/refunds.py",
-      """
-        def refund(paid, code):
-            return convert(paid, code)
-        def rebate(amount):
-            due = convert(amount, 'GBP')
-        """,
-    ),
-    (
-      "new/vat.py",
-      """
-        def credit(amount):
-            total = convert(Decimal(amount), 'USD')
-        def levy(value, unit):
-            owed = convert(Decimal(value), unit)
-        """,
-    ),
-  ]
-  expect run_on(files) == CommandResult {
-    exit_code: 1,
-    stdout: """
-      Change 1
-        - convert($1, $2)
-        + convert(Decimal($1), $2)
-
-        4 supporting edits
-          duty.py:2
-            - convert(value, code)
-            + convert(Decimal(value), code)
-          duty.py:4
-            - convert(amount, currency)
-            + convert(Decimal(amount), currency)
-          vat.py:2
-            - convert(amount, 'USD')
-            + convert(Decimal(amount), 'USD')
-          vat.py:4
-            - convert(value, unit)
-            + convert(Decimal(value), unit)
-
-        2 likely omissions
-          refunds.py:2
-            - return convert(paid, code)
-            + return convert(Decimal(paid), code)
-          refunds.py:4
-            - due = convert(amount, 'GBP')
-            + due = convert(Decimal(amount), 'GBP')
-
-      1 change learned, 2 likely omissions.
-
-      """,
-  }
-}
-
-test "a literal that two of the edits share doesn't make near misses" with scenarios {
-  files = [
-    (
-      "old/vat.py",
-      """
-        LABEL = 'USD'
-        net = fx.convert(price, 'USD')
-        print(fx.convert(fee, 'USD'))
-        duty = fx.convert(a + b, 'GBP')
-        back = fx.convert(paid, 'JPY')
-        """,
-    ),
-    (
-      "new/vat.py",
-      """
-        LABEL = 'USD'
-        net = fx.convert(price, Currency('USD'))
-        print(fx.convert(fee, Currency('USD')))
-        duty = fx.convert(a + b, Currency('GBP'))
-        back = fx.convert(paid, 'JPY')
-        """,
-    ),
-  ]
-  expect run_on(files, "--near old new") == CommandResult {
-    exit_code: 1,
-    stdout: """
-      Change 1
-        - fx.convert($1, $2)
-        + fx.convert($1, Currency($2))
-
-        3 supporting edits
-          vat.py:2
-            - fx.convert(price, 'USD')
-            + fx.convert(price, Currency('USD'))
-          vat.py:3
-            - fx.convert(fee, 'USD')
-            + fx.convert(fee, Currency('USD'))
-          vat.py:4
-            - fx.convert(a + b, 'GBP')
-            + fx.convert(a + b, Currency('GBP'))
-
-        1 likely omission
-          vat.py:5
-            - back = fx.convert(paid, 'JPY')
-            + back = fx.convert(paid, Currency('JPY'))
-
-      1 change learned, 1 likely omission.
-
-      """,
-  }
-}
-
-test "a finished call isn't suggested because its argument mentions another" with scenarios {
-  files = [
-    (
-      "old/vat.py",
-      """
-        net = convert(amount, currency)
-        print(convert(amount, 'USD'))
-        gross = convert(amount * qty, code)
-        """,
-    ),
-    (
-      "new/vat.py",
-      """
-        net = convert(Decimal(amount), currency)
-        print(convert(Decimal(amount), 'USD'))
-        gross = convert(Decimal(amount * qty), code)
-        """,
-    ),
-  ]
-  expect run_on(files) == CommandResult {
-    exit_code: 0,
-    stdout: """
-      Change 1
-        - convert($1, $2)
-        + convert(Decimal($1), $2)
-
-        3 supporting edits
-          vat.py:1
-            - convert(amount, currency)
-            + convert(Decimal(amount), currency)
-          vat.py:2
-            - convert(amount, 'USD')
-            + convert(Decimal(amount), 'USD')
-          vat.py:3
-            - convert(amount * qty, code)
-            + convert(Decimal(amount * qty), code)
-
-        0 likely omissions
-
-      1 change learned, 0 likely omissions.
-
-      """,
-  }
-}
-
-test "one change to a key is learned whole" with scenarios {
-  files = [
-    (
-      "old/vat.py",
-      """
-        rate = rates[code]
-        print(rates[code])
-        duty = value * rates[sale.currency]
-        back = rates[unit]
-        """,
-    ),
-    (
-      "new/vat.py",
-      """
-        rate = rates[code.upper()]
-        print(rates[code.upper()])
-        duty = value * rates[sale.currency.upper()]
-        back = rates[unit]
-        """,
-    ),
-  ]
-  expect run_on(files) == CommandResult {
-    exit_code: 1,
-    stdout: """
-      Change 1
-        - rates[$1]
-        + rates[$1.upper()]
-
-        3 supporting edits
-          vat.py:1
-            - rates[code]
-            + rates[code.upper()]
-          vat.py:2
-            - rates[code]
-            + rates[code.upper()]
-          vat.py:3
-            - rates[sale.currency]
-            + rates[sale.currency.upper()]
-
-        1 likely omission
-          vat.py:4
-            - back = rates[unit]
-            + back = rates[unit.upper()]
-
-      1 change learned, 1 likely omission.
-
-      """,
-  }
-}
-
-test "where all the arguments look alike the narrow pattern stays, whatever a different edit does"
-    with scenarios {
-  files = [
-    (
-      "old/vat.py",
-      """
-        net = convert(s.net, s.currency)
-        print(convert(c.net, 'USD'))
-        duty = convert(value, code)
-        back = convert(r.net, unit)
-        """,
-    ),
-    (
-      "new/vat.py",
-      """
-        net = convert(Decimal(s.net), s.currency)
-        print(convert(Decimal(c.net), 'USD'))
-        duty = convert(Decimal(str(value)), code)
-        back = convert(r.net, unit)
-        """,
-    ),
-  ]
-  expect run_on(files) == CommandResult {
-    exit_code: 1,
-    stdout: """
-      Change 1
-        - $1.net
-        + Decimal($1.net)
-        within
-          convert(<here>, $1)
-
-        2 supporting edits
-          vat.py:1
-            - s.net
-            + Decimal(s.net)
-          vat.py:2
-            - c.net
-            + Decimal(c.net)
-
-        1 likely omission
-          vat.py:4
-            - back = convert(r.net, unit)
-            + back = convert(Decimal(r.net), unit)
-
-      1 change learned, 1 likely omission.
-      No pattern was found for 1 difference.
-
-      """,
-  }
 }
 
 // What a folder has under one name.

@@ -1,4 +1,6 @@
 // Tests of code that was moved, indented or deleted. moved_code_drawn.tests has more.
+import server/scenarios { CommandResult }
+import ../main { run_on }
 import ../samples { Texts, reviewed, suggested, two_edits, unchanged }
 
 test "code that was only indented is still searched" {
@@ -75,4 +77,131 @@ test "deleted code and new code in another file aren't edits for sharing a name 
     [("", "check.equal(out, 0)\ncheck.equal(out, 1)"), unchanged("out.flush()")],
     deleted: ["out.indent(0)\nout.finish(1)"],
   ).is_empty()
+}
+
+test "a file that was renamed has its edits and its omissions" with scenarios {
+  files = [
+    (
+      "old/vat.py",
+      """
+        def totals(s, c):
+            net = convert(s.net, s.code)
+            print(convert(vat, unit))
+            return convert(c.paid, c.code)
+        """,
+    ),
+    (
+      "new/tax/totals.py",
+      """
+        def totals(s, c):
+            net = convert(s.net, s.code, day)
+            print(convert(vat, unit, day))
+            return convert(c.paid, c.code)
+        """,
+    ),
+  ]
+  expect run_on(files) == CommandResult {
+    exit_code: 1,
+    stdout: """
+      Change 1
+        - convert($1, $2)
+        + convert($1, $2, day)
+
+        2 supporting edits
+          tax/totals.py:2
+            - convert(s.net, s.code)
+            + convert(s.net, s.code, day)
+          tax/totals.py:3
+            - convert(vat, unit)
+            + convert(vat, unit, day)
+
+        1 likely omission
+          tax/totals.py:4
+            - return convert(c.paid, c.code)
+            + return convert(c.paid, c.code, day)
+
+      1 change learned, 1 likely omission.
+
+      """,
+  }
+}
+
+test "a forgotten call is found in a function that moved, and a finished change comes last"
+    with scenarios {
+  files = [
+    (
+      "old/a.py",
+      """
+        if rate == None:
+            stop()
+        missing = s.code == None
+        due = convert(net, code)
+        print(convert(s.vat, unit))
+        def refund(c):
+            return convert(c.paid, c.code)
+        """,
+    ),
+    (
+      "new/a.py",
+      """
+        if rate is None:
+            stop()
+        missing = s.code is None
+        due = convert(net, to=code)
+        print(convert(s.vat, to=unit))
+        """,
+    ),
+    (
+      "old/b.py",
+      """
+        LIMIT = 10
+        """,
+    ),
+    (
+      "new/b.py",
+      """
+        LIMIT = 10
+        def refund(c):
+            return convert(c.paid, c.code)
+        """,
+    ),
+  ]
+  expect run_on(files) == CommandResult {
+    exit_code: 1,
+    stdout: """
+      Change 1
+        - convert($1, $2)
+        + convert($1, to=$2)
+
+        2 supporting edits
+          a.py:4
+            - convert(net, code)
+            + convert(net, to=code)
+          a.py:5
+            - convert(s.vat, unit)
+            + convert(s.vat, to=unit)
+
+        1 likely omission
+          b.py:3
+            - return convert(c.paid, c.code)
+            + return convert(c.paid, to=c.code)
+
+      Change 2
+        - $1 == None
+        + $1 is None
+
+        2 supporting edits
+          a.py:1
+            - rate == None
+            + rate is None
+          a.py:3
+            - s.code == None
+            + s.code is None
+
+        0 likely omissions
+
+      2 changes learned, 1 likely omission.
+
+      """,
+  }
 }

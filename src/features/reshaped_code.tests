@@ -266,3 +266,77 @@ test "a reworked statement isn't taken for an edit of its neighbor" {
 test "a call that's wrapped as its statement is reworked isn't suggested, but one inside it is" {
   expect suggested([two_edits, ("x = f(f(c))", "return fixed(f(f(c)))")]) == ["1.py:1 f(c, day)"]
 }
+
+test "two edits that were reshaped alike are a change with the reshaping, and another without it"
+    with scenarios {
+  files = [
+    (
+      "old/a.py",
+      """
+        def sale(s):
+            due = convert(s.net, s.code)
+        def duty(value, code):
+            tax = convert(value, code)
+        def refund(c):
+            back = convert(c.paid, c.code)
+            show(convert(c.fee, c.code))
+        """,
+    ),
+    (
+      "new/a.py",
+      """
+        def sale(s):
+            due: Money = convert(s.net, s.code, day)
+        def duty(value, code):
+            tax: Money = convert(value, code, day)
+        def refund(c):
+            back = convert(c.paid, c.code)
+            show(convert(c.fee, c.code))
+        """,
+    ),
+  ]
+  expect run_on(files) == CommandResult {
+    exit_code: 1,
+    stdout: """
+      Change 1
+        - $1 = convert($2, $3)
+        + $1: Money = convert($2, $3, day)
+
+        2 supporting edits
+          a.py:2
+            - due = convert(s.net, s.code)
+            + due: Money = convert(s.net, s.code, day)
+          a.py:4
+            - tax = convert(value, code)
+            + tax: Money = convert(value, code, day)
+
+        1 likely omission
+          a.py:6
+            - back = convert(c.paid, c.code)
+            + back: Money = convert(c.paid, c.code, day)
+
+      Change 2
+        - convert($1, $2)
+        + convert($1, $2, day)
+
+        2 supporting edits
+          a.py:2
+            - convert(s.net, s.code)
+            + convert(s.net, s.code, day)
+          a.py:4
+            - convert(value, code)
+            + convert(value, code, day)
+
+        2 likely omissions
+          a.py:6
+            - back = convert(c.paid, c.code)
+            + back = convert(c.paid, c.code, day)
+          a.py:7
+            - show(convert(c.fee, c.code))
+            + show(convert(c.fee, c.code, day))
+
+      2 changes learned, 3 likely omissions.
+
+      """,
+  }
+}

@@ -1,5 +1,7 @@
 // Tests that the result of an edit isn't suggested for reading as its neighbor used to, as 2024
 // does when `[2023, 2024]` becomes `[2024, 2025]`.
+import server/scenarios { CommandResult }
+import ../main { run_on }
 import ../samples { Texts, filled, filled_edit, reviewed, suggested }
 import ../syntax
 
@@ -104,4 +106,57 @@ test "finished work gets no suggestion, though its results read as their neighbo
     )
   )
   expect suggested(files).is_empty()
+}
+
+test "a year that may have been rolled over is a near miss, and one that wasn't is suggested"
+    with scenarios {
+  files = [
+    (
+      "old/a.py",
+      """
+        due = deadline(2024)
+        show(2024)
+        YEARS = [2023, 2024]
+        print(2024)
+        """,
+    ),
+    (
+      "new/a.py",
+      """
+        due = deadline(2025)
+        show(2025)
+        YEARS = [2024, 2025]
+        print(2024)
+        """,
+    ),
+  ]
+  expect run_on(files, "--near old new") == CommandResult {
+    exit_code: 1,
+    stdout: """
+      Change 1
+        - 2024
+        + 2025
+
+        2 supporting edits
+          a.py:1
+            - 2024
+            + 2025
+          a.py:2
+            - 2024
+            + 2025
+
+        1 likely omission
+          a.py:4
+            - print(2024)
+            + print(2025)
+
+        1 near miss
+          a.py:3: it may be the result of an edit
+              YEARS = [2024, 2025]
+
+      1 change learned, 1 likely omission.
+      No pattern was found for 2 differences.
+
+      """,
+  }
 }

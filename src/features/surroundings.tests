@@ -49,3 +49,71 @@ test "surroundings that have no <here> are headed with somewhere within" with sc
       """,
   }
 }
+
+test "in the shared surroundings, a run takes any named arguments but one that would be repeated"
+    with scenarios {
+  files = [
+    (
+      "old/a.py",
+      """
+        due = tax(convert(net))
+        print(tax(convert(s.vat, exact=True)))
+        """,
+    ),
+    (
+      "new/a.py",
+      """
+        due = tax(convert(net, on=day))
+        print(tax(convert(s.vat, exact=True, on=day)))
+        """,
+    ),
+    (
+      "old/b.py",
+      """
+        a = fee(convert(paid))
+        b = tax(convert(paid, on=then))
+        c = tax(convert(paid, to=code, exact=False))
+        """,
+    ),
+    (
+      "new/b.py",
+      """
+        a = fee(convert(paid))
+        b = tax(convert(paid, on=then))
+        c = tax(convert(paid, to=code, exact=False))
+        """,
+    ),
+  ]
+  expect run_on(files, "--near old new") == CommandResult {
+    exit_code: 1,
+    stdout: """
+      Change 1
+        - convert($1, $2...)
+        + convert($1, $2..., on=day)
+        within
+          tax(<here>)
+
+        2 supporting edits
+          a.py:1
+            - convert(net)
+            + convert(net, on=day)
+          a.py:2
+            - convert(s.vat, exact=True)
+            + convert(s.vat, exact=True, on=day)
+
+        1 likely omission
+          b.py:3
+            - c = tax(convert(paid, to=code, exact=False))
+            + c = tax(convert(paid, to=code, exact=False, on=day))
+
+        2 near misses
+          b.py:1: its surroundings differ
+              a = fee(convert(paid))
+          b.py:2: the replacement wouldn't be valid here
+              b = tax(convert(paid, on=then))
+
+      1 change learned, 1 likely omission.
+
+      """,
+  }
+}

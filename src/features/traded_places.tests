@@ -386,3 +386,51 @@ test "turning two comparisons around doesn't teach renaming their calls" {
     unchanged("print(convert(e, f))"),
   ]).is_empty()
 }
+
+test "two calls of one function that trade places are only near misses" with scenarios {
+  files = [
+    (
+      "old/a.py",
+      """
+        due = convert(s.net, s.code)
+        print(convert(value, code))
+        is_over = convert(paid, cur) > convert(cap, unit)
+        """,
+    ),
+    (
+      "new/a.py",
+      """
+        due = convert(s.net, s.code, day)
+        print(convert(value, code, day))
+        is_over = convert(cap, unit) < convert(paid, cur)
+        """,
+    ),
+  ]
+  expect run_on(files, "--near old new") == CommandResult {
+    stdout: """
+      Change 1
+        - convert($1, $2)
+        + convert($1, $2, day)
+
+        2 supporting edits
+          a.py:1
+            - convert(s.net, s.code)
+            + convert(s.net, s.code, day)
+          a.py:2
+            - convert(value, code)
+            + convert(value, code, day)
+
+        0 likely omissions
+
+        2 near misses
+          a.py:3: it's new or was edited, and still has the old form
+              is_over = convert(cap, unit) < convert(paid, cur)
+          a.py:3: it's new or was edited, and still has the old form
+              is_over = convert(cap, unit) < convert(paid, cur)
+
+      1 change learned, 0 likely omissions.
+      No pattern was found for 5 differences.
+
+      """,
+  }
+}

@@ -1,4 +1,6 @@
 // Tests of edits that insert, remove, split, join or replace whole statements.
+import server/scenarios { CommandResult }
+import ../main { run_on }
 import ../review { Review }
 import ../samples { Texts, filled, reviewed, suggested, unchanged }
 import ../syntax { Token }
@@ -234,4 +236,145 @@ test "adding the import doesn't hide the insertion that was forgotten just after
     ("pay(b)", "check(b)\npay(b)"),
     ("pay(c)", "from rules import check\npay(c)"),
   ]) == ["2.py:2 check(c)\npay(c)"]
+}
+
+test "an insertion is reported with the statement before it, and not where it was made all along"
+    with scenarios {
+  files = [
+    (
+      "old/a.py",
+      """
+        def sale(s):
+            db.save(s.net)
+        def duty(value):
+            db.save(value)
+        def credit(c):
+            db.save(c)
+            db.commit()
+        def refund(paid):
+            db.save(paid)
+        """,
+    ),
+    (
+      "new/a.py",
+      """
+        def sale(s):
+            db.save(s.net)
+            db.commit()
+        def duty(value):
+            db.save(value)
+            db.commit()
+        def credit(c):
+            db.save(c)
+            db.commit()
+        def refund(paid):
+            db.save(paid)
+        """,
+    ),
+  ]
+  expect run_on(files) == CommandResult {
+    exit_code: 1,
+    stdout: """
+      Change 1
+        - db.save($1)
+        + db.save($1)
+        + db.commit()
+
+        2 supporting edits
+          a.py:2
+            - db.save(s.net)
+            + db.save(s.net)
+            + db.commit()
+          a.py:5
+            - db.save(value)
+            + db.save(value)
+            + db.commit()
+
+        1 likely omission
+          a.py:11
+            - db.save(paid)
+            + db.save(paid)
+            + db.commit()
+
+      1 change learned, 1 likely omission.
+
+      """,
+  }
+}
+
+test "a removal is reported as nothing, with a caution if most places still have the statement"
+    with scenarios {
+  files = [
+    (
+      "old/a.py",
+      """
+        def sale(s):
+            trace(s.net)
+            return s.net
+        def duty(value):
+            trace(value)
+            return value
+        """,
+    ),
+    (
+      "new/a.py",
+      """
+        def sale(s):
+            return s.net
+        def duty(value):
+            return value
+        """,
+    ),
+    (
+      "old/b.py",
+      """
+        trace(paid)
+        fee = 2
+        trace(fee)
+        vat = 3
+        trace(vat)
+        """,
+    ),
+    (
+      "new/b.py",
+      """
+        trace(paid)
+        fee = 2
+        trace(fee)
+        vat = 3
+        trace(vat)
+        """,
+    ),
+  ]
+  expect run_on(files) == CommandResult {
+    exit_code: 1,
+    stdout: """
+      Change 1
+        - trace($1)
+        + (nothing)
+
+        2 supporting edits
+          a.py:2
+            - trace(s.net)
+            + (nothing)
+          a.py:4
+            - trace(value)
+            + (nothing)
+
+        3 likely omissions
+        Most places still have the old form, so check that this was meant for them.
+          b.py:1
+            - trace(paid)
+            + (nothing)
+          b.py:3
+            - trace(fee)
+            + (nothing)
+          b.py:5
+            - trace(vat)
+            + (nothing)
+
+      1 change learned, 3 likely omissions.
+
+      """,
+  }
 }
