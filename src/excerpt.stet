@@ -32,7 +32,8 @@ pub fn widest_around(place: Place) -> Place {
 }
 
 // Says whether the replacement can't stand at the place. That takes the whole statement, since
-// `a.rate()` is valid by itself, but not as the variable of a `for`.
+// `a.rate()` is valid by itself, but not as the variable of a `for`. Of the code further out, only
+// the `Scope` counts, so a replacement that passes may still not compile.
 pub fn breaks(place: Place, replacement: [Token]) -> Bool {
   (in_statement(place, replacement) else around(place, replacement)).is_broken(scope_of(place))
 }

@@ -32,6 +32,7 @@ pub port Python {
   // Writes sibling nodes as Python. A node whose kind is "Blank" is written as its text.
   unparse(nodes: Flat) readonly -> Text fails NotPython
 
-  // Judges statements, or an expression. They're compiled, but never run.
+  // Judges statements, or an expression. They're compiled, but never run. In a function, they're
+  // valid if either a plain one or an async one could have them.
   validity(nodes: Flat, scope: Scope) readonly -> Validity
 }

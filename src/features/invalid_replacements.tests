@@ -57,7 +57,7 @@ fn Site.text(self, code: Str, number: Int) -> Text {
   text
 }
 
-test "a forgotten place is suggested if the result compiles there, and is a near miss if not" (
+test "a return, yield, break, continue or parameter is a near miss just where its scopes forbid it" (
   rule: Rule,
   sites: Sites,
 ) {
@@ -76,14 +76,14 @@ test "a forgotten place is suggested if the result compiles there, and is a near
   expect change.near_misses.map(miss => copy miss.place.source.name) == refused
 }
 
-test "a replacement that wouldn't be valid isn't suggested" {
+test "a replacement that would assign to a call isn't suggested" {
   expect suggested([
     ("x = a.rate\ny = b.rate", "x = a.rate()\ny = b.rate()"),
     unchanged("c.rate = 1\nz = c.rate\nw = c.rate()"),
   ]) == ["1.py:2 c.rate()"]
 }
 
-test "a replacement that Python would parse but refuse to compile isn't suggested" {
+test "a repeated parameter or a return outside any function isn't suggested, though it would parse" {
   expect suggested([
     ("def f(db, a): pass\ndef g(db, b): pass", "def f(db, a, day): pass\ndef g(db, b, day): pass"),
     unchanged("def h(db, day): pass\ndef i(db, c): pass"),
